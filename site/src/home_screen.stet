@@ -1,0 +1,35 @@
+// The first screen, which lists an examiner's exams.
+import locale
+import ../../src/account
+import ../../src/exams { Overview }
+import ./layout { Empty, Shell }
+
+view Home() at "/" in Shell {
+  live me = await Server.account.me()
+
+  if @me.role is not :candidate { <Exams/> }
+}
+
+view Exams() {
+  live found = Server.exams.list()
+
+  <header><h1>"Exams"</h1></header>
+
+  overviews = @found else return
+
+  if overviews.is_empty() {
+    <Empty title="No exams yet">
+      "Add one with its answer key, and then enter the candidates' answers."
+    </Empty>
+  }
+  <ul class="cards">
+    for exam in overviews { <ExamCard exam={exam}/> }
+  </ul>
+}
+
+view ExamCard(exam: Overview) {
+  <li class="card">
+    <h2>{exam.details.title}</h2>
+    <p class="muted">"Sat on {locale.date(exam.details.sat_on)}"</p>
+  </li>
+}
