@@ -1,0 +1,74 @@
+// The answer key, and how corrections change it.
+import ./paper { Answer, Choice, Marks, Paper }
+
+pub type Change = accept(Choice) | drop
+
+pub type Reason = Text
+  where not it.is_blank() and it.char_count() <= 500,
+    "Tell the candidates why, in up to 500 characters."
+
+// Questions are numbered from 1, as they are on the paper.
+pub data Correction { question: Int, change: Change, reason: Reason }
+
+// What the key says about one question.
+pub data KeyLine { accepted: List<Choice>, marks: Marks, is_dropped: Bool = false }
+
+pub type Key = List<KeyLine>
+
+pub fn KeyLine.worth(self) -> Size {
+  if @is_dropped { 0 } else { @marks }
+}
+
+pub fn KeyLine.earned_by(self, answer: Answer) -> Size {
+  claim result <= @worth()
+  claim (result > 0) == (not @is_dropped and answer is some(given) and @accepted.has(given))
+
+  if answer is some(choice) and @accepted.has(choice) { @worth() } else { 0 }
+}
+
+fn KeyLine.apply(edit self, change: Change) {
+  claim if change is :drop { @worth() == 0 }
+  claim if change is :accept(added) { @earned_by(added) == old @worth() }
+
+  match change {
+    :accept(choice) => @accepted.push(choice)
+    :drop => @is_dropped = true
+  }
+}
+
+pub fn original_key(set_paper: Paper) -> Key {
+  set_paper.questions.map(question => KeyLine {
+    accepted: [question.answer],
+    marks: question.marks,
+  })
+}
+
+pub fn corrected(key: [KeyLine], corrections: [Correction]) -> Key {
+  claim result.size == key.size
+
+  // A correction touches only its own question.
+  claim every i in 0..key.size {
+    if corrections.all(it => it.question != i + 1) { result[i] == key[i] }
+  }
+
+  // Accepting another choice costs nobody a mark.
+  claim if corrections.all(it => it.change is not :drop) {
+    every i in 0..key.size { is_as_generous(result[i], key[i]) }
+  }
+
+  List.filled_by(key.size, i => corrected_line(key[i], i + 1, corrections))
+}
+
+fn corrected_line(original: KeyLine, question: Int, corrections: [Correction]) -> KeyLine {
+  var line = original
+  for correction in corrections {
+    if correction.question == question { line.apply(correction.change) }
+  }
+
+  line
+}
+
+spec fn is_as_generous(line: KeyLine, earlier: KeyLine) -> Bool {
+  line.worth() == earlier.worth()
+    and every choice: Choice { line.earned_by(choice) >= earlier.earned_by(choice) }
+}

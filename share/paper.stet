@@ -1,0 +1,31 @@
+// An exam paper, with the answers that it was set with.
+
+pub type Choice = a | b | c | d | e | f | g | h
+
+pub fn Choice.letter(self) -> Text { @name.upper_ascii() }
+
+// What a candidate put for one question, which is none if they left it blank.
+pub type Answer = Choice?
+
+pub type ChoiceCount = Int where 2 <= it <= 8, "A question has from 2 to 8 choices."
+pub type Marks = Int where 1 <= it <= 100, "Give from 1 to 100 marks."
+pub type Topic = Text where it.char_count() <= 200, "Keep this to 200 characters."
+
+pub data Question { answer: Choice, marks: Marks = 1, topic: Topic = "" }
+
+pub type Questions = List<Question>
+  where 1 <= it.size <= 500, "A paper has from 1 to 500 questions."
+
+pub data Paper { choice_count: ChoiceCount, questions: Questions }
+  where questions.all(question => Int(question.answer) < choice_count),
+    "An answer in the key isn't one of the paper's choices."
+
+pub fn first_choices(count: Int) -> List<Choice> {
+  Choice.all.filter(choice => Int(choice) < count)
+}
+
+// Whether these could be a candidate's answers to this paper.
+pub fn Paper.fits(self, answers: [Answer]) -> Bool {
+  answers.size == @questions.size
+    and not answers.any(answer => answer is some(choice) and Int(choice) >= @choice_count)
+}
