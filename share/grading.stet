@@ -2,7 +2,7 @@
 import ./answer_key { KeyLine }
 import ./paper { Answer }
 
-type Tenths = Decimal(1)
+pub type Tenths = Decimal(1)
 
 pub type Percent = Tenths where 0 <= it <= 100, "Enter a percentage from 0 to 100."
 

@@ -1,17 +1,121 @@
-// Setting up an exam.
-import server/backend { Staff }
+// Setting up an exam: its title, its key and its grade boundaries.
+import calls { Edit, Seen }
+import codec
+import sha256
+import server/backend { Staff, Tx }
+import ../share/grading { Grade, Scale }
+import ../share/letters
+import ../share/paper { ChoiceCount, Paper, Question, Questions }
 import ./access { Desk }
-import ./records { Details }
+import ./records { Details, Exam }
 import ./state { State }
 
-pub data Overview { key id: Text, details: Details }
+pub data Overview { key id: Text, details: Details, question_count: Int }
 
 fn Overview.new(desk: Desk) -> Overview {
-  Overview { id: desk.exam_id, details: desk.exam.details }
+  Overview {
+    id: desk.exam_id,
+    details: desk.exam.details,
+    question_count: desk.exam.paper.questions.size,
+  }
 }
 
 // The exam that was sat last comes first.
 export query list(staff: Staff, db: State) -> List<Overview> {
   overviews = access.exam_ids(db, staff).map(id => Overview(access.desk(db, staff, id)))
   overviews.sorted_by(exam => exam.details.sat_on).reversed()
+}
+
+export query overview(staff: Staff, db: State, exam_id: Text) -> Overview {
+  Overview(access.desk(db, staff, exam_id))
+}
+
+pub data Setup { paper: Paper, scale: Scale }
+
+export query setup(staff: Staff, db: State, exam_id: Text) -> Setup {
+  desk = access.desk(db, staff, exam_id)
+  Setup { paper: desk.exam.paper, scale: desk.exam.scale }
+}
+
+const usual_scale: Scale = [
+  Grade { name: "A", from: 80 },
+  Grade { name: "B", from: 70 },
+  Grade { name: "C", from: 60 },
+  Grade { name: "D", from: 50 },
+  Grade { name: "F", from: 0 },
+]
+
+export mutation add(
+  _: Staff,
+  edit db: State,
+  edit tx: Tx,
+  details: Details,
+  choice_count: ChoiceCount,
+  key: Text,
+) -> Text {
+  // Candidates see this id. A plain one counts the server's changes, which would hint at drafts.
+  exam_id = codec.hex(sha256.sha256(tx.new_id())[..8])
+  db.exams.insert(exam_id, Exam {
+    details,
+    paper: read_paper(key, choice_count),
+    scale: usual_scale,
+  })
+
+  exam_id
+}
+
+fn read_paper(key: Str, choice_count: ChoiceCount) -> Paper {
+  answers = letters.read_answers(key, choice_count) catch e {
+    fail calls.invalid(e.message, field: "key")
+  }
+
+  if answers.find(none) is some(i) {
+    fail calls.invalid("Question {i + 1} needs an answer.", field: "key")
+  }
+
+  questions = Questions.of(answers.filter_map(answer => Question { answer: try answer }))
+    else fail calls.invalid("Enter a letter for each of 1 to 500 questions.", field: "key")
+  Paper { choice_count, questions }
+}
+
+export mutation set_details(
+  staff: Staff,
+  edit db: State,
+  exam_id: Text,
+  change: Edit<Details>,
+) -> Details {
+  desk = access.desk(db, staff, exam_id)
+  details = change.over(desk.exam.details)
+  db.exams.put(exam_id, Exam { ..desk.exam, details })
+  details
+}
+
+export mutation set_paper(
+  staff: Staff,
+  edit db: State,
+  exam_id: Text,
+  change: Edit<Paper>,
+) -> Paper {
+  desk = access.desk(db, staff, exam_id)
+  exam = Exam { ..desk.exam, paper: change.over(desk.exam.paper) }
+  db.exams.put(exam_id, exam)
+  exam.paper
+}
+
+export mutation set_scale(
+  staff: Staff,
+  edit db: State,
+  exam_id: Text,
+  change: Edit<Scale>,
+) -> Scale {
+  desk = access.desk(db, staff, exam_id)
+  scale = change.over(desk.exam.scale)
+  db.exams.put(exam_id, Exam { ..desk.exam, scale })
+  scale
+}
+
+export mutation delete(staff: Staff, edit db: State, seen: Seen<Overview>) {
+  desk = access.desk(db, staff, seen.value.id)
+  seen.check_unchanged(Overview(desk))
+  db.exams.remove(desk.exam_id)
 }

@@ -1,10 +1,11 @@
 // These tests break each rule on purpose. The mutations never do, so nothing else would notice if a
 // rule were weakened or removed.
-import time
-import ./records { Details }
+import ../share/paper { Paper, Question }
+import ./quiz { quiz_details, three_grades }
 
-fn quiz() -> Exam {
-  Exam { details: Details { title: "Quiz", sat_on: time.date(Moment.epoch()) } }
+fn new_exam() -> Exam {
+  questions: List<Question> = [Question { answer: :a }, Question { answer: :b }]
+  Exam { details: quiz_details(), paper: Paper { choice_count: 3, questions }, scale: three_grades }
 }
 
 // Returns the name of the first rule that Bo breaks by making this edit in this role.
@@ -24,7 +25,7 @@ test "only an examiner sets up someone else's account" {
 }
 
 test "only an examiner works on an exam" {
-  expect broken_rule(State {}, :examiner, db => db.exams.put("quiz", quiz())) is none
-  expect broken_rule(State {}, :candidate, db => db.exams.put("quiz", quiz()))
+  expect broken_rule(State {}, :examiner, db => db.exams.put("quiz", new_exam())) is none
+  expect broken_rule(State {}, :candidate, db => db.exams.put("quiz", new_exam()))
     == "only an examiner works on an exam"
 }

@@ -1,0 +1,30 @@
+// The exam that most scenes use. It's small enough to mark by hand.
+import calls { Edit }
+import time
+import server/scenarios { TestClient }
+import ../share/grading { Grade, Scale }
+import ./account { signed_in }
+import ./exams
+import ./records { Details }
+
+pub data Quiz { id: Text, chief: TestClient }
+
+pub const merit = Grade { name: "Merit", from: 70 }
+pub const pass = Grade { name: "Pass", from: 50 }
+pub const three_grades: Scale = [merit, pass, Grade { name: "Fail", from: 0 }]
+
+pub fn quiz_details() -> Details {
+  Details { title: "Quiz", sat_on: time.Date.of(2027, 2, 10) else panic("that's a date") }
+}
+
+// The key is ABCDA. The questions are worth 1, 1, 2, 3 and 3 marks, which makes 10.
+pub fn empty_quiz() -> Quiz {
+  chief = signed_in("admin")
+  id = chief.send(Server.exams.add(quiz_details(), 4, "ABCDA"))
+  setup = chief.send(Server.exams.setup(id))
+  var weighted = copy setup.paper
+  for i, marks in [1, 1, 2, 3, 3] { weighted.questions[i].marks = marks }
+  _ = chief.send(Server.exams.set_paper(id, Edit.of(setup.paper, weighted)))
+  _ = chief.send(Server.exams.set_scale(id, Edit.of(setup.scale, three_grades)))
+  Quiz { id, chief }
+}
