@@ -7,6 +7,29 @@
 
 .short-form { max-width: 30rem }
 .cards { display: grid; grid-template-columns: repeat(auto-fill, minmax(min(20rem, 100%), 1fr)); gap: 1rem; padding: 0; list-style: none }
+.stack.tight { gap: .5rem }
+.stack.roomy { gap: 1.5rem }
+.fitted { width: auto }
+.letters { font-family: ui-monospace, Menlo, Consolas, monospace; letter-spacing: .06em }
+.with-aside { display: grid; grid-template-columns: minmax(0, 1fr); gap: 1.5rem; align-items: start }
+
+@media (width >= 60rem) {
+  .with-aside { grid-template-columns: minmax(0, 1fr) 22rem }
+}
+
+/* Choices are drawn as the bubbles of an answer sheet. */
+.bubbles { display: inline-flex; gap: .3rem; align-items: center; vertical-align: middle }
+.bubble { position: relative; display: inline-grid; flex: none; place-content: center; gap: 0; width: 1.75rem; height: 1.75rem; min-height: 0; border: 1.5px solid var(--input); border-radius: 50%; color: var(--muted-foreground); font-size: .8rem; font-weight: 600 }
+.bubble input { position: absolute; inset: 0; width: 100%; height: 100%; margin: 0; opacity: 0; cursor: pointer }
+.bubble:has(:focus-visible) { outline: 2px solid var(--ring); outline-offset: 2px }
+.bubble:has(:checked) { border-color: var(--primary); background: var(--primary); color: var(--primary-foreground) }
+
+/* Setting up */
+.question-fields, .grade-fields { display: flex; gap: .5rem .75rem; align-items: center }
+.question-fields { flex-wrap: wrap }
+.question-fields > strong { width: 1.75rem; text-align: end }
+.question-fields > .topic, .grade-fields > :first-child { flex: 1 1 9rem; min-width: 0 }
+.amount { flex: none; width: 6.25rem }
 
 /* Signing in */
 .welcome { display: grid; grid-template-columns: repeat(auto-fit, minmax(min(20rem, 100%), 1fr)); gap: 2.5rem; align-content: center; align-items: center; max-width: 60rem; min-height: 90dvh; margin-inline: auto; padding: 1.5rem }

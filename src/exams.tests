@@ -40,3 +40,52 @@ test "a screen that's out of date can't overwrite the key or delete the exam" {
     expect chief.send(Server.exams.setup(id)).paper == longer
   })
 }
+
+// ## Through the page
+
+test "an examiner adds an exam, edits its key and boundaries, and deletes it" with test_tabs {
+  play(() => {
+    chief = signed_in("admin")
+    tab = chief.open_tab("/")
+    tab.click("Add an exam")
+    tab.type("Title", "Anatomy")
+    tab.type("Sat on", "2027-02-10")
+    tab.type("Answer key", "bd a")
+    tab.click("Add exam")
+
+    tab.click("2C")
+    tab.type("Marks for question 2", "5")
+    tab.type("Topic of question 2", "Bones")
+    tab.click("Remove the last")
+    tab.click("Save key")
+    tab.click("Remove grade 2")
+    tab.type("Boundary of grade 1", "72.5")
+    tab.click("Save boundaries")
+
+    saved = chief.send(Server.exams.setup(chief.send(Server.exams.list())[0].id))
+    expect saved.paper.questions
+      == [Question { answer: :b }, Question { answer: :c, marks: 5, topic: "Bones" }]
+    expect saved.scale.map(it => "{it.name} {it.from}") == ["A 72.5", "C 60.0", "D 50.0", "F 0.0"]
+
+    tab.click("Delete this exam")
+    tab.click("Delete")
+    expect tab.is_visible("No exams yet")
+  })
+}
+
+test "boundaries that are out of order, tied, repeated or leave a gap are refused" with test_tabs {
+  play(() => {
+    quiz.Quiz { id, chief } = empty_quiz()
+    tab = chief.open_tab("/exams/{id}/key")
+    (field, typed) = each(
+      ("Boundary of grade 2", "75"),
+      ("Boundary of grade 2", "70"),
+      ("Boundary of grade 3", "10"),
+      ("Name of grade 2", "merit"),
+    )
+    tab.type(field, typed)
+    tab.click("Save boundaries")
+    expect tab.screen().contains("from the highest boundary down to one of 0%")
+    expect chief.send(Server.exams.setup(id)).scale == quiz.three_grades
+  })
+}

@@ -4,6 +4,8 @@ import site
 import ./layout { Layout }
 import ./account_screen
 import ./home_screen
+import ./key_screen
+import ./new_exam_screen
 import ./people_screen
 import ./reset_screens
 import ./sign_in { Welcome }

@@ -1,4 +1,5 @@
 // The first screen, which lists an examiner's exams.
+import icons { Icon }
 import locale
 import ../../src/account
 import ../../src/exams { Overview }
@@ -13,7 +14,10 @@ view Home() at "/" in Shell {
 view Exams() {
   live found = Server.exams.list()
 
-  <header><h1>"Exams"</h1></header>
+  <header>
+    <h1>"Exams"</h1>
+    <a class="button primary" href="/new-exam"><Icon name={icons.plus}/>"Add an exam"</a>
+  </header>
 
   overviews = @found else return
 
@@ -29,7 +33,7 @@ view Exams() {
 
 view ExamCard(exam: Overview) {
   <li class="card">
-    <h2>{exam.details.title}</h2>
+    <h2><a href="/exams/{exam.id}/key">{exam.details.title}</a></h2>
     <p class="muted">"Sat on {locale.date(exam.details.sat_on)}"</p>
   </li>
 }

@@ -1,0 +1,40 @@
+// An exam's key and grade boundaries.
+import calls
+import router
+import widgets/dialog
+import ../../src/exams { Overview }
+import ./exam_frame { ExamFrame }
+import ./setup_forms { DetailsForm, PaperForm, ScaleForm }
+
+view KeyScreen(exam_id: Text) at "/exams/{exam_id}/key" in ExamFrame {
+  live exam = await Server.exams.overview(exam_id)
+  live setup = await Server.exams.setup(exam_id)
+
+  <div class="with-aside">
+    <PaperForm exam_id={exam_id} saved={@setup.paper}/>
+    <div class="stack">
+      <ScaleForm exam_id={exam_id} saved={@setup.scale}/>
+      <DetailsForm exam={@exam}/>
+      <DeleteButton exam={@exam}/>
+    </div>
+  </div>
+}
+
+view DeleteButton(exam: Overview) {
+  live decision = calls.deciding_on(exam)
+
+  fn delete() {
+    detail = "Its key, answers and draft corrections go with it."
+    if await dialog.confirm(
+      "Delete {exam.details.title}?",
+      detail: detail,
+      accept: "Delete",
+      is_destructive: true,
+    ) {
+      await Server.exams.delete(@decision.seen)
+      router.push("/")
+    }
+  }
+
+  <button class="ghost danger" on.click={await delete()}>"Delete this exam"</button>
+}
