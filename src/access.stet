@@ -1,9 +1,10 @@
 // Who may see and do what. Queries and mutations get their rows from these functions, and don't
 // test the caller themselves.
 import calls
-import server/backend { Staff }
+import server/backend { Staff, Tx }
+import server/private_rows { Private }
 import ../share/roles { Role }
-import ./records { Exam }
+import ./records { Exam, Sheet }
 import ./state { State }
 
 pub fn check_gives_roles(staff: Staff) {
@@ -12,13 +13,57 @@ pub fn check_gives_roles(staff: Staff) {
   }
 }
 
+pub fn is_examiners_address(tx: Tx, email: Str) -> Bool {
+  tx.members.by_name(email) is some(member) and member.role >= Role.examiner.rank
+}
+
+fn email_of(db: State, user_id: Str) -> Text {
+  db.profiles.get(user_id)?.email else panic("an account is made with its profile")
+}
+
+// ## Examiners
+
 // An examiner at work on one exam. Only this module can make one.
 pub check Desk { pub readonly exam_id: Text, pub readonly exam: Exam }
 
-pub fn exam_ids(db: State, _staff: Staff) -> List<Text> { db.exams.all().keys() }
+pub fn exam_ids(db: State, staff: Staff) -> List<Text> {
+  email = email_of(db, staff.id)
+  db.exams.all().keys().filter(exam_id => not db.has_sat(email, exam_id))
+}
 
-pub fn desk(db: State, _staff: Staff, exam_id: Str) -> Desk {
+pub fn desk(db: State, staff: Staff, exam_id: Str) -> Desk {
+  claim if succeeds { not db.has_sat(email_of(db, staff.id), result.exam_id) }
+
   exam =
     db.exams.get(exam_id) else fail calls.not_found("That exam has been deleted, or never existed.")
+  if db.has_sat(email_of(db, staff.id), exam_id) {
+    fail calls.forbidden("You sat this exam, so you can't examine it.")
+  }
+
   Desk { exam_id, exam }
+}
+
+// A desk opens only the rows that are filed under its own exam.
+pub fn Desk.open<T: Copy + Owned>(self, key: (Text, Text), stored: Private<T>) -> T {
+  require key.0 == @exam_id
+
+  stored.read(private_rows.read_as(stored.owner)) else panic("that's its owner")
+}
+
+pub data Candidate { id: Text, email: Text, sheet: Sheet }
+
+pub fn Desk.candidate(self, db: State, id: Str) -> Candidate {
+  stored =
+    db.sheets.get((@exam_id, id)) else fail calls.not_found("That candidate has been removed.")
+  Candidate { id, email: stored.owner, sheet: @open((@exam_id, id), stored) }
+}
+
+// They're in the order that they were entered.
+pub fn Desk.candidates(self, db: State) -> List<Candidate> {
+  rows = db.sheets.all().under(@exam_id).to_list()
+  rows.map(((key, stored)) => Candidate {
+    id: key.1,
+    email: stored.owner,
+    sheet: @open(key, stored),
+  })
 }

@@ -4,9 +4,10 @@ import server/backend { Password, Session, User }
 import ../share/joining { anyone_may_join }
 import ../share/roles { Role }
 import ./account_mail
+import ./records
 import ./state { database, Profile, State }
 
-pub type UserName = state.UserName
+pub type UserName = records.PersonName
 
 pub fn name_of(db: State, user_id: Str) -> Text { db.profiles.get(user_id)?.name else "" }
 

@@ -10,24 +10,25 @@ import ./access { Desk }
 import ./records { Details, Exam }
 import ./state { State }
 
-pub data Overview { key id: Text, details: Details, question_count: Int }
+pub data Overview { key id: Text, details: Details, question_count: Int, candidate_count: Int }
 
-fn Overview.new(desk: Desk) -> Overview {
+fn Overview.new(db: State, desk: Desk) -> Overview {
   Overview {
     id: desk.exam_id,
     details: desk.exam.details,
     question_count: desk.exam.paper.questions.size,
+    candidate_count: db.sheets.count_under(desk.exam_id),
   }
 }
 
 // The exam that was sat last comes first.
 export query list(staff: Staff, db: State) -> List<Overview> {
-  overviews = access.exam_ids(db, staff).map(id => Overview(access.desk(db, staff, id)))
+  overviews = access.exam_ids(db, staff).map(id => Overview(db, access.desk(db, staff, id)))
   overviews.sorted_by(exam => exam.details.sat_on).reversed()
 }
 
 export query overview(staff: Staff, db: State, exam_id: Text) -> Overview {
-  Overview(access.desk(db, staff, exam_id))
+  Overview(db, access.desk(db, staff, exam_id))
 }
 
 pub data Setup { paper: Paper, scale: Scale }
@@ -98,6 +99,12 @@ export mutation set_paper(
 ) -> Paper {
   desk = access.desk(db, staff, exam_id)
   exam = Exam { ..desk.exam, paper: change.over(desk.exam.paper) }
+  if desk.candidates(db).first_where(it => not exam.paper.fits(it.sheet.answers)) is some(misfit) {
+    fail calls.invalid(
+      "{misfit.sheet.name}'s answers wouldn't fit that paper. Remove the candidates whose answers don't fit, and enter them again afterward."
+    )
+  }
+
   db.exams.put(exam_id, exam)
   exam.paper
 }
@@ -116,6 +123,7 @@ export mutation set_scale(
 
 export mutation delete(staff: Staff, edit db: State, seen: Seen<Overview>) {
   desk = access.desk(db, staff, seen.value.id)
-  seen.check_unchanged(Overview(desk))
+  seen.check_unchanged(Overview(db, desk))
   db.exams.remove(desk.exam_id)
+  for key in db.sheets.all().under(desk.exam_id).keys() { db.sheets.remove(key) }
 }

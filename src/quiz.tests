@@ -4,6 +4,7 @@ import time
 import server/scenarios { TestClient }
 import ../share/grading { Grade, Scale }
 import ./account { signed_in }
+import ./candidates { Entry }
 import ./exams
 import ./records { Details }
 
@@ -27,4 +28,18 @@ pub fn empty_quiz() -> Quiz {
   _ = chief.send(Server.exams.set_paper(id, Edit.of(setup.paper, weighted)))
   _ = chief.send(Server.exams.set_scale(id, Edit.of(setup.scale, three_grades)))
   Quiz { id, chief }
+}
+
+pub fn entry_for(name: Str, answers: Str) -> Entry {
+  Entry { name, email: "{name}@example.com", answers }
+}
+
+// Ann has 10 marks and Bo has 7, which are Merits. Cy passes with 6, and Di fails with 3.
+pub fn sat_quiz() -> Quiz {
+  made = empty_quiz()
+  for (name, answers) in [("Ann", "ABCDA"), ("Bo", "ABCCA"), ("Cy", "ACCDB"), ("Di", "-CADB")] {
+    made.chief.send(Server.candidates.add(made.id, entry_for(name, answers)))
+  }
+
+  made
 }

@@ -1,7 +1,11 @@
 // The rows that the server saves about exams.
 import time
-import ../share/grading { Scale }
-import ../share/paper { Paper }
+import ../share/answer_key { Key, KeyLine }
+import ../share/grading { Outcome, Scale }
+import ../share/paper { Answer, Paper }
+
+pub type PersonName = Text
+  where not it.is_blank() and it.char_count() <= 100, "Enter a name of up to 100 characters."
 
 pub type Title = Text
   where not it.is_blank() and it.char_count() <= 120, "Enter a title of up to 120 characters."
@@ -9,3 +13,13 @@ pub type Title = Text
 pub data Details { title: Title, sat_on: time.Date }
 
 pub data Exam { details: Details, paper: Paper, scale: Scale }
+
+pub fn Exam.key(self) -> Key { answer_key.original_key(@paper) }
+
+// One candidate's answer sheet.
+pub data Sheet { name: PersonName, answers: List<Answer> }
+
+// What the candidate would be given if this key were released now.
+pub fn Sheet.outcome_under(self, key: [KeyLine], scale: Scale) -> Outcome {
+  grading.outcome(scale, grading.score(key, @answers), none)
+}

@@ -29,3 +29,32 @@ test "only an examiner works on an exam" {
   expect broken_rule(State {}, :candidate, db => db.exams.put("quiz", new_exam()))
     == "only an examiner works on an exam"
 }
+
+const anns_key: (Text, Text) = ("quiz", "1")
+
+fn anns_sheet() -> Sheet { Sheet { name: "Ann", answers: [some(:a), some(:c)] } }
+
+fn put_sheet(edit db: State, sheet: Sheet) {
+  db.sheets.put(anns_key, Private("ann@example.com", sheet))
+}
+
+// Ann has one of the two questions right.
+fn unreleased() -> State {
+  var db = State {}
+  db.exams.put("quiz", new_exam())
+  put_sheet(edit db, anns_sheet())
+  db
+}
+
+test "a candidate can't change their own answers" {
+  better = Sheet { ..anns_sheet(), answers: [some(:a), some(:b)] }
+  expect broken_rule(unreleased(), :examiner, db => put_sheet(edit db, better)) is none
+  expect broken_rule(unreleased(), :candidate, db => put_sheet(edit db, better))
+    == "only an examiner works on an exam"
+}
+
+test "a sheet belongs to an exam" {
+  rule = "a sheet belongs to an exam"
+  expect broken_rule(State {}, :chief, db => put_sheet(edit db, anns_sheet())) == rule
+  expect broken_rule(unreleased(), :chief, db => db.exams.remove("quiz")) == rule
+}

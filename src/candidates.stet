@@ -1,0 +1,109 @@
+// Entering the candidates' answers.
+import calls { Edit, Seen }
+import email { Email }
+import fields
+import server/backend { Staff, Tx }
+import server/private_rows { Private }
+import ../share/grading { Outcome, Percent }
+import ../share/letters
+import ../share/paper { Answer }
+import ./access { Candidate, Desk }
+import ./records { PersonName, Sheet }
+import ./state { State }
+
+// An answer sheet as an examiner types it.
+pub data Entry { name: PersonName, email: Text, answers: Text }
+
+fn Entry.new(candidate: Candidate) -> Entry {
+  answers = letters.write_answers(candidate.sheet.answers)
+  Entry { name: candidate.sheet.name, email: candidate.email, answers }
+}
+
+pub data Listed { key id: Text, entry: Entry, percent: Percent, outcome: Outcome }
+
+pub Listed is fields.Fields
+
+export query list(staff: Staff, db: State, exam_id: Text) -> List<Listed> {
+  desk = access.desk(db, staff, exam_id)
+  key = desk.exam.key()
+  desk.candidates(db).map(candidate => {
+    outcome = candidate.sheet.outcome_under(key, desk.exam.scale)
+    Listed { id: candidate.id, entry: Entry(candidate), percent: outcome.score.percent(), outcome }
+  })
+}
+
+export mutation add(staff: Staff, edit db: State, edit tx: Tx, exam_id: Text, entry: Entry) {
+  desk = access.desk(db, staff, exam_id)
+  enter(edit db, edit tx, desk, entry)
+}
+
+export mutation update(
+  staff: Staff,
+  edit db: State,
+  edit tx: Tx,
+  exam_id: Text,
+  id: Text,
+  change: Edit<Entry>,
+) -> Entry {
+  desk = access.desk(db, staff, exam_id)
+  saved = desk.candidate(db, id)
+  entry = change.over(Entry(saved))
+  (address, answers) = (read_address(entry), read_answers(desk, entry))
+  if address != saved.email { check_can_be_entered(db, tx, desk, address) }
+
+  sheet = Sheet { name: entry.name, answers }
+  db.sheets.put((exam_id, id), Private(address, sheet))
+  Entry(Candidate { id, email: address, sheet })
+}
+
+export mutation remove(
+  staff: Staff,
+  edit db: State,
+  exam_id: Text,
+  seen: Seen<List<(Text, Entry)>>,
+) {
+  desk = access.desk(db, staff, exam_id)
+  saved = seen.value.map(((id, _)) => desk.candidate(db, id))
+  seen.check_unchanged(saved.map(candidate => (candidate.id, Entry(candidate))))
+  for candidate in saved { db.sheets.remove((exam_id, candidate.id)) }
+}
+
+fn enter(edit db: State, edit tx: Tx, desk: Desk, entry: Entry) {
+  address = read_address(entry)
+  check_can_be_entered(db, tx, desk, address)
+  sheet = Sheet { name: entry.name, answers: read_answers(desk, entry) }
+  db.sheets.insert((desk.exam_id, tx.new_id()), Private(address, sheet))
+}
+
+fn check_can_be_entered(db: State, tx: Tx, desk: Desk, address: Str) {
+  if db.has_sat(address, desk.exam_id) {
+    fail calls.invalid("{address} has already been entered.", field: "email")
+  }
+
+  // Being entered would shut them out of this exam's desk.
+  if access.is_examiners_address(tx, address) {
+    fail calls.invalid("{address} is an examiner, and can't be a candidate.", field: "email")
+  }
+}
+
+fn read_address(entry: Entry) -> Text {
+  address = Email.read(entry.email.trim())
+    else fail calls.invalid("Enter an email address, such as ann@example.com.", field: "email")
+  "{address}"
+}
+
+fn read_answers(desk: Desk, entry: Entry) -> List<Answer> {
+  answers = letters.read_answers(entry.answers, desk.exam.paper.choice_count) catch e {
+    fail calls.invalid(e.message, field: "answers")
+  }
+
+  if not desk.exam.paper.fits(answers) {
+    expected = desk.exam.paper.questions.size.with_noun("answer", "answers")
+    fail calls.invalid(
+      "The paper needs {expected}, and this has {answers.size}. Type a hyphen for a blank.",
+      field: "answers",
+    )
+  }
+
+  answers
+}
