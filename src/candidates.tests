@@ -1,9 +1,10 @@
+import test_tabs
 import server/scenarios
 import ../share/paper { Paper }
 import ./exams
 import ./main { play }
 import ./people { invited }
-import ./quiz { Quiz, entry_for, sat_quiz }
+import ./quiz { Quiz, entry_for, sat_quiz, table_rows }
 
 with scenarios
 
@@ -60,5 +61,36 @@ test "a candidate who becomes an examiner can't work on the exam that they sat" 
     expect ann.send(Server.exams.list()).is_empty()
     expect ann.send(Server.candidates.list(id)) fails e
       and e.message == "You sat this exam, so you can't examine it."
+  })
+}
+
+// ## Through the page
+
+test "an examiner adds, edits and removes candidates, and sees their grades" with test_tabs {
+  play(() => {
+    Quiz { id, chief } = sat_quiz()
+    tab = chief.open_tab("/exams/{id}/key")
+    tab.click("Candidates")
+    tab.click("Add a candidate")
+    tab.type("Name", "Ed")
+    tab.type("Email", "Ed@Example.com")
+    tab.type("Answers", "ab-d-")
+    tab.click("Add")
+    tab.click("Done")
+
+    tab.click("Edit Di")
+    tab.type("Answers", "ACADB")
+    tab.click("Save")
+
+    tab.click("Select Cy")
+    tab.click("Remove selected")
+    tab.click("Remove")
+    expect table_rows(tab) == [
+      "Ann | ann@example.com | ABCDA | 10 / 10 | 100.0% | Merit",
+      "Bo | bo@example.com | ABCCA | 7 / 10 | 70.0% | Merit",
+      "Di | di@example.com | ACADB | 4 / 10 | 40.0% | Fail",
+      "Ed | ed@example.com | AB-D- | 5 / 10 | 50.0% | Pass",
+    ]
+    expect tab.screen().contains("5 questions · 4 candidates")
   })
 }

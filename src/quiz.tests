@@ -1,5 +1,6 @@
 // The exam that most scenes use. It's small enough to mark by hand.
 import calls { Edit }
+import test_tabs { BrowserTab, css }
 import time
 import server/scenarios { TestClient }
 import ../share/grading { Grade, Scale }
@@ -42,4 +43,11 @@ pub fn sat_quiz() -> Quiz {
   }
 
   made
+}
+
+// Each row of the screen's table, with bars between the cells that have text.
+pub fn table_rows(tab: BrowserTab) -> List<Text> {
+  cells = tab.texts(css("tbody tr > *"))
+  cells.chunks(tab.count(css("thead tr > *")))
+    .map(row => row.filter(it => not it.is_blank()).join(" | "))
 }

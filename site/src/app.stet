@@ -3,6 +3,7 @@ import calls { CallError }
 import site
 import ./layout { Layout }
 import ./account_screen
+import ./candidates_screen
 import ./home_screen
 import ./key_screen
 import ./new_exam_screen

@@ -7,6 +7,7 @@ import ./layout { Shell }
 
 table Section | label: Str {
   key         | "Key and grades"
+  candidates  | "Candidates"
 }
 
 pub view ExamFrame(exam_id: Text, children: view()) at "/exams/{exam_id}" in Shell {
@@ -19,6 +20,7 @@ pub view ExamFrame(exam_id: Text, children: view()) at "/exams/{exam_id}" in She
       <h1>{@exam.details.title}</h1>
       <p>
         "Sat on {locale.date(@exam.details.sat_on)} · {@exam.question_count.with_noun("question", "questions")}"
+        " · {@exam.candidate_count.with_noun("candidate", "candidates")}"
       </p>
     </hgroup>
   </header>
