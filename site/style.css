@@ -29,6 +29,7 @@
 .question-fields { flex-wrap: wrap }
 .question-fields > strong { width: 1.75rem; text-align: end }
 .question-fields > .topic, .grade-fields > :first-child { flex: 1 1 9rem; min-width: 0 }
+.pasted { min-height: 10rem; max-height: 40dvh; white-space: pre; letter-spacing: 0 }
 .amount { flex: none; width: 6.25rem }
 
 /* Signing in */

@@ -46,7 +46,9 @@ fn set_up_users(name: Str) -> Customer {
   Customer {
     people: [user],
     staff: [copy admin, copy clerk],  // They may see every user's data.
-    staff_only: ["/_calls/people/*", "/_calls/exams/*", "/_calls/candidates/*"],
+    staff_only: [
+      "/_calls/people/*", "/_calls/exams/*", "/_calls/spreadsheets/*", "/_calls/candidates/*",
+    ],
     refused: [(signed_out, "/_calls/account/me"), (clerk, only_for_chiefs)],
     leavers: [(leaver, admin.new_call(Server.people.set_disabled(leaver_id, true)))],
   }

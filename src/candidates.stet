@@ -68,7 +68,7 @@ export mutation remove(
   for candidate in saved { db.sheets.remove((exam_id, candidate.id)) }
 }
 
-fn enter(edit db: State, edit tx: Tx, desk: Desk, entry: Entry) {
+pub fn enter(edit db: State, edit tx: Tx, desk: Desk, entry: Entry) {
   address = read_address(entry)
   check_can_be_entered(db, tx, desk, address)
   sheet = Sheet { name: entry.name, answers: read_answers(desk, entry) }

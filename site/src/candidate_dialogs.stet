@@ -1,8 +1,11 @@
-// The forms that enter one candidate's answers, and edit them.
+// The forms that enter candidates' answers, and edit them.
+import calls
 import editing { Draft }
+import uploads
 import widgets/dialog
 import widgets/toasts
 import ../../src/candidates { Listed }
+import ../../src/spreadsheets
 import ./layout { Field }
 
 const answers_hint = "Type a letter for each question, and a hyphen for a blank."
@@ -64,6 +67,48 @@ pub view EditCandidate(exam_id: Text, candidate: Listed, on.close) {
       <footer>
         <button type="button" on.click={on.close()}>"Cancel"</button>
         <button class="primary">"Save"</button>
+      </footer>
+    </form>
+  </dialog.Dialog>
+}
+
+pub view ImportCandidates(exam_id: Text, on.close) {
+  var rows = ""
+
+  fn load(files: [File]) {
+    file = files.first() else return
+    @rows = await Files.read_text(file)
+      else fail calls.invalid("That file can't be read. Save it as CSV in UTF-8.")
+  }
+
+  <dialog.Dialog aria-label="Import candidates" on.close={on.close()}>
+    <form
+      on.submit={
+        count = await Server.spreadsheets.enter(exam_id, @rows)
+        toasts.show("Entered {count.with_noun("candidate", "candidates")}.", kind: :success)
+        on.close()
+      }
+    >
+      <h2>"Import candidates"</h2>
+      <p class="muted">
+        "Paste rows from a spreadsheet, or open a CSV file. Each row has a name, an email address, and then the answers, in one cell or in a cell each."
+      </p>
+      <div>
+        <textarea
+          name="rows"
+          aria-label="Rows"
+          class="letters pasted"
+          placeholder="Ann Lee, ann@example.com, BDAC-CADBA"
+          spellcheck="false"
+          value={edit @rows}
+        ></textarea>
+      </div>
+      <footer>
+        <uploads.FileButton accept=".csv,.tsv,.txt" multiple={false} on.files={await load(value)}>
+          "Open a file"
+        </uploads.FileButton>
+        <button type="button" class="end" on.click={on.close()}>"Cancel"</button>
+        <button class="primary">"Import"</button>
       </footer>
     </form>
   </dialog.Dialog>

@@ -4,11 +4,11 @@ import icons { Icon }
 import extra/data_table { DataTable }
 import widgets/dialog
 import ../../src/candidates { Listed }
-import ./candidate_dialogs { AddCandidate, EditCandidate }
+import ./candidate_dialogs { AddCandidate, EditCandidate, ImportCandidates }
 import ./exam_frame { ExamFrame }
 import ./marks { GradeBadge, marks_text }
 
-type OpenDialog = adding | editing(id: Text)
+type OpenDialog = adding | importing | editing(id: Text)
 
 view CandidatesScreen(exam_id: Text) at "/exams/{exam_id}/candidates" in ExamFrame {
   live listed = await Server.candidates.list(exam_id)
@@ -17,6 +17,9 @@ view CandidatesScreen(exam_id: Text) at "/exams/{exam_id}/candidates" in ExamFra
   <div class="row">
     <h2>"Candidates"</h2>
     <div class="row end">
+      <button on.click={@opened = :importing}>
+        <Icon name={icons.sheet}/>"Import a spreadsheet"
+      </button>
       <button class="primary" on.click={@opened = :adding}>
         <Icon name={icons.plus}/>"Add a candidate"
       </button>
@@ -27,6 +30,7 @@ view CandidatesScreen(exam_id: Text) at "/exams/{exam_id}/candidates" in ExamFra
   match @opened {
     none => {}
     some(:adding) => <AddCandidate exam_id={exam_id} on.close={@opened = none}/>
+    some(:importing) => <ImportCandidates exam_id={exam_id} on.close={@opened = none}/>
     some(:editing(id)) => if @listed.first_where(it => it.id == id) is some(candidate) {
       <EditCandidate exam_id={exam_id} candidate={candidate} on.close={@opened = none}/>
     }

@@ -1,0 +1,75 @@
+// Answers that come from a spreadsheet.
+import calls
+import csv
+import server/backend { Staff, Tx }
+import ./access
+import ./candidates { Entry }
+import ./records { PersonName }
+import ./state { State }
+
+const most_problems_shown = 5
+
+// Enters every row, or else none of them. Returns how many there were.
+export mutation enter(staff: Staff, edit db: State, edit tx: Tx, exam_id: Text, rows: Text) -> Int {
+  desk = access.desk(db, staff, exam_id)
+  var entered = 0, problems = List<Text>()
+  for i, cells in read_rows(rows) {
+    if cells.all(cell => cell.is_blank()) or (i == 0 and is_heading(cells)) { continue }
+    candidates.enter(edit db, edit tx, desk, read_entry(cells)) catch refusal {
+      problems.push("Row {i + 1}: {refusal.message}")
+    }
+
+    entered += 1
+  }
+
+  if not problems.is_empty() { fail calls.invalid(describe(problems), field: "rows") }
+  if entered == 0 {
+    fail calls.invalid("There are no candidates in that.", field: "rows")
+  }
+
+  entered
+}
+
+// Blank lines are kept, so that the rows are numbered as they are in the spreadsheet.
+fn read_rows(text: Str) -> List<List<Text>> {
+  separator = csv.guess_separator(text)
+  repaired = csv.repair(text, separator)
+  var reader = csv.reader_with_blank_lines(repaired, separator)
+  reader.read_all() catch problem {
+    fail calls.invalid("That can't be read: {problem}", field: "rows")
+  }
+}
+
+fn is_heading(cells: [Text]) -> Bool {
+  (cells.get(1) else "").trim().lower_ascii().replace("-", "") is "email" | "email address"
+}
+
+fn read_entry(cells: [Text]) -> Entry {
+  if cells.size < 3 {
+    fail calls.invalid("It needs a name, an email address and answers.")
+  }
+
+  name = PersonName.of(cells[0].trim())
+    else fail calls.invalid("It needs a name of up to 100 characters.")
+  Entry { name, email: cells[1], answers: join_answers(cells[2..]) }
+}
+
+// The answers are either all in one cell, or each in its own.
+fn join_answers(cells: [Text]) -> Text {
+  crowded = cells.find_where(cell => cell.trim().char_count() > 1)
+  if crowded == 0 and cells[1..].all(cell => cell.is_blank()) { return cells[0] }
+
+  // Letting this through would move every later answer to the wrong question.
+  if crowded is some(i) {
+    fail calls.invalid("Question {i + 1} has more than one letter.")
+  }
+
+  cells.map(cell => if cell.is_blank() { "-" } else { cell }).join("")
+}
+
+fn describe(problems: [Text]) -> Text {
+  shown = min(problems.size, most_problems_shown)
+  var message = "Nothing was entered. {problems[..shown].join(" ")}"
+  if problems.size > shown { message += " In all, {problems.size} rows have problems." }
+  message
+}

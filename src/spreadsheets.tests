@@ -1,0 +1,39 @@
+import test_tabs
+import server/scenarios
+import ./main { play }
+import ./quiz { Quiz, empty_quiz, table_rows }
+
+with scenarios
+
+test "rows are read with or without a heading, and with answers in one cell or several" {
+  play(() => {
+    Quiz { id, chief } = empty_quiz()
+    rows = each(
+      "Name,E-mail,Answers\r\n\"Lee, Ann\",ann@example.com,AB-DA\r\n\r\n",
+      "Lee, Ann\tann@example.com\tA\tb\t\tD\tA",
+      "Lee, Ann; ANN@example.com ;AB- DA;;",
+    )
+    expect chief.send(Server.spreadsheets.enter(id, rows)) == 1
+    expect chief.send(Server.candidates.list(id)).map(it => it.entry)
+      == [Entry { name: "Lee, Ann", email: "ann@example.com", answers: "AB-DA" }]
+  })
+}
+
+test "if any row is wrong, none is entered, and each problem has its row" with test_tabs {
+  play(() => {
+    Quiz { id, chief } = empty_quiz()
+    tab = chief.open_tab("/exams/{id}/candidates")
+    tab.click("Import a spreadsheet")
+    ann = "Ann,ann@example.com,ABCDA"
+    tab.type("Rows", "{ann}\n\n{ann}\nBo,bo@example.com,A,BC,D,A")
+    tab.click("Import")
+    expect tab.is_visible(
+      "Nothing was entered. Row 3: ann@example.com has already been entered. Row 4: Question 2 has more than one letter."
+    )
+    expect chief.send(Server.candidates.list(id)).is_empty()
+
+    tab.type("Rows", ann)
+    tab.click("Import")
+    expect table_rows(tab) == ["Ann | ann@example.com | ABCDA | 10 / 10 | 100.0% | Merit"]
+  })
+}
