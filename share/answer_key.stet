@@ -1,4 +1,5 @@
 // The answer key, and how corrections change it.
+import json { Json }
 import ./paper { Answer, Choice, Marks, Paper }
 
 pub type Change = accept(Choice) | drop
@@ -9,6 +10,23 @@ pub type Reason = Text
 
 // Questions are numbered from 1, as they are on the paper.
 pub data Correction { question: Int, change: Change, reason: Reason }
+
+pub Correction is Json
+
+// This tells a correction from the others to the same exam, as in "7b" or "12drop".
+pub fn Correction.code(self) -> Text {
+  match @change {
+    :accept(choice) => "{@question}{choice.name}"
+    :drop => "{@question}drop"
+  }
+}
+
+pub fn Correction.title(self) -> Text {
+  match @change {
+    :accept(choice) => "Question {@question}: also accept {choice.letter()}"
+    :drop => "Question {@question}: drop"
+  }
+}
 
 // What the key says about one question.
 pub data KeyLine { accepted: List<Choice>, marks: Marks, is_dropped: Bool = false }

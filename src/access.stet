@@ -3,14 +3,13 @@
 import calls
 import server/backend { Staff, Tx }
 import server/private_rows { Private }
+import ../share/answer_key { Correction }
 import ../share/roles { Role }
 import ./records { Exam, Sheet }
 import ./state { State }
 
-pub fn check_gives_roles(staff: Staff) {
-  if staff.role < Role.chief.rank {
-    fail calls.forbidden("Only a chief examiner can give roles.")
-  }
+pub fn check_is_chief(tx: Tx, deed: Str) {
+  if tx.role < Role.chief.rank { fail calls.forbidden("Only a chief examiner can {deed}.") }
 }
 
 pub fn is_examiners_address(tx: Tx, email: Str) -> Bool {
@@ -66,4 +65,28 @@ pub fn Desk.candidates(self, db: State) -> List<Candidate> {
     email: stored.owner,
     sheet: @open(key, stored),
   })
+}
+
+pub data Drafted { correction: Correction, author_id: Text }
+
+// They're in the order of their questions.
+pub fn Desk.drafts(self, db: State) -> List<Drafted> {
+  rows = db.drafts.all().under(@exam_id).to_list()
+  drafts =
+    rows.map(((key, stored)) => Drafted { correction: @open(key, stored), author_id: stored.owner })
+  drafts.sorted_by(draft => draft.correction.question)
+}
+
+pub fn may_change_draft(user_id: Str, rank: Int, author_id: Str) -> Bool {
+  user_id == author_id or rank >= Role.chief.rank
+}
+
+pub fn Desk.draft_to_change(self, db: State, tx: Tx, code: Str) -> Drafted {
+  stored = db.drafts.get((@exam_id, code))
+    else fail calls.not_found("That draft has already been published or withdrawn.")
+  if not may_change_draft(tx.user_id, tx.role, stored.owner) {
+    fail calls.forbidden("Only its author or a chief examiner can change a draft.")
+  }
+
+  Drafted { correction: @open((@exam_id, code), stored), author_id: stored.owner }
 }

@@ -10,7 +10,13 @@ import ./access { Desk }
 import ./records { Details, Exam }
 import ./state { State }
 
-pub data Overview { key id: Text, details: Details, question_count: Int, candidate_count: Int }
+pub data Overview {
+  key id: Text,
+  details: Details,
+  question_count: Int,
+  candidate_count: Int,
+  draft_count: Int,
+}
 
 fn Overview.new(db: State, desk: Desk) -> Overview {
   Overview {
@@ -18,6 +24,7 @@ fn Overview.new(db: State, desk: Desk) -> Overview {
     details: desk.exam.details,
     question_count: desk.exam.paper.questions.size,
     candidate_count: db.sheets.count_under(desk.exam_id),
+    draft_count: db.drafts.count_under(desk.exam_id),
   }
 }
 
@@ -99,14 +106,23 @@ export mutation set_paper(
 ) -> Paper {
   desk = access.desk(db, staff, exam_id)
   exam = Exam { ..desk.exam, paper: change.over(desk.exam.paper) }
+  check_still_fits(db, desk, exam)
+  db.exams.put(exam_id, exam)
+  exam.paper
+}
+
+fn check_still_fits(db: State, desk: Desk, exam: Exam) {
   if desk.candidates(db).first_where(it => not exam.paper.fits(it.sheet.answers)) is some(misfit) {
     fail calls.invalid(
       "{misfit.sheet.name}'s answers wouldn't fit that paper. Remove the candidates whose answers don't fit, and enter them again afterward."
     )
   }
 
-  db.exams.put(exam_id, exam)
-  exam.paper
+  for draft in desk.drafts(db) {
+    if exam.objection_to(draft.correction.question, draft.correction.change) is not none {
+      fail calls.invalid("Withdraw the draft “{draft.correction.title()}” first.")
+    }
+  }
 }
 
 export mutation set_scale(
@@ -121,9 +137,12 @@ export mutation set_scale(
   scale
 }
 
-export mutation delete(staff: Staff, edit db: State, seen: Seen<Overview>) {
+// This takes other examiners' drafts with it, so it's for a chief.
+export mutation delete(staff: Staff, edit db: State, edit tx: Tx, seen: Seen<Overview>) {
+  access.check_is_chief(tx, "delete an exam")
   desk = access.desk(db, staff, seen.value.id)
   seen.check_unchanged(Overview(db, desk))
   db.exams.remove(desk.exam_id)
   for key in db.sheets.all().under(desk.exam_id).keys() { db.sheets.remove(key) }
+  for key in db.drafts.all().under(desk.exam_id).keys() { db.drafts.remove(key) }
 }

@@ -2,7 +2,9 @@ import test_tabs
 import server/scenarios { anonymous }
 import ./account { joined, signed_in }
 import ./main { play }
-import ./quiz { empty_quiz, quiz_details }
+import ./people { invited }
+import ./quiz { Quiz, accept_2c, empty_quiz, quiz_details, sat_quiz, three_grades }
+import ./drafts
 
 with scenarios
 
@@ -28,7 +30,7 @@ test "a key that can't be read is refused with the reason" {
 
 test "a screen that's out of date can't overwrite the key or delete the exam" {
   play(() => {
-    quiz.Quiz { id, chief } = empty_quiz()
+    Quiz { id, chief } = empty_quiz()
     (seen, first) =
       (chief.send(Server.exams.overview(id)), chief.send(Server.exams.setup(id)).paper)
     longer = Paper { ..first, questions: first.questions + [Question { answer: :b }] }
@@ -38,6 +40,19 @@ test "a screen that's out of date can't overwrite the key or delete the exam" {
     expect chief.send(Server.exams.set_paper(id, late)) fails e and e.code == "changed_elsewhere"
     expect chief.send(Server.exams.delete(Seen.of(seen))) fails e and e.code == "changed_elsewhere"
     expect chief.send(Server.exams.setup(id)).paper == longer
+  })
+}
+
+test "only a chief can delete an exam, and its sheets and drafts go with it" with test_tabs {
+  play(() => {
+    Quiz { id, chief } = sat_quiz()
+    (eve, _) = invited("eve", :examiner)
+    eve.send(accept_2c(id))
+    deleting = Server.exams.delete(Seen.of(eve.send(Server.exams.overview(id))))
+    expect not eve.open_tab("/exams/{id}/key").is_visible("Delete this exam")
+    expect eve.send(deleting) fails e and e.message == "Only a chief examiner can delete an exam."
+    chief.send(deleting)
+    expect eve.send(Server.drafts.list(id)) fails e and e.kind is :not_found
   })
 }
 
@@ -75,7 +90,7 @@ test "an examiner adds an exam, edits its key and boundaries, and deletes it" wi
 
 test "boundaries that are out of order, tied, repeated or leave a gap are refused" with test_tabs {
   play(() => {
-    quiz.Quiz { id, chief } = empty_quiz()
+    Quiz { id, chief } = empty_quiz()
     tab = chief.open_tab("/exams/{id}/key")
     (field, typed) = each(
       ("Boundary of grade 2", "75"),
@@ -86,6 +101,6 @@ test "boundaries that are out of order, tied, repeated or leave a gap are refuse
     tab.type(field, typed)
     tab.click("Save boundaries")
     expect tab.screen().contains("from the highest boundary down to one of 0%")
-    expect chief.send(Server.exams.setup(id)).scale == quiz.three_grades
+    expect chief.send(Server.exams.setup(id)).scale == three_grades
   })
 }

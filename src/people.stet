@@ -62,7 +62,7 @@ data Invitation { name: UserName, email: Text, role: Role }
 
 Invitation is backend.Change {
   fn save(self, staff: Staff, edit db: State, edit tx: Tx) {
-    if @role is not :candidate { access.check_gives_roles(staff) }
+    if @role is not :candidate { access.check_is_chief(tx, "give roles") }
     member = password_reset.invite(edit tx, @email, members.as_staff(staff), database)
     members.set_role(edit tx, member.id, @role.rank, members.as_staff(staff), database)
     db.profiles.put(member.id, Profile(@name, member.name))
@@ -76,7 +76,7 @@ export mutation withdraw(staff: Staff, edit db: State, edit tx: Tx, id: Text) {
 }
 
 export mutation set_role(staff: Staff, edit _db: State, edit tx: Tx, id: Text, role: Role) {
-  access.check_gives_roles(staff)
+  access.check_is_chief(tx, "give roles")
   members.set_role(edit tx, id, role.rank, members.as_staff(staff), database)
 }
 

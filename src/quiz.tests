@@ -1,11 +1,12 @@
 // The exam that most scenes use. It's small enough to mark by hand.
-import calls { Edit }
+import calls { Edit, ExportCall }
 import test_tabs { BrowserTab, css }
 import time
 import server/scenarios { TestClient }
 import ../share/grading { Grade, Scale }
 import ./account { signed_in }
 import ./candidates { Entry }
+import ./drafts
 import ./exams
 import ./records { Details }
 
@@ -50,4 +51,14 @@ pub fn table_rows(tab: BrowserTab) -> List<Text> {
   cells = tab.texts(css("tbody tr > *"))
   cells.chunks(tab.count(css("thead tr > *")))
     .map(row => row.filter(it => not it.is_blank()).join(" | "))
+}
+
+// This gives a mark to Cy and to Di.
+pub fn accept_2c(exam_id: Str) -> ExportCall<()> {
+  Server.drafts.add(exam_id, 2, :accept(:c), "B and C are both right.")
+}
+
+// This takes three marks from everyone but Bo, and leaves a total of 7.
+pub fn drop_4(exam_id: Str) -> ExportCall<()> {
+  Server.drafts.add(exam_id, 4, :drop, "None of the choices is right.")
 }

@@ -1,6 +1,6 @@
 // The rows that the server saves about exams.
 import time
-import ../share/answer_key { Key, KeyLine }
+import ../share/answer_key { Change, Key, KeyLine }
 import ../share/grading { Outcome, Scale }
 import ../share/paper { Answer, Paper }
 
@@ -15,6 +15,25 @@ pub data Details { title: Title, sat_on: time.Date }
 pub data Exam { details: Details, paper: Paper, scale: Scale }
 
 pub fn Exam.key(self) -> Key { answer_key.original_key(@paper) }
+
+// Says why this change can't be made to the key, or returns none if it can.
+pub fn Exam.objection_to(self, question: Int, change: Change) -> Text? {
+  key = @key()
+  if not (1 <= question <= key.size) { return "There's no question {question}." }
+  line = key[question - 1]
+  if line.is_dropped { return "Question {question} has already been dropped." }
+
+  :accept(choice) = change else return none
+  if Int(choice) >= @paper.choice_count {
+    return "Question {question} has no choice {choice.letter()}."
+  }
+
+  if line.accepted.has(choice) {
+    return "Question {question} already accepts {choice.letter()}."
+  }
+
+  none
+}
 
 // One candidate's answer sheet.
 pub data Sheet { name: PersonName, answers: List<Answer> }

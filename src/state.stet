@@ -3,6 +3,7 @@ import server/members
 import server/private_rows { Private }
 import server/saved_state
 import server/store
+import ../share/answer_key { Correction }
 import ../share/roles { Role }
 import ./records { Exam, PersonName, Sheet }
 
@@ -28,6 +29,9 @@ pub type State {
   // By exam and id. A sheet's owner is an email address, since its candidate may not have joined.
   pub sheets: store.Table<(Text, Text), Private<Sheet>, store.InMemory, SheetIndexes> =
     store.Table(),
+
+  // By exam and code. A draft's owner is the examiner who wrote it.
+  pub drafts: store.Table<(Text, Text), Private<Correction>> = store.Table(),
 }
 
 pub State is store.Tables
@@ -54,7 +58,7 @@ pub State is saved_state.Stored {
 
   // This runs after every change. If a rule is broken, nothing is saved.
   fn rules(before: State, after: State, edit tx: saved_state.Tx) {
-    State { profiles, exams, sheets } = after
+    State { profiles, exams, sheets, drafts } = after
     is_examiner = tx.role >= Role.examiner.rank
 
     own_profile = profiles.all_changes(before.profiles, (id, _, _) => id == tx.user_id)
@@ -62,21 +66,25 @@ pub State is saved_state.Stored {
 
     by_examiner = exams.all_changes(before.exams, (_, _, _) => is_examiner)
       and sheets.all_changes(before.sheets, (_, _, _) => is_examiner)
+      and drafts.all_changes(before.drafts, (_, _, _) => is_examiner)
     kept_by_examiner = tx.keeps_rule("only an examiner works on an exam", by_examiner)
     proved require kept_by_examiner
+
+    is_chief = tx.role >= Role.chief.rank
+    by_author = drafts.all_old_rows(before.drafts, draft => draft.owner == tx.user_id or is_chief)
+    kept_by_author = tx.keeps_rule("only its author or a chief changes a draft", by_author)
+    proved require kept_by_author
   }
 
   // These are also tested on the rows that a new version of the server starts with.
   fn invariants(before: State, after: State, edit checks: saved_state.Checks) {
-    State { exams, sheets, .. } = after
-    has_exam = sheets.all_changes(
-      before.sheets,
-      (key, _, sheet) => sheet is none or exams.has(key.0),
-    )
-      and exams.all_changes(
-        before.exams,
-        (id, _, _) => exams.has(id) or sheets.count_under(id) == 0,
-      )
-    checks.guard_rule("a sheet belongs to an exam", has_exam)
+    State { exams, sheets, drafts, .. } = after
+    has_exam = sheets.all_changes(before.sheets, (key, _, row) => row is none or exams.has(key.0))
+      and drafts.all_changes(before.drafts, (key, _, row) => row is none or exams.has(key.0))
+    none_left_behind = exams.all_changes(before.exams, (id, _, exam) => {
+      exam is not none or (sheets.count_under(id) == 0 and drafts.count_under(id) == 0)
+    })
+
+    checks.guard_rule("sheets and drafts belong to an exam", has_exam and none_left_behind)
   }
 }

@@ -53,8 +53,18 @@ test "a candidate can't change their own answers" {
     == "only an examiner works on an exam"
 }
 
-test "a sheet belongs to an exam" {
-  rule = "a sheet belongs to an exam"
+test "sheets and drafts belong to an exam" {
+  rule = "sheets and drafts belong to an exam"
   expect broken_rule(State {}, :chief, db => put_sheet(edit db, anns_sheet())) == rule
   expect broken_rule(unreleased(), :chief, db => db.exams.remove("quiz")) == rule
+}
+
+const drop_first = Correction { question: 1, change: :drop, reason: "None is right." }
+
+test "only its author or a chief changes a draft" {
+  (author, role) = (each("bo", "eve"), each(Role.examiner, Role.chief))
+  var drafted = unreleased()
+  drafted.drafts.put(("quiz", "1drop"), Private(author, drop_first))
+  broken = broken_rule(drafted, role, db => db.drafts.remove(("quiz", "1drop")))
+  expect (broken is none) == (author == "bo" or role is :chief)
 }

@@ -2,12 +2,14 @@
 import calls
 import router
 import widgets/dialog
+import ../../src/account
 import ../../src/exams { Overview }
 import ./exam_frame { ExamFrame }
 import ./setup_forms { DetailsForm, PaperForm, ScaleForm }
 
 view KeyScreen(exam_id: Text) at "/exams/{exam_id}/key" in ExamFrame {
   live exam = await Server.exams.overview(exam_id)
+  live me = await Server.account.me()
   live setup = await Server.exams.setup(exam_id)
 
   <div class="with-aside">
@@ -15,7 +17,7 @@ view KeyScreen(exam_id: Text) at "/exams/{exam_id}/key" in ExamFrame {
     <div class="stack">
       <ScaleForm exam_id={exam_id} saved={@setup.scale}/>
       <DetailsForm exam={@exam}/>
-      <DeleteButton exam={@exam}/>
+      if @me.role is :chief { <DeleteButton exam={@exam}/> }
     </div>
   </div>
 }

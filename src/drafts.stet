@@ -1,0 +1,69 @@
+// Drafting corrections. Only examiners see a draft, and it changes no result until it's published.
+import calls { Edit, Seen }
+import server/backend { Staff, Tx }
+import server/private_rows { Private }
+import ../share/answer_key { Change, Correction, Reason }
+import ./access { Drafted }
+import ./account
+import ./state { State }
+
+pub data ListedDraft { draft: Drafted, author: Text, may_change: Bool }
+
+export query list(staff: Staff, db: State, exam_id: Text) -> List<ListedDraft> {
+  access.desk(db, staff, exam_id).drafts(db).map(draft => ListedDraft {
+    draft,
+    author: account.name_of(db, draft.author_id),
+    may_change: access.may_change_draft(staff.id, staff.role, draft.author_id),
+  })
+}
+
+export mutation add(
+  staff: Staff,
+  edit db: State,
+  edit tx: Tx,
+  exam_id: Text,
+  question: Int,
+  change: Change,
+  reason: Reason,
+) {
+  desk = access.desk(db, staff, exam_id)
+  if desk.exam.objection_to(question, change) is some(objection) { fail calls.invalid(objection) }
+
+  correction = Correction { question, change, reason }
+  key: (Text, Text) = (exam_id, correction.code())
+  if db.drafts.has(key) {
+    fail calls.invalid("Someone has already drafted that correction.")
+  }
+
+  db.drafts.insert(key, Private(tx.user_id, correction))
+}
+
+export mutation reword(
+  staff: Staff,
+  edit db: State,
+  edit tx: Tx,
+  exam_id: Text,
+  code: Text,
+  change: Edit<Reason>,
+) -> Reason {
+  saved = access.desk(db, staff, exam_id).draft_to_change(db, tx, code)
+  reason = change.over(saved.correction.reason)
+  db.drafts.put((exam_id, code), Private(saved.author_id, Correction {
+    ..saved.correction,
+    reason,
+  }))
+
+  reason
+}
+
+export mutation withdraw(
+  staff: Staff,
+  edit db: State,
+  edit tx: Tx,
+  exam_id: Text,
+  seen: Seen<Drafted>,
+) {
+  code = seen.value.correction.code()
+  seen.check_unchanged(access.desk(db, staff, exam_id).draft_to_change(db, tx, code))
+  db.drafts.remove((exam_id, code))
+}
