@@ -51,7 +51,14 @@ export mutation update(
   (address, answers) = (read_address(entry), read_answers(desk, entry))
   if address != saved.email { check_can_be_entered(db, tx, desk, address) }
 
-  sheet = Sheet { name: entry.name, answers }
+  if saved.sheet.is_released() {
+    access.check_is_chief(tx, "edit a candidate whose result has been released")
+    if answers != saved.sheet.answers {
+      fail calls.invalid("Their result has been released, so their answers can't be changed.")
+    }
+  }
+
+  sheet = Sheet { ..saved.sheet, name: entry.name, answers }
   db.sheets.put((exam_id, id), Private(address, sheet))
   Entry(Candidate { id, email: address, sheet })
 }
@@ -65,7 +72,15 @@ export mutation remove(
   desk = access.desk(db, staff, exam_id)
   saved = seen.value.map(((id, _)) => desk.candidate(db, id))
   seen.check_unchanged(saved.map(candidate => (candidate.id, Entry(candidate))))
-  for candidate in saved { db.sheets.remove((exam_id, candidate.id)) }
+  for candidate in saved {
+    if candidate.sheet.is_released() {
+      fail calls.invalid(
+        "{candidate.sheet.name}'s result has been released, so they can't be removed."
+      )
+    }
+
+    db.sheets.remove((exam_id, candidate.id))
+  }
 }
 
 pub fn enter(edit db: State, edit tx: Tx, desk: Desk, entry: Entry) {

@@ -56,6 +56,7 @@ export mutation reword(
   reason
 }
 
+// allow(mass-assignment): The draft that's sent is only compared.
 export mutation withdraw(
   staff: Staff,
   edit db: State,

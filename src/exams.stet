@@ -105,6 +105,7 @@ export mutation set_paper(
   change: Edit<Paper>,
 ) -> Paper {
   desk = access.desk(db, staff, exam_id)
+  check_not_released(desk.exam, "the key can only be changed by a correction")
   exam = Exam { ..desk.exam, paper: change.over(desk.exam.paper) }
   check_still_fits(db, desk, exam)
   db.exams.put(exam_id, exam)
@@ -132,6 +133,7 @@ export mutation set_scale(
   change: Edit<Scale>,
 ) -> Scale {
   desk = access.desk(db, staff, exam_id)
+  check_not_released(desk.exam, "the boundaries can't be changed")
   scale = change.over(desk.exam.scale)
   db.exams.put(exam_id, Exam { ..desk.exam, scale })
   scale
@@ -141,8 +143,15 @@ export mutation set_scale(
 export mutation delete(staff: Staff, edit db: State, edit tx: Tx, seen: Seen<Overview>) {
   access.check_is_chief(tx, "delete an exam")
   desk = access.desk(db, staff, seen.value.id)
+  check_not_released(desk.exam, "this exam can't be deleted")
   seen.check_unchanged(Overview(db, desk))
   db.exams.remove(desk.exam_id)
   for key in db.sheets.all().under(desk.exam_id).keys() { db.sheets.remove(key) }
   for key in db.drafts.all().under(desk.exam_id).keys() { db.drafts.remove(key) }
+}
+
+fn check_not_released(exam: Exam, consequence: Str) {
+  if exam.is_released() {
+    fail calls.invalid("Results have been released, so {consequence}.")
+  }
 }

@@ -1,7 +1,7 @@
 // The rows that the server saves about exams.
 import time
-import ../share/answer_key { Change, Key, KeyLine }
-import ../share/grading { Outcome, Scale }
+import ../share/answer_key { Change, Correction, Key, KeyLine }
+import ../share/grading { Grade, Outcome, Scale }
 import ../share/paper { Answer, Paper }
 
 pub type PersonName = Text
@@ -12,9 +12,21 @@ pub type Title = Text
 
 pub data Details { title: Title, sat_on: time.Date }
 
-pub data Exam { details: Details, paper: Paper, scale: Scale }
+// One publication of the key and the results. They're numbered from 1.
+pub data Release { corrections: List<Correction>, published_at: Moment, chief_id: Text }
 
-pub fn Exam.key(self) -> Key { answer_key.original_key(@paper) }
+// No key is saved but the paper's, so a key can't disagree with the corrections that explain it.
+pub data Exam { details: Details, paper: Paper, scale: Scale, releases: List<Release> = [] }
+
+pub fn Exam.is_released(self) -> Bool { not @releases.is_empty() }
+
+// The key as this release left it. That of release 0 is the paper's own.
+pub fn Exam.key_at(self, release: Int) -> Key {
+  corrections = @releases[..release].flat_map(it => it.corrections)
+  answer_key.corrected(answer_key.original_key(@paper), corrections)
+}
+
+pub fn Exam.key(self) -> Key { @key_at(@releases.size) }
 
 // Says why this change can't be made to the key, or returns none if it can.
 pub fn Exam.objection_to(self, question: Int, change: Change) -> Text? {
@@ -35,10 +47,26 @@ pub fn Exam.objection_to(self, question: Int, change: Change) -> Text? {
   none
 }
 
-// One candidate's answer sheet.
-pub data Sheet { name: PersonName, answers: List<Answer> }
+// What one release gave a candidate.
+pub data Result { release: Int, outcome: Outcome }
+
+// One candidate's answer sheet. It has a result from each release since it was entered.
+pub data Sheet { name: PersonName, answers: List<Answer>, results: List<Result> = [] }
+
+pub fn Sheet.is_released(self) -> Bool { not @results.is_empty() }
+
+pub fn Sheet.released_grade(self) -> Grade? {
+  // The rules and the marking both call this, so only its own claim would notice a mistake in it.
+  claim if @results.is_empty() {
+    result is none
+  } else {
+    result == @results[@results.size - 1].outcome.grade
+  }
+
+  @results.last()?.outcome.grade
+}
 
 // What the candidate would be given if this key were released now.
 pub fn Sheet.outcome_under(self, key: [KeyLine], scale: Scale) -> Outcome {
-  grading.outcome(scale, grading.score(key, @answers), none)
+  grading.outcome(scale, grading.score(key, @answers), @released_grade())
 }

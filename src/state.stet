@@ -1,4 +1,6 @@
-// What the server saves, and the rules that every change has to follow.
+// What the server saves. rules.stet has the rules that every change has to follow.
+part rules
+
 import server/members
 import server/private_rows { Private }
 import server/saved_state
@@ -6,6 +8,7 @@ import server/store
 import ../share/answer_key { Correction }
 import ../share/roles { Role }
 import ./records { Exam, PersonName, Sheet }
+import ./release_rules { release_count, result_count }
 
 // `email` is the confirmed address that they sign in with, in lower case.
 pub data Profile { name: PersonName, email: Text }
@@ -58,22 +61,9 @@ pub State is saved_state.Stored {
 
   // This runs after every change. If a rule is broken, nothing is saved.
   fn rules(before: State, after: State, edit tx: saved_state.Tx) {
-    State { profiles, exams, sheets, drafts } = after
-    is_examiner = tx.role >= Role.examiner.rank
-
-    own_profile = profiles.all_changes(before.profiles, (id, _, _) => id == tx.user_id)
-    tx.guard_rule("only an examiner sets up someone else's account", own_profile or is_examiner)
-
-    by_examiner = exams.all_changes(before.exams, (_, _, _) => is_examiner)
-      and sheets.all_changes(before.sheets, (_, _, _) => is_examiner)
-      and drafts.all_changes(before.drafts, (_, _, _) => is_examiner)
-    kept_by_examiner = tx.keeps_rule("only an examiner works on an exam", by_examiner)
-    proved require kept_by_examiner
-
-    is_chief = tx.role >= Role.chief.rank
-    by_author = drafts.all_old_rows(before.drafts, draft => draft.owner == tx.user_id or is_chief)
-    kept_by_author = tx.keeps_rule("only its author or a chief changes a draft", by_author)
-    proved require kept_by_author
+    check_who_changed(before, after, edit tx)
+    check_past_is_kept(before, after, edit tx)
+    check_new_releases(before, after, edit tx)
   }
 
   // These are also tested on the rows that a new version of the server starts with.

@@ -1,7 +1,9 @@
 // These tests break each rule on purpose. The mutations never do, so nothing else would notice if a
 // rule were weakened or removed.
+import ../share/grading { Grade, Outcome, Score }
 import ../share/paper { Paper, Question }
-import ./quiz { quiz_details, three_grades }
+import ./quiz { merit, pass, quiz_details, three_grades }
+import ./records { Release, Result }
 
 fn new_exam() -> Exam {
   questions: List<Question> = [Question { answer: :a }, Question { answer: :b }]
@@ -67,4 +69,96 @@ test "only its author or a chief changes a draft" {
   drafted.drafts.put(("quiz", "1drop"), Private(author, drop_first))
   broken = broken_rule(drafted, role, db => db.drafts.remove(("quiz", "1drop")))
   expect (broken is none) == (author == "bo" or role is :chief)
+}
+
+// ## Releases
+
+fn edit_exam(edit db: State, make_edit: fn(edit Exam)) { _ = db.exams.update("quiz", make_edit) }
+
+fn edit_sheet(edit db: State, make_edit: fn(edit Sheet)) {
+  var sheet = look_inside(db.sheets.get(anns_key)) else panic("Ann has a sheet")
+  make_edit(edit sheet)
+  put_sheet(edit db, sheet)
+}
+
+fn add_release(edit db: State, corrections: List<Correction>) {
+  release = Release { corrections, published_at: Moment.epoch(), chief_id: "bo" }
+  edit_exam(edit db, exam => exam.releases.push(release))
+}
+
+fn add_result(edit db: State, score: Score, grade: Grade, is_held: Bool = false) {
+  outcome = Outcome { score, grade, is_held }
+  edit_sheet(edit db, sheet => sheet.results.push(Result {
+    release: sheet.results.size + 1,
+    outcome,
+  }))
+}
+
+const half = Score { marks: 1, out_of: 2 }
+
+fn release_first(edit db: State, grade: Grade) {
+  add_release(edit db, [])
+  add_result(edit db, half, grade)
+}
+
+fn released() -> State {
+  var db = unreleased()
+  release_first(edit db, pass)
+  db
+}
+
+test "only a chief publishes" {
+  expect broken_rule(unreleased(), :chief, db => release_first(edit db, pass)) is none
+  expect broken_rule(unreleased(), :examiner, db => release_first(edit db, pass))
+    == "only a chief publishes"
+}
+
+test "only a chief moves a result to another address" {
+  moved = Private(
+    "eve@example.com",
+    look_inside(released().sheets.get(anns_key)) else panic("it's there"),
+  )
+  expect broken_rule(released(), :chief, db => db.sheets.put(anns_key, moved)) is none
+  expect broken_rule(released(), :examiner, db => db.sheets.put(anns_key, moved))
+    == "only a chief moves a result to another address"
+}
+
+test "a released grade is never lowered" {
+  is_held = each(true, false)
+  broken = broken_rule(released(), :chief, db => {
+    add_release(edit db, [drop_first])
+    grade = if is_held { pass } else { three_grades[2] }
+    add_result(edit db, Score { marks: 0, out_of: 1 }, grade, is_held)
+  })
+
+  expect broken == if is_held { none } else { some("a released grade is never lowered") }
+}
+
+test "what's released is never rewritten" {
+  attempt = each(0..5)
+  broken = broken_rule(released(), :chief, db => match attempt {
+    0 => edit_exam(edit db, exam => { exam.paper.questions[0].answer = :c })
+    1 => edit_exam(edit db, exam => { exam.scale = three_grades[1..] })
+    2 => edit_exam(edit db, exam => exam.releases[0].corrections.push(drop_first))
+    3 => edit_sheet(edit db, sheet => { sheet.answers[0] = none })
+    else => edit_sheet(edit db, sheet => { sheet.results[0].outcome.grade = merit })
+  })
+
+  expect broken == "what's released is never rewritten"
+}
+
+test "the key and the results are released together" {
+  rule = "the key and the results are released together"
+  expect broken_rule(unreleased(), :chief, db => add_release(edit db, [])) == rule
+  expect broken_rule(unreleased(), :chief, db => add_result(edit db, half, pass)) == rule
+  expect broken_rule(unreleased(), :chief, db => release_first(edit db, merit)) == rule
+}
+
+test "at least one question counts" {
+  broken = broken_rule(released(), :chief, db => {
+    add_release(edit db, [drop_first, Correction { ..drop_first, question: 2 }])
+    add_result(edit db, Score { marks: 0, out_of: 0 }, pass, is_held: true)
+  })
+
+  expect broken == "at least one question counts"
 }

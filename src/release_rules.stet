@@ -1,0 +1,47 @@
+// What the rules ask of an exam or a sheet that has changed. A row is none before it's added, and
+// after it's removed.
+import ../share/grading
+import ./records { Exam, Result, Sheet }
+
+pub fn release_count(exam: Exam?) -> Int { exam?.releases.size else 0 }
+
+pub fn result_count(sheet: Sheet?) -> Int { sheet?.results.size else 0 }
+
+pub fn keeps_grade(before: Sheet?, after: Sheet?) -> Bool {
+  released = before?.released_grade() else return true
+  after?.released_grade() is some(grade) and grade.from >= released.from
+}
+
+pub fn keeps_exams_past(before: Exam?, after: Exam?) -> Bool {
+  earlier = before else return true
+  if not earlier.is_released() { return true }
+
+  later = after else return false
+  later.paper == earlier.paper
+    and later.scale == earlier.scale
+    and later.releases.size >= earlier.releases.size
+    and later.releases[..earlier.releases.size] == earlier.releases
+}
+
+pub fn keeps_sheets_past(before: Sheet?, after: Sheet?) -> Bool {
+  earlier = before else return true
+  if not earlier.is_released() { return true }
+
+  later = after else return false
+  later.answers == earlier.answers
+    and later.results.size >= earlier.results.size
+    and later.results[..earlier.results.size] == earlier.results
+}
+
+// Whether each of these sheets, as it was and as it is, has gained just the result that the exam's
+// latest key gives it.
+pub fn are_all_marked(exam: Exam, sheets: [(Sheet?, Sheet?)]) -> Bool {
+  key = exam.key()
+  sheets.all(pair => {
+    (some(earlier), some(later)) = pair else return false
+    if not exam.paper.fits(later.answers) { return false }
+    outcome =
+      grading.outcome(exam.scale, grading.score(key, later.answers), earlier.released_grade())
+    later.results == earlier.results + [Result { release: exam.releases.size, outcome }]
+  })
+}
