@@ -1,5 +1,5 @@
 // The exam that most scenes use. It's small enough to mark by hand.
-import calls { Edit, ExportCall }
+import calls { Edit, ExportCall, Seen }
 import test_tabs { BrowserTab, css }
 import time
 import server/scenarios { TestClient }
@@ -8,6 +8,7 @@ import ./account { signed_in }
 import ./candidates { Entry }
 import ./drafts
 import ./exams
+import ./publishing
 import ./records { Details }
 
 pub data Quiz { id: Text, chief: TestClient }
@@ -61,4 +62,19 @@ pub fn accept_2c(exam_id: Str) -> ExportCall<()> {
 // This takes three marks from everyone but Bo, and leaves a total of 7.
 pub fn drop_4(exam_id: Str) -> ExportCall<()> {
   Server.drafts.add(exam_id, 4, :drop, "None of the choices is right.")
+}
+
+// The call that publishes what the preview shows now.
+pub fn Quiz.publishing(self, left_out: List<Text> = []) -> ExportCall<()> {
+  preview = @chief.send(Server.publishing.preview(@id, left_out))
+  codes = preview.regrade.corrections.map(it => it.code())
+  Server.publishing.publish(@id, codes, Seen.of(preview.fingerprint))
+}
+
+pub fn Quiz.publish(self) { @chief.send(@publishing()) }
+
+pub fn released_quiz() -> Quiz {
+  made = sat_quiz()
+  made.publish()
+  made
 }

@@ -7,6 +7,7 @@ import ./candidates
 import ./drafts
 import ./exams
 import ./people
+import ./publishing
 import ./reset
 import ./spreadsheets
 import ./state { database }
@@ -25,6 +26,7 @@ pub fn add(edit router: backend.Router) {
   drafts.add_routes(edit router)
   exams.add_routes(edit router)
   people.add_routes(edit router)
+  publishing.add_routes(edit router)
   reset.add_routes(edit router)
   spreadsheets.add_routes(edit router)
   backend.add_sign_out(edit router, database)

@@ -1,0 +1,149 @@
+import calls { Edit }
+import tasks
+import server/scenarios { kill, start }
+import ./candidates
+import ./drafts
+import ./exams
+import ./main { play }
+import ./people { invited }
+import ./quiz { Quiz, accept_2c, drop_4, empty_quiz, entry_for, released_quiz, sat_quiz }
+
+with scenarios
+
+// Ann's, Bo's, Cy's and Di's.
+fn standings(exam: Quiz) -> List<Text> {
+  exam.chief.send(Server.candidates.list(exam.id)).map(listed => {
+    held = if listed.outcome.is_held { " held" } else { "" }
+    "{listed.percent} {listed.outcome.grade.name}{held}"
+  })
+}
+
+fn next_release(exam: Quiz) -> Int {
+  exam.chief.send(Server.publishing.preview(exam.id, [])).regrade.release
+}
+
+test "a released grade is held through later releases and a restart, and can still rise" {
+  play(() => {
+    exam = released_quiz()
+    exam.chief.send(drop_4(exam.id))
+    exam.publish()
+    expect standings(exam) == ["100.0 Merit", "100.0 Merit", "42.9 Pass held", "0.0 Fail"]
+
+    kill()
+    start([])
+    exam.chief.send(Server.drafts.add(exam.id, 1, :drop, "It was misprinted."))
+    exam.publish()
+    expect standings(exam)[2] == "33.3 Pass held"
+
+    exam.chief.send(Server.drafts.add(exam.id, 5, :accept(:b), "B is right too."))
+    exam.publish()
+    expect standings(exam) == ["100.0 Merit", "100.0 Merit", "83.3 Merit", "50.0 Pass"]
+  })
+}
+
+test "a grade that was never released isn't held" {
+  play(() => {
+    exam = sat_quiz()
+    exam.chief.send(drop_4(exam.id))
+    exam.publish()
+    expect standings(exam)[2] == "42.9 Fail"
+  })
+}
+
+test "only a chief can publish" {
+  play(() => {
+    exam = sat_quiz()
+    expect invited("eve", :examiner).0.send(exam.publishing()) fails e
+      and e.message == "Only a chief examiner can publish."
+    expect invited("ann").0.send(exam.publishing()) fails e and e.kind is :forbidden
+  })
+}
+
+test "nothing is published if an answer, a boundary or a draft has changed since the preview" {
+  play(() => {
+    exam = sat_quiz()
+    Quiz { id, chief } = exam
+    chief.send(accept_2c(id))
+    as_previewed = exam.publishing()
+    (scale, draft) =
+      (chief.send(Server.exams.setup(id)).scale, chief.send(Server.drafts.list(id))[0].draft)
+    match each(0..4) {
+      0 => chief.send(Server.candidates.add(id, entry_for("Ed", "AAAAA")))
+      1 => _ = chief.send(Server.exams.set_scale(id, Edit.of(scale, scale[1..])))
+      2 => _ = chief.send(Server.drafts.reword(id, "2c", Edit.of(draft.correction.reason, "Oops.")))
+      else => chief.send(Server.drafts.withdraw(id, Seen.of(draft)))
+    }
+
+    expect chief.send(as_previewed) fails e and e.message == out_of_date
+    expect next_release(exam) == 1
+  })
+}
+
+test "a draft that's left out stays a draft, unless its question is dropped" {
+  play(() => {
+    exam = released_quiz()
+    Quiz { id, chief } = exam
+    accept_4c = Server.drafts.add(id, 4, :accept(:c), "C is closest.")
+    for call in [accept_2c(id), drop_4(id), copy accept_4c] { chief.send(call) }
+    expect exam.publish() fails e and e.message.starts_with("Question 4 can't both be dropped")
+
+    chief.send(exam.publishing(left_out: ["2c", "4c"]))
+    expect chief.send(Server.drafts.list(id)).map(it => it.draft.correction.code()) == ["2c"]
+    expect chief.send(accept_4c) fails e and e.message == "Question 4 has already been dropped."
+  })
+}
+
+test "a release needs candidates, something new, and a question that counts" {
+  play(() => {
+    expect empty_quiz().publish() fails e and e.message == "Enter the candidates' answers first."
+    exam = released_quiz()
+    expect exam.publish() fails e and e.message == "There's nothing new to publish."
+    for question in 1..=5 {
+      exam.chief.send(Server.drafts.add(exam.id, question, :drop, "Bad."))
+    }
+
+    expect exam.publish() fails e and e.message == "At least one question has to count."
+  })
+}
+
+test "a release fixes the key, the boundaries and the answers" {
+  play(() => {
+    Quiz { id, chief } = released_quiz()
+    (setup, di) = (chief.send(Server.exams.setup(id)), chief.send(Server.candidates.list(id))[3])
+    for reply in [
+      chief.post_call(Server.exams.set_paper(id, Edit.of(setup.paper, setup.paper))),
+      chief.post_call(Server.exams.set_scale(id, Edit.of(setup.scale, setup.scale[1..]))),
+      chief.post_call(Server.exams.delete(Seen.of(chief.send(Server.exams.overview(id))))),
+      chief.post_call(
+        Server.candidates.update(id, di.id, Edit.of(di.entry, entry_for("Di", "ABCDA")))
+      ),
+      chief.post_call(Server.candidates.remove(id, Seen.of([(di.id, di.entry)]))),
+    ] {
+      expect reply.status() == 400 and reply.contains("been released, so")
+    }
+  })
+}
+
+test "of two chiefs who publish at once, one succeeds" {
+  play(() => {
+    exam = released_quiz()
+    exam.chief.send(accept_2c(exam.id))
+    (chiefs, call) = ([copy exam.chief, invited("eve", :chief).0], exam.publishing())
+    replies = simulate(only: [], () => tasks.map_index(2, i => chiefs[i].post_call(call)))
+    expect replies.count(reply => reply.status() == 200) == 1
+    expect next_release(exam) == 3
+  })
+}
+
+test "a release is saved whole and once, even if the server crashes or its disk fails" {
+  set_time_limit(5m)
+  play(() => {
+    exam = released_quiz()
+    exam.chief.send(drop_4(exam.id))
+    (same_caller, call) = (exam.chief.with_header("idempotency-key", "release"), exam.publishing())
+    _ = simulate(() => same_caller.post_call(call))
+    same_caller.send(call)
+    expect next_release(exam) == 3
+    expect standings(exam) == ["100.0 Merit", "100.0 Merit", "42.9 Pass held", "0.0 Fail"]
+  })
+}

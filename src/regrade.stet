@@ -1,0 +1,96 @@
+// What a set of corrections would do to each candidate. Nothing here is saved.
+import fields
+import json { Json }
+import ../share/answer_key { Correction, Key }
+import ../share/grading { Grade, Outcome, Percent, Score }
+import ./access { Candidate }
+import ./records { Exam }
+
+// `held` is for someone who would fall below a grade that they've been given, and so keeps it.
+pub type Effect = down | held | up | same
+
+pub fn effect(before: Outcome, after: Outcome) -> Effect {
+  if after.grade.from > before.grade.from { return :up }
+  if after.grade.from < before.grade.from { return :down }
+  if after.is_held and not before.is_held { :held } else { :same }
+}
+
+pub data Move {
+  key id: Text,
+  name: Text,
+  email: Text,
+  before: Outcome,
+  after: Outcome,
+  effect: Effect,
+}
+
+pub Move is fields.Fields
+
+// How many candidates have a grade.
+pub data GradeCount { grade: Grade, before: Int, after: Int }
+
+pub data Regrade {
+  release: Int,
+  corrections: List<Correction>,
+  new_key: Key,
+  moves: List<Move>,
+  grades: List<GradeCount>,
+  mean_before: Percent,
+  mean_after: Percent,
+  first_result_count: Int,
+}
+
+pub Regrade is Json
+
+pub fn Regrade.new(exam: Exam, candidates: [Candidate], corrections: [Correction]) -> Regrade {
+  old_key = exam.key()
+  new_key = answer_key.corrected(old_key, corrections)
+  moves = candidates.map(candidate => {
+    Candidate { id, email, sheet } = candidate
+    before = sheet.outcome_under(old_key, exam.scale)
+    after = sheet.outcome_under(new_key, exam.scale)
+    Move { id, name: sheet.name, email, before, after, effect: effect(before, after) }
+  })
+
+  Regrade {
+    release: exam.releases.size + 1,
+    corrections,
+    new_key,
+    grades: exam.scale.map(grade => count_with(grade, moves)),
+    mean_before: mean(moves.map(move => move.before.score)),
+    mean_after: mean(moves.map(move => move.after.score)),
+    first_result_count: candidates.count(candidate => not candidate.sheet.is_released()),
+    moves,
+  }
+}
+
+fn count_with(grade: Grade, moves: [Move]) -> GradeCount {
+  GradeCount {
+    grade,
+    before: moves.count(move => move.before.grade == grade),
+    after: moves.count(move => move.after.grade == grade),
+  }
+}
+
+// This goes back to the marks, since a mean of rounded percentages would be rounded twice.
+pub fn mean(scores: [Score]) -> Percent {
+  grading.percent(scores.sum(score => score.marks), scores.sum(score => score.out_of))
+}
+
+// The mean of 0.0% and 66.7% would be 33.4%.
+expect mean([Score { marks: 0, out_of: 3 }, Score { marks: 2, out_of: 3 }]) == 33.3
+
+// Says why this can't be published, or returns none if it can.
+pub fn Regrade.obstacle(self) -> Text? {
+  if @moves.is_empty() { return "Enter the candidates' answers first." }
+  if @corrections.is_empty() and @first_result_count == 0 {
+    return "There's nothing new to publish."
+  }
+
+  if @new_key.all(line => line.is_dropped) { return "At least one question has to count." }
+
+  clash = try @corrections.first_where(
+    it => it.change is not :drop and @new_key[it.question - 1].is_dropped
+  )
+  "Question {clash.question} can't both be dropped and accept another choice. Untick one."
+}
