@@ -6,6 +6,12 @@ pub data Unreadable { message: Text }
 
 // Spaces and commas are only there to help the eye.
 pub fn read_answers(text: Str, choice_count: Int) -> List<Answer> {
+  claim if succeeds {
+    every answer in result {
+      if answer is some(given) { Int(given) < choice_count }
+    }
+  }
+
   var answers = List<Answer>()
   for character in text.chars {
     if character.is_space() or character == ',' { continue }

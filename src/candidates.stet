@@ -73,14 +73,19 @@ export mutation remove(
   saved = seen.value.map(((id, _)) => desk.candidate(db, id))
   seen.check_unchanged(saved.map(candidate => (candidate.id, Entry(candidate))))
   for candidate in saved {
-    if candidate.sheet.is_released() {
-      fail calls.invalid(
-        "{candidate.sheet.name}'s result has been released, so they can't be removed."
-      )
-    }
+    invariant state.leaves_released_sheets(old db.sheets, db.sheets)
 
-    db.sheets.remove((exam_id, candidate.id))
+    remove_sheet(edit db, desk, candidate.id)
   }
+}
+
+pub fn remove_sheet(edit db: State, desk: Desk, id: Str) {
+  sheet = desk.candidate(db, id).sheet
+  if sheet.is_released() {
+    fail calls.invalid("{sheet.name}'s result has been released, so they can't be removed.")
+  }
+
+  db.sheets.remove((desk.exam_id, id))
 }
 
 pub fn enter(edit db: State, edit tx: Tx, desk: Desk, entry: Entry) {

@@ -7,6 +7,7 @@ import ../share/grading { Grade, Scale }
 import ../share/letters
 import ../share/paper { ChoiceCount, Paper, Question, Questions }
 import ./access { Desk }
+import ./candidates
 import ./records { Details, Exam }
 import ./state { State }
 
@@ -45,13 +46,15 @@ export query setup(staff: Staff, db: State, exam_id: Text) -> Setup {
   Setup { paper: desk.exam.paper, scale: desk.exam.scale }
 }
 
-const usual_scale: Scale = [
-  Grade { name: "A", from: 80 },
-  Grade { name: "B", from: 70 },
-  Grade { name: "C", from: 60 },
-  Grade { name: "D", from: 50 },
-  Grade { name: "F", from: 0 },
-]
+fn usual_scale() -> Scale {
+  [
+    Grade { name: "A", from: 80 },
+    Grade { name: "B", from: 70 },
+    Grade { name: "C", from: 60 },
+    Grade { name: "D", from: 50 },
+    Grade { name: "F", from: 0 },
+  ]
+}
 
 export mutation add(
   _: Staff,
@@ -61,16 +64,18 @@ export mutation add(
   choice_count: ChoiceCount,
   key: Text,
 ) -> Text {
-  // Candidates see this id. A plain one counts the server's changes, which would hint at drafts.
-  exam_id = codec.hex(sha256.sha256(tx.new_id())[..8])
+  exam_id = scrambled(tx.new_id())
   db.exams.insert(exam_id, Exam {
     details,
     paper: read_paper(key, choice_count),
-    scale: usual_scale,
+    scale: usual_scale(),
   })
 
   exam_id
 }
+
+// Candidates see an exam's id. A plain one counts the server's changes, which would hint at drafts.
+fn scrambled(id: Str) -> Text { codec.hex(sha256.sha256(id)).first_bytes(16) }
 
 fn read_paper(key: Str, choice_count: ChoiceCount) -> Paper {
   answers = letters.read_answers(key, choice_count) catch e {
@@ -146,7 +151,12 @@ export mutation delete(staff: Staff, edit db: State, edit tx: Tx, seen: Seen<Ove
   check_not_released(desk.exam, "this exam can't be deleted")
   seen.check_unchanged(Overview(db, desk))
   db.exams.remove(desk.exam_id)
-  for key in db.sheets.all().under(desk.exam_id).keys() { db.sheets.remove(key) }
+  for candidate in desk.candidates(db) {
+    invariant state.leaves_released_sheets(old db.sheets, db.sheets)
+
+    candidates.remove_sheet(edit db, desk, candidate.id)
+  }
+
   for key in db.drafts.all().under(desk.exam_id).keys() { db.drafts.remove(key) }
 }
 

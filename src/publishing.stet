@@ -58,6 +58,8 @@ fn fingerprint_of(planned: Regrade) -> Text { codec.hex(sha256.sha256(json.encod
 fn give_results(edit db: State, desk: Desk, exam: Exam) {
   new_key = exam.key()
   for key in db.sheets.all().under(desk.exam_id).keys() {
+    invariant state.keeps_results(old db.sheets, db.sheets)
+
     stored = db.sheets.get(key) else panic("its key has just been listed")
     var sheet = desk.open(key, stored)
     outcome = sheet.outcome_under(new_key, exam.scale)

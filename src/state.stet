@@ -1,4 +1,4 @@
-// What the server saves. rules.stet has the rules that every change has to follow.
+// What the server saves, and the rules that every change has to follow.
 part rules
 
 import server/members
@@ -25,13 +25,14 @@ pub SheetIndexes is store.Indexes<(Text, Text), Private<Sheet>> {
   }
 }
 
+pub type Sheets = store.Table<(Text, Text), Private<Sheet>, store.InMemory, SheetIndexes>
+
 pub type State {
   pub profiles: store.Table<Text, Profile> = store.Table(),  // by account id
   pub exams: store.Table<Text, Exam> = store.Table(),
 
   // By exam and id. A sheet's owner is an email address, since its candidate may not have joined.
-  pub sheets: store.Table<(Text, Text), Private<Sheet>, store.InMemory, SheetIndexes> =
-    store.Table(),
+  pub sheets: Sheets = store.Table(),
 
   // By exam and code. A draft's owner is the examiner who wrote it.
   pub drafts: store.Table<(Text, Text), Private<Correction>> = store.Table(),
@@ -59,11 +60,50 @@ pub State is saved_state.Stored {
   keeps_jobs = true
   staff_role = Role.examiner.rank  // The lowest rank for an export that takes `Staff`.
 
-  // This runs after every change. If a rule is broken, nothing is saved.
+  // This runs after every change. If a rule is broken, nothing is saved. Those that are
+  // followed by `proved require` are also proved for every mutation.
   fn rules(before: State, after: State, edit tx: saved_state.Tx) {
-    check_who_changed(before, after, edit tx)
-    check_past_is_kept(before, after, edit tx)
-    check_new_releases(before, after, edit tx)
+    is_examiner = tx.role >= Role.examiner.rank
+    is_chief = tx.role >= Role.chief.rank
+
+    tx.guard_rule(
+      "only an examiner sets up someone else's account",
+      is_examiner or sets_only_own_profile(before, after, tx.user_id),
+    )
+
+    by_examiner = tx.keeps_rule(
+      "only an examiner works on an exam",
+      is_examiner or leaves_exams_alone(before, after),
+    )
+    proved require by_examiner
+
+    by_author = tx.keeps_rule(
+      "only its author or a chief changes a draft",
+      is_chief or changes_only_own_drafts(before, after, tx.user_id),
+    )
+    proved require by_author
+
+    by_chief = tx.keeps_rule("only a chief publishes", is_chief or publishes_nothing(before, after))
+    proved require by_chief
+
+    kept_owners = tx.keeps_rule(
+      "only a chief moves a result to another address",
+      is_chief or moves_no_result(before, after),
+    )
+    proved require kept_owners
+
+    kept_grades = tx.keeps_rule("a released grade is never lowered", lowers_no_grade(before, after))
+    proved require kept_grades
+
+    kept_past = tx.keeps_rule("what's released is never rewritten", keeps_the_past(before, after))
+    proved require kept_past
+
+    tx.guard_rule(
+      "the key and the results are released together",
+      gives_each_release_its_results(before, after)
+        and gives_results_only_by_release(before, after),
+    )
+    tx.guard_rule("at least one question counts", leaves_a_question(before, after))
   }
 
   // These are also tested on the rows that a new version of the server starts with.

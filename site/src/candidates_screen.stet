@@ -62,6 +62,8 @@ view CandidateTable(exam_id: Text, listed: List<Listed>, on.edit: Text) {
     question = "Remove {chosen.size.with_noun("candidate", "candidates")} and their answers?"
     if await dialog.confirm(question, accept: "Remove", is_destructive: true) {
       @table.clear_selection()
+
+      // allow(unchecked-edit): These are the rows as they were when they were ticked.
       await Server.candidates.remove(exam_id, Seen.of(chosen))
     }
   }
