@@ -4,6 +4,13 @@ import ./paper { Answer, Choice, Marks, Paper }
 
 pub type Change = accept(Choice) | drop
 
+pub fn Change.describe(self) -> Text {
+  match self {
+    :accept(choice) => "also accept {choice.letter()}"
+    :drop => "drop"
+  }
+}
+
 pub type Reason = Text
   where not it.is_blank() and it.char_count() <= 500,
     "Tell the candidates why, in up to 500 characters."
@@ -21,12 +28,7 @@ pub fn Correction.code(self) -> Text {
   }
 }
 
-pub fn Correction.title(self) -> Text {
-  match @change {
-    :accept(choice) => "Question {@question}: also accept {choice.letter()}"
-    :drop => "Question {@question}: drop"
-  }
-}
+pub fn Correction.title(self) -> Text { "Question {@question}: {@change.describe()}" }
 
 // What the key says about one question.
 pub data KeyLine { accepted: List<Choice>, marks: Marks, is_dropped: Bool = false }

@@ -22,7 +22,7 @@
 .bubble { position: relative; display: inline-grid; flex: none; place-content: center; gap: 0; width: 1.75rem; height: 1.75rem; min-height: 0; border: 1.5px solid var(--input); border-radius: 50%; color: var(--muted-foreground); font-size: .8rem; font-weight: 600 }
 .bubble input { position: absolute; inset: 0; width: 100%; height: 100%; margin: 0; opacity: 0; cursor: pointer }
 .bubble:has(:focus-visible) { outline: 2px solid var(--ring); outline-offset: 2px }
-.bubble:has(:checked) { border-color: var(--primary); background: var(--primary); color: var(--primary-foreground) }
+.bubble.accepted, .bubble:has(:checked) { border-color: var(--primary); background: var(--primary); color: var(--primary-foreground) }
 
 /* Setting up */
 .question-fields, .grade-fields { display: flex; gap: .5rem .75rem; align-items: center }
@@ -31,6 +31,19 @@
 .question-fields > .topic, .grade-fields > :first-child { flex: 1 1 9rem; min-width: 0 }
 .pasted { min-height: 10rem; max-height: 40dvh; white-space: pre; letter-spacing: 0 }
 .amount { flex: none; width: 6.25rem }
+
+/* Questions */
+.subject { min-width: 12rem; gap: .25rem .5rem }
+.doubt { display: flex; gap: .3rem; align-items: center }
+tr:has(.doubt) { --row-background: color-mix(in oklab, var(--warning) 9%, var(--background)) }
+.bar { display: block; height: .35rem; border-radius: 1rem; background: var(--muted) }
+.bar > span { display: block; height: 100%; border-radius: inherit; background: var(--input); transition: width .25s }
+.share { display: grid; grid-template-columns: auto 3.25rem; gap: .1rem .5rem; justify-content: start; align-items: center; font-size: .8rem }
+.share > .bubble { grid-row: span 2 }
+.share:has(.accepted) .bar > span { background: var(--primary) }
+.changes > [aria-pressed=true] { border-color: var(--primary); background: var(--primary); color: var(--primary-foreground) }
+.trial { display: grid; align-content: center; min-height: 4.5rem; padding: .75rem 1rem; border-radius: var(--radius); background: var(--muted) }
+.trial ul { margin: 0; padding: 0; list-style: none }
 
 /* Signing in */
 .welcome { display: grid; grid-template-columns: repeat(auto-fit, minmax(min(20rem, 100%), 1fr)); gap: 2.5rem; align-content: center; align-items: center; max-width: 60rem; min-height: 90dvh; margin-inline: auto; padding: 1.5rem }

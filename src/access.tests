@@ -47,8 +47,8 @@ fn set_up_users(name: Str) -> Customer {
     people: [user],
     staff: [copy admin, copy clerk],  // They may see every user's data.
     staff_only: [
-      "/_calls/people/*", "/_calls/exams/*", "/_calls/publishing/*", "/_calls/drafts/*",
-      "/_calls/spreadsheets/*", "/_calls/candidates/*",
+      "/_calls/people/*", "/_calls/exams/*", "/_calls/questions/*", "/_calls/publishing/*",
+      "/_calls/drafts/*", "/_calls/spreadsheets/*", "/_calls/candidates/*",
     ],
     refused: [(signed_out, "/_calls/account/me"), (clerk, only_for_chiefs)],
     leavers: [(leaver, admin.new_call(Server.people.set_disabled(leaver_id, true)))],

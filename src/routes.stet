@@ -8,6 +8,7 @@ import ./drafts
 import ./exams
 import ./people
 import ./publishing
+import ./questions
 import ./reset
 import ./spreadsheets
 import ./state { database }
@@ -27,6 +28,7 @@ pub fn add(edit router: backend.Router) {
   exams.add_routes(edit router)
   people.add_routes(edit router)
   publishing.add_routes(edit router)
+  questions.add_routes(edit router)
   reset.add_routes(edit router)
   spreadsheets.add_routes(edit router)
   backend.add_sign_out(edit router, database)

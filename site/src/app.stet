@@ -8,6 +8,7 @@ import ./home_screen
 import ./key_screen
 import ./new_exam_screen
 import ./people_screen
+import ./questions_screen
 import ./reset_screens
 import ./sign_in { Welcome }
 

@@ -8,6 +8,7 @@ import ./layout { Shell }
 table Section | label: Str {
   key         | "Key and grades"
   candidates  | "Candidates"
+  questions   | "Questions"
 }
 
 pub view ExamFrame(exam_id: Text, children: view()) at "/exams/{exam_id}" in Shell {

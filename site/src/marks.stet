@@ -1,5 +1,6 @@
-// The small views that show scores and grades.
+// The small views that show choices, scores and grades.
 import ../../share/grading { Outcome, Score }
+import ../../share/paper { Choice }
 
 pub fn marks_text(score: Score) -> Text { "{score.marks} / {score.out_of}" }
 
@@ -9,4 +10,15 @@ pub view GradeBadge(outcome: Outcome) {
   } else {
     <span class="badge">{outcome.grade.name}</span>
   }
+}
+
+pub view Bubble(choice: Choice, is_accepted: Bool) {
+  <span
+    class="bubble"
+    class.accepted={is_accepted}
+    role="img"
+    aria-label="{choice.letter()}{if is_accepted { ", accepted" } else { "" }}"
+  >
+    {choice.letter()}
+  </span>
 }
