@@ -15,6 +15,7 @@
 
 @media (width >= 60rem) {
   .with-aside { grid-template-columns: minmax(0, 1fr) 22rem }
+  .with-aside.aside-first { grid-template-columns: 22rem minmax(0, 1fr); gap: 2rem }
 }
 
 /* Choices are drawn as the bubbles of an answer sheet. */
@@ -44,6 +45,24 @@ tr:has(.doubt) { --row-background: color-mix(in oklab, var(--warning) 9%, var(--
 .changes > [aria-pressed=true] { border-color: var(--primary); background: var(--primary); color: var(--primary-foreground) }
 .trial { display: grid; align-content: center; min-height: 4.5rem; padding: .75rem 1rem; border-radius: var(--radius); background: var(--muted) }
 .trial ul { margin: 0; padding: 0; list-style: none }
+
+/* The preview */
+.draft { padding: .75rem; border: 1px dashed var(--input); border-radius: var(--radius); overflow-wrap: anywhere }
+.draft:has(:checked) { border: 1px solid var(--primary); background: color-mix(in oklab, var(--primary) 5%, var(--card)) }
+.before { --fill: color-mix(in oklab, var(--input) 55%, var(--background)) }
+.after { --fill: var(--primary) }
+.legend::before { content: ""; display: inline-block; width: .7em; height: .7em; margin-inline-end: .4em; border-radius: 2px; background: var(--fill) }
+.grade-chart { display: flex; padding: 0; overflow-x: auto; list-style: none; text-align: center }
+.grade-chart > li { display: grid; flex: 1 0 4.25rem; align-content: start; margin: 0 }
+.pillars { display: flex; gap: 3px; justify-content: center; align-items: end; height: 7rem; margin-block: 1.5rem .4rem; border-bottom: 1px solid var(--border) }
+.pillars > div { position: relative; width: min(2.25rem, 38%); border-radius: 3px 3px 0 0; background: var(--fill); transition: height .25s }
+.pillars span { position: absolute; inset: auto -.5rem 100%; font-size: .8rem }
+.person { display: grid }
+.standing { display: inline-flex; gap: .6rem; align-items: center; white-space: nowrap }
+
+/* Corrections are in an examiner's red ink. */
+.errata { display: grid; gap: .75rem; padding: 0; list-style: none; overflow-wrap: anywhere }
+.errata > li { margin: 0; padding-inline-start: .75rem; border-inline-start: 3px solid var(--destructive) }
 
 /* Signing in */
 .welcome { display: grid; grid-template-columns: repeat(auto-fit, minmax(min(20rem, 100%), 1fr)); gap: 2.5rem; align-content: center; align-items: center; max-width: 60rem; min-height: 90dvh; margin-inline: auto; padding: 1.5rem }

@@ -9,6 +9,7 @@ table Section | label: Str {
   key         | "Key and grades"
   candidates  | "Candidates"
   questions   | "Questions"
+  regrade     | "Preview and publish"
 }
 
 pub view ExamFrame(exam_id: Text, children: view()) at "/exams/{exam_id}" in Shell {

@@ -1,4 +1,5 @@
-// The small views that show choices, scores and grades.
+// The small views that show choices, scores, grades and corrections.
+import ../../share/answer_key { Correction }
 import ../../share/grading { Outcome, Score }
 import ../../share/paper { Choice }
 
@@ -21,4 +22,13 @@ pub view Bubble(choice: Choice, is_accepted: Bool) {
   >
     {choice.letter()}
   </span>
+}
+
+pub view Errata(corrections: List<Correction>) {
+  if corrections.is_empty() { return }
+  <ul class="errata">
+    for correction in corrections key correction.code() {
+      <li><strong>{correction.title()}</strong><p>{correction.reason}</p></li>
+    }
+  </ul>
 }

@@ -1,0 +1,54 @@
+// The chief's button, and the last look that they get before a release.
+import calls { Seen }
+import icons { Icon }
+import widgets/dialog
+import widgets/toasts
+import ../../src/publishing { Preview }
+import ./marks { Errata }
+import ./preview { Figures }
+
+pub view PublishButton(exam_id: Text, preview: Preview, is_ready: Bool) {
+  // This is a copy, so that nobody else's edit can change what the chief is agreeing to.
+  var agreeing_to: Preview? = none
+
+  <button
+    class="primary"
+    disabled={not is_ready or preview.obstacle is not none}
+    on.click={@agreeing_to = preview}
+  >
+    <Icon name={icons.send}/>"Publish release {preview.regrade.release}"
+  </button>
+  if @agreeing_to is some(agreed) {
+    <LastLook exam_id={exam_id} preview={agreed} on.close={@agreeing_to = none}/>
+  }
+}
+
+view LastLook(exam_id: Text, preview: Preview, on.close) {
+  live planned = preview.regrade
+
+  fn publish() {
+    codes = @planned.corrections.map(it => it.code())
+    await Server.publishing.publish(exam_id, codes, Seen.of(preview.fingerprint))
+    toasts.show("The key and the results are published.", kind: :success)
+    await on.close()
+  }
+
+  <dialog.AlertDialog aria-label="Publish this release?" on.close={on.close()}>
+    <form on.submit={await publish()}>
+      <h2>"Publish release {@planned.release}?"</h2>
+      <p>
+        "The key and the results go to {@planned.moves.size.with_noun("candidate", "candidates")} together. This can't be undone."
+      </p>
+      if @planned.corrections.is_empty() {
+        <p>"It has no corrections."</p>
+      } else {
+        <Errata corrections={@planned.corrections}/>
+        <Figures planned={@planned}/>
+      }
+      <footer>
+        <button type="button" on.click={on.close()}>"Cancel"</button>
+        <button class="primary">"Publish"</button>
+      </footer>
+    </form>
+  </dialog.AlertDialog>
+}

@@ -1,0 +1,102 @@
+// These read the preview back from the page, and compare it with figures worked out by hand.
+import test_tabs { BrowserTab, css }
+import server/scenarios { wait }
+import ./candidates
+import ./main { play }
+import ./people { invited }
+import ./quiz {
+  Quiz, accept_2c, drop_4, empty_quiz, entry_for, released_quiz, sat_quiz, table_rows,
+}
+
+with scenarios, test_tabs
+
+fn open_with_drafts(exam: Quiz) -> BrowserTab {
+  for call in [drop_4(exam.id), accept_2c(exam.id)] { exam.chief.send(call) }
+  exam.chief.open_tab("/exams/{exam.id}/regrade")
+}
+
+fn figures(tab: BrowserTab) -> Text { tab.texts(css(".stats dt, .stats dd")).join(" ") }
+
+test "the preview follows the ticks, and only the ticked drafts are published" {
+  play(() => {
+    tab = open_with_drafts(released_quiz())
+    expect figures(tab) == "Go up 0 Newly held 0 Mean 67.9% from 65.0%"
+
+    tab.click("Question 2: also accept C")
+    expect figures(tab) == "Go up 0 Newly held 1 Mean 60.7% from 65.0%"
+    expect table_rows(tab).map(row => Text(row.cut('|').1 else ""))
+      == [" 6 / 10 60.0% Pass | 3 / 7 42.9% Pass (held) | Held"]
+
+    tab.click("Question 2: also accept C")
+    tab.click("Question 4: drop")
+    tab.reload()
+    expect figures(tab) == "Go up 1 Newly held 0 Mean 70.0% from 65.0%"
+    expect tab.texts(css(".person small")) == ["cy@example.com"]
+    expect table_rows(tab)[0].ends_with("6 / 10 60.0% Pass | 7 / 10 70.0% Merit | Goes up")
+    expect tab.texts(css(".pillars .before")) == ["2", "1", "1"]
+    expect tab.texts(css(".pillars .after")) == ["3", "0", "1"]
+    expect (tab.attribute(css(".pillars .before", text: "2"), "style") else "").contains("66%")
+    tab.click("Show everyone")
+    expect table_rows(tab).size == 4
+
+    tab.click("Publish release 2")
+    tab.set_network(each(:ok, :lost_reply(1)))
+    tab.click("Publish")
+    wait(45s)
+    expect tab.is_disabled("Publish release 3")
+    expect tab.texts(css(".draft label")) == ["Question 4: drop"]
+  })
+}
+
+test "before the first release, the preview shows who would go down" {
+  play(() => {
+    tab = open_with_drafts(sat_quiz())
+    tab.click("Question 2: also accept C")
+    expect figures(tab) == "Go up 0 Go down 1 Mean 60.7% from 65.0%"
+    expect table_rows(tab)[0].ends_with("3 / 7 42.9% Fail | Goes down")
+  })
+}
+
+test "the chief is stopped if the exam changes during their last look" {
+  play(() => {
+    exam = sat_quiz()
+    tab = open_with_drafts(exam)
+    tab.click("Publish release 1")
+    invited("eve", :examiner).0.send(Server.candidates.add(exam.id, entry_for("Ed", "AAAAA")))
+    wait(20s)
+    tab.click("Publish")
+    expect tab.screen().contains("nothing was published")
+
+    tab.click("Cancel")
+    tab.click("Publish release 1")
+    tab.click("Publish")
+    expect tab.is_visible("No drafts")
+  })
+}
+
+test "an examiner rewords and withdraws their own draft, and can't publish" {
+  play(() => {
+    exam = sat_quiz()
+    (eve, _) = invited("eve", :examiner)
+    eve.send(drop_4(exam.id))
+    exam.chief.send(accept_2c(exam.id))
+    tab = eve.open_tab("/exams/{exam.id}/regrade")
+    expect not tab.is_visible("Publish release 1") and tab.count(css(".draft button")) == 2
+
+    tab.click("Reword Question 4: drop")
+    tab.type("Reason", "It was misprinted.")
+    tab.click("Save")
+    expect tab.is_visible("It was misprinted.")
+    tab.click("Withdraw Question 4: drop")
+    tab.click("Withdraw it")
+    expect tab.texts(css(".draft label")) == ["Question 2: also accept C"]
+  })
+}
+
+test "an exam with no candidates says what's missing" {
+  play(() => {
+    tab = open_with_drafts(empty_quiz())
+    expect tab.is_visible("Enter the candidates' answers first.")
+    expect tab.is_disabled("Publish release 1")
+  })
+}
