@@ -5,6 +5,7 @@
 
 :root { --font-heading: "Iowan Old Style", "Palatino Linotype", Charter, Georgia, serif }
 
+dialog.roomy { width: 38rem }
 .short-form { max-width: 30rem }
 .cards { display: grid; grid-template-columns: repeat(auto-fill, minmax(min(20rem, 100%), 1fr)); gap: 1rem; padding: 0; list-style: none }
 .stack.tight { gap: .5rem }
@@ -20,7 +21,7 @@
 
 /* Choices are drawn as the bubbles of an answer sheet. */
 .bubbles { display: inline-flex; gap: .3rem; align-items: center; vertical-align: middle }
-.bubble { position: relative; display: inline-grid; flex: none; place-content: center; gap: 0; width: 1.75rem; height: 1.75rem; min-height: 0; border: 1.5px solid var(--input); border-radius: 50%; color: var(--muted-foreground); font-size: .8rem; font-weight: 600 }
+.bubble { position: relative; display: inline-flex; flex: none; justify-content: center; align-items: center; gap: 0; width: 1.75rem; height: 1.75rem; min-height: 0; border: 1.5px solid var(--input); border-radius: 50%; color: var(--muted-foreground); font-size: .8rem; font-weight: 600 }
 .bubble input { position: absolute; inset: 0; width: 100%; height: 100%; margin: 0; opacity: 0; cursor: pointer }
 .bubble:has(:focus-visible) { outline: 2px solid var(--ring); outline-offset: 2px }
 .bubble.accepted, .bubble:has(:checked) { border-color: var(--primary); background: var(--primary); color: var(--primary-foreground) }
@@ -31,7 +32,8 @@
 .question-fields > strong { width: 1.75rem; text-align: end }
 .question-fields > .topic, .grade-fields > :first-child { flex: 1 1 9rem; min-width: 0 }
 .pasted { min-height: 10rem; max-height: 40dvh; white-space: pre; letter-spacing: 0 }
-.amount { flex: none; width: 6.25rem }
+.topic > input, .grade-fields > :first-child > input, .pasted { width: 100% }
+.amount { flex: none; width: 6.75rem }
 
 /* Questions */
 .subject { min-width: 12rem; gap: .25rem .5rem }
@@ -48,6 +50,7 @@ tr:has(.doubt) { --row-background: color-mix(in oklab, var(--warning) 9%, var(--
 
 /* The preview */
 .draft { padding: .75rem; border: 1px dashed var(--input); border-radius: var(--radius); overflow-wrap: anywhere }
+.draft > label { display: flex; gap: .5rem; align-items: center }
 .draft:has(:checked) { border: 1px solid var(--primary); background: color-mix(in oklab, var(--primary) 5%, var(--card)) }
 .before { --fill: color-mix(in oklab, var(--input) 55%, var(--background)) }
 .after { --fill: var(--primary) }

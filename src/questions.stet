@@ -83,8 +83,10 @@ fn doubt_about(line: KeyLine, choices: [Choice], given: [Answer], by_stronger: [
 
   wrong = choices.filter(choice => not line.accepted.has(choice))
   rival = try wrong.max_by(choice => by_stronger.count(answer => answer == choice))
-  if by_stronger.count(answer => answer == rival) >= max(1, count_right(line, by_stronger)) {
-    return "The stronger half chose {rival.letter()} at least as often as the key."
+
+  // Two right answers split the stronger candidates, and seldom evenly.
+  if 2 * by_stronger.count(answer => answer == rival) >= max(1, count_right(line, by_stronger)) {
+    return "Many of the stronger candidates chose {rival.letter()}."
   }
 
   if count_right(line, given) * choices.size < given.size * line.accepted.size {

@@ -11,9 +11,14 @@ fn doubt(given: Str, by_stronger: Str) -> Text? {
 }
 
 test "a question is in doubt if fewer are right than by guessing, given enough candidates" {
-  expect doubt("AABBB CCCDD", "AABCD") == "Fewer were right than would be by guessing."
-  expect doubt("AAABB CCCDD", "AABCD") is none
+  expect doubt("AABBB CCCDD", "AA---") == "Fewer were right than would be by guessing."
+  expect doubt("AAABB CCCDD", "AAABC") is none
   expect doubt("BBBB", "BB") is none
+}
+
+test "a question is in doubt if another choice draws half as many strong candidates as the key" {
+  expect doubt("AAAAA ACCBD", "AAAACC") == "Many of the stronger candidates chose C."
+  expect doubt("AAAAA ACCBD", "AAAAACC") is none
 }
 
 test "a question is flagged if the stronger half prefers another choice" with scenarios, test_tabs {
@@ -22,7 +27,7 @@ test "a question is flagged if the stronger half prefers another choice" with sc
     rows = List.filled_by(10, i => "P{i},p{i}@example.com,{if i < 5 { "ACCDA" } else { "ABCAB" }}")
     _ = chief.send(Server.spreadsheets.enter(id, rows.join("\n")))
     expect chief.open_tab("/exams/{id}/questions").texts(css(".doubt"))
-      == ["The stronger half chose C at least as often as the key."]
+      == ["Many of the stronger candidates chose C."]
   })
 }
 
@@ -34,16 +39,16 @@ test "an examiner sees what was chosen, tries corrections and drafts one"
     expect tab.texts(css(".share .number"))[..8]
       == ["75.0%", "0.0%", "0.0%", "0.0%", "0.0%", "50.0%", "50.0%", "0.0%"]
     expect tab.texts(css(".share .accepted")) == ["A", "B", "C", "D", "A"]
-    expect table_rows(tab)[0].ends_with("25.0% | 75.0% | Correct")
+    expect table_rows(tab)[0].ends_with("25.0% | 75.0% | Amend")
 
-    tab.click("Correct question 4")
+    tab.click("Amend question 4")
     tab.click("Also accept A")
     expect tab.is_visible("Nobody would cross a boundary.")
     tab.click("Drop the question")
     expect tab.texts(css(".trial li")) == ["1 would be held at their released grade: Cy"]
     tab.click("Cancel")
 
-    tab.click("Correct question 2")
+    tab.click("Amend question 2")
     tab.click("Also accept C")
     expect tab.texts(css(".trial li")) == ["1 would go up: Cy"]
     tab.type("Reason", "Both are right.")

@@ -12,7 +12,7 @@ const answers_hint = "Type a letter for each question, and a hyphen for a blank.
 
 // This stays open, since answer sheets come in piles.
 pub view AddCandidate(exam_id: Text, on.close) {
-  <dialog.Dialog aria-label="New candidate" on.close={on.close()}>
+  <dialog.Dialog class="roomy" aria-label="New candidate" on.close={on.close()}>
     <form
       on.submit={
         await Server.candidates.add(exam_id, form)
@@ -44,7 +44,7 @@ pub view AddCandidate(exam_id: Text, on.close) {
 pub view EditCandidate(exam_id: Text, candidate: Listed, on.close) {
   var draft = Draft.of(candidate.entry)
 
-  <dialog.Dialog aria-label="Edit candidate" on.close={on.close()}>
+  <dialog.Dialog class="roomy" aria-label="Edit candidate" on.close={on.close()}>
     <form
       edits={edit @draft}
       key={candidate.id}
@@ -81,7 +81,7 @@ pub view ImportCandidates(exam_id: Text, on.close) {
       else fail calls.invalid("That file can't be read. Save it as CSV in UTF-8.")
   }
 
-  <dialog.Dialog aria-label="Import candidates" on.close={on.close()}>
+  <dialog.Dialog class="roomy" aria-label="Import candidates" on.close={on.close()}>
     <form
       on.submit={
         count = await Server.spreadsheets.enter(exam_id, @rows)

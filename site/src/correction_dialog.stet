@@ -17,10 +17,10 @@ pub view CorrectionDialog(exam_id: Text, report: QuestionReport, on.close) {
     await on.close()
   }
 
-  <dialog.Dialog aria-label="Draft a correction" on.close={on.close()}>
+  <dialog.Dialog class="roomy" aria-label="Draft a correction" on.close={on.close()}>
     <form key={report.number} on.submit={await save(form)}>
       <hgroup>
-        <h2>"Correcting question {report.number}"</h2>
+        <h2>"Amending question {report.number}"</h2>
         <p>{report.topic}</p>
       </hgroup>
       <div class="row changes" role="group" aria-label="Correction">

@@ -33,7 +33,7 @@ view LastLook(exam_id: Text, preview: Preview, on.close) {
     await on.close()
   }
 
-  <dialog.AlertDialog aria-label="Publish this release?" on.close={on.close()}>
+  <dialog.AlertDialog class="roomy" aria-label="Publish this release?" on.close={on.close()}>
     <form on.submit={await publish()}>
       <h2>"Publish release {@planned.release}?"</h2>
       <p>

@@ -65,10 +65,10 @@ view QuestionTable(reports: List<QuestionReport>, on.correct: Int) {
         "actions" => if not report.line.is_dropped {
           <button
             class="small"
-            aria-label="Correct question {report.number}"
+            aria-label="Amend question {report.number}"
             on.click={on.correct(report.number)}
           >
-            "Correct"
+            "Amend"
           </button>
         }
         else => if report.shares.first_where(it => it.choice.name == field) is some(share) {

@@ -107,7 +107,9 @@ view QuestionFields(number: Int, choice_count: Int, edit question: Draft<Questio
           inputmode="numeric"
           value={edit @question.marks}
         />
-        if @question.marks.value() == 1 { "mark" } else { "marks" }
+        <span>
+          if @question.marks.value() == 1 { "mark" } else { "marks" }
+        </span>
       </div>
     </div>
   </div>
@@ -140,7 +142,7 @@ pub view ScaleForm(exam_id: Text, saved: Scale) {
                 inputmode="decimal"
                 value={edit @draft[i].from}
               />
-              "%"
+              <span>"%"</span>
             </div>
           </div>
           <button
