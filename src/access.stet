@@ -1,7 +1,7 @@
 // Who may see and do what. Queries and mutations get their rows from these functions, and don't
 // test the caller themselves.
 import calls
-import server/backend { Staff, Tx }
+import server/backend { Staff, Tx, User }
 import server/private_rows { Private }
 import ../share/answer_key { Correction }
 import ../share/roles { Role }
@@ -18,6 +18,24 @@ pub fn is_examiners_address(tx: Tx, email: Str) -> Bool {
 
 fn email_of(db: State, user_id: Str) -> Text {
   db.profiles.get(user_id)?.email else panic("an account is made with its profile")
+}
+
+// ## Candidates
+
+pub fn exams_sat(db: State, user: User) -> List<Text> {
+  entered = db.sheets.all_by(it => it.email_and_exam).under(email_of(db, user.id))
+  entered.keys().map(key => key.0)
+}
+
+pub fn own_sheet(db: State, user: User, exam_id: Str) -> (Exam, Sheet)? {
+  (_, stored) = try db.sheets.find(it => it.email_and_exam, (email_of(db, user.id), exam_id))
+  (try db.exams.get(exam_id), try open_own(db, user, stored))
+}
+
+pub fn open_own(db: State, user: User, stored: Private<Sheet>) -> Sheet? {
+  claim (result is not none) == (db.profiles.row(user.id)?.email == stored.owner)
+
+  stored.read(private_rows.read_as(email_of(db, user.id)))
 }
 
 // ## Examiners

@@ -2,8 +2,10 @@ import server/access_test { Customer }
 import server/scenarios { anonymous }
 import server/two_worlds
 import ./account { joined, signed_in }
+import ./candidates
 import ./main { play }
 import ./people { invited }
+import ./quiz { accept_2c, drop_4, empty_quiz, entry_for, released_quiz, sat_quiz }
 
 // This fails if a user can see or change what's another's, or use what's only for staff. It finds
 // each export by itself.
@@ -30,6 +32,36 @@ test "only staff can tell what a member's email address is" with scenarios {
   })
 }
 
+test "a candidate can't tell that a correction has been drafted" with scenarios {
+  set_time_limit(5m)
+  two_worlds.run(play, worlds => {
+    (exam, (cy, _)) = (released_quiz(), invited("cy"))
+    _ = worlds.secretly(
+      owner: exam.chief,
+      outsiders: [cy, anonymous()],
+      () => exam.chief.post_call(drop_4(exam.id)),
+    )
+
+    // Nor does it show in a release that leaves it out.
+    exam.chief.send(accept_2c(exam.id))
+    exam.chief.send(exam.publishing(left_out: ["4drop"]))
+  })
+}
+
+test "a candidate can't tell how anyone else did" with scenarios {
+  set_time_limit(5m)
+  two_worlds.run(play, worlds => {
+    (exam, (cy, _)) = (sat_quiz(), invited("cy"))
+    _ = worlds.secretly_either(
+      owner: exam.chief,
+      outsiders: [cy, anonymous()],
+      () => exam.chief.post_call(Server.candidates.add(exam.id, entry_for("Ed", "ABCDA"))),
+      () => exam.chief.post_call(Server.candidates.add(exam.id, entry_for("Ed", "DDDAD"))),
+    )
+    exam.publish()
+  })
+}
+
 // List what a lower role may use after `except`, so that a route that's added later is refused too.
 const only_for_chiefs = """
   /_calls/people/* except /_calls/people/list /_calls/people/invite /_calls/people/withdraw
@@ -43,14 +75,23 @@ fn set_up_users(name: Str) -> Customer {
   expect signed_out.post("/_calls/sign_out", "").status() == 204
   ((clerk, _), (leaver, leaver_id)) =
     (invited("clerk-{name}", :examiner), invited("left-{name}", :examiner))
+  exam = empty_quiz()
+  admin.send(Server.candidates.add(exam.id, entry_for(name, "ABCDA")))
+  exam.publish()
+  admin.send(accept_2c(exam.id))
+
   Customer {
     people: [user],
     staff: [copy admin, copy clerk],  // They may see every user's data.
     staff_only: [
-      "/_calls/people/*", "/_calls/exams/*", "/_calls/questions/*", "/_calls/publishing/*",
-      "/_calls/drafts/*", "/_calls/spreadsheets/*", "/_calls/candidates/*",
+      "/_calls/candidates/*", "/_calls/drafts/*", "/_calls/exams/*", "/_calls/people/*",
+      "/_calls/publishing/*", "/_calls/questions/*", "/_calls/spreadsheets/*",
     ],
-    refused: [(signed_out, "/_calls/account/me"), (clerk, only_for_chiefs)],
+    refused: [
+      (signed_out, "/_calls/account/me"),
+      (copy clerk, only_for_chiefs),
+      (clerk, "/_calls/publishing/publish /_calls/exams/delete"),
+    ],
     leavers: [(leaver, admin.new_call(Server.people.set_disabled(leaver_id, true)))],
   }
 }

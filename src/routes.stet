@@ -10,6 +10,7 @@ import ./people
 import ./publishing
 import ./questions
 import ./reset
+import ./results
 import ./spreadsheets
 import ./state { database }
 
@@ -30,6 +31,7 @@ pub fn add(edit router: backend.Router) {
   publishing.add_routes(edit router)
   questions.add_routes(edit router)
   reset.add_routes(edit router)
+  results.add_routes(edit router)
   spreadsheets.add_routes(edit router)
   backend.add_sign_out(edit router, database)
   router.background(() => account_mail.send_codes(database))
