@@ -8,6 +8,10 @@
 dialog.roomy { width: 38rem }
 .short-form { max-width: 30rem }
 .cards { display: grid; grid-template-columns: repeat(auto-fill, minmax(min(20rem, 100%), 1fr)); gap: 1rem; padding: 0; list-style: none }
+.cards > li { position: relative; margin: 0; overflow-wrap: anywhere }
+.cards > li:hover { border-color: var(--primary) }
+.cards h2 a { color: inherit; text-decoration: none }
+.cards h2 a::after { content: ""; position: absolute; inset: 0 }
 .stack.tight { gap: .5rem }
 .stack.roomy { gap: 1.5rem }
 .fitted { width: auto }
@@ -22,6 +26,7 @@ dialog.roomy { width: 38rem }
 /* Choices are drawn as the bubbles of an answer sheet. */
 .bubbles { display: inline-flex; gap: .3rem; align-items: center; vertical-align: middle }
 .bubble { position: relative; display: inline-flex; flex: none; justify-content: center; align-items: center; gap: 0; width: 1.75rem; height: 1.75rem; min-height: 0; border: 1.5px solid var(--input); border-radius: 50%; color: var(--muted-foreground); font-size: .8rem; font-weight: 600 }
+.bubbles.dropped { background: linear-gradient(var(--destructive) 0 0) center / 100% 2px no-repeat }
 .bubble input { position: absolute; inset: 0; width: 100%; height: 100%; margin: 0; opacity: 0; cursor: pointer }
 .bubble:has(:focus-visible) { outline: 2px solid var(--ring); outline-offset: 2px }
 .bubble.accepted, .bubble:has(:checked) { border-color: var(--primary); background: var(--primary); color: var(--primary-foreground) }
@@ -66,6 +71,18 @@ tr:has(.doubt) { --row-background: color-mix(in oklab, var(--warning) 9%, var(--
 /* Corrections are in an examiner's red ink. */
 .errata { display: grid; gap: .75rem; padding: 0; list-style: none; overflow-wrap: anywhere }
 .errata > li { margin: 0; padding-inline-start: .75rem; border-inline-start: 3px solid var(--destructive) }
+del { color: var(--muted-foreground); text-decoration-color: var(--destructive) }
+
+/* Results */
+.verdict, .result-card { display: flex; flex-wrap: wrap; gap: 1.25rem; align-items: center }
+.verdict > div, .result-card > div { flex: 1 1 11rem }
+.verdict h2 { font: 700 2rem / 1.1 var(--font-heading) }
+.verdict h2 small { font: 1rem var(--font-sans); white-space: nowrap }
+.grade-stamp { display: grid; place-content: center; min-width: 2.2em; height: 2.2em; padding-inline: .45em; border: 4px double var(--primary-text); border-radius: 1.1em; color: var(--primary-text); font: 700 1.75rem var(--font-heading) }
+.verdict .grade-stamp { font-size: 2.5rem }
+.boundaries { display: flex; flex-wrap: wrap; gap: 3px; width: 100%; padding: 0; list-style: none }
+.boundaries > li { flex: 1 1 auto; margin: 0; padding: .35rem .6rem; border-radius: 4px; background: var(--muted); font-size: .8rem; text-align: center }
+.boundaries > [aria-current] { background: var(--primary); color: var(--primary-foreground) }
 
 /* Signing in */
 .welcome { display: grid; grid-template-columns: repeat(auto-fit, minmax(min(20rem, 100%), 1fr)); gap: 2.5rem; align-content: center; align-items: center; max-width: 60rem; min-height: 90dvh; margin-inline: auto; padding: 1.5rem }

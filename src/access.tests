@@ -1,8 +1,10 @@
+import calls { Seen }
 import server/access_test { Customer }
 import server/scenarios { anonymous }
 import server/two_worlds
 import ./account { joined, signed_in }
 import ./candidates
+import ./exams
 import ./main { play }
 import ./people { invited }
 import ./quiz { accept_2c, drop_4, empty_quiz, entry_for, released_quiz, sat_quiz }
@@ -75,6 +77,8 @@ fn set_up_users(name: Str) -> Customer {
   expect signed_out.post("/_calls/sign_out", "").status() == 204
   ((clerk, _), (leaver, leaver_id)) =
     (invited("clerk-{name}", :examiner), invited("left-{name}", :examiner))
+  mistake = admin.send(Server.exams.overview(empty_quiz().id))
+  admin.send(Server.exams.delete(Seen.of(mistake)))
   exam = empty_quiz()
   admin.send(Server.candidates.add(exam.id, entry_for(name, "ABCDA")))
   exam.publish()

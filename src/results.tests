@@ -1,5 +1,6 @@
 import calls { Edit }
-import server/scenarios { anonymous }
+import test_tabs { BrowserTab, css }
+import server/scenarios { anonymous, becomes_true }
 import ./account { joined }
 import ./candidates
 import ./main { play }
@@ -48,5 +49,67 @@ test "a late candidate waits for the next release, which shows the others nothin
     [only] = ed.send(Server.results.one(exam.id)).breakdowns else panic("Ed has one result")
     expect only.outcome.score.percent() == 57.1 and only.corrections.size == 1
     expect cy.send(Server.results.one(exam.id)) == before
+  })
+}
+
+// ## Through the page
+
+fn account_rows(tab: BrowserTab) -> List<Text> {
+  tab.texts(css(".whole-key tbody tr > *")).chunks(5).map(cells => cells[2..].join(" | "))
+}
+
+test "a candidate sees the new key and an account of each change, as it's published"
+    with test_tabs {
+  play(() => {
+    exam = released_quiz()
+    for call in [accept_2c(exam.id), drop_4(exam.id)] { exam.chief.send(call) }
+    tab = joined("cy").open_tab("/")
+    tab.click("Quiz")
+    expect tab.texts(css(".verdict h2, .grade-stamp, .story, .errata"))
+      == ["Grade Pass", "60.0% 6 of 10 marks"]
+
+    exam.chief.send(exam.publishing(left_out: ["4drop"]))
+    expect becomes_true(20s, () => tab.is_visible("B and C are both right."))
+    expect tab.is_visible(
+      "You had 6 of 10 (60.0%), and the grade Pass. Your grade has gone up to Merit."
+    )
+    expect tab.texts(css(".changed .accepted")) == ["B", "C"]
+    expect account_rows(tab)[1] == "C | Now accepted | 0 / 1 → 1 / 1"
+
+    exam.publish()
+    expect becomes_true(20s, () => tab.is_visible("Release 3 (current)"))
+    expect tab.texts(css(".verdict h2, .grade-stamp")) == ["Grade Merit", "57.1% 4 of 7 marks"]
+    expect tab.has_text(
+      css(".story"),
+      "You had 7 of 10 (70.0%), and the grade Merit. Your score is now below",
+    )
+    expect tab.texts(css(".boundaries [aria-current]")) == ["Merit from 70.0%"]
+    expect tab.texts(css(".whole-key .accepted")) == ["A", "B", "C", "C", "A"]
+    expect account_rows(tab) == [
+      "A | Right | 1 / 1",
+      "C | Right | 1 / 1",
+      "C | Right | 2 / 2",
+      "D | Dropped for everyone | 3 / 3 → 0 / 0",
+      "B | Wrong | 0 / 3",
+    ]
+
+    tab.click("Release 1")
+    expect tab.is_visible("This result has been replaced by release 3.")
+    expect account_rows(tab)[1] == "C | Wrong | 0 / 1"
+    tab.click("All your results")
+    expect tab.texts(css(".grade-stamp, .cards strong, .cards .badge"))
+      == ["Grade Merit", "57.1%", "Key corrected", "Grade held"]
+  })
+}
+
+test "a first result that has corrections is compared with the original key" with test_tabs {
+  play(() => {
+    (exam, tab) = (sat_quiz(), joined("di").open_tab("/"))
+    expect tab.is_visible("No results yet")
+    exam.chief.send(accept_2c(exam.id))
+    exam.publish()
+    tab.visit("/results/{exam.id}")
+    expect tab.is_visible("The original key would have given you 3 of 10 (30.0%).")
+    expect account_rows(tab)[0] == "– | Not answered | 0 / 1"
   })
 }

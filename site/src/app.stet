@@ -11,6 +11,7 @@ import ./people_screen
 import ./questions_screen
 import ./regrade_screen
 import ./reset_screens
+import ./result_screen
 import ./sign_in { Welcome }
 
 // The page's settings, which an ordinary app leaves as they are.

@@ -1,14 +1,42 @@
-// The first screen, which lists an examiner's exams.
+// The first screen, which lists an examiner's exams, or a candidate's results.
 import icons { Icon }
 import locale
 import ../../src/account
 import ../../src/exams { Overview }
+import ../../src/results { OwnResult }
 import ./layout { Empty, Shell }
 
 view Home() at "/" in Shell {
   live me = await Server.account.me()
+  live own_results = await Server.results.mine()
 
   if @me.role is not :candidate { <Exams/> }
+  if @me.role is :candidate or not @own_results.is_empty() {
+    <h1>"Your results"</h1>
+    if @own_results.is_empty() {
+      <Empty title="No results yet">
+        "Results that are released to {@me.email} will appear here."
+      </Empty>
+    }
+    <ul class="cards">
+      for own in @own_results { <ResultCard own={own}/> }
+    </ul>
+  }
+}
+
+view ResultCard(own: OwnResult) {
+  <li class="card result-card">
+    <p class="grade-stamp"><span class="sr-only">"Grade "</span>{own.outcome.grade.name}</p>
+    <div class="stack tight">
+      <h2><a href="/results/{own.exam_id}">{own.details.title}</a></h2>
+      <p class="muted">"Sat on {locale.date(own.details.sat_on)}"</p>
+      <p class="row">
+        <strong>"{own.outcome.score.percent()}%"</strong>
+        if own.is_corrected { <span class="badge primary">"Key corrected"</span> }
+        if own.outcome.is_held { <span class="badge warning">"Grade held"</span> }
+      </p>
+    </div>
+  </li>
 }
 
 view Exams() {

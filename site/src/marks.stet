@@ -1,7 +1,7 @@
 // The small views that show choices, scores, grades and corrections.
-import ../../share/answer_key { Correction }
-import ../../share/grading { Outcome, Score }
-import ../../share/paper { Choice }
+import ../../share/answer_key { Correction, KeyLine }
+import ../../share/grading { Grade, Outcome, Scale, Score }
+import ../../share/paper { Choice, first_choices }
 
 pub fn marks_text(score: Score) -> Text { "{score.marks} / {score.out_of}" }
 
@@ -31,4 +31,22 @@ pub view Errata(corrections: List<Correction>) {
       <li><strong>{correction.title()}</strong><p>{correction.reason}</p></li>
     }
   </ul>
+}
+
+pub view KeyBubbles(line: KeyLine, choice_count: Int) {
+  <span class="bubbles" class.dropped={line.is_dropped}>
+    for choice in first_choices(choice_count) {
+      <Bubble choice={choice} is_accepted={line.earned_by(choice) > 0}/>
+    }
+  </span>
+}
+
+pub view Boundaries(scale: Scale, reached: Grade? = none) {
+  <ol class="boundaries" aria-label="Grade boundaries">
+    for grade in scale key grade.name {
+      <li aria-current={if reached == grade { "true" }}>
+        <strong>{grade.name}</strong>" from {grade.from}%"
+      </li>
+    }
+  </ol>
 }
