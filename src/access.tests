@@ -88,8 +88,8 @@ fn set_up_users(name: Str) -> Customer {
     people: [user],
     staff: [copy admin, copy clerk],  // They may see every user's data.
     staff_only: [
-      "/_calls/candidates/*", "/_calls/drafts/*", "/_calls/exams/*", "/_calls/people/*",
-      "/_calls/publishing/*", "/_calls/questions/*", "/_calls/spreadsheets/*",
+      "/_calls/candidates/*", "/_calls/drafts/*", "/_calls/exams/*", "/_calls/history/*",
+      "/_calls/people/*", "/_calls/publishing/*", "/_calls/questions/*", "/_calls/spreadsheets/*",
     ],
     refused: [
       (signed_out, "/_calls/account/me"),

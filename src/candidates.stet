@@ -19,7 +19,13 @@ fn Entry.new(candidate: Candidate) -> Entry {
   Entry { name: candidate.sheet.name, email: candidate.email, answers }
 }
 
-pub data Listed { key id: Text, entry: Entry, percent: Percent, outcome: Outcome }
+pub data Listed {
+  key id: Text,
+  entry: Entry,
+  percent: Percent,
+  outcome: Outcome,
+  is_released: Bool,
+}
 
 pub Listed is fields.Fields
 
@@ -28,7 +34,13 @@ export query list(staff: Staff, db: State, exam_id: Text) -> List<Listed> {
   key = desk.exam.key()
   desk.candidates(db).map(candidate => {
     outcome = candidate.sheet.outcome_under(key, desk.exam.scale)
-    Listed { id: candidate.id, entry: Entry(candidate), percent: outcome.score.percent(), outcome }
+    Listed {
+      id: candidate.id,
+      entry: Entry(candidate),
+      percent: outcome.score.percent(),
+      outcome,
+      is_released: candidate.sheet.is_released(),
+    }
   })
 }
 

@@ -3,6 +3,7 @@ import calls { Edit, Seen }
 import codec
 import sha256
 import server/backend { Staff, Tx }
+import ../share/answer_key { Key }
 import ../share/grading { Grade, Scale }
 import ../share/letters
 import ../share/paper { ChoiceCount, Paper, Question, Questions }
@@ -17,6 +18,7 @@ pub data Overview {
   question_count: Int,
   candidate_count: Int,
   draft_count: Int,
+  release_count: Int,
 }
 
 fn Overview.new(db: State, desk: Desk) -> Overview {
@@ -26,6 +28,7 @@ fn Overview.new(db: State, desk: Desk) -> Overview {
     question_count: desk.exam.paper.questions.size,
     candidate_count: db.sheets.count_under(desk.exam_id),
     draft_count: db.drafts.count_under(desk.exam_id),
+    release_count: desk.exam.releases.size,
   }
 }
 
@@ -39,11 +42,11 @@ export query overview(staff: Staff, db: State, exam_id: Text) -> Overview {
   Overview(db, access.desk(db, staff, exam_id))
 }
 
-pub data Setup { paper: Paper, scale: Scale }
+pub data Setup { paper: Paper, scale: Scale, current_key: Key }
 
 export query setup(staff: Staff, db: State, exam_id: Text) -> Setup {
   desk = access.desk(db, staff, exam_id)
-  Setup { paper: desk.exam.paper, scale: desk.exam.scale }
+  Setup { paper: desk.exam.paper, scale: desk.exam.scale, current_key: desk.exam.key() }
 }
 
 fn usual_scale() -> Scale {

@@ -6,6 +6,7 @@ import ./account_mail
 import ./candidates
 import ./drafts
 import ./exams
+import ./history
 import ./people
 import ./publishing
 import ./questions
@@ -27,6 +28,7 @@ pub fn add(edit router: backend.Router) {
   candidates.add_routes(edit router)
   drafts.add_routes(edit router)
   exams.add_routes(edit router)
+  history.add_routes(edit router)
   people.add_routes(edit router)
   publishing.add_routes(edit router)
   questions.add_routes(edit router)

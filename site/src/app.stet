@@ -10,6 +10,7 @@ import ./new_exam_screen
 import ./people_screen
 import ./questions_screen
 import ./regrade_screen
+import ./releases_screen
 import ./reset_screens
 import ./result_screen
 import ./sign_in { Welcome }

@@ -60,10 +60,17 @@ pub view EditCandidate(exam_id: Text, candidate: Listed, on.close) {
         label="Answers"
         class="letters"
         value={edit @draft.answers}
+        readonly={candidate.is_released}
         required
         spellcheck="false"
       />
-      <small class="muted">{answers_hint}</small>
+      <small class="muted">
+        if candidate.is_released {
+          "Their result is out, so the answers are fixed. Changing the address moves the result to it."
+        } else {
+          {answers_hint}
+        }
+      </small>
       <footer>
         <button type="button" on.click={on.close()}>"Cancel"</button>
         <button class="primary">"Save"</button>

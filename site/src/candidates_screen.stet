@@ -3,6 +3,7 @@ import calls { Seen }
 import icons { Icon }
 import extra/data_table { DataTable }
 import widgets/dialog
+import ../../src/account
 import ../../src/candidates { Listed }
 import ./candidate_dialogs { AddCandidate, EditCandidate, ImportCandidates }
 import ./exam_frame { ExamFrame }
@@ -12,6 +13,7 @@ type OpenDialog = adding | importing | editing(id: Text)
 
 view CandidatesScreen(exam_id: Text) at "/exams/{exam_id}/candidates" in ExamFrame {
   live listed = await Server.candidates.list(exam_id)
+  live me = await Server.account.me()
   var opened: OpenDialog? = none
 
   <div class="row">
@@ -25,7 +27,12 @@ view CandidatesScreen(exam_id: Text) at "/exams/{exam_id}/candidates" in ExamFra
       </button>
     </div>
   </div>
-  <CandidateTable exam_id={exam_id} listed={@listed} on.edit={@opened = :editing(value)}/>
+  <CandidateTable
+    exam_id={exam_id}
+    listed={@listed}
+    is_chief={@me.role is :chief}
+    on.edit={@opened = :editing(value)}
+  />
 
   match @opened {
     none => {}
@@ -37,7 +44,8 @@ view CandidatesScreen(exam_id: Text) at "/exams/{exam_id}/candidates" in ExamFra
   }
 }
 
-view CandidateTable(exam_id: Text, listed: List<Listed>, on.edit: Text) {
+view CandidateTable(exam_id: Text, listed: List<Listed>, is_chief: Bool, on.edit: Text) {
+  live released_count = listed.count(it => it.is_released)
   live columns = [
     data_table.column("entry.name", "Name"),
     data_table.column("entry.email", "Email"),
@@ -54,8 +62,13 @@ view CandidateTable(exam_id: Text, listed: List<Listed>, on.edit: Text) {
     data_table.column("outcome.grade.name", "Grade", sortable: false, filter: true),
     data_table.actions_column("Actions"),
   ]
-  live table =
-    data_table.table(listed, it => it.id, @columns, default_sort: "entry.name", selectable: true)
+  live table = data_table.table(
+    listed,
+    it => it.id,
+    @columns,
+    default_sort: "entry.name",
+    selectable: @released_count < listed.size,
+  )
 
   fn remove_selected() {
     chosen = @table.rows_when_selected().map(it => (it.id, it.entry))
@@ -71,10 +84,16 @@ view CandidateTable(exam_id: Text, listed: List<Listed>, on.edit: Text) {
   <DataTable table={@table} label="Candidates" empty="No answers have been entered yet.">
     view cell(candidate, field) {
       match field {
+        "entry.name" => if candidate.is_released {
+          <a href="/exams/{exam_id}/candidates/{candidate.id}">{candidate.entry.name}</a>
+        } else {
+          "{candidate.entry.name} "
+          if @released_count > 0 { <span class="badge warning">"Not released"</span> }
+        }
         "outcome.score.marks" => "{marks_text(candidate.outcome.score)}"
         "percent" => "{candidate.percent}%"
         "outcome.grade.name" => <GradeBadge outcome={candidate.outcome}/>
-        "actions" => {
+        "actions" => if is_chief or not candidate.is_released {
           <button
             class="ghost icon small"
             aria-label="Edit {candidate.entry.name}"

@@ -2,7 +2,7 @@
 import locale
 import router
 import widgets/tabs
-import ../../src/exams
+import ../../src/exams { Overview }
 import ./layout { Shell }
 
 table Section | label: Str {
@@ -10,6 +10,7 @@ table Section | label: Str {
   candidates  | "Candidates"
   questions   | "Questions"
   regrade     | "Preview and publish"
+  releases    | "Releases"
 }
 
 pub view ExamFrame(exam_id: Text, children: view()) at "/exams/{exam_id}" in Shell {
@@ -20,11 +21,9 @@ pub view ExamFrame(exam_id: Text, children: view()) at "/exams/{exam_id}" in She
   <header>
     <hgroup>
       <h1>{@exam.details.title}</h1>
-      <p>
-        "Sat on {locale.date(@exam.details.sat_on)} · {@exam.question_count.with_noun("question", "questions")}"
-        " · {@exam.candidate_count.with_noun("candidate", "candidates")}"
-      </p>
+      <ExamFacts exam={@exam}/>
     </hgroup>
+    <ExamStatus exam={@exam}/>
   </header>
   <tabs.Tabs
     id="sections"
@@ -36,4 +35,24 @@ pub view ExamFrame(exam_id: Text, children: view()) at "/exams/{exam_id}" in She
     view label(section) { {section.label} }
   </tabs.Tabs>
   <tabs.Panel id="sections" class="stack roomy">children()</tabs.Panel>
+}
+
+pub view ExamFacts(exam: Overview) {
+  <p class="muted">
+    "Sat on {locale.date(exam.details.sat_on)} · {exam.question_count.with_noun("question", "questions")}"
+    " · {exam.candidate_count.with_noun("candidate", "candidates")}"
+  </p>
+}
+
+pub view ExamStatus(exam: Overview) {
+  <div class="row">
+    if exam.release_count == 0 {
+      <span class="badge">"Not released"</span>
+    } else {
+      <span class="badge success">"Release {exam.release_count} is out"</span>
+    }
+    if exam.draft_count > 0 {
+      <span class="badge primary">{exam.draft_count.with_noun("draft", "drafts")}</span>
+    }
+  </div>
 }

@@ -4,6 +4,7 @@ import locale
 import ../../src/account
 import ../../src/exams { Overview }
 import ../../src/results { OwnResult }
+import ./exam_frame { ExamFacts, ExamStatus }
 import ./layout { Empty, Shell }
 
 view Home() at "/" in Shell {
@@ -59,9 +60,19 @@ view Exams() {
   </ul>
 }
 
+// The link opens the tab that's likeliest to be wanted next.
 view ExamCard(exam: Overview) {
-  <li class="card">
-    <h2><a href="/exams/{exam.id}/key">{exam.details.title}</a></h2>
-    <p class="muted">"Sat on {locale.date(exam.details.sat_on)}"</p>
+  section = if exam.candidate_count == 0 {
+    "key"
+  } else if exam.draft_count == 0 {
+    "questions"
+  } else {
+    "regrade"
+  }
+
+  <li class="card stack tight">
+    <h2><a href="/exams/{exam.id}/{section}">{exam.details.title}</a></h2>
+    <ExamFacts exam={exam}/>
+    <ExamStatus exam={exam}/>
   </li>
 }

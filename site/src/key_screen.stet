@@ -5,19 +5,32 @@ import widgets/dialog
 import ../../src/account
 import ../../src/exams { Overview }
 import ./exam_frame { ExamFrame }
+import ./marks { Boundaries }
+import ./released_key { ReleasedKey }
 import ./setup_forms { DetailsForm, PaperForm, ScaleForm }
 
 view KeyScreen(exam_id: Text) at "/exams/{exam_id}/key" in ExamFrame {
   live exam = await Server.exams.overview(exam_id)
   live me = await Server.account.me()
   live setup = await Server.exams.setup(exam_id)
+  live is_released = @exam.release_count > 0
 
   <div class="with-aside">
-    <PaperForm exam_id={exam_id} saved={@setup.paper}/>
+    if @is_released {
+      <ReleasedKey exam_id={exam_id} setup={@setup}/>
+    } else {
+      <PaperForm exam_id={exam_id} saved={@setup.paper}/>
+    }
     <div class="stack">
-      <ScaleForm exam_id={exam_id} saved={@setup.scale}/>
+      if @is_released {
+        <section class="card stack">
+          <h2>"Grade boundaries"</h2><Boundaries scale={@setup.scale}/>
+        </section>
+      } else {
+        <ScaleForm exam_id={exam_id} saved={@setup.scale}/>
+      }
       <DetailsForm exam={@exam}/>
-      if @me.role is :chief { <DeleteButton exam={@exam}/> }
+      if @me.role is :chief and not @is_released { <DeleteButton exam={@exam}/> }
     </div>
   </div>
 }

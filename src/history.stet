@@ -1,0 +1,74 @@
+// What has been released, for the examiners.
+import csv
+import server/backend { Staff }
+import ../share/answer_key { Correction }
+import ../share/grading { Outcome, Percent }
+import ./access
+import ./account
+import ./records { Sheet }
+import ./regrade
+import ./state { State }
+import ./statement { Statement, statement_for }
+
+pub data PastRelease {
+  key number: Int,
+  published_at: Moment,
+  chief: Text,
+  corrections: List<Correction>,
+  result_count: Int,
+  went_up: Int,
+  newly_held: Int,
+  mean: Percent,
+}
+
+// The newest comes first.
+export query releases(staff: Staff, db: State, exam_id: Text) -> List<PastRelease> {
+  desk = access.desk(db, staff, exam_id)
+  sheets = desk.candidates(db).map(candidate => candidate.sheet)
+  var past = List<PastRelease>()
+  for i, release in reverse desk.exam.releases {
+    number = i + 1
+    outcomes = sheets.filter_map(sheet => outcome_at(sheet, number))
+    effects = sheets.filter_map(
+      sheet => regrade.effect(try outcome_at(sheet, number - 1), try outcome_at(sheet, number))
+    )
+    past.push(PastRelease {
+      number,
+      published_at: release.published_at,
+      chief: account.name_of(db, release.chief_id),
+      corrections: release.corrections,
+      result_count: outcomes.size,
+      went_up: effects.count(it => it is :up),
+      newly_held: effects.count(it => it is :held),
+      mean: regrade.mean(outcomes.map(it => it.score)),
+    })
+  }
+
+  past
+}
+
+fn outcome_at(sheet: Sheet, release: Int) -> Outcome? {
+  sheet.results.first_where(it => it.release == release)?.outcome
+}
+
+// What this candidate sees, which is none until they have a result.
+export query statement_of(staff: Staff, db: State, exam_id: Text, id: Text) -> Statement? {
+  desk = access.desk(db, staff, exam_id)
+  statement_for(desk.exam, desk.candidate(db, id).sheet)
+}
+
+// Each candidate's latest result, as CSV.
+export query spreadsheet(staff: Staff, db: State, exam_id: Text) -> Text {
+  var writer = csv.Writer.for_people(',')
+  writer.write_row(["Name", "Email", "Marks", "Out of", "Percent", "Grade", "Held", "Release"])
+  for candidate in access.desk(db, staff, exam_id).candidates(db) {
+    latest = candidate.sheet.results.last() else continue
+    Outcome { score, grade, is_held } = latest.outcome
+    writer.write_row([
+      candidate.sheet.name, candidate.email, "{score.marks}", "{score.out_of}", "{score.percent()}",
+      grade.name, if is_held { "yes" } else { "no" }, "{latest.release}",
+    ])
+  }
+
+  writer.take_text()
+}
