@@ -22,10 +22,15 @@ fn post_join(name: Str, code: Text?) -> Reply {
 // Returns the code in the newest mail to them, which starts with that or with a link that ends in
 // it.
 pub fn mailed_code(name: Str, since: Checkpoint) -> Text {
-  to_them: Text = "MAIL {name.lower_ascii()}@example.com"
-  expect becomes_true(20s, () => not since.outgoing_calls(to_them).is_empty())
-  line = copy last_as_reply(since.outgoing_calls(to_them)).body.lines()[0]
+  expect becomes_true(20s, () => not account_mail_to(name, since).is_empty())
+  line = copy last_as_reply(account_mail_to(name, since)).body.lines()[0]
   Text(line.cut('#').1 else line)
+}
+
+// A notice of a result may be on its way to them too.
+fn account_mail_to(name: Str, since: Checkpoint) -> List<scenarios.OutgoingCall> {
+  sent = since.outgoing_calls("MAIL {name.lower_ascii()}@example.com")
+  sent.filter(call => not last_as_reply([call]).contains("/results/"))
 }
 
 // The settings in `play` add a chief examiner, who is `signed_in("admin")`.

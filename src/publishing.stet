@@ -6,6 +6,7 @@ import sha256
 import server/backend { Staff, Tx }
 import server/private_rows { Private }
 import ./access { Desk }
+import ./notices { Notice }
 import ./records { Exam, Release, Result }
 import ./regrade { Regrade }
 import ./state { State }
@@ -43,6 +44,7 @@ export mutation publish(
     chief_id: tx.user_id,
   })
 
+  tell_candidates(db, edit tx, desk, planned)
   give_results(edit db, desk, exam)
   remove_settled_drafts(edit db, desk, exam)
   db.exams.put(exam_id, exam)
@@ -54,6 +56,20 @@ fn plan(db: State, desk: Desk, is_chosen: fn(Str) -> Bool) -> Regrade {
 }
 
 fn fingerprint_of(planned: Regrade) -> Text { codec.hex(sha256.sha256(json.encode(planned))) }
+
+fn tell_candidates(db: State, edit tx: Tx, desk: Desk, planned: Regrade) {
+  for candidate in desk.candidates(db) {
+    is_first = not candidate.sheet.is_released()
+    if not is_first and planned.corrections.is_empty() { continue }
+    title = desk.exam.details.title
+    notices.send_later(edit tx, Notice {
+      to: candidate.email,
+      exam_id: desk.exam_id,
+      title,
+      is_first,
+    })
+  }
+}
 
 fn give_results(edit db: State, desk: Desk, exam: Exam) {
   new_key = exam.key()

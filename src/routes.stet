@@ -7,6 +7,7 @@ import ./candidates
 import ./drafts
 import ./exams
 import ./history
+import ./notices
 import ./people
 import ./publishing
 import ./questions
@@ -38,6 +39,7 @@ pub fn add(edit router: backend.Router) {
   backend.add_sign_out(edit router, database)
   router.background(() => account_mail.send_codes(database))
   router.background(() => account_mail.send_links(database))
+  router.background(() => notices.send_queued())
 }
 
 // Says who sent each request.
