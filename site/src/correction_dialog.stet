@@ -18,6 +18,7 @@ pub view CorrectionDialog(exam_id: Text, report: QuestionReport, on.close) {
   }
 
   <dialog.Dialog class="roomy" aria-label="Draft a correction" on.close={on.close()}>
+    // allow(unchecked-edit): This only adds. The key keeps a reason with its own question.
     <form key={report.number} on.submit={await save(form)}>
       <hgroup>
         <h2>"Amending question {report.number}"</h2>

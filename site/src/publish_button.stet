@@ -28,6 +28,8 @@ view LastLook(exam_id: Text, preview: Preview, on.close) {
 
   fn publish() {
     codes = @planned.corrections.map(it => it.code())
+
+    // allow(unchecked-edit): This preview is a copy, which no refresh changes.
     await Server.publishing.publish(exam_id, codes, Seen.of(preview.fingerprint))
     toasts.show("The key and the results are published.", kind: :success)
     await on.close()
