@@ -5,6 +5,13 @@ fn sets_only_own_profile(before: State, after: State, user_id: Str) -> Bool {
   after.profiles.all_changes(before.profiles, (id, _, _) => id == user_id)
 }
 
+// An address says whose results someone sees.
+fn keeps_addresses(before: State, after: State) -> Bool {
+  after.profiles.all_changes(before.profiles, (_, earlier, later) => {
+    earlier is none or later is none or later?.email == earlier?.email
+  })
+}
+
 fn leaves_exams_alone(before: State, after: State) -> Bool {
   // A new table won't compile until it's listed here.
   State { exams, sheets, drafts, profiles: _ } = after
@@ -70,6 +77,21 @@ fn leaves_a_question(before: State, after: State) -> Bool {
   after.exams.all_changes(before.exams, (_, _, later) => {
     later?.key().any(line => not line.is_dropped) else true
   })
+}
+
+fn sheets_fit_papers(before: State, after: State) -> Bool {
+  changed_sheets_fit =
+    after.sheets.all_changes(before.sheets, (key, _, later) => fits(after.exams.get(key.0), later))
+  changed_papers_fit = after.exams.all_changes(before.exams, (id, _, later) => {
+    after.sheets.all().under(id).values().all(stored => fits(later, stored))
+  })
+
+  changed_sheets_fit and changed_papers_fit
+}
+
+fn fits(exam: Exam?, stored: Private<Sheet>?) -> Bool {
+  sheet = look_inside(stored) else return true
+  exam?.paper.fits(sheet.answers) else true
 }
 
 // Only the rules may call this, as the claim in main.stet ensures.

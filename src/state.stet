@@ -70,6 +70,7 @@ pub State is saved_state.Stored {
       "only an examiner sets up someone else's account",
       is_examiner or sets_only_own_profile(before, after, tx.user_id),
     )
+    tx.guard_rule("an account keeps its address", keeps_addresses(before, after))
 
     by_examiner = tx.keeps_rule(
       "only an examiner works on an exam",
@@ -103,6 +104,7 @@ pub State is saved_state.Stored {
       gives_each_release_its_results(before, after)
         and gives_results_only_by_release(before, after),
     )
+    tx.guard_rule("every sheet fits its paper", sheets_fit_papers(before, after))
     tx.guard_rule("at least one question counts", leaves_a_question(before, after))
   }
 

@@ -26,6 +26,13 @@ test "only an examiner sets up someone else's account" {
     == "only an examiner sets up someone else's account"
 }
 
+test "an account keeps its address" {
+  var joined = State {}
+  joined.profiles.put("bo", Profile("Bo", "bo@example.com"))
+  expect broken_rule(joined, :chief, db => db.profiles.put("bo", Profile("Bo", "ann@example.com")))
+    == "an account keeps its address"
+}
+
 test "only an examiner works on an exam" {
   expect broken_rule(State {}, :examiner, db => db.exams.put("quiz", new_exam())) is none
   expect broken_rule(State {}, :candidate, db => db.exams.put("quiz", new_exam()))
@@ -59,6 +66,15 @@ test "sheets and drafts belong to an exam" {
   rule = "sheets and drafts belong to an exam"
   expect broken_rule(State {}, :chief, db => put_sheet(edit db, anns_sheet())) == rule
   expect broken_rule(unreleased(), :chief, db => db.exams.remove("quiz")) == rule
+}
+
+test "every sheet fits its paper" {
+  rule = "every sheet fits its paper"
+  expect broken_rule(unreleased(), :chief, db => edit_sheet(edit db, it => it.answers.push(none)))
+    == rule
+  expect broken_rule(unreleased(), :chief, db => edit_exam(edit db, it => {
+    it.paper.choice_count = 2
+  })) == rule
 }
 
 const drop_first = Correction { question: 1, change: :drop, reason: "None is right." }
