@@ -1,5 +1,5 @@
 // Joining, signing in, and a user's own account.
-import calls
+import calls { Edit }
 import server/backend { Password, Session, User }
 import ../share/joining { anyone_may_join }
 import ../share/roles { Role }
@@ -16,6 +16,13 @@ pub data Me { name: UserName, email: Text, role: Role }
 export query me(user: User, db: State) -> Me {
   Profile { name, email } = db.profiles.get(user.id) else fail calls.not_found()
   Me { name, email, role: roles.with_rank(user.role) }
+}
+
+export mutation rename(user: User, edit db: State, change: Edit<UserName>) -> UserName {
+  profile = db.profiles.get(user.id) else fail calls.not_found()
+  name = change.over(profile.name)
+  db.profiles.put(user.id, Profile { ..profile, name })
+  name
 }
 
 // The page calls this twice: the first call mails a code, and the second brings it. Without that, a

@@ -85,3 +85,13 @@ test "nobody joins without the code that was mailed to their address" with scena
     expect anonymous().send(Server.account.sign_in("bo@example.com", "a-password")) fails _
   })
 }
+
+test "the first chief can give their real name" with scenarios, test_tabs {
+  play(() => {
+    chief = signed_in("admin")
+    tab = chief.open_tab("/account")
+    tab.type("Name", "Dr Okafor")
+    tab.click("Save name")
+    expect chief.send(Server.account.me()).name == "Dr Okafor"
+  })
+}
