@@ -42,10 +42,11 @@ dialog.roomy { width: 38rem }
 
 /* Questions */
 .subject { min-width: 12rem; gap: .25rem .5rem }
-.doubt { display: flex; gap: .3rem; align-items: center }
+.doubt { display: flex; margin-top: .2rem; gap: .3rem; align-items: center }
 tr:has(.doubt) { --row-background: color-mix(in oklab, var(--warning) 9%, var(--background)) }
 .bar { display: block; height: .35rem; border-radius: 1rem; background: var(--muted) }
 .bar > span { display: block; height: 100%; border-radius: inherit; background: var(--input); transition: width .25s }
+.shares { display: grid; grid-template-columns: repeat(4, auto); gap: .4rem 1.25rem; justify-content: start }
 .share { display: grid; grid-template-columns: auto 3.25rem; gap: .1rem .5rem; justify-content: start; align-items: center; font-size: .8rem }
 .share > .bubble { grid-row: span 2 }
 .share:has(.accepted) .bar > span { background: var(--primary) }
@@ -78,7 +79,7 @@ del { color: var(--muted-foreground); text-decoration-color: var(--destructive) 
 .verdict > div, .result-card > div { flex: 1 1 11rem }
 .verdict h2 { font: 700 2rem / 1.1 var(--font-heading) }
 .verdict h2 small { font: 1rem var(--font-sans); white-space: nowrap }
-.grade-stamp { display: grid; place-content: center; min-width: 2.2em; height: 2.2em; padding-inline: .45em; border: 4px double var(--primary-text); border-radius: 1.1em; color: var(--primary-text); font: 700 1.75rem var(--font-heading) }
+.grade-stamp { display: grid; margin: 0; place-content: center; min-width: 2.2em; height: 2.2em; padding-inline: .45em; border: 4px double var(--primary-text); border-radius: 1.1em; color: var(--primary-text); font: 700 1.75rem var(--font-heading) }
 .verdict .grade-stamp { font-size: 2.5rem }
 .boundaries { display: flex; flex-wrap: wrap; gap: 3px; width: 100%; padding: 0; list-style: none }
 .boundaries > li { flex: 1 1 auto; margin: 0; padding: .35rem .6rem; border-radius: 4px; background: var(--muted); font-size: .8rem; text-align: center }
@@ -95,3 +96,11 @@ del { color: var(--muted-foreground); text-decoration-color: var(--destructive) 
 .sign-in-again > .row { order: -1 }
 .sign-in-again::backdrop { background: var(--background) }
 fieldset[name=code] { display: contents }
+
+@media (width < 48rem) {
+  [role=tablist] { gap: .9rem }
+  .question-fields { padding-block: .4rem }
+  .question-fields > .topic { flex-basis: 100%; order: 1 }
+  .question-fields > .amount { margin-inline-start: auto }
+  .shares { grid-template-columns: repeat(2, auto) }
+}

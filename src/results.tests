@@ -1,11 +1,12 @@
 import calls { Edit }
 import test_tabs { BrowserTab, css }
 import server/scenarios { anonymous, becomes_true }
-import ./account { joined }
+import ./account { joined, signed_in }
 import ./candidates
 import ./main { play }
 import ./people { invited }
 import ./quiz { Quiz, accept_2c, drop_4, entry_for, released_quiz, sat_quiz }
+import ./exams
 
 with scenarios
 
@@ -111,5 +112,16 @@ test "a first result that has corrections is compared with the original key" wit
     tab.visit("/results/{exam.id}")
     expect tab.is_visible("The original key would have given you 3 of 10 (30.0%).")
     expect account_rows(tab)[0] == "– | Not answered | 0 / 1"
+  })
+}
+
+test "a long paper's account has every question" with test_tabs {
+  play(() => {
+    chief = signed_in("admin")
+    id = chief.send(Server.exams.add(quiz.quiz_details(), 4, "ABC".repeat(41)))
+    chief.send(Server.candidates.add(id, entry_for("Ann", "A".repeat(123))))
+    Quiz { id, chief }.publish()
+    tab = joined("ann").open_tab("/results/{id}")
+    expect account_rows(tab).size == 123 and tab.is_visible("33.3% 41 of 123 marks")
   })
 }

@@ -1,4 +1,4 @@
-import test_tabs
+import test_tabs { css }
 import server/scenarios
 import ./main { play }
 import ./quiz { Quiz, empty_quiz, table_rows }
@@ -35,5 +35,20 @@ test "if any row is wrong, none is entered, and each problem has its row" with t
     tab.type("Rows", ann)
     tab.click("Import")
     expect table_rows(tab) == ["Ann | ann@example.com | ABCDA | 10 / 10 | 100.0% | Merit"]
+  })
+}
+
+test "a file is opened and imported, and the next import starts empty" with test_tabs {
+  play(() => {
+    Quiz { id, chief } = empty_quiz()
+    tab = chief.open_tab("/exams/{id}/candidates")
+    tab.click("Import a spreadsheet")
+    tab.add_file("a.csv", "text/csv", "Ann,ann@example.com,ABCDA")
+    tab.type(css("input[type=file]"), "a.csv")
+    tab.type("Rows", tab.value("Rows") + "\nBo,bo@example.com,ABCCA")
+    tab.click("Import")
+    expect tab.is_visible("Entered 2 candidates.")
+    tab.click("Import a spreadsheet")
+    expect tab.value("Rows") == ""
   })
 }

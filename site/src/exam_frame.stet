@@ -6,10 +6,10 @@ import ../../src/exams { Overview }
 import ./layout { Shell }
 
 table Section | label: Str {
-  key         | "Key and grades"
+  key         | "Setup"
   candidates  | "Candidates"
   questions   | "Questions"
-  regrade     | "Preview and publish"
+  regrade     | "Regrade"
   releases    | "Releases"
 }
 

@@ -1,9 +1,9 @@
-// A candidate's answers beside the key, with the marks for each and the reason for any change.
+// A candidate's answers beside the key, with the marks for each and how they changed.
 import extra/data_table
 import ../../share/answer_key { KeyLine }
 import ../../share/paper { Answer }
 import ../../src/statement { Line }
-import ./marks { KeyBubbles }
+import ./marks { KeyBubbles, QuestionName }
 
 pub view LineTable(label: Str, lines: List<Line>, choice_count: Int) {
   live columns = [
@@ -22,7 +22,7 @@ pub view LineTable(label: Str, lines: List<Line>, choice_count: Int) {
   <data_table.Table table={@table} label={label}>
     view cell(line, field) {
       match field {
-        "number" => <span><strong>"{line.number}. "</strong>{line.topic}</span>
+        "number" => <QuestionName number={line.number} topic={line.topic}/>
         "accepted" => <KeyBubbles line={line.after} choice_count={choice_count}/>
         "given" => <strong>{line.answer?.letter() else "–"}</strong>
         "verdict" => <LineVerdict line={line}/>

@@ -13,6 +13,12 @@ pub view GradeBadge(outcome: Outcome) {
   }
 }
 
+pub view QuestionName(number: Int, topic: Str) {
+  <span>
+    if topic.is_blank() { "Question {number}" } else { <strong>"{number}. "</strong>{topic} }
+  </span>
+}
+
 pub view Bubble(choice: Choice, is_accepted: Bool) {
   <span
     class="bubble"

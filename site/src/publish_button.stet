@@ -25,6 +25,11 @@ pub view PublishButton(exam_id: Text, preview: Preview, is_ready: Bool) {
 
 view LastLook(exam_id: Text, preview: Preview, on.close) {
   live planned = preview.regrade
+  live audience = if @planned.corrections.is_empty() {
+    @planned.first_result_count
+  } else {
+    @planned.moves.size
+  }
 
   fn publish() {
     codes = @planned.corrections.map(it => it.code())
@@ -39,7 +44,10 @@ view LastLook(exam_id: Text, preview: Preview, on.close) {
     <form on.submit={await publish()}>
       <h2>"Publish release {@planned.release}?"</h2>
       <p>
-        "The key and the results go to {@planned.moves.size.with_noun("candidate", "candidates")} together. This can't be undone."
+        "The key and the results go to {@audience.with_noun("candidate", "candidates")} together. This can't be undone."
+        if @planned.release == 1 {
+          " From then on, the boundaries and the answers are fixed, and only a correction can change the key."
+        }
       </p>
       if @planned.corrections.is_empty() {
         <p>"It has no corrections."</p>

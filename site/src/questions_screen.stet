@@ -1,11 +1,11 @@
 // How each question was answered, with a button to correct it.
 import icons { Icon }
-import extra/data_table { Column }
+import extra/data_table
 import ../../share/answer_key { KeyLine }
 import ../../src/questions { QuestionReport, Share }
 import ./correction_dialog { CorrectionDialog }
 import ./exam_frame { ExamFrame }
-import ./marks { Bubble }
+import ./marks { Bubble, QuestionName }
 
 view QuestionsScreen(
   exam_id: Text,
@@ -34,31 +34,19 @@ view QuestionsScreen(
   }
 }
 
-fn columns_for(shares: [Share]) -> List<Column> {
-  var columns: List<Column> = [
-    data_table.column("number", "No.", width: 72),
-    data_table.column("topic", "Question", cell_class: "wrap"),
-  ]
-  for share in shares {
-    columns.push(data_table.column(share.choice.name, share.choice.letter(), has_data: false))
-  }
-
-  columns + [
+view QuestionTable(reports: List<QuestionReport>, on.correct: Int) {
+  live columns = [
+    data_table.column("topic", "Question", sortable: false, cell_class: "wrap"),
+    data_table.column("choices", "Choices", has_data: false),
     data_table.column("blank", "Blank"),
     data_table.column("right", "Right"),
     data_table.actions_column("Actions", width: 96),
   ]
-}
+  live table = data_table.table(reports, report => "{report.number}", @columns)
 
-view QuestionTable(reports: List<QuestionReport>, on.correct: Int) {
-  live columns = columns_for(reports.first()?.shares else [])
-  live table =
-    data_table.table(reports, report => "{report.number}", @columns, default_sort: "number")
-
-  <data_table.Table table={@table} label="Questions" empty="No question is flagged." cards={false}>
+  <data_table.Table table={@table} label="Questions" empty="No question is flagged.">
     view cell(report, field) {
       match field {
-        "number" => <strong>"{report.number}"</strong>
         "topic" => <Subject report={report}/>
         "blank" => "{report.blank}%"
         "right" => "{report.right}%"
@@ -71,8 +59,12 @@ view QuestionTable(reports: List<QuestionReport>, on.correct: Int) {
             "Amend"
           </button>
         }
-        else => if report.shares.first_where(it => it.choice.name == field) is some(share) {
-          <ShareBar share={share} line={report.line}/>
+        else => {
+          <div class="shares">
+            for share in report.shares key share.choice {
+              <ShareBar share={share} line={report.line}/>
+            }
+          </div>
         }
       }
     }
@@ -82,7 +74,7 @@ view QuestionTable(reports: List<QuestionReport>, on.correct: Int) {
 
 view Subject(report: QuestionReport) {
   <div class="row subject">
-    if report.topic.is_blank() { "Question {report.number}" } else { {report.topic} }
+    <QuestionName number={report.number} topic={report.topic}/>
     if report.line.is_dropped { <span class="badge">"Dropped"</span> }
     for i, change in report.drafted key i {
       <span class="badge primary">"Draft: {change.describe()}"</span>

@@ -3,7 +3,7 @@ import fields
 import extra/data_table
 import ../../share/answer_key { KeyLine }
 import ../../src/exams { Setup }
-import ./marks { KeyBubbles }
+import ./marks { KeyBubbles, QuestionName }
 
 pub data KeyRow { number: Int, topic: Text, line: KeyLine }
 
@@ -34,7 +34,7 @@ pub view ReleasedKey(exam_id: Text, setup: Setup) {
     <data_table.Table table={@table} label="Answer key">
       view cell(row, field) {
         match field {
-          "topic" => <span><strong>"{row.number}. "</strong>{row.topic}</span>
+          "topic" => <QuestionName number={row.number} topic={row.topic}/>
           "accepted" => <KeyBubbles line={row.line} choice_count={setup.paper.choice_count}/>
           else => if row.line.is_dropped { "Dropped" } else { "{row.line.marks}" }
         }
