@@ -29,3 +29,19 @@ Marks and grades:
 
 ## Other rules that a user would notice
 - A result belongs to whoever has confirmed the email address that the examiners entered, in capitals or not. They can join before or after it's released.
+- Every examiner can work on every exam that they didn't sit. An examiner's address can't be entered as a candidate's.
+- Examiners can invite and disable candidates. A chief examiner can demote or disable any other chief.
+- Only a chief can delete an exam, and only before its first release.
+- A paper has 1 to 500 questions, which all have the same 2 to 8 choices. Each is worth 1 to 100 marks, and a wrong answer or a blank earns none.
+- An exam has 2 to 15 grades, the lowest from 0%. A new one starts with A to D at 80, 70, 60 and 50%, and F below.
+- An exam's title and date are only labels. They can be edited at any time, and nothing has a deadline.
+- An edit to the paper is refused if a candidate's answers or a draft would no longer fit it.
+- An import enters all of its rows or none, and never replaces a candidate. One import can be up to about 2 MB.
+- After a release, only a chief can mend a candidate's name or address. The result moves with the address.
+- A candidate who is entered late gets their first result at the next release, which needn't have a correction. They have no earlier grade to hold.
+- Drafts start out ticked. Unticking one affects only your own preview, and only the ticked ones are published.
+- One release can't both drop a question and accept another choice for it. Publishing a drop removes that question's other drafts.
+- A published correction can't be undone, though a question that accepts another choice can still be dropped.
+- Nothing is published if the marks, the candidates, the boundaries or the ticked drafts differ from the chief's preview.
+- With ten candidates or more, a question is flagged if the stronger half chose one wrong choice at least half as often as the key, or if fewer were right than would be by guessing.
+- Candidates are emailed a link at their first result and at each published correction. The mail never has the result. If mail isn't set up, it waits until it is.
