@@ -20,11 +20,11 @@ Check it with `stet prove --thorough`, and then `stet test --thorough --scripts`
 **Proved of the marking functions** (share/). That they're given the right key and answers is only tested.
 - A score is the sum of its questions' marks. Its percentage is the nearest tenth to the exact share, and a half goes up.
 - The grade is the best whose boundary that percentage reaches, unless the released one is better.
-- A correction changes only its own question, and accepting another choice costs nobody a mark.
+- A correction changes only its own question, and accepting another choice costs nobody a mark. That every correction takes effect is only tested.
 
 **Proved about privacy** (src/access.stet, src/secrecy.stet and src/main.stet):
 - What the two queries for a candidate's results send doesn't depend on the saved drafts.
-- Apart from the store's rules, a saved sheet is only opened for the account with its address, or at an examiner's desk for its exam. Nobody gets a desk for an exam that their address is entered for.
+- Apart from the store's rules, a saved sheet is only opened for the account with its address, or at an examiner's desk. Who gets a desk is only tested.
 
 **Checked on every change, and not proved:** a release gives every sheet the result that its key earns, no result is given without a release, every sheet fits its paper, a question always counts, and an account keeps its address.
 

@@ -36,11 +36,13 @@ pub data KeyLine { accepted: List<Choice>, marks: Marks, is_dropped: Bool = fals
 pub type Key = List<KeyLine>
 
 pub fn KeyLine.worth(self) -> Size {
+  claim result == 0 or result == @marks
+
   if @is_dropped { 0 } else { @marks }
 }
 
 pub fn KeyLine.earned_by(self, answer: Answer) -> Size {
-  claim result <= @worth()
+  claim result == 0 or result == @marks
   claim (result > 0) == (not @is_dropped and answer is some(given) and @accepted.has(given))
 
   if answer is some(choice) and @accepted.has(choice) { @worth() } else { 0 }

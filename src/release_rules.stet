@@ -1,5 +1,5 @@
 // What the rules ask of an exam or a sheet that has changed. A row is none before it's added, and
-// after it's removed.
+// after it's removed. These don't call `is_released`, so that they'd catch a mistake in it.
 import ../share/grading
 import ./records { Exam, Result, Sheet }
 
@@ -14,7 +14,7 @@ pub fn keeps_grade(before: Sheet?, after: Sheet?) -> Bool {
 
 pub fn keeps_exams_past(before: Exam?, after: Exam?) -> Bool {
   earlier = before else return true
-  if not earlier.is_released() { return true }
+  if earlier.releases.is_empty() { return true }
 
   later = after else return false
   later.paper == earlier.paper
@@ -25,7 +25,7 @@ pub fn keeps_exams_past(before: Exam?, after: Exam?) -> Bool {
 
 pub fn keeps_sheets_past(before: Sheet?, after: Sheet?) -> Bool {
   earlier = before else return true
-  if not earlier.is_released() { return true }
+  if earlier.results.is_empty() { return true }
 
   later = after else return false
   later.answers == earlier.answers
