@@ -26,8 +26,11 @@ test "a question is flagged if the stronger half prefers another choice" with sc
     Quiz { id, chief } = empty_quiz()
     rows = List.filled_by(10, i => "P{i},p{i}@example.com,{if i < 5 { "ACCDA" } else { "ABCAB" }}")
     _ = chief.send(Server.spreadsheets.enter(id, rows.join("\n")))
-    expect chief.open_tab("/exams/{id}/questions").texts(css(".doubt"))
-      == ["Many of the stronger candidates chose C."]
+    tab = chief.open_tab("/exams/{id}/questions")
+    tab.click("Only flagged questions (1)")
+    expect tab.texts(css(".subject")) == ["Question 2"]
+    expect (tab.attribute(css(".share:nth-child(3) .bar > span"), "style") else "").contains("50")
+    expect tab.texts(css(".doubt")) == ["Many of the stronger candidates chose C."]
   })
 }
 

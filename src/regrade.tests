@@ -36,10 +36,13 @@ test "the preview follows the ticks, and only the ticked drafts are published" {
     expect tab.texts(css(".pillars .before")) == ["2", "1", "1"]
     expect tab.texts(css(".pillars .after")) == ["3", "0", "1"]
     expect (tab.attribute(css(".pillars .before", text: "2"), "style") else "").contains("66%")
+    expect (tab.attribute(css(".pillars .after", text: "3"), "style") else "").contains("100%")
     tab.click("Show everyone")
     expect table_rows(tab).size == 4
 
     tab.click("Publish release 2")
+    expect tab.has_text(css("dialog"), "go to 4 candidates together")
+    expect tab.texts(css("dialog .errata strong")) == ["Question 2: also accept C"]
     tab.set_network(each(:ok, :lost_reply(1)))
     tab.click("Publish")
     wait(45s)
