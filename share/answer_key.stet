@@ -37,6 +37,7 @@ pub type Key = List<KeyLine>
 
 pub fn KeyLine.worth(self) -> Size {
   claim result == 0 or result == @marks
+  claim (result == 0) == @is_dropped
 
   if @is_dropped { 0 } else { @marks }
 }
@@ -59,6 +60,15 @@ fn KeyLine.apply(edit self, change: Change) {
 }
 
 pub fn original_key(set_paper: Paper) -> Key {
+  claim result.size == set_paper.questions.size
+
+  // Every question counts for its marks, and accepts only the answer that it was set with.
+  claim every i, question in set_paper.questions {
+    result[i].marks == question.marks
+      and not result[i].is_dropped
+      and every choice: Choice { result[i].accepted.has(choice) == (choice == question.answer) }
+  }
+
   set_paper.questions.map(question => KeyLine {
     accepted: [question.answer],
     marks: question.marks,
@@ -67,6 +77,9 @@ pub fn original_key(set_paper: Paper) -> Key {
 
 pub fn corrected(key: [KeyLine], corrections: [Correction]) -> Key {
   claim result.size == key.size
+
+  // Every correction takes effect, and nothing else does.
+  claim every i in 0..key.size { is_corrected(result[i], key[i], i + 1, corrections) }
 
   // A correction touches only its own question.
   claim every i in 0..key.size {
@@ -88,6 +101,19 @@ fn corrected_line(original: KeyLine, question: Int, corrections: [Correction]) -
   }
 
   line
+}
+
+// Whether any of these corrections makes this change to this question.
+pub spec fn makes(corrections: [Correction], question: Int, change: Change) -> Bool {
+  any it in corrections { it.question == question and it.change == change }
+}
+
+spec fn is_corrected(line: KeyLine, earlier: KeyLine, question: Int, corrections: [Correction]) -> Bool {
+  line.marks == earlier.marks
+    and line.is_dropped == (earlier.is_dropped or makes(corrections, question, :drop))
+    and every choice: Choice {
+      line.accepted.has(choice) == (earlier.accepted.has(choice) or makes(corrections, question, :accept(choice)))
+    }
 }
 
 spec fn is_as_generous(line: KeyLine, earlier: KeyLine) -> Bool {

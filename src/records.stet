@@ -1,8 +1,9 @@
 // The rows that the server saves about exams.
 import time
-import ../share/answer_key { Change, Correction, Key, KeyLine }
+import ../share/answer_key { Change, Correction, Key, KeyLine, makes }
 import ../share/grading { Grade, Outcome, Scale }
 import ../share/paper { Answer, Paper }
+import ./plain_marking { is_key, is_published }
 
 pub type PersonName = Text
   where not it.is_blank() and it.char_count() <= 100, "Enter a name of up to 100 characters."
@@ -15,6 +16,14 @@ pub data Details { title: Title, sat_on: time.Date }
 // One publication of the key and the results. They're numbered from 1.
 pub data Release { corrections: List<Correction>, published_at: Moment, chief_id: Text }
 
+pub fn corrections_in(releases: [Release]) -> List<Correction> {
+  claim every i: Size {
+    every change: Change { makes(result, i + 1, change) == is_published(releases, i, change) }
+  }
+
+  releases.flat_map(it => it.corrections)
+}
+
 // No key is saved but the paper's, so a key can't disagree with the corrections that explain it.
 pub data Exam { details: Details, paper: Paper, scale: Scale, releases: List<Release> = [] }
 
@@ -22,11 +31,16 @@ pub fn Exam.is_released(self) -> Bool { not @releases.is_empty() }
 
 // The key as this release left it. That of release 0 is the paper's own.
 pub fn Exam.key_at(self, release: Int) -> Key {
-  corrections = @releases[..release].flat_map(it => it.corrections)
-  answer_key.corrected(answer_key.original_key(@paper), corrections)
+  claim is_key(result, @paper, @releases[..release])
+
+  answer_key.corrected(answer_key.original_key(@paper), corrections_in(@releases[..release]))
 }
 
-pub fn Exam.key(self) -> Key { @key_at(@releases.size) }
+pub fn Exam.key(self) -> Key {
+  claim is_key(result, @paper, @releases)
+
+  @key_at(@releases.size)
+}
 
 // Says why this change can't be made to the key, or returns none if it can.
 pub fn Exam.objection_to(self, question: Int, change: Change) -> Text? {
