@@ -1,8 +1,9 @@
-// What a paper and its releases say about the key, read straight from them. The claims judge the
-// marking by this, so it must never call the code that builds a key.
+// The key and the scores that a paper and its releases call for, read straight from them. The
+// claims judge the marking by this, so it must never call the code that builds a key or a score.
 import ../share/answer_key { Change, KeyLine, makes }
-import ../share/paper { Choice, Paper }
-import ./records { Release }
+import ../share/grading { Score }
+import ../share/paper { Answer, Choice, Paper }
+import ./records { Exam, Release, Sheet }
 
 // In this file, `i` is a question's position, so it's one less than its number.
 pub spec fn is_published(releases: [Release], i: Size, change: Change) -> Bool {
@@ -24,4 +25,66 @@ pub spec fn is_key(key: [KeyLine], set_paper: Paper, releases: [Release]) -> Boo
           line.accepted.has(choice) == accepts(set_paper, releases, i, choice)
         }
     }
+}
+
+spec fn worth(set_paper: Paper, releases: [Release], i: Size) -> Int {
+  require i < set_paper.questions.size
+
+  if is_published(releases, i, :drop) { 0 } else { set_paper.questions[i].marks }
+}
+
+spec fn earned(set_paper: Paper, releases: [Release], i: Size, answer: Answer) -> Int {
+  require i < set_paper.questions.size
+
+  is_right = answer is some(choice) and accepts(set_paper, releases, i, choice)
+  if is_right { worth(set_paper, releases, i) } else { 0 }
+}
+
+pub spec fn is_score(score: Score, answers: [Answer], set_paper: Paper, releases: [Release]) -> Bool {
+  opaque
+
+  answers.size == set_paper.questions.size
+    and score.marks == range_list(0, answers.size).sum(i => earned(set_paper, releases, i, answers[i]))
+    and score.out_of == range_list(0, answers.size).sum(i => worth(set_paper, releases, i))
+}
+
+pub proof fn right_key_gives_right_score(key: [KeyLine], answers: [Answer], set_paper: Paper, releases: [Release]) {
+  require is_key(key, set_paper, releases)
+  claim if answers.size == key.size { is_score(grading.score(key, answers), answers, set_paper, releases) }
+}
+
+// Whether a sheet has a result from each of the exam's last few releases, and each is what that
+// release earned it. One that's waiting for its first has none.
+pub spec fn is_in_step(sheet: Sheet, exam: Exam) -> Bool {
+  missed = exam.releases.size - sheet.results.size
+  missed >= 0 and every i, given in sheet.results {
+    given.release == missed + i + 1
+      and is_score(given.outcome.score, sheet.answers, exam.paper, exam.releases[..given.release])
+      and given.outcome == grading.outcome(exam.scale, given.outcome.score, sheet.results[..i].last()?.outcome.grade)
+  }
+}
+
+pub proof fn no_correction_changes_no_outcome(sheet: Sheet, exam: Exam, i: Size) {
+  require 1 <= i < sheet.results.size
+  spec earlier = sheet.results[i - 1]
+  spec later = sheet.results[i]
+  spec is_uncorrected = is_in_step(sheet, exam) and exam.releases[earlier.release].corrections.is_empty()
+  claim if is_uncorrected { later.outcome == earlier.outcome }
+
+  if is_uncorrected {
+    same_corrections_give_same_score(later.outcome.score, sheet.answers, exam.paper, exam.releases[..later.release], exam.releases[..earlier.release])
+    prove later.outcome.score == earlier.outcome.score
+  }
+}
+
+proof fn same_corrections_give_same_score(score: Score, answers: [Answer], set_paper: Paper, these: [Release], those: [Release]) {
+  require is_score(score, answers, set_paper, these)
+  require every i: Size {
+    every change: Change { is_published(these, i, change) == is_published(those, i, change) }
+  }
+  claim is_score(score, answers, set_paper, those)
+
+  prove answers.size == set_paper.questions.size
+  sum_same(range_list(0, answers.size), i => earned(set_paper, these, i, answers[i]), i => earned(set_paper, those, i, answers[i]))
+  sum_same(range_list(0, answers.size), i => worth(set_paper, these, i), i => worth(set_paper, those, i))
 }

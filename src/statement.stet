@@ -3,7 +3,8 @@ import fields
 import ../share/answer_key { Correction, KeyLine }
 import ../share/grading { Grade, Outcome, Scale, Score }
 import ../share/paper { Answer }
-import ./records { Details, Exam, Result, Sheet }
+import ./plain_marking { is_in_step, is_key, is_score, right_key_gives_right_score }
+import ./records { Details, Exam, Result, Sheet, corrections_in }
 
 // One question, with what the key said before a release and after it.
 pub data Line { key number: Int, topic: Text, answer: Answer, before: KeyLine, after: KeyLine }
@@ -33,12 +34,38 @@ pub data Statement {
 
 // Returns none until the candidate has a result.
 pub fn statement_for(exam: Exam, sheet: Sheet) -> Statement? {
-  claim if sheet.results.is_empty() { result is none }
+  claim (result is none) == sheet.results.is_empty()
+
+  // Each breakdown has the candidate's own answers, beside the key as its release left it.
+  claim if result is some(shown) {
+    every it in shown.breakdowns { shows_answers_and_key(it, sheet.answers, exam) }
+  }
+
+  // Its marks add up to its two scores, which are the one that was given then and the one before.
+  claim if result is some(shown) and is_in_step(sheet, exam) {
+    every it in shown.breakdowns { adds_up(it) and shows_what_was_given(it, sheet, exam) }
+  }
+
+  // The first breakdown has the outcome that stands now.
+  claim if result is some(shown) and is_in_step(sheet, exam) {
+    sheet.results.last()?.outcome == shown.breakdowns[0].outcome
+  }
+
+  // No release that corrected their result is left out.
+  claim if result is some(shown) and is_in_step(sheet, exam) {
+    every given in sheet.results { is_accounted_for(given.release, shown.breakdowns, exam) }
+  }
 
   first = try sheet.results.first()
   var breakdowns: List<Breakdown> = [break_down(exam, sheet.answers, none, first)]
   for i in 1..sheet.results.size {
+    invariant if is_in_step(sheet, exam) { breakdowns[0].outcome == sheet.results[i - 1].outcome }
+    invariant if is_in_step(sheet, exam) {
+      every j in 0..i { is_accounted_for(sheet.results[j].release, breakdowns, exam) }
+    }
+
     next = break_down(exam, sheet.answers, sheet.results[i - 1], sheet.results[i])
+    proof plain_marking.no_correction_changes_no_outcome(sheet, exam, i)
 
     // A later release with no corrections was only for candidates who were entered late.
     if not next.corrections.is_empty() { breakdowns.insert(0, next) }
@@ -54,12 +81,31 @@ pub fn statement_for(exam: Exam, sheet: Sheet) -> Statement? {
 }
 
 fn break_down(exam: Exam, answers: [Answer], previous: Result?, current: Result) -> Breakdown {
+  claim result.release == current.release and result.outcome == current.outcome
+  claim shows_answers_and_key(result, answers, exam)
+  claim if previous?.release == current.release - 1 {
+    result.corrections == exam.releases[current.release - 1].corrections
+  }
+
+  claim result.grade_before == previous?.outcome.grade
+  claim is_score(
+    result.score_before,
+    answers,
+    exam.paper,
+    exam.releases[..previous?.release else 0],
+  )
+  claim if is_score(current.outcome.score, answers, exam.paper, exam.releases[..current.release]) {
+    adds_up(result)
+  }
+
   since = previous?.release else 0
   (before, after) = (exam.key_at(since), exam.key_at(current.release))
+  proof right_key_gives_right_score(before, answers, exam.paper, exam.releases[..since])
+  proof right_key_gives_right_score(after, answers, exam.paper, exam.releases[..current.release])
   Breakdown {
     release: current.release,
     published_at: exam.releases[current.release - 1].published_at,
-    corrections: exam.releases[since..current.release].flat_map(it => it.corrections),
+    corrections: corrections_in(exam.releases[since..current.release]),
     score_before: grading.score(before, answers),
     grade_before: previous?.outcome.grade,
     outcome: current.outcome,
@@ -71,4 +117,40 @@ fn break_down(exam: Exam, answers: [Answer], previous: Result?, current: Result)
       after: after[i],
     }),
   }
+}
+
+spec fn shows_answers_and_key(shown: Breakdown, answers: [Answer], exam: Exam) -> Bool {
+  opaque
+
+  1 <= shown.release <= exam.releases.size
+    and shown.lines.size == answers.size
+    and is_key(shown.lines.map(line => line.after), exam.paper, exam.releases[..shown.release])
+    and every i, line in shown.lines { line.number == i + 1 and line.answer == answers[i] }
+}
+
+spec fn adds_up(shown: Breakdown) -> Bool {
+  opaque
+
+  shown.lines.sum(line => line.before.earned_by(line.answer)) == shown.score_before.marks
+    and shown.lines.sum(line => line.before.worth()) == shown.score_before.out_of
+    and shown.lines.sum(line => line.after.earned_by(line.answer)) == shown.outcome.score.marks
+    and shown.lines.sum(line => line.after.worth()) == shown.outcome.score.out_of
+}
+
+spec fn shows_what_was_given(shown: Breakdown, sheet: Sheet, exam: Exam) -> Bool {
+  any i, given in sheet.results {
+    shown.release == given.release
+      and shown.outcome == given.outcome
+      and if i == 0 {
+        shown.grade_before is none and is_score(shown.score_before, sheet.answers, exam.paper, [])
+      } else {
+        shown.score_before == sheet.results[i - 1].outcome.score
+          and shown.grade_before == sheet.results[i - 1].outcome.grade
+      }
+  }
+}
+
+spec fn is_accounted_for(release: Int, breakdowns: [Breakdown], exam: Exam) -> Bool {
+  exam.releases.get(release - 1)?.corrections.size == 0
+    or breakdowns.count(it => it.release == release) > 0
 }
