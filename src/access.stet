@@ -6,7 +6,7 @@ import server/private_rows { Private }
 import ../share/answer_key { Correction }
 import ../share/roles { Role }
 import ./records { Exam, Sheet }
-import ./state { State }
+import ./state { State, sheet_in }
 
 pub fn check_is_chief(tx: Tx, deed: Str) {
   if tx.role < Role.chief.rank { fail calls.forbidden("Only a chief examiner can {deed}.") }
@@ -77,6 +77,9 @@ pub fn Desk.candidate(self, db: State, id: Str) -> Candidate {
 
 // They're in the order that they were entered.
 pub fn Desk.candidates(self, db: State) -> List<Candidate> {
+  claim every it in result { sheet_in(db.sheets.row((@exam_id, it.id))) == it.sheet }
+  claim every id: Text { db.sheets.row((@exam_id, id)) is none or any it in result { it.id == id } }
+
   rows = db.sheets.all().under(@exam_id).to_list()
   rows.map(((key, stored)) => Candidate {
     id: key.1,

@@ -7,15 +7,17 @@ import server/backend { Staff, Tx }
 import server/private_rows { Private }
 import ./access { Desk }
 import ./notices { Notice }
-import ./records { Exam, Release, Result }
+import ./records { Exam, Release, Result, Sheet }
 import ./regrade { Regrade }
-import ./state { State }
+import ./state { Sheets, State, sheet_in }
 
 // The page sends `fingerprint` back to publish, which shows what the chief was looking at.
 pub data Preview { regrade: Regrade, obstacle: Text?, fingerprint: Text }
 
 // Tries every draft together, apart from those whose codes are in `left_out`.
 export query preview(staff: Staff, db: State, exam_id: Text, left_out: List<Text>) -> Preview {
+  claim if succeeds { result.fingerprint == fingerprint_of(result.regrade) }
+
   planned = plan(db, access.desk(db, staff, exam_id), code => not left_out.has(code))
   Preview { obstacle: planned.obstacle(), fingerprint: fingerprint_of(planned), regrade: planned }
 }
@@ -31,6 +33,13 @@ export mutation publish(
   codes: List<Text>,
   fingerprint: Seen<Text>,
 ) {
+  // What's released is a preview with the fingerprint that the chief sent.
+  claim if succeeds {
+    any shown: Regrade {
+      fingerprint_of(shown) == fingerprint.value and is_carried_out(shown, db, exam_id)
+    }
+  }
+
   access.check_is_chief(tx, "publish")
   desk = access.desk(db, staff, exam_id)
   planned = plan(db, desk, code => codes.has(code))
@@ -45,9 +54,10 @@ export mutation publish(
   })
 
   tell_candidates(db, edit tx, desk, planned)
-  give_results(edit db, desk, exam)
+  give_results(edit db.sheets, desk, planned)
   remove_settled_drafts(edit db, desk, exam)
   db.exams.put(exam_id, exam)
+  prove is_carried_out(planned, db, exam_id)
 }
 
 fn plan(db: State, desk: Desk, is_chosen: fn(Str) -> Bool) -> Regrade {
@@ -71,16 +81,31 @@ fn tell_candidates(db: State, edit tx: Tx, desk: Desk, planned: Regrade) {
   }
 }
 
-fn give_results(edit db: State, desk: Desk, exam: Exam) {
-  new_key = exam.key()
-  for key in db.sheets.all().under(desk.exam_id).keys() {
-    invariant state.keeps_results(old db.sheets, db.sheets)
+// This marks by the very key that the preview did.
+fn give_results(edit sheets: Sheets, desk: Desk, planned: Regrade) {
+  claim every key: (Text, Text) {
+    if key.0 == desk.exam_id {
+      is_marked((old sheets).row(key), sheets.row(key), desk.exam, planned)
+    } else {
+      identical(sheets.row(key), (old sheets).row(key))
+    }
+  }
 
-    stored = db.sheets.get(key) else panic("its key has just been listed")
+  keys = sheets.all().under(desk.exam_id).keys()
+  for done, key in keys {
+    invariant every other: (Text, Text) {
+      if keys[..done].has(other) {
+        is_marked((old sheets).row(other), sheets.row(other), desk.exam, planned)
+      } else {
+        identical(sheets.row(other), (old sheets).row(other))
+      }
+    }
+
+    stored = sheets.get(key) else panic("its key has just been listed")
     var sheet = desk.open(key, stored)
-    outcome = sheet.outcome_under(new_key, exam.scale)
-    sheet.results.push(Result { release: exam.releases.size, outcome })
-    db.sheets.put(key, Private(stored.owner, sheet))
+    outcome = sheet.outcome_under(planned.new_key, desk.exam.scale)
+    sheet.results.push(Result { release: planned.release, outcome })
+    sheets.put(key, Private(stored.owner, sheet))
   }
 }
 
@@ -91,4 +116,39 @@ fn remove_settled_drafts(edit db: State, desk: Desk, exam: Exam) {
       db.drafts.remove((desk.exam_id, draft.correction.code()))
     }
   }
+}
+
+// Whether the exam's latest release has this preview's corrections, and gave each of its
+// candidates, and nobody else, the outcome that it showed.
+spec fn is_carried_out(shown: Regrade, db: State, exam_id: Text) -> Bool {
+  exam = db.exams.row(exam_id) else return false
+  exam.releases.size == shown.release
+    and exam.releases.last()?.corrections == shown.corrections
+    and every move in shown.moves {
+      sheet_in(db.sheets.row((exam_id, move.id)))?.results.last()
+        == Result { release: shown.release, outcome: move.after }
+    }
+    and every id: Text {
+      db.sheets.row((exam_id, id)) is none or any move in shown.moves { move.id == id }
+    }
+}
+
+spec fn is_marked(
+  before: Private<Sheet>?,
+  after: Private<Sheet>?,
+  exam: Exam,
+  planned: Regrade,
+) -> Bool {
+  earlier = sheet_in(before) else return after is none
+  later = sheet_in(after) else return false
+  after?.owner == before?.owner
+    and later.answers == earlier.answers
+    and earlier.answers.size == planned.new_key.size
+    and later.results
+      == earlier.results + [
+        Result {
+          release: planned.release,
+          outcome: earlier.outcome_under(planned.new_key, exam.scale),
+        },
+      ]
 }

@@ -1,12 +1,14 @@
 import calls { Edit }
 import tasks
 import server/scenarios { kill, start }
+import ./account { joined }
 import ./candidates
 import ./drafts
 import ./exams
 import ./main { play }
 import ./people { invited }
 import ./quiz { Quiz, accept_2c, drop_4, empty_quiz, entry_for, released_quiz, sat_quiz }
+import ./results
 
 with scenarios
 
@@ -59,6 +61,41 @@ test "only a chief can publish" {
   })
 }
 
+test "each candidate is given the outcome that the preview showed" {
+  play(() => {
+    exam = released_quiz()
+    Quiz { id, chief } = exam
+    chief.send(accept_2c(id))
+    exam.publish()
+    chief.send(Server.candidates.add(id, entry_for("Ed", "ACC--")))
+    for call in [drop_4(id), Server.drafts.add(id, 5, :accept(:b), "B is right too.")] {
+      chief.send(call)
+    }
+
+    moves = chief.send(Server.publishing.preview(id, ["5b"])).regrade.moves
+    expect moves.map(move => move.after.score.marks) == [7, 7, 4, 1, 4]
+    chief.send(exam.publishing(left_out: ["5b"]))
+    for move in moves {
+      expect joined(move.name.lower_ascii()).send(Server.results.mine())[0].outcome == move.after
+    }
+  })
+}
+
+// The mean and the count of each grade stay as they were.
+test "nothing is published if two candidates have swapped answers since the preview" {
+  play(() => {
+    exam = sat_quiz()
+    as_previewed = exam.publishing()
+    listed = exam.chief.send(Server.candidates.list(exam.id))
+    for (one, other) in [(listed[0], listed[3]), (listed[3], listed[0])] {
+      swapped = Edit.of(one.entry, entry_for(one.entry.name, other.entry.answers))
+      _ = exam.chief.send(Server.candidates.update(exam.id, one.id, swapped))
+    }
+
+    expect exam.chief.send(as_previewed) fails e and e.message == out_of_date
+  })
+}
+
 test "nothing is published if an answer, a boundary or a draft has changed since the preview" {
   play(() => {
     exam = sat_quiz()
@@ -67,10 +104,14 @@ test "nothing is published if an answer, a boundary or a draft has changed since
     as_previewed = exam.publishing()
     (scale, draft) =
       (chief.send(Server.exams.setup(id)).scale, chief.send(Server.drafts.list(id))[0].draft)
-    match each(0..4) {
+    di = chief.send(Server.candidates.list(id))[3]
+    match each(0..6) {
       0 => chief.send(Server.candidates.add(id, entry_for("Ed", "AAAAA")))
       1 => _ = chief.send(Server.exams.set_scale(id, Edit.of(scale, scale[1..])))
       2 => _ = chief.send(Server.drafts.reword(id, "2c", Edit.of(draft.correction.reason, "Oops.")))
+      3 => _ =
+        chief.send(Server.candidates.update(id, di.id, Edit.of(di.entry, entry_for("Di", "ACADB"))))
+      4 => chief.send(Server.candidates.remove(id, Seen.of([(di.id, di.entry)])))
       else => chief.send(Server.drafts.withdraw(id, Seen.of(draft)))
     }
 

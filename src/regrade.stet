@@ -4,7 +4,8 @@ import json { Json }
 import ../share/answer_key { Correction, Key }
 import ../share/grading { Grade, Outcome, Percent, Score }
 import ./access { Candidate }
-import ./records { Exam }
+import ./plain_marking { is_key }
+import ./records { Exam, Release }
 
 // `held` is for someone who would fall below a grade that they've been given, and so keeps it.
 pub type Effect = down | held | up | same
@@ -43,6 +44,19 @@ pub data Regrade {
 pub Regrade is Json
 
 pub fn Regrade.new(exam: Exam, candidates: [Candidate], corrections: [Correction]) -> Regrade {
+  claim result.release == exam.releases.size + 1 and result.corrections == corrections
+
+  // The new key is the one that the exam will have once these corrections are released.
+  claim every next: Release {
+    if next.corrections == corrections { is_key(result.new_key, exam.paper, exam.releases + [next]) }
+  }
+
+  // Each candidate is shown with what that key would give them.
+  claim result.moves.size == candidates.size
+  claim every i, move in result.moves {
+    move.id == candidates[i].id and move.after == candidates[i].sheet.outcome_under(result.new_key, exam.scale)
+  }
+
   old_key = exam.key()
   new_key = answer_key.corrected(old_key, corrections)
   moves = candidates.map(candidate => {

@@ -100,17 +100,12 @@ fn look_inside(stored: Private<Sheet>?) -> Sheet? {
   sheet.read(private_rows.read_as(sheet.owner))
 }
 
-// ## For the proofs of loops that edit sheets
+// ## For the proofs
+
+pub spec fn sheet_in(stored: Private<Sheet>?) -> Sheet? { look_inside(stored) }
 
 pub spec fn leaves_released_sheets(before: Sheets, after: Sheets) -> Bool {
   every key: (Text, Text) {
     result_count(look_inside(before.row(key))) == 0 or identical(after.row(key), before.row(key))
-  }
-}
-
-pub spec fn keeps_results(before: Sheets, after: Sheets) -> Bool {
-  every key: (Text, Text) {
-    release_rules.keeps_grade(look_inside(before.row(key)), look_inside(after.row(key)))
-      and release_rules.keeps_sheets_past(look_inside(before.row(key)), look_inside(after.row(key)))
   }
 }
