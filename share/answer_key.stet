@@ -64,9 +64,9 @@ pub fn original_key(set_paper: Paper) -> Key {
 
   // Every question counts for its marks, and accepts only the answer that it was set with.
   claim every i, question in set_paper.questions {
-    result[i].marks == question.marks
-      and not result[i].is_dropped
-      and every choice: Choice { result[i].accepted.has(choice) == (choice == question.answer) }
+    result[i].marks == question.marks and not result[i].is_dropped and every choice: Choice {
+      result[i].accepted.has(choice) == (choice == question.answer)
+    }
   }
 
   set_paper.questions.map(question => KeyLine {
@@ -108,11 +108,17 @@ pub spec fn makes(corrections: [Correction], question: Int, change: Change) -> B
   any it in corrections { it.question == question and it.change == change }
 }
 
-spec fn is_corrected(line: KeyLine, earlier: KeyLine, question: Int, corrections: [Correction]) -> Bool {
+spec fn is_corrected(
+  line: KeyLine,
+  earlier: KeyLine,
+  question: Int,
+  corrections: [Correction],
+) -> Bool {
   line.marks == earlier.marks
     and line.is_dropped == (earlier.is_dropped or makes(corrections, question, :drop))
     and every choice: Choice {
-      line.accepted.has(choice) == (earlier.accepted.has(choice) or makes(corrections, question, :accept(choice)))
+      line.accepted.has(choice)
+        == (earlier.accepted.has(choice) or makes(corrections, question, :accept(choice)))
     }
 }
 

@@ -78,7 +78,9 @@ pub fn Desk.candidate(self, db: State, id: Str) -> Candidate {
 // They're in the order that they were entered.
 pub fn Desk.candidates(self, db: State) -> List<Candidate> {
   claim every it in result { sheet_in(db.sheets.row((@exam_id, it.id))) == it.sheet }
-  claim every id: Text { db.sheets.row((@exam_id, id)) is none or any it in result { it.id == id } }
+  claim every id: Text {
+    db.sheets.row((@exam_id, id)) is none or any it in result { it.id == id }
+  }
 
   rows = db.sheets.all().under(@exam_id).to_list()
   rows.map(((key, stored)) => Candidate {

@@ -101,6 +101,10 @@ pub fn remove_sheet(edit db: State, desk: Desk, id: Str) {
 }
 
 pub fn enter(edit db: State, edit tx: Tx, desk: Desk, entry: Entry) {
+  claim if (old db).is_rightly_marked() and identical(db.exams.row(desk.exam_id), some(desk.exam)) {
+    db.is_rightly_marked()
+  }
+
   address = read_address(entry)
   check_can_be_entered(db, tx, desk, address)
   sheet = Sheet { name: entry.name, answers: read_answers(desk, entry) }

@@ -19,7 +19,12 @@ import ./secrecy  // so that its claims are proved
 import ./state { database }
 
 // Only these can look inside a private row. This doesn't cover a copy that they hand out.
-claim never uses private_rows.read_as except [access.open_own, access.Desk.open, state.State.rules]
+claim never uses private_rows.read_as except [
+  access.open_own,
+  access.Desk.open,
+  state.State.rules,
+  state.State.invariants,
+]
 
 fn main() {
   system.private_file_modes()  // so that this machine's other users can't read what it saves

@@ -17,14 +17,13 @@ spec fn accepts(set_paper: Paper, releases: [Release], i: Size, choice: Choice) 
 }
 
 pub spec fn is_key(key: [KeyLine], set_paper: Paper, releases: [Release]) -> Bool {
-  key.size == set_paper.questions.size
-    and every i, line in key {
-      line.marks == set_paper.questions[i].marks
-        and line.is_dropped == is_published(releases, i, :drop)
-        and every choice: Choice {
-          line.accepted.has(choice) == accepts(set_paper, releases, i, choice)
-        }
-    }
+  key.size == set_paper.questions.size and every i, line in key {
+    line.marks == set_paper.questions[i].marks
+      and line.is_dropped == is_published(releases, i, :drop)
+      and every choice: Choice {
+        line.accepted.has(choice) == accepts(set_paper, releases, i, choice)
+      }
+  }
 }
 
 spec fn worth(set_paper: Paper, releases: [Release], i: Size) -> Int {
@@ -40,51 +39,96 @@ spec fn earned(set_paper: Paper, releases: [Release], i: Size, answer: Answer) -
   if is_right { worth(set_paper, releases, i) } else { 0 }
 }
 
-pub spec fn is_score(score: Score, answers: [Answer], set_paper: Paper, releases: [Release]) -> Bool {
+pub spec fn is_score(
+  score: Score,
+  answers: [Answer],
+  set_paper: Paper,
+  releases: [Release],
+) -> Bool {
   opaque
 
   answers.size == set_paper.questions.size
-    and score.marks == range_list(0, answers.size).sum(i => earned(set_paper, releases, i, answers[i]))
+    and score.marks
+      == range_list(0, answers.size).sum(i => earned(set_paper, releases, i, answers[i]))
     and score.out_of == range_list(0, answers.size).sum(i => worth(set_paper, releases, i))
 }
 
-pub proof fn right_key_gives_right_score(key: [KeyLine], answers: [Answer], set_paper: Paper, releases: [Release]) {
+pub proof fn right_key_gives_right_score(
+  key: [KeyLine],
+  answers: [Answer],
+  set_paper: Paper,
+  releases: [Release],
+) {
   require is_key(key, set_paper, releases)
-  claim if answers.size == key.size { is_score(grading.score(key, answers), answers, set_paper, releases) }
+  claim if answers.size == key.size {
+    is_score(grading.score(key, answers), answers, set_paper, releases)
+  }
 }
 
-// Whether a sheet has a result from each of the exam's last few releases, and each is what that
-// release earned it. One that's waiting for its first has none.
+// Whether a sheet fits the paper, has a result from each release since its first, and each is what
+// that release earned it. One that's waiting for its first has none.
 pub spec fn is_in_step(sheet: Sheet, exam: Exam) -> Bool {
+  opaque
+
   missed = exam.releases.size - sheet.results.size
-  missed >= 0 and every i, given in sheet.results {
+  exam.paper.fits(sheet.answers) and missed >= 0 and every i, given in sheet.results {
     given.release == missed + i + 1
       and is_score(given.outcome.score, sheet.answers, exam.paper, exam.releases[..given.release])
-      and given.outcome == grading.outcome(exam.scale, given.outcome.score, sheet.results[..i].last()?.outcome.grade)
+      and given.outcome == grading.outcome(
+        exam.scale,
+        given.outcome.score,
+        sheet.results[..i].last()?.outcome.grade,
+      )
   }
 }
 
 pub proof fn no_correction_changes_no_outcome(sheet: Sheet, exam: Exam, i: Size) {
   require 1 <= i < sheet.results.size
+
   spec earlier = sheet.results[i - 1]
   spec later = sheet.results[i]
-  spec is_uncorrected = is_in_step(sheet, exam) and exam.releases[earlier.release].corrections.is_empty()
+  spec is_uncorrected =
+    is_in_step(sheet, exam) and exam.releases[earlier.release].corrections.is_empty()
   claim if is_uncorrected { later.outcome == earlier.outcome }
 
   if is_uncorrected {
-    same_corrections_give_same_score(later.outcome.score, sheet.answers, exam.paper, exam.releases[..later.release], exam.releases[..earlier.release])
+    same_corrections_give_same_score(
+      later.outcome.score,
+      sheet.answers,
+      exam.paper,
+      exam.releases[..later.release],
+      exam.releases[..earlier.release],
+    )
     prove later.outcome.score == earlier.outcome.score
   }
 }
 
-proof fn same_corrections_give_same_score(score: Score, answers: [Answer], set_paper: Paper, these: [Release], those: [Release]) {
+proof fn same_corrections_give_same_score(
+  score: Score,
+  answers: [Answer],
+  set_paper: Paper,
+  these: [Release],
+  those: [Release],
+) {
   require is_score(score, answers, set_paper, these)
   require every i: Size {
-    every change: Change { is_published(these, i, change) == is_published(those, i, change) }
+    every change: Change {
+      is_published(these, i, change) == is_published(those, i, change)
+    }
   }
+
   claim is_score(score, answers, set_paper, those)
 
   prove answers.size == set_paper.questions.size
-  sum_same(range_list(0, answers.size), i => earned(set_paper, these, i, answers[i]), i => earned(set_paper, those, i, answers[i]))
-  sum_same(range_list(0, answers.size), i => worth(set_paper, these, i), i => worth(set_paper, those, i))
+
+  sum_same(
+    range_list(0, answers.size),
+    i => earned(set_paper, these, i, answers[i]),
+    i => earned(set_paper, those, i, answers[i]),
+  )
+  sum_same(
+    range_list(0, answers.size),
+    i => worth(set_paper, these, i),
+    i => worth(set_paper, those, i),
+  )
 }

@@ -1,4 +1,6 @@
 // Previewing corrections, and publishing them with everyone's results.
+part proofs/publishing
+
 import calls { Seen }
 import codec
 import json
@@ -7,6 +9,7 @@ import server/backend { Staff, Tx }
 import server/private_rows { Private }
 import ./access { Desk }
 import ./notices { Notice }
+import ./plain_marking { is_in_step, is_key }
 import ./records { Exam, Release, Result, Sheet }
 import ./regrade { Regrade }
 import ./state { Sheets, State, sheet_in }
@@ -40,6 +43,9 @@ export mutation publish(
     }
   }
 
+  claim if succeeds { state.leaves_nobody_out(old db, db) }
+  claim if succeeds and (old db).is_rightly_marked() { db.is_rightly_marked() }
+
   access.check_is_chief(tx, "publish")
   desk = access.desk(db, staff, exam_id)
   planned = plan(db, desk, code => codes.has(code))
@@ -53,11 +59,13 @@ export mutation publish(
     chief_id: tx.user_id,
   })
 
+  spec published = exam
   tell_candidates(db, edit tx, desk, planned)
   give_results(edit db.sheets, desk, planned)
   remove_settled_drafts(edit db, desk, exam)
   db.exams.put(exam_id, exam)
   prove is_carried_out(planned, db, exam_id)
+  proof release_keeps_rules(old db, db, exam_id, desk.exam, published, planned)
 }
 
 fn plan(db: State, desk: Desk, is_chosen: fn(Str) -> Bool) -> Regrade {
@@ -83,13 +91,7 @@ fn tell_candidates(db: State, edit tx: Tx, desk: Desk, planned: Regrade) {
 
 // This marks by the very key that the preview did.
 fn give_results(edit sheets: Sheets, desk: Desk, planned: Regrade) {
-  claim every key: (Text, Text) {
-    if key.0 == desk.exam_id {
-      is_marked((old sheets).row(key), sheets.row(key), desk.exam, planned)
-    } else {
-      identical(sheets.row(key), (old sheets).row(key))
-    }
-  }
+  claim are_marked(old sheets, sheets, desk.exam_id, desk.exam, planned)
 
   keys = sheets.all().under(desk.exam_id).keys()
   for done, key in keys {
@@ -131,24 +133,4 @@ spec fn is_carried_out(shown: Regrade, db: State, exam_id: Text) -> Bool {
     and every id: Text {
       db.sheets.row((exam_id, id)) is none or any move in shown.moves { move.id == id }
     }
-}
-
-spec fn is_marked(
-  before: Private<Sheet>?,
-  after: Private<Sheet>?,
-  exam: Exam,
-  planned: Regrade,
-) -> Bool {
-  earlier = sheet_in(before) else return after is none
-  later = sheet_in(after) else return false
-  after?.owner == before?.owner
-    and later.answers == earlier.answers
-    and earlier.answers.size == planned.new_key.size
-    and later.results
-      == earlier.results + [
-        Result {
-          release: planned.release,
-          outcome: earlier.outcome_under(planned.new_key, exam.scale),
-        },
-      ]
 }

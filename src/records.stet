@@ -18,7 +18,9 @@ pub data Release { corrections: List<Correction>, published_at: Moment, chief_id
 
 pub fn corrections_in(releases: [Release]) -> List<Correction> {
   claim every i: Size {
-    every change: Change { makes(result, i + 1, change) == is_published(releases, i, change) }
+    every change: Change {
+      makes(result, i + 1, change) == is_published(releases, i, change)
+    }
   }
 
   releases.flat_map(it => it.corrections)

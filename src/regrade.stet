@@ -48,13 +48,16 @@ pub fn Regrade.new(exam: Exam, candidates: [Candidate], corrections: [Correction
 
   // The new key is the one that the exam will have once these corrections are released.
   claim every next: Release {
-    if next.corrections == corrections { is_key(result.new_key, exam.paper, exam.releases + [next]) }
+    if next.corrections == corrections {
+      is_key(result.new_key, exam.paper, exam.releases + [next])
+    }
   }
 
   // Each candidate is shown with what that key would give them.
   claim result.moves.size == candidates.size
   claim every i, move in result.moves {
-    move.id == candidates[i].id and move.after == candidates[i].sheet.outcome_under(result.new_key, exam.scale)
+    move.id == candidates[i].id
+      and move.after == candidates[i].sheet.outcome_under(result.new_key, exam.scale)
   }
 
   old_key = exam.key()

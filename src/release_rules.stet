@@ -1,6 +1,8 @@
 // What the rules ask of an exam or a sheet that has changed. A row is none before it's added, and
 // after it's removed. These don't call `is_released`, so that they'd catch a mistake in it.
-import ../share/grading
+import ../share/grading { Grade, Outcome }
+import ../share/paper { Answer }
+import ./plain_marking { is_in_step }
 import ./records { Exam, Result, Sheet }
 
 pub fn release_count(exam: Exam?) -> Int { exam?.releases.size else 0 }
@@ -44,4 +46,30 @@ pub fn are_all_marked(exam: Exam, sheets: [(Sheet?, Sheet?)]) -> Bool {
       grading.outcome(exam.scale, grading.score(key, later.answers), earlier.released_grade())
     later.results == earlier.results + [Result { release: exam.releases.size, outcome }]
   })
+}
+
+pub fn has_right_results(sheet: Sheet, exam: Exam) -> Bool {
+  claim if result { is_in_step(sheet, exam) }
+
+  missed = exam.releases.size - sheet.results.size
+  if missed < 0 or not exam.paper.fits(sheet.answers) { return false }
+  every i, given in sheet.results {
+    given.release == missed + i + 1
+      and given.outcome
+        == outcome_at(exam, given.release, sheet.answers, sheet.results[..i].last()?.outcome.grade)
+  }
+}
+
+fn outcome_at(exam: Exam, release: Int, answers: [Answer], released: Grade?) -> Outcome {
+  claim plain_marking.is_score(result.score, answers, exam.paper, exam.releases[..release])
+  claim result == grading.outcome(exam.scale, result.score, released)
+
+  key = exam.key_at(release)
+  proof plain_marking.right_key_gives_right_score(
+    key,
+    answers,
+    exam.paper,
+    exam.releases[..release],
+  )
+  grading.outcome(exam.scale, grading.score(key, answers), released)
 }

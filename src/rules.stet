@@ -94,6 +94,16 @@ fn fits(exam: Exam?, stored: Private<Sheet>?) -> Bool {
   exam?.paper.fits(sheet.answers) else true
 }
 
+fn has_right_results(db: State) -> Bool {
+  claim if result { db.is_rightly_marked() }
+
+  db.sheets.all().keys().all(key => {
+    (some(exam), some(sheet)) =
+      (db.exams.get(key.0), look_inside(db.sheets.get(key))) else return false
+    release_rules.has_right_results(sheet, exam)
+  })
+}
+
 // Only the rules may call this, as the claim in main.stet ensures.
 fn look_inside(stored: Private<Sheet>?) -> Sheet? {
   sheet = try stored
@@ -104,8 +114,36 @@ fn look_inside(stored: Private<Sheet>?) -> Sheet? {
 
 pub spec fn sheet_in(stored: Private<Sheet>?) -> Sheet? { look_inside(stored) }
 
+// Whether only sheets that have no result were added, edited or removed.
 pub spec fn leaves_released_sheets(before: Sheets, after: Sheets) -> Bool {
   every key: (Text, Text) {
-    result_count(look_inside(before.row(key))) == 0 or identical(after.row(key), before.row(key))
+    identical(after.row(key), before.row(key))
+      or (result_count(look_inside(before.row(key))) == 0
+        and result_count(look_inside(after.row(key))) == 0)
+  }
+}
+
+// Whether every sheet fits its exam's paper, and has just the results that the releases earned it.
+pub spec fn State.is_rightly_marked(self) -> Bool {
+  opaque
+
+  every key: (Text, Text) {
+    if look_inside(@sheets.row(key)) is some(sheet) {
+      @exams.row(key.0) is some(exam) and is_in_step(sheet, exam)
+    }
+  }
+}
+
+pub proof fn new_state_is_rightly_marked() { claim State {}.is_rightly_marked() }
+
+// Whether each sheet has gained as many results as its exam has gained releases.
+pub spec fn leaves_nobody_out(before: State, after: State) -> Bool {
+  opaque
+
+  every key: (Text, Text) {
+    if look_inside(after.sheets.row(key)) is some(sheet) {
+      sheet.results.size - result_count(look_inside(before.sheets.row(key)))
+        == release_count(after.exams.row(key.0)) - release_count(before.exams.row(key.0))
+    }
   }
 }

@@ -15,6 +15,7 @@ export mutation enter(staff: Staff, edit db: State, edit tx: Tx, exam_id: Text, 
   var entered = 0, problems = List<Text>()
   for i, cells in read_rows(rows) {
     invariant state.leaves_released_sheets(old db.sheets, db.sheets)
+    invariant if (old db).is_rightly_marked() { db.is_rightly_marked() }
 
     if cells.all(cell => cell.is_blank()) or (i == 0 and is_heading(cells)) { continue }
     candidates.enter(edit db, edit tx, desk, read_entry(cells)) catch refusal {

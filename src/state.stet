@@ -7,6 +7,7 @@ import server/saved_state
 import server/store
 import ../share/answer_key { Correction }
 import ../share/roles { Role }
+import ./plain_marking { is_in_step }
 import ./records { Exam, PersonName, Sheet }
 import ./release_rules { release_count, result_count }
 
@@ -104,6 +105,12 @@ pub State is saved_state.Stored {
       gives_each_release_its_results(before, after)
         and gives_results_only_by_release(before, after),
     )
+
+    // That those are the right results is proved in `invariants`.
+    if not tx.skips_proof {
+      proved require leaves_nobody_out(before, after)
+    }
+
     tx.guard_rule("every sheet fits its paper", sheets_fit_papers(before, after))
     tx.guard_rule("at least one question counts", leaves_a_question(before, after))
   }
@@ -118,5 +125,12 @@ pub State is saved_state.Stored {
     })
 
     checks.guard_rule("sheets and drafts belong to an exam", has_exam and none_left_behind)
+
+    // This marks every sheet again, so it's only for a start, when `before` is empty.
+    are_right = before.exams.size() > 0 or has_right_results(after)
+    checks.guard_rule("every result is the one that its release earned", are_right)
+    proved require if before.is_rightly_marked() and are_right and checks.have_passed() {
+      after.is_rightly_marked()
+    }
   }
 }

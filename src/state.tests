@@ -168,6 +168,43 @@ test "the key and the results are released together" {
   expect broken_rule(unreleased(), :chief, db => add_release(edit db, [])) == rule
   expect broken_rule(unreleased(), :chief, db => add_result(edit db, half, pass)) == rule
   expect broken_rule(unreleased(), :chief, db => release_first(edit db, merit)) == rule
+
+  // This marks her by the old key.
+  expect broken_rule(released(), :chief, db => {
+    add_release(edit db, [drop_first])
+    add_result(edit db, half, pass)
+  }) == rule
+
+  // This leaves Cy out.
+  var two_sheets = unreleased()
+  two_sheets.sheets.put(("quiz", "2"), Private("cy@example.com", anns_sheet()))
+  expect broken_rule(two_sheets, :chief, db => release_first(edit db, pass)) == rule
+}
+
+test "a start finds a saved result that its release didn't earn" {
+  var db = released()
+  add_release(edit db, [drop_first])
+  add_result(edit db, Score { marks: 0, out_of: 1 }, pass, is_held: true)
+  expect has_right_results(db)
+
+  match each(0..7) {
+    0 => edit_sheet(edit db, sheet => { sheet.results[0].outcome.score.marks = 0 })
+    1 => edit_sheet(edit db, sheet => { sheet.results[1].outcome.grade = three_grades[2] })
+    2 => edit_sheet(edit db, sheet => { sheet.results[0].release = 0 })
+    3 => edit_sheet(edit db, sheet => { sheet.answers[1] = :h })
+    4 => edit_exam(edit db, exam => exam.releases.clear())
+    5 => db.exams.remove("quiz")
+    else => add_release(edit db, [])
+  }
+
+  expect not has_right_results(db)
+}
+
+test "the results are checked when there were no exams before, as at a start" {
+  var no_exams = released()
+  no_exams.exams.remove("quiz")
+  expect broken_rule(no_exams, :chief, db => db.exams.put("quiz", new_exam()))
+    == "every result is the one that its release earned"
 }
 
 test "at least one question counts" {
