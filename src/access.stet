@@ -48,12 +48,28 @@ pub fn exam_ids(db: State, staff: Staff) -> List<Text> {
   db.exams.all().keys().filter(exam_id => not db.has_sat(email, exam_id))
 }
 
-pub fn desk(db: State, staff: Staff, exam_id: Str) -> Desk {
-  claim if succeeds { not db.has_sat(email_of(db, staff.id), result.exam_id) }
+pub fn desk(db: State, staff: Staff, exam_id: Str) -> Desk { desk_for(db, staff.id, exam_id) }
+
+// A mutation's desk goes by `tx`, which is how the store's rules know who is calling.
+pub fn desk_to_edit(db: State, _: Staff, tx: Tx, exam_id: Str) -> Desk {
+  desk_for(db, tx.user_id, exam_id)
+}
+
+fn desk_for(db: State, user_id: Str, exam_id: Str) -> Desk {
+  // An examiner gets the desk of every exam that has no sheet with their address, and of no other.
+  spec email = db.profiles.row(user_id)?.email
+  spec sat_it = any id: Text {
+    db.sheets.row((exam_id, id)) is some(sheet) and email == sheet.owner
+  }
+
+  claim succeeds == (db.exams.row(exam_id) is not none and not sat_it)
+  claim if succeeds {
+    result.exam_id == exam_id and identical(db.exams.row(exam_id), some(result.exam))
+  }
 
   exam =
     db.exams.get(exam_id) else fail calls.not_found("That exam has been deleted, or never existed.")
-  if db.has_sat(email_of(db, staff.id), exam_id) {
+  if db.has_sat(email_of(db, user_id), exam_id) {
     fail calls.forbidden("You sat this exam, so you can't examine it.")
   }
 

@@ -45,7 +45,7 @@ export query list(staff: Staff, db: State, exam_id: Text) -> List<Listed> {
 }
 
 export mutation add(staff: Staff, edit db: State, edit tx: Tx, exam_id: Text, entry: Entry) {
-  desk = access.desk(db, staff, exam_id)
+  desk = access.desk_to_edit(db, staff, tx, exam_id)
   enter(edit db, edit tx, desk, entry)
 }
 
@@ -57,7 +57,7 @@ export mutation update(
   id: Text,
   change: Edit<Entry>,
 ) -> Entry {
-  desk = access.desk(db, staff, exam_id)
+  desk = access.desk_to_edit(db, staff, tx, exam_id)
   saved = desk.candidate(db, id)
   entry = change.over(Entry(saved))
   (address, answers) = (read_address(entry), read_answers(desk, entry))
@@ -78,14 +78,15 @@ export mutation update(
 export mutation remove(
   staff: Staff,
   edit db: State,
+  edit tx: Tx,
   exam_id: Text,
   seen: Seen<List<(Text, Entry)>>,
 ) {
-  desk = access.desk(db, staff, exam_id)
+  desk = access.desk_to_edit(db, staff, tx, exam_id)
   saved = seen.value.map(((id, _)) => desk.candidate(db, id))
   seen.check_unchanged(saved.map(candidate => (candidate.id, Entry(candidate))))
   for candidate in saved {
-    invariant state.leaves_released_sheets(old db.sheets, db.sheets)
+    invariant state.edits_only_unreleased(old db.sheets, db.sheets, desk.exam_id)
 
     remove_sheet(edit db, desk, candidate.id)
   }
@@ -101,6 +102,7 @@ pub fn remove_sheet(edit db: State, desk: Desk, id: Str) {
 }
 
 pub fn enter(edit db: State, edit tx: Tx, desk: Desk, entry: Entry) {
+  claim state.edits_only_unreleased(old db.sheets, db.sheets, desk.exam_id)
   claim if (old db).is_rightly_marked() and identical(db.exams.row(desk.exam_id), some(desk.exam)) {
     db.is_rightly_marked()
   }

@@ -1,10 +1,15 @@
 import test_tabs
 import server/scenarios
 import ../share/paper { Paper }
+import ./drafts
 import ./exams
+import ./history
 import ./main { play }
 import ./people { invited }
-import ./quiz { Quiz, entry_for, sat_quiz, table_rows }
+import ./publishing
+import ./questions
+import ./quiz { Quiz, accept_2c, drop_4, empty_quiz, entry_for, sat_quiz, table_rows }
+import ./results
 
 with scenarios
 
@@ -56,11 +61,38 @@ test "a screen that's out of date can't overwrite or remove a sheet" {
 
 test "a candidate who becomes an examiner can't work on the exam that they sat" {
   play(() => {
-    Quiz { id, .. } = sat_quiz()
+    exam = sat_quiz()
+    Quiz { id, chief } = exam
     (ann, _) = invited("ann", each(:examiner, :chief))
     expect ann.send(Server.exams.list()).is_empty()
     expect ann.send(Server.candidates.list(id)) fails e
       and e.message == "You sat this exam, so you can't examine it."
+
+    chief.send(drop_4(id))
+    (bo, setup) = (chief.send(Server.candidates.list(id))[1], chief.send(Server.exams.setup(id)))
+    for reply in [
+      ann.post_call(Server.exams.overview(id)),
+      ann.post_call(Server.exams.setup(id)),
+      ann.post_call(Server.drafts.list(id)),
+      ann.post_call(Server.questions.list(id)),
+      ann.post_call(Server.questions.try_change(id, 1, :drop)),
+      ann.post_call(Server.publishing.preview(id, [])),
+      ann.post_call(Server.history.releases(id)),
+      ann.post_call(Server.history.statement_of(id, bo.id)),
+      ann.post_call(Server.history.spreadsheet(id)),
+      ann.post_call(Server.exams.set_scale(id, Edit.of(setup.scale, setup.scale[1..]))),
+      ann.post_call(Server.candidates.remove(id, Seen.of([(bo.id, bo.entry)]))),
+      ann.post_call(accept_2c(id)),
+    ] {
+      expect reply.status() == 403 and reply.contains("You sat this exam")
+    }
+
+    expect ann.send(exam.publishing()) fails refusal and refusal.kind is :forbidden
+
+    // She still gets her own result, and can work on any other exam.
+    exam.publish()
+    expect ann.send(Server.results.one(id)).name == "Ann"
+    expect ann.send(drop_4(empty_quiz().id)) succeeds
   })
 }
 

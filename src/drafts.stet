@@ -26,7 +26,7 @@ export mutation add(
   change: Change,
   reason: Reason,
 ) {
-  desk = access.desk(db, staff, exam_id)
+  desk = access.desk_to_edit(db, staff, tx, exam_id)
   if desk.exam.objection_to(question, change) is some(objection) { fail calls.invalid(objection) }
 
   correction = Correction { question, change, reason }
@@ -46,7 +46,7 @@ export mutation reword(
   code: Text,
   change: Edit<Reason>,
 ) -> Reason {
-  saved = access.desk(db, staff, exam_id).draft_to_change(db, tx, code)
+  saved = access.desk_to_edit(db, staff, tx, exam_id).draft_to_change(db, tx, code)
   reason = change.over(saved.correction.reason)
   db.drafts.put((exam_id, code), Private(saved.author_id, Correction {
     ..saved.correction,
@@ -65,6 +65,6 @@ export mutation withdraw(
   seen: Seen<Drafted>,
 ) {
   code = seen.value.correction.code()
-  seen.check_unchanged(access.desk(db, staff, exam_id).draft_to_change(db, tx, code))
+  seen.check_unchanged(access.desk_to_edit(db, staff, tx, exam_id).draft_to_change(db, tx, code))
   db.drafts.remove((exam_id, code))
 }

@@ -97,10 +97,11 @@ fn read_paper(key: Str, choice_count: ChoiceCount) -> Paper {
 export mutation set_details(
   staff: Staff,
   edit db: State,
+  edit tx: Tx,
   exam_id: Text,
   change: Edit<Details>,
 ) -> Details {
-  desk = access.desk(db, staff, exam_id)
+  desk = access.desk_to_edit(db, staff, tx, exam_id)
   details = change.over(desk.exam.details)
   db.exams.put(exam_id, Exam { ..desk.exam, details })
   details
@@ -109,10 +110,11 @@ export mutation set_details(
 export mutation set_paper(
   staff: Staff,
   edit db: State,
+  edit tx: Tx,
   exam_id: Text,
   change: Edit<Paper>,
 ) -> Paper {
-  desk = access.desk(db, staff, exam_id)
+  desk = access.desk_to_edit(db, staff, tx, exam_id)
   check_not_released(desk.exam, "the key can only be changed by a correction")
   exam = Exam { ..desk.exam, paper: change.over(desk.exam.paper) }
   check_still_fits(db, desk, exam)
@@ -137,10 +139,11 @@ fn check_still_fits(db: State, desk: Desk, exam: Exam) {
 export mutation set_scale(
   staff: Staff,
   edit db: State,
+  edit tx: Tx,
   exam_id: Text,
   change: Edit<Scale>,
 ) -> Scale {
-  desk = access.desk(db, staff, exam_id)
+  desk = access.desk_to_edit(db, staff, tx, exam_id)
   check_not_released(desk.exam, "the boundaries can't be changed")
   scale = change.over(desk.exam.scale)
   db.exams.put(exam_id, Exam { ..desk.exam, scale })
@@ -150,17 +153,21 @@ export mutation set_scale(
 // This takes other examiners' drafts with it, so it's for a chief.
 export mutation delete(staff: Staff, edit db: State, edit tx: Tx, seen: Seen<Overview>) {
   access.check_is_chief(tx, "delete an exam")
-  desk = access.desk(db, staff, seen.value.id)
+  desk = access.desk_to_edit(db, staff, tx, seen.value.id)
   check_not_released(desk.exam, "this exam can't be deleted")
   seen.check_unchanged(Overview(db, desk))
   db.exams.remove(desk.exam_id)
   for candidate in desk.candidates(db) {
-    invariant state.leaves_released_sheets(old db.sheets, db.sheets)
+    invariant state.edits_only_unreleased(old db.sheets, db.sheets, desk.exam_id)
 
     candidates.remove_sheet(edit db, desk, candidate.id)
   }
 
-  for key in db.drafts.all().under(desk.exam_id).keys() { db.drafts.remove(key) }
+  for key in db.drafts.all().under(desk.exam_id).keys() {
+    invariant state.edits_only_drafts_of(old db.drafts, db.drafts, desk.exam_id)
+
+    db.drafts.remove(key)
+  }
 }
 
 fn check_not_released(exam: Exam, consequence: Str) {

@@ -43,11 +43,16 @@ export mutation publish(
     }
   }
 
+  claim state.edits_only_drafts_of(old db.drafts, db.drafts, exam_id)
+  claim every key: (Text, Text) {
+    key.0 == exam_id or identical(db.sheets.row(key), (old db).sheets.row(key))
+  }
+
   claim if succeeds { state.leaves_nobody_out(old db, db) }
   claim if succeeds and (old db).is_rightly_marked() { db.is_rightly_marked() }
 
   access.check_is_chief(tx, "publish")
-  desk = access.desk(db, staff, exam_id)
+  desk = access.desk_to_edit(db, staff, tx, exam_id)
   planned = plan(db, desk, code => codes.has(code))
   fingerprint.check_unchanged(fingerprint_of(planned), message: out_of_date)
   if planned.obstacle() is some(obstacle) { fail calls.invalid(obstacle) }
@@ -113,6 +118,8 @@ fn give_results(edit sheets: Sheets, desk: Desk, planned: Regrade) {
 
 // Those are the ones that were published, and any others about a question that was dropped.
 fn remove_settled_drafts(edit db: State, desk: Desk, exam: Exam) {
+  claim state.edits_only_drafts_of(old db.drafts, db.drafts, desk.exam_id)
+
   for draft in desk.drafts(db) {
     if exam.objection_to(draft.correction.question, draft.correction.change) is not none {
       db.drafts.remove((desk.exam_id, draft.correction.code()))

@@ -20,6 +20,17 @@ fn leaves_exams_alone(before: State, after: State) -> Bool {
     and drafts.all_changes(before.drafts, (_, _, _) => false)
 }
 
+fn leaves_own_exams_alone(before: State, after: State, user_id: Str) -> Bool {
+  email = before.profiles.get(user_id)?.email else return true
+  State { exams, sheets, drafts, profiles: _ } = after
+  exams.all_changes(
+    before.exams,
+    (id, earlier, _) => earlier is none or not before.has_sat(email, id),
+  )
+    and sheets.all_changes(before.sheets, (key, _, _) => not before.has_sat(email, key.0))
+    and drafts.all_changes(before.drafts, (key, _, _) => not before.has_sat(email, key.0))
+}
+
 fn changes_only_own_drafts(before: State, after: State, user_id: Str) -> Bool {
   after.drafts.all_old_rows(before.drafts, draft => draft.owner == user_id)
 }
@@ -112,13 +123,22 @@ fn look_inside(stored: Private<Sheet>?) -> Sheet? {
 
 // ## For the proofs
 
+pub type Drafts = store.Table<(Text, Text), Private<Correction>>
+
+pub spec fn edits_only_drafts_of(before: Drafts, after: Drafts, exam_id: Text) -> Bool {
+  every key: (Text, Text) {
+    key.0 == exam_id or identical(after.row(key), before.row(key))
+  }
+}
+
 pub spec fn sheet_in(stored: Private<Sheet>?) -> Sheet? { look_inside(stored) }
 
-// Whether only sheets that have no result were added, edited or removed.
-pub spec fn leaves_released_sheets(before: Sheets, after: Sheets) -> Bool {
+// Whether each sheet that was added, edited or removed is this exam's, and has no result.
+pub spec fn edits_only_unreleased(before: Sheets, after: Sheets, exam_id: Text) -> Bool {
   every key: (Text, Text) {
     identical(after.row(key), before.row(key))
-      or (result_count(look_inside(before.row(key))) == 0
+      or (key.0 == exam_id
+        and result_count(look_inside(before.row(key))) == 0
         and result_count(look_inside(after.row(key))) == 0)
   }
 }

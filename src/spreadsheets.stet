@@ -11,10 +11,10 @@ const most_problems_shown = 5
 
 // Enters every row, or else none of them. Returns how many there were.
 export mutation enter(staff: Staff, edit db: State, edit tx: Tx, exam_id: Text, rows: Text) -> Int {
-  desk = access.desk(db, staff, exam_id)
+  desk = access.desk_to_edit(db, staff, tx, exam_id)
   var entered = 0, problems = List<Text>()
   for i, cells in read_rows(rows) {
-    invariant state.leaves_released_sheets(old db.sheets, db.sheets)
+    invariant state.edits_only_unreleased(old db.sheets, db.sheets, desk.exam_id)
     invariant if (old db).is_rightly_marked() { db.is_rightly_marked() }
 
     if cells.all(cell => cell.is_blank()) or (i == 0 and is_heading(cells)) { continue }

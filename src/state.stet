@@ -42,6 +42,9 @@ pub type State {
 pub State is store.Tables
 
 pub fn State.has_sat(self, email: Str, exam_id: Str) -> Bool {
+  // The rules and the desk both call this, so its claim goes by the rows themselves.
+  claim result == any id: Text { @sheets.row((exam_id, id))?.owner == email }
+
   @sheets.count_by(it => it.email_and_exam, (email, exam_id)) > 0
 }
 
@@ -78,6 +81,12 @@ pub State is saved_state.Stored {
       is_examiner or leaves_exams_alone(before, after),
     )
     proved require by_examiner
+
+    by_outsider = tx.keeps_rule(
+      "nobody examines an exam that they sat",
+      leaves_own_exams_alone(before, after, tx.user_id),
+    )
+    proved require by_outsider
 
     by_author = tx.keeps_rule(
       "only its author or a chief changes a draft",

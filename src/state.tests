@@ -87,6 +87,25 @@ test "only its author or a chief changes a draft" {
   expect (broken is none) == (author == "bo" or role is :chief)
 }
 
+test "nobody examines an exam that they sat" {
+  (email, role) = (each("ann@example.com", "bo@example.com"), each(Role.examiner, Role.chief))
+  var promoted = unreleased()
+  promoted.profiles.put("bo", Profile("Bo", email))
+  promoted.drafts.put(("quiz", "2drop"), Private("bo", Correction { ..drop_first, question: 2 }))
+  attempt = each(0..6)
+  broken = broken_rule(promoted, role, db => match attempt {
+    0 => edit_exam(edit db, exam => { exam.paper.questions[1].answer = :c })
+    1 => edit_sheet(edit db, sheet => { sheet.answers[1] = :b })
+    2 => db.sheets.remove(anns_key)
+    3 => db.sheets.put(("quiz", "2"), Private("cy@example.com", anns_sheet()))
+    4 => db.drafts.put(("quiz", "1drop"), Private("bo", drop_first))
+    else => db.drafts.remove(("quiz", "2drop"))
+  })
+
+  sat_it = email == "ann@example.com"
+  expect broken == if sat_it { some("nobody examines an exam that they sat") } else { none }
+}
+
 // ## Releases
 
 fn edit_exam(edit db: State, make_edit: fn(edit Exam)) { _ = db.exams.update("quiz", make_edit) }
