@@ -22,14 +22,67 @@ fn email_of(db: State, user_id: Str) -> Text {
 
 // ## Candidates
 
-pub fn exams_sat(db: State, user: User) -> List<Text> {
-  entered = db.sheets.all_by(it => it.email_and_exam).under(email_of(db, user.id))
-  entered.keys().map(key => key.0)
+// An exam and a candidate's sheet for it.
+pub data Sitting { exam_id: Text, exam: Exam, sheet: Sheet }
+
+// Whether this is saved, was entered under the user's address, and has a result.
+pub spec fn may_see(db: State, user: User, sitting: Sitting) -> Bool {
+  sitting.sheet.results.size > 0
+    and identical(db.exams.row(sitting.exam_id), some(sitting.exam))
+    and any id: Text {
+      owns(db, user, (sitting.exam_id, id))
+        and identical(sheet_in(db.sheets.row((sitting.exam_id, id))), some(sitting.sheet))
+    }
 }
 
-pub fn own_sheet(db: State, user: User, exam_id: Str) -> (Exam, Sheet)? {
+spec fn owns(db: State, user: User, key: (Text, Text)) -> Bool {
+  db.sheets.row(key) is some(stored) and db.profiles.row(user.id)?.email == stored.owner
+}
+
+pub fn own_sittings(db: State, user: User) -> List<Sitting> {
+  claim every sitting in result { may_see(db, user, sitting) }
+  claim every sitting: Sitting {
+    if may_see(db, user, sitting) {
+      any it in result { identical(it, sitting) }
+    }
+  }
+
+  claim result.strictly_sorted((a, b) => a.exam_id < b.exam_id)
+
+  exams_sat(db, user).filter_map(exam_id => own_sitting(db, user, exam_id))
+}
+
+fn exams_sat(db: State, user: User) -> List<Text> {
+  claim every key: (Text, Text) {
+    if owns(db, user, key) { result.has(key.0) }
+  }
+
+  claim result.strictly_sorted((a, b) => a < b)
+
+  var ids = own_keys(db, user).map(key => key.0)
+  ids.dedup()  // The index is unique, but a proof doesn't know that.
+  ids
+}
+
+fn own_keys(db: State, user: User) -> List<(Text, Text)> {
+  claim every key: (Text, Text) { result.has(key) == owns(db, user, key) }
+  claim every i in 1..result.size { result[i - 1].0 <= result[i].0 }
+
+  db.sheets.all_by(it => it.email_and_exam).under(email_of(db, user.id)).keys()
+}
+
+pub fn own_sitting(db: State, user: User, exam_id: Str) -> Sitting? {
+  claim if result is some(sitting) { sitting.exam_id == exam_id and may_see(db, user, sitting) }
+  claim every sitting: Sitting {
+    if sitting.exam_id == exam_id and may_see(db, user, sitting) {
+      identical(result, some(sitting))
+    }
+  }
+
   (_, stored) = try db.sheets.find(it => it.email_and_exam, (email_of(db, user.id), exam_id))
-  (try db.exams.get(exam_id), try open_own(db, user, stored))
+  sheet = try open_own(db, user, stored)
+  if not sheet.is_released() { return none }
+  Sitting { exam_id, exam: try db.exams.get(exam_id), sheet }
 }
 
 pub fn open_own(db: State, user: User, stored: Private<Sheet>) -> Sheet? {

@@ -64,6 +64,20 @@ test "a candidate can't tell how anyone else did" with scenarios {
   })
 }
 
+test "a candidate can't tell that they've been entered, until their result is released"
+    with scenarios {
+  set_time_limit(5m)
+  is_late = each(false, true)
+  two_worlds.run(play, worlds => {
+    (exam, (ed, _)) = (if is_late { released_quiz() } else { empty_quiz() }, invited("ed"))
+    _ = worlds.secretly(
+      owner: exam.chief,
+      outsiders: [ed, anonymous()],
+      () => exam.chief.post_call(Server.candidates.add(exam.id, entry_for("Ed", "ABCDA"))),
+    )
+  })
+}
+
 // List what a lower role may use after `except`, so that a route that's added later is refused too.
 const only_for_chiefs = """
   /_calls/people/* except /_calls/people/list /_calls/people/invite /_calls/people/withdraw

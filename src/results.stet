@@ -2,7 +2,8 @@
 import calls
 import server/backend { User }
 import ../share/grading { Outcome }
-import ./access
+import ./access { Sitting, may_see }
+import ./plain_marking { is_in_step }
 import ./records { Details }
 import ./state { State }
 import ./statement { Statement, statement_for }
@@ -11,26 +12,62 @@ pub data OwnResult { key exam_id: Text, details: Details, outcome: Outcome, is_c
 
 // The exam that was sat last comes first.
 export query mine(user: User, db: State) -> List<OwnResult> {
-  found = access.exams_sat(db, user).filter_map(exam_id => {
-    own = try own_statement(db, user, exam_id)
-    latest = own.breakdowns[0]
-    OwnResult {
-      exam_id,
-      details: own.details,
-      outcome: latest.outcome,
-      is_corrected: not latest.corrections.is_empty(),
-    }
-  })
+  // Each released result is listed, with the outcome that they were last given.
+  claim every it: Sitting {
+    if may_see(db, user, it) and db.is_rightly_marked() { succeeds and lists(result, it) }
+  }
 
-  found.sorted_by(it => it.details.sat_on).reversed()
+  summarize(access.own_sittings(db, user))
+}
+
+fn summarize(sittings: [Sitting]) -> List<OwnResult> {
+  claim every it in sittings {
+    if it.sheet.results.size > 0 and is_in_step(it.sheet, it.exam) { lists(result, it) }
+  }
+
+  sittings.filter_map(summary).sorted_by(it => it.details.sat_on).reversed()
+}
+
+fn summary(sitting: Sitting) -> OwnResult? {
+  claim if sitting.sheet.results.size > 0 and is_in_step(sitting.sheet, sitting.exam) {
+    result is some(shown) and is_latest(shown, sitting)
+  }
+
+  own = try statement_for(sitting.exam, sitting.sheet)
+  latest = own.breakdowns[0]
+  OwnResult {
+    exam_id: sitting.exam_id,
+    details: own.details,
+    outcome: latest.outcome,
+    is_corrected: not latest.corrections.is_empty(),
+  }
 }
 
 // The refusal is the same whether the exam is unreleased, is someone else's or doesn't exist.
 export query one(user: User, db: State, exam_id: Text) -> Statement {
+  claim succeeds == any it: Sitting { it.exam_id == exam_id and may_see(db, user, it) }
+
+  // It's the statement of their own sheet, with an account that adds up.
+  claim every it: Sitting {
+    if it.exam_id == exam_id and may_see(db, user, it) and db.is_rightly_marked() {
+      succeeds
+        and is_in_step(it.sheet, it.exam)
+        and identical(statement_for(it.exam, it.sheet), some(result))
+    }
+  }
+
   own_statement(db, user, exam_id) else fail calls.not_found("You have no result for that exam.")
 }
 
 fn own_statement(db: State, user: User, exam_id: Str) -> Statement? {
-  (exam, sheet) = try access.own_sheet(db, user, exam_id)
-  statement_for(exam, sheet)
+  sitting = try access.own_sitting(db, user, exam_id)
+  statement_for(sitting.exam, sitting.sheet)
+}
+
+spec fn is_latest(shown: OwnResult, sitting: Sitting) -> Bool {
+  shown.exam_id == sitting.exam_id and sitting.sheet.results.last()?.outcome == shown.outcome
+}
+
+spec fn lists(list: [OwnResult], sitting: Sitting) -> Bool {
+  any shown in list { is_latest(shown, sitting) }
 }

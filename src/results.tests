@@ -53,6 +53,25 @@ test "a late candidate waits for the next release, which shows the others nothin
   })
 }
 
+test "a candidate's list has each of their released exams, with the last that was sat first" {
+  play(() => {
+    (earlier, later, _unreleased) = (released_quiz(), released_quiz(), sat_quiz())
+    details = quiz.quiz_details()
+    resit = Details {
+      title: "Resit",
+      sat_on: details.sat_on.plus_days(7) else panic("that's a date"),
+    }
+
+    _ = later.chief.send(Server.exams.set_details(later.id, Edit.of(details, resit)))
+    earlier.chief.send(accept_2c(earlier.id))
+    earlier.publish()
+
+    listed = joined("cy").send(Server.results.mine())
+    expect listed.map(it => "{it.details.title} {it.outcome.score.marks} {it.is_corrected}")
+      == ["Resit 6 false", "Quiz 7 true"]
+  })
+}
+
 // ## Through the page
 
 fn account_rows(tab: BrowserTab) -> List<Text> {

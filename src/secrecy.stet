@@ -1,5 +1,8 @@
-// A proof that a candidate's queries give no draft away. Nothing calls it.
+// Proofs that a candidate's queries tell them only of their own released results. Nothing calls
+// them.
 import server/backend { User }
+import ./access { Sitting, may_see }
+import ./account
 import ./results
 import ./state { State }
 
@@ -12,6 +15,42 @@ pub fn hides_drafts(edit db: State, other: State, user: User, exam_id: Text) -> 
   db.drafts = copy other.drafts
   after = (reply(() => results.mine(user, db)), reply(() => results.one(user, db, exam_id)))
   proof_only(identical(before, after))
+}
+
+// Whether two States have the same profile for this user, and the same released results with their
+// exams. All else may differ: other people's sheets, unreleased exams, a late sheet of the user's
+// own, the drafts and every sheet's id.
+spec fn look_alike(db: State, other: State, user: User) -> Bool {
+  identical(db.profiles.row(user.id), other.profiles.row(user.id))
+    and every sitting: Sitting { may_see(db, user, sitting) == may_see(other, user, sitting) }
+}
+
+pub fn one_hides_the_rest(db: State, other: State, user: User, exam_id: Text) -> ProofOnly<Bool>
+    fails nothing {
+  claim result
+
+  here = reply(() => results.one(user, db, exam_id))
+  there = reply(() => results.one(user, other, exam_id))
+  proof_only(if look_alike(db, other, user) { identical(here, there) })
+}
+
+pub fn mine_hides_the_rest(db: State, other: State, user: User) -> ProofOnly<Bool> fails nothing {
+  claim result
+
+  (these, those) = (access.own_sittings(db, user), access.own_sittings(other, user))
+  prove if look_alike(db, other, user) { identical(these, those) } by {
+    same_members_sorted(these, those, (a, b) => a.exam_id < b.exam_id)
+  }
+
+  (here, there) = (reply(() => results.mine(user, db)), reply(() => results.mine(user, other)))
+  proof_only(if look_alike(db, other, user) { identical(here, there) })
+}
+
+pub fn me_hides_the_rest(db: State, other: State, user: User) -> ProofOnly<Bool> fails nothing {
+  claim result
+
+  (here, there) = (reply(() => account.me(user, db)), reply(() => account.me(user, other)))
+  proof_only(if look_alike(db, other, user) { identical(here, there) })
 }
 
 // A refusal could give a secret away too.
