@@ -20,7 +20,14 @@ pub fn percent(part: Size, whole: Size) -> Percent {
 
 pub data Score { marks: Size, out_of: Size } where marks <= out_of
 
-pub fn Score.percent(self) -> Percent { percent(@marks, @out_of) }
+pub fn Score.percent(self) -> Percent {
+  // `outcome` and its claims both call this.
+  claim if @out_of > 0 {
+    -@out_of < 2 * (result.units * @out_of - 1000 * @marks) <= @out_of
+  }
+
+  percent(@marks, @out_of)
+}
 
 pub fn score(key: [KeyLine], answers: [Answer]) -> Score {
   require answers.size == key.size

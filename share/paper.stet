@@ -26,6 +26,13 @@ pub fn first_choices(count: Int) -> List<Choice> {
 
 // Whether these could be a candidate's answers to this paper.
 pub fn Paper.fits(self, answers: [Answer]) -> Bool {
+  // The rules and the mutations both call this, so only its own claim would notice a mistake in it.
+  spec are_choices = every answer in answers {
+    if answer is some(given) { Int(given) < @choice_count }
+  }
+
+  claim result == (answers.size == @questions.size and are_choices)
+
   answers.size == @questions.size
     and not answers.any(answer => answer is some(choice) and Int(choice) >= @choice_count)
 }

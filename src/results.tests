@@ -1,7 +1,7 @@
 import calls { Edit }
 import test_tabs { BrowserTab, css }
-import server/scenarios { anonymous, becomes_true }
-import ./account { joined, signed_in }
+import server/scenarios { anonymous, as_user, becomes_true, checkpoint }
+import ./account { joined, mailed_code, signed_in }
 import ./candidates
 import ./main { play }
 import ./people { invited }
@@ -34,6 +34,28 @@ test "only a chief can mend a mistyped address after a release, and the result m
     _ = chief.send(mending)
     expect joined("ann").send(Server.results.mine()).is_empty()
     expect joined("anne").send(Server.results.mine())[0].outcome.score.marks == 10
+  })
+}
+
+test "a result can't be moved to an examiner's address, or to another candidate's" {
+  play(() => {
+    Quiz { id, chief } = released_quiz()
+    ann = chief.send(Server.candidates.list(id))[0]
+    for (name, reason) in [("ADMIN", "is an examiner"), ("BO", "has already been entered")] {
+      moving = Server.candidates.update(id, ann.id, Edit.of(ann.entry, entry_for(name, "ABCDA")))
+      expect chief.send(moving) fails e and e.message.contains(reason)
+    }
+  })
+}
+
+test "a result goes by the confirmed address, in capitals or not, and never by the name" {
+  play(() => {
+    (exam, since) = (released_quiz(), checkpoint())
+    (name, email) = ("ann@example.com", "CY@Example.com")
+    _ = anonymous().post_call(Server.account.join(name, email, "a-password", none))
+    joining = Server.account.join(name, email, "a-password", mailed_code("cy", since))
+    cy = as_user("cy").with_login(anonymous().post_call(joining))
+    expect cy.send(Server.results.one(exam.id)).name == "Cy"
   })
 }
 
