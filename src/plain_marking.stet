@@ -26,6 +26,10 @@ pub spec fn is_key(key: [KeyLine], set_paper: Paper, releases: [Release]) -> Boo
   }
 }
 
+pub spec fn has_question_left(set_paper: Paper, releases: [Release]) -> Bool {
+  any i in 0..set_paper.questions.size { not is_published(releases, i, :drop) }
+}
+
 spec fn worth(set_paper: Paper, releases: [Release], i: Size) -> Int {
   require i < set_paper.questions.size
 

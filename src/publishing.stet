@@ -43,6 +43,7 @@ export mutation publish(
     }
   }
 
+  // These are for the proofs of the store's rules.
   claim state.edits_only_drafts_of(old db.drafts, db.drafts, exam_id)
   claim every key: (Text, Text) {
     key.0 == exam_id or identical(db.sheets.row(key), (old db).sheets.row(key))
@@ -50,6 +51,7 @@ export mutation publish(
 
   claim if succeeds { state.leaves_nobody_out(old db, db) }
   claim if succeeds and (old db).is_rightly_marked() { db.is_rightly_marked() }
+  claim if succeeds and (old db).has_questions_left() { db.has_questions_left() }
 
   access.check_is_chief(tx, "publish")
   desk = access.desk_to_edit(db, staff, tx, exam_id)

@@ -99,6 +99,10 @@ expect mean([Score { marks: 0, out_of: 3 }, Score { marks: 2, out_of: 3 }]) == 3
 
 // Says why this can't be published, or returns none if it can.
 pub fn Regrade.obstacle(self) -> Text? {
+  claim if result is none {
+    any line in @new_key { not line.is_dropped }
+  }
+
   if @moves.is_empty() { return "Enter the candidates' answers first." }
   if @corrections.is_empty() and @first_result_count == 0 {
     return "There's nothing new to publish."

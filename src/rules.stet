@@ -154,7 +154,19 @@ pub spec fn State.is_rightly_marked(self) -> Bool {
   }
 }
 
-pub proof fn new_state_is_rightly_marked() { claim State {}.is_rightly_marked() }
+pub spec fn State.has_questions_left(self) -> Bool {
+  opaque
+
+  every id: Text {
+    if @exams.row(id) is some(exam) and exam.releases.size > 0 {
+      has_question_left(exam.paper, exam.releases)
+    }
+  }
+}
+
+pub proof fn new_state_is_valid() {
+  claim State {}.is_rightly_marked() and State {}.has_questions_left()
+}
 
 // Whether each sheet has gained as many results as its exam has gained releases.
 pub spec fn leaves_nobody_out(before: State, after: State) -> Bool {

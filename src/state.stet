@@ -7,7 +7,7 @@ import server/saved_state
 import server/store
 import ../share/answer_key { Correction }
 import ../share/roles { Role }
-import ./plain_marking { is_in_step }
+import ./plain_marking { has_question_left, is_in_step }
 import ./records { Exam, PersonName, Sheet }
 import ./release_rules { release_count, result_count }
 
@@ -122,6 +122,9 @@ pub State is saved_state.Stored {
 
     tx.guard_rule("every sheet fits its paper", sheets_fit_papers(before, after))
     tx.guard_rule("at least one question counts", leaves_a_question(before, after))
+    if not tx.skips_proof {
+      proved require if before.has_questions_left() { after.has_questions_left() }
+    }
   }
 
   // These are also tested on the rows that a new version of the server starts with.

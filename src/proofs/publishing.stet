@@ -1,4 +1,4 @@
-// Why a release keeps every sheet in step with its exam.
+// Why a release keeps the store's rules.
 part of publishing
 
 // Whether this row has gained just the result that the planned key gives it.
@@ -60,7 +60,9 @@ proof fn release_keeps_rules(
   require identical(after.exams.row(exam_id), some(next)) and is_next(next, exam, planned)
   require after.exams.differs_only_at(before.exams, exam_id)
   require are_marked(before.sheets, after.sheets, exam_id, exam, planned)
+  require any line in planned.new_key { not line.is_dropped }
   claim state.leaves_nobody_out(before, after)
+  claim if before.has_questions_left() { after.has_questions_left() }
   claim if before.is_rightly_marked() { after.is_rightly_marked() }
 
   prove every key: (Text, Text) {
