@@ -103,7 +103,6 @@ pub proof fn no_correction_changes_no_outcome(sheet: Sheet, exam: Exam, i: Size)
       exam.releases[..later.release],
       exam.releases[..earlier.release],
     )
-    prove later.outcome.score == earlier.outcome.score
   }
 }
 
@@ -122,8 +121,6 @@ proof fn same_corrections_give_same_score(
   }
 
   claim is_score(score, answers, set_paper, those)
-
-  prove answers.size == set_paper.questions.size
 
   sum_same(
     range_list(0, answers.size),

@@ -59,6 +59,7 @@ pub fn statement_for(exam: Exam, sheet: Sheet) -> Statement? {
   first = try sheet.results.first()
   var breakdowns: List<Breakdown> = [break_down(exam, sheet.answers, none, first)]
   for i in 1..sheet.results.size {
+    // A release that's left out changed nothing, so the newest breakdown is still up to date.
     invariant if is_in_step(sheet, exam) { breakdowns[0].outcome == sheet.results[i - 1].outcome }
     invariant if is_in_step(sheet, exam) {
       every j in 0..i { is_accounted_for(sheet.results[j].release, breakdowns, exam) }

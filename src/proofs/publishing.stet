@@ -93,8 +93,5 @@ proof fn stays_in_step(
     plain_marking.right_key_gives_right_score(
       planned.new_key, sheet.answers, next.paper, next.releases,
     )
-    prove every count in 0..=exam.releases.size {
-      identical(next.releases[..count], exam.releases[..count])
-    }
   }
 }
