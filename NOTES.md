@@ -23,6 +23,7 @@ Marks and grades:
 - Accepting another choice costs nobody a mark.
 - The key and the results are released together: every candidate gets the result that the new key gives them, or nothing is released.
 - What's published is what the chief examiner previewed.
+- The marks in a candidate's account add up to its scores, and the score before is the one that they were last given.
 - What has been released is never rewritten or deleted. That covers the original key, the boundaries, the answers, the corrections and the results.
 - Every candidate has one answer or blank for each question, and is entered for an exam only once.
 - At least one question always counts.
@@ -45,3 +46,4 @@ Marks and grades:
 - Nothing is published if the marks, the candidates, the boundaries or the ticked drafts differ from the chief's preview.
 - With ten candidates or more, a question is flagged if the stronger half chose one wrong choice at least half as often as the key, or if fewer were right than would be by guessing.
 - Candidates are emailed a link at their first result and at each published correction. The mail never has the result. If mail isn't set up, it waits until it is.
+- A new version of the server won't start if a saved result isn't what its release earned by that version's marking.

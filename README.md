@@ -9,29 +9,40 @@ That needs Node 22.15 or later. Open http://127.0.0.1:8081 and sign in, as the c
 NOTES.md has the rules, and what was decided where SPEC.md is silent.
 
 ## What's proved and what's tested
-Check it with `stet prove --thorough`, and then `stet test --thorough --scripts`. The proofs take the word of Stet's store and sign-in.
+Check it with `stet prove --thorough`, and then `stet test --thorough --scripts`. The proofs take the word of Stet's store and sign-in, and say nothing of a call that panics.
 
-**Proved for every mutation** (src/state.stet):
+**Proved for every mutation** (src/state.stet), and also checked as each is saved. That a valid change is accepted is only tested.
 - The released grade on an answer sheet is never lowered.
 - Once they're released, the original key, the boundaries, the answers, the corrections and the results are never rewritten or deleted.
+- The key and the results are released together. Each release gives every sheet of its exam one result, and nothing else gives any.
+- Every sheet fits its paper, and each of its results is what its answers earn from the paper and the corrections up to that release. Rows that another build saved are checked for this when the server starts.
+- No release drops an exam's last question.
 - Only an examiner changes an exam, a sheet or a draft, and only its author or a chief rewords or withdraws a draft.
+- Nobody changes an exam, its sheets or its drafts if one of those sheets has their address. That an examiner's address can't be entered is only tested.
 - Only a chief adds a release, or moves a released sheet to another address.
 
-**Proved of the marking functions** (share/). That they're given the right key and answers is only tested.
+**Proved of the marking** (share/ and src/records.stet):
+- A key accepts just the paper's answers and the choices that its corrections name, and drops just the questions that they drop. Accepting another choice costs nobody a mark.
 - A score is the sum of its questions' marks. Its percentage is the nearest tenth to the exact share, and a half goes up.
 - The grade is the best whose boundary that percentage reaches, unless the released one is better.
-- A correction changes only its own question, and accepting another choice costs nobody a mark. That every correction takes effect is only tested.
 
-**Proved about privacy** (src/access.stet, src/secrecy.stet and src/main.stet):
-- What the two queries for a candidate's results send doesn't depend on the saved drafts.
-- Apart from the store's rules, a saved sheet is only opened for the account with its address, or at an examiner's desk. Who gets a desk is only tested.
+**Proved of publishing** (src/publishing.stet): a release carries out a preview that has the fingerprint which the chief sent. It has that preview's corrections, the preview lists every candidate, and each is given the outcome that it showed. That different previews have different fingerprints is only tested, and so is that a preview has just the ticked drafts.
 
-**Checked on every change, and not proved:** a release gives every sheet the result that its key earns, no result is given without a release, every sheet fits its paper, a question always counts, and an account keeps its address.
+**Proved of what a candidate is sent** (src/results.stet and src/statement.stet):
+- Each of their released results is listed and can be opened, with the outcome that they were last given.
+- They get an account of each release that corrected the key and gave them a result. It has their own answers, beside the key as that release left it.
+- An account's marks add up to the scores that are shown before and after. The score and the grade before are the ones that they were last given, and a first result is compared with the paper's own key. How the earlier score is split among the questions is only tested, and so is the list of corrections.
 
-**Only tested:** everything on the page, the preview, the question-by-question account, that what's published is what was previewed, that no other route leaks to a candidate, the flags on questions, spreadsheets and mail. The tests include screens that are out of date, two chiefs at once, lost replies, crashes, and 3,000 candidates on 500 questions.
+**Proved about privacy** (src/secrecy.stet, src/access.stet and src/main.stet). None of this covers mail, or how long a reply takes.
+- What the three queries for candidates send or refuse depends only on the caller's account, their own released sheets and those sheets' exams. So it doesn't depend on a draft, anyone else's sheet, an unreleased exam, or a late sheet that has no result yet.
+- Apart from the store's rules, a saved sheet is only opened for the account with its address, or at an examiner's desk. Asking for an exam's desk is refused if it has a sheet with the examiner's address, and otherwise succeeds. That each examiner's query asks for the right desk is only tested.
+
+**Checked on every change, and not proved:** an account keeps its address, only an examiner sets up someone else's account, a draft belongs to an exam, and an address is entered for an exam only once.
+
+**Only tested:** everything on the page, a preview's figures other than the new key and outcomes, the examiners' history, that an account has the address that its owner confirmed, who gives out roles, that no other route leaks to a candidate, the flags on questions, spreadsheets and mail. The tests include screens that are out of date, two chiefs at once, lost replies, crashes, and 3,000 candidates on 500 questions.
 
 ## Reading the code
-Start with share/grading.stet and share/answer_key.stet, which do the marking. src/records.stet and src/state.stet have the saved data and its rules, and src/access.stet says who may see what. src/regrade.stet works out a preview, src/publishing.stet releases it, and src/statement.stet is what a candidate is told. The screens are in site/src/.
+Start with share/grading.stet and share/answer_key.stet, which do the marking. src/records.stet and src/state.stet have the saved data and its rules, and src/access.stet says who may see what. src/regrade.stet works out a preview, src/publishing.stet releases it, and src/statement.stet is what a candidate is told. src/plain_marking.stet is the plain account of the marking that the claims judge those by. The screens are in site/src/.
 
 The page uses Stet's look, data_table, tabs, dialog, menus, toasts, uploads and icons. It leaves two parts that might have fitted. data_table's grid edits a record's fixed fields, where a sheet has as many answers as its paper has questions. diff_view compares text, and a corrected key reads better as an answer sheet's bubbles.
 
