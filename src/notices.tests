@@ -1,7 +1,8 @@
-import server/scenarios { checkpoint, last_as_reply, wait }
-import ./candidates
+import calls { Edit }
+import server/scenarios { checkpoint, last_as_reply, set_peer, wait }
+import ./candidates { Entry, Listed }
 import ./main { play }
-import ./quiz { drop_4, entry_for, sat_quiz }
+import ./quiz { Quiz, drop_4, entry_for, sat_quiz }
 
 test "candidates are mailed about each release, and never about a draft" with scenarios {
   play(() => {
@@ -23,5 +24,26 @@ test "candidates are mailed about each release, and never about a draft" with sc
     exam.publish()
     wait(1m)
     expect since.outgoing_calls("MAIL").size == 9
+  })
+}
+
+fn readdress(exam: Quiz, listed: Listed, email: Text) {
+  change = Edit.of(listed.entry, Entry { ..listed.entry, email })
+  _ = exam.chief.send(Server.candidates.update(exam.id, listed.id, change))
+}
+
+test "the mail about a result follows it to a mended address" with scenarios {
+  play(() => {
+    (since, exam) = (checkpoint(), sat_quiz())
+    set_peer("smtp", :down)
+    exam.publish()
+    readdress(exam, exam.chief.send(Server.candidates.list(exam.id))[0], "anne@example.com")
+    set_peer("smtp", :ok)
+    wait(15m)
+
+    (to_ann, to_anne) =
+      (since.outgoing_calls("MAIL ann@example.com"), since.outgoing_calls("MAIL anne@example.com"))
+    expect (to_ann.size, to_anne.size) == (0, 1)
+    expect last_as_reply(to_anne).contains("Your result is out for Quiz.")
   })
 }
