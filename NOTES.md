@@ -38,7 +38,7 @@ Marks and grades:
 - An exam's title and date are only labels. They can be edited at any time, and nothing has a deadline.
 - An edit to the paper is refused if a candidate's answers or a draft would no longer fit it.
 - An import enters all of its rows or none, and never replaces a candidate. One import can be up to about 2 MB.
-- After a release, only a chief can mend a candidate's name or address. The result moves with the address.
+- After a release, only a chief can mend a candidate's name or address. The result moves with the address: the new one is mailed a link, and mail that's waiting for the old one is dropped.
 - A candidate who is entered late gets their first result at the next release, which needn't have a correction. They have no earlier grade to hold.
 - Drafts start out ticked. Unticking one affects only your own preview, and only the ticked ones are published.
 - One release can't both drop a question and accept another choice for it. Publishing a drop removes that question's other drafts.

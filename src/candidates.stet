@@ -8,6 +8,7 @@ import ../share/grading { Outcome, Percent }
 import ../share/letters
 import ../share/paper { Answer }
 import ./access { Candidate, Desk }
+import ./notices { Notice }
 import ./records { PersonName, Sheet }
 import ./state { State }
 
@@ -67,6 +68,12 @@ export mutation update(
     access.check_is_chief(tx, "edit a candidate whose result has been released")
     if answers != saved.sheet.answers {
       fail calls.invalid("Their result has been released, so their answers can't be changed.")
+    }
+
+    if address != saved.email {
+      title = desk.exam.details.title
+      notices.cancel(edit tx, exam_id, saved.email)
+      notices.send_later(edit tx, Notice { to: address, exam_id, title, is_first: true })
     }
   }
 

@@ -21,7 +21,16 @@ Notices is jobs.Queue {
 }
 
 // This is saved with the release, so nothing is sent about one that fails.
-pub fn send_later(edit tx: Tx, notice: Notice) { Notices {}.add(edit tx, notice.exam_id, notice) }
+pub fn send_later(edit tx: Tx, notice: Notice) {
+  Notices {}.add(edit tx, queue_owner(notice.exam_id, notice.to), notice)
+}
+
+// Drops any mail about this exam that's still waiting to go to this address.
+pub fn cancel(edit tx: Tx, exam_id: Str, address: Str) {
+  Notices {}.remove_for(edit tx, queue_owner(exam_id, address))
+}
+
+fn queue_owner(exam_id: Str, address: Str) -> Text { "{exam_id} {address}" }
 
 // Runs until the server stops. `account_mail.send_links` logs what's wrong with the settings.
 pub fn send_queued() {
