@@ -1,9 +1,12 @@
 // What an examiner has entered in a form, and not yet saved.
-import test_tabs
+import test_tabs { BrowserTab }
 import server/scenarios
-import ./exams
+import ../share/answer_key { Correction }
+import ./drafts
+import ./exams { Setup }
 import ./main { play }
-import ./quiz { Quiz, sat_quiz }
+import ./quiz { Quiz, drop_4, empty_quiz, sat_quiz }
+import ./records { Details }
 
 with scenarios, test_tabs
 
@@ -16,5 +19,71 @@ test "an edit to the key is still there after a look at the candidates" {
     tab.click("Setup")
     tab.click("Save key")
     expect chief.send(Server.exams.setup(id)).paper.questions[1].answer == :c
+  })
+}
+
+// Every form that can be in use while an exam's tabs are. The others are in dialogs.
+table Form | section: Str | save_button: Str {
+  paper    | "key"        | "Save key"
+  scale    | "key"        | "Save boundaries"
+  details  | "key"        | "Save details"
+  reason   | "regrade"    | "Save"
+}
+
+fn Form.open(self, tab: BrowserTab) {
+  if self is :reason { tab.click("Reword Question 4: drop") }
+}
+
+fn Form.fill(self, tab: BrowserTab) {
+  match self {
+    :paper => {
+      for target in ["2C", "Add a question", "6D"] { tab.click(target) }
+      tab.type("Marks for question 6", "7")
+    }
+    :scale => {
+      tab.click("Remove grade 2")
+      tab.type("Boundary of grade 1", "65")
+    }
+    :details => tab.type("Title", "Anatomy")
+    :reason => tab.type("Reason", "It was misprinted.")
+  }
+}
+
+type Detour = stay | other_tab | link | reload
+
+// Returns all that's saved about a new exam, if this comes between filling the form and saving it.
+fn saved_after(form: Form, detour: Detour) -> (Setup, Details, Correction) {
+  Quiz { id, chief } = empty_quiz()
+  chief.send(drop_4(id))
+  tab = chief.open_tab("/exams/{id}/{form.section}")
+  form.open(tab)
+  form.fill(tab)
+  match detour {
+    :stay => {}
+    :other_tab => {
+      tab.click("Questions")
+      tab.back()
+    }
+    :link => {
+      tab.click("People")
+      tab.back()
+    }
+    :reload => tab.reload()
+  }
+
+  if not tab.is_visible(form.save_button) { form.open(tab) }
+  tab.click(form.save_button)
+  (
+    chief.send(Server.exams.setup(id)),
+    chief.send(Server.exams.overview(id)).details,
+    chief.send(Server.drafts.list(id))[0].draft.correction,
+  )
+}
+
+test "leaving a form and coming back makes no difference to what it saves" {
+  play(() => {
+    (form, detour) =
+      (Form.all[each(0..Form.all.size)], each(Detour.other_tab, Detour.link, Detour.reload))
+    expect saved_after(form, detour) == saved_after(form, :stay)
   })
 }
