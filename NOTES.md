@@ -37,6 +37,7 @@ Marks and grades:
 - An exam has 2 to 15 grades, the lowest from 0%. A new one starts with A to D at 80, 70, 60 and 50%, and F below.
 - An exam's title and date are only labels. They can be edited at any time, and nothing has a deadline.
 - An edit to the paper is refused if a candidate's answers or a draft would no longer fit it.
+- Unsaved edits to the key, the boundaries, the details or a draft's reason are kept on the examiner's device, and are back when they next open that form. Signing out erases them.
 - An import enters all of its rows or none, and never replaces a candidate. One import can be up to about 2 MB.
 - After a release, only a chief can mend a candidate's name or address. The result moves with the address: the new one is mailed a link, and mail that's waiting for the old one is dropped.
 - A candidate who is entered late gets their first result at the next release, which needn't have a correction. They have no earlier grade to hold.

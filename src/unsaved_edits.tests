@@ -2,6 +2,7 @@
 import test_tabs { BrowserTab }
 import server/scenarios
 import ../share/answer_key { Correction }
+import ./account { sign_in_by_form }
 import ./drafts
 import ./exams { Setup }
 import ./main { play }
@@ -85,5 +86,27 @@ test "leaving a form and coming back makes no difference to what it saves" {
     (form, detour) =
       (Form.all[each(0..Form.all.size)], each(Detour.other_tab, Detour.link, Detour.reload))
     expect saved_after(form, detour) == saved_after(form, :stay)
+  })
+}
+
+test "an unsaved edit is erased by Cancel, and by signing out" {
+  play(() => {
+    Quiz { id, chief } = empty_quiz()
+    chief.send(drop_4(id))
+    tab = chief.open_tab("/exams/{id}/regrade")
+    Form.reason.open(tab)
+    Form.reason.fill(tab)
+    if each(true, false) {
+      tab.click("Cancel")
+    } else {
+      tab.set_allowed(:dialogs, true)
+      tab.click("Sign out")
+      sign_in_by_form(tab, "admin", "a-password")
+      tab.visit("/exams/{id}/regrade")
+    }
+
+    Form.reason.open(tab)
+    expect tab.value("Reason") == "None of the choices is right."
+    expect not tab.screen().contains("misprinted")
   })
 }

@@ -15,8 +15,8 @@ import ./reset_screens
 import ./result_screen
 import ./sign_in { Welcome }
 
-// The page's settings, which an ordinary app leaves as they are.
-const config = site.Config {}
+// An examiner's unsaved edits are as secret as a draft, and a candidate may use the device next.
+const config = site.Config { erase_unsent_at_sign_out: true }
 
 // This takes a screen's place if there's no such address, or if a query that the screen awaits is
 // refused.

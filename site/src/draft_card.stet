@@ -1,5 +1,6 @@
 // One draft correction, which can be ticked, reworded or withdrawn.
 import calls
+import drafts as unsaved_edits
 import editing { Draft }
 import widgets/dialog
 import ../../share/answer_key { Correction }
@@ -57,8 +58,9 @@ view ReasonForm(exam_id: Text, correction: Correction, on.close) {
     }
   >
     <div><textarea aria-label="Reason" value={edit @draft} required autofocus></textarea></div>
+    <unsaved_edits.Autosave name="reason {correction.code()}"/>
     <footer>
-      <button type="button" class="small" on.click={on.close()}>"Cancel"</button>
+      <button type="button" class="small" on.click={form.reset(); on.close()}>"Cancel"</button>
       <button class="small">"Save"</button>
     </footer>
   </form>

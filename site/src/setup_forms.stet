@@ -1,4 +1,5 @@
 // The forms that edit an exam's title, key and grade boundaries.
+import drafts { Autosave }
 import editing { Draft }
 import icons { Icon }
 import widgets/toasts
@@ -21,6 +22,7 @@ pub view DetailsForm(exam: Overview) {
     }
   >
     <h2>"Details"</h2>
+    <Autosave name="details"/>
     <Field label="Title" value={edit @draft.title} required/>
     <Field label="Sat on" type="date" value={edit @draft.sat_on} required/>
     <footer><button>"Save details"</button></footer>
@@ -47,6 +49,7 @@ pub view PaperForm(exam_id: Text, saved: Paper) {
         <ChoiceCountOptions/>
       </select>
     </div>
+    <Autosave name="answer key"/>
     <div class="stack tight">
       for i in 0..@draft.questions.size {
         <QuestionFields
@@ -131,6 +134,7 @@ pub view ScaleForm(exam_id: Text, saved: Scale) {
       <h2>"Grade boundaries"</h2>
       <p>"The least percentage for each grade, from the best down to 0%."</p>
     </hgroup>
+    <Autosave name="grade boundaries"/>
     <div class="stack tight">
       for i in 0..@draft.size {
         <div class="grade-fields">
