@@ -52,3 +52,12 @@ test "a file is opened and imported, and the next import starts empty" with test
     expect tab.value("Rows") == ""
   })
 }
+
+test "a cell that has only a comma is refused" {
+  play(() => {
+    Quiz { id, chief } = empty_quiz()
+    row = "Ann\tann@example.com\tA\t,\tC\tD\tA\t"
+    expect chief.send(Server.spreadsheets.enter(id, row)) fails e
+      and e.message.ends_with("Row 1: Question 2 has “,”, which isn't one of the choices.")
+  })
+}
