@@ -1,5 +1,6 @@
 import test_tabs { css }
 import server/scenarios
+import ../share/letters
 import ./main { play }
 import ./quiz { Quiz, empty_quiz, table_rows }
 
@@ -60,4 +61,14 @@ test "a cell that has only a comma is refused" {
     expect chief.send(Server.spreadsheets.enter(id, row)) fails e
       and e.message.ends_with("Row 1: Question 2 has “,”, which isn't one of the choices.")
   })
+}
+
+test "whatever one cell has, the other answers keep their questions or the row is refused" {
+  for code in 0..0x10000 {
+    character = Char.of(code) else continue
+    for cell in ["{character}", "C{character}"] {
+      answers = letters.read_answers(join_answers(["A", cell, "B"]), 4) catch _ { continue }
+      expect (cell, answers.size, answers[0], answers.last()) == (cell, 3, some(:a), some(some(:b)))
+    }
+  }
 }
