@@ -62,9 +62,13 @@ fn join_answers(cells: [Text]) -> Text {
   crowded = cells.find_where(cell => cell.trim().char_count() > 1)
   if crowded == 0 and cells[1..].all(cell => cell.is_blank()) { return cells[0] }
 
-  // Letting this through would move every later answer to the wrong question.
+  // Letting either of these through would move every later answer to the wrong question.
   if crowded is some(i) {
     fail calls.invalid("Question {i + 1} has more than one letter.")
+  }
+
+  if cells.find_where(cell => cell.has(',')) is some(i) {
+    fail calls.invalid("Question {i + 1} has “,”, which isn't one of the choices.")
   }
 
   cells.map(cell => if cell.is_blank() { "-" } else { cell }).join("")
