@@ -72,3 +72,10 @@ test "whatever one cell has, the other answers keep their questions or the row i
     }
   }
 }
+
+test "a pasted row is read when its answers have commas between them" {
+  play(() => {
+    Quiz { id, chief } = empty_quiz()
+    expect chief.send(Server.spreadsheets.enter(id, "Ann\tann@example.com\tA,B,C,D,A")) == 1
+  })
+}
