@@ -79,3 +79,18 @@ test "a pasted row is read when its answers have commas between them" {
     expect chief.send(Server.spreadsheets.enter(id, "Ann\tann@example.com\tA,B,C,D,A")) == 1
   })
 }
+
+test "a row reads back as it was written, however it's laid out" {
+  separator: csv.Separator = each('\t', ',', ';')
+  name = each("Ann", "Lee, Ann", "Lee, Ann, Jr., BSc", "Lee; Ann; 7B; resit")
+  answers: List<Text> = ["A", "B", "-", "D", "A"]
+  between = each(none, some(""), some(" "), some(","), some(", "))
+
+  var writer = csv.Writer.for_programs(separator)
+  if each(false, true) { writer.write_row(["Name", "Email", "Answers"]) }
+  var cells: List<Text> = [name, "ann@example.com"]
+  if between is some(gap) { cells.push(answers.join(gap)) } else { cells.extend(answers) }
+  writer.write_row(cells)
+
+  expect read_rows(writer.take_text()).last() == cells
+}
