@@ -1,6 +1,7 @@
 // Answers that come from a spreadsheet.
 import calls
 import csv
+import email { Email }
 import server/backend { Staff, Tx }
 import ./access
 import ./candidates { Entry }
@@ -35,12 +36,26 @@ export mutation enter(staff: Staff, edit db: State, edit tx: Tx, exam_id: Text, 
 
 // Blank lines are kept, so that the rows are numbered as they are in the spreadsheet.
 fn read_rows(text: Str) -> List<List<Text>> {
-  separator = csv.guess_separator(text)
+  separator = separator_in(text)
   repaired = csv.repair(text, separator)
   var reader = csv.reader_with_blank_lines(repaired, separator)
   reader.read_all() catch problem {
     fail calls.invalid("That can't be read: {problem}", field: "rows")
   }
+}
+
+// The library's guess goes by the number of cells, so commas in a name or between the answers can
+// mislead it. The right separator leaves an address in the second cell.
+fn separator_in(text: Str) -> csv.Separator {
+  guess = csv.guess_separator(text)
+  row = text.lines().first_where(line => line.has('@')) else return guess
+  likely: List<csv.Separator> = [guess, '\t', ';', ',']
+  likely.first_where(separator => address_in(row, separator) is not none) else guess
+}
+
+fn address_in(row: Str, separator: csv.Separator) -> Email? {
+  rows = csv.rows(row, separator) catch _ { return none }
+  Email.read(try rows.first()?.get(1)?.trim())
 }
 
 fn is_heading(cells: [Text]) -> Bool {
