@@ -1,9 +1,13 @@
+import calls { Edit }
 import test_tabs { css }
 import server/scenarios
-import ./candidates
+import ./candidates { Entry }
+import ./exams
 import ./main { play }
 import ./people { invited }
-import ./quiz { Quiz, accept_2c, drop_4, entry_for, released_quiz, sat_quiz, table_rows }
+import ./quiz {
+  Quiz, accept_2c, drop_4, empty_quiz, entry_for, released_quiz, sat_quiz, table_rows, three_grades,
+}
 
 with scenarios, test_tabs
 
@@ -41,6 +45,29 @@ test "the spreadsheet has only what's been released" {
       "Cy,cy@example.com,4,7,57.1,Merit,yes,3",
       "Di,di@example.com,1,7,14.3,Fail,no,3",
     ]
+  })
+}
+
+// Excel needs a byte-order mark to read UTF-8, and a ' to leave something like a number alone.
+test "the spreadsheet keeps Excel from changing a name or a grade" {
+  play(() => {
+    exam = empty_quiz()
+    Quiz { id, chief } = exam
+    (grade, written) =
+      each(("2:1", "'2:1"), ("5-4", "'5-4"), ("02", "'02"), ("9", "9"), ("A-", "A-"))
+    var scale = copy three_grades
+    scale[0].name = grade
+    _ = chief.send(Server.exams.set_scale(id, Edit.of(three_grades, scale)))
+    chief.send(Server.candidates.add(id, Entry { ..entry_for("Zoe", "ABCDA"), name: "Zoë" }))
+    chief.send(Server.candidates.add(id, entry_for("0071", "ABCDA")))
+    exam.publish()
+
+    tab = chief.open_tab("/exams/{id}/releases")
+    tab.click("Download the results")
+    text = tab.downloads()[0].text()
+    expect text.starts_with("\u{feff}")
+    expect csv.rows(text, ',')[1..].map(cells => "{cells[0]} {cells[4]} {cells[5]}")
+      == ["Zoë 100.0 {written}", "'0071 100.0 {written}"]
   })
 }
 
