@@ -47,4 +47,5 @@ Marks and grades:
 - Nothing is published if the marks, the candidates, the boundaries or the ticked drafts differ from the chief's preview.
 - With ten candidates or more, a question is flagged if the stronger half chose one wrong choice at least half as often as the key, or if fewer were right than would be by guessing.
 - Candidates are emailed a link at their first result and at each published correction. The mail never has the result. If mail isn't set up, it waits until it is.
+- In the downloaded results, a ' comes before any name or grade that a spreadsheet would change, such as 2:1 or 02.
 - A new version of the server won't start if a saved result isn't what its release earned by that version's marking.

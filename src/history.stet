@@ -59,7 +59,8 @@ export query statement_of(staff: Staff, db: State, exam_id: Text, id: Text) -> S
 
 // Each candidate's latest result, as CSV.
 export query spreadsheet(staff: Staff, db: State, exam_id: Text) -> Text {
-  var writer = csv.Writer.for_people(',')
+  // A spreadsheet would take a grade such as 2:1 for a time, unless its column is one of words.
+  var writer = csv.Writer.for_people(',', [:words, :words, :general, :general, :general, :words])
   writer.write_row(["Name", "Email", "Marks", "Out of", "Percent", "Grade", "Held", "Release"])
   for candidate in access.desk(db, staff, exam_id).candidates(db) {
     latest = candidate.sheet.results.last() else continue

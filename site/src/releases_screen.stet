@@ -13,7 +13,7 @@ view ReleasesScreen(exam_id: Text) at "/exams/{exam_id}/releases" in ExamFrame {
 
   fn download() {
     rows = await Server.history.spreadsheet(exam_id)
-    Files.download(File([rows], "results.csv"))
+    Files.download(File(["\u{feff}{rows}"], "results.csv"))  // The mark tells Excel that it's UTF-8.
   }
 
   if @past.is_empty() {
