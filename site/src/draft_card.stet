@@ -60,7 +60,16 @@ view ReasonForm(exam_id: Text, correction: Correction, on.close) {
     <div><textarea aria-label="Reason" value={edit @draft} required autofocus></textarea></div>
     <unsaved_edits.Autosave name="reason {correction.code()}"/>
     <footer>
-      <button type="button" class="small" on.click={form.reset(); on.close()}>"Cancel"</button>
+      <button
+        type="button"
+        class="small"
+        on.click={
+          form.reset()
+          on.close()
+        }
+      >
+        "Cancel"
+      </button>
       <button class="small">"Save"</button>
     </footer>
   </form>

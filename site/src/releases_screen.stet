@@ -13,7 +13,9 @@ view ReleasesScreen(exam_id: Text) at "/exams/{exam_id}/releases" in ExamFrame {
 
   fn download() {
     rows = await Server.history.spreadsheet(exam_id)
-    Files.download(File(["\u{feff}{rows}"], "results.csv"))  // The mark tells Excel that it's UTF-8.
+
+    // The mark tells Excel that it's UTF-8.
+    Files.download(File(["\u{feff}{rows}"], "results.csv"))
   }
 
   if @past.is_empty() {
