@@ -26,12 +26,12 @@ Check it with `stet prove --thorough`, and then `stet test --thorough --scripts`
 - A score is the sum of its questions' marks. Its percentage is the nearest tenth to the exact share, and a half goes up.
 - The grade is the best whose boundary that percentage reaches, unless the released one is better.
 
-**Proved of publishing** (src/publishing.stet): a release carries out a preview that has the fingerprint which the chief sent. It has that preview's corrections, the preview lists every candidate, and each is given the outcome that it showed. That different previews have different fingerprints is only tested, and so is that a preview has just the ticked drafts.
+**Proved of publishing** (src/publishing.stet and src/regrade.stet): a release carries out a preview that has the fingerprint which the chief sent. It has that preview's corrections, the preview lists every candidate, and each is given the outcome that it showed. Each of its corrections was a draft of that exam which the chief ticked. A preview says that a candidate goes up or down just when the new key gives them a better or a worse grade than the present one. That different previews have different fingerprints is only tested, and so is that no ticked draft is left out.
 
 **Proved of what a candidate is sent** (src/results.stet and src/statement.stet):
 - Each of their released results is listed and can be opened, with the outcome that they were last given.
-- They get an account of each release that corrected the key and gave them a result. It has their own answers, beside the key as that release left it.
-- An account's marks add up to the scores that are shown before and after. The score and the grade before are the ones that they were last given, and a first result is compared with the paper's own key. How the earlier score is split among the questions is only tested, and so is the list of corrections.
+- They get an account of each release that corrected the key and gave them a result. It has their own answers, beside the key as they last had it and as that release left it, and lists just the changes in between. The reasons that it gives for those are only tested.
+- An account's marks add up to the scores that are shown before and after. The score and the grade before are the ones that they were last given, and a first result is compared with the paper's own key.
 
 **Proved about privacy** (src/secrecy.stet, src/access.stet and src/main.stet). None of this covers mail, or how long a reply takes.
 - What the three queries for candidates send or refuse depends only on the caller's account, their own released sheets and those sheets' exams. So it doesn't depend on a draft, anyone else's sheet, an unreleased exam, or a late sheet that has no result yet.
@@ -39,7 +39,7 @@ Check it with `stet prove --thorough`, and then `stet test --thorough --scripts`
 
 **Checked on every change, and not proved:** an account keeps its address, only an examiner sets up someone else's account, a draft belongs to an exam, and an address is entered for an exam only once.
 
-**Only tested:** everything on the page, a preview's figures other than the new key and outcomes, the examiners' history, that an account has the address that its owner confirmed, who gives out roles, that no other route leaks to a candidate, the flags on questions, spreadsheets and mail. The tests include screens that are out of date, two chiefs at once, lost replies, crashes, and 3,000 candidates on 500 questions.
+**Only tested:** everything on the page, a preview's means, its counts and whom it calls newly held, the examiners' history, that an account has the address that its owner confirmed, who gives out roles, that no other route leaks to a candidate, the flags on questions, spreadsheets and mail. The tests include screens that are out of date, two chiefs at once, lost replies, crashes, and 3,000 candidates on 500 questions.
 
 ## Reading the code
 Start with share/grading.stet and share/answer_key.stet, which do the marking. src/records.stet and src/state.stet have the saved data and its rules, and src/access.stet says who may see what. src/regrade.stet works out a preview, src/publishing.stet releases it, and src/statement.stet is what a candidate is told. src/plain_marking.stet is the plain account of the marking that the claims judge those by. The screens are in site/src/.

@@ -163,9 +163,16 @@ pub data Drafted { correction: Correction, author_id: Text }
 
 // They're in the order of their questions.
 pub fn Desk.drafts(self, db: State) -> List<Drafted> {
+  claim every it in result { state.is_drafted(db.drafts, @exam_id, it.correction) }
+
   rows = db.drafts.all().under(@exam_id).to_list()
   drafts =
     rows.map(((key, stored)) => Drafted { correction: @open(key, stored), author_id: stored.owner })
+  prove every i, it in drafts {
+    db.drafts.row((@exam_id, rows[i].0.1)) is some(draft)
+      and @open(rows[i].0, draft) == it.correction
+  }
+
   drafts.sorted_by(draft => draft.correction.question)
 }
 

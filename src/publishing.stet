@@ -43,6 +43,13 @@ export mutation publish(
     }
   }
 
+  // It has only drafts of this exam that the chief ticked.
+  claim if succeeds {
+    db.exams.row(exam_id)?.releases.last() is some(release) and every it in release.corrections {
+      codes.has(it.code()) and state.is_drafted(old db.drafts, exam_id, it)
+    }
+  }
+
   // These are for the proofs of the store's rules.
   claim state.edits_only_drafts_of(old db.drafts, db.drafts, exam_id)
   claim every key: (Text, Text) {
@@ -76,6 +83,10 @@ export mutation publish(
 }
 
 fn plan(db: State, desk: Desk, is_chosen: fn(Str) -> Bool) -> Regrade {
+  claim every it in result.corrections {
+    is_chosen(it.code()) and state.is_drafted(db.drafts, desk.exam_id, it)
+  }
+
   drafted = desk.drafts(db).map(draft => draft.correction)
   Regrade(desk.exam, desk.candidates(db), drafted.filter(it => is_chosen(it.code())))
 }

@@ -60,6 +60,13 @@ pub fn Regrade.new(exam: Exam, candidates: [Candidate], corrections: [Correction
       and move.after == candidates[i].sheet.outcome_under(result.new_key, exam.scale)
   }
 
+  // They're shown as going up or down just when that differs from what the present key gives them.
+  claim every i, move in result.moves {
+    move.before == candidates[i].sheet.outcome_under(exam.key(), exam.scale)
+      and (move.effect is :up) == (move.after.grade.from > move.before.grade.from)
+      and (move.effect is :down) == (move.after.grade.from < move.before.grade.from)
+  }
+
   old_key = exam.key()
   new_key = answer_key.corrected(old_key, corrections)
   moves = candidates.map(candidate => {

@@ -131,6 +131,13 @@ pub spec fn edits_only_drafts_of(before: Drafts, after: Drafts, exam_id: Text) -
   }
 }
 
+pub spec fn is_drafted(drafts: Drafts, exam_id: Text, correction: Correction) -> Bool {
+  any code: Text {
+    drafts.row((exam_id, code)) is some(draft)
+      and draft.read(private_rows.read_as(draft.owner)) == correction
+  }
+}
+
 pub spec fn sheet_in(stored: Private<Sheet>?) -> Sheet? { look_inside(stored) }
 
 // Whether each sheet that was added, edited or removed is this exam's, and has no result.

@@ -1,9 +1,9 @@
 // What a candidate is told about one exam. It's made only from what has been released.
 import fields
-import ../share/answer_key { Correction, KeyLine }
+import ../share/answer_key { Change, Correction, KeyLine, makes }
 import ../share/grading { Grade, Outcome, Scale, Score }
 import ../share/paper { Answer }
-import ./plain_marking { is_in_step, is_key, is_score, right_key_gives_right_score }
+import ./plain_marking { is_in_step, is_key, is_published, is_score, right_key_gives_right_score }
 import ./records { Details, Exam, Result, Sheet, corrections_in }
 
 // One question, with what the key said before a release and after it.
@@ -46,6 +46,16 @@ pub fn statement_for(exam: Exam, sheet: Sheet) -> Statement? {
     every it in shown.breakdowns { adds_up(it) and shows_what_was_given(it, sheet, exam) }
   }
 
+  // It compares that key with the one that they last had, and lists the corrections in between.
+  claim if result is some(shown) {
+    every it in shown.breakdowns {
+      any i, given in sheet.results {
+        it.release == given.release
+          and shows_changes_since(it, if i == 0 { 0 } else { sheet.results[i - 1].release }, exam)
+      }
+    }
+  }
+
   // The first breakdown has the outcome that stands now.
   claim if result is some(shown) and is_in_step(sheet, exam) {
     sheet.results.last()?.outcome == shown.breakdowns[0].outcome
@@ -84,6 +94,7 @@ pub fn statement_for(exam: Exam, sheet: Sheet) -> Statement? {
 fn break_down(exam: Exam, answers: [Answer], previous: Result?, current: Result) -> Breakdown {
   claim result.release == current.release and result.outcome == current.outcome
   claim shows_answers_and_key(result, answers, exam)
+  claim shows_changes_since(result, previous?.release else 0, exam)
   claim if previous?.release == current.release - 1 {
     result.corrections == exam.releases[current.release - 1].corrections
   }
@@ -127,6 +138,19 @@ spec fn shows_answers_and_key(shown: Breakdown, answers: [Answer], exam: Exam) -
     and shown.lines.size == answers.size
     and is_key(shown.lines.map(line => line.after), exam.paper, exam.releases[..shown.release])
     and every i, line in shown.lines { line.number == i + 1 and line.answer == answers[i] }
+}
+
+spec fn shows_changes_since(shown: Breakdown, since: Int, exam: Exam) -> Bool {
+  opaque
+
+  0 <= since <= shown.release <= exam.releases.size
+    and is_key(shown.lines.map(line => line.before), exam.paper, exam.releases[..since])
+    and every i: Size {
+      every change: Change {
+        makes(shown.corrections, i + 1, change)
+          == is_published(exam.releases[since..shown.release], i, change)
+      }
+    }
 }
 
 spec fn adds_up(shown: Breakdown) -> Bool {
