@@ -1,6 +1,9 @@
 # Notes
 
 ## Open questions about the spec
+- **May a chief take a released result away from an address?** They can, at any time and by themselves, since that's how a mistyped address is mended. But Ann's A can be moved away, and a new sheet for her released as an F, with no grade held. She isn't told of the move, and the app keeps no history of it. Moves could instead be recorded, need a second chief, or be refused once the address has an account.
+- **Is an address enough to tell who sat an exam?** It's all that's used. So a chief who sat one can invite a second address of their own and examine it. And once an examiner's sheet is moved to another address they get that exam's desk, and the sheet can't be moved back. Naming each exam's examiners would close both.
+- **Should a release fix an exam's title and date?** It doesn't, so that a slip can be mended. But any examiner can rewrite them, and candidates see that at once, with no chief involved. They could instead be left to a chief after a release.
 - **What happens when a correction would lower a released grade?** Dropping a question can lower a percentage. Refusing the correction would let one candidate block it for everyone, so it's published, the candidate is shown their true new percentage, and their grade is *held*.
 - **Is a grade decided by the exact percentage or by the rounded one?** By the rounded one, so that the figure on a result never disagrees with its grade. It has one decimal place, and a half rounds up, so 69.95% is 70.0% and reaches a boundary of 70%.
 - **Does dropping a question give everyone its marks?** No. It leaves both the candidate's marks and the total.
@@ -38,7 +41,7 @@ Marks and grades:
 - An exam's title and date are only labels. They can be edited at any time, and nothing has a deadline.
 - An edit to the paper is refused if a candidate's answers or a draft would no longer fit it.
 - Unsaved edits to the key, the boundaries, the details or a draft's reason are kept on the examiner's device, and are back when they next open that form. Signing out erases them.
-- An import enters all of its rows or none, and never replaces a candidate. One import can be up to about 2 MB.
+- An import enters all of its rows or none, and never replaces a candidate. One import or removal can be up to about 2 MB, so 3,000 sheets of 500 answers have to be removed in two halves.
 - After a release, only a chief can mend a candidate's name or address. The result moves with the address: the new one is mailed a link, and mail that's waiting for the old one is dropped.
 - A candidate who is entered late gets their first result at the next release, which needn't have a correction. They have no earlier grade to hold.
 - Drafts start out ticked. Unticking one affects only your own preview, and only the ticked ones are published.
@@ -46,6 +49,6 @@ Marks and grades:
 - A published correction can't be undone, though a question that accepts another choice can still be dropped.
 - Nothing is published if the marks, the candidates, the boundaries or the ticked drafts differ from the chief's preview.
 - With ten candidates or more, a question is flagged if the stronger half chose one wrong choice at least half as often as the key, or if fewer were right than would be by guessing.
-- Candidates are emailed a link at their first result and at each published correction. The mail never has the result. If mail isn't set up, it waits until it is.
+- Candidates are emailed a link at their first result and at each published correction. The mail never has the result. If mail isn't set up, it waits until it is. A mail is given up if the relay rejects it, or can't be reached for three days, and only the log says so.
 - In the downloaded results, a ' comes before any name or grade that a spreadsheet would change, such as 2:1 or 02.
 - A new version of the server won't start if a saved result isn't what its release earned by that version's marking.

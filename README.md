@@ -12,13 +12,13 @@ NOTES.md has the rules, and what was decided where SPEC.md is silent.
 Check it with `stet prove --thorough`, and then `stet test --thorough --scripts`. The proofs take the word of Stet's store and sign-in, and say nothing of a call that panics.
 
 **Proved for every mutation** (src/state.stet), and also checked as each is saved. That a valid change is accepted is only tested.
-- The released grade on an answer sheet is never lowered.
+- The released grade on an answer sheet is never lowered. That's about the sheet and not the person, since a chief can move a sheet to another address (see the first question in NOTES.md).
 - Once they're released, the original key, the boundaries, the answers, the corrections and the results are never rewritten or deleted.
 - The key and the results are released together. Each release gives every sheet of its exam one result, and nothing else gives any.
 - Every sheet fits its paper, and each of its results is what its answers earn from the paper and the corrections up to that release. Rows that another build saved are checked for this when the server starts.
 - No release drops an exam's last question.
 - Only an examiner changes an exam, a sheet or a draft, and only its author or a chief rewords or withdraws a draft.
-- Nobody changes an exam, its sheets or its drafts if one of those sheets has their address. That an examiner's address can't be entered is only tested.
+- Nobody changes an exam, its sheets or its drafts if one of those sheets has their account's address. It doesn't cover someone who sat under another address. That an examiner's address can't be entered is only tested.
 - Only a chief adds a release, or moves a released sheet to another address.
 
 **Proved of the marking** (share/ and src/records.stet):
