@@ -4,11 +4,6 @@
 - **May a chief take a released result away from an address?** They can, at any time and by themselves, since that's how a mistyped address is mended. But Ann's A can be moved away, and a new sheet for her released as an F, with no grade held. She isn't told of the move, and the app keeps no history of it. Moves could instead be recorded, need a second chief, or be refused once the address has an account.
 - **Is an address enough to tell who sat an exam?** It's all that's used. So a chief who sat one can invite a second address of their own and examine it. And once an examiner's sheet is moved to another address they get that exam's desk, and the sheet can't be moved back. Naming each exam's examiners would close both.
 - **Should a release fix an exam's title and date?** It doesn't, so that a slip can be mended. But any examiner can rewrite them, and candidates see that at once, with no chief involved. They could instead be left to a chief after a release.
-- **What happens when a correction would lower a released grade?** Dropping a question can lower a percentage. Refusing the correction would let one candidate block it for everyone, so it's published, the candidate is shown their true new percentage, and their grade is *held*.
-- **Is a grade decided by the exact percentage or by the rounded one?** By the rounded one, so that the figure on a result never disagrees with its grade. It has one decimal place, and a half rounds up, so 69.95% is 70.0% and reaches a boundary of 70%.
-- **Does dropping a question give everyone its marks?** No. It leaves both the candidate's marks and the total.
-- **Can corrections come before the first release?** Yes. No grade has been released then, so none is held, and the preview shows who would go down.
-- **Can a misread answer be changed after its result is out?** No. The brief's corrections are to the key only.
 
 ## Rules that must always hold
 Who may see and do what:
@@ -46,6 +41,11 @@ Marks and grades:
 - A candidate who is entered late gets their first result at the next release, which needn't have a correction. They have no earlier grade to hold.
 - Drafts start out ticked. Unticking one affects only your own preview, and only the ticked ones are published.
 - One release can't both drop a question and accept another choice for it. Publishing a drop removes that question's other drafts.
+- A correction that takes a score below its released grade is still published. The candidate is shown their true new percentage, and their grade is *held*.
+- A grade goes by the rounded percentage. That has one decimal place, and a half rounds up, so 69.95% is 70.0% and reaches a boundary of 70%.
+- A dropped question leaves both the candidate's marks and the total.
+- Corrections can come before the first release. No grade is held then, and the preview shows who would go down.
+- A misread answer can't be changed once its result is out.
 - A published correction can't be undone, though a question that accepts another choice can still be dropped.
 - Nothing is published if the marks, the candidates, the boundaries or the ticked drafts differ from the chief's preview.
 - With ten candidates or more, a question is flagged if the stronger half chose one wrong choice at least half as often as the key, or if fewer were right than would be by guessing.
