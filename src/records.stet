@@ -1,5 +1,6 @@
 // The rows that the server saves about exams.
 import time
+import server/private_rows { Private }
 import ../share/answer_key { Change, Correction, Key, KeyLine, makes }
 import ../share/grading { Grade, Outcome, Scale }
 import ../share/paper { Answer, Paper }
@@ -86,3 +87,19 @@ pub fn Sheet.released_grade(self) -> Grade? {
 pub fn Sheet.outcome_under(self, key: [KeyLine], scale: Scale) -> Outcome {
   grading.outcome(scale, grading.score(key, @answers), @released_grade())
 }
+
+pub type MoveReason = Text where not it.is_blank() and it.char_count() <= 500
+
+// What only examiners may know of a move. The names and the grade are as they were at the time.
+pub data MoveDetails {
+  chief: PersonName,
+  old_name: PersonName,
+  new_name: PersonName,
+  new_address: Text,
+  grade: Grade,
+  reason: MoveReason,
+}
+
+// One time that a released sheet left an address. Its id sorts after those of earlier moves, and
+// the owner of its details is the chief who made it.
+pub data SheetMove { id: Text, moved_at: Moment, details: Private<MoveDetails> }

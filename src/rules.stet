@@ -14,21 +14,23 @@ fn keeps_addresses(before: State, after: State) -> Bool {
 
 fn leaves_exams_alone(before: State, after: State) -> Bool {
   // A new table won't compile until it's listed here.
-  State { exams, sheets, drafts, profiles: _ } = after
+  State { exams, sheets, drafts, moves, profiles: _ } = after
   exams.all_changes(before.exams, (_, _, _) => false)
     and sheets.all_changes(before.sheets, (_, _, _) => false)
     and drafts.all_changes(before.drafts, (_, _, _) => false)
+    and moves.all_changes(before.moves, (_, _, _) => false)
 }
 
 fn leaves_own_exams_alone(before: State, after: State, user_id: Str) -> Bool {
   email = before.profiles.get(user_id)?.email else return true
-  State { exams, sheets, drafts, profiles: _ } = after
+  State { exams, sheets, drafts, moves, profiles: _ } = after
   exams.all_changes(
     before.exams,
     (id, earlier, _) => earlier is none or not before.has_sat(email, id),
   )
     and sheets.all_changes(before.sheets, (key, _, _) => not before.has_sat(email, key.0))
     and drafts.all_changes(before.drafts, (key, _, _) => not before.has_sat(email, key.0))
+    and moves.all_changes(before.moves, (key, _, _) => not before.has_sat(email, key.1))
 }
 
 fn changes_only_own_drafts(before: State, after: State, user_id: Str) -> Bool {
@@ -45,6 +47,40 @@ fn moves_no_result(before: State, after: State) -> Bool {
   after.sheets.all_changes(before.sheets, (_, earlier, later) => {
     later?.owner == earlier?.owner or result_count(look_inside(earlier)) == 0
   })
+}
+
+fn records_each_move(before: State, after: State) -> Bool {
+  after.sheets.all_changes(before.sheets, ((exam_id, id), earlier, later) => {
+    address = earlier?.owner else return true
+    if later?.owner == address or result_count(look_inside(earlier)) == 0 { return true }
+    key: MoveKey = (address, exam_id, id)
+    (after.moves.get(key)?.size else 0) > (before.moves.get(key)?.size else 0)
+  })
+}
+
+// A row that changes keeps all that it had, and gains the move that this change made.
+fn adds_only_true_moves(before: State, after: State, user_id: Str, now: Moment) -> Bool {
+  after.moves.all_changes(before.moves, (key, earlier, later) => {
+    moves = later else return false
+    added = moves.last() else return false
+    details = look_inside(some(added.details)) else return false
+    moves[..moves.size - 1] == (earlier else [])
+      and added.moved_at == now
+      and added.details.owner == user_id
+      and before.profiles.get(user_id)?.name == details.chief
+      and is_what_happened(before, after, key, details)
+  })
+}
+
+fn is_what_happened(before: State, after: State, key: MoveKey, details: MoveDetails) -> Bool {
+  (old_address, exam_id, id) = key
+  (earlier, later) = (before.sheets.get((exam_id, id)), after.sheets.get((exam_id, id)))
+  earlier?.owner == old_address
+    and later?.owner == details.new_address
+    and details.new_address != old_address
+    and look_inside(earlier)?.name == details.old_name
+    and look_inside(later)?.name == details.new_name
+    and look_inside(earlier)?.released_grade() == details.grade
 }
 
 fn lowers_no_grade(before: State, after: State) -> Bool {
@@ -116,9 +152,9 @@ fn has_right_results(db: State) -> Bool {
 }
 
 // Only the rules may call this, as the claim in main.stet ensures.
-fn look_inside(stored: Private<Sheet>?) -> Sheet? {
-  sheet = try stored
-  sheet.read(private_rows.read_as(sheet.owner))
+fn look_inside<T: Copy + Owned>(stored: Private<T>?) -> T? {
+  row = try stored
+  row.read(private_rows.read_as(row.owner))
 }
 
 // ## For the proofs

@@ -8,7 +8,7 @@ import server/store
 import ../share/answer_key { Correction }
 import ../share/roles { Role }
 import ./plain_marking { has_question_left, is_in_step }
-import ./records { Exam, PersonName, Sheet }
+import ./records { Exam, MoveDetails, PersonName, Sheet, SheetMove }
 import ./release_rules { release_count, result_count }
 
 // `email` is the confirmed address that they sign in with, in lower case.
@@ -28,6 +28,15 @@ pub SheetIndexes is store.Indexes<(Text, Text), Private<Sheet>> {
 
 pub type Sheets = store.Table<(Text, Text), Private<Sheet>, store.InMemory, SheetIndexes>
 
+// The address that a sheet left, its exam and its id.
+pub type MoveKey = (Text, Text, Text)
+
+pub data MoveIndexes { exam: store.Index<Text> }
+
+pub MoveIndexes is store.Indexes<MoveKey, List<SheetMove>> {
+  fn add_keys(edit self, key: MoveKey, _: List<SheetMove>) { @exam.add(key.1) }
+}
+
 pub type State {
   pub profiles: store.Table<Text, Profile> = store.Table(),  // by account id
   pub exams: store.Table<Text, Exam> = store.Table(),
@@ -37,6 +46,9 @@ pub type State {
 
   // By exam and code. A draft's owner is the examiner who wrote it.
   pub drafts: store.Table<(Text, Text), Private<Correction>> = store.Table(),
+
+  // A row has each time that its sheet left its address, with the oldest first.
+  pub moves: store.Table<MoveKey, List<SheetMove>, store.InMemory, MoveIndexes> = store.Table(),
 }
 
 pub State is store.Tables
@@ -102,6 +114,15 @@ pub State is saved_state.Stored {
       is_chief or moves_no_result(before, after),
     )
     proved require kept_owners
+
+    recorded = tx.keeps_rule("every move of a result is recorded", records_each_move(before, after))
+    proved require recorded
+
+    kept_moves = tx.keeps_rule(
+      "the record of moves only gains the ones that are made",
+      adds_only_true_moves(before, after, tx.user_id, tx.now),
+    )
+    proved require kept_moves
 
     kept_grades = tx.keeps_rule("a released grade is never lowered", lowers_no_grade(before, after))
     proved require kept_grades

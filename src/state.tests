@@ -138,6 +138,7 @@ fn release_first(edit db: State, grade: Grade) {
 
 fn released() -> State {
   var db = unreleased()
+  db.profiles.put("bo", Profile("Bo", "bo@example.com"))
   release_first(edit db, pass)
   db
 }
@@ -146,16 +147,6 @@ test "only a chief publishes" {
   expect broken_rule(unreleased(), :chief, db => release_first(edit db, pass)) is none
   expect broken_rule(unreleased(), :examiner, db => release_first(edit db, pass))
     == "only a chief publishes"
-}
-
-test "only a chief moves a result to another address" {
-  moved = Private(
-    "eve@example.com",
-    look_inside(released().sheets.get(anns_key)) else panic("it's there"),
-  )
-  expect broken_rule(released(), :chief, db => db.sheets.put(anns_key, moved)) is none
-  expect broken_rule(released(), :examiner, db => db.sheets.put(anns_key, moved))
-    == "only a chief moves a result to another address"
 }
 
 test "a released grade is never lowered" {
@@ -233,4 +224,93 @@ test "at least one question counts" {
   })
 
   expect broken == "at least one question counts"
+}
+
+// ## Moves
+
+const from_ann: MoveKey = ("ann@example.com", "quiz", "1")
+
+const to_eve = MoveDetails {
+  chief: "Bo",
+  old_name: "Ann",
+  new_name: "Ann",
+  new_address: "eve@example.com",
+  grade: pass,
+  reason: "It was mistyped.",
+}
+
+fn record_of(details: MoveDetails) -> SheetMove {
+  SheetMove { id: "1", moved_at: Moment.epoch(), details: Private("bo", details) }
+}
+
+fn readdress(edit db: State, address: Str) {
+  sheet = look_inside(db.sheets.get(anns_key)) else panic("Ann has a sheet")
+  db.sheets.put(anns_key, Private(address, sheet))
+}
+
+fn move_to_eve(edit db: State, record: SheetMove) {
+  readdress(edit db, "eve@example.com")
+  db.moves.put(from_ann, (db.moves.get(from_ann) else []) + [record])
+}
+
+fn moved() -> State {
+  var db = released()
+  move_to_eve(edit db, record_of(to_eve))
+  db
+}
+
+test "only a chief moves a result to another address" {
+  expect broken_rule(released(), :chief, db => move_to_eve(edit db, record_of(to_eve))) is none
+  expect broken_rule(released(), :examiner, db => move_to_eve(edit db, record_of(to_eve)))
+    == "only a chief moves a result to another address"
+}
+
+test "every move of a result is recorded" {
+  rule = "every move of a result is recorded"
+  expect broken_rule(unreleased(), :chief, db => readdress(edit db, "eve@example.com")) is none
+  expect broken_rule(released(), :chief, db => readdress(edit db, "eve@example.com")) == rule
+
+  // The record of the first time that it left won't do for the second.
+  var back = moved()
+  readdress(edit back, "ann@example.com")
+  expect broken_rule(back, :chief, db => readdress(edit db, "eve@example.com")) == rule
+  expect broken_rule(back, :chief, db => move_to_eve(edit db, record_of(to_eve))) is none
+}
+
+const only_gains = "the record of moves only gains the ones that are made"
+
+test "a move's record says what happened" {
+  var record = record_of(to_eve)
+  match each(0..7) {
+    0 => record.moved_at += 1s
+    1 => record.details = Private("cy", to_eve)
+    2 => record = record_of(MoveDetails { ..to_eve, chief: "Cy" })
+    3 => record = record_of(MoveDetails { ..to_eve, old_name: "Cy" })
+    4 => record = record_of(MoveDetails { ..to_eve, new_name: "Cy" })
+    5 => record = record_of(MoveDetails { ..to_eve, new_address: "cy@example.com" })
+    else => record = record_of(MoveDetails { ..to_eve, grade: merit })
+  }
+
+  expect broken_rule(released(), :chief, db => move_to_eve(edit db, record)) == only_gains
+}
+
+test "a move's record is never changed, removed or made up" {
+  (record, reworded) = (record_of(to_eve), record_of(MoveDetails { ..to_eve, reason: "Oops." }))
+  attempt = each(0..4)
+  broken = broken_rule(moved(), :chief, db => match attempt {
+    0 => db.moves.remove(from_ann)
+    1 => db.moves.put(from_ann, [])
+    2 => db.moves.put(from_ann, [reworded])
+    else => db.moves.put(from_ann, [record, record])
+  })
+
+  expect broken == only_gains
+
+  // Nor can it be changed while a second move is added.
+  var back = moved()
+  readdress(edit back, "ann@example.com")
+  expect broken_rule(back, :chief, db => {
+    db.moves.put(from_ann, [reworded])
+    move_to_eve(edit db, record)
+  }) == only_gains
 }
