@@ -1,7 +1,6 @@
 # Notes
 
 ## Open questions about the spec
-- **May a chief take a released result away from an address?** They can, at any time and by themselves, since that's how a mistyped address is mended. But Ann's A can be moved away, and a new sheet for her released as an F, with no grade held. She isn't told of the move, and the app keeps no history of it. Moves could instead be recorded, need a second chief, or be refused once the address has an account.
 - **Is an address enough to tell who sat an exam?** It's all that's used. So a chief who sat one can invite a second address of their own and examine it. And once an examiner's sheet is moved to another address they get that exam's desk, and the sheet can't be moved back. Naming each exam's examiners would close both.
 - **Should a release fix an exam's title and date?** It doesn't, so that a slip can be mended. But any examiner can rewrite them, and candidates see that at once, with no chief involved. They could instead be left to a chief after a release.
 
@@ -23,6 +22,7 @@ Marks and grades:
 - What's published is what the chief examiner previewed.
 - The marks in a candidate's account add up to its scores, and the score before is the one that they were last given.
 - What has been released is never rewritten or deleted. That covers the original key, the boundaries, the answers, the corrections and the results.
+- A released result never leaves an address without a record of the move, and no such record is ever changed or removed.
 - Every candidate has one answer or blank for each question, and is entered for an exam only once.
 - At least one question always counts.
 
@@ -38,6 +38,8 @@ Marks and grades:
 - Unsaved edits to the key, the boundaries, the details or a draft's reason are kept on the examiner's device, and are back when they next open that form. Signing out erases them.
 - An import enters all of its rows or none, and never replaces a candidate. One import or removal can be up to about 2 MB, so 3,000 sheets of 500 answers have to be removed in two halves.
 - After a release, only a chief can mend a candidate's name or address. The result moves with the address: the new one is mailed a link, and mail that's waiting for the old one is dropped.
+- Changing a released sheet's address is a *move*, and needs a reason that isn't blank, of up to 500 characters. Mending only the name or the address's capitals is no move, and nor is any edit to an unreleased sheet.
+- A move's record has its time, the chief, the candidate's name, both addresses, the grade and the reason. The names and the grade stay as they were then. If the same edit changes the candidate's name, both names are kept.
 - A candidate who is entered late gets their first result at the next release, which needn't have a correction. They have no earlier grade to hold.
 - Drafts start out ticked. Unticking one affects only your own preview, and only the ticked ones are published.
 - One release can't both drop a question and accept another choice for it. Publishing a drop removes that question's other drafts.

@@ -9,8 +9,8 @@ import ../share/letters
 import ../share/paper { Answer }
 import ./access { Candidate, Desk }
 import ./notices { Notice }
-import ./records { PersonName, Sheet }
-import ./state { State }
+import ./records { MoveDetails, MoveReason, PersonName, Sheet, SheetMove }
+import ./state { MoveKey, State }
 
 // An answer sheet as an examiner types it.
 pub data Entry { name: PersonName, email: Text, answers: Text }
@@ -50,6 +50,7 @@ export mutation add(staff: Staff, edit db: State, edit tx: Tx, exam_id: Text, en
   enter(edit db, edit tx, desk, entry)
 }
 
+// `reason` is only for moving a released sheet to another address.
 export mutation update(
   staff: Staff,
   edit db: State,
@@ -57,6 +58,7 @@ export mutation update(
   exam_id: Text,
   id: Text,
   change: Edit<Entry>,
+  reason: Text = "",
 ) -> Entry {
   desk = access.desk_to_edit(db, staff, tx, exam_id)
   saved = desk.candidate(db, id)
@@ -71,6 +73,7 @@ export mutation update(
     }
 
     if address != saved.email {
+      record_move(edit db, edit tx, desk, saved, entry.name, address, read_reason(reason))
       title = desk.exam.details.title
       notices.cancel(edit tx, exam_id, saved.email)
       notices.send_later(edit tx, Notice { to: address, exam_id, title, is_first: true })
@@ -80,6 +83,23 @@ export mutation update(
   sheet = Sheet { ..saved.sheet, name: entry.name, answers }
   db.sheets.put((exam_id, id), Private(address, sheet))
   Entry(Candidate { id, email: address, sheet })
+}
+
+fn record_move(
+  edit db: State,
+  edit tx: Tx,
+  desk: Desk,
+  saved: Candidate,
+  new_name: PersonName,
+  new_address: Text,
+  reason: MoveReason,
+) {
+  chief = db.profiles.get(tx.user_id)?.name else panic("an account is made with its profile")
+  grade = saved.sheet.released_grade() else panic("only a released sheet's move is recorded")
+  details = MoveDetails { chief, old_name: saved.sheet.name, new_name, new_address, grade, reason }
+  move = SheetMove { id: tx.new_id(), moved_at: tx.now, details: Private(tx.user_id, details) }
+  key: MoveKey = (saved.email, desk.exam_id, saved.id)
+  db.moves.put(key, (db.moves.get(key) else []) + [move])
 }
 
 export mutation remove(
@@ -135,6 +155,13 @@ fn read_address(entry: Entry) -> Text {
   address = Email.read(entry.email.trim())
     else fail calls.invalid("Enter an email address, such as ann@example.com.", field: "email")
   "{address}"
+}
+
+fn read_reason(typed: Str) -> MoveReason {
+  MoveReason.of(typed) else fail calls.invalid(
+    "Say why the result is moving, in up to 500 characters.",
+    field: "reason",
+  )
 }
 
 fn read_answers(desk: Desk, entry: Entry) -> List<Answer> {

@@ -9,6 +9,7 @@ import ./main { play }
 import ./people { invited }
 import ./quiz { Quiz, entry_for, quiz_details }
 import ./records { Details }
+import ./results
 
 with scenarios, test_tabs
 
@@ -26,13 +27,19 @@ fn biology() -> Biology {
   Biology { exam, ann: joined("ann"), bo: joined("bo"), eve: invited("eve", :examiner).0 }
 }
 
+const ann_wus = "This is Ann Wu's sheet."
+
 // The call that moves the sheet at one address to another. Both are at example.com.
-fn moving(exam: Quiz, from: Str, to: Str) -> ExportCall<Entry> {
+fn moving(exam: Quiz, from: Str, to: Str, reason: Str = ann_wus) -> ExportCall<Entry> {
   everyone = exam.chief.send(Server.candidates.list(exam.id))
   listed = everyone.first_where(it => it.entry.email == "{from}@example.com")
     else panic("that address has no sheet")
   change = Edit.of(listed.entry, Entry { ..listed.entry, email: "{to}@example.com" })
-  Server.candidates.update(exam.id, listed.id, change)
+  Server.candidates.update(exam.id, listed.id, change, reason: reason)
+}
+
+fn grades(candidate: TestClient) -> List<Text> {
+  candidate.send(Server.results.mine()).map(it => Text(it.outcome.grade.name))
 }
 
 test "a result that's moved away and replaced leaves a trace" {
@@ -45,5 +52,43 @@ test "a result that's moved away and replaced leaves a trace" {
     is_listed = eve.open_tab("/exams/{exam.id}/releases").screen().contains("ann.wu@example.com")
     is_told = ann.open_tab("/").screen().contains("was withdrawn")
     expect (is_listed, is_told) == (true, true)
+  })
+}
+
+test "a move needs a reason that isn't blank, of up to 500 characters" {
+  play(() => {
+    Biology { exam, ann, .. } = biology()
+    for reason in ["", "   ", "\u{a0}\n", "é".repeat(501)] {
+      expect exam.chief.send(moving(exam, "ann", "ann.wu", reason: reason)) fails e
+        and e.message == "Say why the result is moving, in up to 500 characters."
+    }
+
+    expect grades(ann) == ["A"]
+    _ = exam.chief.send(moving(exam, "ann", "ann.wu", reason: "é".repeat(500)))
+    expect grades(ann).is_empty()
+  })
+}
+
+test "the chief is asked for a reason only when a released sheet's address changes" {
+  play(() => {
+    Biology { exam, ann, .. } = biology()
+    exam.chief.send(Server.candidates.add(exam.id, entry_for("Cy", "ABCDA")))
+    tab = exam.chief.open_tab("/exams/{exam.id}/candidates")
+    for (name, address) in [("Cy", "cyril@example.com"), ("Ann", "ANN@example.com")] {
+      tab.click("Edit {name}")
+      tab.type("Email", address)
+      expect not tab.is_visible("Reason for the move")
+      tab.click("Save")
+      expect not tab.is_visible("Save") and tab.is_visible(address.lower_ascii())
+    }
+
+    tab.click("Edit Ann")
+    tab.type("Email", "ann.wu@example.com")
+    tab.type("Reason for the move", "   ")
+    tab.click("Save")
+    expect tab.screen().contains("Say why the result is moving") and grades(ann) == ["A"]
+    tab.type("Reason for the move", ann_wus)
+    tab.click("Save")
+    expect tab.is_visible("ann.wu@example.com") and grades(ann).is_empty()
   })
 }

@@ -31,7 +31,7 @@ test "candidates are mailed about each release, and never about a draft" with sc
 
 fn readdress(exam: Quiz, listed: Listed, email: Text) {
   change = Edit.of(listed.entry, Entry { ..listed.entry, email })
-  _ = exam.chief.send(Server.candidates.update(exam.id, listed.id, change))
+  _ = exam.chief.send(Server.candidates.update(exam.id, listed.id, change, reason: "A slip."))
 }
 
 test "the mail about a result follows it to a mended address" with scenarios {

@@ -28,8 +28,8 @@ test "only a chief can mend a mistyped address after a release, and the result m
   play(() => {
     Quiz { id, chief } = released_quiz()
     listed = chief.send(Server.candidates.list(id))[0]
-    mending =
-      Server.candidates.update(id, listed.id, Edit.of(listed.entry, entry_for("Anne", "ABCDA")))
+    change = Edit.of(listed.entry, entry_for("Anne", "ABCDA"))
+    mending = Server.candidates.update(id, listed.id, change, reason: "It was mistyped.")
     expect invited("eve", :examiner).0.send(mending) fails e and e.kind is :forbidden
     _ = chief.send(mending)
     expect joined("ann").send(Server.results.mine()).is_empty()

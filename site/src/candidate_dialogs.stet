@@ -43,6 +43,8 @@ pub view AddCandidate(exam_id: Text, on.close) {
 
 pub view EditCandidate(exam_id: Text, candidate: Listed, on.close) {
   var draft = Draft.of(candidate.entry)
+  live is_moving =
+    candidate.is_released and @draft.email.text().trim().lower_ascii() != candidate.entry.email
 
   <dialog.Dialog class="roomy" aria-label="Edit candidate" on.close={on.close()}>
     <form
@@ -71,6 +73,10 @@ pub view EditCandidate(exam_id: Text, candidate: Listed, on.close) {
           {answers_hint}
         }
       </small>
+      if @is_moving {
+        <Field label="Reason for the move" name="reason" required autocomplete="off"/>
+        <small class="muted">"The move and its reason are kept for good. Only examiners see the reason."</small>
+      }
       <footer>
         <button type="button" on.click={on.close()}>"Cancel"</button>
         <button class="primary">"Save"</button>
