@@ -39,7 +39,7 @@ Marks and grades:
 - An import enters all of its rows or none, and never replaces a candidate. One import or removal can be up to about 2 MB, so 3,000 sheets of 500 answers have to be removed in two halves.
 - After a release, only a chief can mend a candidate's name or address. The result moves with the address: the new one is mailed a link, and mail that's waiting for the old one is dropped.
 - Changing a released sheet's address is a *move*, and needs a reason that isn't blank, of up to 500 characters. Mending only the name or the address's capitals is no move, and nor is any edit to an unreleased sheet.
-- A move's record has its time, the chief, the candidate's name, both addresses, the grade and the reason. The names and the grade stay as they were then. If the same edit changes the candidate's name, both names are kept.
+- A move's record has its time, the chief, the candidate's name, both addresses, the grade and the reason. The names and the grade stay as they were then. If the same edit changes the candidate's name, both names are kept. Examiners see an exam's moves under Releases, newest first.
 - A candidate who is entered late gets their first result at the next release, which needn't have a correction. They have no earlier grade to hold.
 - Drafts start out ticked. Unticking one affects only your own preview, and only the ticked ones are published.
 - One release can't both drop a question and accept another choice for it. Publishing a drop removes that question's other drafts.

@@ -1,11 +1,12 @@
 // Who may see and do what. Queries and mutations get their rows from these functions, and don't
 // test the caller themselves.
 import calls
+import fields
 import server/backend { Staff, Tx, User }
 import server/private_rows { Private }
 import ../share/answer_key { Correction }
 import ../share/roles { Role }
-import ./records { Exam, Sheet }
+import ./records { Exam, MoveDetails, Sheet }
 import ./state { State, sheet_in }
 
 pub fn check_is_chief(tx: Tx, deed: Str) {
@@ -157,6 +158,24 @@ pub fn Desk.candidates(self, db: State) -> List<Candidate> {
     email: stored.owner,
     sheet: @open(key, stored),
   })
+}
+
+pub data PastMove { key id: Text, moved_at: Moment, old_address: Text, details: MoveDetails }
+
+pub PastMove is fields.Fields
+
+// They're in the order that they were made.
+pub fn Desk.moves(self, db: State) -> List<PastMove> {
+  var past = List<PastMove>()
+  for row in db.moves.all_with_key(it => it.exam, @exam_id) {
+    (old_address, exam_id, sheet_id) = row.key()
+    for move in row.value() {
+      details = @open((exam_id, sheet_id), move.details)
+      past.push(PastMove { id: move.id, moved_at: move.moved_at, old_address, details })
+    }
+  }
+
+  past.sorted_by(move => move.id)
 }
 
 pub data Drafted { correction: Correction, author_id: Text }

@@ -78,6 +78,7 @@ test "a candidate who becomes an examiner can't work on the exam that they sat" 
       ann.post_call(Server.questions.try_change(id, 1, :drop)),
       ann.post_call(Server.publishing.preview(id, [])),
       ann.post_call(Server.history.releases(id)),
+      ann.post_call(Server.history.moves(id)),
       ann.post_call(Server.history.statement_of(id, bo.id)),
       ann.post_call(Server.history.spreadsheet(id)),
       ann.post_call(Server.exams.set_scale(id, Edit.of(setup.scale, setup.scale[1..]))),

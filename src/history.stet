@@ -3,7 +3,7 @@ import csv
 import server/backend { Staff }
 import ../share/answer_key { Correction }
 import ../share/grading { Outcome, Percent }
-import ./access
+import ./access { PastMove }
 import ./account
 import ./records { Sheet }
 import ./regrade
@@ -49,6 +49,11 @@ export query releases(staff: Staff, db: State, exam_id: Text) -> List<PastReleas
 
 fn outcome_at(sheet: Sheet, release: Int) -> Outcome? {
   sheet.results.first_where(it => it.release == release)?.outcome
+}
+
+// Each move of a released sheet to another address. The newest comes first.
+export query moves(staff: Staff, db: State, exam_id: Text) -> List<PastMove> {
+  access.desk(db, staff, exam_id).moves(db).reversed()
 }
 
 // What this candidate sees, which is none until they have a result.

@@ -1,13 +1,16 @@
 // Moving a released sheet to another address.
 import calls { Edit, ExportCall }
+import tasks
 import test_tabs
 import server/scenarios { TestClient, wait }
 import ./account { joined, signed_in }
 import ./candidates { Entry }
+import ./drafts
 import ./exams
+import ./history
 import ./main { play }
 import ./people { invited }
-import ./quiz { Quiz, entry_for, quiz_details }
+import ./quiz { Quiz, entry_for, quiz_details, table_rows }
 import ./records { Details }
 import ./results
 
@@ -40,6 +43,15 @@ fn moving(exam: Quiz, from: Str, to: Str, reason: Str = ann_wus) -> ExportCall<E
 
 fn grades(candidate: TestClient) -> List<Text> {
   candidate.send(Server.results.mine()).map(it => Text(it.outcome.grade.name))
+}
+
+fn listed_moves(exam: Quiz, examiner: TestClient) -> List<Text> {
+  examiner.send(Server.history.moves(exam.id)).map(move => {
+    "{move.details.grade.name} from {move.old_address} to {move.details.new_address}".replace(
+      "@example.com",
+      "",
+    )
+  })
 }
 
 test "a result that's moved away and replaced leaves a trace" {
@@ -90,5 +102,44 @@ test "the chief is asked for a reason only when a released sheet's address chang
     tab.type("Reason for the move", ann_wus)
     tab.click("Save")
     expect tab.is_visible("ann.wu@example.com") and grades(ann).is_empty()
+  })
+}
+
+test "examiners see an exam's moves under Releases, newest first and as they were made" {
+  play(() => {
+    Biology { exam, eve, .. } = biology()
+    Quiz { id, chief } = exam
+    tab = eve.open_tab("/exams/{id}/releases")
+    expect not tab.is_visible("Results moved to another address")
+
+    bo = chief.send(Server.candidates.list(id))[1]
+    _ = chief.send(moving(exam, "ann", "ann.wu"))
+    wait(2h)
+    to_bob = Edit.of(bo.entry, entry_for("Bob", "ABCAB"))
+    _ = chief.send(Server.candidates.update(id, bo.id, to_bob, reason: "It was mistyped."))
+
+    // None of this shows in the list, though it takes Bob's grade up to an A.
+    _ = chief.send(moving(quiz.released_quiz(), "cy", "cyril"))
+    _ = chief.send(Server.account.rename(Edit.of("Chief Examiner", "Dr Okafor")))
+    chief.send(Server.drafts.add(id, 4, :accept(:a), "A is right too."))
+    exam.publish()
+
+    tab.reload()
+    expect table_rows(tab) == [
+      "Mar 1, 2027, 11:01 AM by Chief Examiner | Bo bo@example.com | Bob bob@example.com | C | It was mistyped.",
+      "Mar 1, 2027, 9:01 AM by Chief Examiner | Ann ann@example.com | Ann ann.wu@example.com | A | {ann_wus}",
+    ]
+  })
+}
+
+test "of two chiefs who move one sheet at once, one succeeds and is on record" {
+  play(() => {
+    Biology { exam, eve, .. } = biology()
+    (chiefs, targets) = ([copy exam.chief, invited("fay", :chief).0], ["ann.wu", "anne"])
+    attempts = targets.map(to => moving(exam, "ann", to))
+    replies = simulate(only: [], () => tasks.map_index(2, i => chiefs[i].post_call(attempts[i])))
+    expect replies.count(reply => reply.status() == 200) == 1
+    winner = replies.find_where(reply => reply.status() == 200) else panic("one succeeded")
+    expect listed_moves(exam, eve) == ["A from ann to {targets[winner]}"]
   })
 }

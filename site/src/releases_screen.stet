@@ -2,6 +2,8 @@
 import browser
 import icons { Icon }
 import locale
+import extra/data_table
+import ../../src/access { PastMove }
 import ../../src/history { PastRelease }
 import ./exam_frame { ExamFrame }
 import ./layout { Empty }
@@ -10,6 +12,7 @@ import ./result_screen { StatementView }
 
 view ReleasesScreen(exam_id: Text) at "/exams/{exam_id}/releases" in ExamFrame {
   live past = await Server.history.releases(exam_id)
+  live moves = await Server.history.moves(exam_id)
 
   fn download() {
     rows = await Server.history.spreadsheet(exam_id)
@@ -31,6 +34,7 @@ view ReleasesScreen(exam_id: Text) at "/exams/{exam_id}/releases" in ExamFrame {
     </div>
   }
   for release in @past { <ReleaseCard release={release}/> }
+  if not @moves.is_empty() { <MovedResults moves={@moves}/> }
 }
 
 view ReleaseCard(release: PastRelease) {
@@ -49,6 +53,38 @@ view ReleaseCard(release: PastRelease) {
       }
     </dl>
   </article>
+}
+
+view MovedResults(moves: List<PastMove>) {
+  live columns = [
+    data_table.column("moved_at", "Moved", sortable: false),
+    data_table.column("old_address", "From", sortable: false),
+    data_table.column("details.new_address", "To", sortable: false),
+    data_table.column("details.grade.name", "Grade then", sortable: false),
+    data_table.column("details.reason", "Reason", sortable: false, cell_class: "move-reason"),
+  ]
+  live table = data_table.table(moves, move => move.id, @columns)
+
+  <section class="stack">
+    <h2>"Results moved to another address"</h2>
+    <data_table.Table table={@table} label="Moves">
+      view cell(move, field) {
+        match field {
+          "moved_at" => <div class="person">
+            {locale.date_time(move.moved_at)}<small class="muted">" by {move.details.chief}"</small>
+          </div>
+          "old_address" => <div class="person">
+            "{move.details.old_name} "<small class="muted">{move.old_address}</small>
+          </div>
+          "details.new_address" => <div class="person">
+            "{move.details.new_name} "<small class="muted">{move.details.new_address}</small>
+          </div>
+          else => "{@table.cell_text(move, field)}"
+        }
+      }
+    </data_table.Table>
+    <data_table.Footer table={@table}/>
+  </section>
 }
 
 view CandidateScreen(exam_id: Text, id: Text) at "/exams/{exam_id}/candidates/{id}" in ExamFrame {
