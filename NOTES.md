@@ -9,6 +9,7 @@ Who may see and do what:
 - A visitor sees only the forms for signing in. Anyone who joins is a candidate.
 - A candidate sees only their own results, and only once they've been released.
 - A candidate sees nothing of a correction until it's published, not even that there is one.
+- A candidate learns nothing of a withdrawn result but its exam and the date.
 - Only examiners see the desk, enter keys, boundaries and answers, and draft corrections.
 - Only its author or a chief examiner can reword or withdraw a draft.
 - Only a chief examiner publishes, and gives out roles.
@@ -40,6 +41,7 @@ Marks and grades:
 - After a release, only a chief can mend a candidate's name or address. The result moves with the address: the new one is mailed a link, and mail that's waiting for the old one is dropped.
 - Changing a released sheet's address is a *move*, and needs a reason that isn't blank, of up to 500 characters. Mending only the name or the address's capitals is no move, and nor is any edit to an unreleased sheet.
 - A move's record has its time, the chief, the candidate's name, both addresses, the grade and the reason. The names and the grade stay as they were then. If the same edit changes the candidate's name, both names are kept. Examiners see an exam's moves under Releases, newest first.
+- Under "Your results", an address has one notice for each released sheet that was moved from it. That gives the exam's present title and the date when the sheet last left, in UTC, since the time of day isn't sent. It stays beside any later result, and goes only if that same sheet comes back.
 - A candidate who is entered late gets their first result at the next release, which needn't have a correction. They have no earlier grade to hold.
 - Drafts start out ticked. Unticking one affects only your own preview, and only the ticked ones are published.
 - One release can't both drop a question and accept another choice for it. Publishing a drop removes that question's other drafts.

@@ -2,12 +2,13 @@
 // test the caller themselves.
 import calls
 import fields
+import time
 import server/backend { Staff, Tx, User }
 import server/private_rows { Private }
 import ../share/answer_key { Correction }
 import ../share/roles { Role }
 import ./records { Exam, MoveDetails, Sheet }
-import ./state { State, sheet_in }
+import ./state { MoveKey, State, sheet_in }
 
 pub fn check_is_chief(tx: Tx, deed: Str) {
   if tx.role < Role.chief.rank { fail calls.forbidden("Only a chief examiner can {deed}.") }
@@ -90,6 +91,45 @@ pub fn open_own(db: State, user: User, stored: Private<Sheet>) -> Sheet? {
   claim (result is not none) == (db.profiles.row(user.id)?.email == stored.owner)
 
   stored.read(private_rows.read_as(email_of(db, user.id)))
+}
+
+// All that someone is told of a result that was moved from their address. It may not be theirs.
+pub data Withdrawal { exam_id: Text, title: Text, withdrawn_on: time.Date }
+
+// Whether this key's sheet last left the user's address on that date, and hasn't come back.
+pub spec fn may_know(db: State, user: User, key: MoveKey, notice: Withdrawal) -> Bool {
+  (address, exam_id, id) = key
+  db.profiles.row(user.id)?.email == address
+    and db.sheets.row((exam_id, id))?.owner != address
+    and notice.exam_id == exam_id
+    and db.exams.row(exam_id)?.details.title == notice.title
+    and db.moves.row(key)?.last() is some(latest)
+    and notice.withdrawn_on == time.date(latest.moved_at)
+}
+
+pub fn own_withdrawals(db: State, user: User) -> List<(MoveKey, Withdrawal)> {
+  claim every it: (MoveKey, Withdrawal) { result.has(it) == may_know(db, user, it.0, it.1) }
+  claim result.strictly_sorted((a, b) => a.0 < b.0)
+
+  moved_from(db, email_of(db, user.id)).filter_map(key => (key, try withdrawal(db, key)))
+}
+
+fn moved_from(db: State, address: Str) -> List<MoveKey> {
+  claim every key: MoveKey {
+    result.has(key) == (key.0 == address and db.moves.row(key) is not none)
+  }
+
+  claim result.strictly_sorted((a, b) => a < b)
+
+  db.moves.all().under(address).keys()
+}
+
+fn withdrawal(db: State, key: MoveKey) -> Withdrawal? {
+  (address, exam_id, id) = key
+  if db.sheets.get((exam_id, id))?.owner == address { return none }
+  title = try db.exams.get(exam_id)?.details.title
+  moved_at = try db.moves.get(key)?.last()?.moved_at
+  Withdrawal { exam_id, title, withdrawn_on: time.date(moved_at) }
 }
 
 // ## Examiners

@@ -1,4 +1,4 @@
-import calls { Seen }
+import calls { Edit, Seen }
 import server/access_test { Customer }
 import server/scenarios { anonymous }
 import server/two_worlds
@@ -78,6 +78,25 @@ test "a candidate can't tell that they've been entered, until their result is re
   })
 }
 
+test "a candidate can't tell where a withdrawn result went, or why" with scenarios {
+  set_time_limit(5m)
+  two_worlds.run(play, worlds => {
+    (exam, (ann, _)) = (released_quiz(), invited("ann"))
+    sheet = exam.chief.send(Server.candidates.list(exam.id))[0]
+    moves = ["Amy", "Wu"].map(name => {
+      change = Edit.of(sheet.entry, entry_for(name, "ABCDA"))
+      Server.candidates.update(exam.id, sheet.id, change, reason: "This is {name}'s sheet.")
+    })
+
+    _ = worlds.secretly_either(
+      owner: exam.chief,
+      outsiders: [ann, anonymous()],
+      () => exam.chief.post_call(moves[0]),
+      () => exam.chief.post_call(moves[1]),
+    )
+  })
+}
+
 // List what a lower role may use after `except`, so that a route that's added later is refused too.
 const only_for_chiefs = """
   /_calls/people/* except /_calls/people/list /_calls/people/invite /_calls/people/withdraw
@@ -97,6 +116,14 @@ fn set_up_users(name: Str) -> Customer {
   admin.send(Server.candidates.add(exam.id, entry_for(name, "ABCDA")))
   exam.publish()
   admin.send(accept_2c(exam.id))
+
+  // They've also had a result withdrawn.
+  mixed_up = empty_quiz()
+  admin.send(Server.candidates.add(mixed_up.id, entry_for(name, "ABCDA")))
+  mixed_up.publish()
+  sheet = admin.send(Server.candidates.list(mixed_up.id))[0]
+  change = Edit.of(sheet.entry, entry_for("other-{name}", "ABCDA"))
+  _ = admin.send(Server.candidates.update(mixed_up.id, sheet.id, change, reason: "Not {name}'s."))
 
   Customer {
     people: [user],

@@ -1,8 +1,8 @@
 // Moving a released sheet to another address.
 import calls { Edit, ExportCall }
 import tasks
-import test_tabs
-import server/scenarios { TestClient, wait }
+import test_tabs { css }
+import server/scenarios { TestClient, becomes_true, kill, start, wait }
 import ./account { joined, signed_in }
 import ./candidates { Entry }
 import ./drafts
@@ -45,6 +45,10 @@ fn grades(candidate: TestClient) -> List<Text> {
   candidate.send(Server.results.mine()).map(it => Text(it.outcome.grade.name))
 }
 
+fn notices(candidate: TestClient) -> List<Text> {
+  candidate.send(Server.results.withdrawn()).map(it => "{it.title} {it.withdrawn_on}")
+}
+
 fn listed_moves(exam: Quiz, examiner: TestClient) -> List<Text> {
   examiner.send(Server.history.moves(exam.id)).map(move => {
     "{move.details.grade.name} from {move.old_address} to {move.details.new_address}".replace(
@@ -58,8 +62,16 @@ test "a result that's moved away and replaced leaves a trace" {
   play(() => {
     Biology { exam, ann, eve, .. } = biology()
     _ = exam.chief.send(moving(exam, "ann", "ann.wu"))
+    expect grades(ann).is_empty() and notices(ann) == ["Biology 2027-03-01"]
+    expect listed_moves(exam, eve) == ["A from ann to ann.wu"]
+    record = eve.send(Server.history.moves(exam.id))
+
     exam.chief.send(Server.candidates.add(exam.id, entry_for("Ann", "DDDAD")))
     exam.publish()
+    outcome = ann.send(Server.results.mine())[0].outcome
+    expect grades(ann) == ["F"] and outcome.score.percent() == 0.0 and not outcome.is_held
+    expect notices(ann) == ["Biology 2027-03-01"]
+    expect eve.send(Server.history.moves(exam.id)) == record
 
     is_listed = eve.open_tab("/exams/{exam.id}/releases").screen().contains("ann.wu@example.com")
     is_told = ann.open_tab("/").screen().contains("was withdrawn")
@@ -141,5 +153,60 @@ test "of two chiefs who move one sheet at once, one succeeds and is on record" {
     expect replies.count(reply => reply.status() == 200) == 1
     winner = replies.find_where(reply => reply.status() == 200) else panic("one succeeded")
     expect listed_moves(exam, eve) == ["A from ann to {targets[winner]}"]
+  })
+}
+
+test "the old address sees a notice in place of the result" {
+  play(() => {
+    Biology { exam, ann, bo, .. } = biology()
+    tab = ann.open_tab("/")
+    _ = exam.chief.send(moving(exam, "ann", "ann.wu"))
+    expect becomes_true(20s, () => tab.count(css(".result-card")) == 0)
+    expect tab.texts(css("main h1, .empty, #withdrawn p")) == [
+      "Your results",
+      "Biology: A result released to this address was withdrawn on Mar 1, 2027 (UTC).",
+    ]
+    expect notices(bo).is_empty() and notices(joined("ann.wu")).is_empty()
+  })
+}
+
+test "two sheets are swapped in three moves, which last through a restart" {
+  play(() => {
+    Biology { exam, ann, bo, eve } = biology()
+    restart_after = each(0..4)
+    for i, (from, to) in [("ann", "spare"), ("bo", "ann"), ("spare", "bo")] {
+      _ = exam.chief.send(moving(exam, from, to))
+      if i == restart_after {
+        kill()
+        start([])
+      }
+    }
+
+    expect grades(ann) == ["C"] and notices(ann) == ["Biology 2027-03-01"]
+    expect grades(bo) == ["A"] and notices(bo) == ["Biology 2027-03-01"]
+    expect listed_moves(exam, eve)
+      == ["A from spare to bo", "C from bo to ann", "A from ann to spare"]
+  })
+}
+
+test "an address has a notice for each sheet that's away, dated when it last left" {
+  play(() => {
+    Biology { exam, ann, .. } = biology()
+
+    // There's a move each day from March 1. Beside it are the days on Ann's notices afterward.
+    steps: List<(Text, Text, List<Int>)> = [
+      ("ann", "spare", [1]),
+      ("bo", "ann", [1]),
+      ("ann", "bo", [3, 1]),
+      ("spare", "ann", [3]),
+      ("ann", "spare", [5, 3]),
+      ("spare", "other", [5, 3]),
+    ]
+
+    for (from, to, days) in steps {
+      _ = exam.chief.send(moving(exam, from, to))
+      expect notices(ann) == days.map(day => "Biology 2027-03-0{day}")
+      wait(24h)
+    }
   })
 }

@@ -2,10 +2,10 @@
 import calls
 import server/backend { User }
 import ../share/grading { Outcome }
-import ./access { Sitting, may_see }
+import ./access { Sitting, Withdrawal, may_know, may_see }
 import ./plain_marking { is_in_step }
 import ./records { Details }
-import ./state { State }
+import ./state { MoveKey, State }
 import ./statement { Statement, statement_for }
 
 pub data OwnResult { key exam_id: Text, details: Details, outcome: Outcome, is_corrected: Bool }
@@ -62,6 +62,18 @@ export query one(user: User, db: State, exam_id: Text) -> Statement {
 fn own_statement(db: State, user: User, exam_id: Str) -> Statement? {
   sitting = try access.own_sitting(db, user, exam_id)
   statement_for(sitting.exam, sitting.sheet)
+}
+
+// A notice for each released sheet that was taken from their address. The latest comes first.
+export query withdrawn(user: User, db: State) -> List<Withdrawal> {
+  claim succeeds and every it: Withdrawal {
+    result.has(it) == any key: MoveKey { may_know(db, user, key, it) }
+  }
+
+  // Two sheets have a notice each, even if they read the same.
+  claim succeeds and result.size == access.own_withdrawals(db, user).size
+
+  access.own_withdrawals(db, user).map(it => it.1).sorted_by(it => it.withdrawn_on).reversed()
 }
 
 spec fn is_latest(shown: OwnResult, sitting: Sitting) -> Bool {

@@ -1,10 +1,10 @@
-// Proofs that a candidate's queries tell them only of their own released results. Nothing calls
-// them.
+// Proofs that a candidate's queries tell them only of their own released results, and of the exam
+// and the date of any that was withdrawn. Nothing calls them.
 import server/backend { User }
-import ./access { Sitting, may_see }
+import ./access { Sitting, Withdrawal, may_know, may_see }
 import ./account
 import ./results
-import ./state { State }
+import ./state { MoveKey, State }
 
 // Swapping the drafts for any others at all makes no difference to what a candidate is sent.
 pub fn hides_drafts(edit db: State, other: State, user: User, exam_id: Text) -> ProofOnly<Bool>
@@ -51,6 +51,28 @@ pub fn me_hides_the_rest(db: State, other: State, user: User) -> ProofOnly<Bool>
 
   (here, there) = (reply(() => account.me(user, db)), reply(() => account.me(user, other)))
   proof_only(if look_alike(db, other, user) { identical(here, there) })
+}
+
+// Whether the same sheets have been withdrawn from this user in two States, with the same titles
+// and dates. All else may differ: what's on those sheets, where they went, why and at what time.
+spec fn withdrew_alike(db: State, other: State, user: User) -> Bool {
+  every it: (MoveKey, Withdrawal) {
+    may_know(db, user, it.0, it.1) == may_know(other, user, it.0, it.1)
+  }
+}
+
+pub fn withdrawn_hides_the_rest(db: State, other: State, user: User) -> ProofOnly<Bool>
+    fails nothing {
+  claim result
+
+  (these, those) = (access.own_withdrawals(db, user), access.own_withdrawals(other, user))
+  prove if withdrew_alike(db, other, user) { identical(these, those) } by {
+    same_members_sorted(these, those, (a, b) => a.0 < b.0)
+  }
+
+  here = reply(() => results.withdrawn(user, db))
+  there = reply(() => results.withdrawn(user, other))
+  proof_only(if withdrew_alike(db, other, user) { identical(here, there) })
 }
 
 // A refusal could give a secret away too.

@@ -75,7 +75,9 @@ pub view EditCandidate(exam_id: Text, candidate: Listed, on.close) {
       </small>
       if @is_moving {
         <Field label="Reason for the move" name="reason" required autocomplete="off"/>
-        <small class="muted">"The move and its reason are kept for good. Only examiners see the reason."</small>
+        <small class="muted">
+          "The move and its reason are kept for good. Only examiners see the reason."
+        </small>
       }
       <footer>
         <button type="button" on.click={on.close()}>"Cancel"</button>

@@ -1,6 +1,7 @@
 // The first screen, which lists an examiner's exams, or a candidate's results.
 import icons { Icon }
 import locale
+import ../../src/access { Withdrawal }
 import ../../src/account
 import ../../src/exams { Overview }
 import ../../src/results { OwnResult }
@@ -10,11 +11,14 @@ import ./layout { Empty, Shell }
 view Home() at "/" in Shell {
   live me = await Server.account.me()
   live own_results = await Server.results.mine()
+  live withdrawn = await Server.results.withdrawn()
+  live has_none = @own_results.is_empty() and @withdrawn.is_empty()
 
   if @me.role is not :candidate { <Exams/> }
-  if @me.role is :candidate or not @own_results.is_empty() {
+  if @me.role is :candidate or not @has_none {
     <h1>"Your results"</h1>
-    if @own_results.is_empty() {
+    if not @withdrawn.is_empty() { <Withdrawals notices={@withdrawn}/> }
+    if @has_none {
       <Empty title="No results yet">
         "Results that are released to {@me.email} will appear here."
       </Empty>
@@ -23,6 +27,19 @@ view Home() at "/" in Shell {
       for own in @own_results { <ResultCard own={own}/> }
     </ul>
   }
+}
+
+view Withdrawals(notices: List<Withdrawal>) {
+  <div id="withdrawn" class="stack tight">
+    for i, notice in notices key i {
+      <p class="alert warning">
+        <span>
+          <strong>"{notice.title}: "</strong>
+          "A result released to this address was withdrawn on {locale.date(notice.withdrawn_on)} (UTC)."
+        </span>
+      </p>
+    }
+  </div>
 }
 
 view ResultCard(own: OwnResult) {
