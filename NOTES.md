@@ -38,10 +38,11 @@ Marks and grades:
 - An edit to the paper is refused if a candidate's answers or a draft would no longer fit it.
 - Unsaved edits to the key, the boundaries, the details or a draft's reason are kept on the examiner's device, and are back when they next open that form. Signing out erases them.
 - An import enters all of its rows or none, and never replaces a candidate. One import or removal can be up to about 2 MB, so 3,000 sheets of 500 answers have to be removed in two halves.
-- After a release, only a chief can mend a candidate's name or address. The result moves with the address: the new one is mailed a link, and mail that's waiting for the old one is dropped.
+- After a release, only a chief can mend a candidate's name or address. The result moves with the address: the new one is mailed a link, and mail about the result that's waiting for the old one is dropped.
 - Changing a released sheet's address is a *move*, and needs a reason that isn't blank, of up to 500 characters. Mending only the name or the address's capitals is no move, and nor is any edit to an unreleased sheet.
 - A move's record has its time, the chief, the candidate's name, both addresses, the grade and the reason. The names and the grade stay as they were then. If the same edit changes the candidate's name, both names are kept. Examiners see an exam's moves under Releases, newest first.
 - Under "Your results", an address has one notice for each released sheet that was moved from it. That gives the exam's present title and the date when the sheet last left, in UTC, since the time of day isn't sent. It stays beside any later result, and goes only if that same sheet comes back.
+- If the old address has an account, even one that's disabled or only invited, it's mailed a link to the notice. That mail is dropped if it's still waiting when the sheet comes back.
 - A candidate who is entered late gets their first result at the next release, which needn't have a correction. They have no earlier grade to hold.
 - Drafts start out ticked. Unticking one affects only your own preview, and only the ticked ones are published.
 - One release can't both drop a question and accept another choice for it. Publishing a drop removes that question's other drafts.

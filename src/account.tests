@@ -27,10 +27,12 @@ pub fn mailed_code(name: Str, since: Checkpoint) -> Text {
   Text(line.cut('#').1 else line)
 }
 
-// A notice of a result may be on its way to them too.
+// A notice of a result or a withdrawal may be on its way to them too.
 fn account_mail_to(name: Str, since: Checkpoint) -> List<scenarios.OutgoingCall> {
   sent = since.outgoing_calls("MAIL {name.lower_ascii()}@example.com")
-  sent.filter(call => not last_as_reply([call]).contains("/results/"))
+  sent.filter(
+    call => not ["/results/", "/#withdrawn"].any(link => last_as_reply([call]).contains(link))
+  )
 }
 
 // The settings in `play` add a chief examiner, who is `signed_in("admin")`.

@@ -8,7 +8,7 @@ import ../share/grading { Outcome, Percent }
 import ../share/letters
 import ../share/paper { Answer }
 import ./access { Candidate, Desk }
-import ./notices { Notice }
+import ./notices
 import ./records { MoveDetails, MoveReason, PersonName, Sheet, SheetMove }
 import ./state { MoveKey, State }
 
@@ -74,9 +74,7 @@ export mutation update(
 
     if address != saved.email {
       record_move(edit db, edit tx, desk, saved, entry.name, address, read_reason(reason))
-      title = desk.exam.details.title
-      notices.cancel(edit tx, exam_id, saved.email)
-      notices.send_later(edit tx, Notice { to: address, exam_id, title, is_first: true })
+      notices.tell_of_move(edit tx, (saved.email, exam_id, id), address, desk.exam.details.title)
     }
   }
 

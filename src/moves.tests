@@ -2,7 +2,9 @@
 import calls { Edit, ExportCall }
 import tasks
 import test_tabs { css }
-import server/scenarios { TestClient, becomes_true, kill, start, wait }
+import server/scenarios {
+  Checkpoint, TestClient, becomes_true, checkpoint, kill, last_as_reply, set_peer, start, wait,
+}
 import ./account { joined, signed_in }
 import ./candidates { Entry }
 import ./drafts
@@ -208,5 +210,78 @@ test "an address has a notice for each sheet that's away, dated when it last lef
       expect notices(ann) == days.map(day => "Biology 2027-03-0{day}")
       wait(24h)
     }
+  })
+}
+
+// ## Mail
+
+// How many mails have gone to them about a result, and how many about a withdrawal.
+fn mail_counts(since: Checkpoint, name: Str) -> (Int, Int) {
+  sent = since.outgoing_calls("MAIL {name}@example.com")
+  withdrawals = sent.count(call => last_as_reply([call]).contains("withdrawn"))
+  (sent.size - withdrawals, withdrawals)
+}
+
+test "each address gets one mail, and the old one's has only the title and a link to the notice" {
+  play(() => {
+    Biology { exam, ann, .. } = biology()
+    since = checkpoint()
+    _ = exam.chief.send(moving(exam, "ann", "ann.wu"))
+    wait(1m)
+    expect mail_counts(since, "ann") == (0, 1) and mail_counts(since, "ann.wu") == (1, 0)
+    expect last_as_reply(since.outgoing_calls("MAIL ann@example.com")).body.lines() == [
+      "A result for Biology that was released to this address has been withdrawn.",
+      "",
+      "https://app.example/#withdrawn",
+      "",
+      "Sign in there to see the notice.",
+    ]
+    expect ann.open_tab("/#withdrawn").has_text(css("#withdrawn"), "Biology")
+  })
+}
+
+test "an address with no account isn't mailed about a withdrawal, but sees it after joining" {
+  play(() => {
+    exam = biology().exam
+    since = checkpoint()
+    for (from, to) in [("ann", "spare"), ("bo", "ann"), ("spare", "bo")] {
+      _ = exam.chief.send(moving(exam, from, to))
+      wait(1m)
+    }
+
+    expect ["ann", "bo", "spare"].map(name => mail_counts(since, name)) == [(1, 1), (1, 1), (1, 0)]
+    expect notices(joined("spare")) == ["Biology 2027-03-01"]
+  })
+}
+
+test "waiting mail about a withdrawal is dropped only if that same sheet comes back" {
+  play(() => {
+    exam = biology().exam
+    set_peer("smtp", :down)
+    for (from, to) in [("ann", "spare"), ("bo", "ann"), ("ann", "bo")] {
+      _ = exam.chief.send(moving(exam, from, to))
+    }
+
+    since = checkpoint()
+    set_peer("smtp", :ok)
+    wait(15m)
+    expect ["ann", "bo", "spare"].map(name => mail_counts(since, name)) == [(0, 2), (1, 0), (1, 0)]
+  })
+}
+
+test "mending a name, an address's capitals or an unreleased sheet is no move" {
+  play(() => {
+    Biology { exam, ann, eve, .. } = biology()
+    (Quiz { id, chief }, cy) = (exam, joined("cy"))
+    (listed, since) = (chief.send(Server.candidates.list(id))[0], checkpoint())
+    mended = Entry { ..listed.entry, name: "Ann Lee", email: "ANN@example.com" }
+    _ = chief.send(Server.candidates.update(id, listed.id, Edit.of(listed.entry, mended)))
+    eve.send(Server.candidates.add(id, entry_for("Cy", "ABCDA")))
+    _ = eve.send(moving(exam, "cy", "cyril", reason: ""))
+    wait(1m)
+
+    expect ann.send(Server.results.one(id)).name == "Ann Lee"
+    expect listed_moves(exam, eve).is_empty() and since.outgoing_calls("MAIL").is_empty()
+    expect notices(ann).is_empty() and notices(cy).is_empty()
   })
 }
