@@ -11,7 +11,8 @@ import ./drafts
 import ./exams
 import ./history
 import ./main { play }
-import ./people { invited }
+import ./people { id_of, invited }
+import ./publishing
 import ./quiz { Quiz, entry_for, quiz_details, table_rows }
 import ./records { Details }
 import ./results
@@ -210,6 +211,38 @@ test "an address has a notice for each sheet that's away, dated when it last lef
       expect notices(ann) == days.map(day => "Biology 2027-03-0{day}")
       wait(24h)
     }
+  })
+}
+
+// ## The desk
+
+fn make_examiner(chief: TestClient, name: Str) {
+  chief.send(Server.people.set_role(id_of(chief, name), :examiner))
+}
+
+test "an examiner whose sheet is moved stays shut out of the desk, and can have it back" {
+  play(() => {
+    Biology { exam, bo, eve, .. } = biology()
+    Quiz { id, chief } = exam
+    make_examiner(chief, "bo")
+    _ = chief.send(moving(exam, "bo", "bo2"))
+    expect bo.send(Server.exams.list()).is_empty()
+    for reply in [
+      bo.post_call(Server.candidates.list(id)),
+      bo.post_call(Server.publishing.preview(id, [])),
+      bo.post_call(Server.history.moves(id)),
+      bo.post_call(quiz.drop_4(id)),
+    ] {
+      expect reply.status() == 403 and reply.contains("You sat this exam")
+    }
+
+    expect bo.open_tab("/").has_text(css("#withdrawn"), "Biology")
+    expect bo.send(quiz.drop_4(quiz.empty_quiz().id)) succeeds
+
+    expect chief.send(moving(exam, "ann", "bo")) fails e and e.message.contains("is an examiner")
+    _ = chief.send(moving(exam, "bo2", "bo"))
+    expect grades(bo) == ["C"] and notices(bo).is_empty()
+    expect listed_moves(exam, eve) == ["C from bo2 to bo", "C from bo to bo2"]
   })
 }
 
