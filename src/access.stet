@@ -137,7 +137,17 @@ fn withdrawal(db: State, key: MoveKey) -> Withdrawal? {
 // An examiner at work on one exam. Only this module can make one.
 pub check Desk { pub readonly exam_id: Text, pub readonly exam: Exam }
 
+// Whether the exam has no sheet that's at this examiner's address, or is on record as having been.
+spec fn may_examine(db: State, user_id: Text, exam_id: Text) -> Bool {
+  email = db.profiles.row(user_id)?.email else return false
+  db.exams.row(exam_id) is not none and every id: Text {
+    db.sheets.row((exam_id, id))?.owner != email and db.moves.row((email, exam_id, id)) is none
+  }
+}
+
 pub fn exam_ids(db: State, staff: Staff) -> List<Text> {
+  claim every exam_id: Text { result.has(exam_id) == may_examine(db, staff.id, exam_id) }
+
   email = email_of(db, staff.id)
   db.exams.all().keys().filter(exam_id => not db.has_sat(email, exam_id))
 }
@@ -150,13 +160,7 @@ pub fn desk_to_edit(db: State, _: Staff, tx: Tx, exam_id: Str) -> Desk {
 }
 
 fn desk_for(db: State, user_id: Str, exam_id: Str) -> Desk {
-  // An examiner gets the desk of every exam that has no sheet with their address, and of no other.
-  spec email = db.profiles.row(user_id)?.email
-  spec sat_it = any id: Text {
-    db.sheets.row((exam_id, id)) is some(sheet) and email == sheet.owner
-  }
-
-  claim succeeds == (db.exams.row(exam_id) is not none and not sat_it)
+  claim succeeds == may_examine(db, user_id, exam_id)
   claim if succeeds {
     result.exam_id == exam_id and identical(db.exams.row(exam_id), some(result.exam))
   }

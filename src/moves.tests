@@ -246,6 +246,65 @@ test "an examiner whose sheet is moved stays shut out of the desk, and can have 
   })
 }
 
+type Person = ann | bo | cy | di
+type Step = move(from: Person, to: Person) | enter(Person) | promote(Person) | publish
+
+// `left` has each address that the sheet has had since it was released, apart from its present one.
+data PlainSheet { at: Person, is_released: Bool, left: List<Person> = [] }
+
+test "whatever is moved where, each address has the desk, the result and the notices that it should" (
+  rounds: [(Step, Person, Person); 12],
+) {
+  set_time_limit(5m)
+  play(() => {
+    Biology { exam, ann, bo, .. } = biology()
+    clients = [ann, bo, joined("cy"), joined("di")]
+    var sheets = [Person.ann, Person.bo].map(at => PlainSheet { at, is_released: true })
+    var examiners = List<Person>()
+    for step in rounds.flat_map(((other, from, to)) => [other, Step.move(from, to)]) {
+      follow(step, exam, edit sheets, edit examiners)
+      for i, person in Person.all {
+        sat_it = sheets.any(it => it.at == person or it.left.has(person))
+        has_desk = clients[i].post_call(Server.candidates.list(exam.id)).status() == 200
+        expect has_desk == (examiners.has(person) and not sat_it)
+        expect grades(clients[i]).size == sheets.count(it => it.at == person and it.is_released)
+        expect notices(clients[i]).size == sheets.count(it => it.left.has(person))
+      }
+    }
+  })
+}
+
+// Takes this step both on the server and in the plain model.
+fn follow(step: Step, exam: Quiz, edit sheets: List<PlainSheet>, edit examiners: List<Person>) {
+  match step {
+    :move(from, to) => {
+      i = sheets.find_where(it => it.at == from and from != to) else return
+      is_allowed =
+        sheets.all(it => it.at != to) and (sheets[i].left.has(to) or not examiners.has(to))
+      reply = exam.chief.post_call(moving(exam, from.name, to.name))
+      expect reply.status() == if is_allowed { 200 } else { 400 }
+      if not is_allowed { return }
+      sheets[i].at = to
+      sheets[i].left.retain(it => it != to)
+      if sheets[i].is_released { sheets[i].left.push(from) }
+    }
+    :enter(at) => {
+      is_allowed = sheets.all(it => it.at != at) and not examiners.has(at)
+      reply = exam.chief.post_call(Server.candidates.add(exam.id, entry_for(at.name, "AAAAA")))
+      expect reply.status() == if is_allowed { 200 } else { 400 }
+      if is_allowed { sheets.push(PlainSheet { at, is_released: false }) }
+    }
+    :promote(person) => {
+      make_examiner(exam.chief, person.name)
+      examiners.push(person)
+    }
+    :publish => {
+      if sheets.any(it => not it.is_released) { exam.publish() }
+      for edit sheet in sheets { sheet.is_released = true }
+    }
+  }
+}
+
 // ## Mail
 
 // How many mails have gone to them about a result, and how many about a withdrawal.

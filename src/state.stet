@@ -55,7 +55,9 @@ pub State is store.Tables
 
 pub fn State.has_sat(self, email: Str, exam_id: Str) -> Bool {
   // The rules and the desk both call this, so its claim goes by the rows themselves.
-  claim result == any id: Text { @sheets.row((exam_id, id))?.owner == email }
+  claim result == any id: Text {
+    @sheets.row((exam_id, id))?.owner == email or @moves.row((email, exam_id, id)) is not none
+  }
 
   @sheets.count_by(it => it.email_and_exam, (email, exam_id)) > 0
 }
