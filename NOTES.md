@@ -1,7 +1,6 @@
 # Notes
 
 ## Open questions about the spec
-- **Is an address enough to tell who sat an exam?** It's all that's used. So a chief who sat one can invite a second address of their own and examine it. And once an examiner's sheet is moved to another address they get that exam's desk, and the sheet can't be moved back. Naming each exam's examiners would close both.
 - **Should a release fix an exam's title and date?** It doesn't, so that a slip can be mended. But any examiner can rewrite them, and candidates see that at once, with no chief involved. They could instead be left to a chief after a release.
 
 ## Rules that must always hold
@@ -13,7 +12,7 @@ Who may see and do what:
 - Only examiners see the desk, enter keys, boundaries and answers, and draft corrections.
 - Only its author or a chief examiner can reword or withdraw a draft.
 - Only a chief examiner publishes, and gives out roles.
-- Nobody examines an exam that they sat. A candidate who becomes an examiner still sees only their own result for it.
+- Nobody examines an exam that they sat: one with a sheet at their address, or a released result that's on record as having been there. A candidate who becomes an examiner still sees only their own result for it.
 
 Marks and grades:
 - A percentage is worked out from whole marks, and rounded once.
@@ -29,7 +28,7 @@ Marks and grades:
 
 ## Other rules that a user would notice
 - A result belongs to whoever has confirmed the email address that the examiners entered, in capitals or not. They can join before or after it's released.
-- Every examiner can work on every exam that they didn't sit. An examiner's address can't be entered as a candidate's.
+- Every examiner can work on every exam that they didn't sit. An examiner's address can't be entered as a candidate's. But a chief can move a sheet back to any address that it was moved from, unless that has another sheet for the exam.
 - Examiners can invite and disable candidates. A chief examiner can demote or disable any other chief.
 - Only a chief can delete an exam, and only before its first release.
 - A paper has 1 to 500 questions, which all have the same 2 to 8 choices. Each is worth 1 to 100 marks, and a wrong answer or a blank earns none.

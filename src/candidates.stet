@@ -64,7 +64,9 @@ export mutation update(
   saved = desk.candidate(db, id)
   entry = change.over(Entry(saved))
   (address, answers) = (read_address(entry), read_answers(desk, entry))
-  if address != saved.email { check_can_be_entered(db, tx, desk, address) }
+  if address != saved.email {
+    check_can_be_entered(db, tx, desk, address, is_going_back: db.moves.has((address, exam_id, id)))
+  }
 
   if saved.sheet.is_released() {
     access.check_is_chief(tx, "edit a candidate whose result has been released")
@@ -138,13 +140,14 @@ pub fn enter(edit db: State, edit tx: Tx, desk: Desk, entry: Entry) {
   db.sheets.insert((desk.exam_id, tx.new_id()), Private(address, sheet))
 }
 
-fn check_can_be_entered(db: State, tx: Tx, desk: Desk, address: Str) {
-  if db.has_sat(address, desk.exam_id) {
+fn check_can_be_entered(db: State, tx: Tx, desk: Desk, address: Str, is_going_back: Bool = false) {
+  if db.has_sheet(address, desk.exam_id) {
     fail calls.invalid("{address} has already been entered.", field: "email")
   }
 
-  // Being entered would shut them out of this exam's desk.
-  if access.is_examiners_address(tx, address) {
+  // Being entered would shut them out of this exam's desk. If the sheet was theirs, they already
+  // are.
+  if access.is_examiners_address(tx, address) and not is_going_back {
     fail calls.invalid("{address} is an examiner, and can't be a candidate.", field: "email")
   }
 }

@@ -246,6 +246,17 @@ test "an examiner whose sheet is moved stays shut out of the desk, and can have 
   })
 }
 
+test "a sheet can't go back to an address that has another" {
+  play(() => {
+    exam = biology().exam
+    _ = exam.chief.send(moving(exam, "bo", "bo2"))
+    exam.chief.send(Server.candidates.add(exam.id, entry_for("Bo", "AAAAA")))
+    if each(false, true) { make_examiner(exam.chief, "bo") }
+    expect exam.chief.send(moving(exam, "bo2", "bo")) fails e
+      and e.message == "bo@example.com has already been entered."
+  })
+}
+
 type Person = ann | bo | cy | di
 type Step = move(from: Person, to: Person) | enter(Person) | promote(Person) | publish
 

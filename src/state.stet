@@ -59,6 +59,10 @@ pub fn State.has_sat(self, email: Str, exam_id: Str) -> Bool {
     @sheets.row((exam_id, id))?.owner == email or @moves.row((email, exam_id, id)) is not none
   }
 
+  @has_sheet(email, exam_id) or @moves.count_under((email, exam_id)) > 0
+}
+
+pub fn State.has_sheet(self, email: Str, exam_id: Str) -> Bool {
   @sheets.count_by(it => it.email_and_exam, (email, exam_id)) > 0
 }
 

@@ -314,3 +314,13 @@ test "a move's record is never changed, removed or made up" {
     move_to_eve(edit db, record)
   }) == only_gains
 }
+
+test "nobody examines an exam whose result was moved from their address" {
+  var promoted = moved()
+  email = each("ann@example.com", "bo@example.com")
+  promoted.profiles.put("bo", Profile("Bo", email))
+  broken =
+    broken_rule(promoted, :chief, db => db.drafts.put(("quiz", "1drop"), Private("bo", drop_first)))
+  sat_it = email == "ann@example.com"
+  expect broken == if sat_it { some("nobody examines an exam that they sat") } else { none }
+}
