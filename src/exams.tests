@@ -3,8 +3,9 @@ import server/scenarios { anonymous }
 import ./account { joined, signed_in }
 import ./main { play }
 import ./people { invited }
-import ./quiz { Quiz, accept_2c, empty_quiz, quiz_details, sat_quiz, three_grades }
+import ./quiz { Quiz, accept_2c, empty_quiz, quiz_details, released_quiz, sat_quiz, three_grades }
 import ./drafts
+import ./results
 
 with scenarios
 
@@ -53,6 +54,26 @@ test "only a chief can delete an exam, and its sheets and drafts go with it" wit
     expect eve.send(deleting) fails e and e.message == "Only a chief examiner can delete an exam."
     chief.send(deleting)
     expect eve.send(Server.drafts.list(id)) fails e and e.kind is :not_found
+  })
+}
+
+test "from its first release, only a chief changes an exam's title or date" {
+  play(() => {
+    (exam, ann, (eve, _)) = (released_quiz(), joined("ann"), invited("eve", :examiner))
+    saved = quiz_details()
+    changed = each(
+      Details { ..saved, title: "Quiz (Q3 to be dropped)" },
+      Details { ..saved, sat_on: saved.sat_on.plus_days(1) else panic("that's a date") },
+    )
+    changing = Server.exams.set_details(exam.id, Edit.of(saved, changed))
+    expect eve.send(changing) fails e
+      and e.message
+        == "Only a chief examiner can change the title or date once results have been released."
+    expect ann.send(Server.results.mine())[0].details == saved
+
+    expect eve.send(Server.exams.set_details(sat_quiz().id, Edit.of(saved, changed))) == changed
+    _ = exam.chief.send(changing)
+    expect ann.send(Server.results.mine())[0].details == changed
   })
 }
 
