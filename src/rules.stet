@@ -43,10 +43,12 @@ fn publishes_nothing(before: State, after: State) -> Bool {
   })
 }
 
-fn moves_no_result(before: State, after: State) -> Bool {
-  after.sheets.all_changes(before.sheets, (_, earlier, later) => {
-    later?.owner == earlier?.owner or result_count(look_inside(earlier)) == 0
-  })
+// It covers the whole of each row, including a sheet's address and any field that's added later.
+fn leaves_released_rows_alone(before: State, after: State) -> Bool {
+  after.exams.all_changes(before.exams, (_, earlier, _) => release_count(earlier) == 0)
+    and after.sheets.all_changes(before.sheets, (_, earlier, _) => {
+      result_count(look_inside(earlier)) == 0
+    })
 }
 
 fn records_each_move(before: State, after: State) -> Bool {

@@ -115,11 +115,11 @@ pub State is saved_state.Stored {
     by_chief = tx.keeps_rule("only a chief publishes", is_chief or publishes_nothing(before, after))
     proved require by_chief
 
-    kept_owners = tx.keeps_rule(
-      "only a chief moves a result to another address",
-      is_chief or moves_no_result(before, after),
+    left_to_chief = tx.keeps_rule(
+      "only a chief changes what candidates can read",
+      is_chief or leaves_released_rows_alone(before, after),
     )
-    proved require kept_owners
+    proved require left_to_chief
 
     recorded = tx.keeps_rule("every move of a result is recorded", records_each_move(before, after))
     proved require recorded

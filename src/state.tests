@@ -149,6 +149,21 @@ test "only a chief publishes" {
     == "only a chief publishes"
 }
 
+test "only a chief changes what candidates can read" {
+  (is_released, role, attempt) = (each(false, true), each(Role.examiner, Role.chief), each(0..3))
+  before = if is_released { released() } else { unreleased() }
+  next_day = quiz_details().sat_on.plus_days(1) else panic("that's a date")
+  broken = broken_rule(before, role, db => match attempt {
+    0 => edit_exam(edit db, exam => { exam.details.title = "Resit" })
+    1 => edit_exam(edit db, exam => { exam.details.sat_on = next_day })
+    else => edit_sheet(edit db, sheet => { sheet.name = "Anne" })
+  })
+
+  is_refused = is_released and role is :examiner
+  expect broken
+    == if is_refused { some("only a chief changes what candidates can read") } else { none }
+}
+
 test "a released grade is never lowered" {
   is_held = each(true, false)
   broken = broken_rule(released(), :chief, db => {
@@ -262,7 +277,7 @@ fn moved() -> State {
 test "only a chief moves a result to another address" {
   expect broken_rule(released(), :chief, db => move_to_eve(edit db, record_of(to_eve))) is none
   expect broken_rule(released(), :examiner, db => move_to_eve(edit db, record_of(to_eve)))
-    == "only a chief moves a result to another address"
+    == "only a chief changes what candidates can read"
 }
 
 test "every move of a result is recorded" {
