@@ -1,7 +1,7 @@
 # Notes
 
 ## Open questions about the spec
-- **Should a release fix an exam's title and date?** It doesn't, so that a slip can be mended. But any examiner can rewrite them, and candidates see that at once, with no chief involved. They could instead be left to a chief after a release.
+There are none.
 
 ## Rules that must always hold
 Who may see and do what:
@@ -11,7 +11,7 @@ Who may see and do what:
 - A candidate learns nothing of a withdrawn result but its exam and the date.
 - Only examiners see the desk, enter keys, boundaries and answers, and draft corrections.
 - Only its author or a chief examiner can reword or withdraw a draft.
-- Only a chief examiner publishes, and gives out roles.
+- Only a chief examiner publishes, gives out roles, and changes a released exam or sheet.
 - Nobody examines an exam that they sat: one with a sheet at their address, or a released result that's on record as having been there. A candidate who becomes an examiner still sees only their own result for it.
 
 Marks and grades:
@@ -33,7 +33,7 @@ Marks and grades:
 - Only a chief can delete an exam, and only before its first release.
 - A paper has 1 to 500 questions, which all have the same 2 to 8 choices. Each is worth 1 to 100 marks, and a wrong answer or a blank earns none.
 - An exam has 2 to 15 grades, the lowest from 0%. A new one starts with A to D at 80, 70, 60 and 50%, and F below.
-- An exam's title and date are only labels. They can be edited at any time, and nothing has a deadline.
+- An exam's title and date are only labels. Nothing has a deadline. From the first release only a chief can edit them, and other examiners are told why.
 - An edit to the paper is refused if a candidate's answers or a draft would no longer fit it.
 - Unsaved edits to the key, the boundaries, the details or a draft's reason are kept on the examiner's device, and are back when they next open that form. Signing out erases them.
 - An import enters all of its rows or none, and never replaces a candidate. One import or removal can be up to about 2 MB, so 3,000 sheets of 500 answers have to be removed in two halves.

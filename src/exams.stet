@@ -102,6 +102,10 @@ export mutation set_details(
   change: Edit<Details>,
 ) -> Details {
   desk = access.desk_to_edit(db, staff, tx, exam_id)
+  if desk.exam.is_released() {
+    access.check_is_chief(tx, "change the title or date once results have been released")
+  }
+
   details = change.over(desk.exam.details)
   db.exams.put(exam_id, Exam { ..desk.exam, details })
   details

@@ -125,3 +125,22 @@ test "boundaries that are out of order, tied, repeated or leave a gap are refuse
     expect chief.send(Server.exams.setup(id)).scale == three_grades
   })
 }
+
+test "after a release, an examiner is told why only a chief has the form for the details"
+    with test_tabs {
+  play(() => {
+    (exam, (eve, _)) = (sat_quiz(), invited("eve", :examiner))
+    eves_tab = eve.open_tab("/exams/{exam.id}/key")
+    expect eves_tab.is_visible("Save details")
+    exam.publish()
+    eves_tab.reload()
+    expect not eves_tab.is_visible("Save details")
+    expect eves_tab.screen()
+      .contains("released, so only a chief examiner can change the title or date")
+
+    tab = exam.chief.open_tab("/exams/{exam.id}/key")
+    tab.type("Title", "Anatomy")
+    tab.click("Save details")
+    expect joined("ann").open_tab("/").is_visible("Anatomy")
+  })
+}
