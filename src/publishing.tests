@@ -1,7 +1,8 @@
 import calls { Edit }
 import tasks
+import test_tabs { css }
 import server/scenarios { kill, start }
-import ./account { joined }
+import ./account { joined, signed_in }
 import ./candidates
 import ./drafts
 import ./exams
@@ -131,6 +132,38 @@ test "a draft that's left out stays a draft, unless its question is dropped" {
     chief.send(exam.publishing(left_out: ["2c", "4c"]))
     expect chief.send(Server.drafts.list(id)).map(it => it.draft.correction.code()) == ["2c"]
     expect chief.send(accept_4c) fails e and e.message == "Question 4 has already been dropped."
+  })
+}
+
+test "every ticked draft is previewed and released, up to the longest paper's last question"
+    with test_tabs {
+  play(() => {
+    (chief, cy) = (signed_in("admin"), joined("cy"))
+    id = chief.send(Server.exams.add(quiz.quiz_details(), 4, "A".repeat(500)))
+    chief.send(Server.candidates.add(id, entry_for("Cy", "A".repeat(397) + "B".repeat(103))))
+    Quiz { id, chief }.publish()
+    chief.send(Server.drafts.add(id, 100, :drop, "It was misprinted."))
+    for question in 498..=500 {
+      chief.send(Server.drafts.add(id, question, :accept(:b), "B is right too."))
+    }
+
+    tab = chief.open_tab("/exams/{id}/regrade")
+    expect tab.texts(css(".standing")) == ["397 / 500 79.4% B", "399 / 499 80.0% A"]
+    tab.click("Publish release 2")
+    titles: List<Text> = [
+      "Question 100: drop",
+      "Question 498: also accept B",
+      "Question 499: also accept B",
+      "Question 500: also accept B",
+    ]
+    expect tab.texts(css(".errata strong")) == titles
+    tab.click("Publish")
+
+    given = cy.send(Server.results.one(id)).breakdowns[0]
+    (score, grade) = (given.outcome.score, given.outcome.grade)
+    expect given.corrections.map(it => it.title()) == titles
+    expect "{score.marks} / {score.out_of} {score.percent()}% {grade.name}" == "399 / 499 80.0% A"
+    expect chief.send(Server.drafts.list(id)).is_empty()
   })
 }
 
