@@ -28,6 +28,11 @@ pub fn Correction.code(self) -> Text {
   }
 }
 
+// Otherwise, unticking one draft could leave out another.
+pub proof fn codes_differ(a: Correction, b: Correction) {
+  claim (a.code() == b.code()) == (a.question == b.question and a.change == b.change)
+}
+
 pub fn Correction.title(self) -> Text { "Question {@question}: {@change.describe()}" }
 
 // What the key says about one question.

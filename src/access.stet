@@ -227,6 +227,11 @@ pub data Drafted { correction: Correction, author_id: Text }
 // They're in the order of their questions.
 pub fn Desk.drafts(self, db: State) -> List<Drafted> {
   claim every it in result { state.is_drafted(db.drafts, @exam_id, it.correction) }
+  claim every correction: Correction {
+    if state.is_drafted(db.drafts, @exam_id, correction) {
+      any it in result { it.correction == correction }
+    }
+  }
 
   rows = db.drafts.all().under(@exam_id).to_list()
   drafts =

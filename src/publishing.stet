@@ -7,6 +7,7 @@ import json
 import sha256
 import server/backend { Staff, Tx }
 import server/private_rows { Private }
+import ../share/answer_key { Correction }
 import ./access { Desk }
 import ./notices { Notice }
 import ./plain_marking { is_in_step, is_key }
@@ -20,6 +21,12 @@ pub data Preview { regrade: Regrade, obstacle: Text?, fingerprint: Text }
 // Tries every draft together, apart from those whose codes are in `left_out`.
 export query preview(staff: Staff, db: State, exam_id: Text, left_out: List<Text>) -> Preview {
   claim if succeeds { result.fingerprint == fingerprint_of(result.regrade) }
+  claim if succeeds {
+    every it: Correction {
+      result.regrade.corrections.has(it)
+        == (state.is_drafted(db.drafts, exam_id, it) and not left_out.has(it.code()))
+    }
+  }
 
   planned = plan(db, access.desk(db, staff, exam_id), code => not left_out.has(code))
   Preview { obstacle: planned.obstacle(), fingerprint: fingerprint_of(planned), regrade: planned }
@@ -43,10 +50,11 @@ export mutation publish(
     }
   }
 
-  // It has only drafts of this exam that the chief ticked.
+  // It has every draft of this exam that the chief ticked, and nothing else.
   claim if succeeds {
-    db.exams.row(exam_id)?.releases.last() is some(release) and every it in release.corrections {
-      codes.has(it.code()) and state.is_drafted(old db.drafts, exam_id, it)
+    db.exams.row(exam_id)?.releases.last() is some(release) and every it: Correction {
+      release.corrections.has(it)
+        == (state.is_drafted(old db.drafts, exam_id, it) and codes.has(it.code()))
     }
   }
 
@@ -83,8 +91,9 @@ export mutation publish(
 }
 
 fn plan(db: State, desk: Desk, is_chosen: fn(Str) -> Bool) -> Regrade {
-  claim every it in result.corrections {
-    is_chosen(it.code()) and state.is_drafted(db.drafts, desk.exam_id, it)
+  claim every it: Correction {
+    result.corrections.has(it)
+      == (state.is_drafted(db.drafts, desk.exam_id, it) and is_chosen(it.code()))
   }
 
   drafted = desk.drafts(db).map(draft => draft.correction)
