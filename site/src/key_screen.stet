@@ -34,7 +34,9 @@ view KeyScreen(exam_id: Text) at "/exams/{exam_id}/key" in ExamFrame {
       } else {
         <section class="card stack">
           <h2>"Details"</h2>
-          <p class="muted">"Results have been released, so only a chief examiner can change the title or date. Candidates would see a change at once."</p>
+          <p class="muted">
+            "Results have been released, so only a chief examiner can change the title or date. Candidates would see a change at once."
+          </p>
         </section>
       }
       if @me.role is :chief and not @is_released { <DeleteButton exam={@exam}/> }
