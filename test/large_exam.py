@@ -1,6 +1,6 @@
 #!/usr/bin/env python3
 """Regrades 3,000 candidates on the longest paper, through the built server, and compares every
-result with one that's worked out here in exact fractions."""
+result with one that's worked out here in exact fractions. Then it moves every tenth result."""
 import csv
 import http.client
 import io
@@ -97,6 +97,22 @@ def regrade():
     results = [(Fraction(row["Percent"]), row["Grade"], row["Held"] == "yes") for row in table]
     assert results == [expected_result(key, answers) for answers in sheets]
     assert any(is_held for _, _, is_held in results)
+    return exam_id
+
+
+def move_results(exam_id):
+    """Uses the longest address and the longest reason."""
+    domain = ".".join(["d" * 61] * 3) + ".com"
+    expected = []
+    for i, listed in enumerate(call("candidates/list", exam_id=exam_id)[::10]):
+        was, address, reason = listed["entry"], f"{i:064}@{domain}", f"{i:é>500}"
+        change = {"was": was, "now": {**was, "email": address}}
+        call("candidates/update", exam_id=exam_id, id=listed["id"], change=change, reason=reason)
+        expected.append((was["email"], address, listed["outcome"]["grade"], reason))
+
+    moves = [(it["old_address"], it["details"]) for it in call("history/moves", exam_id=exam_id)]
+    recorded = [(old, it["new_address"], it["grade"], it["reason"]) for old, it in moves]
+    assert recorded == expected[::-1]
 
 
 random.seed(1)
@@ -105,7 +121,7 @@ with open("server.log", "w") as log:
     server = subprocess.Popen([os.environ["PROGRAM"]], env=settings, stdout=log, stderr=log)
     try:
         wait_for_server()
-        regrade()
+        move_results(regrade())
     finally:
         server.kill()
         server.wait()
