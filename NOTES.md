@@ -27,6 +27,7 @@ Marks and grades:
 - At least one question always counts.
 
 ## Other rules that a user would notice
+- Who sat an exam goes by address alone, and a grade goes with its sheet.
 - A result belongs to whoever has confirmed the email address that the examiners entered, in capitals or not. They can join before or after it's released.
 - Every examiner can work on every exam that they didn't sit. An examiner's address can't be entered as a candidate's. But a chief can move a sheet back to any address that it was moved from, unless that has another sheet for the exam.
 - Examiners can invite and disable candidates. A chief examiner can demote or disable any other chief.
