@@ -73,7 +73,12 @@ export query withdrawn(user: User, db: State) -> List<Withdrawal> {
   // Two sheets have a notice each, even if they read the same.
   claim succeeds and result.size == access.own_withdrawals(db, user).size
 
-  access.own_withdrawals(db, user).map(it => it.1).sorted_by(it => it.withdrawn_on).reversed()
+  notices = access.own_withdrawals(db, user).map(it => it.1)
+  prove every it in notices {
+    any key: MoveKey { may_know(db, user, key, it) }
+  }
+
+  notices.sorted_by(it => it.withdrawn_on).reversed()
 }
 
 spec fn is_latest(shown: OwnResult, sitting: Sitting) -> Bool {
