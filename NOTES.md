@@ -7,21 +7,25 @@ There are none.
 Who may see and do what:
 - A visitor sees only the forms for signing in. Anyone who joins is a candidate.
 - A candidate sees only their own results, and only once they've been released.
-- A candidate sees nothing of a correction until it's published, not even that there is one.
+- A candidate sees nothing of a correction or an amendment until it's published, not even that there is one.
+- A candidate learns nothing of another sheet's amendments, though their release numbers may skip.
+- Apart from examiners, only the address that made a request for a recheck sees it, and only while it has that sheet.
 - A candidate learns nothing of a withdrawn result but its exam and the date.
-- Only examiners see the desk, enter keys, boundaries and answers, and draft corrections.
+- Only examiners see the desk, enter keys, boundaries and answers, and draft corrections and amendments.
 - Only its author or a chief examiner can reword or withdraw a draft.
-- Only a chief examiner publishes, gives out roles, and changes a released exam or sheet.
-- Nobody examines an exam that they sat: one with a sheet at their address, or a released result that's on record as having been there. A candidate who becomes an examiner still sees only their own result for it.
+- Only a chief examiner publishes, declines a request, gives out roles, and changes a released exam or sheet.
+- Nobody examines an exam that they sat: one with a sheet at their address, or a released result that's on record as having been there. A candidate who becomes an examiner still sees only their own result for it, and can request a recheck of that.
 
 Marks and grades:
 - A percentage is worked out from whole marks, and rounded once.
-- No correction lowers a grade that has been released.
+- No correction or amendment lowers a grade that has been released.
 - Accepting another choice costs nobody a mark.
 - The key and the results are released together: every candidate gets the result that the new key gives them, or nothing is released.
 - What's published is what the chief examiner previewed.
 - The marks in a candidate's account add up to its scores, and the score before is the one that they were last given.
-- What has been released is never rewritten or deleted. That covers the original key, the boundaries, the answers, the corrections and the results.
+- What has been released is never rewritten or deleted. That covers the original key, the boundaries, the original answers, the corrections, the amendments and the results.
+- A released answer changes only by a published amendment, and every earlier result and account stays as it was given.
+- A request is open, amended, declined, question dropped or lapsed. Every state but open is final.
 - A released result never leaves an address without a record of the move, and no such record is ever changed or removed.
 - Every candidate has one answer or blank for each question, and is entered for an exam only once.
 - At least one question always counts.
@@ -50,10 +54,27 @@ Marks and grades:
 - A grade goes by the rounded percentage. That has one decimal place, and a half rounds up, so 69.95% is 70.0% and reaches a boundary of 70%.
 - A dropped question leaves both the candidate's marks and the total.
 - Corrections can come before the first release. No grade is held then, and the preview shows who would go down.
-- A misread answer can't be changed once its result is out.
 - A published correction can't be undone, though a question that accepts another choice can still be dropped.
 - Nothing is published if the marks, the candidates, the boundaries or the ticked drafts differ from the chief's preview.
 - With ten candidates or more, a question is flagged if the stronger half chose one wrong choice at least half as often as the key, or if fewer were right than would be by guessing.
-- Candidates are emailed a link at their first result and at each published correction. The mail never has the result. If mail isn't set up, it waits until it is. A mail is given up if the relay rejects it, or can't be reached for three days, and only the log says so.
+- A published correction is worded as something that has happened, such as "Question 12 was dropped". A draft says what it would do.
+- Candidates are emailed a link at their first result, once for each release that corrects the key or amends their sheet, and when a request is declined. The mail never has the result or a reason. If mail isn't set up, it waits until it is. A mail is given up if the relay rejects it, or can't be reached for three days, and only the log says so.
 - In the downloaded results, a ' comes before any name or grade that a spreadsheet would change, such as 2:1 or 02.
 - A new version of the server won't start if a saved result isn't what its release earned by that version's marking.
+
+Amendments:
+- An amendment is a draft that sets one answer on one released sheet to a different choice, or blank. It needs a reason that isn't blank, of up to 500 characters. Examiners draft one from a request under Rechecks, or with no request under Candidates.
+- An answer has one draft at most, and can be amended again once that's published. A dropped question can't be amended.
+- It's reworded, withdrawn, ticked, previewed and published like any draft, and is counted among the exam's drafts. The preview marks the amended answers by the new key. If it costs marks, the grade is held.
+- One release can't both drop a question and amend an answer to it. Publishing a drop removes that question's draft amendments.
+- The amended candidate gets one account for the release, with each old and new answer, its marks and the reason. Others get one only if they would have anyway.
+- Releases lists each amendment, under its sheet's present name and address. Candidates, Questions and all later marking use the amended answers.
+- Amendments and their drafts go with a sheet that's moved, so its new address reads their reasons.
+
+Requests:
+- From their released result, a candidate can request a recheck of a question that hasn't been dropped. They give the choice, or blank, that they say they marked, which must differ from their present answer. A request can't be edited or taken back.
+- An address can ask once for each question of a sheet, unless that request lapsed. Someone who has no result yet is refused in the same words as someone who has no sheet.
+- The Rechecks tab counts the open requests. It lists those and then the rest, each oldest first, with the sheet's present name and the address that asked. An examiner's copy of a candidate's result leaves them out.
+- Only a chief declines a request, with a reason that isn't blank, of up to 500 characters, and not while that answer has a draft amendment. The candidate sees the reason at once.
+- Publishing an amendment closes that answer's open request as amended, whatever it claimed. Publishing a drop closes that question's. A request never puts a preview out of date.
+- A move lapses the sheet's open requests. If the sheet comes back, the address sees its earlier requests again, and the lapsed ones stay lapsed.
