@@ -33,7 +33,15 @@ pub proof fn codes_differ(a: Correction, b: Correction) {
   claim (a.code() == b.code()) == (a.question == b.question and a.change == b.change)
 }
 
+// What a draft would do.
 pub fn Correction.title(self) -> Text { "Question {@question}: {@change.describe()}" }
+
+pub fn Correction.published_title(self) -> Text {
+  match @change {
+    :accept(choice) => "Question {@question}: {choice.letter()} was also accepted"
+    :drop => "Question {@question} was dropped"
+  }
+}
 
 // What the key says about one question.
 pub data KeyLine { accepted: List<Choice>, marks: Marks, is_dropped: Bool = false }

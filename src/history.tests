@@ -28,8 +28,8 @@ test "each release is listed with its corrections and its figures" {
     Quiz { id, chief } = corrected_quiz()
     tab = chief.open_tab("/exams/{id}/releases")
     expect tab.texts(css("article h2, .errata strong, .stats dd")).join(", ")
-      == "Release 3, Question 4: drop, 4, 67.9%, 0, 1, "
-        + "Release 2, Question 2: also accept C, 4, 70.0%, 1, 0, "
+      == "Release 3, Question 4 was dropped, 4, 67.9%, 0, 1, "
+        + "Release 2, Question 2: C was also accepted, 4, 70.0%, 1, 0, "
         + "Release 1, 4, 65.0%"
   })
 }

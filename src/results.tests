@@ -115,6 +115,7 @@ test "a candidate sees the new key and an account of each change, as it's publis
     expect tab.is_visible(
       "You had 6 of 10 (60.0%), and the grade Pass. Your grade has gone up to Merit."
     )
+    expect tab.texts(css(".errata strong")) == ["Question 2: C was also accepted"]
     expect tab.texts(css(".changed .accepted")) == ["B", "C"]
     expect account_rows(tab)[1] == "C | Now accepted | 0 / 1 → 1 / 1"
 
@@ -125,6 +126,7 @@ test "a candidate sees the new key and an account of each change, as it's publis
       css(".story"),
       "You had 7 of 10 (70.0%), and the grade Merit. Your score is now below",
     )
+    expect tab.texts(css(".errata strong")) == ["Question 4 was dropped"]
     expect tab.texts(css(".boundaries [aria-current]")) == ["Merit from 70.0%"]
     expect tab.texts(css(".whole-key .accepted")) == ["A", "B", "C", "C", "A"]
     expect account_rows(tab) == [

@@ -30,11 +30,12 @@ pub view Bubble(choice: Choice, is_accepted: Bool) {
   </span>
 }
 
-pub view Errata(corrections: List<Correction>) {
+pub view Errata(corrections: List<Correction>, are_drafts: Bool = false) {
   if corrections.is_empty() { return }
   <ul class="errata">
     for correction in corrections key correction.code() {
-      <li><strong>{correction.title()}</strong><p>{correction.reason}</p></li>
+      title = if are_drafts { correction.title() } else { correction.published_title() }
+      <li><strong>{title}</strong><p>{correction.reason}</p></li>
     }
   </ul>
 }

@@ -52,7 +52,7 @@ view LastLook(exam_id: Text, preview: Preview, on.close) {
       if @planned.corrections.is_empty() {
         <p>"It has no corrections."</p>
       } else {
-        <Errata corrections={@planned.corrections}/>
+        <Errata corrections={@planned.corrections} are_drafts={true}/>
         <Figures planned={@planned}/>
       }
       <footer>
