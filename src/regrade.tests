@@ -103,3 +103,19 @@ test "an exam with no candidates says what's missing" {
     expect tab.is_disabled("Publish release 1")
   })
 }
+
+test "the preview is in order of effect and then of name, with no numbers in its headings" {
+  play(() => {
+    exam = sat_quiz()
+    for (name, answers) in [("Zed", "ACCDB"), ("bea", "ACCDB"), ("Al", "ABCDA")] {
+      exam.chief.send(Server.candidates.add(exam.id, entry_for(name, answers)))
+    }
+
+    exam.chief.send(accept_2c(exam.id))
+    tab = exam.chief.open_tab("/exams/{exam.id}/regrade")
+    tab.click("Show everyone")
+    expect tab.texts(css("thead th")) == ["Candidate", "Before", "After", "Grade"]
+    expect tab.texts(css(".person small")).join(" ").replace("@example.com", "")
+      == "bea cy zed al ann bo di"
+  })
+}

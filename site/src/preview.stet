@@ -1,6 +1,7 @@
 // What the ticked corrections would do, in figures, as a chart, and candidate by candidate.
 import icons { Icon }
 import extra/data_table
+import extra/text_order
 import ../../share/grading { Outcome }
 import ../../src/regrade { Effect, GradeCount, Move, Regrade }
 import ./marks { GradeBadge, marks_text }
@@ -56,8 +57,8 @@ pub view MoveTable(moves: List<Move>) {
     data_table.column("after.score.marks", "After"),
     data_table.column("effect", "Grade"),
   ]
-  live shown = moves.filter(move => @shows_everyone or move.effect is not :same)
-  live table = data_table.table(@shown, move => move.id, @columns, default_sort: "effect,name")
+  live shown = by_name(moves.filter(move => @shows_everyone or move.effect is not :same))
+  live table = data_table.table(@shown, move => move.id, @columns, default_sort: "effect")
 
   <section class="stack">
     <div class="row">
@@ -93,6 +94,12 @@ pub view MoveTable(moves: List<Move>) {
       </small>
     }
   </section>
+}
+
+// A table that sorted by a second column itself would number their headings.
+fn by_name(take moves: List<Move>) -> List<Move> {
+  text_order.sort_by(edit moves, move => move.name)
+  moves
 }
 
 view Standing(outcome: Outcome) {
