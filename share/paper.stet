@@ -36,3 +36,8 @@ pub fn Paper.fits(self, answers: [Answer]) -> Bool {
   answers.size == @questions.size
     and not answers.any(answer => answer is some(choice) and Int(choice) >= @choice_count)
 }
+
+// Whether this could be a candidate's answer to the question with this number.
+pub fn Paper.allows(self, question: Int, answer: Answer) -> Bool {
+  1 <= question <= @questions.size and not (answer is some(choice) and Int(choice) >= @choice_count)
+}

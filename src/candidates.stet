@@ -16,7 +16,7 @@ import ./state { MoveKey, State }
 pub data Entry { name: PersonName, email: Text, answers: Text }
 
 fn Entry.new(candidate: Candidate) -> Entry {
-  answers = letters.write_answers(candidate.sheet.answers)
+  answers = letters.write_answers(candidate.sheet.answers())
   Entry { name: candidate.sheet.name, email: candidate.email, answers }
 }
 
@@ -68,19 +68,23 @@ export mutation update(
     check_can_be_entered(db, tx, desk, address, is_going_back: db.moves.has((address, exam_id, id)))
   }
 
+  var sheet = Sheet { ..saved.sheet, name: entry.name }
   if saved.sheet.is_released() {
     access.check_is_chief(tx, "edit a candidate whose result has been released")
-    if answers != saved.sheet.answers {
-      fail calls.invalid("Their result has been released, so their answers can't be changed.")
+    if answers != saved.sheet.answers() {
+      fail calls.invalid(
+        "Their result has been released, so only an amendment can change their answers."
+      )
     }
 
     if address != saved.email {
       record_move(edit db, edit tx, desk, saved, entry.name, address, read_reason(reason))
       notices.tell_of_move(edit tx, (saved.email, exam_id, id), address, desk.exam.details.title)
     }
+  } else {
+    sheet.original_answers = answers
   }
 
-  sheet = Sheet { ..saved.sheet, name: entry.name, answers }
   db.sheets.put((exam_id, id), Private(address, sheet))
   Entry(Candidate { id, email: address, sheet })
 }
@@ -136,7 +140,7 @@ pub fn enter(edit db: State, edit tx: Tx, desk: Desk, entry: Entry) {
 
   address = read_address(entry)
   check_can_be_entered(db, tx, desk, address)
-  sheet = Sheet { name: entry.name, answers: read_answers(desk, entry) }
+  sheet = Sheet { name: entry.name, original_answers: read_answers(desk, entry) }
   db.sheets.insert((desk.exam_id, tx.new_id()), Private(address, sheet))
 }
 

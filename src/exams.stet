@@ -127,7 +127,8 @@ export mutation set_paper(
 }
 
 fn check_still_fits(db: State, desk: Desk, exam: Exam) {
-  if desk.candidates(db).first_where(it => not exam.paper.fits(it.sheet.answers)) is some(misfit) {
+  if desk.candidates(db).first_where(it => not exam.paper.fits(it.sheet.original_answers))
+      is some(misfit) {
     fail calls.invalid(
       "{misfit.sheet.name}'s answers wouldn't fit that paper. Remove the candidates whose answers don't fit, and enter them again afterward."
     )

@@ -1,9 +1,10 @@
-// The key and the scores that a paper and its releases call for, read straight from them. The
-// claims judge the marking by this, so it must never call the code that builds a key or a score.
+// The key, the answers and the scores that a paper, a sheet and their releases call for. The claims
+// judge the marking by this, so it must never call the code that builds any of those.
+import ../share/amendment { Amendment }
 import ../share/answer_key { Change, KeyLine, makes }
 import ../share/grading { Score }
 import ../share/paper { Answer, Choice, Paper }
-import ./records { Exam, Release, Sheet }
+import ./records { Exam, Release, Result, Sheet }
 
 // In this file, `i` is a question's position, so it's one less than its number.
 pub spec fn is_published(releases: [Release], i: Size, change: Change) -> Bool {
@@ -28,6 +29,23 @@ pub spec fn is_key(key: [KeyLine], set_paper: Paper, releases: [Release]) -> Boo
 
 pub spec fn has_question_left(set_paper: Paper, releases: [Release]) -> Bool {
   any i in 0..set_paper.questions.size { not is_published(releases, i, :drop) }
+}
+
+// The original answers, with those that these results amended.
+pub spec fn answers_given(original: [Answer], results: [Result]) -> [Answer] {
+  claim result.size == original.size
+
+  latest = results.last() else return original
+  with_amendments(answers_given(original, results[..results.size - 1]), latest.amendments)
+}
+
+pub spec fn with_amendments(answers: [Answer], amendments: [Amendment]) -> [Answer] {
+  claim result.size == answers.size
+
+  latest = amendments.last() else return answers
+  earlier = with_amendments(answers, amendments[..amendments.size - 1])
+  range_list(0, earlier.size)
+    .map(i => if latest.question == i + 1 { latest.answer } else { earlier[i] })
 }
 
 spec fn worth(set_paper: Paper, releases: [Release], i: Size) -> Int {
@@ -75,9 +93,11 @@ pub spec fn is_in_step(sheet: Sheet, exam: Exam) -> Bool {
   opaque
 
   missed = exam.releases.size - sheet.results.size
-  exam.paper.fits(sheet.answers) and missed >= 0 and every i, given in sheet.results {
+  exam.paper.fits(sheet.original_answers) and missed >= 0 and every i, given in sheet.results {
+    answers = answers_given(sheet.original_answers, sheet.results[..i + 1])
     given.release == missed + i + 1
-      and is_score(given.outcome.score, sheet.answers, exam.paper, exam.releases[..given.release])
+      and given.amendments.all(it => exam.paper.allows(it.question, it.answer))
+      and is_score(given.outcome.score, answers, exam.paper, exam.releases[..given.release])
       and given.outcome == grading.outcome(
         exam.scale,
         given.outcome.score,
@@ -91,14 +111,15 @@ pub proof fn no_correction_changes_no_outcome(sheet: Sheet, exam: Exam, i: Size)
 
   spec earlier = sheet.results[i - 1]
   spec later = sheet.results[i]
-  spec is_uncorrected =
-    is_in_step(sheet, exam) and exam.releases[earlier.release].corrections.is_empty()
+  spec is_uncorrected = is_in_step(sheet, exam)
+    and exam.releases[earlier.release].corrections.is_empty()
+    and later.amendments.is_empty()
   claim if is_uncorrected { later.outcome == earlier.outcome }
 
   if is_uncorrected {
     same_corrections_give_same_score(
       later.outcome.score,
-      sheet.answers,
+      answers_given(sheet.original_answers, sheet.results[..i]),
       exam.paper,
       exam.releases[..later.release],
       exam.releases[..earlier.release],

@@ -1,10 +1,12 @@
 // The rows that the server saves about exams.
 import time
 import server/private_rows { Private }
+import server/store
+import ../share/amendment { Amendment, amended }
 import ../share/answer_key { Change, Correction, Key, KeyLine, makes }
 import ../share/grading { Grade, Outcome, Scale }
 import ../share/paper { Answer, Paper }
-import ./plain_marking { is_key, is_published }
+import ./plain_marking { answers_given, is_key, is_published }
 
 pub type PersonName = Text
   where not it.is_blank() and it.char_count() <= 100, "Enter a name of up to 100 characters."
@@ -64,11 +66,31 @@ pub fn Exam.objection_to(self, question: Int, change: Change) -> Text? {
   none
 }
 
-// What one release gave a candidate.
-pub data Result { release: Int, outcome: Outcome }
+// What one release gave a candidate. Its amendments aren't in the Release, since what every
+// candidate is sent is made from that.
+pub data Result { release: Int, outcome: Outcome, amendments: List<Amendment> = [] }
 
 // One candidate's answer sheet. It has a result from each release since it was entered.
-pub data Sheet { name: PersonName, answers: List<Answer>, results: List<Result> = [] }
+// No later answers are saved, so they can't disagree with the amendments that explain them.
+pub data Sheet { name: PersonName, original_answers: List<Answer>, results: List<Result> = [] }
+
+pub Sheet is store.Row { original_answers as "answers" }
+
+// The answers as they stood when the sheet had this many results.
+pub fn Sheet.answers_after(self, result_count: Int) -> List<Answer> {
+  claim result == answers_given(@original_answers, @results[..result_count])
+
+  var answers = @original_answers
+  for i in 0..result_count {
+    invariant answers == answers_given(@original_answers, @results[..i])
+
+    answers = amended(answers, @results[i].amendments)
+  }
+
+  answers
+}
+
+pub fn Sheet.answers(self) -> List<Answer> { @answers_after(@results.size) }
 
 pub fn Sheet.is_released(self) -> Bool { not @results.is_empty() }
 
@@ -83,9 +105,14 @@ pub fn Sheet.released_grade(self) -> Grade? {
   @results.last()?.outcome.grade
 }
 
-// What the candidate would be given if this key were released now.
-pub fn Sheet.outcome_under(self, key: [KeyLine], scale: Scale) -> Outcome {
-  grading.outcome(scale, grading.score(key, @answers), @released_grade())
+// What the candidate would be given if this key and these amendments were released now.
+pub fn Sheet.outcome_under(
+  self,
+  key: [KeyLine],
+  scale: Scale,
+  amendments: [Amendment] = [],
+) -> Outcome {
+  grading.outcome(scale, grading.score(key, amended(@answers(), amendments)), @released_grade())
 }
 
 pub type MoveReason = Text where not it.is_blank() and it.char_count() <= 500

@@ -1,7 +1,7 @@
 // What the rules ask of an exam or a sheet that has changed. A row is none before it's added, and
 // after it's removed. These don't call `is_released`, so that they'd catch a mistake in it.
 import ../share/grading { Grade, Outcome }
-import ../share/paper { Answer }
+import ../share/paper { Answer, Paper }
 import ./plain_marking { is_in_step }
 import ./records { Exam, Result, Sheet }
 
@@ -30,9 +30,16 @@ pub fn keeps_sheets_past(before: Sheet?, after: Sheet?) -> Bool {
   if earlier.results.is_empty() { return true }
 
   later = after else return false
-  later.answers == earlier.answers
+  later.original_answers == earlier.original_answers
     and later.results.size >= earlier.results.size
     and later.results[..earlier.results.size] == earlier.results
+}
+
+pub fn fits_paper(sheet: Sheet, set_paper: Paper) -> Bool {
+  set_paper.fits(sheet.original_answers)
+    and sheet.results.all(
+      given => given.amendments.all(it => set_paper.allows(it.question, it.answer))
+    )
 }
 
 // Whether each of these sheets, as it was and as it is, has gained just the result that the exam's
@@ -41,10 +48,11 @@ pub fn are_all_marked(exam: Exam, sheets: [(Sheet?, Sheet?)]) -> Bool {
   key = exam.key()
   sheets.all(pair => {
     (some(earlier), some(later)) = pair else return false
-    if not exam.paper.fits(later.answers) { return false }
+    amendments = later.results.last()?.amendments else return false
+    if not fits_paper(later, exam.paper) { return false }
     outcome =
-      grading.outcome(exam.scale, grading.score(key, later.answers), earlier.released_grade())
-    later.results == earlier.results + [Result { release: exam.releases.size, outcome }]
+      grading.outcome(exam.scale, grading.score(key, later.answers()), earlier.released_grade())
+    later.results == earlier.results + [Result { release: exam.releases.size, outcome, amendments }]
   })
 }
 
@@ -52,11 +60,15 @@ pub fn has_right_results(sheet: Sheet, exam: Exam) -> Bool {
   claim if result { is_in_step(sheet, exam) }
 
   missed = exam.releases.size - sheet.results.size
-  if missed < 0 or not exam.paper.fits(sheet.answers) { return false }
+  if missed < 0 or not fits_paper(sheet, exam.paper) { return false }
   every i, given in sheet.results {
     given.release == missed + i + 1
-      and given.outcome
-        == outcome_at(exam, given.release, sheet.answers, sheet.results[..i].last()?.outcome.grade)
+      and given.outcome == outcome_at(
+        exam,
+        given.release,
+        sheet.answers_after(i + 1),
+        sheet.results[..i].last()?.outcome.grade,
+      )
   }
 }
 

@@ -140,7 +140,8 @@ fn sheets_fit_papers(before: State, after: State) -> Bool {
 
 fn fits(exam: Exam?, stored: Private<Sheet>?) -> Bool {
   sheet = look_inside(stored) else return true
-  exam?.paper.fits(sheet.answers) else true
+  set_paper = exam?.paper else return true
+  release_rules.fits_paper(sheet, set_paper)
 }
 
 fn has_right_results(db: State) -> Bool {

@@ -1,5 +1,6 @@
 // These tests break each rule on purpose. The mutations never do, so nothing else would notice if a
 // rule were weakened or removed.
+import ../share/amendment { Amendment }
 import ../share/grading { Grade, Outcome, Score }
 import ../share/paper { Paper, Question }
 import ./quiz { merit, pass, quiz_details, three_grades }
@@ -41,7 +42,9 @@ test "only an examiner works on an exam" {
 
 const anns_key: (Text, Text) = ("quiz", "1")
 
-fn anns_sheet() -> Sheet { Sheet { name: "Ann", answers: [some(:a), some(:c)] } }
+fn anns_sheet() -> Sheet {
+  Sheet { name: "Ann", original_answers: [some(:a), some(:c)] }
+}
 
 fn put_sheet(edit db: State, sheet: Sheet) {
   db.sheets.put(anns_key, Private("ann@example.com", sheet))
@@ -56,7 +59,7 @@ fn unreleased() -> State {
 }
 
 test "a candidate can't change their own answers" {
-  better = Sheet { ..anns_sheet(), answers: [some(:a), some(:b)] }
+  better = Sheet { ..anns_sheet(), original_answers: [some(:a), some(:b)] }
   expect broken_rule(unreleased(), :examiner, db => put_sheet(edit db, better)) is none
   expect broken_rule(unreleased(), :candidate, db => put_sheet(edit db, better))
     == "only an examiner works on an exam"
@@ -70,8 +73,11 @@ test "sheets and drafts belong to an exam" {
 
 test "every sheet fits its paper" {
   rule = "every sheet fits its paper"
-  expect broken_rule(unreleased(), :chief, db => edit_sheet(edit db, it => it.answers.push(none)))
-    == rule
+  expect broken_rule(
+    unreleased(),
+    :chief,
+    db => edit_sheet(edit db, it => it.original_answers.push(none)),
+  ) == rule
   expect broken_rule(unreleased(), :chief, db => edit_exam(edit db, it => {
     it.paper.choice_count = 2
   })) == rule
@@ -95,7 +101,7 @@ test "nobody examines an exam that they sat" {
   attempt = each(0..6)
   broken = broken_rule(promoted, role, db => match attempt {
     0 => edit_exam(edit db, exam => { exam.paper.questions[1].answer = :c })
-    1 => edit_sheet(edit db, sheet => { sheet.answers[1] = :b })
+    1 => edit_sheet(edit db, sheet => { sheet.original_answers[1] = :b })
     2 => db.sheets.remove(anns_key)
     3 => db.sheets.put(("quiz", "2"), Private("cy@example.com", anns_sheet()))
     4 => db.drafts.put(("quiz", "1drop"), Private("bo", drop_first))
@@ -181,7 +187,7 @@ test "what's released is never rewritten" {
     0 => edit_exam(edit db, exam => { exam.paper.questions[0].answer = :c })
     1 => edit_exam(edit db, exam => { exam.scale = three_grades[1..] })
     2 => edit_exam(edit db, exam => exam.releases[0].corrections.push(drop_first))
-    3 => edit_sheet(edit db, sheet => { sheet.answers[0] = none })
+    3 => edit_sheet(edit db, sheet => { sheet.original_answers[0] = none })
     else => edit_sheet(edit db, sheet => { sheet.results[0].outcome.grade = merit })
   })
 
@@ -216,7 +222,7 @@ test "a start finds a saved result that its release didn't earn" {
     0 => edit_sheet(edit db, sheet => { sheet.results[0].outcome.score.marks = 0 })
     1 => edit_sheet(edit db, sheet => { sheet.results[1].outcome.grade = three_grades[2] })
     2 => edit_sheet(edit db, sheet => { sheet.results[0].release = 0 })
-    3 => edit_sheet(edit db, sheet => { sheet.answers[1] = :h })
+    3 => edit_sheet(edit db, sheet => { sheet.original_answers[1] = :h })
     4 => edit_exam(edit db, exam => exam.releases.clear())
     5 => db.exams.remove("quiz")
     else => add_release(edit db, [])
@@ -338,4 +344,56 @@ test "nobody examines an exam whose result was moved from their address" {
     broken_rule(promoted, :chief, db => db.drafts.put(("quiz", "1drop"), Private("bo", drop_first)))
   sat_it = email == "ann@example.com"
   expect broken == if sat_it { some("nobody examines an exam that they sat") } else { none }
+}
+
+// ## Amendments
+
+const faint_b = Amendment { question: 2, answer: :b, reason: "A faint mark." }
+const full = Score { marks: 2, out_of: 2 }
+
+fn release_amended(
+  edit db: State,
+  made: Amendment,
+  score: Score,
+  grade: Grade,
+  is_held: Bool = false,
+) {
+  add_release(edit db, [])
+  add_result(edit db, score, grade, is_held)
+  edit_sheet(edit db, sheet => sheet.results[1].amendments.push(made))
+}
+
+fn with_amendment() -> State {
+  var db = released()
+  release_amended(edit db, faint_b, full, merit)
+  db
+}
+
+test "a published amendment is never changed, removed or backdated" {
+  attempt = each(0..4)
+  broken = broken_rule(with_amendment(), :chief, db => edit_sheet(edit db, sheet => match attempt {
+    0 => sheet.results[1].amendments[0].answer = :a
+    1 => sheet.results[1].amendments[0].reason = "Oops."
+    2 => sheet.results[1].amendments.clear()
+    else => sheet.results[0].amendments.push(faint_b)
+  }))
+
+  expect broken == "what's released is never rewritten"
+}
+
+test "a start marks each result by the answers as they stood then" {
+  var db = with_amendment()
+  expect has_right_results(db)
+
+  match each(0..4) {
+    0 => edit_sheet(edit db, sheet => sheet.results[1].amendments.clear())
+    1 => edit_sheet(edit db, sheet => sheet.results[0].amendments.push(faint_b))
+    2 => edit_sheet(edit db, sheet => { sheet.results[1].amendments[0].question = 3 })
+    else => edit_sheet(edit db, sheet => sheet.results[0].amendments.push(Amendment {
+      ..faint_b,
+      answer: :h,
+    }))
+  }
+
+  expect not has_right_results(db)
 }

@@ -1,13 +1,24 @@
 // What a candidate is told about one exam. It's made only from what has been released.
 import fields
+import ../share/amendment { Amendment, amended }
 import ../share/answer_key { Change, Correction, KeyLine, makes }
 import ../share/grading { Grade, Outcome, Scale, Score }
 import ../share/paper { Answer }
-import ./plain_marking { is_in_step, is_key, is_published, is_score, right_key_gives_right_score }
+import ./plain_marking {
+  answers_given, is_in_step, is_key, is_published, is_score, right_key_gives_right_score,
+  with_amendments,
+}
 import ./records { Details, Exam, Result, Sheet, corrections_in }
 
-// One question, with what the key said before a release and after it.
-pub data Line { key number: Int, topic: Text, answer: Answer, before: KeyLine, after: KeyLine }
+// One question, with the answer and what the key said, before a release and after it.
+pub data Line {
+  key number: Int,
+  topic: Text,
+  answer_before: Answer,
+  answer: Answer,
+  before: KeyLine,
+  after: KeyLine,
+}
 
 pub Line is fields.Fields
 
@@ -17,11 +28,14 @@ pub data Breakdown {
   key release: Int,
   published_at: Moment,
   corrections: List<Correction>,
+  amendments: List<Amendment>,
   score_before: Score,
   grade_before: Grade?,
   outcome: Outcome,
   lines: List<Line>,
 }
+
+fn Breakdown.has_changes(self) -> Bool { not (@corrections.is_empty() and @amendments.is_empty()) }
 
 // The newest breakdown comes first.
 pub data Statement {
@@ -36,9 +50,15 @@ pub data Statement {
 pub fn statement_for(exam: Exam, sheet: Sheet) -> Statement? {
   claim (result is none) == sheet.results.is_empty()
 
-  // Each breakdown has the candidate's own answers, beside the key as its release left it.
+  // Each breakdown has the candidate's own answers and the key as its release left them, with that
+  // release's amendments and the answers before those.
   claim if result is some(shown) {
-    every it in shown.breakdowns { shows_answers_and_key(it, sheet.answers, exam) }
+    every it in shown.breakdowns {
+      any i, given in sheet.results {
+        earlier = answers_given(sheet.original_answers, sheet.results[..i])
+        it.release == given.release and shows_answers_and_key(it, earlier, given.amendments, exam)
+      }
+    }
   }
 
   // Its marks add up to its two scores, which are the one that was given then and the one before.
@@ -61,25 +81,25 @@ pub fn statement_for(exam: Exam, sheet: Sheet) -> Statement? {
     sheet.results.last()?.outcome == shown.breakdowns[0].outcome
   }
 
-  // No release that corrected their result is left out.
+  // No release that corrected or amended their result is left out.
   claim if result is some(shown) and is_in_step(sheet, exam) {
-    every given in sheet.results { is_accounted_for(given.release, shown.breakdowns, exam) }
+    every given in sheet.results { is_accounted_for(given, shown.breakdowns, exam) }
   }
 
   first = try sheet.results.first()
-  var breakdowns: List<Breakdown> = [break_down(exam, sheet.answers, none, first)]
+  var breakdowns: List<Breakdown> = [break_down(exam, sheet.original_answers, none, first)]
   for i in 1..sheet.results.size {
     // A release that's left out changed nothing, so the newest breakdown is still up to date.
     invariant if is_in_step(sheet, exam) { breakdowns[0].outcome == sheet.results[i - 1].outcome }
     invariant if is_in_step(sheet, exam) {
-      every j in 0..i { is_accounted_for(sheet.results[j].release, breakdowns, exam) }
+      every j in 0..i { is_accounted_for(sheet.results[j], breakdowns, exam) }
     }
 
-    next = break_down(exam, sheet.answers, sheet.results[i - 1], sheet.results[i])
+    next = break_down(exam, sheet.answers_after(i), sheet.results[i - 1], sheet.results[i])
     proof plain_marking.no_correction_changes_no_outcome(sheet, exam, i)
 
-    // A later release with no corrections was only for candidates who were entered late.
-    if not next.corrections.is_empty() { breakdowns.insert(0, next) }
+    // Any other release was only for those who were amended or entered late.
+    if next.has_changes() { breakdowns.insert(0, next) }
   }
 
   Statement {
@@ -91,9 +111,11 @@ pub fn statement_for(exam: Exam, sheet: Sheet) -> Statement? {
   }
 }
 
-fn break_down(exam: Exam, answers: [Answer], previous: Result?, current: Result) -> Breakdown {
+// `earlier` has the answers as they were before this result's amendments.
+fn break_down(exam: Exam, earlier: [Answer], previous: Result?, current: Result) -> Breakdown {
   claim result.release == current.release and result.outcome == current.outcome
-  claim shows_answers_and_key(result, answers, exam)
+  claim result.amendments == current.amendments
+  claim shows_answers_and_key(result, earlier, current.amendments, exam)
   claim shows_changes_since(result, previous?.release else 0, exam)
   claim if previous?.release == current.release - 1 {
     result.corrections == exam.releases[current.release - 1].corrections
@@ -102,28 +124,32 @@ fn break_down(exam: Exam, answers: [Answer], previous: Result?, current: Result)
   claim result.grade_before == previous?.outcome.grade
   claim is_score(
     result.score_before,
-    answers,
+    earlier,
     exam.paper,
     exam.releases[..previous?.release else 0],
   )
-  claim if is_score(current.outcome.score, answers, exam.paper, exam.releases[..current.release]) {
+  spec later = with_amendments(earlier, current.amendments)
+  claim if is_score(current.outcome.score, later, exam.paper, exam.releases[..current.release]) {
     adds_up(result)
   }
 
   since = previous?.release else 0
   (before, after) = (exam.key_at(since), exam.key_at(current.release))
-  proof right_key_gives_right_score(before, answers, exam.paper, exam.releases[..since])
+  answers = amended(earlier, current.amendments)
+  proof right_key_gives_right_score(before, earlier, exam.paper, exam.releases[..since])
   proof right_key_gives_right_score(after, answers, exam.paper, exam.releases[..current.release])
   Breakdown {
     release: current.release,
     published_at: exam.releases[current.release - 1].published_at,
     corrections: corrections_in(exam.releases[since..current.release]),
-    score_before: grading.score(before, answers),
+    amendments: current.amendments,
+    score_before: grading.score(before, earlier),
     grade_before: previous?.outcome.grade,
     outcome: current.outcome,
     lines: List.filled_by(answers.size, i => Line {
       number: i + 1,
       topic: exam.paper.questions[i].topic,
+      answer_before: earlier[i],
       answer: answers[i],
       before: before[i],
       after: after[i],
@@ -131,13 +157,22 @@ fn break_down(exam: Exam, answers: [Answer], previous: Result?, current: Result)
   }
 }
 
-spec fn shows_answers_and_key(shown: Breakdown, answers: [Answer], exam: Exam) -> Bool {
+spec fn shows_answers_and_key(
+  shown: Breakdown,
+  earlier: [Answer],
+  amendments: [Amendment],
+  exam: Exam,
+) -> Bool {
   opaque
 
+  answers = with_amendments(earlier, amendments)
   1 <= shown.release <= exam.releases.size
+    and shown.amendments == amendments
     and shown.lines.size == answers.size
     and is_key(shown.lines.map(line => line.after), exam.paper, exam.releases[..shown.release])
-    and every i, line in shown.lines { line.number == i + 1 and line.answer == answers[i] }
+    and every i, line in shown.lines {
+      line.number == i + 1 and line.answer_before == earlier[i] and line.answer == answers[i]
+    }
 }
 
 spec fn shows_changes_since(shown: Breakdown, since: Int, exam: Exam) -> Bool {
@@ -156,7 +191,7 @@ spec fn shows_changes_since(shown: Breakdown, since: Int, exam: Exam) -> Bool {
 spec fn adds_up(shown: Breakdown) -> Bool {
   opaque
 
-  shown.lines.sum(line => line.before.earned_by(line.answer)) == shown.score_before.marks
+  shown.lines.sum(line => line.before.earned_by(line.answer_before)) == shown.score_before.marks
     and shown.lines.sum(line => line.before.worth()) == shown.score_before.out_of
     and shown.lines.sum(line => line.after.earned_by(line.answer)) == shown.outcome.score.marks
     and shown.lines.sum(line => line.after.worth()) == shown.outcome.score.out_of
@@ -167,7 +202,8 @@ spec fn shows_what_was_given(shown: Breakdown, sheet: Sheet, exam: Exam) -> Bool
     shown.release == given.release
       and shown.outcome == given.outcome
       and if i == 0 {
-        shown.grade_before is none and is_score(shown.score_before, sheet.answers, exam.paper, [])
+        shown.grade_before is none
+          and is_score(shown.score_before, sheet.original_answers, exam.paper, [])
       } else {
         shown.score_before == sheet.results[i - 1].outcome.score
           and shown.grade_before == sheet.results[i - 1].outcome.grade
@@ -175,7 +211,7 @@ spec fn shows_what_was_given(shown: Breakdown, sheet: Sheet, exam: Exam) -> Bool
   }
 }
 
-spec fn is_accounted_for(release: Int, breakdowns: [Breakdown], exam: Exam) -> Bool {
-  exam.releases.get(release - 1)?.corrections.size == 0
-    or breakdowns.count(it => it.release == release) > 0
+spec fn is_accounted_for(given: Result, breakdowns: [Breakdown], exam: Exam) -> Bool {
+  (exam.releases.get(given.release - 1)?.corrections.size == 0 and given.amendments.is_empty())
+    or breakdowns.count(it => it.release == given.release) > 0
 }

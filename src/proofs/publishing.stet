@@ -11,8 +11,8 @@ spec fn is_marked(
   earlier = sheet_in(before) else return after is none
   later = sheet_in(after) else return false
   after?.owner == before?.owner
-    and later.answers == earlier.answers
-    and earlier.answers.size == planned.new_key.size
+    and later.original_answers == earlier.original_answers
+    and earlier.original_answers.size == planned.new_key.size
     and later.results
       == earlier.results + [
         Result {
@@ -91,7 +91,10 @@ proof fn stays_in_step(
 
   if sheet_in(after) is some(sheet) {
     plain_marking.right_key_gives_right_score(
-      planned.new_key, sheet.answers, next.paper, next.releases,
+      planned.new_key,
+      sheet.answers(),
+      next.paper,
+      next.releases,
     )
   }
 }
