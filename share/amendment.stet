@@ -1,7 +1,7 @@
 // How amendments change a candidate's answers.
 import json { Json }
 import ./answer_key { Reason }
-import ./paper { Answer }
+import ./paper { Answer, answer_text }
 
 // It sets one answer on one sheet. Questions are numbered from 1, as they are on the paper.
 pub data Amendment { question: Int, answer: Answer, reason: Reason }
@@ -11,4 +11,24 @@ pub Amendment is Json
 pub fn amended(take answers: List<Answer>, amendments: [Amendment]) -> List<Answer> {
   for it in amendments { answers[it.question - 1] = it.answer }
   answers
+}
+
+// An amendment as examiners see it, with whose it is and the answer that it replaces.
+pub data SheetAmendment {
+  sheet_id: Text,
+  name: Text,
+  email: Text,
+  was: Answer,
+  amendment: Amendment,
+}
+
+pub SheetAmendment is Json
+
+// This tells a draft amendment from the exam's other drafts, as `Correction.code` does.
+pub fn code_for(sheet_id: Str, question: Int) -> Text { "{question}.{sheet_id}" }
+
+pub fn SheetAmendment.code(self) -> Text { code_for(@sheet_id, @amendment.question) }
+
+pub fn SheetAmendment.title(self) -> Text {
+  "{@name}, question {@amendment.question}: {answer_text(@was)} to {answer_text(@amendment.answer)}"
 }

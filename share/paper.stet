@@ -7,6 +7,8 @@ pub fn Choice.letter(self) -> Text { @name.upper_ascii() }
 // What a candidate put for one question, which is none if they left it blank.
 pub type Answer = Choice?
 
+pub fn answer_text(answer: Answer) -> Text { answer?.letter() else "blank" }
+
 pub type ChoiceCount = Int where 2 <= it <= 8, "A question has from 2 to 8 choices."
 pub type Marks = Int where 1 <= it <= 100, "Give from 1 to 100 marks."
 pub type Topic = Text where it.char_count() <= 200, "Keep this to 200 characters."

@@ -5,7 +5,9 @@ import fields
 import time
 import server/backend { Staff, Tx, User }
 import server/private_rows { Private }
+import ../share/amendment { Amendment, SheetAmendment }
 import ../share/answer_key { Correction }
+import ../share/paper { Answer }
 import ../share/roles { Role }
 import ./records { Exam, MoveDetails, Sheet }
 import ./state { MoveKey, State, sheet_in }
@@ -189,6 +191,12 @@ pub fn Desk.candidate(self, db: State, id: Str) -> Candidate {
   Candidate { id, email: stored.owner, sheet: @open((@exam_id, id), stored) }
 }
 
+// `answers` are those that the amendment is made to.
+pub fn Candidate.describe(self, answers: [Answer], made: Amendment) -> SheetAmendment {
+  was = answers[made.question - 1]
+  SheetAmendment { sheet_id: @id, name: @sheet.name, email: @email, was, amendment: made }
+}
+
 // They're in the order that they were entered.
 pub fn Desk.candidates(self, db: State) -> List<Candidate> {
   claim every it in result { sheet_in(db.sheets.row((@exam_id, it.id))) == it.sheet }
@@ -244,16 +252,49 @@ pub fn Desk.drafts(self, db: State) -> List<Drafted> {
   drafts.sorted_by(draft => draft.correction.question)
 }
 
+pub data DraftedAmendment { change: SheetAmendment, author_id: Text }
+
+// They're in the order that their sheets were entered, and then of their questions.
+pub fn Desk.amendments(self, db: State) -> List<DraftedAmendment> {
+  rows = db.amendments.all().under(@exam_id).to_list()
+  rows.map(((key, stored)) => @open_amendment(db, key.1, stored))
+}
+
+fn Desk.open_amendment(
+  self,
+  db: State,
+  sheet_id: Str,
+  stored: Private<Amendment>,
+) -> DraftedAmendment {
+  candidate = @candidate(db, sheet_id)
+  change = candidate.describe(candidate.sheet.answers(), @open((@exam_id, sheet_id), stored))
+  DraftedAmendment { change, author_id: stored.owner }
+}
+
 pub fn may_change_draft(user_id: Str, rank: Int, author_id: Str) -> Bool {
   user_id == author_id or rank >= Role.chief.rank
 }
 
 pub fn Desk.draft_to_change(self, db: State, tx: Tx, code: Str) -> Drafted {
-  stored = db.drafts.get((@exam_id, code))
-    else fail calls.not_found("That draft has already been published or withdrawn.")
+  stored = changeable(tx, db.drafts.get((@exam_id, code)))
+  Drafted { correction: @open((@exam_id, code), stored), author_id: stored.owner }
+}
+
+pub fn Desk.amendment_to_change(
+  self,
+  db: State,
+  tx: Tx,
+  sheet_id: Str,
+  question: Int,
+) -> DraftedAmendment {
+  @open_amendment(db, sheet_id, changeable(tx, db.amendments.get((@exam_id, sheet_id, question))))
+}
+
+fn changeable<T: Copy + Owned>(tx: Tx, take draft: Private<T>?) -> Private<T> {
+  stored = draft else fail calls.not_found("That draft has already been published or withdrawn.")
   if not may_change_draft(tx.user_id, tx.role, stored.owner) {
     fail calls.forbidden("Only its author or a chief examiner can change a draft.")
   }
 
-  Drafted { correction: @open((@exam_id, code), stored), author_id: stored.owner }
+  stored
 }

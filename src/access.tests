@@ -3,6 +3,7 @@ import server/access_test { Customer }
 import server/scenarios { anonymous }
 import server/two_worlds
 import ./account { joined, signed_in }
+import ./biology { amending }
 import ./candidates
 import ./exams
 import ./main { play }
@@ -116,6 +117,7 @@ fn set_up_users(name: Str) -> Customer {
   admin.send(Server.candidates.add(exam.id, entry_for(name, "ABCDA")))
   exam.publish()
   admin.send(accept_2c(exam.id))
+  admin.send(amending(exam, name, 1, :b))
 
   // They've also had a result withdrawn.
   mixed_up = empty_quiz()
@@ -129,8 +131,9 @@ fn set_up_users(name: Str) -> Customer {
     people: [user],
     staff: [copy admin, copy clerk],  // They may see every user's data.
     staff_only: [
-      "/_calls/candidates/*", "/_calls/drafts/*", "/_calls/exams/*", "/_calls/history/*",
-      "/_calls/people/*", "/_calls/publishing/*", "/_calls/questions/*", "/_calls/spreadsheets/*",
+      "/_calls/amendments/*", "/_calls/candidates/*", "/_calls/drafts/*", "/_calls/exams/*",
+      "/_calls/history/*", "/_calls/people/*", "/_calls/publishing/*", "/_calls/questions/*",
+      "/_calls/spreadsheets/*",
     ],
     refused: [
       (signed_out, "/_calls/account/me"),

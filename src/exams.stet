@@ -27,7 +27,7 @@ fn Overview.new(db: State, desk: Desk) -> Overview {
     details: desk.exam.details,
     question_count: desk.exam.paper.questions.size,
     candidate_count: db.sheets.count_under(desk.exam_id),
-    draft_count: db.drafts.count_under(desk.exam_id),
+    draft_count: db.drafts.count_under(desk.exam_id) + db.amendments.count_under(desk.exam_id),
     release_count: desk.exam.releases.size,
   }
 }

@@ -5,7 +5,7 @@ import server/store
 import ../share/amendment { Amendment, amended }
 import ../share/answer_key { Change, Correction, Key, KeyLine, makes }
 import ../share/grading { Grade, Outcome, Scale }
-import ../share/paper { Answer, Paper }
+import ../share/paper { Answer, Paper, answer_text }
 import ./plain_marking { answers_given, is_key, is_published }
 
 pub type PersonName = Text
@@ -61,6 +61,21 @@ pub fn Exam.objection_to(self, question: Int, change: Change) -> Text? {
 
   if line.accepted.has(choice) {
     return "Question {question} already accepts {choice.letter()}."
+  }
+
+  none
+}
+
+// Says why this sheet can't be given this answer, or returns none if it can.
+pub fn Exam.objection_to_answer(self, sheet: Sheet, question: Int, answer: Answer) -> Text? {
+  // A question can be dropped just if it exists and still counts.
+  if @objection_to(question, :drop) is some(objection) { return objection }
+  if not @paper.allows(question, answer) {
+    return "Question {question} has no choice {answer_text(answer)}."
+  }
+
+  if sheet.answers()[question - 1] == answer {
+    return "Question {question} is already recorded as {answer_text(answer)}."
   }
 
   none

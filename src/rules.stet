@@ -14,27 +14,30 @@ fn keeps_addresses(before: State, after: State) -> Bool {
 
 fn leaves_exams_alone(before: State, after: State) -> Bool {
   // A new table won't compile until it's listed here.
-  State { exams, sheets, drafts, moves, profiles: _ } = after
+  State { exams, sheets, drafts, amendments, moves, profiles: _ } = after
   exams.all_changes(before.exams, (_, _, _) => false)
     and sheets.all_changes(before.sheets, (_, _, _) => false)
     and drafts.all_changes(before.drafts, (_, _, _) => false)
+    and amendments.all_changes(before.amendments, (_, _, _) => false)
     and moves.all_changes(before.moves, (_, _, _) => false)
 }
 
 fn leaves_own_exams_alone(before: State, after: State, user_id: Str) -> Bool {
   email = before.profiles.get(user_id)?.email else return true
-  State { exams, sheets, drafts, moves, profiles: _ } = after
+  State { exams, sheets, drafts, amendments, moves, profiles: _ } = after
   exams.all_changes(
     before.exams,
     (id, earlier, _) => earlier is none or not before.has_sat(email, id),
   )
     and sheets.all_changes(before.sheets, (key, _, _) => not before.has_sat(email, key.0))
     and drafts.all_changes(before.drafts, (key, _, _) => not before.has_sat(email, key.0))
+    and amendments.all_changes(before.amendments, (key, _, _) => not before.has_sat(email, key.0))
     and moves.all_changes(before.moves, (key, _, _) => not before.has_sat(email, key.1))
 }
 
 fn changes_only_own_drafts(before: State, after: State, user_id: Str) -> Bool {
   after.drafts.all_old_rows(before.drafts, draft => draft.owner == user_id)
+    and after.amendments.all_old_rows(before.amendments, draft => draft.owner == user_id)
 }
 
 fn publishes_nothing(before: State, after: State) -> Bool {
@@ -142,6 +145,15 @@ fn fits(exam: Exam?, stored: Private<Sheet>?) -> Bool {
   sheet = look_inside(stored) else return true
   set_paper = exam?.paper else return true
   release_rules.fits_paper(sheet, set_paper)
+}
+
+fn amendments_fit(before: State, after: State) -> Bool {
+  after.amendments.all_changes(before.amendments, ((exam_id, id, question), _, later) => {
+    draft = look_inside(later) else return true
+    draft.question == question
+      and after.exams.get(exam_id)?.paper.allows(question, draft.answer) == true
+      and result_count(look_inside(after.sheets.get((exam_id, id)))) > 0
+  })
 }
 
 fn has_right_results(db: State) -> Bool {

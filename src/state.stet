@@ -5,6 +5,7 @@ import server/members
 import server/private_rows { Private }
 import server/saved_state
 import server/store
+import ../share/amendment { Amendment }
 import ../share/answer_key { Correction }
 import ../share/roles { Role }
 import ./plain_marking { has_question_left, is_in_step }
@@ -37,6 +38,11 @@ pub MoveIndexes is store.Indexes<MoveKey, List<SheetMove>> {
   fn add_keys(edit self, key: MoveKey, _: List<SheetMove>) { @exam.add(key.1) }
 }
 
+// An exam, a sheet's id and a question's number.
+pub type AnswerId = (Text, Text, Int)
+
+pub type Amendments = store.Table<AnswerId, Private<Amendment>>
+
 pub type State {
   pub profiles: store.Table<Text, Profile> = store.Table(),  // by account id
   pub exams: store.Table<Text, Exam> = store.Table(),
@@ -46,6 +52,9 @@ pub type State {
 
   // By exam and code. A draft's owner is the examiner who wrote it.
   pub drafts: store.Table<(Text, Text), Private<Correction>> = store.Table(),
+
+  // These are drafts too, with the same owners. Once it's published, an amendment is on its sheet.
+  pub amendments: Amendments = store.Table(),
 
   // A row has each time that its sheet left its address, with the oldest first.
   pub moves: store.Table<MoveKey, List<SheetMove>, store.InMemory, MoveIndexes> = store.Table(),
@@ -164,6 +173,7 @@ pub State is saved_state.Stored {
     })
 
     checks.guard_rule("sheets and drafts belong to an exam", has_exam and none_left_behind)
+    checks.guard_rule("a draft amendment fits a released sheet", amendments_fit(before, after))
 
     // This marks every sheet again, so it's only for a start, when `before` is empty.
     are_right = before.exams.size() > 0 or has_right_results(after)

@@ -397,3 +397,35 @@ test "a start marks each result by the answers as they stood then" {
 
   expect not has_right_results(db)
 }
+
+const anns_second: AnswerId = ("quiz", "1", 2)
+
+fn with_draft(draft: Amendment, author: Str = "bo") -> State {
+  var db = released()
+  db.amendments.put(("quiz", "1", draft.question), Private(author, draft))
+  db
+}
+
+test "a draft amendment is guarded like any other draft" {
+  var db = with_draft(faint_b, author: "eve")
+  expect Role.all.map(role => broken_rule(db, role, it => it.amendments.remove(anns_second))) == [
+    some("only an examiner works on an exam"),
+    some("only its author or a chief changes a draft"),
+    none,
+  ]
+
+  db.profiles.put("bo", Profile("Bo", "ann@example.com"))
+  expect broken_rule(db, :chief, it => it.amendments.remove(anns_second))
+    == "nobody examines an exam that they sat"
+}
+
+test "a draft amendment fits a released sheet" {
+  (before, draft) = match each(0..3) {
+    0 => (unreleased(), faint_b)
+    1 => (released(), Amendment { ..faint_b, answer: :d })
+    else => (released(), Amendment { ..faint_b, question: 1 })
+  }
+
+  expect broken_rule(before, :chief, db => db.amendments.put(anns_second, Private("bo", draft)))
+    == "a draft amendment fits a released sheet"
+}

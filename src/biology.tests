@@ -1,0 +1,47 @@
+// The released exam that the scenes about amendments and rechecks start from.
+import calls { ExportCall }
+import server/scenarios { TestClient, wait }
+import ../share/answer_key { Reason }
+import ../share/paper { Answer }
+import ./account { joined, signed_in }
+import ./amendments
+import ./candidates
+import ./exams
+import ./people { invited }
+import ./quiz { Quiz, entry_for, quiz_details }
+import ./records { Details }
+
+pub data Biology { exam: Quiz, ann: TestClient, bo: TestClient, eve: TestClient }
+
+// Ann has 7 of 10 and a B, and Bo has 8 and an A. Their mail has gone. Eve is an examiner.
+pub fn released_biology() -> Biology {
+  chief = signed_in("admin")
+  details = Details { ..quiz_details(), title: "Biology" }
+  id = chief.send(Server.exams.add(details, 4, "ABCDABCDAB"))
+  chief.send(Server.candidates.add(id, entry_for("Ann", "ABCDABC-CC")))
+  chief.send(Server.candidates.add(id, entry_for("Bo", "ABCDABCDCC")))
+  exam = Quiz { id, chief }
+  exam.publish()
+  wait(1m)
+  Biology { exam, ann: joined("ann"), bo: joined("bo"), eve: invited("eve", :examiner).0 }
+}
+
+pub fn sheet_of(exam: Quiz, name: Str) -> Text {
+  everyone = exam.chief.send(Server.candidates.list(exam.id))
+  everyone.first_where(it => it.entry.name == name)?.id else panic("nobody has that name")
+}
+
+// The call that drafts an amendment.
+pub fn amending(
+  exam: Quiz,
+  name: Str,
+  question: Int,
+  answer: Answer,
+  reason: Reason = "A faint mark.",
+) -> ExportCall<()> {
+  Server.amendments.add(exam.id, sheet_of(exam, name), question, answer, reason)
+}
+
+pub fn drafted(exam: Quiz) -> List<Text> {
+  exam.chief.send(Server.amendments.list(exam.id)).map(it => it.draft.change.title())
+}
