@@ -32,3 +32,12 @@ pub fn SheetAmendment.code(self) -> Text { code_for(@sheet_id, @amendment.questi
 pub fn SheetAmendment.title(self) -> Text {
   "{@name}, question {@amendment.question}: {answer_text(@was)} to {answer_text(@amendment.answer)}"
 }
+
+pub fn amendments_to(changes: [SheetAmendment], sheet_id: Str) -> List<Amendment> {
+  // The preview, the release and their claims all call this.
+  claim every made: Amendment {
+    result.has(made) == any it in changes { it.sheet_id == sheet_id and it.amendment == made }
+  }
+
+  changes.filter(it => it.sheet_id == sheet_id).map(it => it.amendment)
+}

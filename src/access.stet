@@ -266,7 +266,7 @@ fn Desk.open_amendment(
   sheet_id: Str,
   stored: Private<Amendment>,
 ) -> DraftedAmendment {
-  candidate = @candidate(db, sheet_id)
+  candidate = @candidate(db, sheet_id) catch _ { panic("a released sheet is never removed") }
   change = candidate.describe(candidate.sheet.answers(), @open((@exam_id, sheet_id), stored))
   DraftedAmendment { change, author_id: stored.owner }
 }

@@ -1,12 +1,16 @@
 import tasks
-import server/scenarios
-import ./biology { Biology, amending, drafted, released_biology, sheet_of }
+import server/scenarios { checkpoint, last_as_reply }
+import ./biology {
+  Biology, accounts, mail_counts, standing, amending, drafted, released_biology, sheet_of,
+}
 import ./candidates
 import ./drafts
 import ./exams
 import ./main { play }
 import ./people { invited }
+import ./publishing
 import ./quiz { Quiz, entry_for }
+import ./results
 
 with scenarios
 
@@ -84,5 +88,96 @@ test "of two examiners who amend one answer at once, one succeeds" {
     replies = simulate(only: [], () => tasks.map_index(2, i => examiners[i].post_call(attempts[i])))
     expect replies.map(reply => reply.status()).sorted() == [200, 400]
     expect drafted(exam).size == 1
+  })
+}
+
+// ## Publishing
+
+test "an amendment that costs a mark holds the grade, and the answer can be amended back" {
+  play(() => {
+    Biology { exam, ann, bo, eve } = released_biology()
+    since = checkpoint()
+    eve.send(amending(exam, "Bo", 1, :b))
+    expect eve.send(amending(exam, "Bo", 1, :c)) fails e
+      and e.message.contains("already has a draft")
+    exam.publish()
+    expect standing(accounts(exam, bo)[0].outcome) == "7 of 10 70.0% A held"
+
+    eve.send(amending(exam, "Bo", 1, :a))
+    exam.publish()
+    given = accounts(exam, bo).reversed()
+    expect given[2].release == 3 and standing(given[2].outcome) == "8 of 10 80.0% A"
+    expect given.map(it => (it.lines[0].answer_before, it.lines[0].answer))
+      == [(some(:a), some(:a)), (some(:a), some(:b)), (some(:b), some(:a))]
+    expect accounts(exam, ann).size == 1 and mail_counts(since) == [0, 2]
+    expect last_as_reply(since.outgoing_calls("MAIL bo@example.com")).body.lines()[..3] == [
+      "Your answer sheet has been amended for Biology.",
+      "",
+      "https://app.example/results/{exam.id}",
+    ]
+  })
+}
+
+test "an amendment is previewed and published with corrections, and marked by the new key" {
+  play(() => {
+    Biology { exam, ann, bo, eve } = released_biology()
+    since = checkpoint()
+    eve.send(amending(exam, "Ann", 9, :b))
+    eve.send(Server.drafts.add(exam.id, 9, :accept(:b), "B is right too."))
+    eve.send(Server.drafts.add(exam.id, 10, :drop, "It was misprinted."))
+    for code in [eve.send(Server.amendments.list(exam.id))[0].draft.change.code(), "9b"] {
+      moves = eve.send(Server.publishing.preview(exam.id, [code])).regrade.moves
+      expect standing(moves[0].after) == "7 of 9 77.8% B"
+    }
+
+    exam.publish()
+    (anns, bos) = (accounts(exam, ann), accounts(exam, bo))
+    for given in [anns, bos] {
+      expect given.size == 2 and standing(given[0].outcome) == "8 of 9 88.9% A"
+      expect given[0].corrections.map(it => it.code()) == ["9b", "10drop"]
+    }
+
+    expect (anns[0].score_before.marks, anns[0].score_before.out_of) == (7, 10)
+    expect anns[0].amendments.size == 1 and bos[0].amendments.is_empty()
+    expect mail_counts(since) == [1, 1] and drafted(exam).is_empty()
+
+    // Her list still says that the key was corrected, when that's no longer the latest news.
+    eve.send(amending(exam, "Ann", 8, :d))
+    exam.publish()
+    expect ann.send(Server.results.mine())[0].is_corrected
+  })
+}
+
+test "an amendment that's left out stays a draft, unless its question is dropped" {
+  play(() => {
+    Biology { exam, ann, eve, .. } = released_biology()
+    for question in [8, 9] { eve.send(amending(exam, "Ann", question, :a)) }
+    eve.send(Server.drafts.add(exam.id, 8, :drop, "It was misprinted."))
+    expect exam.publish() fails e
+      and e.message
+        == "One release can't both drop question 8 and amend Ann's answer to it. Untick one."
+
+    codes = eve.send(Server.amendments.list(exam.id)).map(it => it.draft.change.code())
+    exam.chief.send(exam.publishing(left_out: codes))
+    expect drafted(exam) == ["Ann, question 9: C to A"]
+    expect accounts(exam, ann)[0].amendments.is_empty()
+  })
+}
+
+test "nothing is published if a ticked amendment has been reworded, withdrawn or replaced" {
+  play(() => {
+    Biology { exam, ann, eve, .. } = released_biology()
+    eve.send(amending(exam, "Ann", 10, :a))
+    (as_previewed, draft) = (exam.publishing(), eve.send(Server.amendments.list(exam.id))[0].draft)
+    if each(true, false) {
+      change = Edit<Reason>.of("A faint mark.", "A smudge.")
+      _ = eve.send(Server.amendments.reword(exam.id, draft.change.sheet_id, 10, change))
+    } else {
+      eve.send(Server.amendments.withdraw(exam.id, Seen.of(draft)))
+      if each(true, false) { eve.send(amending(exam, "Ann", 10, :d)) }
+    }
+
+    expect exam.chief.send(as_previewed) fails e and e.message.contains("nothing was published")
+    expect accounts(exam, ann).size == 1
   })
 }

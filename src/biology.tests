@@ -1,7 +1,8 @@
 // The released exam that the scenes about amendments and rechecks start from.
 import calls { ExportCall }
-import server/scenarios { TestClient, wait }
+import server/scenarios { Checkpoint, TestClient, wait }
 import ../share/answer_key { Reason }
+import ../share/grading { Outcome }
 import ../share/paper { Answer }
 import ./account { joined, signed_in }
 import ./amendments
@@ -10,6 +11,8 @@ import ./exams
 import ./people { invited }
 import ./quiz { Quiz, entry_for, quiz_details }
 import ./records { Details }
+import ./results
+import ./statement { Breakdown }
 
 pub data Biology { exam: Quiz, ann: TestClient, bo: TestClient, eve: TestClient }
 
@@ -44,4 +47,20 @@ pub fn amending(
 
 pub fn drafted(exam: Quiz) -> List<Text> {
   exam.chief.send(Server.amendments.list(exam.id)).map(it => it.draft.change.title())
+}
+
+// The newest comes first.
+pub fn accounts(exam: Quiz, candidate: TestClient) -> List<Breakdown> {
+  candidate.send(Server.results.one(exam.id)).breakdowns
+}
+
+pub fn standing(outcome: Outcome) -> Text {
+  Outcome { score, grade, is_held } = outcome
+  "{score.marks} of {score.out_of} {score.percent()}% {grade.name}{if is_held { " held" } else { "" }}"
+}
+
+// How many mails Ann and Bo have had, once all that's waiting has gone.
+pub fn mail_counts(since: Checkpoint) -> List<Int> {
+  wait(1m)
+  ["ann", "bo"].map(name => since.outgoing_calls("MAIL {name}@example.com").size)
 }

@@ -10,7 +10,19 @@ import ./account_mail
 import ./mail_settings { Mailer }
 import ./state { MoveKey, database }
 
-pub data Notice { to: Text, exam_id: Text, title: Text, is_first: Bool }
+// What has happened to a result that the candidate already had.
+pub table Update | news: Str {
+  corrected      | "The answer key has been corrected"
+  amended        | "Your answer sheet has been amended"
+}
+
+pub data Notice {
+  to: Text,
+  exam_id: Text,
+  title: Text,
+  is_first: Bool,
+  update: Update = :corrected,
+}
 
 pub Notice is Json { is_saved = true }
 
@@ -36,8 +48,8 @@ pub fn send_queued() {
 }
 
 fn send_notice(mailer: Mailer, site_url: Href, job: jobs.Job<Notice>) {
-  Notice { to, exam_id, title, is_first } = job.value
-  news = if is_first { "Your result is out" } else { "The answer key has been corrected" }
+  Notice { to, exam_id, title, is_first, update } = job.value
+  news = if is_first { "Your result is out" } else { update.news }
   link: Href = "{site_url}/results/{exam_id}"
   text = "{news} for {title}.\n\n{link}\n\nSign in there, or create an account with this address.\n"
   send(mailer, job.idempotency_key, to, news, text)

@@ -1,4 +1,4 @@
-// Previewing corrections, and publishing them with everyone's results.
+// Previewing drafts, and publishing them with everyone's results.
 part proofs/publishing
 
 import calls { Seen }
@@ -7,13 +7,14 @@ import json
 import sha256
 import server/backend { Staff, Tx }
 import server/private_rows { Private }
+import ../share/amendment { Amendment, amendments_to }
 import ../share/answer_key { Correction }
 import ./access { Desk }
 import ./notices { Notice }
 import ./plain_marking { is_in_step, is_key }
 import ./records { Exam, Release, Result, Sheet }
 import ./regrade { Regrade }
-import ./state { Sheets, State, sheet_in }
+import ./state { Amendments, Sheets, State, sheet_in }
 
 // The page sends `fingerprint` back to publish, which shows what the chief was looking at.
 pub data Preview { regrade: Regrade, obstacle: Text?, fingerprint: Text }
@@ -85,6 +86,7 @@ export mutation publish(
   tell_candidates(db, edit tx, desk, planned)
   give_results(edit db.sheets, desk, planned)
   remove_settled_drafts(edit db, desk, exam)
+  remove_settled_amendments(edit db.amendments, exam_id, planned)
   db.exams.put(exam_id, exam)
   prove is_carried_out(planned, db, exam_id)
   proof release_keeps_rules(old db, db, exam_id, desk.exam, published, planned)
@@ -97,7 +99,8 @@ fn plan(db: State, desk: Desk, is_chosen: fn(Str) -> Bool) -> Regrade {
   }
 
   drafted = desk.drafts(db).map(draft => draft.correction)
-  Regrade(desk.exam, desk.candidates(db), drafted.filter(it => is_chosen(it.code())))
+  amendments = desk.amendments(db).map(draft => draft.change).filter(it => is_chosen(it.code()))
+  Regrade(desk.exam, desk.candidates(db), drafted.filter(it => is_chosen(it.code())), amendments)
 }
 
 fn fingerprint_of(planned: Regrade) -> Text { codec.hex(sha256.sha256(json.encode(planned))) }
@@ -105,13 +108,15 @@ fn fingerprint_of(planned: Regrade) -> Text { codec.hex(sha256.sha256(json.encod
 fn tell_candidates(db: State, edit tx: Tx, desk: Desk, planned: Regrade) {
   for candidate in desk.candidates(db) {
     is_first = not candidate.sheet.is_released()
-    if not is_first and planned.corrections.is_empty() { continue }
+    is_amended = planned.amendments.any(it => it.sheet_id == candidate.id)
+    if not is_first and not is_amended and planned.corrections.is_empty() { continue }
     title = desk.exam.details.title
     notices.send_later(edit tx, Notice {
       to: candidate.email,
       exam_id: desk.exam_id,
       title,
       is_first,
+      update: if is_amended { :amended } else { :corrected },
     })
   }
 }
@@ -124,7 +129,7 @@ fn give_results(edit sheets: Sheets, desk: Desk, planned: Regrade) {
   for done, key in keys {
     invariant every other: (Text, Text) {
       if keys[..done].has(other) {
-        is_marked((old sheets).row(other), sheets.row(other), desk.exam, planned)
+        is_marked((old sheets).row(other), sheets.row(other), desk.exam, planned, other.1)
       } else {
         identical(sheets.row(other), (old sheets).row(other))
       }
@@ -132,8 +137,9 @@ fn give_results(edit sheets: Sheets, desk: Desk, planned: Regrade) {
 
     stored = sheets.get(key) else panic("its key has just been listed")
     var sheet = desk.open(key, stored)
-    outcome = sheet.outcome_under(planned.new_key, desk.exam.scale)
-    sheet.results.push(Result { release: planned.release, outcome })
+    amendments = amendments_to(planned.amendments, key.1)
+    outcome = sheet.outcome_under(planned.new_key, desk.exam.scale, amendments)
+    sheet.results.push(Result { release: planned.release, outcome, amendments })
     sheets.put(key, Private(stored.owner, sheet))
   }
 }
@@ -149,15 +155,25 @@ fn remove_settled_drafts(edit db: State, desk: Desk, exam: Exam) {
   }
 }
 
+fn remove_settled_amendments(edit drafts: Amendments, exam_id: Str, planned: Regrade) {
+  for it in planned.amendments { drafts.remove((exam_id, it.sheet_id, it.amendment.question)) }
+  for key in drafts.all().under(exam_id).keys() {
+    if planned.new_key[key.2 - 1].is_dropped { drafts.remove(key) }
+  }
+}
+
 // Whether the exam's latest release has this preview's corrections, and gave each of its
-// candidates, and nobody else, the outcome that it showed.
+// candidates, and nobody else, the outcome and the amendments that it showed.
 spec fn is_carried_out(shown: Regrade, db: State, exam_id: Text) -> Bool {
   exam = db.exams.row(exam_id) else return false
   exam.releases.size == shown.release
     and exam.releases.last()?.corrections == shown.corrections
     and every move in shown.moves {
-      sheet_in(db.sheets.row((exam_id, move.id)))?.results.last()
-        == Result { release: shown.release, outcome: move.after }
+      sheet_in(db.sheets.row((exam_id, move.id)))?.results.last() == Result {
+        release: shown.release,
+        outcome: move.after,
+        amendments: amendments_to(shown.amendments, move.id),
+      }
     }
     and every id: Text {
       db.sheets.row((exam_id, id)) is none or any move in shown.moves { move.id == id }

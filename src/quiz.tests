@@ -68,6 +68,7 @@ pub fn drop_4(exam_id: Str) -> ExportCall<()> {
 pub fn Quiz.publishing(self, left_out: List<Text> = []) -> ExportCall<()> {
   preview = @chief.send(Server.publishing.preview(@id, left_out))
   codes = preview.regrade.corrections.map(it => it.code())
+    + preview.regrade.amendments.map(it => it.code())
   Server.publishing.publish(@id, codes, Seen.of(preview.fingerprint))
 }
 

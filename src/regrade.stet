@@ -1,6 +1,7 @@
-// What a set of corrections would do to each candidate. Nothing here is saved.
+// What a set of corrections and amendments would do to each candidate. Nothing here is saved.
 import fields
 import json { Json }
+import ../share/amendment { SheetAmendment, amendments_to }
 import ../share/answer_key { Correction, Key }
 import ../share/grading { Grade, Outcome, Percent, Score }
 import ./access { Candidate }
@@ -33,6 +34,7 @@ pub data GradeCount { grade: Grade, before: Int, after: Int }
 pub data Regrade {
   release: Int,
   corrections: List<Correction>,
+  amendments: List<SheetAmendment>,
   new_key: Key,
   moves: List<Move>,
   grades: List<GradeCount>,
@@ -43,8 +45,14 @@ pub data Regrade {
 
 pub Regrade is Json
 
-pub fn Regrade.new(exam: Exam, candidates: [Candidate], corrections: [Correction]) -> Regrade {
+pub fn Regrade.new(
+  exam: Exam,
+  candidates: [Candidate],
+  corrections: [Correction],
+  amendments: [SheetAmendment] = [],
+) -> Regrade {
   claim result.release == exam.releases.size + 1 and result.corrections == corrections
+  claim identical(result.amendments[..], amendments)
 
   // The new key is the one that the exam will have once these corrections are released.
   claim every next: Release {
@@ -53,11 +61,15 @@ pub fn Regrade.new(exam: Exam, candidates: [Candidate], corrections: [Correction
     }
   }
 
-  // Each candidate is shown with what that key would give them.
+  // Each candidate is shown with what that key would give their amended answers.
   claim result.moves.size == candidates.size
   claim every i, move in result.moves {
     move.id == candidates[i].id
-      and move.after == candidates[i].sheet.outcome_under(result.new_key, exam.scale)
+      and move.after == candidates[i].sheet.outcome_under(
+        result.new_key,
+        exam.scale,
+        amendments_to(amendments, move.id),
+      )
   }
 
   // They're shown as going up or down just when that differs from what the present key gives them.
@@ -72,13 +84,14 @@ pub fn Regrade.new(exam: Exam, candidates: [Candidate], corrections: [Correction
   moves = candidates.map(candidate => {
     Candidate { id, email, sheet } = candidate
     before = sheet.outcome_under(old_key, exam.scale)
-    after = sheet.outcome_under(new_key, exam.scale)
+    after = sheet.outcome_under(new_key, exam.scale, amendments_to(amendments, id))
     Move { id, name: sheet.name, email, before, after, effect: effect(before, after) }
   })
 
   Regrade {
     release: exam.releases.size + 1,
     corrections,
+    amendments,
     new_key,
     grades: exam.scale.map(grade => count_with(grade, moves)),
     mean_before: mean(moves.map(move => move.before.score)),
@@ -111,11 +124,15 @@ pub fn Regrade.obstacle(self) -> Text? {
   }
 
   if @moves.is_empty() { return "Enter the candidates' answers first." }
-  if @corrections.is_empty() and @first_result_count == 0 {
+  if @corrections.is_empty() and @amendments.is_empty() and @first_result_count == 0 {
     return "There's nothing new to publish."
   }
 
   if @new_key.all(line => line.is_dropped) { return "At least one question has to count." }
+
+  if @amendments.first_where(it => @new_key[it.amendment.question - 1].is_dropped) is some(moot) {
+    return "One release can't both drop question {moot.amendment.question} and amend {moot.name}'s answer to it. Untick one."
+  }
 
   clash = try @corrections.first_where(
     it => it.change is not :drop and @new_key[it.question - 1].is_dropped

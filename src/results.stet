@@ -39,7 +39,7 @@ fn summary(sitting: Sitting) -> OwnResult? {
     exam_id: sitting.exam_id,
     details: own.details,
     outcome: latest.outcome,
-    is_corrected: not latest.corrections.is_empty(),
+    is_corrected: own.breakdowns.any(it => not it.corrections.is_empty()),
   }
 }
 

@@ -106,6 +106,17 @@ fn keeps_the_past(before: State, after: State) -> Bool {
   same_exams and same_sheets
 }
 
+fn amends_only_as_drafted(before: State, after: State) -> Bool {
+  after.sheets.all_changes(before.sheets, (key, earlier, later) => {
+    sheet = look_inside(later) else return true
+    every i in result_count(look_inside(earlier))..sheet.results.size {
+      sheet.results[i].amendments.all(
+        made => look_inside(before.amendments.get((key.0, key.1, made.question))) == made
+      )
+    }
+  })
+}
+
 fn gives_each_release_its_results(before: State, after: State) -> Bool {
   after.exams.all_changes(before.exams, (id, earlier, later) => {
     exam = later else return true

@@ -145,6 +145,12 @@ pub State is saved_state.Stored {
     kept_past = tx.keeps_rule("what's released is never rewritten", keeps_the_past(before, after))
     proved require kept_past
 
+    as_drafted = tx.keeps_rule(
+      "an answer is only amended by publishing its draft",
+      amends_only_as_drafted(before, after),
+    )
+    proved require as_drafted
+
     tx.guard_rule(
       "the key and the results are released together",
       gives_each_release_its_results(before, after)

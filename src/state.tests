@@ -429,3 +429,27 @@ test "a draft amendment fits a released sheet" {
   expect broken_rule(before, :chief, db => db.amendments.put(anns_second, Private("bo", draft)))
     == "a draft amendment fits a released sheet"
 }
+
+test "an answer is only amended by publishing its draft" {
+  rule = "an answer is only amended by publishing its draft"
+  starts = [with_draft(faint_b), released(), with_draft(Amendment { ..faint_b, answer: :a })]
+  expect starts.map(
+    it => broken_rule(it, :chief, db => release_amended(edit db, faint_b, full, merit))
+  ) == [none, some(rule), some(rule)]
+}
+
+test "an amended sheet is marked by its new answers, and keeps its grade" {
+  expect broken_rule(
+    with_draft(faint_b),
+    :chief,
+    db => release_amended(edit db, faint_b, half, pass),
+  ) == "the key and the results are released together"
+
+  (erased, nothing) =
+    (Amendment { ..faint_b, question: 1, answer: none }, Score { marks: 0, out_of: 2 })
+  expect broken_rule(
+    with_draft(erased),
+    :chief,
+    db => release_amended(edit db, erased, nothing, three_grades[2]),
+  ) == "a released grade is never lowered"
+}

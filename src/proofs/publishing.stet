@@ -1,13 +1,15 @@
 // Why a release keeps the store's rules.
 part of publishing
 
-// Whether this row has gained just the result that the planned key gives it.
+// Whether this row has gained just the result that the planned key and amendments give it.
 spec fn is_marked(
   before: Private<Sheet>?,
   after: Private<Sheet>?,
   exam: Exam,
   planned: Regrade,
+  sheet_id: Text,
 ) -> Bool {
+  amendments = amendments_to(planned.amendments, sheet_id)
   earlier = sheet_in(before) else return after is none
   later = sheet_in(after) else return false
   after?.owner == before?.owner
@@ -17,7 +19,8 @@ spec fn is_marked(
       == earlier.results + [
         Result {
           release: planned.release,
-          outcome: earlier.outcome_under(planned.new_key, exam.scale),
+          outcome: earlier.outcome_under(planned.new_key, exam.scale, amendments),
+          amendments,
         },
       ]
 }
@@ -31,7 +34,7 @@ spec fn are_marked(
 ) -> Bool {
   every key: (Text, Text) {
     if key.0 == exam_id {
-      is_marked(before.row(key), after.row(key), exam, planned)
+      is_marked(before.row(key), after.row(key), exam, planned, key.1)
     } else {
       identical(after.row(key), before.row(key))
     }
@@ -70,7 +73,7 @@ proof fn release_keeps_rules(
       is_row_in_step(after.sheets.row(key), next)
     }
   } by {
-    stays_in_step(before.sheets.row(key), after.sheets.row(key), exam, next, planned)
+    stays_in_step(before.sheets.row(key), after.sheets.row(key), exam, next, planned, key.1)
   }
 }
 
@@ -84,9 +87,10 @@ proof fn stays_in_step(
   exam: Exam,
   next: Exam,
   planned: Regrade,
+  sheet_id: Text,
 ) {
   require is_row_in_step(before, exam)
-  require is_marked(before, after, exam, planned) and is_next(next, exam, planned)
+  require is_marked(before, after, exam, planned, sheet_id) and is_next(next, exam, planned)
   claim is_row_in_step(after, next)
 
   if sheet_in(after) is some(sheet) {
