@@ -1,4 +1,5 @@
 // How amendments change a candidate's answers.
+import fields
 import json { Json }
 import ./answer_key { Reason }
 import ./paper { Answer, answer_text }
@@ -23,6 +24,7 @@ pub data SheetAmendment {
 }
 
 pub SheetAmendment is Json
+pub SheetAmendment is fields.Fields
 
 // This tells a draft amendment from the exam's other drafts, as `Correction.code` does.
 pub fn code_for(sheet_id: Str, question: Int) -> Text { "{question}.{sheet_id}" }

@@ -84,7 +84,7 @@ del { color: var(--muted-foreground); text-decoration-color: var(--destructive) 
 .boundaries { display: flex; flex-wrap: wrap; gap: 3px; width: 100%; padding: 0; list-style: none }
 .boundaries > li { flex: 1 1 auto; margin: 0; padding: .35rem .6rem; border-radius: 4px; background: var(--muted); font-size: .8rem; text-align: center }
 .boundaries > [aria-current] { background: var(--primary); color: var(--primary-foreground) }
-.move-reason { min-width: 14rem; white-space: normal; overflow-wrap: anywhere }
+.reason { min-width: 14rem; white-space: normal; overflow-wrap: anywhere }
 
 /* Signing in */
 .welcome { display: grid; grid-template-columns: repeat(auto-fit, minmax(min(20rem, 100%), 1fr)); gap: 2.5rem; align-content: center; align-items: center; max-width: 60rem; min-height: 90dvh; margin-inline: auto; padding: 1.5rem }

@@ -1,4 +1,5 @@
 import tasks
+import test_tabs { css }
 import server/scenarios { checkpoint, last_as_reply }
 import ./biology {
   Biology, accounts, mail_counts, standing, amending, drafted, released_biology, sheet_of,
@@ -9,8 +10,8 @@ import ./exams
 import ./main { play }
 import ./people { invited }
 import ./publishing
-import ./quiz { Quiz, entry_for }
-import ./results
+import ./quiz { Quiz, entry_for, table_rows }
+import ./results { account_rows }
 
 with scenarios
 
@@ -179,5 +180,61 @@ test "nothing is published if a ticked amendment has been reworded, withdrawn or
 
     expect exam.chief.send(as_previewed) fails e and e.message.contains("nothing was published")
     expect accounts(exam, ann).size == 1
+  })
+}
+
+// ## Through the page
+
+test "a candidate sees each old and new answer, its marks and the reason" with test_tabs {
+  play(() => {
+    Biology { exam, ann, eve, .. } = released_biology()
+    eve.send(amending(exam, "Ann", 8, :d))
+    eve.send(amending(exam, "Ann", 10, none, reason: "It was rubbed out."))
+    exam.publish()
+
+    tab = ann.open_tab("/results/{exam.id}")
+    expect tab.texts(css(".verdict h2, .grade-stamp, .story, .errata strong, .errata p")) == [
+      "Grade A",
+      "80.0% 8 of 10 marks",
+      "You had 7 of 10 (70.0%), and the grade B. Your grade has gone up to A.",
+      "Question 8: your answer was amended from blank to D",
+      "A faint mark.",
+      "Question 10: your answer was amended from C to blank",
+      "It was rubbed out.",
+    ]
+    expect tab.count(css(".changed tbody tr")) == 2
+    expect account_rows(tab)[7..] == [
+      "blank → D | Right | 0 / 1 → 1 / 1",
+      "C | Wrong | 0 / 1",
+      "C → blank | Not answered | 0 / 1",
+    ]
+
+    tab.click("Release 1")
+    expect tab.texts(css(".verdict h2, .grade-stamp, .errata"))
+      == ["Grade B", "70.0% 7 of 10 marks"]
+    expect account_rows(tab)[7] == "– | Not answered | 0 / 1"
+  })
+}
+
+test "Releases lists each amendment, and Candidates has the amended answers" with test_tabs {
+  play(() => {
+    Biology { exam, eve, .. } = released_biology()
+    eve.send(amending(exam, "Bo", 1, :b))
+    exam.publish()
+    eve.send(amending(exam, "Bo", 1, :c, reason: "A second look."))
+    eve.send(amending(exam, "Ann", 8, :d))
+    exam.publish()
+
+    tab = eve.open_tab("/exams/{exam.id}/releases")
+    expect tab.texts(css("article h2, article tbody tr > *")).join(" | ")
+      == "Release 3 | Ann ann@example.com | 8 | blank → D | A faint mark. | "
+        + "Bo bo@example.com | 1 | B → C | A second look. | "
+        + "Release 2 | Bo bo@example.com | 1 | A → B | A faint mark. | Release 1"
+
+    tab.click("Candidates")
+    expect table_rows(tab) == [
+      "Ann | ann@example.com | ABCDA BCDCC | 8 / 10 | 80.0% | A",
+      "Bo | bo@example.com | CBCDA BCDCC | 7 / 10 | 70.0% | A (held)",
+    ]
   })
 }

@@ -1,9 +1,10 @@
 // What has been released, for the examiners.
 import csv
 import server/backend { Staff }
+import ../share/amendment { SheetAmendment }
 import ../share/answer_key { Correction }
 import ../share/grading { Outcome, Percent }
-import ./access { PastMove }
+import ./access { Candidate, PastMove }
 import ./account
 import ./records { Sheet }
 import ./regrade
@@ -15,6 +16,7 @@ pub data PastRelease {
   published_at: Moment,
   chief: Text,
   corrections: List<Correction>,
+  amendments: List<SheetAmendment>,
   result_count: Int,
   went_up: Int,
   newly_held: Int,
@@ -24,7 +26,8 @@ pub data PastRelease {
 // The newest comes first.
 export query releases(staff: Staff, db: State, exam_id: Text) -> List<PastRelease> {
   desk = access.desk(db, staff, exam_id)
-  sheets = desk.candidates(db).map(candidate => candidate.sheet)
+  candidates = desk.candidates(db)
+  sheets = candidates.map(candidate => candidate.sheet)
   var past = List<PastRelease>()
   for i, release in reverse desk.exam.releases {
     number = i + 1
@@ -37,6 +40,7 @@ export query releases(staff: Staff, db: State, exam_id: Text) -> List<PastReleas
       published_at: release.published_at,
       chief: account.name_of(db, release.chief_id),
       corrections: release.corrections,
+      amendments: candidates.flat_map(candidate => amendments_at(candidate, number)),
       result_count: outcomes.size,
       went_up: effects.count(it => it is :up),
       newly_held: effects.count(it => it is :held),
@@ -49,6 +53,14 @@ export query releases(staff: Staff, db: State, exam_id: Text) -> List<PastReleas
 
 fn outcome_at(sheet: Sheet, release: Int) -> Outcome? {
   sheet.results.first_where(it => it.release == release)?.outcome
+}
+
+fn amendments_at(candidate: Candidate, release: Int) -> List<SheetAmendment> {
+  results = candidate.sheet.results
+  i = results.find_where(it => it.release == release and not it.amendments.is_empty())
+    else return []
+  earlier = candidate.sheet.answers_after(i)
+  results[i].amendments.map(made => candidate.describe(earlier, made))
 }
 
 // Each move of a released sheet to another address. The newest comes first.

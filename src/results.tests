@@ -96,7 +96,7 @@ test "a candidate's list has each of their released exams, with the last that wa
 
 // ## Through the page
 
-fn account_rows(tab: BrowserTab) -> List<Text> {
+pub fn account_rows(tab: BrowserTab) -> List<Text> {
   tab.texts(css(".whole-key tbody tr > *")).chunks(5).map(cells => cells[2..].join(" | "))
 }
 

@@ -3,7 +3,7 @@ import extra/data_table
 import ../../share/answer_key { KeyLine }
 import ../../share/paper { Answer }
 import ../../src/statement { Line }
-import ./marks { KeyBubbles, QuestionName }
+import ./marks { AnswerChange, KeyBubbles, QuestionName }
 
 pub view LineTable(label: Str, lines: List<Line>, choice_count: Int) {
   live columns = [
@@ -24,7 +24,11 @@ pub view LineTable(label: Str, lines: List<Line>, choice_count: Int) {
       match field {
         "number" => <QuestionName number={line.number} topic={line.topic}/>
         "accepted" => <KeyBubbles line={line.after} choice_count={choice_count}/>
-        "given" => <strong>{line.answer?.letter() else "–"}</strong>
+        "given" => if line.answer == line.answer_before {
+          <strong>{line.answer?.letter() else "–"}</strong>
+        } else {
+          <AnswerChange was={line.answer_before} now={line.answer}/>
+        }
         "verdict" => <LineVerdict line={line}/>
         else => <LineMarks line={line}/>
       }
@@ -47,7 +51,8 @@ view LineVerdict(line: Line) {
 }
 
 view LineMarks(line: Line) {
-  (before, after) = (marks_under(line.before, line.answer), marks_under(line.after, line.answer))
+  (before, after) =
+    (marks_under(line.before, line.answer_before), marks_under(line.after, line.answer))
 
   if before == after {
     {after}

@@ -1,7 +1,7 @@
 // The small views that show choices, scores, grades and corrections.
 import ../../share/answer_key { Correction, KeyLine }
 import ../../share/grading { Grade, Outcome, Scale, Score }
-import ../../share/paper { Choice, first_choices }
+import ../../share/paper { Answer, Choice, answer_text, first_choices }
 
 pub fn marks_text(score: Score) -> Text { "{score.marks} / {score.out_of}" }
 
@@ -38,6 +38,10 @@ pub view Errata(corrections: List<Correction>, are_drafts: Bool = false) {
       <li><strong>{title}</strong><p>{correction.reason}</p></li>
     }
   </ul>
+}
+
+pub view AnswerChange(was: Answer, now: Answer) {
+  <span><del>{answer_text(was)}</del>" → "<strong>{answer_text(now)}</strong></span>
 }
 
 pub view KeyBubbles(line: KeyLine, choice_count: Int) {

@@ -7,7 +7,7 @@ import ../../src/access { PastMove }
 import ../../src/history { PastRelease }
 import ./exam_frame { ExamFrame }
 import ./layout { Empty }
-import ./marks { Errata }
+import ./marks { AnswerChange, Errata }
 import ./result_screen { StatementView }
 
 view ReleasesScreen(exam_id: Text) at "/exams/{exam_id}/releases" in ExamFrame {
@@ -44,6 +44,7 @@ view ReleaseCard(release: PastRelease) {
       <p>"Published by {release.chief} on {locale.date_time(release.published_at)}"</p>
     </hgroup>
     <Errata corrections={release.corrections}/>
+    if not release.amendments.is_empty() { <AmendedAnswers release={release}/> }
     <dl class="stats">
       <div><dt>"Results"</dt><dd>"{release.result_count}"</dd></div>
       <div><dt>"Mean"</dt><dd>"{release.mean}%"</dd></div>
@@ -55,13 +56,36 @@ view ReleaseCard(release: PastRelease) {
   </article>
 }
 
+view AmendedAnswers(release: PastRelease) {
+  live columns = [
+    data_table.column("name", "Candidate"),
+    data_table.column("amendment.question", "Question"),
+    data_table.column("change", "Amended answer", has_data: false),
+    data_table.column("amendment.reason", "Reason", sortable: false, cell_class: "reason"),
+  ]
+  live table = data_table.table(release.amendments, it => it.code(), @columns)
+
+  <data_table.Table table={@table} label="Amendments in release {release.number}">
+    view cell(change, field) {
+      match field {
+        "name" => <div class="person">
+          "{change.name} "<small class="muted">{change.email}</small>
+        </div>
+        "change" => <AnswerChange was={change.was} now={change.amendment.answer}/>
+        else => "{@table.cell_text(change, field)}"
+      }
+    }
+  </data_table.Table>
+  <data_table.Footer table={@table}/>
+}
+
 view MovedResults(moves: List<PastMove>) {
   live columns = [
     data_table.column("moved_at", "Moved", sortable: false),
     data_table.column("old_address", "From", sortable: false),
     data_table.column("details.new_address", "To", sortable: false),
     data_table.column("details.grade.name", "Grade then", sortable: false),
-    data_table.column("details.reason", "Reason", sortable: false, cell_class: "move-reason"),
+    data_table.column("details.reason", "Reason", sortable: false, cell_class: "reason"),
   ]
   live table = data_table.table(moves, move => move.id, @columns)
 

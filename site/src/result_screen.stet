@@ -3,6 +3,7 @@ import icons { Icon }
 import locale
 import widgets/tabs
 import ../../share/grading { Outcome, Scale }
+import ../../share/paper { answer_text }
 import ../../src/results
 import ../../src/statement { Breakdown, Statement }
 import ./layout { Shell }
@@ -46,13 +47,16 @@ pub view StatementView(shown: Statement) {
       <p class="alert warning">"This result has been replaced by release {@latest.release}."</p>
     }
     <Verdict breakdown={@current} scale={shown.scale}/>
-    if not @current.corrections.is_empty() {
+    if has_news(@current) {
       <section class="stack changed">
         <h2>"What changed"</h2>
         <Errata corrections={@current.corrections}/>
+        <OwnAmendments breakdown={@current}/>
         <LineTable
           label="Corrected questions"
-          lines={@current.lines.filter(line => line.before != line.after)}
+          lines={@current.lines.filter(
+            line => line.before != line.after or line.answer_before != line.answer
+          )}
           choice_count={shown.choice_count}
         />
       </section>
@@ -62,6 +66,25 @@ pub view StatementView(shown: Statement) {
       <LineTable label="Every question" lines={@current.lines} choice_count={shown.choice_count}/>
     </section>
   </tabs.Panel>
+}
+
+fn has_news(breakdown: Breakdown) -> Bool {
+  not (breakdown.corrections.is_empty() and breakdown.amendments.is_empty())
+}
+
+view OwnAmendments(breakdown: Breakdown) {
+  if breakdown.amendments.is_empty() { return }
+  <ul class="errata">
+    for made in breakdown.amendments key made.question {
+      was = answer_text(breakdown.lines[made.question - 1].answer_before)
+      <li>
+        <strong>
+          "Question {made.question}: your answer was amended from {was} to {answer_text(made.answer)}"
+        </strong>
+        <p>{made.reason}</p>
+      </li>
+    }
+  </ul>
 }
 
 view Verdict(breakdown: Breakdown, scale: Scale) {
@@ -76,7 +99,7 @@ view Verdict(breakdown: Breakdown, scale: Scale) {
           "{@outcome.score.marks} of {@outcome.score.out_of.with_noun("mark", "marks")}"
         </small>
       </h2>
-      if not breakdown.corrections.is_empty() { <p class="story">{story(breakdown)}</p> }
+      if has_news(breakdown) { <p class="story">{story(breakdown)}</p> }
       <small class="muted">"Published {locale.date_time(breakdown.published_at)}"</small>
     </div>
     <Boundaries scale={scale} reached={@outcome.grade}/>
