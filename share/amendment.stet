@@ -1,7 +1,7 @@
 // How amendments change a candidate's answers.
 import fields
 import json { Json }
-import ./answer_key { Reason }
+import ./answer_key { Correction, Reason }
 import ./paper { Answer, answer_text }
 
 // It sets one answer on one sheet. Questions are numbered from 1, as they are on the paper.
@@ -30,6 +30,10 @@ pub SheetAmendment is fields.Fields
 pub fn code_for(sheet_id: Str, question: Int) -> Text { "{question}.{sheet_id}" }
 
 pub fn SheetAmendment.code(self) -> Text { code_for(@sheet_id, @amendment.question) }
+
+pub fn codes_of(corrections: [Correction], amendments: [SheetAmendment]) -> List<Text> {
+  corrections.map(it => it.code()) + amendments.map(it => it.code())
+}
 
 pub fn SheetAmendment.title(self) -> Text {
   "{@name}, question {@amendment.question}: {answer_text(@was)} to {answer_text(@amendment.answer)}"

@@ -14,6 +14,7 @@ dialog.roomy { width: 38rem }
 .cards h2 a::after { content: ""; position: absolute; inset: 0 }
 .stack.tight { gap: .5rem }
 .stack.roomy { gap: 1.5rem }
+.row-buttons { display: inline-flex; gap: .4rem; align-items: center }
 .fitted { width: auto }
 .letters { font-family: ui-monospace, Menlo, Consolas, monospace; letter-spacing: .06em }
 .with-aside { display: grid; grid-template-columns: minmax(0, 1fr); gap: 1.5rem; align-items: start }

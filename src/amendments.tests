@@ -1,6 +1,6 @@
 import tasks
 import test_tabs { css }
-import server/scenarios { checkpoint, last_as_reply }
+import server/scenarios { checkpoint, last_as_reply, wait }
 import ./biology {
   Biology, accounts, mail_counts, standing, amending, drafted, released_biology, sheet_of,
 }
@@ -233,8 +233,64 @@ test "Releases lists each amendment, and Candidates has the amended answers" wit
 
     tab.click("Candidates")
     expect table_rows(tab) == [
-      "Ann | ann@example.com | ABCDA BCDCC | 8 / 10 | 80.0% | A",
-      "Bo | bo@example.com | CBCDA BCDCC | 7 / 10 | 70.0% | A (held)",
+      "Ann | ann@example.com | ABCDA BCDCC | 8 / 10 | 80.0% | A | Amend",
+      "Bo | bo@example.com | CBCDA BCDCC | 7 / 10 | 70.0% | A (held) | Amend",
     ]
+  })
+}
+
+test "an examiner drafts an amendment with no request, rewords it and withdraws it" with test_tabs {
+  play(() => {
+    Biology { exam, eve, .. } = released_biology()
+    tab = eve.open_tab("/exams/{exam.id}/candidates")
+    tab.click("Amend Bo's sheet")
+    tab.type("Question number", "2")
+    expect tab.is_disabled(css("dialog .changes button", text: "B"))
+    tab.click("Blank")
+
+    // An answer isn't carried over to another question.
+    tab.type("Question number", "3")
+    expect tab.is_disabled("Save draft")
+    tab.click("Blank")
+    tab.type("Reason", "It was rubbed out.")
+    tab.click("Save draft")
+
+    tab.click("Regrade")
+    tab.click("Reword Bo, question 3: C to blank")
+    tab.type("Reason", "A smudge.")
+    tab.click("Save")
+    expect tab.texts(css(".draft strong, .draft p, .draft small"))
+      == ["Bo, question 3: C to blank", "bo@example.com", "A smudge.", "eve"]
+    tab.click("Withdraw Bo, question 3: C to blank")
+    tab.click("Withdraw it")
+    expect tab.is_visible("No drafts")
+  })
+}
+
+test "the preview follows an amendment's tick, and only the ticked ones are published"
+    with test_tabs {
+  play(() => {
+    Biology { exam, eve, .. } = released_biology()
+    for (name, question) in [("Bo", 1), ("Ann", 9), ("Ann", 8)] {
+      eve.send(amending(exam, name, question, :d))
+    }
+
+    tab = exam.chief.open_tab("/exams/{exam.id}/regrade")
+    expect table_rows(tab).map(row => Text(row.cut('|').1 else "")) == [
+      " 8 / 10 80.0% A | 7 / 10 70.0% A (held) | Held",
+      " 7 / 10 70.0% B | 8 / 10 80.0% A | Goes up",
+    ]
+
+    tab.click("Bo, question 1: A to D")
+    tab.reload()
+    expect tab.texts(css(".person small")) == ["ann@example.com"]
+    tab.click("Publish release 2")
+    expect tab.has_text(css("dialog"), "go to 1 candidate together")
+    expect tab.texts(css("dialog .errata strong"))
+      == ["Ann, question 8: blank to D", "Ann, question 9: C to D"]
+    tab.set_network(each(:ok, :lost_reply(1)))
+    tab.click("Publish")
+    wait(45s)
+    expect tab.is_disabled("Publish release 3") and drafted(exam) == ["Bo, question 1: A to D"]
   })
 }

@@ -3,6 +3,7 @@ import calls { Edit, ExportCall, Seen }
 import test_tabs { BrowserTab, css }
 import time
 import server/scenarios { TestClient }
+import ../share/amendment { codes_of }
 import ../share/grading { Grade, Scale }
 import ./account { signed_in }
 import ./candidates { Entry }
@@ -67,8 +68,7 @@ pub fn drop_4(exam_id: Str) -> ExportCall<()> {
 // The call that publishes what the preview shows now.
 pub fn Quiz.publishing(self, left_out: List<Text> = []) -> ExportCall<()> {
   preview = @chief.send(Server.publishing.preview(@id, left_out))
-  codes = preview.regrade.corrections.map(it => it.code())
-    + preview.regrade.amendments.map(it => it.code())
+  codes = codes_of(preview.regrade.corrections, preview.regrade.amendments)
   Server.publishing.publish(@id, codes, Seen.of(preview.fingerprint))
 }
 

@@ -3,6 +3,8 @@ import test_tabs { BrowserTab }
 import server/scenarios
 import ../share/answer_key { Correction }
 import ./account { sign_in_by_form }
+import ./amendments
+import ./biology { Biology, amending, released_biology }
 import ./drafts
 import ./exams { Setup }
 import ./main { play }
@@ -108,5 +110,25 @@ test "an unsaved edit is erased by Cancel, and by signing out" {
     Form.reason.open(tab)
     expect tab.value("Reason") == "None of the choices is right."
     expect not tab.screen().contains("misprinted")
+  })
+}
+
+test "an amendment's unsaved reason is kept, and only for its own sheet" {
+  play(() => {
+    Biology { exam, eve, .. } = released_biology()
+    for name in ["Ann", "Bo"] { eve.send(amending(exam, name, 9, :a)) }
+    tab = eve.open_tab("/exams/{exam.id}/regrade")
+    tab.click("Reword Ann, question 9: C to A")
+    tab.type("Reason", "A smudge.")
+    tab.click("Questions")
+    tab.back()
+    for name in ["Bo", "Ann"] {
+      tab.click("Reword {name}, question 9: C to A")
+      tab.click("Save")
+    }
+
+    expect eve.send(Server.amendments.list(exam.id))
+        .map(it => Text(it.draft.change.amendment.reason))
+      == ["A smudge.", "A faint mark."]
   })
 }

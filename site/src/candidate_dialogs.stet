@@ -68,7 +68,7 @@ pub view EditCandidate(exam_id: Text, candidate: Listed, on.close) {
       />
       <small class="muted">
         if candidate.is_released {
-          "Their result is out, so the answers are fixed. Changing the address moves the result to it."
+          "Their result is out, so only an amendment can change an answer. Changing the address moves the result to it."
         } else {
           {answers_hint}
         }

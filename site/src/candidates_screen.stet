@@ -5,11 +5,12 @@ import extra/data_table { DataTable }
 import widgets/dialog
 import ../../src/account
 import ../../src/candidates { Listed }
+import ./amendment_dialog { AmendmentDialog }
 import ./candidate_dialogs { AddCandidate, EditCandidate, ImportCandidates }
 import ./exam_frame { ExamFrame }
 import ./marks { GradeBadge, marks_text }
 
-type OpenDialog = adding | importing | editing(id: Text)
+type OpenDialog = adding | importing | editing(id: Text) | amending(Listed)
 
 view CandidatesScreen(exam_id: Text) at "/exams/{exam_id}/candidates" in ExamFrame {
   live listed = await Server.candidates.list(exam_id)
@@ -32,19 +33,32 @@ view CandidatesScreen(exam_id: Text) at "/exams/{exam_id}/candidates" in ExamFra
     listed={@listed}
     is_chief={@me.role is :chief}
     on.edit={@opened = :editing(value)}
+    on.amend={@opened = :amending(value)}
   />
 
   match @opened {
     none => {}
     some(:adding) => <AddCandidate exam_id={exam_id} on.close={@opened = none}/>
     some(:importing) => <ImportCandidates exam_id={exam_id} on.close={@opened = none}/>
+    some(:amending(candidate)) => <AmendmentDialog
+      exam_id={exam_id}
+      sheet_id={candidate.id}
+      name={candidate.entry.name}
+      on.close={@opened = none}
+    />
     some(:editing(id)) => if @listed.first_where(it => it.id == id) is some(candidate) {
       <EditCandidate exam_id={exam_id} candidate={candidate} on.close={@opened = none}/>
     }
   }
 }
 
-view CandidateTable(exam_id: Text, listed: List<Listed>, is_chief: Bool, on.edit: Text) {
+view CandidateTable(
+  exam_id: Text,
+  listed: List<Listed>,
+  is_chief: Bool,
+  on.edit: Text,
+  on.amend: Listed,
+) {
   live released_count = listed.count(it => it.is_released)
   live columns = [
     data_table.column("entry.name", "Name"),
@@ -60,7 +74,7 @@ view CandidateTable(exam_id: Text, listed: List<Listed>, is_chief: Bool, on.edit
     data_table.column("outcome.score.marks", "Marks"),
     data_table.column("percent", "Percent"),
     data_table.column("outcome.grade.name", "Grade", sortable: false, filter: true),
-    data_table.actions_column("Actions"),
+    data_table.actions_column("Actions", width: 128),
   ]
   live table = data_table.table(
     listed,
@@ -93,15 +107,26 @@ view CandidateTable(exam_id: Text, listed: List<Listed>, is_chief: Bool, on.edit
         "outcome.score.marks" => "{marks_text(candidate.outcome.score)}"
         "percent" => "{candidate.percent}%"
         "outcome.grade.name" => <GradeBadge outcome={candidate.outcome}/>
-        "actions" => if is_chief or not candidate.is_released {
-          <button
-            class="ghost icon small"
-            aria-label="Edit {candidate.entry.name}"
-            on.click={on.edit(candidate.id)}
-          >
-            <Icon name={icons.pencil}/>
-          </button>
-        }
+        "actions" => <div class="row-buttons">
+          if candidate.is_released {
+            <button
+              class="small"
+              aria-label="Amend {candidate.entry.name}'s sheet"
+              on.click={on.amend(candidate)}
+            >
+              "Amend"
+            </button>
+          }
+          if is_chief or not candidate.is_released {
+            <button
+              class="ghost icon small"
+              aria-label="Edit {candidate.entry.name}"
+              on.click={on.edit(candidate.id)}
+            >
+              <Icon name={icons.pencil}/>
+            </button>
+          }
+        </div>
         else => "{@table.cell_text(candidate, field)}"
       }
     }

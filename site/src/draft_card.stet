@@ -1,20 +1,79 @@
-// One draft correction, which can be ticked, reworded or withdrawn.
+// One draft correction or amendment, which can be ticked, reworded or withdrawn.
 import calls
 import drafts as unsaved_edits
 import editing { Draft }
 import widgets/dialog
-import ../../share/answer_key { Correction }
+import ../../share/amendment { SheetAmendment }
+import ../../share/answer_key { Correction, Reason }
+import ../../src/amendments { ListedAmendment }
 import ../../src/drafts { ListedDraft }
 
-pub view DraftCard(exam_id: Text, listed: ListedDraft, is_ticked: Bool, on.tick: Bool) {
-  live correction = listed.draft.correction
-  live title = @correction.title()
+pub view CorrectionCard(exam_id: Text, listed: ListedDraft, is_ticked: Bool, on.tick: Bool) {
   live decision = calls.deciding_on(listed.draft)
+
+  <DraftCard
+    exam_id={exam_id}
+    proposal={:correction(listed.draft.correction)}
+    author={listed.author}
+    may_change={listed.may_change}
+    is_ticked={is_ticked}
+    on.tick={on.tick(value)}
+    on.withdraw={await Server.drafts.withdraw(exam_id, @decision.seen)}
+  />
+}
+
+pub view AmendmentCard(exam_id: Text, listed: ListedAmendment, is_ticked: Bool, on.tick: Bool) {
+  live decision = calls.deciding_on(listed.draft)
+
+  <DraftCard
+    exam_id={exam_id}
+    proposal={:amendment(listed.draft.change)}
+    author={listed.author}
+    may_change={listed.may_change}
+    is_ticked={is_ticked}
+    on.tick={on.tick(value)}
+    on.withdraw={await Server.amendments.withdraw(exam_id, @decision.seen)}
+  />
+}
+
+type Proposal = correction(Correction) | amendment(SheetAmendment)
+
+fn Proposal.code(self) -> Text {
+  match self {
+    :correction(it) => it.code()
+    :amendment(it) => it.code()
+  }
+}
+
+fn Proposal.title(self) -> Text {
+  match self {
+    :correction(it) => it.title()
+    :amendment(it) => it.title()
+  }
+}
+
+fn Proposal.reason(self) -> Reason {
+  match self {
+    :correction(it) => it.reason
+    :amendment(it) => it.amendment.reason
+  }
+}
+
+view DraftCard(
+  exam_id: Text,
+  proposal: Proposal,
+  author: Text,
+  may_change: Bool,
+  is_ticked: Bool,
+  on.tick: Bool,
+  on.withdraw,
+) {
+  live title = proposal.title()
   var is_rewording = false
 
   fn withdraw() {
     if await dialog.confirm("Withdraw “{@title}”?", accept: "Withdraw it", is_destructive: true) {
-      await Server.drafts.withdraw(exam_id, @decision.seen)
+      await on.withdraw()
     }
   }
 
@@ -23,13 +82,15 @@ pub view DraftCard(exam_id: Text, listed: ListedDraft, is_ticked: Bool, on.tick:
       <input type="checkbox" checked={is_ticked} on.change={on.tick(checked)}/>
       <strong>{@title}</strong>
     </label>
+    // Two candidates may have the same name.
+    if proposal is :amendment(change) { <small class="muted">{change.email}</small> }
     if @is_rewording {
-      <ReasonForm exam_id={exam_id} correction={@correction} on.close={@is_rewording = false}/>
+      <ReasonForm exam_id={exam_id} proposal={proposal} on.close={@is_rewording = false}/>
     } else {
-      <p>{@correction.reason}</p>
+      <p>{proposal.reason()}</p>
       <div class="row">
-        <small class="muted">{listed.author}</small>
-        if listed.may_change {
+        <small class="muted">{author}</small>
+        if may_change {
           <button
             class="link small end"
             aria-label="Reword {@title}"
@@ -46,19 +107,23 @@ pub view DraftCard(exam_id: Text, listed: ListedDraft, is_ticked: Bool, on.tick:
   </div>
 }
 
-view ReasonForm(exam_id: Text, correction: Correction, on.close) {
-  var draft = Draft.of(correction.reason)
+view ReasonForm(exam_id: Text, proposal: Proposal, on.close) {
+  var draft = Draft.of(proposal.reason())
 
   <form
     edits={edit @draft}
-    key={correction.code()}
+    key={proposal.code()}
     on.submit={
-      await Server.drafts.reword(exam_id, correction.code(), form)
+      match proposal {
+        :correction(it) => await Server.drafts.reword(exam_id, it.code(), form)
+        :amendment(it) =>
+          await Server.amendments.reword(exam_id, it.sheet_id, it.amendment.question, form)
+      }
       on.close()
     }
   >
     <div><textarea aria-label="Reason" value={edit @draft} required autofocus></textarea></div>
-    <unsaved_edits.Autosave name="reason {correction.code()}"/>
+    <unsaved_edits.Autosave name="reason {proposal.code()}"/>
     <footer>
       <button
         type="button"

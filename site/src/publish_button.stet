@@ -3,6 +3,7 @@ import calls { Seen }
 import icons { Icon }
 import widgets/dialog
 import widgets/toasts
+import ../../share/amendment { SheetAmendment, codes_of }
 import ../../src/publishing { Preview }
 import ./marks { Errata }
 import ./preview { Figures }
@@ -26,13 +27,13 @@ pub view PublishButton(exam_id: Text, preview: Preview, is_ready: Bool) {
 view LastLook(exam_id: Text, preview: Preview, on.close) {
   live planned = preview.regrade
   live audience = if @planned.corrections.is_empty() {
-    @planned.first_result_count
+    @planned.first_result_count + Set.of(@planned.amendments.map(it => it.sheet_id)).size
   } else {
     @planned.moves.size
   }
 
   fn publish() {
-    codes = @planned.corrections.map(it => it.code())
+    codes = codes_of(@planned.corrections, @planned.amendments)
 
     // allow(unchecked-edit): This preview is a copy, which no refresh changes.
     await Server.publishing.publish(exam_id, codes, Seen.of(preview.fingerprint))
@@ -46,13 +47,14 @@ view LastLook(exam_id: Text, preview: Preview, on.close) {
       <p>
         "The key and the results go to {@audience.with_noun("candidate", "candidates")} together. This can't be undone."
         if @planned.release == 1 {
-          " From then on, the boundaries and the answers are fixed, and only a correction can change the key."
+          " From then on, the boundaries are fixed. Only a correction can change the key, and only an amendment an answer."
         }
       </p>
-      if @planned.corrections.is_empty() {
+      if @planned.corrections.is_empty() and @planned.amendments.is_empty() {
         <p>"It has no corrections."</p>
       } else {
         <Errata corrections={@planned.corrections} are_drafts={true}/>
+        <AmendmentList changes={@planned.amendments}/>
         <Figures planned={@planned}/>
       }
       <footer>
@@ -61,4 +63,13 @@ view LastLook(exam_id: Text, preview: Preview, on.close) {
       </footer>
     </form>
   </dialog.AlertDialog>
+}
+
+view AmendmentList(changes: List<SheetAmendment>) {
+  if changes.is_empty() { return }
+  <ul class="errata">
+    for change in changes key change.code() {
+      <li><strong>{change.title()}</strong><p>{change.amendment.reason}</p></li>
+    }
+  </ul>
 }

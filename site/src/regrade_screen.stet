@@ -1,8 +1,10 @@
 // The desk itself: tick some drafts, see whose grades would move, and publish.
+import ../../share/amendment { codes_of }
 import ../../src/account
+import ../../src/amendments
 import ../../src/drafts
 import ../../src/publishing
-import ./draft_card { DraftCard }
+import ./draft_card { AmendmentCard, CorrectionCard }
 import ./exam_frame { ExamFrame }
 import ./layout { Empty }
 import ./preview { Figures, GradeChart, MoveTable }
@@ -16,33 +18,45 @@ view RegradeScreen(
 ) at "/exams/{exam_id}/regrade" in ExamFrame {
   live me = await Server.account.me()
   live listed = await Server.drafts.list(exam_id)
+  live to_amend = await Server.amendments.list(exam_id)
   live preview = await Server.publishing.preview(exam_id, codes_in(@without))
-  live codes = @listed.map(it => it.draft.correction.code())
-  live ticked = @codes.filter(code => not codes_in(@without).has(code))
-  live is_previewed = @ticked == @preview.regrade.corrections.map(it => it.code())
+  live codes =
+    codes_of(@listed.map(it => it.draft.correction), @to_amend.map(it => it.draft.change))
+  live left_out = codes_in(@without)
+  live ticked = @codes.filter(code => not @left_out.has(code))
+  live is_previewed = @ticked == codes_of(@preview.regrade.corrections, @preview.regrade.amendments)
 
   fn tick(code: Str, is_ticked: Bool) {
     @without =
-      @codes.filter(it => if it == code { not is_ticked } else { not @ticked.has(it) }).join("-")
+      @codes.filter(it => if it == code { not is_ticked } else { @left_out.has(it) }).join("-")
   }
 
   <div class="with-aside aside-first">
     <section class="card stack">
       <hgroup>
-        <h2>"Draft corrections"</h2>
+        <h2>"Drafts"</h2>
         <p>"Tick the ones to try together. Candidates can't see these."</p>
       </hgroup>
-      if @listed.is_empty() {
+      if @codes.is_empty() {
         <Empty title="No drafts">
           "Start from " <a href="/exams/{exam_id}/questions">"the questions"</a> "."
         </Empty>
       }
       for item in @listed key item.draft.correction.code() {
         code = item.draft.correction.code()
-        <DraftCard
+        <CorrectionCard
           exam_id={exam_id}
           listed={item}
-          is_ticked={@ticked.has(code)}
+          is_ticked={not @left_out.has(code)}
+          on.tick={tick(code, value)}
+        />
+      }
+      for item in @to_amend key item.draft.change.code() {
+        code = item.draft.change.code()
+        <AmendmentCard
+          exam_id={exam_id}
+          listed={item}
+          is_ticked={not @left_out.has(code)}
           on.tick={tick(code, value)}
         />
       }
@@ -50,7 +64,7 @@ view RegradeScreen(
       if @me.role is :chief {
         <PublishButton exam_id={exam_id} preview={@preview} is_ready={@is_previewed}/>
       } else {
-        <small class="muted">"A chief examiner publishes the corrections."</small>
+        <small class="muted">"A chief examiner publishes the drafts."</small>
       }
     </section>
     <div class="stack roomy">
