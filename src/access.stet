@@ -9,8 +9,8 @@ import ../share/amendment { Amendment, SheetAmendment }
 import ../share/answer_key { Correction }
 import ../share/paper { Answer }
 import ../share/roles { Role }
-import ./records { Exam, MoveDetails, Sheet }
-import ./state { MoveKey, State, sheet_in }
+import ./records { Exam, MoveDetails, Request, Sheet }
+import ./state { MoveKey, RequestKey, State, sheet_in }
 
 pub fn check_is_chief(tx: Tx, deed: Str) {
   if tx.role < Role.chief.rank { fail calls.forbidden("Only a chief examiner can {deed}.") }
@@ -89,10 +89,40 @@ pub fn own_sitting(db: State, user: User, exam_id: Str) -> Sitting? {
   Sitting { exam_id, exam: try db.exams.get(exam_id), sheet }
 }
 
-pub fn open_own(db: State, user: User, stored: Private<Sheet>) -> Sheet? {
+pub fn open_own<T: Copy + Owned>(db: State, user: User, stored: Private<T>) -> T? {
   claim (result is not none) == (db.profiles.row(user.id)?.email == stored.owner)
 
   stored.read(private_rows.read_as(email_of(db, user.id)))
+}
+
+// Whether the user's address made this request, and has its sheet now.
+pub spec fn may_follow(db: State, user: User, key: RequestKey, request: Request) -> Bool {
+  owns(db, user, (key.0, key.1))
+    and db.requests.row(key)?.owner == db.profiles.row(user.id)?.email
+    and state.request_in(db.requests.row(key)) == request
+}
+
+// The oldest comes first.
+pub fn own_requests(db: State, user: User, exam_id: Str) -> List<(RequestKey, Request)> {
+  claim every it: (RequestKey, Request) {
+    result.has(it) == (it.0.0 == exam_id and may_follow(db, user, it.0, it.1))
+  }
+
+  claim result.strictly_sorted((a, b) => a.0 < b.0)
+
+  (sheet_key, _) =
+    db.sheets.find(it => it.email_and_exam, (email_of(db, user.id), exam_id)) else return []
+  rows = db.requests.all().under(sheet_key).to_list()
+  rows.filter_map(((key, stored)) => (key, try open_own(db, user, stored)))
+}
+
+// An exam and the caller's released sheet for it, with the id that a request is filed under.
+pub fn sheet_to_ask_about(db: State, user: User, tx: Tx, exam_id: Str) -> (Exam, Candidate)? {
+  require user.id == tx.user_id  // The store's rules know who is calling from `tx`.
+
+  Sitting { exam, sheet, .. } = try own_sitting(db, user, exam_id)
+  (key, stored) = try db.sheets.find(it => it.email_and_exam, (email_of(db, user.id), exam_id))
+  (exam, Candidate { id: key.1, email: stored.owner, sheet })
 }
 
 // All that someone is told of a result that was moved from their address. It may not be theirs.

@@ -10,7 +10,8 @@ import ./candidates
 import ./exams
 import ./people { invited }
 import ./quiz { Quiz, entry_for, quiz_details }
-import ./records { Details }
+import ./records { Details, RequestState }
+import ./requests
 import ./results
 import ./statement { Breakdown }
 
@@ -63,4 +64,9 @@ pub fn standing(outcome: Outcome) -> Text {
 pub fn mail_counts(since: Checkpoint) -> List<Int> {
   wait(1m)
   ["ann", "bo"].map(name => since.outgoing_calls("MAIL {name}@example.com").size)
+}
+
+// The states of a candidate's requests, as they see them.
+pub fn states(exam: Quiz, candidate: TestClient) -> List<RequestState> {
+  candidate.send(Server.requests.mine(exam.id)).map(it => it.state)
 }

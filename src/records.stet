@@ -1,9 +1,10 @@
 // The rows that the server saves about exams.
+import json { Json }
 import time
 import server/private_rows { Private }
 import server/store
 import ../share/amendment { Amendment, amended }
-import ../share/answer_key { Change, Correction, Key, KeyLine, makes }
+import ../share/answer_key { Change, Correction, Key, KeyLine, Reason, makes }
 import ../share/grading { Grade, Outcome, Scale }
 import ../share/paper { Answer, Paper, answer_text }
 import ./plain_marking { answers_given, is_key, is_published }
@@ -129,6 +130,14 @@ pub fn Sheet.outcome_under(
 ) -> Outcome {
   grading.outcome(scale, grading.score(key, amended(@answers(), amendments)), @released_grade())
 }
+
+pub type RequestState = open | amended | declined(Reason) | question_dropped | lapsed
+
+// A request to recheck one answer. `claimed` is what the candidate says that they marked. They're
+// sent all of this, so it has no id, which would count the server's changes and hint at drafts.
+pub data Request { question: Int, claimed: Answer, asked_at: Moment, state: RequestState }
+
+pub Request is Json
 
 pub type MoveReason = Text where not it.is_blank() and it.char_count() <= 500
 

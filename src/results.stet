@@ -1,4 +1,4 @@
-// A candidate's own results. These are the only queries about exams that a candidate can call.
+// A candidate's own results. Only these and requests.stet's exports tell a candidate about an exam.
 import calls
 import server/backend { User }
 import ../share/grading { Outcome }
@@ -44,6 +44,8 @@ fn summary(sitting: Sitting) -> OwnResult? {
 }
 
 // The refusal is the same whether the exam is unreleased, is someone else's or doesn't exist.
+pub const no_result = "You have no result for that exam."
+
 export query one(user: User, db: State, exam_id: Text) -> Statement {
   claim succeeds == any it: Sitting { it.exam_id == exam_id and may_see(db, user, it) }
 
@@ -56,7 +58,7 @@ export query one(user: User, db: State, exam_id: Text) -> Statement {
     }
   }
 
-  own_statement(db, user, exam_id) else fail calls.not_found("You have no result for that exam.")
+  own_statement(db, user, exam_id) else fail calls.not_found(no_result)
 }
 
 fn own_statement(db: State, user: User, exam_id: Str) -> Statement? {

@@ -14,7 +14,7 @@ fn keeps_addresses(before: State, after: State) -> Bool {
 
 fn leaves_exams_alone(before: State, after: State) -> Bool {
   // A new table won't compile until it's listed here.
-  State { exams, sheets, drafts, amendments, moves, profiles: _ } = after
+  State { exams, sheets, drafts, amendments, moves, profiles: _, requests: _ } = after
   exams.all_changes(before.exams, (_, _, _) => false)
     and sheets.all_changes(before.sheets, (_, _, _) => false)
     and drafts.all_changes(before.drafts, (_, _, _) => false)
@@ -24,7 +24,7 @@ fn leaves_exams_alone(before: State, after: State) -> Bool {
 
 fn leaves_own_exams_alone(before: State, after: State, user_id: Str) -> Bool {
   email = before.profiles.get(user_id)?.email else return true
-  State { exams, sheets, drafts, amendments, moves, profiles: _ } = after
+  State { exams, sheets, drafts, amendments, moves, requests, profiles: _ } = after
   exams.all_changes(
     before.exams,
     (id, earlier, _) => earlier is none or not before.has_sat(email, id),
@@ -33,6 +33,10 @@ fn leaves_own_exams_alone(before: State, after: State, user_id: Str) -> Bool {
     and drafts.all_changes(before.drafts, (key, _, _) => not before.has_sat(email, key.0))
     and amendments.all_changes(before.amendments, (key, _, _) => not before.has_sat(email, key.0))
     and moves.all_changes(before.moves, (key, _, _) => not before.has_sat(email, key.1))
+    and requests.all_changes(
+      before.requests,
+      (key, earlier, _) => earlier is none or not before.has_sat(email, key.0),
+    )
 }
 
 fn changes_only_own_drafts(before: State, after: State, user_id: Str) -> Bool {
@@ -86,6 +90,28 @@ fn is_what_happened(before: State, after: State, key: MoveKey, details: MoveDeta
     and look_inside(earlier)?.name == details.old_name
     and look_inside(later)?.name == details.new_name
     and look_inside(earlier)?.released_grade() == details.grade
+}
+
+fn adds_only_own_requests(before: State, after: State, user_id: Str, now: Moment) -> Bool {
+  after.requests.all_changes(before.requests, ((exam_id, sheet_id, _), earlier, later) => {
+    if earlier is not none { return true }
+    request = look_inside(later) else return true
+    (address, stored) =
+      (before.profiles.get(user_id)?.email, before.sheets.get((exam_id, sheet_id)))
+    later?.owner == address
+      and stored?.owner == address
+      and result_count(look_inside(stored)) > 0
+      and request.asked_at == now
+      and request.state is :open
+  })
+}
+
+fn only_closes_requests(before: State, after: State, is_chief: Bool) -> Bool {
+  after.requests.all_changes(before.requests, (_, earlier, later) => {
+    asked = look_inside(earlier) else return true
+    closed = look_inside(later) else return false
+    is_chief and later?.owner == earlier?.owner and asked == Request { ..closed, state: :open }
+  })
 }
 
 fn lowers_no_grade(before: State, after: State) -> Bool {
@@ -201,6 +227,8 @@ pub spec fn is_drafted(drafts: Drafts, exam_id: Text, correction: Correction) ->
 }
 
 pub spec fn sheet_in(stored: Private<Sheet>?) -> Sheet? { look_inside(stored) }
+
+pub spec fn request_in(stored: Private<Request>?) -> Request? { look_inside(stored) }
 
 // Whether each sheet that was added, edited or removed is this exam's, and has no result.
 pub spec fn edits_only_unreleased(before: Sheets, after: Sheets, exam_id: Text) -> Bool {

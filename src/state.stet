@@ -9,7 +9,7 @@ import ../share/amendment { Amendment }
 import ../share/answer_key { Correction }
 import ../share/roles { Role }
 import ./plain_marking { has_question_left, is_in_step }
-import ./records { Exam, MoveDetails, PersonName, Sheet, SheetMove }
+import ./records { Exam, MoveDetails, PersonName, Request, Sheet, SheetMove }
 import ./release_rules { release_count, result_count }
 
 // `email` is the confirmed address that they sign in with, in lower case.
@@ -43,6 +43,19 @@ pub type AnswerId = (Text, Text, Int)
 
 pub type Amendments = store.Table<AnswerId, Private<Amendment>>
 
+// An exam, a sheet's id and the request's own, which sorts after those of earlier requests.
+pub type RequestKey = (Text, Text, Text)
+
+pub data RequestIndexes { open_in_exam: store.Index<Text> }
+
+pub RequestIndexes is store.Indexes<RequestKey, Private<Request>> {
+  fn add_keys(edit self, key: RequestKey, request: Private<Request>) {
+    if request.read_for_index(@open_in_exam).state is :open { @open_in_exam.add(key.0) }
+  }
+}
+
+pub type Requests = store.Table<RequestKey, Private<Request>, store.InMemory, RequestIndexes>
+
 pub type State {
   pub profiles: store.Table<Text, Profile> = store.Table(),  // by account id
   pub exams: store.Table<Text, Exam> = store.Table(),
@@ -58,6 +71,9 @@ pub type State {
 
   // A row has each time that its sheet left its address, with the oldest first.
   pub moves: store.Table<MoveKey, List<SheetMove>, store.InMemory, MoveIndexes> = store.Table(),
+
+  // A request's owner is the address that made it, wherever its sheet goes.
+  pub requests: Requests = store.Table(),
 }
 
 pub State is store.Tables
@@ -138,6 +154,18 @@ pub State is saved_state.Stored {
       adds_only_true_moves(before, after, tx.user_id, tx.now),
     )
     proved require kept_moves
+
+    by_candidate = tx.keeps_rule(
+      "only the address that has a result requests a recheck of it",
+      adds_only_own_requests(before, after, tx.user_id, tx.now),
+    )
+    proved require by_candidate
+
+    kept_requests = tx.keeps_rule(
+      "a request only changes when a chief closes it",
+      only_closes_requests(before, after, is_chief),
+    )
+    proved require kept_requests
 
     kept_grades = tx.keeps_rule("a released grade is never lowered", lowers_no_grade(before, after))
     proved require kept_grades

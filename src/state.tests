@@ -453,3 +453,65 @@ test "an amended sheet is marked by its new answers, and keeps its grade" {
     db => release_amended(edit db, erased, nothing, three_grades[2]),
   ) == "a released grade is never lowered"
 }
+
+// ## Requests
+
+const anns_request: RequestKey = ("quiz", "1", "1")
+
+fn open_request() -> Request {
+  Request { question: 2, claimed: :b, asked_at: Moment.epoch(), state: :open }
+}
+
+fn put_request(edit db: State, request: Request, address: Str = "ann@example.com") {
+  db.requests.put(anns_request, Private(address, request))
+}
+
+fn with_request(take db: State, request: Request) -> State {
+  put_request(edit db, request)
+  db
+}
+
+// The caller's account is given Ann's address.
+fn as_ann(take db: State) -> State {
+  db.profiles.put("bo", Profile("Bo", "ann@example.com"))
+  db
+}
+
+test "only the address that has a result requests a recheck of it" {
+  var before = as_ann(released()), request = open_request(), address = "ann@example.com"
+  role = each(Role.candidate, Role.chief)
+  expect broken_rule(before, role, db => put_request(edit db, request)) is none
+
+  match each(0..6) {
+    0 => before = released()
+    1 => before = as_ann(unreleased())
+    2 => address = "bo@example.com"
+    3 => (before, address) = (released(), "bo@example.com")
+    4 => request.asked_at += 1s
+    else => request.state = :amended
+  }
+
+  expect broken_rule(before, role, db => put_request(edit db, request, address))
+    == "only the address that has a result requests a recheck of it"
+}
+
+test "a request only changes when a chief closes it" {
+  rule = "a request only changes when a chief closes it"
+  (asked, declined) = (
+    with_request(released(), open_request()),
+    Request { ..open_request(), state: :declined("No.") },
+  )
+  expect broken_rule(asked, :chief, db => put_request(edit db, declined)) is none
+  expect broken_rule(asked, :examiner, db => put_request(edit db, declined)) == rule
+  expect broken_rule(asked, :chief, db => put_request(edit db, Request { ..declined, claimed: :a }))
+    == rule
+  expect broken_rule(asked, :chief, db => put_request(edit db, declined, "cy@example.com")) == rule
+  expect broken_rule(asked, :chief, db => db.requests.remove(anns_request)) == rule
+  expect broken_rule(
+    with_request(released(), declined),
+    :chief,
+    db => put_request(edit db, open_request()),
+  ) == rule
+  expect broken_rule(as_ann(asked), :chief, db => put_request(edit db, declined))
+    == "nobody examines an exam that they sat"
+}
