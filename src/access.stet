@@ -260,6 +260,25 @@ pub fn Desk.moves(self, db: State) -> List<PastMove> {
   past.sorted_by(move => move.id)
 }
 
+pub data Recheck { id: Text, sheet_id: Text, address: Text, request: Request }
+
+pub fn Desk.recheck(self, db: State, sheet_id: Str, id: Str) -> Recheck {
+  stored =
+    db.requests.get((@exam_id, sheet_id, id)) else fail calls.not_found("There's no such request.")
+  Recheck { id, sheet_id, address: stored.owner, request: @open((@exam_id, sheet_id), stored) }
+}
+
+// Every request about one sheet, from any address that it has had.
+pub fn Desk.rechecks(self, db: State, sheet_id: Str) -> List<Recheck> {
+  rows = db.requests.all().under((@exam_id, sheet_id)).to_list()
+  rows.map(((key, stored)) => Recheck {
+    id: key.2,
+    sheet_id,
+    address: stored.owner,
+    request: @open((key.0, key.1), stored),
+  })
+}
+
 pub data Drafted { correction: Correction, author_id: Text }
 
 // They're in the order of their questions.

@@ -9,6 +9,7 @@ import ./exams
 import ./main { play }
 import ./people { invited }
 import ./quiz { accept_2c, drop_4, empty_quiz, entry_for, released_quiz, sat_quiz }
+import ./requests
 
 // This fails if a user can see or change what's another's, or use what's only for staff. It finds
 // each export by itself.
@@ -118,6 +119,7 @@ fn set_up_users(name: Str) -> Customer {
   exam.publish()
   admin.send(accept_2c(exam.id))
   admin.send(amending(exam, name, 1, :b))
+  user.send(Server.requests.add(exam.id, 3, :a))
 
   // They've also had a result withdrawn.
   mixed_up = empty_quiz()
@@ -133,12 +135,12 @@ fn set_up_users(name: Str) -> Customer {
     staff_only: [
       "/_calls/amendments/*", "/_calls/candidates/*", "/_calls/drafts/*", "/_calls/exams/*",
       "/_calls/history/*", "/_calls/people/*", "/_calls/publishing/*", "/_calls/questions/*",
-      "/_calls/spreadsheets/*",
+      "/_calls/rechecks/*", "/_calls/spreadsheets/*",
     ],
     refused: [
       (signed_out, "/_calls/account/me"),
       (copy clerk, only_for_chiefs),
-      (clerk, "/_calls/publishing/publish /_calls/exams/delete"),
+      (clerk, "/_calls/publishing/publish /_calls/exams/delete /_calls/rechecks/decline"),
     ],
     leavers: [(leaver, admin.new_call(Server.people.set_disabled(leaver_id, true)))],
   }

@@ -10,6 +10,7 @@ import ./candidates
 import ./exams
 import ./people { invited }
 import ./quiz { Quiz, entry_for, quiz_details }
+import ./rechecks
 import ./records { Details, RequestState }
 import ./requests
 import ./results
@@ -69,4 +70,10 @@ pub fn mail_counts(since: Checkpoint) -> List<Int> {
 // The states of a candidate's requests, as they see them.
 pub fn states(exam: Quiz, candidate: TestClient) -> List<RequestState> {
   candidate.send(Server.requests.mine(exam.id)).map(it => it.state)
+}
+
+// The call that declines the request at the top of the examiners' list.
+pub fn declining(exam: Quiz) -> ExportCall<()> {
+  first = exam.chief.send(Server.rechecks.list(exam.id))[0].recheck
+  Server.rechecks.decline(exam.id, first.sheet_id, first.id, "The sheet clearly shows C.")
 }

@@ -18,6 +18,7 @@ pub data Overview {
   question_count: Int,
   candidate_count: Int,
   draft_count: Int,
+  open_request_count: Int,
   release_count: Int,
 }
 
@@ -28,6 +29,7 @@ fn Overview.new(db: State, desk: Desk) -> Overview {
     question_count: desk.exam.paper.questions.size,
     candidate_count: db.sheets.count_under(desk.exam_id),
     draft_count: db.drafts.count_under(desk.exam_id) + db.amendments.count_under(desk.exam_id),
+    open_request_count: db.requests.count_by(it => it.open_in_exam, desk.exam_id),
     release_count: desk.exam.releases.size,
   }
 }

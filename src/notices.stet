@@ -14,6 +14,7 @@ import ./state { MoveKey, database }
 pub table Update | news: Str {
   corrected      | "The answer key has been corrected"
   amended        | "Your answer sheet has been amended"
+  declined       | "A recheck that you requested has been declined"
 }
 
 pub data Notice {

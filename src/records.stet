@@ -93,7 +93,7 @@ pub data Sheet { name: PersonName, original_answers: List<Answer>, results: List
 pub Sheet is store.Row { original_answers as "answers" }
 
 // The answers as they stood when the sheet had this many results.
-pub fn Sheet.answers_after(self, result_count: Int) -> List<Answer> {
+pub fn Sheet.answers_after(self, result_count: Size) -> List<Answer> {
   claim result == answers_given(@original_answers, @results[..result_count])
 
   var answers = @original_answers

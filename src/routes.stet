@@ -12,6 +12,7 @@ import ./notices
 import ./people
 import ./publishing
 import ./questions
+import ./rechecks
 import ./requests
 import ./reset
 import ./results
@@ -36,6 +37,7 @@ pub fn add(edit router: backend.Router) {
   people.add_routes(edit router)
   publishing.add_routes(edit router)
   questions.add_routes(edit router)
+  rechecks.add_routes(edit router)
   requests.add_routes(edit router)
   reset.add_routes(edit router)
   results.add_routes(edit router)

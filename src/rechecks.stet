@@ -1,0 +1,64 @@
+// What examiners do with requests for a recheck.
+import calls
+import fields
+import server/backend { Staff, Tx }
+import server/private_rows { Private }
+import ../share/answer_key { Reason }
+import ../share/paper { Answer }
+import ./access { Recheck }
+import ./notices { Notice }
+import ./records { Request }
+import ./state { State }
+
+pub data ListedRecheck { recheck: Recheck, name: Text, present: Answer, has_draft: Bool }
+
+pub ListedRecheck is fields.Fields
+
+// The open ones come first and then the rest, each with the oldest first.
+export query list(staff: Staff, db: State, exam_id: Text) -> List<ListedRecheck> {
+  desk = access.desk(db, staff, exam_id)
+  listed = desk.candidates(db).flat_map(candidate => {
+    answers = candidate.sheet.answers()
+    desk.rechecks(db, candidate.id).map(recheck => ListedRecheck {
+      recheck,
+      name: candidate.sheet.name,
+      present: answers[recheck.request.question - 1],
+      has_draft: db.amendments.has((exam_id, candidate.id, recheck.request.question)),
+    })
+  })
+
+  listed.sorted_by(it => (it.recheck.request.state is not :open, it.recheck.id[..]))
+}
+
+// This needs no `Seen`, since whatever changes a request or its answer also closes it.
+export mutation decline(
+  staff: Staff,
+  edit db: State,
+  edit tx: Tx,
+  exam_id: Text,
+  sheet_id: Text,
+  id: Text,
+  reason: Reason,
+) {
+  access.check_is_chief(tx, "decline a request")
+  desk = access.desk_to_edit(db, staff, tx, exam_id)
+  Recheck { address, request, .. } = desk.recheck(db, sheet_id, id)
+  if request.state is not :open { fail calls.invalid("That request is no longer open.") }
+  if db.amendments.has((exam_id, sheet_id, request.question)) {
+    fail calls.invalid("That answer has a draft amendment. Withdraw it first.")
+  }
+
+  db.requests.put((exam_id, sheet_id, id), Private(address, Request {
+    ..request,
+    state: :declined(reason),
+  }))
+
+  title = desk.exam.details.title
+  notices.send_later(edit tx, Notice {
+    to: address,
+    exam_id,
+    title,
+    is_first: false,
+    update: :declined,
+  })
+}
