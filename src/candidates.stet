@@ -9,6 +9,7 @@ import ../share/letters
 import ../share/paper { Answer }
 import ./access { Candidate, Desk }
 import ./notices
+import ./rechecks
 import ./records { MoveDetails, MoveReason, PersonName, Sheet, SheetMove }
 import ./state { MoveKey, State }
 
@@ -79,6 +80,7 @@ export mutation update(
 
     if address != saved.email {
       record_move(edit db, edit tx, desk, saved, entry.name, address, read_reason(reason))
+      rechecks.close_open(edit db.requests, desk, id, _ => :lapsed)
       notices.tell_of_move(edit tx, (saved.email, exam_id, id), address, desk.exam.details.title)
     }
   } else {

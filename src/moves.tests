@@ -36,7 +36,7 @@ fn biology() -> Biology {
 const ann_wus = "This is Ann Wu's sheet."
 
 // The call that moves the sheet at one address to another. Both are at example.com.
-fn moving(exam: Quiz, from: Str, to: Str, reason: Str = ann_wus) -> ExportCall<Entry> {
+pub fn moving(exam: Quiz, from: Str, to: Str, reason: Str = ann_wus) -> ExportCall<Entry> {
   everyone = exam.chief.send(Server.candidates.list(exam.id))
   listed = everyone.first_where(it => it.entry.email == "{from}@example.com")
     else panic("that address has no sheet")

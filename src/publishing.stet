@@ -12,9 +12,10 @@ import ../share/answer_key { Correction }
 import ./access { Desk }
 import ./notices { Notice }
 import ./plain_marking { is_in_step, is_key }
+import ./rechecks
 import ./records { Exam, Release, Result, Sheet }
 import ./regrade { Regrade }
-import ./state { Amendments, Sheets, State, sheet_in }
+import ./state { Amendments, Requests, Sheets, State, sheet_in }
 
 // The page sends `fingerprint` back to publish, which shows what the chief was looking at.
 pub data Preview { regrade: Regrade, obstacle: Text?, fingerprint: Text }
@@ -87,6 +88,7 @@ export mutation publish(
   give_results(edit db.sheets, desk, planned)
   remove_settled_drafts(edit db, desk, exam)
   remove_settled_amendments(edit db.amendments, exam_id, planned)
+  close_settled_requests(edit db.requests, desk, planned)
   db.exams.put(exam_id, exam)
   prove is_carried_out(planned, db, exam_id)
   proof release_keeps_rules(old db, db, exam_id, desk.exam, published, planned)
@@ -159,6 +161,16 @@ fn remove_settled_amendments(edit drafts: Amendments, exam_id: Str, planned: Reg
   for it in planned.amendments { drafts.remove((exam_id, it.sheet_id, it.amendment.question)) }
   for key in drafts.all().under(exam_id).keys() {
     if planned.new_key[key.2 - 1].is_dropped { drafts.remove(key) }
+  }
+}
+
+fn close_settled_requests(edit requests: Requests, desk: Desk, planned: Regrade) {
+  for move in planned.moves {
+    amendments = amendments_to(planned.amendments, move.id)
+    rechecks.close_open(edit requests, desk, move.id, question => {
+      if planned.new_key[question - 1].is_dropped { return :question_dropped }
+      if amendments.any(it => it.question == question) { :amended } else { :open }
+    })
   }
 }
 

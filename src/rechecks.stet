@@ -5,10 +5,10 @@ import server/backend { Staff, Tx }
 import server/private_rows { Private }
 import ../share/answer_key { Reason }
 import ../share/paper { Answer }
-import ./access { Recheck }
+import ./access { Desk, Recheck }
 import ./notices { Notice }
-import ./records { Request }
-import ./state { State }
+import ./records { Request, RequestState }
+import ./state { Requests, State }
 
 pub data ListedRecheck { recheck: Recheck, name: Text, present: Answer, has_draft: Bool }
 
@@ -61,4 +61,21 @@ export mutation decline(
     is_first: false,
     update: :declined,
   })
+}
+
+// Gives each of a sheet's open requests the state for its question, which may leave it open.
+pub fn close_open(
+  edit requests: Requests,
+  desk: Desk,
+  sheet_id: Str,
+  state_for: fn(Int) -> RequestState,
+) {
+  for key in requests.all().under((desk.exam_id, sheet_id)).keys() {
+    stored = requests.get(key) else panic("its key has just been listed")
+    request = desk.open((key.0, key.1), stored)
+    closed = Request { ..request, state: state_for(request.question) }
+    if request.state is :open and closed.state is not :open {
+      requests.put(key, Private(stored.owner, closed))
+    }
+  }
 }

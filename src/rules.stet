@@ -114,6 +114,48 @@ fn only_closes_requests(before: State, after: State, is_chief: Bool) -> Bool {
   })
 }
 
+// A move and a release both change the sheet.
+fn closes_settled_requests(before: State, after: State) -> Bool {
+  after.sheets.all_changes(before.sheets, (key, earlier, later) => {
+    rows = before.requests.all().under(key).to_list()
+    if rows.is_empty() { return true }
+
+    (some(exam), some(sheet)) = (after.exams.get(key.0), look_inside(later)) else return false
+    (lines, given) = (exam.key(), result_count(look_inside(earlier)))
+    rows.all(((request_key, stored)) => {
+      asked = look_inside(some(stored)) else return false
+      is_amended = any i in given..sheet.results.size {
+        sheet.results[i].amendments.any(it => it.question == asked.question)
+      }
+
+      due = state_due(
+        later?.owner != stored.owner,
+        lines[asked.question - 1].is_dropped,
+        is_amended,
+      )
+      asked.state is not :open or look_inside(after.requests.get(request_key))?.state == due
+    })
+  })
+}
+
+table state_due(is_moved: Bool, is_dropped: Bool, is_amended: Bool) -> RequestState {
+  true | _    | _    => :lapsed
+  _    | true | _    => :question_dropped
+  _    | _    | true => :amended
+  _    | _    | _    => :open
+}
+
+// While its sheet stays as it is, a request can only be declined, and not if its answer has a
+// draft.
+fn closes_no_other_request(before: State, after: State) -> Bool {
+  after.requests.all_changes(before.requests, ((exam_id, id, _), earlier, later) => {
+    closed = look_inside(later) else return false
+    earlier is none
+      or before.sheets.get((exam_id, id)) != after.sheets.get((exam_id, id))
+      or (closed.state is :declined(_) and not after.amendments.has((exam_id, id, closed.question)))
+  })
+}
+
 fn lowers_no_grade(before: State, after: State) -> Bool {
   after.sheets.all_changes(before.sheets, (_, earlier, later) => {
     release_rules.keeps_grade(look_inside(earlier), look_inside(later))

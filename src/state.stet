@@ -9,7 +9,7 @@ import ../share/amendment { Amendment }
 import ../share/answer_key { Correction }
 import ../share/roles { Role }
 import ./plain_marking { has_question_left, is_in_step }
-import ./records { Exam, MoveDetails, PersonName, Request, Sheet, SheetMove }
+import ./records { Exam, MoveDetails, PersonName, Request, RequestState, Sheet, SheetMove }
 import ./release_rules { release_count, result_count }
 
 // `email` is the confirmed address that they sign in with, in lower case.
@@ -166,6 +166,11 @@ pub State is saved_state.Stored {
       only_closes_requests(before, after, is_chief),
     )
     proved require kept_requests
+
+    tx.guard_rule(
+      "a request's state says what became of it",
+      closes_settled_requests(before, after) and closes_no_other_request(before, after),
+    )
 
     kept_grades = tx.keeps_rule("a released grade is never lowered", lowers_no_grade(before, after))
     proved require kept_grades

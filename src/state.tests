@@ -515,3 +515,29 @@ test "a request only changes when a chief closes it" {
   expect broken_rule(as_ann(asked), :chief, db => put_request(edit db, declined))
     == "nobody examines an exam that they sat"
 }
+
+test "a request's state says what became of it" {
+  every_state: List<RequestState> = [:lapsed, :amended, :question_dropped, :open, :declined("No.")]
+  event = each(0..4)
+  for given in every_state {
+    broken = broken_rule(with_request(with_draft(faint_b), open_request()), :chief, db => {
+      put_request(edit db, Request { ..open_request(), state: given })
+      match event {
+        0 => move_to_eve(edit db, record_of(to_eve))
+        1 => release_amended(edit db, faint_b, full, merit)
+        2 => {
+          add_release(edit db, [Correction { ..drop_first, question: 2 }])
+          add_result(edit db, Score { marks: 1, out_of: 1 }, merit)
+        }
+        else => {}
+      }
+    })
+
+    expect broken
+      == if given == every_state[event] {
+        none
+      } else {
+        some("a request's state says what became of it")
+      }
+  }
+}
