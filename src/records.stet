@@ -1,4 +1,5 @@
 // The rows that the server saves about exams.
+import fields
 import json { Json }
 import time
 import server/private_rows { Private }
@@ -138,6 +139,7 @@ pub type RequestState = open | amended | declined(Reason) | question_dropped | l
 pub data Request { question: Int, claimed: Answer, asked_at: Moment, state: RequestState }
 
 pub Request is Json
+pub Request is fields.Fields
 
 pub type MoveReason = Text where not it.is_blank() and it.char_count() <= 500
 

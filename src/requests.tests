@@ -1,9 +1,12 @@
 import tasks
-import server/scenarios
+import test_tabs { css }
+import server/scenarios { becomes_true }
 import ./account { joined }
-import ./biology { Biology, amending, released_biology, states }
+import ./biology { Biology, amending, declining, released_biology, states }
 import ./candidates
+import ./drafts
 import ./main { play }
+import ./moves { moving }
 import ./quiz { entry_for }
 
 with scenarios
@@ -71,5 +74,41 @@ test "of two requests for one question at once, one is accepted" {
     replies = simulate(only: [], () => tasks.map_index(2, i => ann.post_call(attempts[i])))
     expect replies.map(reply => reply.status()).sorted() == [200, 400]
     expect states(exam, ann) == [:open]
+  })
+}
+
+test "a candidate asks from their result, and sees what becomes of each request" with test_tabs {
+  play(() => {
+    Biology { exam, ann, eve, .. } = released_biology()
+    tab = ann.open_tab("/results/{exam.id}")
+    for (question, claimed) in [("9", "A"), ("8", "D"), ("10", "B"), ("1", "Blank")] {
+      tab.click("Request a recheck")
+      tab.type("Question number", question)
+      tab.click(css("dialog .changes button", text: claimed))
+      tab.click("Send request")
+    }
+
+    expect tab.texts(css(".requests .badge")) == ["Open", "Open", "Open", "Open"]
+    exam.chief.send(declining(exam))
+    expect becomes_true(20s, () => tab.is_visible("Declined The sheet clearly shows C."))
+
+    eve.send(amending(exam, "Ann", 8, :d))
+    eve.send(Server.drafts.add(exam.id, 10, :drop, "It was misprinted."))
+    exam.publish()
+    for (from, to) in [("ann", "spare"), ("spare", "ann")] {
+      _ = exam.chief.send(moving(exam, from, to))
+    }
+
+    tab.reload()
+    expect tab.texts(css(".requests tbody tr > *")).chunks(4).map(row => row.join(" | ")) == [
+      "Question 9 | A | Mar 1, 2027, 9:01 AM | Declined The sheet clearly shows C.",
+      "Question 8 | D | Mar 1, 2027, 9:01 AM | Amended",
+      "Question 10 | B | Mar 1, 2027, 9:01 AM | Question dropped",
+      "Question 1 | blank | Mar 1, 2027, 9:01 AM | Lapsed",
+    ]
+
+    tab.click("Request a recheck")
+    expect tab.texts(css("dialog option"))[8..]
+      == ["Question 8, recorded as D", "Question 9, recorded as C"]
   })
 }

@@ -2,6 +2,7 @@
 import ../../share/answer_key { Correction, KeyLine }
 import ../../share/grading { Grade, Outcome, Scale, Score }
 import ../../share/paper { Answer, Choice, answer_text, first_choices }
+import ../../src/records { RequestState }
 
 pub fn marks_text(score: Score) -> Text { "{score.marks} / {score.out_of}" }
 
@@ -42,6 +43,16 @@ pub view Errata(corrections: List<Correction>, are_drafts: Bool = false) {
 
 pub view AnswerChange(was: Answer, now: Answer) {
   <span><del>{answer_text(was)}</del>" → "<strong>{answer_text(now)}</strong></span>
+}
+
+pub view RequestStatus(state: RequestState) {
+  match state {
+    :open => <span class="badge primary">"Open"</span>
+    :amended => <span class="badge success">"Amended"</span>
+    :declined(reason) => <span><span class="badge danger">"Declined"</span>" {reason}"</span>
+    :question_dropped => <span class="badge warning">"Question dropped"</span>
+    :lapsed => <span class="badge">"Lapsed"</span>
+  }
 }
 
 pub view KeyBubbles(line: KeyLine, choice_count: Int) {

@@ -4,14 +4,17 @@ import locale
 import widgets/tabs
 import ../../share/grading { Outcome, Scale }
 import ../../share/paper { answer_text }
+import ../../src/requests
 import ../../src/results
 import ../../src/statement { Breakdown, Statement }
 import ./layout { Shell }
 import ./line_table { LineTable }
 import ./marks { Boundaries, Errata }
+import ./own_requests { OwnRequests }
 
 view ResultScreen(exam_id: Text) at "/results/{exam_id}" in Shell {
   live own = await Server.results.one(exam_id)
+  live made = await Server.requests.mine(exam_id)
 
   <title>{@own.details.title}</title>
   <header>
@@ -21,10 +24,13 @@ view ResultScreen(exam_id: Text) at "/results/{exam_id}" in Shell {
     </hgroup>
     <a class="button ghost" href="/"><Icon name={icons.arrow_left}/>"All your results"</a>
   </header>
-  <StatementView shown={@own}/>
+  <StatementView shown={@own}>
+    <OwnRequests exam_id={exam_id} own={@own} made={@made}/>
+  </StatementView>
 }
 
-pub view StatementView(shown: Statement) {
+// `children` are shown with the current release.
+pub view StatementView(shown: Statement, children: view() = view() {}) {
   // With none chosen, the screen follows each new release.
   var chosen: Int? = none
   live latest = shown.breakdowns[0]
@@ -61,6 +67,7 @@ pub view StatementView(shown: Statement) {
         />
       </section>
     }
+    if @current.release == @latest.release { children() }
     <section class="stack whole-key">
       <h2>"The key, question by question"</h2>
       <LineTable label="Every question" lines={@current.lines} choice_count={shown.choice_count}/>

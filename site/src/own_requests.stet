@@ -1,0 +1,82 @@
+// A candidate's requests for a recheck, and the form that makes one.
+import locale
+import extra/data_table
+import widgets/dialog
+import widgets/toasts
+import ../../share/paper { answer_text }
+import ../../src/records { Request }
+import ../../src/requests
+import ../../src/statement { Statement }
+import ./answer_picker { AnswerPicker, Picked }
+import ./marks { RequestStatus }
+
+pub view OwnRequests(exam_id: Text, own: Statement, made: List<Request>) {
+  var is_asking = false
+
+  <section class="stack requests">
+    <div class="row">
+      <hgroup>
+        <h2>"Rechecks"</h2>
+        <p>"If a recorded answer isn't the one that you marked, the examiners can look again."</p>
+      </hgroup>
+      <button class="end" on.click={@is_asking = true}>"Request a recheck"</button>
+    </div>
+    if not made.is_empty() { <RequestTable made={made}/> }
+  </section>
+  if @is_asking {
+    <RequestDialog exam_id={exam_id} own={own} on.close={@is_asking = false}/>
+  }
+}
+
+view RequestTable(made: List<Request>) {
+  live columns = [
+    data_table.column("question", "Question", has_data: false),
+    data_table.column("claimed", "You say you marked", has_data: false),
+    data_table.column("asked_at", "Requested", has_data: false),
+    data_table.column("state", "State", cell_class: "reason", has_data: false),
+  ]
+  live table = data_table.table(
+    made,
+    it => "{it.question} {it.asked_at}",
+    @columns,
+    data_table.Query { page_size: max(1, made.size) },
+  )
+
+  <data_table.Table table={@table} label="Your requests">
+    view cell(request, field) {
+      match field {
+        "question" => "Question {request.question}"
+        "claimed" => <strong>{answer_text(request.claimed)}</strong>
+        "asked_at" => "{locale.date_time(request.asked_at)}"
+        else => <RequestStatus state={request.state}/>
+      }
+    }
+  </data_table.Table>
+}
+
+view RequestDialog(exam_id: Text, own: Statement, on.close) {
+  var picked: Picked? = none
+
+  fn send() {
+    Picked { question, answer } = @picked else return
+    await Server.requests.add(exam_id, question, answer)
+    toasts.show("Your request is with the examiners.", kind: :success)
+    await on.close()
+  }
+
+  <dialog.Dialog class="roomy" aria-label="New request" on.close={on.close()}>
+    <form on.submit={await send()}>
+      <hgroup>
+        <h2>"Which answer was misread?"</h2>
+        <p>
+          "You can ask once for each question. A recheck can cost marks, but never lowers your grade."
+        </p>
+      </hgroup>
+      <AnswerPicker sheet={own} prompt="I marked" picked={edit @picked}/>
+      <footer>
+        <button type="button" on.click={on.close()}>"Cancel"</button>
+        <button class="primary" disabled={@picked is none}>"Send request"</button>
+      </footer>
+    </form>
+  </dialog.Dialog>
+}
