@@ -1,5 +1,6 @@
 import calls { Edit, Seen }
 import tasks
+import test_tabs { css }
 import server/scenarios { TestClient, checkpoint, kill, last_as_reply, set_peer, start, wait }
 import ./account { joined }
 import ./amendments
@@ -14,7 +15,7 @@ import ./moves { moving }
 import ./people { id_of, invited }
 import ./publishing
 import ./questions
-import ./quiz { Quiz }
+import ./quiz { Quiz, table_rows }
 import ./requests
 import ./results { OwnResult }
 import ./statement { Statement }
@@ -239,5 +240,52 @@ test "waiting mail about a declined request is dropped if the sheet moves" {
     wait(15m)
     sent = since.outgoing_calls("MAIL")
     expect sent.size == 2 and not sent.any(it => last_as_reply([it]).contains("declined"))
+  })
+}
+
+// ## Through the page
+
+test "the Rechecks tab has the open requests and then the rest, each oldest first" with test_tabs {
+  play(() => {
+    Biology { exam, ann, bo, eve } = released_biology()
+    tab = eve.open_tab("/exams/{exam.id}/key")
+    tab.click("Rechecks (0)")
+    expect tab.is_visible("Nobody has asked for a recheck.")
+
+    asked: List<(TestClient, Int, Answer)> = [
+      (bo, 9, :a),
+      (ann, 8, :d),
+      (bo, 2, none),
+      (ann, 1, :b),
+    ]
+    for (candidate, question, claimed) in asked {
+      candidate.send(Server.requests.add(exam.id, question, claimed))
+      wait(1m)
+    }
+
+    tab.reload()
+    expect tab.is_visible("Rechecks (4)") and not tab.is_visible("Decline Ann's question 8")
+    tab.click("Amend Ann's question 8")
+    expect tab.texts(css("dialog [aria-pressed=true]")) == ["D"]
+    tab.type("Reason", "A faint mark.")
+    tab.click("Save draft")
+    expect table_rows(tab)[1].ends_with("8 | blank | D | Open Amendment drafted")
+
+    office = exam.chief.open_tab("/exams/{exam.id}/rechecks")
+    office.click("Decline Bo's question 9")
+    for reason in ["  ", "é".repeat(501), "The sheet clearly shows C."] {
+      office.type("Reason", reason)
+      office.click("Decline the request")
+    }
+
+    exam.publish()
+    tab.reload()
+    expect tab.is_visible("Rechecks (2)")
+    expect table_rows(tab) == [
+      "Bo bo@example.com | Mar 1, 2027, 9:03 AM | 2 | B | blank | Open | Amend",
+      "Ann ann@example.com | Mar 1, 2027, 9:04 AM | 1 | A | B | Open | Amend",
+      "Bo bo@example.com | Mar 1, 2027, 9:01 AM | 9 | C | A | Declined The sheet clearly shows C.",
+      "Ann ann@example.com | Mar 1, 2027, 9:02 AM | 8 | D | D | Amended",
+    ]
   })
 }

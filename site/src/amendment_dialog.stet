@@ -6,9 +6,15 @@ import ../../src/amendments
 import ../../src/history
 import ./answer_picker { AnswerPicker, Picked }
 
-pub view AmendmentDialog(exam_id: Text, sheet_id: Text, name: Text, on.close) {
+pub view AmendmentDialog(
+  exam_id: Text,
+  sheet_id: Text,
+  name: Text,
+  requested: Picked? = none,
+  on.close,
+) {
   live found = Server.history.statement_of(exam_id, sheet_id)
-  var picked: Picked? = none
+  var picked: Picked? = requested
 
   fn save(reason: Reason) {
     Picked { question, answer } = @picked else return

@@ -9,6 +9,7 @@ import ./key_screen
 import ./new_exam_screen
 import ./people_screen
 import ./questions_screen
+import ./rechecks_screen
 import ./regrade_screen
 import ./releases_screen
 import ./reset_screens

@@ -9,6 +9,7 @@ table Section | label: Str {
   key         | "Setup"
   candidates  | "Candidates"
   questions   | "Questions"
+  rechecks    | "Rechecks"
   regrade     | "Regrade"
   releases    | "Releases"
 }
@@ -32,7 +33,10 @@ pub view ExamFrame(exam_id: Text, children: view()) at "/exams/{exam_id}" in She
     selected={@current}
     on.select={router.push("/exams/{exam_id}/{value.name}")}
   >
-    view label(section) { {section.label} }
+    view label(section) {
+      {section.label}
+      if section is :rechecks { " ({@exam.open_request_count})" }
+    }
   </tabs.Tabs>
   <tabs.Panel id="sections" class="stack roomy">children()</tabs.Panel>
 }
