@@ -83,7 +83,7 @@ view DraftCard(
       <strong>{@title}</strong>
     </label>
     // Two candidates may have the same name.
-    if proposal is :amendment(change) { <small class="muted">{change.email}</small> }
+    if proposal is :amendment(change) { <div><small class="muted">{change.email}</small></div> }
     if @is_rewording {
       <ReasonForm exam_id={exam_id} proposal={proposal} on.close={@is_rewording = false}/>
     } else {

@@ -46,13 +46,16 @@ pub view AnswerChange(was: Answer, now: Answer) {
 }
 
 pub view RequestStatus(state: RequestState) {
-  match state {
-    :open => <span class="badge primary">"Open"</span>
-    :amended => <span class="badge success">"Amended"</span>
-    :declined(reason) => <span><span class="badge danger">"Declined"</span>" {reason}"</span>
-    :question_dropped => <span class="badge warning">"Question dropped"</span>
-    :lapsed => <span class="badge">"Lapsed"</span>
-  }
+  <span>
+    match state {
+      :open => <span class="badge primary">"Open"</span>
+      :amended => <span class="badge success">"Amended"</span>
+      :declined(_) => <span class="badge danger">"Declined"</span>
+      :question_dropped => <span class="badge warning">"Question dropped"</span>
+      :lapsed => <span class="badge">"Lapsed"</span>
+    }
+    if state is :declined(reason) { " {reason}" }
+  </span>
 }
 
 pub view KeyBubbles(line: KeyLine, choice_count: Int) {
