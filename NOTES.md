@@ -74,7 +74,7 @@ Amendments:
 Requests:
 - From their released result, a candidate can request a recheck of a question that hasn't been dropped. They give the choice, or blank, that they say they marked, which must differ from their present answer. A request can't be edited or taken back.
 - An address can ask once for each question of a sheet, unless that request lapsed. Someone who has no result yet is refused in the same words as someone who has no sheet.
-- The Rechecks tab counts the open requests. It lists those and then the rest, each oldest first, with the sheet's present name and the address that asked. An examiner's copy of a candidate's result leaves them out.
+- The Rechecks tab counts the open requests. It lists those and then the rest, each oldest first, with the address that asked and the name that the sheet last had there. An examiner's copy of a candidate's result leaves them out.
 - Only a chief declines a request, with a reason that isn't blank, of up to 500 characters, and not while that answer has a draft amendment. The candidate sees the reason at once.
 - Publishing an amendment closes that answer's open request as amended, whatever it claimed. Publishing a drop closes that question's. A request never puts a preview out of date.
 - A move lapses the sheet's open requests. If the sheet comes back, the address sees its earlier requests again, and the lapsed ones stay lapsed.

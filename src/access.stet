@@ -260,6 +260,13 @@ pub fn Desk.moves(self, db: State) -> List<PastMove> {
   past.sorted_by(move => move.id)
 }
 
+// The name that a sheet has at this address, or had when it last left.
+pub fn Desk.name_at(self, db: State, candidate: Candidate, address: Str) -> Text {
+  if address == candidate.email { return candidate.sheet.name }
+  moves = db.moves.get((address, @exam_id, candidate.id)) else panic("every move is recorded")
+  @open((@exam_id, candidate.id), moves[moves.size - 1].details).old_name
+}
+
 pub data Recheck { id: Text, sheet_id: Text, address: Text, request: Request }
 
 pub fn Desk.recheck(self, db: State, sheet_id: Str, id: Str) -> Recheck {

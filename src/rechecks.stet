@@ -21,7 +21,7 @@ export query list(staff: Staff, db: State, exam_id: Text) -> List<ListedRecheck>
     answers = candidate.sheet.answers()
     desk.rechecks(db, candidate.id).map(recheck => ListedRecheck {
       recheck,
-      name: candidate.sheet.name,
+      name: desk.name_at(db, candidate, recheck.address),
       present: answers[recheck.request.question - 1],
       has_draft: db.amendments.has((exam_id, candidate.id, recheck.request.question)),
     })

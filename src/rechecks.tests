@@ -214,6 +214,19 @@ test "a move takes amendments and their drafts along, and lapses the open reques
   })
 }
 
+test "a request stays under the name of whoever made it" {
+  play(() => {
+    Biology { exam, ann, eve, .. } = released_biology()
+    ann.send(Server.requests.add(exam.id, 9, :a))
+    listed = eve.send(Server.candidates.list(exam.id))[0]
+    to_wu = Edit.of(listed.entry, Entry { ..listed.entry, name: "Wu", email: "wu@example.com" })
+    _ = exam.chief.send(Server.candidates.update(exam.id, listed.id, to_wu, reason: "A slip."))
+    joined("wu").send(Server.requests.add(exam.id, 9, :b))
+    expect eve.send(Server.rechecks.list(exam.id)).map(it => "{it.name} {it.recheck.address}")
+      == ["Wu wu@example.com", "Ann ann@example.com"]
+  })
+}
+
 test "mending a name lapses no request, and keeps the original answers" {
   play(() => {
     Biology { exam, ann, eve, .. } = released_biology()
