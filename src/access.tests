@@ -7,6 +7,7 @@ import ./biology { amending }
 import ./candidates
 import ./exams
 import ./main { play }
+import ./moves as sheet_moves { moving }
 import ./people { invited }
 import ./quiz { accept_2c, drop_4, empty_quiz, entry_for, released_quiz, sat_quiz }
 import ./requests
@@ -49,6 +50,47 @@ test "a candidate can't tell that a correction has been drafted" with scenarios 
     // Nor does it show in a release that leaves it out.
     exam.chief.send(accept_2c(exam.id))
     exam.chief.send(exam.publishing(left_out: ["4drop"]))
+  })
+}
+
+test "a candidate can't tell that an amendment to their own sheet has been drafted" with scenarios {
+  set_time_limit(5m)
+  two_worlds.run(play, worlds => {
+    (exam, (cy, _)) = (released_quiz(), invited("cy"))
+    drafting = amending(exam, "Cy", 2, :b)
+    _ = worlds.secretly(
+      owner: exam.chief,
+      outsiders: [copy cy],
+      () => exam.chief.post_call(drafting),
+    )
+    cy.send(Server.requests.add(exam.id, 2, :b))
+  })
+}
+
+test "a candidate can't tell whose sheet a release amended, or how" with scenarios {
+  set_time_limit(5m)
+  two_worlds.run(play, worlds => {
+    (exam, (cy, _)) = (released_quiz(), invited("cy"))
+    (one, other) =
+      (amending(exam, "Ann", 1, none), amending(exam, "Di", 5, :a, reason: "A smudge."))
+    _ = worlds.secretly_either(
+      owner: exam.chief,
+      outsiders: [cy],
+      () => exam.chief.post_call(one),
+      () => exam.chief.post_call(other),
+    )
+    exam.publish()
+  })
+}
+
+test "a sheet's new address can't tell what the old one requested" with scenarios {
+  set_time_limit(5m)
+  two_worlds.run(play, worlds => {
+    (exam, (ann, _), (wu, _)) = (released_quiz(), invited("ann"), invited("wu"))
+    asking = Server.requests.add(exam.id, 2, :c)
+    _ = worlds.secretly(owner: exam.chief, outsiders: [copy wu], () => ann.post_call(asking))
+    _ = exam.chief.send(moving(exam, "ann", "wu"))
+    wu.send(asking)
   })
 }
 
