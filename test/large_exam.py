@@ -1,6 +1,8 @@
 #!/usr/bin/env python3
 """Regrades 3,000 candidates on the longest paper, through the built server, and compares every
-result with one that's worked out here in exact fractions. Then it moves every tenth result."""
+result with one that's worked out here in exact fractions. Then it amends every sheet, answers a
+request about every question of one, and moves every tenth result."""
+import contextlib
 import csv
 import http.client
 import io
@@ -16,6 +18,8 @@ from fractions import Fraction
 QUESTIONS, CANDIDATES = 500, 3000
 BOUNDARIES, GRADES = [50, 60, 70, 80], "FDCBA"
 DROPPED, ALSO_E = range(0, 30), range(30, 40)
+COUNTED = [i for i in range(QUESTIONS) if i not in DROPPED]
+ASKER = 1
 EMAIL, PASSWORD = "chief@example.com", "a-long-password"
 cookie = ""
 
@@ -60,10 +64,13 @@ def rank(percentage):
 
 def expected_result(key, answers):
     first = percent(sum(a == k for a, k in zip(answers, key)), QUESTIONS)
-    counted = [i for i in range(QUESTIONS) if i not in DROPPED]
-    marks = sum(answers[i] == key[i] or (i in ALSO_E and answers[i] == "E") for i in counted)
-    second = percent(marks, len(counted))
-    return second, GRADES[max(rank(first), rank(second))], rank(second) < rank(first)
+    return corrected_result(key, answers, rank(first))
+
+
+def corrected_result(key, answers, released):
+    marks = sum(answers[i] == key[i] or (i in ALSO_E and answers[i] == "E") for i in COUNTED)
+    second = percent(marks, len(COUNTED))
+    return second, GRADES[max(released, rank(second))], rank(second) < released
 
 
 def sit(key):
@@ -71,10 +78,14 @@ def sit(key):
     return "".join(k if random.random() < skill else random.choice("ABCDE-") for k in key)
 
 
+def given_results(exam_id):
+    table = csv.DictReader(io.StringIO(call("history/spreadsheet", exam_id=exam_id)))
+    return [(Fraction(row["Percent"]), row["Grade"], row["Held"] == "yes") for row in table]
+
+
 def regrade():
     key = "".join(random.choices("ABCD", k=QUESTIONS))
     sheets = [sit(key) for _ in range(CANDIDATES)]
-    call("account/sign_in", email=EMAIL, password=PASSWORD)
     details = {"title": "Finals", "sat_on": "2027-01-04"}
     exam_id = call("exams/add", details=details, choice_count=5, key=key)
     rows = "\n".join(f"C{i},c{i}@example.com,{answers}" for i, answers in enumerate(sheets))
@@ -93,11 +104,50 @@ def regrade():
 
     assert len(call("questions/list", exam_id=exam_id)) == QUESTIONS
     assert len(call("candidates/list", exam_id=exam_id)) == CANDIDATES
-    table = csv.DictReader(io.StringIO(call("history/spreadsheet", exam_id=exam_id)))
-    results = [(Fraction(row["Percent"]), row["Grade"], row["Held"] == "yes") for row in table]
+    results = given_results(exam_id)
     assert results == [expected_result(key, answers) for answers in sheets]
     assert any(is_held for _, _, is_held in results)
-    return exam_id
+    return exam_id, key, sheets
+
+
+def other_than(letter):
+    return random.choice([it for it in [*"abcde", None] if (it or "-") != letter.lower()])
+
+
+def request_rechecks(exam_id, answers):
+    for i in COUNTED:
+        call("requests/add", exam_id=exam_id, question=i + 1, claimed=other_than(answers[i]))
+
+
+def amend(exam_id, key, sheets):
+    """Amends one answer on each sheet, and all but one on the asker's, with the longest reason."""
+    reason, codes, expected = "é" * 500, [], []
+    for number, listed in enumerate(call("candidates/list", exam_id=exam_id)):
+        answers = list(sheets[number])
+        for i in COUNTED[1:] if number == ASKER else [random.choice(COUNTED)]:
+            made = {"question": i + 1, "answer": other_than(answers[i]), "reason": reason}
+            call("amendments/add", exam_id=exam_id, sheet_id=listed["id"], **made)
+            answers[i] = (made["answer"] or "-").upper()
+            codes.append(f"{i + 1}.{listed['id']}")
+        released = GRADES.index(listed["outcome"]["grade"]["name"])
+        expected.append(corrected_result(key, answers, released))
+
+    oldest = call("rechecks/list", exam_id=exam_id)[0]["recheck"]
+    ids = {"exam_id": exam_id, "sheet_id": oldest["sheet_id"], "id": oldest["id"]}
+    for status, given in [(400, " "), (400, reason + "é"), (200, reason)]:
+        call("rechecks/decline", status, reason=given, **ids)
+
+    assert len(call("amendments/list", exam_id=exam_id)) == len(codes)
+    publish(exam_id, codes)
+    assert given_results(exam_id) == expected
+    assert len(call("history/releases", exam_id=exam_id)[0]["amendments"]) == len(codes)
+
+
+def check_own_result(exam_id):
+    states = [it["state"] for it in call("requests/mine", exam_id=exam_id)]
+    assert states == [{"declined": "é" * 500}] + ["amended"] * (len(COUNTED) - 1)
+    latest = call("results/one", exam_id=exam_id)["breakdowns"][0]
+    assert [it["question"] - 1 for it in latest["amendments"]] == COUNTED[1:]
 
 
 def move_results(exam_id):
@@ -115,13 +165,32 @@ def move_results(exam_id):
     assert recorded == expected[::-1]
 
 
-random.seed(1)
-settings = {**os.environ, "ADMIN_EMAIL": EMAIL, "ADMIN_PASSWORD": PASSWORD}
-with open("server.log", "w") as log:
-    server = subprocess.Popen([os.environ["PROGRAM"]], env=settings, stdout=log, stderr=log)
-    try:
-        wait_for_server()
-        move_results(regrade())
-    finally:
-        server.kill()
-        server.wait()
+@contextlib.contextmanager
+def server_for(email):
+    """Starts the server, and signs in as its chief. That's the only way to an account without mail."""
+    settings = {**os.environ, "ADMIN_EMAIL": email, "ADMIN_PASSWORD": PASSWORD}
+    with open("server.log", "a") as log:
+        server = subprocess.Popen([os.environ["PROGRAM"]], env=settings, stdout=log, stderr=log)
+        try:
+            wait_for_server()
+            call("account/sign_in", email=email, password=PASSWORD)
+            yield
+        finally:
+            server.kill()
+            server.wait()
+
+
+def main():
+    random.seed(1)
+    with server_for(EMAIL):
+        exam_id, key, sheets = regrade()
+    with server_for(f"c{ASKER}@example.com"):
+        request_rechecks(exam_id, sheets[ASKER])
+    with server_for(EMAIL):
+        amend(exam_id, key, sheets)
+        move_results(exam_id)
+    with server_for(f"c{ASKER}@example.com"):
+        check_own_result(exam_id)
+
+
+main()
