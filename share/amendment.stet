@@ -1,4 +1,4 @@
-// How amendments change a candidate's answers.
+// Amendments, which put right a released answer that was misread.
 import fields
 import json { Json }
 import ./answer_key { Correction, Reason }
@@ -8,11 +8,6 @@ import ./paper { Answer, answer_text }
 pub data Amendment { question: Int, answer: Answer, reason: Reason }
 
 pub Amendment is Json
-
-pub fn amended(take answers: List<Answer>, amendments: [Amendment]) -> List<Answer> {
-  for it in amendments { answers[it.question - 1] = it.answer }
-  answers
-}
 
 // An amendment as examiners see it, with whose it is and the answer that it replaces.
 pub data SheetAmendment {
@@ -28,6 +23,13 @@ pub SheetAmendment is fields.Fields
 
 // This tells a draft amendment from the exam's other drafts, as `Correction.code` does.
 pub fn code_for(sheet_id: Str, question: Int) -> Text { "{question}.{sheet_id}" }
+
+// Otherwise, unticking one draft could leave out another.
+pub proof fn codes_differ(a: SheetAmendment, b: SheetAmendment, correction: Correction) {
+  claim (a.code() == b.code())
+    == (a.sheet_id == b.sheet_id and a.amendment.question == b.amendment.question)
+  claim a.code() != correction.code()
+}
 
 pub fn SheetAmendment.code(self) -> Text { code_for(@sheet_id, @amendment.question) }
 

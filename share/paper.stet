@@ -41,5 +41,9 @@ pub fn Paper.fits(self, answers: [Answer]) -> Bool {
 
 // Whether this could be a candidate's answer to the question with this number.
 pub fn Paper.allows(self, question: Int, answer: Answer) -> Bool {
+  // As with `fits`, only its own claim would notice a mistake in this.
+  spec is_choice = if answer is some(given) { Int(given) < @choice_count } else { true }
+  claim result == (question > 0 and question - 1 < @questions.size and is_choice)
+
   1 <= question <= @questions.size and not (answer is some(choice) and Int(choice) >= @choice_count)
 }

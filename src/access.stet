@@ -110,15 +110,32 @@ pub fn own_requests(db: State, user: User, exam_id: Str) -> List<(RequestKey, Re
 
   claim result.strictly_sorted((a, b) => a.0 < b.0)
 
-  (sheet_key, _) =
+  about_own_sheet(db, user, exam_id)
+    .filter_map(key => (key, try open_own(db, user, try db.requests.get(key))))
+}
+
+fn about_own_sheet(db: State, user: User, exam_id: Str) -> List<RequestKey> {
+  claim every key: RequestKey {
+    result.has(key)
+      == (key.0 == exam_id and owns(db, user, (key.0, key.1)) and db.requests.row(key) is not none)
+  }
+
+  claim result.strictly_sorted((a, b) => a < b)
+
+  ((_, sheet_id), _) =
     db.sheets.find(it => it.email_and_exam, (email_of(db, user.id), exam_id)) else return []
-  rows = db.requests.all().under(sheet_key).to_list()
-  rows.filter_map(((key, stored)) => (key, try open_own(db, user, stored)))
+  db.requests.all().under((exam_id, sheet_id)).keys()
 }
 
 // An exam and the caller's released sheet for it, with the id that a request is filed under.
 pub fn sheet_to_ask_about(db: State, user: User, tx: Tx, exam_id: Str) -> (Exam, Candidate)? {
   require user.id == tx.user_id  // The store's rules know who is calling from `tx`.
+  claim if result is some((_, own)) {
+    db.profiles.row(tx.user_id)?.email == own.email
+      and db.sheets.row((exam_id, own.id))?.owner == own.email
+      and sheet_in(db.sheets.row((exam_id, own.id))) == own.sheet
+      and own.sheet.results.size > 0
+  }
 
   Sitting { exam, sheet, .. } = try own_sitting(db, user, exam_id)
   (key, stored) = try db.sheets.find(it => it.email_and_exam, (email_of(db, user.id), exam_id))
@@ -312,8 +329,26 @@ pub data DraftedAmendment { change: SheetAmendment, author_id: Text }
 
 // They're in the order that their sheets were entered, and then of their questions.
 pub fn Desk.amendments(self, db: State) -> List<DraftedAmendment> {
+  claim every it in result {
+    state.has_draft(db.amendments, @exam_id, it.change.sheet_id, it.change.amendment)
+  }
+
+  claim every id: Text {
+    every made: Amendment {
+      if state.has_draft(db.amendments, @exam_id, id, made) {
+        any it in result { it.change.sheet_id == id and it.change.amendment == made }
+      }
+    }
+  }
+
   rows = db.amendments.all().under(@exam_id).to_list()
-  rows.map(((key, stored)) => @open_amendment(db, key.1, stored))
+  drafts = rows.map(((key, stored)) => @open_amendment(db, key.1, stored))
+  prove every i, it in drafts {
+    db.amendments.row((@exam_id, it.change.sheet_id, rows[i].0.2)) is some(draft)
+      and @open((@exam_id, it.change.sheet_id), draft) == it.change.amendment
+  }
+
+  drafts
 }
 
 fn Desk.open_amendment(
@@ -322,6 +357,9 @@ fn Desk.open_amendment(
   sheet_id: Str,
   stored: Private<Amendment>,
 ) -> DraftedAmendment {
+  claim result.change.sheet_id == sheet_id
+  claim result.change.amendment == @open((@exam_id, sheet_id), stored)
+
   candidate = @candidate(db, sheet_id) catch _ { panic("a released sheet is never removed") }
   change = candidate.describe(candidate.sheet.answers(), @open((@exam_id, sheet_id), stored))
   DraftedAmendment { change, author_id: stored.owner }

@@ -9,6 +9,7 @@ import ../share/letters
 import ../share/paper { Answer }
 import ./access { Candidate, Desk }
 import ./notices
+import ./plain_marking { is_in_step }
 import ./rechecks
 import ./records { MoveDetails, MoveReason, PersonName, Sheet, SheetMove }
 import ./state { MoveKey, State }
@@ -61,6 +62,8 @@ export mutation update(
   change: Edit<Entry>,
   reason: Text = "",
 ) -> Entry {
+  claim if succeeds and (old db).is_rightly_marked() { db.is_rightly_marked() }
+
   desk = access.desk_to_edit(db, staff, tx, exam_id)
   saved = desk.candidate(db, id)
   entry = change.over(Entry(saved))
@@ -69,6 +72,7 @@ export mutation update(
     check_can_be_entered(db, tx, desk, address, is_going_back: db.moves.has((address, exam_id, id)))
   }
 
+  spec earlier = saved.sheet
   var sheet = Sheet { ..saved.sheet, name: entry.name }
   if saved.sheet.is_released() {
     access.check_is_chief(tx, "edit a candidate whose result has been released")
@@ -87,6 +91,7 @@ export mutation update(
     sheet.original_answers = answers
   }
 
+  prove if is_in_step(earlier, desk.exam) { is_in_step(sheet, desk.exam) }
   db.sheets.put((exam_id, id), Private(address, sheet))
   Entry(Candidate { id, email: address, sheet })
 }

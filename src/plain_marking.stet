@@ -2,7 +2,7 @@
 // judge the marking by this, so it must never call the code that builds any of those.
 import ../share/amendment { Amendment }
 import ../share/answer_key { Change, KeyLine, makes }
-import ../share/grading { Score }
+import ../share/grading { Outcome, Scale, Score }
 import ../share/paper { Answer, Choice, Paper }
 import ./records { Exam, Release, Result, Sheet }
 
@@ -85,6 +85,38 @@ pub proof fn right_key_gives_right_score(
   claim if answers.size == key.size {
     is_score(grading.score(key, answers), answers, set_paper, releases)
   }
+}
+
+// Whether this outcome is what a key gives a sheet that has these amendments too.
+pub spec fn is_next_outcome(
+  outcome: Outcome,
+  sheet: Sheet,
+  key: [KeyLine],
+  scale: Scale,
+  amendments: [Amendment],
+) -> Bool {
+  answers = with_amendments(answers_given(sheet.original_answers, sheet.results), amendments)
+  is_total(outcome.score, key, answers)
+    and outcome == grading.outcome(scale, outcome.score, sheet.released_grade())
+}
+
+pub spec fn is_total(score: Score, key: [KeyLine], answers: [Answer]) -> Bool {
+  opaque
+
+  answers.size == key.size
+    and score.marks == range_list(0, key.size).sum(i => key[i].earned_by(answers[i]))
+    and score.out_of == key.sum(line => line.worth())
+}
+
+pub proof fn right_key_gives_right_total(
+  score: Score,
+  key: [KeyLine],
+  answers: [Answer],
+  set_paper: Paper,
+  releases: [Release],
+) {
+  require is_key(key, set_paper, releases) and is_total(score, key, answers)
+  claim is_score(score, answers, set_paper, releases)
 }
 
 // Whether a sheet fits the paper, has a result from each release since its first, and each is what

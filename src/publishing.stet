@@ -7,7 +7,7 @@ import json
 import sha256
 import server/backend { Staff, Tx }
 import server/private_rows { Private }
-import ../share/amendment { Amendment, amendments_to }
+import ../share/amendment { Amendment, amendments_to, code_for }
 import ../share/answer_key { Correction }
 import ./access { Desk }
 import ./notices { Notice }
@@ -27,6 +27,16 @@ export query preview(staff: Staff, db: State, exam_id: Text, left_out: List<Text
     every it: Correction {
       result.regrade.corrections.has(it)
         == (state.is_drafted(db.drafts, exam_id, it) and not left_out.has(it.code()))
+    }
+  }
+
+  claim if succeeds {
+    every id: Text {
+      every made: Amendment {
+        amendments_to(result.regrade.amendments, id).has(made)
+          == (state.has_draft(db.amendments, exam_id, id, made)
+            and not left_out.has(code_for(id, made.question)))
+      }
     }
   }
 
@@ -60,14 +70,33 @@ export mutation publish(
     }
   }
 
+  claim if succeeds {
+    every id: Text {
+      if sheet_in(db.sheets.row((exam_id, id)))?.results.last() is some(given) {
+        every made: Amendment {
+          given.amendments.has(made)
+            == (state.has_draft(old db.amendments, exam_id, id, made)
+              and codes.has(code_for(id, made.question)))
+        }
+      }
+    }
+  }
+
   // These are for the proofs of the store's rules.
   claim state.edits_only_drafts_of(old db.drafts, db.drafts, exam_id)
+  claim only_removes(old db.amendments, db.amendments, exam_id)
+  claim state.only_closes(old db.requests, db.requests, exam_id)
   claim every key: (Text, Text) {
     key.0 == exam_id or identical(db.sheets.row(key), (old db).sheets.row(key))
   }
 
   claim if succeeds { state.leaves_nobody_out(old db, db) }
-  claim if succeeds and (old db).is_rightly_marked() { db.is_rightly_marked() }
+  claim if succeeds { state.gains_only_drafted(old db, db) }
+  claim if succeeds and (old db).has_fitting_amendments() { db.has_fitting_amendments() }
+  claim if succeeds and (old db).is_rightly_marked() and (old db).has_fitting_amendments() {
+    db.is_rightly_marked()
+  }
+
   claim if succeeds and (old db).has_questions_left() { db.has_questions_left() }
 
   access.check_is_chief(tx, "publish")
@@ -86,6 +115,18 @@ export mutation publish(
   spec published = exam
   tell_candidates(db, edit tx, desk, planned)
   give_results(edit db.sheets, desk, planned)
+  prove every move in planned.moves {
+    sheet_in(db.sheets.row((exam_id, move.id)))?.results.last()?.outcome == move.after
+  } by {
+    gives_what_was_shown(
+      (old db).sheets.row((exam_id, move.id)),
+      db.sheets.row((exam_id, move.id)),
+      desk.exam,
+      planned,
+      move,
+    )
+  }
+
   remove_settled_drafts(edit db, desk, exam)
   remove_settled_amendments(edit db.amendments, exam_id, planned)
   close_settled_requests(edit db.requests, desk, planned)
@@ -98,6 +139,25 @@ fn plan(db: State, desk: Desk, is_chosen: fn(Str) -> Bool) -> Regrade {
   claim every it: Correction {
     result.corrections.has(it)
       == (state.is_drafted(db.drafts, desk.exam_id, it) and is_chosen(it.code()))
+  }
+
+  claim every id: Text {
+    every made: Amendment {
+      amendments_to(result.amendments, id).has(made)
+        == (state.has_draft(db.amendments, desk.exam_id, id, made)
+          and is_chosen(code_for(id, made.question)))
+    }
+  }
+
+  claim every move in result.moves {
+    sheet_in(db.sheets.row((desk.exam_id, move.id))) is some(sheet)
+      and plain_marking.is_next_outcome(
+        move.after,
+        sheet,
+        result.new_key,
+        desk.exam.scale,
+        amendments_to(result.amendments, move.id),
+      )
   }
 
   drafted = desk.drafts(db).map(draft => draft.correction)
@@ -158,6 +218,8 @@ fn remove_settled_drafts(edit db: State, desk: Desk, exam: Exam) {
 }
 
 fn remove_settled_amendments(edit drafts: Amendments, exam_id: Str, planned: Regrade) {
+  claim only_removes(old drafts, drafts, exam_id)
+
   for it in planned.amendments { drafts.remove((exam_id, it.sheet_id, it.amendment.question)) }
   for key in drafts.all().under(exam_id).keys() {
     if planned.new_key[key.2 - 1].is_dropped { drafts.remove(key) }
@@ -165,6 +227,8 @@ fn remove_settled_amendments(edit drafts: Amendments, exam_id: Str, planned: Reg
 }
 
 fn close_settled_requests(edit requests: Requests, desk: Desk, planned: Regrade) {
+  claim state.only_closes(old requests, requests, desk.exam_id)
+
   for move in planned.moves {
     amendments = amendments_to(planned.amendments, move.id)
     rechecks.close_open(edit requests, desk, move.id, question => {

@@ -70,6 +70,8 @@ pub fn close_open(
   sheet_id: Str,
   state_for: fn(Int) -> RequestState,
 ) {
+  claim state.only_closes(old requests, requests, desk.exam_id)
+
   for key in requests.all().under((desk.exam_id, sheet_id)).keys() {
     stored = requests.get(key) else panic("its key has just been listed")
     request = desk.open((key.0, key.1), stored)

@@ -4,11 +4,11 @@ import json { Json }
 import time
 import server/private_rows { Private }
 import server/store
-import ../share/amendment { Amendment, amended }
+import ../share/amendment { Amendment }
 import ../share/answer_key { Change, Correction, Key, KeyLine, Reason, makes }
 import ../share/grading { Grade, Outcome, Scale }
 import ../share/paper { Answer, Paper, answer_text }
-import ./plain_marking { answers_given, is_key, is_published }
+import ./plain_marking { answers_given, is_key, is_published, with_amendments }
 
 pub type PersonName = Text
   where not it.is_blank() and it.char_count() <= 100, "Enter a name of up to 100 characters."
@@ -83,6 +83,18 @@ pub fn Exam.objection_to_answer(self, sheet: Sheet, question: Int, answer: Answe
   none
 }
 
+pub fn amended(take answers: List<Answer>, amendments: [Amendment]) -> List<Answer> {
+  claim result == with_amendments(old answers, amendments)
+
+  for done, it in amendments {
+    invariant answers == with_amendments(old answers, amendments[..done])
+
+    answers[it.question - 1] = it.answer
+  }
+
+  answers
+}
+
 // What one release gave a candidate. Its amendments aren't in the Release, since what every
 // candidate is sent is made from that.
 pub data Result { release: Int, outcome: Outcome, amendments: List<Amendment> = [] }
@@ -129,6 +141,8 @@ pub fn Sheet.outcome_under(
   scale: Scale,
   amendments: [Amendment] = [],
 ) -> Outcome {
+  claim plain_marking.is_next_outcome(result, self, key, scale, amendments)
+
   grading.outcome(scale, grading.score(key, amended(@answers(), amendments)), @released_grade())
 }
 

@@ -72,6 +72,16 @@ pub fn Regrade.new(
       )
   }
 
+  claim every i, move in result.moves {
+    plain_marking.is_next_outcome(
+      move.after,
+      candidates[i].sheet,
+      result.new_key,
+      exam.scale,
+      amendments_to(result.amendments, move.id),
+    )
+  }
+
   // They're shown as going up or down just when that differs from what the present key gives them.
   claim every i, move in result.moves {
     move.before == candidates[i].sheet.outcome_under(exam.key(), exam.scale)

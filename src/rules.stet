@@ -226,13 +226,19 @@ fn fits(exam: Exam?, stored: Private<Sheet>?) -> Bool {
   release_rules.fits_paper(sheet, set_paper)
 }
 
-fn amendments_fit(before: State, after: State) -> Bool {
-  after.amendments.all_changes(before.amendments, ((exam_id, id, question), _, later) => {
-    draft = look_inside(later) else return true
-    draft.question == question
-      and after.exams.get(exam_id)?.paper.allows(question, draft.answer) == true
-      and result_count(look_inside(after.sheets.get((exam_id, id)))) > 0
-  })
+fn all_amendments_fit(db: State) -> Bool {
+  claim if result { db.has_fitting_amendments() }
+
+  db.amendments.all().keys().all(key => amendment_fits(db, key))
+}
+
+fn amendment_fits(db: State, key: AnswerId) -> Bool {
+  draft = look_inside(db.amendments.get(key)) else return true
+  exam = db.exams.get(key.0) else return false
+  draft.question == key.2
+    and exam.releases.size > 0
+    and exam.paper.allows(draft.question, draft.answer)
+    and result_count(look_inside(db.sheets.get((key.0, key.1)))) > 0
 }
 
 fn has_right_results(db: State) -> Bool {
@@ -268,9 +274,26 @@ pub spec fn is_drafted(drafts: Drafts, exam_id: Text, correction: Correction) ->
   }
 }
 
+pub spec fn has_draft(drafts: Amendments, exam_id: Text, sheet_id: Text, made: Amendment) -> Bool {
+  any question: Int {
+    look_inside(drafts.row((exam_id, sheet_id, question))) == made
+  }
+}
+
 pub spec fn sheet_in(stored: Private<Sheet>?) -> Sheet? { look_inside(stored) }
 
 pub spec fn request_in(stored: Private<Request>?) -> Request? { look_inside(stored) }
+
+// Whether each request that changed is this exam's, was open, and differs only in its state.
+pub spec fn only_closes(before: Requests, after: Requests, exam_id: Text) -> Bool {
+  every key: RequestKey {
+    identical(after.row(key), before.row(key))
+      or (key.0 == exam_id
+        and after.row(key)?.owner == before.row(key)?.owner
+        and look_inside(after.row(key)) is some(closed)
+        and look_inside(before.row(key)) == Request { ..closed, state: :open })
+  }
+}
 
 // Whether each sheet that was added, edited or removed is this exam's, and has no result.
 pub spec fn edits_only_unreleased(before: Sheets, after: Sheets, exam_id: Text) -> Bool {
@@ -293,6 +316,21 @@ pub spec fn State.is_rightly_marked(self) -> Bool {
   }
 }
 
+// Whether every draft amendment is filed under its question, and fits a released paper.
+pub spec fn State.has_fitting_amendments(self) -> Bool {
+  opaque
+
+  every key: AnswerId { is_fitting(self, key) }
+}
+
+spec fn is_fitting(db: State, key: AnswerId) -> Bool {
+  draft = look_inside(db.amendments.row(key)) else return true
+  exam = db.exams.row(key.0) else return false
+  draft.question == key.2
+    and exam.releases.size > 0
+    and exam.paper.allows(draft.question, draft.answer)
+}
+
 pub spec fn State.has_questions_left(self) -> Bool {
   opaque
 
@@ -305,6 +343,7 @@ pub spec fn State.has_questions_left(self) -> Bool {
 
 pub proof fn new_state_is_valid() {
   claim State {}.is_rightly_marked() and State {}.has_questions_left()
+  claim State {}.has_fitting_amendments()
 }
 
 // Whether each sheet has gained as many results as its exam has gained releases.
@@ -315,6 +354,21 @@ pub spec fn leaves_nobody_out(before: State, after: State) -> Bool {
     if look_inside(after.sheets.row(key)) is some(sheet) {
       sheet.results.size - result_count(look_inside(before.sheets.row(key)))
         == release_count(after.exams.row(key.0)) - release_count(before.exams.row(key.0))
+    }
+  }
+}
+
+// Whether each amendment that a sheet has gained was a draft for that sheet.
+pub spec fn gains_only_drafted(before: State, after: State) -> Bool {
+  opaque
+
+  every key: (Text, Text) {
+    if look_inside(after.sheets.row(key)) is some(sheet) {
+      every i in result_count(look_inside(before.sheets.row(key)))..sheet.results.size {
+        every made in sheet.results[i].amendments {
+          has_draft(before.amendments, key.0, key.1, made)
+        }
+      }
     }
   }
 }

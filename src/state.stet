@@ -178,11 +178,13 @@ pub State is saved_state.Stored {
     kept_past = tx.keeps_rule("what's released is never rewritten", keeps_the_past(before, after))
     proved require kept_past
 
-    as_drafted = tx.keeps_rule(
+    tx.guard_rule(
       "an answer is only amended by publishing its draft",
       amends_only_as_drafted(before, after),
     )
-    proved require as_drafted
+    if not tx.skips_proof {
+      proved require gains_only_drafted(before, after)
+    }
 
     tx.guard_rule(
       "the key and the results are released together",
@@ -204,7 +206,7 @@ pub State is saved_state.Stored {
 
   // These are also tested on the rows that a new version of the server starts with.
   fn invariants(before: State, after: State, edit checks: saved_state.Checks) {
-    State { exams, sheets, drafts, .. } = after
+    State { exams, sheets, drafts, amendments, .. } = after
     has_exam = sheets.all_changes(before.sheets, (key, _, row) => row is none or exams.has(key.0))
       and drafts.all_changes(before.drafts, (key, _, row) => row is none or exams.has(key.0))
     none_left_behind = exams.all_changes(before.exams, (id, _, exam) => {
@@ -212,13 +214,25 @@ pub State is saved_state.Stored {
     })
 
     checks.guard_rule("sheets and drafts belong to an exam", has_exam and none_left_behind)
-    checks.guard_rule("a draft amendment fits a released sheet", amendments_fit(before, after))
+
+    // The proof of a start, when `before` is empty, needs a walk of the whole table.
+    are_fitting = if before.exams.size() == 0 {
+      all_amendments_fit(after)
+    } else {
+      amendments.all_changes(before.amendments, (key, _, _) => amendment_fits(after, key))
+    }
+
+    checks.guard_rule("a draft amendment fits a released sheet", are_fitting)
 
     // This marks every sheet again, so it's only for a start, when `before` is empty.
     are_right = before.exams.size() > 0 or has_right_results(after)
     checks.guard_rule("every result is the one that its release earned", are_right)
-    proved require if before.is_rightly_marked() and are_right and checks.have_passed() {
-      after.is_rightly_marked()
+    proved require if before.is_rightly_marked()
+        and before.has_fitting_amendments()
+        and are_fitting
+        and are_right
+        and checks.have_passed() {
+      after.is_rightly_marked() and after.has_fitting_amendments()
     }
   }
 }

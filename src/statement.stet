@@ -1,6 +1,6 @@
 // What a candidate is told about one exam. It's made only from what has been released.
 import fields
-import ../share/amendment { Amendment, amended }
+import ../share/amendment { Amendment }
 import ../share/answer_key { Change, Correction, KeyLine, makes }
 import ../share/grading { Grade, Outcome, Scale, Score }
 import ../share/paper { Answer }
@@ -8,7 +8,7 @@ import ./plain_marking {
   answers_given, is_in_step, is_key, is_published, is_score, right_key_gives_right_score,
   with_amendments,
 }
-import ./records { Details, Exam, Result, Sheet, corrections_in }
+import ./records { Details, Exam, Result, Sheet, amended, corrections_in }
 
 // One question, with the answer and what the key said, before a release and after it.
 pub data Line {
@@ -84,6 +84,13 @@ pub fn statement_for(exam: Exam, sheet: Sheet) -> Statement? {
   // No release that corrected or amended their result is left out.
   claim if result is some(shown) and is_in_step(sheet, exam) {
     every given in sheet.results { is_accounted_for(given, shown.breakdowns, exam) }
+  }
+
+  // A release that was only for other sheets leaves no trace.
+  claim if result is some(shown) {
+    every it in shown.breakdowns {
+      it.release == sheet.results[0].release or it.corrections.size + it.amendments.size > 0
+    }
   }
 
   first = try sheet.results.first()

@@ -12,17 +12,35 @@ spec fn is_marked(
   amendments = amendments_to(planned.amendments, sheet_id)
   earlier = sheet_in(before) else return after is none
   later = sheet_in(after) else return false
+  given = later.results.last() else return false
   after?.owner == before?.owner
-    and later.original_answers == earlier.original_answers
-    and earlier.original_answers.size == planned.new_key.size
-    and later.results
-      == earlier.results + [
-        Result {
-          release: planned.release,
-          outcome: earlier.outcome_under(planned.new_key, exam.scale, amendments),
-          amendments,
-        },
-      ]
+    and identical(later.original_answers, earlier.original_answers)
+    and identical(later.results[..later.results.size - 1], earlier.results[..])
+    and given.release == planned.release
+    and identical(given.amendments, amendments)
+    and plain_marking.is_next_outcome(
+      given.outcome, earlier, planned.new_key, exam.scale, amendments,
+    )
+}
+
+// The preview and the release each mark the sheet, and they can't disagree.
+proof fn gives_what_was_shown(
+  before: Private<Sheet>?,
+  after: Private<Sheet>?,
+  exam: Exam,
+  planned: Regrade,
+  move: regrade.Move,
+) {
+  require is_marked(before, after, exam, planned, move.id)
+  require sheet_in(before) is some(sheet)
+    and plain_marking.is_next_outcome(
+      move.after,
+      sheet,
+      planned.new_key,
+      exam.scale,
+      amendments_to(planned.amendments, move.id),
+    )
+  claim sheet_in(after)?.results.last()?.outcome == move.after
 }
 
 spec fn are_marked(
@@ -51,6 +69,12 @@ spec fn is_next(next: Exam, exam: Exam, planned: Regrade) -> Bool {
     and is_key(planned.new_key, next.paper, next.releases)
 }
 
+spec fn only_removes(before: Amendments, after: Amendments, exam_id: Text) -> Bool {
+  every key: state.AnswerId {
+    identical(after.row(key), before.row(key)) or (key.0 == exam_id and after.row(key) is none)
+  }
+}
+
 proof fn release_keeps_rules(
   before: State,
   after: State,
@@ -64,12 +88,25 @@ proof fn release_keeps_rules(
   require after.exams.differs_only_at(before.exams, exam_id)
   require are_marked(before.sheets, after.sheets, exam_id, exam, planned)
   require any line in planned.new_key { not line.is_dropped }
+  require only_removes(before.amendments, after.amendments, exam_id)
+  require every id: Text {
+    every made in amendments_to(planned.amendments, id) {
+      state.has_draft(before.amendments, exam_id, id, made)
+    }
+  }
+
   claim state.leaves_nobody_out(before, after)
+  claim state.gains_only_drafted(before, after)
+  claim if before.has_fitting_amendments() { after.has_fitting_amendments() }
   claim if before.has_questions_left() { after.has_questions_left() }
-  claim if before.is_rightly_marked() { after.is_rightly_marked() }
+  claim if before.is_rightly_marked() and before.has_fitting_amendments() {
+    after.is_rightly_marked()
+  }
 
   prove every key: (Text, Text) {
-    if key.0 == exam_id and is_row_in_step(before.sheets.row(key), exam) {
+    if key.0 == exam_id
+        and before.has_fitting_amendments()
+        and is_row_in_step(before.sheets.row(key), exam) {
       is_row_in_step(after.sheets.row(key), next)
     }
   } by {
@@ -91,12 +128,17 @@ proof fn stays_in_step(
 ) {
   require is_row_in_step(before, exam)
   require is_marked(before, after, exam, planned, sheet_id) and is_next(next, exam, planned)
+  require every it in amendments_to(planned.amendments, sheet_id) {
+    exam.paper.allows(it.question, it.answer)
+  }
+
   claim is_row_in_step(after, next)
 
-  if sheet_in(after) is some(sheet) {
-    plain_marking.right_key_gives_right_score(
+  if sheet_in(after) is some(sheet) and sheet.results.last() is some(given) {
+    plain_marking.right_key_gives_right_total(
+      given.outcome.score,
       planned.new_key,
-      sheet.answers(),
+      plain_marking.answers_given(sheet.original_answers, sheet.results),
       next.paper,
       next.releases,
     )
