@@ -127,19 +127,15 @@ fn about_own_sheet(db: State, user: User, exam_id: Str) -> List<RequestKey> {
   db.requests.all().under((exam_id, sheet_id)).keys()
 }
 
-// An exam and the caller's released sheet for it, with the id that a request is filed under.
-pub fn sheet_to_ask_about(db: State, user: User, tx: Tx, exam_id: Str) -> (Exam, Candidate)? {
+// The id and the address of the caller's sheet, for a caller who is known to have one.
+pub fn sheet_to_ask_about(db: State, user: User, tx: Tx, exam_id: Str) -> (Text, Text) {
   require user.id == tx.user_id  // The store's rules know who is calling from `tx`.
-  claim if result is some((_, own)) {
-    db.profiles.row(tx.user_id)?.email == own.email
-      and db.sheets.row((exam_id, own.id))?.owner == own.email
-      and sheet_in(db.sheets.row((exam_id, own.id))) == own.sheet
-      and own.sheet.results.size > 0
-  }
+  claim db.profiles.row(tx.user_id)?.email == result.1
+  claim every id: Text { owns(db, user, (exam_id, id)) == (id == result.0) }
 
-  Sitting { exam, sheet, .. } = try own_sitting(db, user, exam_id)
-  (key, stored) = try db.sheets.find(it => it.email_and_exam, (email_of(db, user.id), exam_id))
-  (exam, Candidate { id: key.1, email: stored.owner, sheet })
+  (key, stored) = db.sheets.find(it => it.email_and_exam, (email_of(db, user.id), exam_id))
+    else panic("they have a sheet")
+  (key.1, stored.owner)
 }
 
 // All that someone is told of a result that was moved from their address. It may not be theirs.

@@ -70,6 +70,11 @@ pub fn Exam.objection_to(self, question: Int, change: Change) -> Text? {
 
 // Says why this sheet can't be given this answer, or returns none if it can.
 pub fn Exam.objection_to_answer(self, sheet: Sheet, question: Int, answer: Answer) -> Text? {
+  claim (result is none)
+    == (@paper.allows(question, answer)
+      and not is_published(@releases, question - 1, :drop)
+      and answers_given(sheet.original_answers, sheet.results)[question - 1] != answer)
+
   // A question can be dropped just if it exists and still counts.
   if @objection_to(question, :drop) is some(objection) { return objection }
   if not @paper.allows(question, answer) {

@@ -25,9 +25,19 @@ export mutation add(
   question: Int,
   claimed: Answer,
 ) {
-  (exam, own) =
-    access.sheet_to_ask_about(db, user, tx, exam_id) else fail calls.not_found(no_result)
-  if exam.objection_to_answer(own.sheet, question, claimed) is some(objection) {
+  // It's refused only by this check, which secrecy.stet proves to give nothing away.
+  claim check_may_ask.calls.size == 1
+  claim after check_may_ask(_, _, _, _, _) returned _ { succeeds }
+
+  check_may_ask(db, user, exam_id, question, claimed)
+  (sheet_id, address) = access.sheet_to_ask_about(db, user, tx, exam_id)
+  request = Request { question, claimed, asked_at: tx.now, state: :open }
+  db.requests.insert((exam_id, sheet_id, tx.new_id()), Private(address, request))
+}
+
+pub fn check_may_ask(db: State, user: User, exam_id: Str, question: Int, claimed: Answer) {
+  own = access.own_sitting(db, user, exam_id) else fail calls.not_found(no_result)
+  if own.exam.objection_to_answer(own.sheet, question, claimed) is some(objection) {
     fail calls.invalid(objection)
   }
 
@@ -35,7 +45,4 @@ export mutation add(
   if earlier.any(((_, it)) => it.question == question and it.state is not :lapsed) {
     fail calls.invalid("You've already asked about question {question}.")
   }
-
-  request = Request { question, claimed, asked_at: tx.now, state: :open }
-  db.requests.insert((exam_id, own.id, tx.new_id()), Private(own.email, request))
 }

@@ -1,10 +1,13 @@
-// Proofs that a candidate's queries tell them only of their own released results, and of the exam
-// and the date of any that was withdrawn. Nothing calls them.
+// Proofs that a candidate's queries tell them only of their own released results and requests, and
+// of the exam and the date of any result that was withdrawn. Nothing calls them.
 import server/backend { User }
-import ./access { Sitting, Withdrawal, may_know, may_see }
+import ../share/paper { Answer }
+import ./access { Sitting, Withdrawal, may_follow, may_know, may_see }
 import ./account
+import ./records { Request }
+import ./requests
 import ./results
-import ./state { MoveKey, State }
+import ./state { MoveKey, RequestKey, State }
 
 // Swapping the drafts for any others at all makes no difference to what a candidate is sent.
 pub fn hides_drafts(edit db: State, other: State, user: User, exam_id: Text) -> ProofOnly<Bool>
@@ -13,13 +16,14 @@ pub fn hides_drafts(edit db: State, other: State, user: User, exam_id: Text) -> 
 
   before = (reply(() => results.mine(user, db)), reply(() => results.one(user, db, exam_id)))
   db.drafts = copy other.drafts
+  db.amendments = copy other.amendments
   after = (reply(() => results.mine(user, db)), reply(() => results.one(user, db, exam_id)))
   proof_only(identical(before, after))
 }
 
 // Whether two States have the same profile for this user, and the same released results with their
 // exams. All else may differ: other people's sheets, unreleased exams, a late sheet of the user's
-// own, the drafts and every sheet's id.
+// own, the drafts, the requests and every sheet's id.
 spec fn look_alike(db: State, other: State, user: User) -> Bool {
   identical(db.profiles.row(user.id), other.profiles.row(user.id))
     and every sitting: Sitting { may_see(db, user, sitting) == may_see(other, user, sitting) }
@@ -73,6 +77,53 @@ pub fn withdrawn_hides_the_rest(db: State, other: State, user: User) -> ProofOnl
   here = reply(() => results.withdrawn(user, db))
   there = reply(() => results.withdrawn(user, other))
   proof_only(if withdrew_alike(db, other, user) { identical(here, there) })
+}
+
+// Whether this user's address has made the same requests in two States, about the sheets that it
+// has. All else may differ, including the drafts and what other addresses asked about those sheets.
+spec fn asked_alike(db: State, other: State, user: User) -> Bool {
+  every it: (RequestKey, Request) {
+    may_follow(db, user, it.0, it.1) == may_follow(other, user, it.0, it.1)
+  }
+}
+
+pub fn requests_hide_the_rest(db: State, other: State, user: User, exam_id: Text) -> ProofOnly<Bool>
+    fails nothing {
+  claim result
+
+  (these, those) =
+    (access.own_requests(db, user, exam_id), access.own_requests(other, user, exam_id))
+  prove if asked_alike(db, other, user) { identical(these, those) } by {
+    same_members_sorted(these, those, (a, b) => a.0 < b.0)
+  }
+
+  here = reply(() => requests.mine(user, db, exam_id))
+  there = reply(() => requests.mine(user, other, exam_id))
+  proof_only(if asked_alike(db, other, user) { identical(here, there) })
+}
+
+// Nor can they find anything out by seeing whether a request is refused, or why.
+pub fn asking_hides_the_rest(
+  db: State,
+  other: State,
+  user: User,
+  exam_id: Text,
+  question: Int,
+  claimed: Answer,
+) -> ProofOnly<Bool> fails nothing {
+  claim result
+
+  (these, those) =
+    (access.own_requests(db, user, exam_id), access.own_requests(other, user, exam_id))
+  prove if asked_alike(db, other, user) { identical(these, those) } by {
+    same_members_sorted(these, those, (a, b) => a.0 < b.0)
+  }
+
+  here = reply(() => requests.check_may_ask(db, user, exam_id, question, claimed))
+  there = reply(() => requests.check_may_ask(other, user, exam_id, question, claimed))
+  proof_only(
+    if look_alike(db, other, user) and asked_alike(db, other, user) { identical(here, there) }
+  )
 }
 
 // A refusal could give a secret away too.
