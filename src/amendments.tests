@@ -294,3 +294,32 @@ test "the preview follows an amendment's tick, and only the ticked ones are publ
     expect tab.is_disabled("Publish release 3") and drafted(exam) == ["Bo, question 1: A to D"]
   })
 }
+
+test "a draft of either kind isn't withdrawn if it's reworded while the question is asked"
+    with test_tabs {
+  play(() => {
+    Biology { exam, eve, .. } = released_biology()
+    eve.send(amending(exam, "Ann", 8, :d))
+    eve.send(Server.drafts.add(exam.id, 9, :drop, "A faint mark."))
+    change = Edit<Reason>.of("A faint mark.", "A smudge.")
+    (title, rewording) = if each(true, false) {
+      (
+        "Ann, question 8: blank to D",
+        Server.amendments.reword(exam.id, sheet_of(exam, "Ann"), 8, change),
+      )
+    } else {
+      ("Question 9: drop", Server.drafts.reword(exam.id, "9drop", change))
+    }
+
+    tab = exam.chief.open_tab("/exams/{exam.id}/regrade")
+    tab.click("Withdraw {title}")
+    _ = eve.send(rewording)
+    wait(20s)
+    tab.click("Withdraw it")
+    expect eve.send(Server.exams.overview(exam.id)).draft_count == 2
+
+    tab.click("Withdraw {title}")
+    tab.click("Withdraw it")
+    expect eve.send(Server.exams.overview(exam.id)).draft_count == 1
+  })
+}
