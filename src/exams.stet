@@ -120,6 +120,8 @@ export mutation set_paper(
   exam_id: Text,
   change: Edit<Paper>,
 ) -> Paper {
+  claim if succeeds and (old db).is_rightly_marked() { db.is_rightly_marked() }
+
   desk = access.desk_to_edit(db, staff, tx, exam_id)
   check_not_released(desk.exam, "the key can only be changed by a correction")
   exam = Exam { ..desk.exam, paper: change.over(desk.exam.paper) }
@@ -129,6 +131,12 @@ export mutation set_paper(
 }
 
 fn check_still_fits(db: State, desk: Desk, exam: Exam) {
+  claim every id: Text {
+    if succeeds and state.sheet_in(db.sheets.row((desk.exam_id, id))) is some(sheet) {
+      exam.paper.fits(sheet.original_answers)
+    }
+  }
+
   if desk.candidates(db).first_where(it => not exam.paper.fits(it.sheet.original_answers))
       is some(misfit) {
     fail calls.invalid(

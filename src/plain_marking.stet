@@ -95,6 +95,8 @@ pub spec fn is_next_outcome(
   scale: Scale,
   amendments: [Amendment],
 ) -> Bool {
+  opaque
+
   answers = with_amendments(answers_given(sheet.original_answers, sheet.results), amendments)
   is_total(outcome.score, key, answers)
     and outcome == grading.outcome(scale, outcome.score, sheet.released_grade())

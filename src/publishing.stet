@@ -199,10 +199,12 @@ fn give_results(edit sheets: Sheets, desk: Desk, planned: Regrade) {
 
     stored = sheets.get(key) else panic("its key has just been listed")
     var sheet = desk.open(key, stored)
+    prove identical(sheet_in((old sheets).row(key)), some(sheet))
     amendments = amendments_to(planned.amendments, key.1)
     outcome = sheet.outcome_under(planned.new_key, desk.exam.scale, amendments)
     sheet.results.push(Result { release: planned.release, outcome, amendments })
     sheets.put(key, Private(stored.owner, sheet))
+    prove is_marked((old sheets).row(key), sheets.row(key), desk.exam, planned, key.1)
   }
 }
 
