@@ -1,7 +1,7 @@
 # Notes
 
 ## Open questions about the spec
-There are none.
+- May a candidate learn that an amendment to their answer has been drafted? The ticket on cancelling asks that a request can't be cancelled once there's such a draft. But the missing button, or the refusal, would tell them of it, and it's a rule below that they see nothing of one until it's published. That rule is kept, so a draft makes no difference to cancelling. The draft stays, and can still be published.
 
 ## Rules that must always hold
 Who may see and do what:
@@ -11,10 +11,11 @@ Who may see and do what:
 - A candidate learns nothing of another sheet's amendments, though their release numbers may skip.
 - Apart from examiners, only the address that made a request for a recheck sees it, and only while it has that sheet.
 - A candidate learns nothing of a withdrawn result but its exam and the date.
+- Only the address that made a request can cancel it, and only while it has that sheet.
 - Only examiners see the desk, enter keys, boundaries and answers, and draft corrections and amendments.
 - Only its author or a chief examiner can reword or withdraw a draft.
 - Only a chief examiner publishes, declines a request, gives out roles, and changes a released exam or sheet.
-- Nobody examines an exam that they sat: one with a sheet at their address, or a released result that's on record as having been there. A candidate who becomes an examiner still sees only their own result for it, and can request a recheck of that.
+- Nobody examines an exam that they sat: one with a sheet at their address, or a released result that's on record as having been there. A candidate who becomes an examiner still sees only their own result for it, and can request a recheck of that, or cancel their request.
 
 Marks and grades:
 - A percentage is worked out from whole marks, and rounded once.
@@ -25,7 +26,8 @@ Marks and grades:
 - The marks in a candidate's account add up to its scores, and the score before is the one that they were last given.
 - What has been released is never rewritten or deleted. That covers the original key, the boundaries, the original answers, the corrections, the amendments and the results.
 - A released answer changes only by a published amendment, and every earlier result and account stays as it was given.
-- A request is open, amended, declined, question dropped or lapsed. Every state but open is final.
+- A request is open, amended, declined, question dropped, lapsed or cancelled. Every state but open is final, and a cancelled request stays on record.
+- Cancelling a request changes no answer, result or draft.
 - A released result never leaves an address without a record of the move, and no such record is ever changed or removed.
 - Every candidate has one answer or blank for each question, and is entered for an exam only once.
 - At least one question always counts.
@@ -72,9 +74,11 @@ Amendments:
 - Amendments and their drafts go with a sheet that's moved, so its new address reads their reasons.
 
 Requests:
-- From their released result, a candidate can request a recheck of a question that hasn't been dropped. They give the choice, or blank, that they say they marked, which must differ from their present answer. A request can't be edited or taken back.
-- An address can ask once for each question of a sheet, unless that request lapsed. Someone who has no result yet is refused in the same words as someone who has no sheet.
+- From their released result, a candidate can request a recheck of a question that hasn't been dropped. They give the choice, or blank, that they say they marked, which must differ from their present answer. A request can't be edited.
+- An address can ask once for each question of a sheet, unless that request lapsed or was cancelled. Someone who has no result yet is refused in the same words as someone who has no sheet.
+- A candidate can cancel an open request from their result. The page asks first, no reason is needed, and nobody is mailed. An address can cancel only once for each question of a sheet, even if the sheet leaves and comes back.
+- A request that can't be cancelled has no button. Trying anyway is refused with "That request can no longer be cancelled.", and so is trying one that isn't theirs or doesn't exist.
 - The Rechecks tab counts the open requests. It lists those and then the rest, each oldest first, with the address that asked and the name that the sheet last had there. An examiner's copy of a candidate's result leaves them out.
 - Only a chief declines a request, with a reason that isn't blank, of up to 500 characters, and not while that answer has a draft amendment. The candidate sees the reason at once.
-- Publishing an amendment closes that answer's open request as amended, whatever it claimed. Publishing a drop closes that question's. A request never puts a preview out of date.
+- Publishing an amendment closes that answer's open request as amended, whatever it claimed. Publishing a drop closes that question's. Making or cancelling a request never puts a preview out of date.
 - A move lapses the sheet's open requests. If the sheet comes back, the address sees its earlier requests again, and the lapsed ones stay lapsed.
