@@ -42,16 +42,17 @@ test "an examiner sees what was chosen, tries corrections and drafts one"
     expect tab.texts(css(".share .number"))[..8]
       == ["75.0%", "0.0%", "0.0%", "0.0%", "0.0%", "50.0%", "50.0%", "0.0%"]
     expect tab.texts(css(".share .accepted")) == ["A", "B", "C", "D", "A"]
-    expect table_rows(tab)[0].ends_with("25.0% | 75.0% | Amend")
+    expect table_rows(tab)[0].ends_with("25.0% | 75.0% | Correct")
 
-    tab.click("Amend question 4")
+    tab.click("Correct question 4")
+    expect tab.texts(css("dialog h2")) == ["Correcting question 4"]
     tab.click("Also accept A")
     expect tab.is_visible("Nobody would cross a boundary.")
     tab.click("Drop the question")
     expect tab.texts(css(".trial li")) == ["1 would be held at their released grade: Cy"]
     tab.click("Cancel")
 
-    tab.click("Amend question 2")
+    tab.click("Correct question 2")
     tab.click("Also accept C")
     expect tab.texts(css(".trial li")) == ["1 would go up: Cy"]
     tab.type("Reason", "Both are right.")

@@ -21,7 +21,7 @@ pub view CorrectionDialog(exam_id: Text, report: QuestionReport, on.close) {
     // allow(unchecked-edit): This only adds. The key keeps a reason with its own question.
     <form key={report.number} on.submit={await save(form)}>
       <hgroup>
-        <h2>"Amending question {report.number}"</h2>
+        <h2>"Correcting question {report.number}"</h2>
         <p>{report.topic}</p>
       </hgroup>
       <div class="row changes" role="group" aria-label="Correction">

@@ -53,10 +53,10 @@ view QuestionTable(reports: List<QuestionReport>, on.correct: Int) {
         "actions" => if not report.line.is_dropped {
           <button
             class="small"
-            aria-label="Amend question {report.number}"
+            aria-label="Correct question {report.number}"
             on.click={on.correct(report.number)}
           >
-            "Amend"
+            "Correct"
           </button>
         }
         else => {
