@@ -106,3 +106,9 @@ fieldset[name=code] { display: contents }
   .question-fields > .amount { margin-inline-start: auto }
   .shares { grid-template-columns: repeat(2, auto) }
 }
+
+/* An exam's six tabs don't fit across a phone, so they take two rows. */
+@media (width < 36rem) {
+  .sections { display: grid; grid-template-columns: repeat(3, 1fr); gap: 0 }
+  .sections > [role=tab] { justify-content: center; border-bottom: 1px solid var(--border) }
+}

@@ -1,4 +1,4 @@
-import test_tabs
+import test_tabs { css }
 import server/scenarios { anonymous }
 import ./account { joined, signed_in }
 import ./main { play }
@@ -142,5 +142,18 @@ test "after a release, an examiner is told why only a chief has the form for the
     tab.type("Title", "Anatomy")
     tab.click("Save details")
     expect joined("ann").open_tab("/").is_visible("Anatomy")
+  })
+}
+
+test "all six tabs show whole, on a phone and on wider screens" with test_tabs {
+  play(() => {
+    exam = released_quiz()
+    tab = exam.chief.open_tab("/exams/{exam.id}/key")
+    for width in [320, 390, 576, 768] {
+      tab.resize(width, 800)
+      boxes = tab.bounding_boxes(css("[role=tab]"))
+      expect boxes.size == 6 and boxes.all(it => it.x >= 0.0 and it.x + it.width <= F64(width))
+      expect not tab.overflows_horizontally(css("[role=tablist], [role=tab]"))
+    }
   })
 }

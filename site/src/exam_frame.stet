@@ -28,6 +28,7 @@ pub view ExamFrame(exam_id: Text, children: view()) at "/exams/{exam_id}" in She
   </header>
   <tabs.Tabs
     id="sections"
+    class="sections"
     aria-label="Sections"
     items={Section.all}
     selected={@current}
