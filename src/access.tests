@@ -3,7 +3,7 @@ import server/access_test { Customer }
 import server/scenarios { anonymous }
 import server/two_worlds
 import ./account { joined, signed_in }
-import ./biology { amending }
+import ./biology { amending, cancelling }
 import ./candidates
 import ./exams
 import ./main { play }
@@ -64,6 +64,7 @@ test "a candidate can't tell that an amendment to their own sheet has been draft
       () => exam.chief.post_call(drafting),
     )
     cy.send(Server.requests.add(exam.id, 2, :b))
+    cy.send(cancelling(exam, cy, 0))
   })
 }
 
@@ -91,6 +92,7 @@ test "a sheet's new address can't tell what the old one requested" with scenario
     _ = worlds.secretly(owner: exam.chief, outsiders: [copy wu], () => ann.post_call(asking))
     _ = exam.chief.send(moving(exam, "ann", "wu"))
     wu.send(asking)
+    wu.send(cancelling(exam, wu, 0))
   })
 }
 
@@ -161,7 +163,8 @@ fn set_up_users(name: Str) -> Customer {
   exam.publish()
   admin.send(accept_2c(exam.id))
   admin.send(amending(exam, name, 1, :b))
-  user.send(Server.requests.add(exam.id, 3, :a))
+  for question in [3, 4] { user.send(Server.requests.add(exam.id, question, :a)) }
+  user.send(cancelling(exam, user, 1))
 
   // They've also had a result withdrawn.
   mixed_up = empty_quiz()

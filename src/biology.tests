@@ -77,3 +77,9 @@ pub fn declining(exam: Quiz) -> ExportCall<()> {
   first = exam.chief.send(Server.rechecks.list(exam.id))[0].recheck
   Server.rechecks.decline(exam.id, first.sheet_id, first.id, "The sheet clearly shows C.")
 }
+
+// The call that cancels one of a candidate's requests, by its place in their list.
+pub fn cancelling(exam: Quiz, candidate: TestClient, place: Int) -> ExportCall<()> {
+  request = candidate.send(Server.requests.mine(exam.id))[place]
+  Server.requests.cancel(exam.id, request.question, request.asked_at)
+}

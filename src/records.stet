@@ -151,7 +151,7 @@ pub fn Sheet.outcome_under(
   grading.outcome(scale, grading.score(key, amended(@answers(), amendments)), @released_grade())
 }
 
-pub type RequestState = open | amended | declined(Reason) | question_dropped | lapsed
+pub type RequestState = open | amended | declined(Reason) | question_dropped | lapsed | cancelled
 
 // A request to recheck one answer. `claimed` is what the candidate says that they marked. They're
 // sent all of this, so it has no id, which would count the server's changes and hint at drafts.

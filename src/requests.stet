@@ -42,7 +42,41 @@ pub fn check_may_ask(db: State, user: User, exam_id: Str, question: Int, claimed
   }
 
   earlier = access.own_requests(db, user, exam_id)
-  if earlier.any(((_, it)) => it.question == question and it.state is not :lapsed) {
+  if earlier.any(((_, it)) => it.question == question and it.state is not :lapsed | :cancelled) {
     fail calls.invalid("You've already asked about question {question}.")
   }
+}
+
+// A candidate is sent no id, so the question and the time say which request they mean. This needs
+// no `Seen`, since whatever changes a request also closes it.
+export mutation cancel(
+  user: User,
+  edit db: State,
+  edit tx: Tx,
+  exam_id: Text,
+  question: Int,
+  asked_at: Moment,
+) {
+  (key, request) = request_to_cancel(db, user, exam_id, question, asked_at)
+  (_, address) = access.sheet_to_ask_about(db, user, tx, exam_id)
+  db.requests.put(key, Private(address, Request { ..request, state: :cancelled }))
+}
+
+pub fn request_to_cancel(
+  db: State,
+  user: User,
+  exam_id: Str,
+  question: Int,
+  asked_at: Moment,
+) -> (RequestKey, Request) {
+  own = access.own_requests(db, user, exam_id)
+  own.first_where(
+    ((_, it)) => it.question == question and it.asked_at == asked_at and may_cancel(own, it)
+  ) else fail calls.invalid("That request can no longer be cancelled.")
+}
+
+// A draft amendment mustn't count here, or the candidate could tell that there is one.
+fn may_cancel(own: [(RequestKey, Request)], request: Request) -> Bool {
+  request.state is :open
+    and not own.any(((_, it)) => it.question == request.question and it.state is :cancelled)
 }

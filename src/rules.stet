@@ -33,10 +33,9 @@ fn leaves_own_exams_alone(before: State, after: State, user_id: Str) -> Bool {
     and drafts.all_changes(before.drafts, (key, _, _) => not before.has_sat(email, key.0))
     and amendments.all_changes(before.amendments, (key, _, _) => not before.has_sat(email, key.0))
     and moves.all_changes(before.moves, (key, _, _) => not before.has_sat(email, key.1))
-    and requests.all_changes(
-      before.requests,
-      (key, earlier, _) => earlier is none or not before.has_sat(email, key.0),
-    )
+    and requests.all_changes(before.requests, (key, earlier, later) => {
+      earlier is none or is_cancelled(later) or not before.has_sat(email, key.0)
+    })
 }
 
 fn changes_only_own_drafts(before: State, after: State, user_id: Str) -> Bool {
@@ -110,8 +109,24 @@ fn only_closes_requests(before: State, after: State, is_chief: Bool) -> Bool {
   after.requests.all_changes(before.requests, (_, earlier, later) => {
     asked = look_inside(earlier) else return true
     closed = look_inside(later) else return false
-    is_chief and later?.owner == earlier?.owner and asked == Request { ..closed, state: :open }
+    (is_chief or is_cancelled(later))
+      and later?.owner == earlier?.owner
+      and asked == Request { ..closed, state: :open }
   })
+}
+
+fn is_cancelled(stored: Private<Request>?) -> Bool { look_inside(stored)?.state == :cancelled }
+
+fn cancels_only_own_requests(before: State, after: State, user_id: Str) -> Bool {
+  after.requests.all_changes(before.requests, ((exam_id, sheet_id, _), earlier, later) => {
+    if not is_cancelled(later) { return true }
+    address = before.profiles.get(user_id)?.email else return false
+    earlier?.owner == address and before.sheets.get((exam_id, sheet_id))?.owner == address
+  })
+}
+
+fn cancels_nothing(before: State, after: State) -> Bool {
+  after.requests.all_changes(before.requests, (_, _, later) => not is_cancelled(later))
 }
 
 // A move and a release both change the sheet.
@@ -145,13 +160,14 @@ table state_due(is_moved: Bool, is_dropped: Bool, is_amended: Bool) -> RequestSt
   _    | _    | _    => :open
 }
 
-// While its sheet stays as it is, a request can only be declined, and not if its answer has a
-// draft.
+// While its sheet stays as it is, a request can only be cancelled or declined, and it can't be
+// declined if its answer has a draft.
 fn closes_no_other_request(before: State, after: State) -> Bool {
   after.requests.all_changes(before.requests, ((exam_id, id, _), earlier, later) => {
     closed = look_inside(later) else return false
     earlier is none
       or before.sheets.get((exam_id, id)) != after.sheets.get((exam_id, id))
+      or closed.state is :cancelled
       or (closed.state is :declined(_) and not after.amendments.has((exam_id, id, closed.question)))
   })
 }

@@ -162,10 +162,22 @@ pub State is saved_state.Stored {
     proved require by_candidate
 
     kept_requests = tx.keeps_rule(
-      "a request only changes when a chief closes it",
+      "a request only changes when a chief closes it or it's cancelled",
       only_closes_requests(before, after, is_chief),
     )
     proved require kept_requests
+
+    by_asker = tx.keeps_rule(
+      "only the address that made a request, and has its sheet, cancels it",
+      cancels_only_own_requests(before, after, tx.user_id),
+    )
+    proved require by_asker
+
+    kept_exams = tx.keeps_rule(
+      "cancelling changes no answer, result or draft",
+      cancels_nothing(before, after) or leaves_exams_alone(before, after),
+    )
+    proved require kept_exams
 
     tx.guard_rule(
       "a request's state says what became of it",

@@ -495,8 +495,10 @@ test "only the address that has a result requests a recheck of it" {
     == "only the address that has a result requests a recheck of it"
 }
 
-test "a request only changes when a chief closes it" {
-  rule = "a request only changes when a chief closes it"
+const only_closed = "a request only changes when a chief closes it or it's cancelled"
+
+test "a request only changes when a chief closes it or it's cancelled" {
+  rule = only_closed
   (asked, declined) = (
     with_request(released(), open_request()),
     Request { ..open_request(), state: :declined("No.") },
@@ -540,4 +542,51 @@ test "a request's state says what became of it" {
         some("a request's state says what became of it")
       }
   }
+}
+
+fn cancelled_request() -> Request { Request { ..open_request(), state: :cancelled } }
+
+test "only the address that made a request, and has its sheet, cancels it" {
+  role = each(Role.candidate, Role.examiner, Role.chief)
+  var before = as_ann(with_request(released(), open_request()))
+  expect broken_rule(before, role, db => put_request(edit db, cancelled_request())) is none
+
+  (caller, sheet_at) = each(("bo", "ann"), ("ann", "bo"), ("bo", "bo"))
+  before.profiles.put("bo", Profile("Bo", "{caller}@example.com"))
+  readdress(edit before, "{sheet_at}@example.com")
+  expect broken_rule(before, role, db => put_request(edit db, cancelled_request()))
+    == "only the address that made a request, and has its sheet, cancels it"
+}
+
+test "only an open request is cancelled, and it then stays as it is" {
+  lapsed = as_ann(with_request(released(), Request { ..open_request(), state: :lapsed }))
+  expect broken_rule(lapsed, :candidate, db => put_request(edit db, cancelled_request()))
+    == only_closed
+
+  attempt = each(0..4)
+  broken = broken_rule(with_request(released(), cancelled_request()), :chief, db => match attempt {
+    0 => db.requests.remove(anns_request)
+    1 => put_request(edit db, open_request())
+    2 => put_request(edit db, Request { ..open_request(), state: :declined("No.") })
+    else => put_request(edit db, Request { ..cancelled_request(), claimed: :a })
+  })
+
+  expect broken == only_closed
+}
+
+// The other rules already keep a caller's hands off the exam that they sat, so this edits another.
+test "cancelling changes no answer, result or draft" {
+  var before = as_ann(with_request(released(), open_request()))
+  before.exams.put("resit", new_exam())
+  alters_sheet = each(false, true)
+  broken = broken_rule(before, :chief, db => {
+    put_request(edit db, cancelled_request())
+    if alters_sheet {
+      db.sheets.put(("resit", "1"), Private("cy@example.com", anns_sheet()))
+    } else {
+      db.drafts.put(("resit", "1drop"), Private("bo", drop_first))
+    }
+  })
+
+  expect broken == "cancelling changes no answer, result or draft"
 }

@@ -53,6 +53,7 @@ pub view RequestStatus(state: RequestState) {
       :declined(_) => <span class="badge danger">"Declined"</span>
       :question_dropped => <span class="badge warning">"Question dropped"</span>
       :lapsed => <span class="badge">"Lapsed"</span>
+      :cancelled => <span class="badge">"Cancelled"</span>
     }
     if state is :declined(reason) { " {reason}" }
   </span>
