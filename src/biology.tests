@@ -12,9 +12,9 @@ import ./people { invited }
 import ./quiz { Quiz, entry_for, quiz_details }
 import ./rechecks
 import ./records { Details, RequestState }
-import ./requests
-import ./results
-import ./statement { Breakdown }
+import ./requests { OwnRequest }
+import ./results { OwnResult }
+import ./statement { Breakdown, Statement }
 
 pub data Biology { exam: Quiz, ann: TestClient, bo: TestClient, eve: TestClient }
 
@@ -56,6 +56,17 @@ pub fn accounts(exam: Quiz, candidate: TestClient) -> List<Breakdown> {
   candidate.send(Server.results.one(exam.id)).breakdowns
 }
 
+pub fn all_sent_to(
+  candidate: TestClient,
+  exam: Quiz,
+) -> (List<OwnResult>, Statement, List<OwnRequest>) {
+  (
+    candidate.send(Server.results.mine()),
+    candidate.send(Server.results.one(exam.id)),
+    candidate.send(Server.requests.mine(exam.id)),
+  )
+}
+
 pub fn standing(outcome: Outcome) -> Text {
   Outcome { score, grade, is_held } = outcome
   "{score.marks} of {score.out_of} {score.percent()}% {grade.name}{if is_held { " held" } else { "" }}"
@@ -69,7 +80,7 @@ pub fn mail_counts(since: Checkpoint) -> List<Int> {
 
 // The states of a candidate's requests, as they see them.
 pub fn states(exam: Quiz, candidate: TestClient) -> List<RequestState> {
-  candidate.send(Server.requests.mine(exam.id)).map(it => it.state)
+  candidate.send(Server.requests.mine(exam.id)).map(it => it.request.state)
 }
 
 // The call that declines the request at the top of the examiners' list.
@@ -80,6 +91,6 @@ pub fn declining(exam: Quiz) -> ExportCall<()> {
 
 // The call that cancels one of a candidate's requests, by its place in their list.
 pub fn cancelling(exam: Quiz, candidate: TestClient, place: Int) -> ExportCall<()> {
-  request = candidate.send(Server.requests.mine(exam.id))[place]
+  request = candidate.send(Server.requests.mine(exam.id))[place].request
   Server.requests.cancel(exam.id, request.question, request.asked_at)
 }

@@ -1,17 +1,18 @@
 // Cancelling a request for a recheck.
 import calls { ExportCall }
 import tasks
-import server/scenarios { TestClient, checkpoint, wait }
+import test_tabs { css }
+import server/scenarios { TestClient, checkpoint, kill, start, wait, wait }
 import ./account { joined }
 import ./biology {
-  Biology, accounts, amending, cancelling, declining, drafted, mail_counts, released_biology,
-  standing, states,
+  Biology, accounts, all_sent_to, amending, cancelling, declining, drafted, mail_counts,
+  released_biology, standing, states,
 }
 import ./drafts
 import ./main { play }
 import ./moves { moving }
 import ./people { id_of }
-import ./quiz { Quiz }
+import ./quiz { Quiz, table_rows }
 import ./rechecks
 import ./records { RequestState }
 import ./requests
@@ -156,5 +157,89 @@ test "of two cancellations and a refusal at once, one closes the request" {
     } else {
       expect states(exam, ann) == [:cancelled] and mail_counts(since) == [0, 0]
     }
+  })
+}
+
+// ## Through the page
+
+const cancel_8 = "Cancel your request about question 8"
+
+test "a candidate cancels from their result, once they've confirmed it" with test_tabs {
+  play(() => {
+    Biology { exam, ann, bo, eve } = released_biology()
+    (since, bos_before) = (checkpoint(), all_sent_to(bo, exam))
+    ann.send(Server.requests.add(exam.id, 8, :c))
+    (tab, desk) = (ann.open_tab("/results/{exam.id}"), eve.open_tab("/exams/{exam.id}/rechecks"))
+    expect desk.is_visible("Rechecks (1)")
+
+    tab.click(cancel_8)
+    tab.click("Keep it")
+    expect states(exam, ann) == [:open]
+    expect table_rows(tab, within: ".requests")
+      == ["Question 8 | C | Mar 1, 2027, 9:01 AM | Open | Cancel"]
+
+    tab.click(cancel_8)
+    tab.click("Cancel the request")
+    wait(1m)
+    if each(false, true) {
+      kill()
+      start([])
+      tab.reload()
+      desk.reload()
+    }
+
+    expect table_rows(tab, within: ".requests")
+      == ["Question 8 | C | Mar 1, 2027, 9:01 AM | Cancelled"]
+    expect tab.texts(css(".verdict h2")) == ["70.0% 7 of 10 marks"]
+    expect tab.texts(css(".grade-stamp")) == ["Grade B"]
+    expect desk.is_visible("Rechecks (0)")
+    expect table_rows(desk)
+      == ["Ann ann@example.com | Mar 1, 2027, 9:01 AM | 8 | blank | C | Cancelled"]
+    expect mail_counts(since) == [0, 0] and all_sent_to(bo, exam) == bos_before
+
+    tab.click("Request a recheck")
+    tab.type("Question number", "8")
+    tab.click(css("dialog .changes button", text: "D"))
+    tab.click("Send request")
+    expect tab.texts(css(".requests .badge")) == ["Cancelled", "Open"]
+      and not tab.is_visible(cancel_8)
+  })
+}
+
+test "a candidate is told if their request was declined while the page was asking" with test_tabs {
+  play(() => {
+    Biology { exam, ann, .. } = released_biology()
+    ann.send(Server.requests.add(exam.id, 8, :c))
+    tab = ann.open_tab("/results/{exam.id}")
+    tab.click(cancel_8)
+    exam.chief.send(declining(exam))
+    if each(false, true) {
+      tab.click("Cancel the request")
+      expect tab.screen().contains("That request can no longer be cancelled.")
+    } else {
+      wait(20s)
+      expect tab.screen().contains("This page changed before you could answer")
+    }
+
+    wait(20s)
+    expect tab.count(css("dialog, .requests tbody button")) == 0
+    expect tab.texts(css(".requests .badge")) == ["Declined"]
+  })
+}
+
+test "a cancellation whose reply is lost isn't then refused" with test_tabs {
+  play(() => {
+    Biology { exam, ann, .. } = released_biology()
+    ann.send(Server.requests.add(exam.id, 8, :c))
+    tab = ann.open_tab("/results/{exam.id}")
+    tab.click(cancel_8)
+    tab.set_network(:lost_reply(1))
+    tab.click("Cancel the request")
+    for _ in 0..20 {
+      expect not tab.screen().contains("no longer")
+      wait(1s)
+    }
+
+    expect tab.texts(css(".requests .badge")) == ["Cancelled"]
   })
 }

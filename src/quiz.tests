@@ -49,9 +49,9 @@ pub fn sat_quiz() -> Quiz {
 }
 
 // Each row of the screen's table, with bars between the cells that have text.
-pub fn table_rows(tab: BrowserTab) -> List<Text> {
-  cells = tab.texts(css("tbody tr > *"))
-  cells.chunks(tab.count(css("thead tr > *")))
+pub fn table_rows(tab: BrowserTab, within: Str = "body") -> List<Text> {
+  cells = tab.texts(css("{within} tbody tr > *"))
+  cells.chunks(tab.count(css("{within} thead tr > *")))
     .map(row => row.filter(it => not it.is_blank()).join(" | "))
 }
 

@@ -142,7 +142,8 @@ fn Model.decide(edit self, exam: Quiz, decision: Decision) {
 
 fn Model.expect_shown(self, exam: Quiz, person: Person, client: TestClient) {
   own = @sheets.find_where(it => it.at == person)
-  expect client.send(Server.requests.mine(exam.id)).map(it => (it.question, it.state))
+  expect client.send(Server.requests.mine(exam.id))
+      .map(it => (it.request.question, it.request.state))
     == @asked
       .filter(it => it.asker == person and it.sheet == own)
       .map(it => (it.question.number, it.state))

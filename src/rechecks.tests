@@ -5,7 +5,8 @@ import server/scenarios { TestClient, checkpoint, kill, last_as_reply, set_peer,
 import ./account { joined }
 import ./amendments
 import ./biology {
-  Biology, accounts, amending, declining, drafted, mail_counts, released_biology, standing, states,
+  Biology, accounts, all_sent_to, amending, declining, drafted, mail_counts, released_biology,
+  standing, states,
 }
 import ./candidates { Entry }
 import ./drafts
@@ -17,8 +18,7 @@ import ./publishing
 import ./questions
 import ./quiz { Quiz, table_rows }
 import ./requests
-import ./results { OwnResult }
-import ./statement { Statement }
+import ./results
 
 with scenarios
 
@@ -100,14 +100,6 @@ test "an examiner who sat the exam can only ask, and that leaves a preview up to
 }
 
 // ## Releases and moves
-
-fn all_sent_to(candidate: TestClient, exam: Quiz) -> (List<OwnResult>, Statement, List<Request>) {
-  (
-    candidate.send(Server.results.mine()),
-    candidate.send(Server.results.one(exam.id)),
-    candidate.send(Server.requests.mine(exam.id)),
-  )
-}
 
 test "a request is answered by an amendment, which is news to nobody else" {
   play(() => {

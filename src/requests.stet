@@ -1,5 +1,6 @@
 // A candidate's own requests for a recheck.
 import calls
+import fields
 import server/backend { Tx, User }
 import server/private_rows { Private }
 import ../share/paper { Answer }
@@ -8,13 +9,19 @@ import ./records { Request }
 import ./results { no_result }
 import ./state { RequestKey, State }
 
+pub data OwnRequest { request: Request, may_cancel: Bool }
+
+pub OwnRequest is fields.Fields
+
 // The oldest comes first.
-export query mine(user: User, db: State, exam_id: Text) -> List<Request> {
+export query mine(user: User, db: State, exam_id: Text) -> List<OwnRequest> {
   claim succeeds and every it: Request {
-    result.has(it) == any key: RequestKey { key.0 == exam_id and may_follow(db, user, key, it) }
+    result.any(listed => listed.request == it)
+      == any key: RequestKey { key.0 == exam_id and may_follow(db, user, key, it) }
   }
 
-  access.own_requests(db, user, exam_id).map(it => it.1)
+  own = access.own_requests(db, user, exam_id)
+  own.map(((_, request)) => OwnRequest { request, may_cancel: may_cancel(own, request) })
 }
 
 export mutation add(

@@ -7,7 +7,7 @@ import ./candidates
 import ./drafts
 import ./main { play }
 import ./moves { moving }
-import ./quiz { entry_for }
+import ./quiz { entry_for, table_rows }
 
 with scenarios
 
@@ -30,7 +30,8 @@ test "a request is for another answer that the paper allows, and is made once" {
 
     ann.send(Server.requests.add(exam.id, 1, none))
     bo.send(Server.requests.add(exam.id, 9, :b))
-    expect ann.send(Server.requests.mine(exam.id)).map(it => (it.question, it.claimed))
+    expect ann.send(Server.requests.mine(exam.id))
+        .map(it => (it.request.question, it.request.claimed))
       == [(9, some(:a)), (1, none)]
     expect states(exam, bo) == [:open]
   })
@@ -100,7 +101,7 @@ test "a candidate asks from their result, and sees what becomes of each request"
     }
 
     tab.reload()
-    expect tab.texts(css(".requests tbody tr > *")).chunks(4).map(row => row.join(" | ")) == [
+    expect table_rows(tab, within: ".requests") == [
       "Question 9 | A | Mar 1, 2027, 9:01 AM | Declined The sheet clearly shows C.",
       "Question 8 | D | Mar 1, 2027, 9:01 AM | Amended",
       "Question 10 | B | Mar 1, 2027, 9:01 AM | Question dropped",

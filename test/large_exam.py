@@ -144,7 +144,7 @@ def amend(exam_id, key, sheets):
 
 
 def check_own_result(exam_id):
-    states = [it["state"] for it in call("requests/mine", exam_id=exam_id)]
+    states = [it["request"]["state"] for it in call("requests/mine", exam_id=exam_id)]
     assert states == [{"declined": "é" * 500}] + ["amended"] * (len(COUNTED) - 1)
     latest = call("results/one", exam_id=exam_id)["breakdowns"][0]
     assert [it["question"] - 1 for it in latest["amendments"]] == COUNTED[1:]

@@ -1,16 +1,16 @@
-// A candidate's requests for a recheck, and the form that makes one.
+// A candidate's requests for a recheck, and the controls that make and cancel one.
 import locale
 import extra/data_table
 import widgets/dialog
 import widgets/toasts
 import ../../share/paper { answer_text }
 import ../../src/records { Request }
-import ../../src/requests
+import ../../src/requests { OwnRequest }
 import ../../src/statement { Statement }
 import ./answer_picker { AnswerPicker, Picked }
 import ./marks { RequestStatus }
 
-pub view OwnRequests(exam_id: Text, own: Statement, made: List<Request>) {
+pub view OwnRequests(exam_id: Text, own: Statement, made: List<OwnRequest>) {
   var is_asking = false
 
   <section class="stack requests">
@@ -21,34 +21,58 @@ pub view OwnRequests(exam_id: Text, own: Statement, made: List<Request>) {
       </hgroup>
       <button class="end" on.click={@is_asking = true}>"Request a recheck"</button>
     </div>
-    if not made.is_empty() { <RequestTable made={made}/> }
+    if not made.is_empty() { <RequestTable exam_id={exam_id} made={made}/> }
   </section>
   if @is_asking {
     <RequestDialog exam_id={exam_id} own={own} on.close={@is_asking = false}/>
   }
 }
 
-view RequestTable(made: List<Request>) {
+view RequestTable(exam_id: Text, made: List<OwnRequest>) {
   live columns = [
     data_table.column("question", "Question", has_data: false),
     data_table.column("claimed", "You say you marked", has_data: false),
     data_table.column("asked_at", "Requested", has_data: false),
     data_table.column("state", "State", cell_class: "reason", has_data: false),
+    data_table.actions_column("Actions", width: 96),
   ]
   live table = data_table.table(
     made,
-    it => "{it.question} {it.asked_at}",
+    it => "{it.request.question} {it.request.asked_at}",
     @columns,
     data_table.Query { page_size: max(1, made.size) },
   )
 
+  fn cancel(request: Request) {
+    if await dialog.confirm(
+      "Cancel your request about question {request.question}?",
+      detail: "You can ask about it again, but can only cancel once for each question.",
+      accept: "Cancel the request",
+      decline: "Keep it",
+      is_destructive: true,
+    ) {
+      await Server.requests.cancel(exam_id, request.question, request.asked_at)
+    }
+  }
+
   <data_table.Table table={@table} label="Your requests">
-    view cell(request, field) {
+    view cell(row, field) {
+      request = row.request
+
       match field {
         "question" => "Question {request.question}"
         "claimed" => <strong>{answer_text(request.claimed)}</strong>
         "asked_at" => "{locale.date_time(request.asked_at)}"
-        else => <RequestStatus state={request.state}/>
+        "state" => <RequestStatus state={request.state}/>
+        else => if row.may_cancel {
+          <button
+            class="small"
+            aria-label="Cancel your request about question {request.question}"
+            on.click={await cancel(request)}
+          >
+            "Cancel"
+          </button>
+        }
       }
     }
   </data_table.Table>
@@ -69,7 +93,7 @@ view RequestDialog(exam_id: Text, own: Statement, on.close) {
       <hgroup>
         <h2>"Which answer was misread?"</h2>
         <p>
-          "You can ask once for each question. A recheck can cost marks, but never lowers your grade."
+          "You can ask once for each question, or again if you cancel. A recheck can cost marks, but never lowers your grade."
         </p>
       </hgroup>
       <AnswerPicker sheet={own} prompt="I marked" picked={edit @picked}/>
