@@ -1,10 +1,10 @@
-// This plays generated requests, amendments, drops and moves through the server, and compares what
-// each address sees with a plain model that's written from the rules in NOTES.md.
+// This plays generated requests, cancellations, amendments, drops and moves through the server, and
+// compares what each address sees with a plain model that's written from the rules in NOTES.md.
 import server/scenarios { TestClient }
 import ../share/paper { Answer }
 import ./account { joined }
 import ./amendments
-import ./biology { Biology, accounts, amending, declining, released_biology }
+import ./biology { Biology, accounts, amending, cancelling, declining, released_biology }
 import ./drafts
 import ./main { play }
 import ./moves { moving }
@@ -36,6 +36,7 @@ type Decision = publish | drop(Question) | decline | move(SheetNumber, Person)
 data Round {
   asked: (Person, Question, Pick),
   drafted: (SheetNumber, Question, Pick),
+  regrets: Bool,  // The asker then tries to cancel their newest request for that question.
   decision: Decision,
 }
 
@@ -68,11 +69,36 @@ fn Model.is_change(self, sheet: Int, question: Question, pick: Pick) -> Bool {
 fn Model.ask(edit self, asker: Person, question: Question, pick: Pick) -> Bool {
   sheet = @sheets.find_where(it => it.at == asker) else return false
   has_asked = @asked.any(
-    it => (it.sheet, it.asker, it.question) == (sheet, asker, question) and it.state is not :lapsed
+    it => (it.sheet, it.asker, it.question) == (sheet, asker, question)
+      and it.state is not :lapsed | :cancelled
   )
   if has_asked or not @is_change(sheet, question, pick) { return false }
   @asked.push(PlainRequest { sheet, asker, question, state: :open })
   true
+}
+
+fn Model.may_cancel(self, request: PlainRequest) -> Bool {
+  request.state is :open and not @asked.has(PlainRequest { ..request, state: :cancelled })
+}
+
+// The places in `asked` of the requests that this person sees.
+fn Model.seen_by(self, person: Person) -> List<Int> {
+  var places = List<Int>()
+  for i, it in @asked {
+    if it.asker == person and @sheets[it.sheet].at == person { places.push(i) }
+  }
+
+  places
+}
+
+// Tries this both on the server and in the model.
+fn Model.cancel(edit self, exam: Quiz, asker: Person, client: TestClient, question: Question) {
+  seen = @seen_by(asker)
+  place = seen.find_last_where(i => @asked[i].question == question) else return
+  is_allowed = @may_cancel(@asked[seen[place]])
+  expect client.post_call(cancelling(exam, client, place)).status()
+    == if is_allowed { 200 } else { 400 }
+  if is_allowed { @asked[seen[place]].state = :cancelled }
 }
 
 fn Model.has_draft(self, sheet: Int, question: Question) -> Bool {
@@ -141,14 +167,12 @@ fn Model.decide(edit self, exam: Quiz, decision: Decision) {
 }
 
 fn Model.expect_shown(self, exam: Quiz, person: Person, client: TestClient) {
-  own = @sheets.find_where(it => it.at == person)
-  expect client.send(Server.requests.mine(exam.id))
-      .map(it => (it.request.question, it.request.state))
-    == @asked
-      .filter(it => it.asker == person and it.sheet == own)
-      .map(it => (it.question.number, it.state))
+  shown = client.send(Server.requests.mine(exam.id))
+  expect shown.map(it => (it.request.question, it.request.state, it.may_cancel))
+    == @seen_by(person)
+      .map(i => (@asked[i].question.number, @asked[i].state, @may_cancel(@asked[i])))
 
-  sheet = own else return
+  sheet = @sheets.find_where(it => it.at == person) else return
   given = accounts(exam, client)
   expect given.reversed().map(it => it.outcome.grade.from.units / 100) == @sheets[sheet].ranks
   expect given[0].lines[7..].map(it => it.answer) == @sheets[sheet].picks.map(it => it.answer)
@@ -180,6 +204,7 @@ test "each address has the requests, the answers and the grades that it should" 
       is_drafted = model.draft(sheet, question, pick)
       expect eve.post_call(drafting).status() == if is_drafted { 200 } else { 400 }
 
+      if round.regrets { model.cancel(exam, asker, clients[Int(asker)], asked) }
       model.decide(exam, round.decision)
       for i, person in Person.all { model.expect_shown(exam, person, clients[i]) }
     }
