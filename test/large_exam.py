@@ -1,7 +1,7 @@
 #!/usr/bin/env python3
 """Regrades 3,000 candidates on the longest paper, through the built server, and compares every
-result with one that's worked out here in exact fractions. Then it amends every sheet, answers a
-request about every question of one, and moves every tenth result."""
+result with one that's worked out here in exact fractions. Then it amends every sheet, has a
+request about every question of one cancelled, made again and answered, and moves every tenth result."""
 import contextlib
 import csv
 import http.client
@@ -119,6 +119,15 @@ def request_rechecks(exam_id, answers):
         call("requests/add", exam_id=exam_id, question=i + 1, claimed=other_than(answers[i]))
 
 
+def cancel_requests(exam_id, are_first):
+    """Only the first request about a question can be cancelled."""
+    listed = call("requests/mine", exam_id=exam_id)[-len(COUNTED) :]
+    assert [it["may_cancel"] for it in listed] == [are_first] * len(COUNTED)
+    for it in listed:
+        which = {"question": it["request"]["question"], "asked_at": it["request"]["asked_at"]}
+        call("requests/cancel", 200 if are_first else 400, exam_id=exam_id, **which)
+
+
 def amend(exam_id, key, sheets):
     """Amends one answer on each sheet, and all but one on the asker's, with the longest reason."""
     reason, codes, expected = "é" * 500, [], []
@@ -145,7 +154,8 @@ def amend(exam_id, key, sheets):
 
 def check_own_result(exam_id):
     states = [it["request"]["state"] for it in call("requests/mine", exam_id=exam_id)]
-    assert states == [{"declined": "é" * 500}] + ["amended"] * (len(COUNTED) - 1)
+    answered = [{"declined": "é" * 500}] + ["amended"] * (len(COUNTED) - 1)
+    assert states == ["cancelled"] * len(COUNTED) + answered
     latest = call("results/one", exam_id=exam_id)["breakdowns"][0]
     assert [it["question"] - 1 for it in latest["amendments"]] == COUNTED[1:]
 
@@ -185,7 +195,9 @@ def main():
     with server_for(EMAIL):
         exam_id, key, sheets = regrade()
     with server_for(f"c{ASKER}@example.com"):
-        request_rechecks(exam_id, sheets[ASKER])
+        for are_first in [True, False]:
+            request_rechecks(exam_id, sheets[ASKER])
+            cancel_requests(exam_id, are_first)
     with server_for(EMAIL):
         amend(exam_id, key, sheets)
         move_results(exam_id)
