@@ -63,12 +63,14 @@ export mutation decline(
   })
 }
 
+type NotCancelled = RequestState where it is not :cancelled
+
 // Gives each of a sheet's open requests the state for its question, which may leave it open.
 pub fn close_open(
   edit requests: Requests,
   desk: Desk,
   sheet_id: Str,
-  state_for: fn(Int) -> RequestState,
+  state_for: fn(Int) -> NotCancelled,
 ) {
   claim state.only_closes(old requests, requests, desk.exam_id)
 

@@ -64,6 +64,10 @@ export mutation cancel(
   question: Int,
   asked_at: Moment,
 ) {
+  // It's refused only by this search, which secrecy.stet proves to give nothing away.
+  claim request_to_cancel.calls.size == 1
+  claim after request_to_cancel(_, _, _, _, _) returned _ { succeeds }
+
   (key, request) = request_to_cancel(db, user, exam_id, question, asked_at)
   (_, address) = access.sheet_to_ask_about(db, user, tx, exam_id)
   db.requests.put(key, Private(address, Request { ..request, state: :cancelled }))
@@ -76,6 +80,18 @@ pub fn request_to_cancel(
   question: Int,
   asked_at: Moment,
 ) -> (RequestKey, Request) {
+  claim if succeeds {
+    result.0.0 == exam_id
+      and is_cancellable(db, user, result.0, result.1)
+      and (result.1.question, result.1.asked_at) == (question, asked_at)
+  }
+
+  claim every it: (RequestKey, Request) {
+    if it.0.0 == exam_id and is_cancellable(db, user, it.0, it.1) {
+      succeeds or (it.1.question, it.1.asked_at) != (question, asked_at)
+    }
+  }
+
   own = access.own_requests(db, user, exam_id)
   own.first_where(
     ((_, it)) => it.question == question and it.asked_at == asked_at and may_cancel(own, it)
@@ -86,4 +102,15 @@ pub fn request_to_cancel(
 fn may_cancel(own: [(RequestKey, Request)], request: Request) -> Bool {
   request.state is :open
     and not own.any(((_, it)) => it.question == request.question and it.state is :cancelled)
+}
+
+// Whether the user sees this request as open, and sees no cancelled one for its exam and question.
+spec fn is_cancellable(db: State, user: User, key: RequestKey, request: Request) -> Bool {
+  may_follow(db, user, key, request)
+    and request.state is :open
+    and every it: (RequestKey, Request) {
+      if it.0.0 == key.0 and may_follow(db, user, it.0, it.1) {
+        it.1.question != request.question or it.1.state is not :cancelled
+      }
+    }
 }

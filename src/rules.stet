@@ -300,13 +300,15 @@ pub spec fn sheet_in(stored: Private<Sheet>?) -> Sheet? { look_inside(stored) }
 
 pub spec fn request_in(stored: Private<Request>?) -> Request? { look_inside(stored) }
 
-// Whether each request that changed is this exam's, was open, and differs only in its state.
+// Whether each request that changed is this exam's, was open, and differs only in its state, which
+// isn't cancelled.
 pub spec fn only_closes(before: Requests, after: Requests, exam_id: Text) -> Bool {
   every key: RequestKey {
     identical(after.row(key), before.row(key))
       or (key.0 == exam_id
         and after.row(key)?.owner == before.row(key)?.owner
         and look_inside(after.row(key)) is some(closed)
+        and closed.state is not :cancelled
         and look_inside(before.row(key)) == Request { ..closed, state: :open })
   }
 }

@@ -126,6 +126,28 @@ pub fn asking_hides_the_rest(
   )
 }
 
+// The same goes for cancelling one. In particular, a draft amendment makes no difference to that.
+pub fn cancelling_hides_the_rest(
+  db: State,
+  other: State,
+  user: User,
+  exam_id: Text,
+  question: Int,
+  asked_at: Moment,
+) -> ProofOnly<Bool> fails nothing {
+  claim result
+
+  (these, those) =
+    (access.own_requests(db, user, exam_id), access.own_requests(other, user, exam_id))
+  prove if asked_alike(db, other, user) { identical(these, those) } by {
+    same_members_sorted(these, those, (a, b) => a.0 < b.0)
+  }
+
+  here = reply(() => requests.request_to_cancel(db, user, exam_id, question, asked_at))
+  there = reply(() => requests.request_to_cancel(other, user, exam_id, question, asked_at))
+  proof_only(if asked_alike(db, other, user) { identical(here, there) })
+}
+
 // A refusal could give a secret away too.
 type Reply<T, E> = given(T) | refused(E)
 
