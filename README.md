@@ -1,6 +1,6 @@
 # Answer Key Errata
 
-A regrading desk for multiple-choice exams. Examiners enter the key, the grade boundaries and the candidates' answers, see which questions look faulty, and draft corrections that accept another choice or drop a question. The app previews who would cross a boundary. When the chief examiner publishes, each candidate gets the new key and a question-by-question account of their score. A candidate who thinks that an answer was misread can request a recheck, which the examiners answer with an amendment or a reason.
+A regrading desk for multiple-choice exams. Examiners enter the key, the grade boundaries and the candidates' answers, see which questions look faulty, and draft corrections that accept another choice or drop a question. The app previews who would cross a boundary. When the chief examiner publishes, each candidate gets the new key and a question-by-question account of their score. A candidate who thinks that an answer was misread can request a recheck, which the examiners answer with an amendment or a reason. The candidate can cancel it while it's open, once for each question.
 
     ADMIN_EMAIL=you@example.com ADMIN_PASSWORD=a-long-password stet run --watch
 
@@ -20,8 +20,9 @@ Check it with `stet prove --thorough`, and then `stet test --thorough --scripts`
 - Every sheet and amendment fits its paper. Each result is what the answers earn from the paper, with the amendments and the corrections up to that release. Rows that another build saved are checked for this when the server starts.
 - No release drops an exam's last question.
 - Only an examiner changes an exam, a sheet or a draft, and only its author or a chief rewords or withdraws a draft.
-- A request is only made by the address that has that released sheet. It's never removed, and only changes when a chief closes it, which is final.
-- Nobody changes an exam, its sheets or its drafts, or closes a request about it, if one of those sheets has their account's address, or is on record as having been moved from it. Who sat an exam goes by address, so this doesn't cover someone who sat under another, such as a chief who invites a second address of their own. That an examiner's address can't be entered, other than by moving a sheet back to it, is only tested.
+- A request is only made by the address that has that released sheet. It's never removed, and only changes when a chief closes it or it's cancelled, either of which is final.
+- Only the address that made a request cancels it, and only while it has that sheet. Cancelling changes no exam, answer, result or draft.
+- Nobody changes an exam, its sheets or its drafts, or closes a request about it other than by cancelling their own, if one of those sheets has their account's address, or is on record as having been moved from it. Who sat an exam goes by address, so this doesn't cover someone who sat under another, such as a chief who invites a second address of their own. That an examiner's address can't be entered, other than by moving a sheet back to it, is only tested.
 - Only a chief adds a release, or changes a released exam or sheet in any way. That includes the title, the date, and a candidate's name and address.
 
 **Proved of the marking** (share/ and src/records.stet):
@@ -37,16 +38,17 @@ Check it with `stet prove --thorough`, and then `stet test --thorough --scripts`
 - An account's marks add up to the scores that are shown before and after. The score and the grade before are the ones that they were last given, and a first result is compared with the paper's own key.
 - They get one notice for each sheet that's on record as having left their address and hasn't come back, and no other. It has the exam's id and title, and the date when that sheet last left.
 - They see every request that their address made about a sheet that it has now, and no other.
+- A cancellation is accepted just if it names one of those that's open, and none of them for that question has been cancelled. That the Cancel button is on just those requests is only tested.
 
 **Proved about privacy** (src/secrecy.stet, src/access.stet and src/main.stet). None of this covers mail, or how long a reply takes.
 - What the queries for a candidate's account and results send or refuse depends only on the caller's account, their own released sheets and those sheets' exams. So it doesn't depend on a draft of either kind, a request, anyone else's sheet or its amendments, an unreleased exam, or a late sheet that has no result yet. A skipped release number does show that there was a release for someone else.
-- Their list of requests depends only on those requests. The check that accepts or refuses a new one depends only on those and on their own released results, and nothing else refuses one.
+- Their list of requests depends only on those requests. The check that accepts or refuses a new one depends only on those and on their own released results, and nothing else refuses one. Whether they can cancel one depends only on those requests, and so not on a draft.
 - Their notices depend only on which sheets were withdrawn from their address, on what dates, and those exams' titles. So they don't depend on a name, another address, marks, a grade or a reason.
 - Apart from the store's rules, a saved sheet or request is only opened for the account with its address or at an examiner's desk, and a move's details only at a desk. Asking for an exam's desk is refused if one of its sheets has the examiner's address or is on record as having left it, and otherwise succeeds. That each examiner's query asks for the right desk is only tested.
 
 **Checked on every change, and not proved:** an account keeps its address, only an examiner sets up someone else's account, a draft belongs to an exam, a draft amendment is for a released sheet, and an address is entered for an exam only once. So is a request's state: it's closed as amended, dropped or lapsed just when that happens, and isn't declined while its answer has a draft.
 
-**Only tested:** everything on the page, a preview's means, its counts and whom it calls newly held, the examiners' history and lists of moves and requests, which requests and amendments are refused, that a release never both drops and amends a question, which drafts a release removes, that an account has the address that its owner confirmed, who gives out roles, that no other route leaks to a candidate, the flags on questions, spreadsheets and mail. The tests include screens that are out of date, two chiefs at once, lost replies, crashes, a plain model of rechecks, and 3,000 candidates on 500 questions, with every sheet amended.
+**Only tested:** everything on the page, a preview's means, its counts and whom it calls newly held, the examiners' history and lists of moves and requests, which new requests and amendments are refused, that a release never both drops and amends a question, which drafts a release removes, that an account has the address that its owner confirmed, who gives out roles, that no other route leaks to a candidate, the flags on questions, spreadsheets and mail. The tests include screens that are out of date, two chiefs at once, lost replies, crashes, a plain model of rechecks, and 3,000 candidates on 500 questions, with every sheet amended.
 
 ## Reading the code
 Start with share/grading.stet and share/answer_key.stet, which do the marking. src/records.stet and src/state.stet have the saved data and its rules, and src/access.stet says who may see what. src/regrade.stet works out a preview, src/publishing.stet releases it, and src/statement.stet is what a candidate is told. src/requests.stet is a candidate's side of a recheck, and src/rechecks.stet and src/amendments.stet are the examiners'. src/plain_marking.stet is the plain account of the marking that the claims judge those by. The screens are in site/src/.
