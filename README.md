@@ -9,46 +9,69 @@ That needs Node 22.15 or later. Open http://127.0.0.1:8081 and sign in, as the c
 NOTES.md has the rules, and what was decided where SPEC.md is silent.
 
 ## What's proved and what's tested
-Check it with `stet prove --thorough`, and then `stet test --thorough --scripts`. The proofs take the word of Stet's store and sign-in, and say nothing of a call that panics.
+Check it with `stet prove --thorough`, and then `stet test --thorough --scripts`.
 
-**Proved for every mutation** (src/state.stet), and also checked as each is saved. That a valid change is accepted is only tested.
-- The released grade on an answer sheet is never lowered, by a correction or an amendment. That's about the sheet and not the person. The app can't know whose a sheet really is, so a grade goes with its sheet if a chief moves that to another address.
-- A released result never leaves an address without a record of the move, which has the true time, chief, names, addresses and grade. No such record is changed, removed or added without a move. That it has the reason which the chief typed is only tested. Moves that were made before the app kept records have none.
+A *sheet* is one candidate's answers. A *correction* changes the key, an *amendment* changes one answer on a released sheet, and each is a *draft* until it's published. A *move* takes a released sheet to another email address. A *breakdown* is the question-by-question account that a candidate gets of one release.
+
+All the proofs have these limits:
+- They take the word of Stet's store and sign-in, and say nothing of a call that panics.
+- They go by what's saved. That it's what someone typed or imported is only tested, whether it's a key, an answer, an address, a draft, a request or a reason.
+- They rule out wrong changes. That a valid change is accepted and saved is only tested.
+- They go by address, since the app can't know whose a sheet really is. So a grade goes with its sheet if a chief moves that, and someone with a second address, such as a chief who invites one, can examine an exam that they sat.
+
+**Proved of every change** (src/state.stet), and also checked as each is saved:
+- The released grade on a sheet is never lowered, by a correction or an amendment.
 - Once they're released, the original key, the boundaries, the original answers, the corrections, the amendments and the results are never rewritten or deleted.
-- A released answer changes only by an amendment that was a draft for that sheet, and came with a release.
+- A released answer changes only when a release publishes an amendment that was drafted for that sheet.
 - The key and the results are released together. Each release gives every sheet of its exam one result, and nothing else gives any.
-- Every sheet and amendment fits its paper. Each result is what the answers earn from the paper, with the amendments and the corrections up to that release. Rows that another build saved are checked for this when the server starts.
-- No release drops an exam's last question.
-- Only an examiner changes an exam, a sheet or a draft, and only its author or a chief rewords or withdraws a draft.
-- A request is only made by the address that has that released sheet. It's never removed, and only changes when a chief closes it or it's cancelled, either of which is final.
+- Every sheet and published amendment fits its paper. Each result is what the answers earn, with the amendments and the corrections up to that release. Results that another version saved are checked for this when the server starts.
+- Every release leaves at least one question that counts.
+- Every move is recorded, with the true time, chief, names, addresses and grade. A record is never changed or removed, and none is added without a move. Moves from before the app kept records have none.
+- Only an examiner changes an exam, a sheet or a draft. Only its author or a chief rewords or withdraws a draft.
+- Only a chief publishes, or edits a released exam or sheet, even its title or a candidate's name. Any examiner can still add drafts and late sheets.
+- Nobody works on an exam that has a sheet at their address, or a record of a move from it. They can only make and cancel their own requests.
+- Only the address that has a released sheet requests a recheck of it. A request is never removed. It changes at most once, when a chief closes it or it's cancelled.
 - Only the address that made a request cancels it, and only while it has that sheet. Cancelling changes no exam, answer, result or draft.
-- Nobody changes an exam, its sheets or its drafts, or closes a request about it other than by cancelling their own, if one of those sheets has their account's address, or is on record as having been moved from it. Who sat an exam goes by address, so this doesn't cover someone who sat under another, such as a chief who invites a second address of their own. That an examiner's address can't be entered, other than by moving a sheet back to it, is only tested.
-- Only a chief adds a release, or changes a released exam or sheet in any way. That includes the title, the date, and a candidate's name and address.
 
 **Proved of the marking** (share/ and src/records.stet):
 - A key accepts just the paper's answers and the choices that its corrections name, and drops just the questions that they drop. Accepting another choice costs nobody a mark.
 - A score is the sum of its questions' marks. Its percentage is the nearest tenth to the exact share, and a half goes up.
 - The grade is the best whose boundary that percentage reaches, unless the released one is better.
 
-**Proved of publishing** (src/publishing.stet and src/regrade.stet): a release carries out a preview that has the fingerprint which the chief sent. It has that preview's corrections, the preview lists every candidate, and each is given the outcome and the amendments that it showed. Both the preview and the release have every draft of that exam which was ticked, and no other correction or amendment. A preview says that a candidate goes up or down just when the new key and their amendments give them a better or a worse grade than the present one. That different previews have different fingerprints is only tested, and so is that the page sends the ticks that it shows.
+**Proved of publishing** (src/publishing.stet and src/regrade.stet):
+- A release carries out the preview that the chief saw. That preview lists every sheet, and each is given the score, the grade and the amendments that it showed. The server knows a preview by its fingerprint, and that different previews have different ones is only tested.
+- The preview and the release have every ticked draft of that exam, and no other correction or amendment. That the page sends the ticks that it shows is only tested.
+- A preview says that a sheet goes up or down just when the ticked drafts would give it a better or a worse grade than it has. The name and the address beside it are only tested.
 
 **Proved of what a candidate is sent** (src/results.stet, src/statement.stet and src/requests.stet):
-- Each of their released results is listed and can be opened, with the outcome that they were last given.
-- They get an account of each release that gave them a result and either corrected the key or amended their sheet. No account after their first is without such a change. It has their own answers and the key, as they last had them and as that release left them, and lists just the changes in between. The reasons that it gives for corrections are only tested.
-- An account's marks add up to the scores that are shown before and after. The score and the grade before are the ones that they were last given, and a first result is compared with the paper's own key.
-- They get one notice for each sheet that's on record as having left their address and hasn't come back, and no other. It has the exam's id and title, and the date when that sheet last left.
+- Each of their released results is listed and can be opened, with the score and the grade that they were last given.
+- They get a breakdown of each release that gave them a result and either corrected the key or amended their sheet. After their first result, they get no others.
+- A breakdown has their own answers and the key, before and after, and lists just the changes in between. The reasons that it gives for corrections are only tested.
+- A breakdown's marks add up to its scores. The score and the grade before are the ones that they were last given, and a first result is compared with the paper's original key.
+- They get one notice for each sheet that's on record as having left their address and hasn't come back, and no other. It names the exam, and the date when that sheet last left.
 - They see every request that their address made about a sheet that it has now, and no other.
-- A cancellation is accepted just if it names one of those that's open, and none of them for that question has been cancelled. That the Cancel button is on just those requests is only tested.
+- They can cancel one of those just if it's open, and they haven't cancelled another for that question. What's proved is the check that decides this. That cancelling follows the check, and that the Cancel button does, is only tested.
 
 **Proved about privacy** (src/secrecy.stet, src/access.stet and src/main.stet). None of this covers mail, or how long a reply takes.
-- What the queries for a candidate's account and results send or refuse depends only on the caller's account, their own released sheets and those sheets' exams. So it doesn't depend on a draft of either kind, a request, anyone else's sheet or its amendments, an unreleased exam, or a late sheet that has no result yet. A skipped release number does show that there was a release for someone else.
-- Their list of requests depends only on those requests. The check that accepts or refuses a new one depends only on those and on their own released results, and nothing else refuses one. Whether they can cancel one depends only on those requests, and so not on a draft.
-- Their notices depend only on which sheets were withdrawn from their address, on what dates, and those exams' titles. So they don't depend on a name, another address, marks, a grade or a reason.
-- Apart from the store's rules, a saved sheet or request is only opened for the account with its address or at an examiner's desk, and a move's details only at a desk. Asking for an exam's desk is refused if one of its sheets has the examiner's address or is on record as having left it, and otherwise succeeds. That each examiner's query asks for the right desk is only tested.
+- What a candidate is sent or refused about their account and results depends only on that account, their own released sheets and those sheets' exams. So it shows nothing of a draft, anyone else's sheet, an unreleased exam, or a late sheet that has no result yet. A skipped release number does show that there was a release for someone else.
+- Their list of requests depends only on those requests, and so does the check on cancelling one. The check on a new request depends only on those and on their own released results. So neither check gives away a draft. That nothing else about asking or cancelling gives one away is only tested.
+- Their notices depend only on which sheets left their address, on what dates, and those exams' titles. So they show no name, other address, marks, grade or reason.
+- Apart from the store's own checks, a sheet or a request is only read for the account with its address, or for an examiner of that exam. A move's details are only read for those examiners.
+- An examiner can open every exam but those that they sat, and none of those. That each of their queries opens the exam that was asked for is only tested.
 
-**Checked on every change, and not proved:** an account keeps its address, only an examiner sets up someone else's account, a draft belongs to an exam, a draft amendment is for a released sheet, and an address is entered for an exam only once. So is a request's state: it's closed as amended, dropped or lapsed just when that happens, and isn't declined while its answer has a draft.
+**Checked on every change, and not proved:**
+- An account keeps its address, and only an examiner sets up someone else's.
+- An address is entered for an exam only once.
+- A draft belongs to an exam, and a draft amendment fits a released sheet.
+- A request is closed as amended, dropped or lapsed just when that happens, and isn't declined while its answer has a draft.
 
-**Only tested:** everything on the page, a preview's means, its counts and whom it calls newly held, the examiners' history and lists of moves and requests, which new requests and amendments are refused, that a release never both drops and amends a question, which drafts a release removes, that an account has the address that its owner confirmed, who gives out roles, that no other route leaks to a candidate, the flags on questions, spreadsheets and mail. The tests include screens that are out of date, two chiefs at once, lost replies, crashes, a plain model of rechecks, and 3,000 candidates on 500 questions, with every sheet amended.
+**Only tested:**
+- Everything on the page, the mail, imports and the downloaded results.
+- The examiners' figures and lists: the scores under Candidates, the flags on questions, the trial of one correction, a preview's means, counts and newly held grades, and the lists of releases, moves and requests.
+- Which new requests and amendments are refused, that a release never both drops and amends a question, and which drafts a release removes.
+- That an account has the address that its owner confirmed, who gives out roles, that an examiner's address can't be entered other than by moving a sheet back to it, and that no other route leaks to a candidate.
+
+The tests include screens that are out of date, two chiefs at once, lost replies, crashes, a plain model of rechecks, and 3,000 candidates on 500 questions, with every sheet amended.
 
 ## Reading the code
 Start with share/grading.stet and share/answer_key.stet, which do the marking. src/records.stet and src/state.stet have the saved data and its rules, and src/access.stet says who may see what. src/regrade.stet works out a preview, src/publishing.stet releases it, and src/statement.stet is what a candidate is told. src/requests.stet is a candidate's side of a recheck, and src/rechecks.stet and src/amendments.stet are the examiners'. src/plain_marking.stet is the plain account of the marking that the claims judge those by. The screens are in site/src/.
