@@ -35,3 +35,39 @@ I saw each of these. The first five are gaps that README.md or NOTES.md names.
 5. **No examiner learns that a result's mail was rejected,** as for a mistyped address. The log's line has a job's id, but not the address or the exam.
 6. **The first release doesn't warn of an unsaved edit to the key.** The chief changed question 8 under Setup, went to Regrade without saving, and published. Ann was marked by the old key, which can then only be corrected and not replaced.
 7. **Two examiners can't both keep their edits to different questions.** Eve saves question 2 while the chief is editing question 1. The chief is told that the questions changed, but not which, and "Keep mine" undoes Eve's.
+
+## 2027-01-08, a second review, of ccdda92
+
+The code is the same as above, and I didn't repeat that review. With the built server, a mail relay and Chromium, I tried:
+- the keyboard under Setup, double clicks, a slow network, dialogs left open while someone else saves, eight tabs, another time zone, and a candidate signing in after an examiner on one device
+- the figures that are only tested (flags, trials, means, counts, Releases and the download) against a model of my own, on 120 random exams with weighted marks, amendments and late sheets
+- upgrading from two earlier versions with mail waiting and a request open, and going back again
+- a data file that's cut short, changed, empty or missing, two servers on one folder, and three kills while 3,000 mails were going out
+- invitations that are repeated, disabled or outrank the examiner, and imports with stray quotes and other encodings
+- the page with 3,000 candidates on 500 questions and 3,000 drafts, and an upgrade after 41 releases
+
+The figures all agreed, damaged data was refused, and every candidate was mailed, though one mail came twice after a kill. I didn't try `stet release` or a backup.
+
+### Bugs
+
+**3. The arrow keys in one question's bubbles change other questions' answers in the key.**
+- Input: take TICKET.md's Biology, before its first release. Under Setup, click question 2's B, press ← twice and → twice, and press "Save key". Then publish.
+- Right answer: the key is still ABCDABCDAB, so Ann has a B and Bo an A. Each question's bubbles are a radio group of their own, so the arrows should go round its four choices.
+- What it did: the second ← went into question 1 and changed its answer from A to D, which stayed when → came back. DBCDABCDAB was saved and published, and Ann was given a C and Bo a B. The wrong bubble is filled in on the form, but nothing else points to it, and a released key can't be replaced.
+- Clicking question 1's A and pressing ↓ 15 times, as if to scroll, saved DDDDABCDAB. I only tried Chromium.
+
+**4. A new draft starts out unticked if an earlier one like it was.** This one is small, since the dialog that publishes lists what's in the release.
+- Input: under Regrade, with drafts that drop questions 9 and 10, the chief unticks the first and withdraws it. While that screen is open, Eve drafts a drop of question 9, with a new reason.
+- Right answer: it's ticked, since NOTES.md says that drafts start out ticked, and nobody has unticked this one.
+- What it did: it appeared unticked, and the release went out without it. It stayed as a draft.
+
+### For the owner to decide
+
+I saw each of these. They're numbered on from the first review's.
+
+8. **An import ignores what its heading row says.** With the columns headed Q1, Q10, Q2 and so on to Q9, as sorting them by name leaves them, a perfect sheet was entered as 2 of 10, with no warning.
+9. **A late sheet can get a lower grade than the same answers entered on time.** Cy was entered after release 1 with Ann's answers, and release 2 dropped question 1. Both have 66.7%, but Ann has a held B and Cy a C. NOTES.md allows it.
+10. **An examiner can change what the first release fixes while the chief is confirming it,** so long as no total changes. With that dialog open, Eve changed six of Ann's answers, leaving her 7 marks, and set a topic to "CHECK: key wrong?". Both were published, and nobody can edit a topic after that.
+11. **Disabling a chief leaves their invitations working.** One who had invited another address as a chief was disabled. The link still worked, and that address signed in as a chief. It's listed under People, but not with who invited it.
+12. **An invited candidate can't create an account, though their result's mail says that they can.** Bo, invited by Eve, was refused after entering his mailed code, and told to use the invitation or ask for another. That lasts a week, so he may need an examiner before he can see his result.
+13. **A name with quotes in it stops a pasted import.** A row with tabs and the name `Ann "Nan" Lee` is refused, with advice to double the quotes.
