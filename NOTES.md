@@ -1,8 +1,5 @@
 # Notes
 
-## Open questions about the spec
-- May a candidate learn that an amendment to their answer has been drafted? The ticket on cancelling asks that a request can't be cancelled once there's such a draft. But the missing button, or the refusal, would tell them of it, and it's a rule below that they see nothing of one until it's published. That rule is kept, so a draft makes no difference to cancelling. The draft stays, and can still be published.
-
 ## Rules that must always hold
 Who may see and do what:
 - A visitor sees only the forms for signing in. Anyone who joins is a candidate.
@@ -77,6 +74,7 @@ Requests:
 - From their released result, a candidate can request a recheck of a question that hasn't been dropped. They give the choice, or blank, that they say they marked, which must differ from their present answer. A request can't be edited.
 - An address can ask once for each question of a sheet, unless that request lapsed or was cancelled. Someone who has no result yet is refused in the same words as someone who has no sheet.
 - A candidate can cancel an open request from their result. The page asks first, no reason is needed, and nobody is mailed. An address can cancel only once for each question of a sheet, even if the sheet leaves and comes back.
+- A candidate never learns of a draft, so a draft amendment doesn't stop a cancellation. The draft stays, and can still be published.
 - A request that can't be cancelled has no button. Trying anyway is refused with "That request can no longer be cancelled.", and so is trying one that isn't theirs or doesn't exist.
 - The Rechecks tab counts the open requests. It lists those and then the rest, each oldest first, with the address that asked and the name that the sheet last had there. An examiner's copy of a candidate's result leaves them out.
 - Only a chief declines a request, with a reason that isn't blank, of up to 500 characters, and not while that answer has a draft amendment. The candidate sees the reason at once.
