@@ -1,4 +1,4 @@
-// The released exam that the scenes about amendments and rechecks start from.
+// The exam that the scenes about its setup, amendments and rechecks start from.
 import calls { ExportCall }
 import server/scenarios { Checkpoint, TestClient, wait }
 import ../share/answer_key { Reason }
@@ -18,14 +18,19 @@ import ./statement { Breakdown, Statement }
 
 pub data Biology { exam: Quiz, ann: TestClient, bo: TestClient, eve: TestClient }
 
-// Ann has 7 of 10 and a B, and Bo has 8 and an A. Their mail has gone. Eve is an examiner.
-pub fn released_biology() -> Biology {
+// Ann has 7 of 10 and a B, and Bo has 8 and an A.
+pub fn sat_biology() -> Quiz {
   chief = signed_in("admin")
   details = Details { ..quiz_details(), title: "Biology" }
   id = chief.send(Server.exams.add(details, 4, "ABCDABCDAB"))
   chief.send(Server.candidates.add(id, entry_for("Ann", "ABCDABC-CC")))
   chief.send(Server.candidates.add(id, entry_for("Bo", "ABCDABCDCC")))
-  exam = Quiz { id, chief }
+  Quiz { id, chief }
+}
+
+// Their mail has gone. Eve is an examiner.
+pub fn released_biology() -> Biology {
+  exam = sat_biology()
   exam.publish()
   wait(1m)
   Biology { exam, ann: joined("ann"), bo: joined("bo"), eve: invited("eve", :examiner).0 }
@@ -70,6 +75,11 @@ pub fn all_sent_to(
 pub fn standing(outcome: Outcome) -> Text {
   Outcome { score, grade, is_held } = outcome
   "{score.marks} of {score.out_of} {score.percent()}% {grade.name}{if is_held { " held" } else { "" }}"
+}
+
+// The result that each of these candidates sees.
+pub fn standings(candidates: [TestClient]) -> List<Text> {
+  candidates.flat_map(it => it.send(Server.results.mine())).map(it => standing(it.outcome))
 }
 
 // How many mails Ann and Bo have had, once all that's waiting has gone.
