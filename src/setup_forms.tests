@@ -47,3 +47,39 @@ test "pressing down as if to scroll stays in the question" {
     expect saved_key(exam) == "DBCDABCDAB"
   })
 }
+
+// Each question as the form shows it, with its answer, its topic and its marks.
+fn shown_questions(tab: BrowserTab) -> List<Text> {
+  answers = tab.texts(css(".bubble:has(:checked)"))
+  List.filled_by(answers.size, i => {
+    "{answers[i]} {tab.value("Topic of question {i + 1}")} {tab.value("Marks for question {i + 1}")}"
+  })
+}
+
+test "no key that's pressed in one question changes another" {
+  set_time_limit(5m)
+  play(() => {
+    tab = open_setup(sat_biology())
+    tab.click("Add a question")
+    number = each(1, 6, 11)
+    controls: List<Text> = [
+      "{number}B",
+      "Topic of question {number}",
+      "Marks for question {number}",
+    ]
+    keys: List<Text> = [
+      "arrowleft", "arrowright", "arrowup", "arrowdown", "home", "end", "space", "1",
+    ]
+    var others = shown_questions(tab)
+    _ = others.remove(number - 1)
+    for control in controls {
+      for key in keys {
+        tab.click(control)
+        for _ in 0..5 { tab.press(key) }
+        var shown = shown_questions(tab)
+        _ = shown.remove(number - 1)
+        expect (control, key, shown) == (control, key, others)
+      }
+    }
+  })
+}
