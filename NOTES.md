@@ -28,6 +28,7 @@ Marks and grades:
 - A released result never leaves an address without a record of the move, and no such record is ever changed or removed.
 - Every candidate has one answer or blank for each question, and is entered for an exam only once.
 - At least one question always counts.
+- Editing one question or grade under Setup changes no other.
 
 ## Other rules that a user would notice
 - Who sat an exam goes by address alone, and a grade goes with its sheet.

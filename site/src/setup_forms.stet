@@ -80,6 +80,7 @@ pub view PaperForm(exam_id: Text, saved: Paper) {
   </form>
 }
 
+// A browser groups radio buttons by their name, and not their role, to say where the arrow keys go.
 view QuestionFields(number: Int, choice_count: Int, edit question: Draft<Question>) {
   <div class="question-fields">
     <strong class="number">"{number}"</strong>
@@ -88,6 +89,7 @@ view QuestionFields(number: Int, choice_count: Int, edit question: Draft<Questio
         <label class="bubble">
           <input
             type="radio"
+            name="answer-{number}"
             aria-label="{number}{choice.letter()}"
             value={choice}
             checked={edit @question.answer}
