@@ -1,5 +1,5 @@
 // The keyboard and the mouse in the forms under Setup.
-import test_tabs { BrowserTab, css }
+import test_tabs { BrowserTab, css, wait }
 import server/scenarios
 import ./account { joined }
 import ./biology { sat_biology, standings }
@@ -81,5 +81,35 @@ test "no key that's pressed in one question changes another" {
         expect (control, key, shown) == (control, key, others)
       }
     }
+  })
+}
+
+// ## Grades
+
+fn saved_grades(exam: Quiz) -> List<Text> {
+  exam.chief.send(Server.exams.setup(exam.id)).scale.map(it => "{it.name} {it.from}")
+}
+
+test "a double click on a grade's cross removes only that grade" {
+  play(() => {
+    exam = sat_biology()
+    tab = open_setup(exam)
+    tab.double_click("Remove grade 2")
+    tab.click("Save boundaries")
+    expect saved_grades(exam) == ["A 80.0", "C 60.0", "D 50.0", "F 0.0"]
+    exam.publish()
+    expect standings([joined("ann")]) == ["7 of 10 70.0% C"]
+  })
+}
+
+test "two clicks in the same place, two seconds apart, remove two grades" {
+  play(() => {
+    exam = sat_biology()
+    tab = open_setup(exam)
+    tab.click("Remove grade 2")
+    wait(2s)
+    tab.click("Remove grade 2")
+    tab.click("Save boundaries")
+    expect saved_grades(exam) == ["A 80.0", "D 50.0", "F 0.0"]
   })
 }
