@@ -113,3 +113,42 @@ test "two clicks in the same place, two seconds apart, remove two grades" {
     expect saved_grades(exam) == ["A 80.0", "D 50.0", "F 0.0"]
   })
 }
+
+fn shown_grades(tab: BrowserTab) -> List<Text> {
+  List.filled_by(tab.count(css(".grade-fields")), i => {
+    "{tab.value("Name of grade {i + 1}")} {tab.value("Boundary of grade {i + 1}")}"
+  })
+}
+
+type Press = click | double_click | double_tap
+
+// The two blank rows can't be told apart by what's in them.
+test "removing any grade, by any kind of press, leaves the others as they were" {
+  set_time_limit(5m)
+  play(() => {
+    tab = open_setup(sat_biology())
+    for _ in 0..2 {
+      tab.click("Add a grade")
+      wait(1s)
+    }
+
+    tab.type("Boundary of grade 3", "65")
+    var expected = shown_grades(tab)
+    press = each(Press.click, Press.double_click, Press.double_tap)
+    for place in [5, 1, 0, 3, 0, 0, 0] {
+      cross = "Remove grade {place + 1}"
+      match press {
+        :click => tab.click(cross)
+        :double_click => tab.double_click(cross)
+        :double_tap => {
+          tab.tap(cross)
+          if tab.is_visible(cross) { tab.tap(cross) }
+        }
+      }
+
+      wait(1s)
+      _ = expected.remove(place)
+      expect shown_grades(tab) == expected
+    }
+  })
+}
