@@ -39,6 +39,7 @@ Marks and grades:
 - A paper has 1 to 500 questions, which all have the same 2 to 8 choices. Each is worth 1 to 100 marks, and a wrong answer or a blank earns none.
 - An exam has 2 to 15 grades, the lowest from 0%. A new one starts with A to D at 80, 70, 60 and 50%, and F below.
 - An exam's title and date are only labels. Nothing has a deadline. From the first release only a chief can edit them, and other examiners are told why.
+- Under Setup, the arrow keys go round one question's choices, and a double click removes only one grade or question.
 - An edit to the paper is refused if a candidate's answers or a draft would no longer fit it.
 - Unsaved edits to the key, the boundaries, the details or a draft's reason are kept on the examiner's device, and are back when they next open that form. Signing out erases them.
 - An import enters all of its rows or none, and never replaces a candidate. One import or removal can be up to about 2 MB, so 3,000 sheets of 500 answers have to be removed in two halves.

@@ -1,11 +1,11 @@
 // The keyboard and the mouse in the forms under Setup.
 import test_tabs { BrowserTab, css, wait }
 import server/scenarios
-import ./account { joined }
+import ./account { joined, signed_in }
 import ./biology { sat_biology, standings }
 import ./exams
 import ./main { play }
-import ./quiz { Quiz }
+import ./quiz { Quiz, quiz_details }
 
 with scenarios, test_tabs
 
@@ -81,6 +81,21 @@ test "no key that's pressed in one question changes another" {
         expect (control, key, shown) == (control, key, others)
       }
     }
+  })
+}
+
+// At the foot of a long page, the button stays under the pointer as the page shortens.
+test "a double click removes one question, and so does each press of Enter" {
+  play(() => {
+    chief = signed_in("admin")
+    id = chief.send(Server.exams.add(quiz_details(), 4, "A".repeat(30)))
+    tab = open_setup(Quiz { id, chief })
+    tab.scroll_by("Save key", 0.0, 9000.0)
+    wait(1s)
+    tab.double_click("Remove the last")
+    expect tab.count(css(".question-fields")) == 29
+    for _ in 0..2 { tab.press("enter") }
+    expect tab.count(css(".question-fields")) == 27
   })
 }
 

@@ -71,7 +71,7 @@ pub view PaperForm(exam_id: Text, saved: Paper) {
         type="button"
         class="ghost"
         disabled={@draft.questions.size <= 1}
-        on.click={_ = @draft.questions.pop()}
+        on.click={if event.click_count <= 1 { _ = @draft.questions.pop() }}
       >
         <Icon name={icons.minus}/>"Remove the last"
       </button>
@@ -137,7 +137,7 @@ pub view ScaleForm(exam_id: Text, saved: Scale) {
       <p>"The least percentage for each grade, from the best down to 0%."</p>
     </hgroup>
     <Autosave name="grade boundaries"/>
-    <div class="stack tight">
+    <div class="stack tight" tabindex="-1">
       for i in 0..@draft.size {
         <div class="grade-fields">
           <div><input aria-label="Name of grade {i + 1}" value={edit @draft[i].name}/></div>
@@ -151,7 +151,10 @@ pub view ScaleForm(exam_id: Text, saved: Scale) {
               <span>"%"</span>
             </div>
           </div>
+          // When a row goes, the next takes its place. The key makes this a new button then, so the
+          // page drops the rest of a double click.
           <button
+            key={@draft.size}
             type="button"
             class="ghost icon"
             aria-label="Remove grade {i + 1}"
