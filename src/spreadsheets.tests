@@ -1,7 +1,9 @@
 import test_tabs { css }
 import server/scenarios
 import ../share/letters
+import ./biology { sat_biology }
 import ./main { play }
+import ./people { invited }
 import ./quiz { Quiz, empty_quiz, table_rows }
 
 with scenarios
@@ -93,4 +95,57 @@ test "a row reads back as it was written, however it's laid out" {
   writer.write_row(cells)
 
   expect read_rows(writer.take_text()).last() == cells
+}
+
+// ## Headings
+
+// Returns Cy's marks in Biology after Eve imports these rows, or else why they were refused.
+fn cys_marks(rows: Str) -> Text {
+  (id, (eve, _)) = (sat_biology().id, invited("eve", :examiner))
+  _ = eve.send(Server.spreadsheets.enter(id, rows)) catch refusal {
+    expect eve.send(Server.candidates.list(id)).size == 2
+    return refusal.message
+  }
+
+  score = eve.send(Server.candidates.list(id))[2].outcome.score
+  "{score.marks} of {score.out_of}"
+}
+
+test "columns that are headed out of order are refused" {
+  play(() => {
+    (heading, expected) = each(
+      (
+        "Name,Email,Q1,Q10,Q2,Q3,Q4,Q5,Q6,Q7,Q8,Q9\n",
+        "Nothing was entered. The column for question 2 is headed “Q10”. Put the columns in order, or remove the heading row.",
+      ),
+      (
+        "Name,Email,Total,Q1,Q2,Q3,Q4,Q5,Q6,Q7,Q8,Q9\n",
+        "Nothing was entered. The column for question 2 is headed “Q1”. Put the columns in order, or remove the heading row.",
+      ),
+      ("", "2 of 10"),
+    )
+    expect cys_marks("{heading}Cy,cy@example.com,A,B,B,C,D,A,B,C,D,A") == expected
+  })
+}
+
+test "columns that are headed in order, or with no numbers, are entered" {
+  play(() => {
+    style = each(0..4)
+    headings = List.filled_by(10, i => match style {
+      0 => "Q{i + 1}"
+      1 => (i + 1).zero_pad(2)
+      2 => "Question {i + 1} (1 mark)"
+      else => "cell leaf root stem seed gene bone lung skin vein".words().list()[i]
+    })
+
+    expect cys_marks("Name,Email,{headings.join(",")}\nCy,cy@example.com,A,B,C,D,A,B,C,D,A,B")
+      == "10 of 10"
+  })
+}
+
+test "one heading over all the answers isn't checked" {
+  play(() => {
+    answers = each("ABCDABCDAB,,", "A,B,C,D,A,B,C,D,A,B")
+    expect cys_marks("Name,Email,All 10 answers,,\nCy,cy@example.com,{answers}") == "10 of 10"
+  })
 }
