@@ -149,3 +149,49 @@ test "one heading over all the answers isn't checked" {
     expect cys_marks("Name,Email,All 10 answers,,\nCy,cy@example.com,{answers}") == "10 of 10"
   })
 }
+
+type Heading = blank | word | own_number | number(u8)
+
+test "an answer is only entered for the question that its heading numbers" (
+  headings: [Heading; 5],
+  style: u8,
+) {
+  set_time_limit(5m)
+  var cells: List<Text> = ["Name", "Email"], misplaced = List<Int>()
+  for i, heading in headings {
+    number = if heading is :number(n) { Int(n) % 12 } else { i + 1 }
+    if number != i + 1 { misplaced.push(i + 1) }
+    written: List<Text> = [
+      "{number}",
+      "Q{number}",
+      "00{number}.",
+      "Item #{number}, 2 marks",
+      "問{number}",
+    ]
+    cells.push(match heading {
+      :blank => " "
+      :word => "Bones"
+      else => written[style % 5]
+    })
+  }
+
+  separators: List<csv.Separator> = ['\t', ',', ';']
+  var writer = csv.Writer.for_programs(separators[style % 3])
+  writer.write_row(cells)
+  writer.write_row(["Ann", "ann@example.com", "A", "B", "C", "D", "-"])
+  rows = writer.take_text()
+  is_one_title = headings[1..].all(it => it is :blank)
+
+  play(() => {
+    Quiz { id, chief } = empty_quiz()
+    entering = Server.spreadsheets.enter(id, rows)
+    if misplaced.first() is some(question) and not is_one_title {
+      expect chief.send(entering) fails e
+        and e.message.contains("question {question} is headed “{cells[question + 1]}”.")
+      expect chief.send(Server.candidates.list(id)).is_empty()
+    } else {
+      expect chief.send(entering) == 1
+      expect chief.send(Server.candidates.list(id))[0].entry.answers == "ABCD-"
+    }
+  })
+}
