@@ -6,6 +6,8 @@ A regrading desk for multiple-choice exams. Examiners enter the key, the grade b
 
 That needs Node 22.15 or later. Open http://127.0.0.1:8081 and sign in, as the chief examiner. Add an exam and work through its tabs from left to right. Invite other examiners under People. Candidates create their own accounts, with the address that they were entered under. `stet run` prints any mail in place of sending it.
 
+An import's columns are always read in order: a name, an email address, and then the answers from question 1 on. Only numbered headings are checked. If the first number in one isn't its column's question, nothing is entered. A single heading over all the answers, such as "All 10 answers", isn't checked.
+
 NOTES.md has the rules, and what was decided where SPEC.md is silent.
 
 ## What's proved and what's tested

@@ -2,6 +2,7 @@
 import calls
 import csv
 import email { Email }
+import unicode
 import server/backend { Staff, Tx }
 import ./access
 import ./candidates { Entry }
@@ -18,7 +19,12 @@ export mutation enter(staff: Staff, edit db: State, edit tx: Tx, exam_id: Text, 
     invariant state.edits_only_unreleased(old db.sheets, db.sheets, desk.exam_id)
     invariant if (old db).is_rightly_marked() { db.is_rightly_marked() }
 
-    if cells.all(cell => cell.is_blank()) or (i == 0 and is_heading(cells)) { continue }
+    if cells.all(cell => cell.is_blank()) { continue }
+    if i == 0 and is_heading(cells) {
+      check_order(cells[2..])
+      continue
+    }
+
     candidates.enter(edit db, edit tx, desk, read_entry(cells)) catch refusal {
       problems.push("Row {i + 1}: {refusal.message}")
     }
@@ -60,6 +66,35 @@ fn address_in(row: Str, separator: csv.Separator) -> Email? {
 
 fn is_heading(cells: [Text]) -> Bool {
   (cells.get(1) else "").trim().lower_ascii().replace("-", "") is "email" | "email address"
+}
+
+// The columns are always read in order, so their headings mustn't say otherwise.
+fn check_order(headings: [Text]) {
+  // One that's alone at the start, such as "All 10 answers", is about them all.
+  if headings.find_last_where(heading => not heading.is_blank()) == 0 { return }
+
+  for i, heading in headings {
+    if first_digits(heading) is some(digits) and digits.to_int() != i + 1 {
+      fail calls.invalid(
+        "Nothing was entered. The column for question {i + 1} is headed “{heading.trim()}”. Put the columns in order, or remove the heading row.",
+        field: "rows",
+      )
+    }
+  }
+}
+
+// The first run of digits, of any script, written with 0 to 9. It may be too long for an Int.
+fn first_digits(text: Str) -> Text? {
+  var digits = ""
+  for character in text.chars {
+    if unicode.digit_value(character) is some(digit) {
+      digits += "{digit}"
+    } else if not digits.is_empty() {
+      break
+    }
+  }
+
+  if digits.is_empty() { none } else { digits }
 }
 
 fn read_entry(cells: [Text]) -> Entry {

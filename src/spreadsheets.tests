@@ -150,6 +150,26 @@ test "one heading over all the answers isn't checked" {
   })
 }
 
+test "a heading's number is read whole, however long it is and whatever its script" {
+  check_order(["Q{"0".repeat(30)}1", "問２", "س٣"])
+  for wrong in ["Q20", "Q0", "Q2{"0".repeat(30)}", "問１２", "2027 Q2"] {
+    expect check_order(["Q1", wrong]) fails e and e.message.contains("2 is headed “{wrong}”")
+  }
+}
+
+test "a refused heading is shown in the dialog, which keeps the rows" with test_tabs {
+  play(() => {
+    Quiz { id, chief } = empty_quiz()
+    tab = chief.open_tab("/exams/{id}/candidates")
+    tab.click("Import a spreadsheet")
+    rows = "Name, Email, Q2, Q1, Q3, Q4, Q5\nAnn,ann@example.com,B,A,C,D,A"
+    tab.type("Rows", rows)
+    tab.click("Import")
+    expect tab.screen().contains("The column for question 1 is headed “Q2”.")
+    expect tab.value("Rows") == rows
+  })
+}
+
 type Heading = blank | word | own_number | number(u8)
 
 test "an answer is only entered for the question that its heading numbers" (
