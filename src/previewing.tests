@@ -100,3 +100,83 @@ test "a late sheet's answers put a preview out of date, but a request or a new t
     expect standings([joined("cy")]) == ["7 of 10 70.0% B"]
   })
 }
+
+type Place = Int where 0 <= it <= 9
+
+// The last three are to the last sheet, which has no result yet.
+type Slip =
+  | title
+  | date
+  | choices
+  | key(Place)
+  | marks_swapped(Place)
+  | topic(Place)
+  | boundary
+  | grade_name
+  | name
+  | address
+  | answer(Place)
+
+fn Slip.make(self, exam: Quiz) {
+  chief = exam.chief
+  last = chief.send(Server.candidates.list(exam.id)).size - 1
+  match self {
+    :title => edit_details(exam, chief, it => { it.title = "{it.title}!" })
+    :date => edit_details(exam, chief, it => { it.sat_on = next_day(it.sat_on) })
+    :choices => edit_paper(exam, chief, it => { it.choice_count = 9 - it.choice_count })
+    :key(i) => edit_paper(exam, chief, it => { it.questions[i].answer = :d })
+    :marks_swapped(i) => edit_paper(exam, chief, it => {
+      (it.questions[0].marks, it.questions[i].marks) =
+        (it.questions[i].marks, it.questions[0].marks)
+    })
+    :topic(i) => edit_paper(exam, chief, it => { it.questions[i].topic = "Cells" })
+    :boundary | :grade_name => {
+      saved = chief.send(Server.exams.setup(exam.id)).scale
+      var edited = copy saved
+      if self is :boundary { edited[3].from = 45 } else { edited[4].name = "U" }
+      _ = chief.send(Server.exams.set_scale(exam.id, Edit.of(saved, edited)))
+    }
+    :name => edit_sheet(exam, chief, last, it => { it.name = "Cyd" })
+    :address => edit_sheet(exam, chief, last, it => { it.email = "cyd@example.com" })
+    :answer(i) =>
+      edit_sheet(exam, chief, last, it => { it.answers = "{"-".repeat(i)}D{"-".repeat(9 - i)}" })
+  }
+}
+
+// All that examiners can read of an exam and its sheets, but for a released exam's title and date.
+fn on_the_desk(exam: Quiz) -> (Details?, Setup, List<Entry>) {
+  overview = exam.chief.send(Server.exams.overview(exam.id))
+  (
+    if overview.release_count == 0 { some(overview.details) } else { none },
+    exam.chief.send(Server.exams.setup(exam.id)),
+    exam.chief.send(Server.candidates.list(exam.id)).map(it => it.entry),
+  )
+}
+
+test "a preview is published just if the exam and its sheets are as they were" (
+  first: Slip,
+  second: Slip?,
+  is_late: Bool,
+) {
+  set_time_limit(5m)
+  play(() => {
+    exam = sat_biology()
+    edit_paper(exam, exam.chief, it => { it.questions[0].marks = 2 })
+    if is_late { exam.publish() }
+    exam.chief.send(Server.candidates.add(exam.id, entry_for("Cy", "----------")))
+
+    (previewed, publishing) = (on_the_desk(exam), exam.publishing())
+    for made in [some(first), second] {
+      slip = made else continue
+      slip.make(exam) catch refusal {
+        expect is_late and refusal.message.starts_with("Results have been released")
+      }
+    }
+
+    if on_the_desk(exam) == previewed {
+      exam.chief.send(publishing)
+    } else {
+      expect exam.chief.send(publishing) fails e and e.message == out_of_date
+    }
+  })
+}
