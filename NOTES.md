@@ -60,7 +60,7 @@ Marks and grades:
 - A dropped question leaves both the candidate's marks and the total.
 - Corrections can come before the first release. No grade is held then, and the preview shows who would go down.
 - A published correction can't be undone, though a question that accepts another choice can still be dropped.
-- Nothing is published if the marks, the candidates, the boundaries or the ticked drafts differ from the chief's preview.
+- Nothing is published if the marks, the candidates, the ticked drafts or an unreleased sheet's answers differ from the chief's preview. At the first release, that also goes for the title, the date, the boundaries and the whole paper. After it, a chief's edit to the title or date doesn't put a preview out of date.
 - With ten candidates or more, a question is flagged if the stronger half chose one wrong choice at least half as often as the key, or if fewer were right than would be by guessing.
 - A published correction is worded as something that has happened, such as "Question 12 was dropped". A draft says what it would do.
 - Candidates are emailed a link at their first result, once for each release that corrects the key or amends their sheet, and when a request is declined. The mail never has the result or a reason. If mail isn't set up, it waits until it is. A mail is given up if the relay rejects it, or can't be reached for three days, and only the log says so.

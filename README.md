@@ -41,7 +41,8 @@ All the proofs have these limits:
 - The grade is the best whose boundary that percentage reaches, unless the released one is better.
 
 **Proved of publishing** (src/publishing.stet and src/regrade.stet):
-- A release carries out the preview that the chief saw. That preview lists every sheet, and each is given the score, the grade and the amendments that it showed. The server knows a preview by its fingerprint, and that different previews have different ones is only tested.
+- A release carries out the preview that the chief saw. That preview lists every sheet, and each is given the score, the grade and the amendments that it showed.
+- A sheet's first result is for the answers that it had at that preview. The first release also has the title, the date, the paper and the boundaries as they were then. For this and the line above, the server knows a preview by its fingerprint, and that different previews have different ones is only tested.
 - The preview and the release have every ticked draft of that exam, and no other correction or amendment. That the page sends the ticks that it shows is only tested.
 - A preview says that a sheet goes up or down just when the ticked drafts would give it a better or a worse grade than it has. The name and the address beside it are only tested.
 

@@ -3,26 +3,44 @@ part proofs/publishing
 
 import calls { Seen }
 import codec
-import json
+import json { Json }
 import sha256
 import server/backend { Staff, Tx }
 import server/private_rows { Private }
 import ../share/amendment { Amendment, amendments_to, code_for }
 import ../share/answer_key { Correction }
+import ../share/grading { Scale }
+import ../share/paper { Answer, Paper }
 import ./access { Desk }
 import ./notices { Notice }
 import ./plain_marking { is_in_step, is_key }
 import ./rechecks
-import ./records { Exam, Release, Result, Sheet }
+import ./records { Details, Exam, Release, Result, Sheet }
 import ./regrade { Regrade }
 import ./state { Amendments, Requests, Sheets, State, sheet_in }
 
 // The page sends `fingerprint` back to publish, which shows what the chief was looking at.
 pub data Preview { regrade: Regrade, obstacle: Text?, fingerprint: Text }
 
+// What the next release would fix for good, whether or not it moves a figure in the preview.
+// `exam` is none after the first release, and `sheets` are those that have no result.
+data Unreleased { exam: UnreleasedExam?, sheets: List<UnreleasedSheet> }
+data UnreleasedExam { details: Details, paper: Paper, scale: Scale }
+data UnreleasedSheet { id: Text, answers: List<Answer> }
+
+UnreleasedExam is Json
+UnreleasedSheet is Json
+
 // Tries every draft together, apart from those whose codes are in `left_out`.
 export query preview(staff: Staff, db: State, exam_id: Text, left_out: List<Text>) -> Preview {
-  claim if succeeds { result.fingerprint == fingerprint_of(result.regrade) }
+  claim if succeeds {
+    any fixed: Unreleased {
+      result.fingerprint == fingerprint_of(result.regrade, fixed)
+        and covers_unreleased(fixed, db, exam_id)
+        and is_saved(fixed, db, exam_id)
+    }
+  }
+
   claim if succeeds {
     every it: Correction {
       result.regrade.corrections.has(it)
@@ -40,8 +58,10 @@ export query preview(staff: Staff, db: State, exam_id: Text, left_out: List<Text
     }
   }
 
-  planned = plan(db, access.desk(db, staff, exam_id), code => not left_out.has(code))
-  Preview { obstacle: planned.obstacle(), fingerprint: fingerprint_of(planned), regrade: planned }
+  desk = access.desk(db, staff, exam_id)
+  planned = plan(db, desk, code => not left_out.has(code))
+  fingerprint = fingerprint_of(planned, unreleased(db, desk))
+  Preview { obstacle: planned.obstacle(), fingerprint, regrade: planned }
 }
 
 const out_of_date =
@@ -55,10 +75,16 @@ export mutation publish(
   codes: List<Text>,
   fingerprint: Seen<Text>,
 ) {
-  // What's released is a preview with the fingerprint that the chief sent.
+  // What's released is a preview with the fingerprint that the chief sent, and so is all that the
+  // release fixes.
   claim if succeeds {
     any shown: Regrade {
-      fingerprint_of(shown) == fingerprint.value and is_carried_out(shown, db, exam_id)
+      any fixed: Unreleased {
+        fingerprint_of(shown, fixed) == fingerprint.value
+          and covers_unreleased(fixed, old db, exam_id)
+          and is_saved(fixed, db, exam_id)
+          and is_carried_out(shown, db, exam_id)
+      }
     }
   }
 
@@ -102,7 +128,8 @@ export mutation publish(
   access.check_is_chief(tx, "publish")
   desk = access.desk_to_edit(db, staff, tx, exam_id)
   planned = plan(db, desk, code => codes.has(code))
-  fingerprint.check_unchanged(fingerprint_of(planned), message: out_of_date)
+  fixed = unreleased(db, desk)
+  fingerprint.check_unchanged(fingerprint_of(planned, fixed), message: out_of_date)
   if planned.obstacle() is some(obstacle) { fail calls.invalid(obstacle) }
 
   var exam = copy desk.exam
@@ -131,7 +158,7 @@ export mutation publish(
   remove_settled_amendments(edit db.amendments, exam_id, planned)
   close_settled_requests(edit db.requests, desk, planned)
   db.exams.put(exam_id, exam)
-  prove is_carried_out(planned, db, exam_id)
+  prove is_carried_out(planned, db, exam_id) and is_saved(fixed, db, exam_id)
   proof release_keeps_rules(old db, db, exam_id, desk.exam, published, planned)
 }
 
@@ -165,7 +192,26 @@ fn plan(db: State, desk: Desk, is_chosen: fn(Str) -> Bool) -> Regrade {
   Regrade(desk.exam, desk.candidates(db), drafted.filter(it => is_chosen(it.code())), amendments)
 }
 
-fn fingerprint_of(planned: Regrade) -> Text { codec.hex(sha256.sha256(json.encode(planned))) }
+fn unreleased(db: State, desk: Desk) -> Unreleased {
+  // A new field won't compile until it's listed here.
+  Exam { details, paper: set_paper, scale, releases } = desk.exam
+  waiting = desk.candidates(db).filter(it => not it.sheet.is_released())
+  Unreleased {
+    exam: if releases.is_empty() {
+      UnreleasedExam { details, paper: set_paper, scale }
+    } else {
+      none
+    },
+    sheets: waiting.map(it => UnreleasedSheet { id: it.id, answers: it.sheet.original_answers }),
+  }
+}
+
+// The sheets are hashed one at a time, since their JSON is several times their size.
+fn fingerprint_of(planned: Regrade, fixed: Unreleased) -> Text {
+  digest_of((digest_of(planned), digest_of(fixed.exam), fixed.sheets.map(it => digest_of(it))))
+}
+
+fn digest_of<T: Json>(value: T) -> Text { codec.hex(sha256.sha256(json.encode(value))) }
 
 fn tell_candidates(db: State, edit tx: Tx, desk: Desk, planned: Regrade) {
   for candidate in desk.candidates(db) {
@@ -255,5 +301,25 @@ spec fn is_carried_out(shown: Regrade, db: State, exam_id: Text) -> Bool {
     }
     and every id: Text {
       db.sheets.row((exam_id, id)) is none or any move in shown.moves { move.id == id }
+    }
+}
+
+// Whether this has the exam, until its first release, and every sheet that has no result.
+spec fn covers_unreleased(fixed: Unreleased, db: State, exam_id: Text) -> Bool {
+  exam = db.exams.row(exam_id) else return false
+  (exam.releases.size > 0 or fixed.exam is not none) and every id: Text {
+    if sheet_in(db.sheets.row((exam_id, id)))?.results.size == 0 {
+      any it in fixed.sheets { it.id == id }
+    }
+  }
+}
+
+spec fn is_saved(fixed: Unreleased, db: State, exam_id: Text) -> Bool {
+  exam = db.exams.row(exam_id) else return false
+  (fixed.exam is none
+      or fixed.exam
+        == UnreleasedExam { details: exam.details, paper: exam.paper, scale: exam.scale })
+    and every it in fixed.sheets {
+      sheet_in(db.sheets.row((exam_id, it.id)))?.original_answers == it.answers
     }
 }
