@@ -2,56 +2,19 @@
 """Regrades 3,000 candidates on the longest paper, through the built server, and compares every
 result with one that's worked out here in exact fractions. Then it amends every sheet, has a
 request about every question of one cancelled, made again and answered, and moves every tenth result."""
-import contextlib
 import csv
-import http.client
 import io
-import json
 import math
-import os
 import random
-import subprocess
-import time
-import uuid
 from fractions import Fraction
+
+from client import EMAIL, call, publish, server_for
 
 QUESTIONS, CANDIDATES = 500, 3000
 BOUNDARIES, GRADES = [50, 60, 70, 80], "FDCBA"
 DROPPED, ALSO_E = range(0, 30), range(30, 40)
 COUNTED = [i for i in range(QUESTIONS) if i not in DROPPED]
 ASKER = 1
-EMAIL, PASSWORD = "chief@example.com", "a-long-password"
-cookie = ""
-
-
-def call(export, status=200, **arguments):
-    global cookie
-    connection = http.client.HTTPConnection("127.0.0.1", int(os.environ["PORT"]), timeout=60)
-    headers = {
-        "content-type": "application/json",
-        "cookie": cookie,
-        "origin": os.environ["URL"].rstrip("/"),
-        "idempotency-key": str(uuid.uuid4()),
-    }
-    connection.request("POST", f"/_calls/{export}", json.dumps(arguments), headers)
-    reply = connection.getresponse()
-    body = reply.read()
-    assert reply.status == status, (export, reply.status, body[:300])
-    cookie = reply.getheader("set-cookie", cookie).split(";")[0]
-    return json.loads(body)
-
-
-def wait_for_server():
-    for _ in range(300):
-        try:
-            return http.client.HTTPConnection("127.0.0.1", int(os.environ["PORT"])).connect()
-        except ConnectionRefusedError:
-            time.sleep(0.1)
-
-
-def publish(exam_id, codes):
-    preview = call("publishing/preview", exam_id=exam_id, left_out=[])
-    call("publishing/publish", exam_id=exam_id, codes=codes, fingerprint=preview["fingerprint"])
 
 
 def percent(marks, out_of):
@@ -173,21 +136,6 @@ def move_results(exam_id):
     moves = [(it["old_address"], it["details"]) for it in call("history/moves", exam_id=exam_id)]
     recorded = [(old, it["new_address"], it["grade"], it["reason"]) for old, it in moves]
     assert recorded == expected[::-1]
-
-
-@contextlib.contextmanager
-def server_for(email):
-    """Starts the server, and signs in as its chief. That's the only way to an account without mail."""
-    settings = {**os.environ, "ADMIN_EMAIL": email, "ADMIN_PASSWORD": PASSWORD}
-    with open("server.log", "a") as log:
-        server = subprocess.Popen([os.environ["PROGRAM"]], env=settings, stdout=log, stderr=log)
-        try:
-            wait_for_server()
-            call("account/sign_in", email=email, password=PASSWORD)
-            yield
-        finally:
-            server.kill()
-            server.wait()
 
 
 def main():
