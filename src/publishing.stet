@@ -108,6 +108,15 @@ export mutation publish(
     }
   }
 
+  // It saves nothing on a sheet that it has no news for, so no sheet grows with others' releases.
+  claim if succeeds and (old db).is_rightly_marked() {
+    every id: Text {
+      if not has_news_for(id, old db, exam_id, codes) {
+        identical(db.sheets.row((exam_id, id)), (old db).sheets.row((exam_id, id)))
+      }
+    }
+  }
+
   // These are for the proofs of the store's rules.
   claim state.edits_only_drafts_of(old db.drafts, db.drafts, exam_id)
   claim only_removes(old db.amendments, db.amendments, exam_id)
@@ -301,6 +310,17 @@ spec fn is_carried_out(shown: Regrade, db: State, exam_id: Text) -> Bool {
     }
     and every id: Text {
       db.sheets.row((exam_id, id)) is none or any move in shown.moves { move.id == id }
+    }
+}
+
+// Whether this is the sheet's first release, or has a correction, or amends the sheet.
+spec fn has_news_for(id: Text, db: State, exam_id: Text, codes: [Text]) -> Bool {
+  sheet_in(db.sheets.row((exam_id, id)))?.results.size == 0
+    or any it: Correction {
+      state.is_drafted(db.drafts, exam_id, it) and codes.has(it.code())
+    }
+    or any made: Amendment {
+      state.has_draft(db.amendments, exam_id, id, made) and codes.has(code_for(id, made.question))
     }
 }
 
