@@ -64,6 +64,7 @@ Marks and grades:
 - With ten candidates or more, a question is flagged if the stronger half chose one wrong choice at least half as often as the key, or if fewer were right than would be by guessing.
 - A published correction is worded as something that has happened, such as "Question 12 was dropped". A draft says what it would do.
 - Candidates are emailed a link at their first result, once for each release that corrects the key or amends their sheet, and when a request is declined. The mail never has the result or a reason. If mail isn't set up, it waits until it is. A mail is given up if the relay rejects it, or can't be reached for three days, and only the log says so.
+- A release with no correction leaves the results of the sheets that it doesn't amend standing. They count as that release's under Releases, and in the download.
 - In the downloaded results, a ' comes before any name or grade that a spreadsheet would change, such as 2:1 or 02.
 - A new version of the server won't start if a saved result isn't what its release earned by that version's marking.
 

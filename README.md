@@ -25,8 +25,8 @@ All the proofs have these limits:
 - The released grade on a sheet is never lowered, by a correction or an amendment.
 - Once they're released, the original key, the boundaries, the original answers, the corrections, the amendments and the results are never rewritten or deleted.
 - A released answer changes only when a release publishes an amendment that was drafted for that sheet.
-- The key and the results are released together. Each release gives every sheet of its exam one result, and nothing else gives any.
-- Every sheet and published amendment fits its paper. Each result is what the answers earn, with the amendments and the corrections up to that release. Results that another version saved are checked for this when the server starts.
+- The key and the results are released together. After each release, every sheet of its exam has a result, and only a release gives one.
+- Every sheet and published amendment fits its paper. Each result is what the answers earn, with the amendments and the corrections up to that release, and up to each later one until it's replaced. Results that another version saved are checked for this when the server starts.
 - Every release leaves at least one question that counts.
 - Every move is recorded, with the true time, chief, names, addresses and grade. A record is never changed or removed, and none is added without a move. Moves from before the app kept records have none.
 - Only an examiner changes an exam, a sheet or a draft. Only its author or a chief rewords or withdraws a draft.
@@ -41,14 +41,15 @@ All the proofs have these limits:
 - The grade is the best whose boundary that percentage reaches, unless the released one is better.
 
 **Proved of publishing** (src/publishing.stet and src/regrade.stet):
-- A release carries out the preview that the chief saw. That preview lists every sheet, and each is given the score, the grade and the amendments that it showed.
+- A release carries out the preview that the chief saw. That preview lists every sheet, and each then has the score, the grade and the amendments that it showed.
 - A sheet's first result is for the answers that it had at that preview. The first release also has the title, the date, the paper and the boundaries as they were then. For this and the line above, the server knows a preview by its fingerprint, and that different previews have different ones is only tested.
 - The preview and the release have every ticked draft of that exam, and no other correction or amendment. That the page sends the ticks that it shows is only tested.
+- A release with no correction saves nothing on a released sheet that it doesn't amend. That sheet's last result stands.
 - A preview says that a sheet goes up or down just when the ticked drafts would give it a better or a worse grade than it has. The name and the address beside it are only tested.
 
 **Proved of what a candidate is sent** (src/results.stet, src/statement.stet and src/requests.stet):
 - Each of their released results is listed and can be opened, with the score and the grade that they were last given.
-- They get a breakdown of each release that gave them a result and either corrected the key or amended their sheet. After their first result, they get no others.
+- From their first result on, they get a breakdown of each release that corrected the key or amended their sheet. After that first result, they get no others.
 - A breakdown has their own answers and the key, before and after, and lists just the changes in between. The reasons that it gives for corrections are only tested.
 - A breakdown's marks add up to its scores. The score and the grade before are the ones that they were last given, and a first result is compared with the paper's original key.
 - They get one notice for each sheet that's on record as having left their address and hasn't come back, and no other. It names the exam, and the date when that sheet last left.
@@ -69,12 +70,12 @@ All the proofs have these limits:
 - A request is closed as amended, dropped or lapsed just when that happens, and isn't declined while its answer has a draft.
 
 **Only tested:**
-- Everything on the page, the mail, imports and the downloaded results.
+- Everything on the page, the mail, imports with their headings, and the downloaded results.
 - The examiners' figures and lists: the scores under Candidates, the flags on questions, the trial of one correction, a preview's means, counts and newly held grades, and the lists of releases, moves and requests.
 - Which new requests and amendments are refused, that a release never both drops and amends a question, and which drafts a release removes.
 - That an account has the address that its owner confirmed, who gives out roles, that an examiner's address can't be entered other than by moving a sheet back to it, and that no other route leaks to a candidate.
 
-The tests include screens that are out of date, two chiefs at once, lost replies, crashes, a plain model of rechecks, and 3,000 candidates on 500 questions, with every sheet amended.
+The tests include screens that are out of date, two chiefs at once, lost replies, crashes, a plain model of rechecks, the keyboard and double clicks in Chromium, 3,000 candidates on 500 questions with every sheet amended, and 200 releases to 10,000 candidates.
 
 ## Reading the code
 Start with share/grading.stet and share/answer_key.stet, which do the marking. src/records.stet and src/state.stet have the saved data and its rules, and src/access.stet says who may see what. src/regrade.stet works out a preview, src/publishing.stet releases it, and src/statement.stet is what a candidate is told. src/requests.stet is a candidate's side of a recheck, and src/rechecks.stet and src/amendments.stet are the examiners'. src/plain_marking.stet is the plain account of the marking that the claims judge those by. The screens are in site/src/.

@@ -247,11 +247,10 @@ pub fn Desk.candidates(self, db: State) -> List<Candidate> {
     db.sheets.row((@exam_id, id)) is none or any it in result { it.id == id }
   }
 
-  rows = db.sheets.all().under(@exam_id).to_list()
-  rows.map(((key, stored)) => Candidate {
-    id: key.1,
-    email: stored.owner,
-    sheet: @open(key, stored),
+  // Going by their keys, only one copy of the sheets is ever held.
+  db.sheets.all().under(@exam_id).keys().map(key => {
+    stored = db.sheets.get(key) else panic("its key has just been listed")
+    Candidate { id: key.1, email: stored.owner, sheet: @open(key, stored) }
   })
 }
 

@@ -27,13 +27,12 @@ pub data PastRelease {
 export query releases(staff: Staff, db: State, exam_id: Text) -> List<PastRelease> {
   desk = access.desk(db, staff, exam_id)
   candidates = desk.candidates(db)
-  sheets = candidates.map(candidate => candidate.sheet)
   var past = List<PastRelease>()
   for i, release in reverse desk.exam.releases {
     number = i + 1
-    outcomes = sheets.filter_map(sheet => outcome_at(sheet, number))
-    effects = sheets.filter_map(
-      sheet => regrade.effect(try outcome_at(sheet, number - 1), try outcome_at(sheet, number))
+    outcomes = candidates.filter_map(it => outcome_at(it.sheet, number))
+    effects = candidates.filter_map(
+      it => regrade.effect(try outcome_at(it.sheet, number - 1), try outcome_at(it.sheet, number))
     )
     past.push(PastRelease {
       number,
@@ -51,16 +50,21 @@ export query releases(staff: Staff, db: State, exam_id: Text) -> List<PastReleas
   past
 }
 
+// Where the result is that stood once this release was out, if the sheet had one by then.
+fn standing_at(sheet: Sheet, release: Int) -> Size? {
+  Size.of(sheet.results.partition_point(it => it.release <= release) - 1)
+}
+
 fn outcome_at(sheet: Sheet, release: Int) -> Outcome? {
-  sheet.results.first_where(it => it.release == release)?.outcome
+  sheet.results[try standing_at(sheet, release)].outcome
 }
 
 fn amendments_at(candidate: Candidate, release: Int) -> List<SheetAmendment> {
-  results = candidate.sheet.results
-  i = results.find_where(it => it.release == release and not it.amendments.is_empty())
-    else return []
+  i = standing_at(candidate.sheet, release) else return []
+  given = candidate.sheet.results[i]
+  if given.release != release or given.amendments.is_empty() { return [] }
   earlier = candidate.sheet.answers_after(i)
-  results[i].amendments.map(made => candidate.describe(earlier, made))
+  given.amendments.map(made => candidate.describe(earlier, made))
 }
 
 // Each move of a released sheet to another address. The newest comes first.
@@ -74,17 +78,18 @@ export query statement_of(staff: Staff, db: State, exam_id: Text, id: Text) -> S
   statement_for(desk.exam, desk.candidate(db, id).sheet)
 }
 
-// Each candidate's latest result, as CSV.
+// Each candidate's result as of the latest release, as CSV.
 export query spreadsheet(staff: Staff, db: State, exam_id: Text) -> Text {
   // A spreadsheet would take a grade such as 2:1 for a time, unless its column is one of words.
   var writer = csv.Writer.for_people(',', [:words, :words, :general, :general, :general, :words])
   writer.write_row(["Name", "Email", "Marks", "Out of", "Percent", "Grade", "Held", "Release"])
-  for candidate in access.desk(db, staff, exam_id).candidates(db) {
+  desk = access.desk(db, staff, exam_id)
+  for candidate in desk.candidates(db) {
     latest = candidate.sheet.results.last() else continue
     Outcome { score, grade, is_held } = latest.outcome
     writer.write_row([
       candidate.sheet.name, candidate.email, "{score.marks}", "{score.out_of}", "{score.percent()}",
-      grade.name, if is_held { "yes" } else { "no" }, "{latest.release}",
+      grade.name, if is_held { "yes" } else { "no" }, "{desk.exam.releases.size}",
     ])
   }
 

@@ -1,6 +1,7 @@
 import calls { Edit }
 import test_tabs { css }
 import server/scenarios
+import ./biology { amending }
 import ./candidates { Entry }
 import ./exams
 import ./main { play }
@@ -44,6 +45,28 @@ test "the spreadsheet has only what's been released" {
       "Bo,bo@example.com,7,7,100.0,Merit,no,3",
       "Cy,cy@example.com,4,7,57.1,Merit,yes,3",
       "Di,di@example.com,1,7,14.3,Fail,no,3",
+    ]
+  })
+}
+
+// Release 4 is only for Ed, and release 5 only for Di. Cy's grade is held throughout.
+test "a release that's for one sheet counts everyone's results, and is theirs in the spreadsheet" {
+  play(() => {
+    exam = corrected_quiz()
+    exam.publish()
+    exam.chief.send(amending(exam, "Di", 5, :a))
+    exam.publish()
+
+    tab = exam.chief.open_tab("/exams/{exam.id}/releases")
+    expect tab.texts(css("article h2, .stats dd"))[..10].join(", ")
+      == "Release 5, 5, 74.3%, 1, 0, Release 4, 5, 65.7%, 0, 0"
+    tab.click("Download the results")
+    expect csv.rows(tab.downloads()[0].text(), ',')[1..].map(cells => cells[2..].join(",")) == [
+      "7,7,100.0,Merit,no,5",
+      "7,7,100.0,Merit,no,5",
+      "4,7,57.1,Merit,yes,5",
+      "4,7,57.1,Pass,no,5",
+      "4,7,57.1,Pass,no,5",
     ]
   })
 }

@@ -121,15 +121,22 @@ pub proof fn right_key_gives_right_total(
   claim is_score(score, answers, set_paper, releases)
 }
 
-// Whether a sheet fits the paper, has a result from each release since its first, and each is what
-// that release earned it. One that's waiting for its first has none.
+// The release that gave a sheet the result after this one, or else the exam's next.
+pub spec fn replaced_at(sheet: Sheet, exam: Exam, i: Size) -> Int {
+  sheet.results.get(i + 1)?.release else exam.releases.size + 1
+}
+
+// Whether a sheet fits the paper, and each of its results is what that release earned it, and was
+// replaced no later than the key was next corrected. One that's waiting for its first has none.
 pub spec fn is_in_step(sheet: Sheet, exam: Exam) -> Bool {
   opaque
 
-  missed = exam.releases.size - sheet.results.size
-  exam.paper.fits(sheet.original_answers) and missed >= 0 and every i, given in sheet.results {
+  has_room = sheet.results.size <= exam.releases.size
+  exam.paper.fits(sheet.original_answers) and has_room and every i, given in sheet.results {
     answers = answers_given(sheet.original_answers, sheet.results[..i + 1])
-    given.release == missed + i + 1
+    next = replaced_at(sheet, exam, i)
+    1 <= given.release < next <= exam.releases.size + 1
+      and every r in given.release..next - 1 { exam.releases[r].corrections.is_empty() }
       and given.amendments.all(it => exam.paper.allows(it.question, it.answer))
       and is_score(given.outcome.score, answers, exam.paper, exam.releases[..given.release])
       and given.outcome == grading.outcome(
@@ -140,13 +147,31 @@ pub spec fn is_in_step(sheet: Sheet, exam: Exam) -> Bool {
   }
 }
 
+// For as long as a result stands, it's what every release's key gives the sheet.
+pub proof fn standing_result_is_earned(sheet: Sheet, exam: Exam, i: Size, release: Int) {
+  require is_in_step(sheet, exam) and i < sheet.results.size
+  require sheet.results[i].release <= release < replaced_at(sheet, exam, i)
+
+  spec given = sheet.results[i]
+  spec answers = answers_given(sheet.original_answers, sheet.results[..i + 1])
+  claim is_score(given.outcome.score, answers, exam.paper, exam.releases[..release])
+
+  same_corrections_give_same_score(
+    given.outcome.score,
+    answers,
+    exam.paper,
+    exam.releases[..given.release],
+    exam.releases[..release],
+  )
+}
+
 pub proof fn no_correction_changes_no_outcome(sheet: Sheet, exam: Exam, i: Size) {
   require 1 <= i < sheet.results.size
 
   spec earlier = sheet.results[i - 1]
   spec later = sheet.results[i]
   spec is_uncorrected = is_in_step(sheet, exam)
-    and exam.releases[earlier.release].corrections.is_empty()
+    and exam.releases[later.release - 1].corrections.is_empty()
     and later.amendments.is_empty()
   claim if is_uncorrected { later.outcome == earlier.outcome }
 

@@ -98,9 +98,9 @@ export mutation publish(
 
   claim if succeeds {
     every id: Text {
-      if sheet_in(db.sheets.row((exam_id, id)))?.results.last() is some(given) {
+      if db.sheets.row((exam_id, id)) is not none {
         every made: Amendment {
-          given.amendments.has(made)
+          has_gained((old db).sheets.row((exam_id, id)), db.sheets.row((exam_id, id)), made)
             == (state.has_draft(old db.amendments, exam_id, id, made)
               and codes.has(code_for(id, made.question)))
         }
@@ -137,6 +137,7 @@ export mutation publish(
   access.check_is_chief(tx, "publish")
   desk = access.desk_to_edit(db, staff, tx, exam_id)
   planned = plan(db, desk, code => codes.has(code))
+  proof plans_only_news(db, exam_id, codes, planned)
   fixed = unreleased(db, desk)
   fingerprint.check_unchanged(fingerprint_of(planned, fixed), message: out_of_date)
   if planned.obstacle() is some(obstacle) { fail calls.invalid(obstacle) }
@@ -257,8 +258,15 @@ fn give_results(edit sheets: Sheets, desk: Desk, planned: Regrade) {
     prove identical(sheet_in((old sheets).row(key)), some(sheet))
     amendments = amendments_to(planned.amendments, key.1)
     outcome = sheet.outcome_under(planned.new_key, desk.exam.scale, amendments)
-    sheet.results.push(Result { release: planned.release, outcome, amendments })
-    sheets.put(key, Private(stored.owner, sheet))
+
+    // Saving the same result again would make every sheet grow with every release.
+    is_unchanged = sheet.results.last()?.outcome == outcome
+    if not (is_unchanged and amendments.is_empty() and planned.corrections.is_empty()) {
+      sheet.results.reserve_exact(1)  // Every sheet is held until the change is saved.
+      sheet.results.push(Result { release: planned.release, outcome, amendments })
+      sheets.put(key, Private(stored.owner, sheet))
+    }
+
     prove is_marked((old sheets).row(key), sheets.row(key), desk.exam, planned, key.1)
   }
 }
@@ -295,18 +303,18 @@ fn close_settled_requests(edit requests: Requests, desk: Desk, planned: Regrade)
   }
 }
 
-// Whether the exam's latest release has this preview's corrections, and gave each of its
-// candidates, and nobody else, the outcome and the amendments that it showed.
+// Whether the exam's latest release has this preview's corrections, and left each of its
+// candidates, and nobody else, with the outcome and the amendments that it showed.
 spec fn is_carried_out(shown: Regrade, db: State, exam_id: Text) -> Bool {
   exam = db.exams.row(exam_id) else return false
   exam.releases.size == shown.release
     and exam.releases.last()?.corrections == shown.corrections
     and every move in shown.moves {
-      sheet_in(db.sheets.row((exam_id, move.id)))?.results.last() == Result {
-        release: shown.release,
-        outcome: move.after,
-        amendments: amendments_to(shown.amendments, move.id),
-      }
+      amendments = amendments_to(shown.amendments, move.id)
+      sheet_in(db.sheets.row((exam_id, move.id)))?.results.last() is some(given)
+        and given.outcome == move.after
+        and ((given.release == shown.release and given.amendments == amendments)
+          or (shown.corrections.is_empty() and amendments.is_empty()))
     }
     and every id: Text {
       db.sheets.row((exam_id, id)) is none or any move in shown.moves { move.id == id }
@@ -322,6 +330,11 @@ spec fn has_news_for(id: Text, db: State, exam_id: Text, codes: [Text]) -> Bool 
     or any made: Amendment {
       state.has_draft(db.amendments, exam_id, id, made) and codes.has(code_for(id, made.question))
     }
+}
+
+spec fn has_gained(before: Private<Sheet>?, after: Private<Sheet>?, made: Amendment) -> Bool {
+  (some(earlier), some(later)) = (sheet_in(before), sheet_in(after)) else return false
+  any i in earlier.results.size..later.results.size { later.results[i].amendments.has(made) }
 }
 
 // Whether this has the exam, until its first release, and every sheet that has no result.

@@ -104,7 +104,9 @@ pub fn amended(take answers: List<Answer>, amendments: [Amendment]) -> List<Answ
 // candidate is sent is made from that.
 pub data Result { release: Int, outcome: Outcome, amendments: List<Amendment> = [] }
 
-// One candidate's answer sheet. It has a result from each release since it was entered.
+// One candidate's answer sheet. It has a result from the first release since it was entered, and
+// from each later one that corrected the key or amended it. Any other release leaves the last one
+// standing, though earlier versions saved it again.
 // No later answers are saved, so they can't disagree with the amendments that explain them.
 pub data Sheet { name: PersonName, original_answers: List<Answer>, results: List<Result> = [] }
 

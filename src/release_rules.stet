@@ -1,9 +1,10 @@
 // What the rules ask of an exam or a sheet that has changed. A row is none before it's added, and
 // after it's removed. These don't call `is_released`, so that they'd catch a mistake in it.
+import ../share/answer_key { KeyLine }
 import ../share/grading { Grade, Outcome }
 import ../share/paper { Answer, Paper }
 import ./plain_marking { is_in_step }
-import ./records { Exam, Result, Sheet }
+import ./records { Exam, Sheet }
 
 pub fn release_count(exam: Exam?) -> Int { exam?.releases.size else 0 }
 
@@ -42,27 +43,30 @@ pub fn fits_paper(sheet: Sheet, set_paper: Paper) -> Bool {
     )
 }
 
-// Whether each of these sheets, as it was and as it is, has gained just the result that the exam's
-// latest key gives it.
-pub fn are_all_marked(exam: Exam, sheets: [(Sheet?, Sheet?)]) -> Bool {
-  key = exam.key()
-  sheets.all(pair => {
-    (some(earlier), some(later)) = pair else return false
-    amendments = later.results.last()?.amendments else return false
-    if not fits_paper(later, exam.paper) { return false }
-    outcome =
-      grading.outcome(exam.scale, grading.score(key, later.answers()), earlier.released_grade())
-    later.results == earlier.results + [Result { release: exam.releases.size, outcome, amendments }]
-  })
+// Whether a sheet now has the result that `key`, the exam's latest, gives it, and has gained no
+// other.
+pub fn is_marked(before: Sheet?, after: Sheet?, exam: Exam, key: [KeyLine]) -> Bool {
+  (some(earlier), some(later)) = (before, after) else return false
+  latest = later.results.last() else return false
+  if not fits_paper(later, exam.paper) { return false }
+  outcome =
+    grading.outcome(exam.scale, grading.score(key, later.answers()), earlier.released_grade())
+  if latest.outcome != outcome { return false }
+  if latest.release == exam.releases.size {
+    later.results[..later.results.size - 1] == earlier.results
+  } else {
+    later.results == earlier.results and exam.releases.last()?.corrections.size == 0
+  }
 }
 
 pub fn has_right_results(sheet: Sheet, exam: Exam) -> Bool {
   claim if result { is_in_step(sheet, exam) }
 
-  missed = exam.releases.size - sheet.results.size
-  if missed < 0 or not fits_paper(sheet, exam.paper) { return false }
+  if sheet.results.size > exam.releases.size or not fits_paper(sheet, exam.paper) { return false }
   every i, given in sheet.results {
-    given.release == missed + i + 1
+    next = sheet.results.get(i + 1)?.release else exam.releases.size + 1
+    1 <= given.release < next <= exam.releases.size + 1
+      and exam.releases[given.release..next - 1].all(it => it.corrections.is_empty())
       and given.outcome == outcome_at(
         exam,
         given.release,

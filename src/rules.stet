@@ -205,11 +205,11 @@ fn gives_each_release_its_results(before: State, after: State) -> Bool {
   after.exams.all_changes(before.exams, (id, earlier, later) => {
     exam = later else return true
     if release_count(later) == release_count(earlier) { return true }
-    sheets = after.sheets.all().under(id).keys().map(key => {
-      (look_inside(before.sheets.get(key)), look_inside(after.sheets.get(key)))
+    lines = exam.key()
+    after.sheets.all().under(id).keys().all(key => {
+      (was, now) = (look_inside(before.sheets.get(key)), look_inside(after.sheets.get(key)))
+      release_rules.is_marked(was, now, exam, lines)
     })
-
-    release_rules.are_all_marked(exam, sheets)
   })
 }
 
@@ -230,7 +230,7 @@ fn sheets_fit_papers(before: State, after: State) -> Bool {
   changed_sheets_fit =
     after.sheets.all_changes(before.sheets, (key, _, later) => fits(after.exams.get(key.0), later))
   changed_papers_fit = after.exams.all_changes(before.exams, (id, _, later) => {
-    after.sheets.all().under(id).values().all(stored => fits(later, stored))
+    after.sheets.all().under(id).keys().all(key => fits(later, after.sheets.get(key)))
   })
 
   changed_sheets_fit and changed_papers_fit
@@ -364,14 +364,17 @@ pub proof fn new_state_is_valid() {
   claim State {}.has_fitting_amendments()
 }
 
-// Whether each sheet has gained as many results as its exam has gained releases.
+// Whether a release has left no sheet without a result, and each new result is from a new release.
 pub spec fn leaves_nobody_out(before: State, after: State) -> Bool {
   opaque
 
   every key: (Text, Text) {
     if look_inside(after.sheets.row(key)) is some(sheet) {
-      sheet.results.size - result_count(look_inside(before.sheets.row(key)))
-        == release_count(after.exams.row(key.0)) - release_count(before.exams.row(key.0))
+      (was, now) = (release_count(before.exams.row(key.0)), release_count(after.exams.row(key.0)))
+      (now == was or sheet.results.size > 0)
+        and every i in result_count(look_inside(before.sheets.row(key)))..sheet.results.size {
+          was < sheet.results[i].release <= now
+        }
     }
   }
 }

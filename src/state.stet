@@ -100,6 +100,7 @@ pub const store_options: saved_state.Options = saved_state.Options {
     names: :confirmed_emails,
     top_role: Role.chief.rank,  // This lets one chief remove another who has left.
   },
+  max_change_bytes: 256 << 20,  // A correction saves every sheet of its exam, with all its results.
 }
 
 pub State is saved_state.Stored {
@@ -204,7 +205,7 @@ pub State is saved_state.Stored {
         and gives_results_only_by_release(before, after),
     )
 
-    // That those are the right results is proved in `invariants`.
+    // That every sheet then has the right result, new or not, is proved in `invariants`.
     if not tx.skips_proof {
       proved require leaves_nobody_out(before, after)
     }

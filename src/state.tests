@@ -5,6 +5,7 @@ import ../share/grading { Grade, Outcome, Score }
 import ../share/paper { Paper, Question }
 import ./quiz { merit, pass, quiz_details, three_grades }
 import ./records { Release, Result }
+import ./statement
 
 fn new_exam() -> Exam {
   questions: List<Question> = [Question { answer: :a }, Question { answer: :b }]
@@ -129,12 +130,11 @@ fn add_release(edit db: State, corrections: List<Correction>) {
 
 fn add_result(edit db: State, score: Score, grade: Grade, is_held: Bool = false) {
   outcome = Outcome { score, grade, is_held }
-  edit_sheet(edit db, sheet => sheet.results.push(Result {
-    release: sheet.results.size + 1,
-    outcome,
-  }))
+  release = max(1, release_count(db.exams.get("quiz")))
+  edit_sheet(edit db, sheet => sheet.results.push(Result { release, outcome }))
 }
 
+const accept_1b = Correction { question: 1, change: :accept(:b), reason: "B is right too." }
 const half = Score { marks: 1, out_of: 2 }
 
 fn release_first(edit db: State, grade: Grade) {
@@ -206,6 +206,15 @@ test "the key and the results are released together" {
     add_result(edit db, half, pass)
   }) == rule
 
+  // A correction needs a result of its own, even if that's the same as her last.
+  expect broken_rule(released(), :chief, db => add_release(edit db, [accept_1b])) == rule
+
+  // A result can't be added to an earlier release.
+  expect broken_rule(released(), :chief, db => {
+    add_result(edit db, half, pass)
+    add_release(edit db, [])
+  }) == rule
+
   // This leaves Cy out.
   var two_sheets = unreleased()
   two_sheets.sheets.put(("quiz", "2"), Private("cy@example.com", anns_sheet()))
@@ -218,17 +227,37 @@ test "a start finds a saved result that its release didn't earn" {
   add_result(edit db, Score { marks: 0, out_of: 1 }, pass, is_held: true)
   expect has_right_results(db)
 
-  match each(0..7) {
+  match each(0..8) {
     0 => edit_sheet(edit db, sheet => { sheet.results[0].outcome.score.marks = 0 })
     1 => edit_sheet(edit db, sheet => { sheet.results[1].outcome.grade = three_grades[2] })
     2 => edit_sheet(edit db, sheet => { sheet.results[0].release = 0 })
     3 => edit_sheet(edit db, sheet => { sheet.original_answers[1] = :h })
     4 => edit_exam(edit db, exam => exam.releases.clear())
     5 => db.exams.remove("quiz")
-    else => add_release(edit db, [])
+    6 => add_result(edit db, Score { marks: 0, out_of: 1 }, pass, is_held: true)
+    else => add_release(edit db, [Correction { ..accept_1b, question: 2, change: :accept(:a) }])
   }
 
   expect not has_right_results(db)
+}
+
+// Earlier versions saved a result for every release, and their data has to open.
+test "a result stands until the key is corrected, whether or not it's saved again" {
+  var db = released()
+  (is_corrected, is_saved) = (each(false, true), each(false, true))
+  add_release(edit db, if is_corrected { [accept_1b] } else { [] })
+  if is_saved { add_result(edit db, half, pass) }
+  add_release(edit db, [])
+  if each(false, true) { add_result(edit db, half, pass) }
+  expect has_right_results(db) == (is_saved or not is_corrected)
+
+  if is_corrected { return }
+  expect broken_rule(db, :chief, it => add_release(edit it, [])) is none
+  expect anns_statement(db) == anns_statement(released())
+}
+
+fn anns_statement(db: State) -> statement.Statement? {
+  statement.statement_for(try db.exams.get("quiz"), try look_inside(db.sheets.get(anns_key)))
 }
 
 test "the results are checked when there were no exams before, as at a start" {

@@ -86,6 +86,10 @@ pub fn statement_for(exam: Exam, sheet: Sheet) -> Statement? {
     every given in sheet.results { is_accounted_for(given, shown.breakdowns, exam) }
   }
 
+  claim if result is some(shown) and is_in_step(sheet, exam) {
+    shows_corrections(shown.breakdowns, exam, sheet.results[0].release, exam.releases.size)
+  }
+
   // A release that was only for other sheets leaves no trace.
   claim if result is some(shown) {
     every it in shown.breakdowns {
@@ -102,10 +106,14 @@ pub fn statement_for(exam: Exam, sheet: Sheet) -> Statement? {
       every j in 0..i { is_accounted_for(sheet.results[j], breakdowns, exam) }
     }
 
+    invariant if is_in_step(sheet, exam) {
+      shows_corrections(breakdowns, exam, first.release, sheet.results[i - 1].release)
+    }
+
     next = break_down(exam, sheet.answers_after(i), sheet.results[i - 1], sheet.results[i])
     proof plain_marking.no_correction_changes_no_outcome(sheet, exam, i)
 
-    // Any other release was only for those who were amended or entered late.
+    // Earlier versions also saved a result when a release was only for other sheets.
     if next.has_changes() { breakdowns.insert(0, next) }
   }
 
@@ -124,8 +132,8 @@ fn break_down(exam: Exam, earlier: [Answer], previous: Result?, current: Result)
   claim result.amendments == current.amendments
   claim shows_answers_and_key(result, earlier, current.amendments, exam)
   claim shows_changes_since(result, previous?.release else 0, exam)
-  claim if previous?.release == current.release - 1 {
-    result.corrections == exam.releases[current.release - 1].corrections
+  claim result.corrections.is_empty() == every r in (previous?.release else 0)..current.release {
+    exam.releases[r].corrections.is_empty()
   }
 
   claim result.grade_before == previous?.outcome.grade
@@ -221,4 +229,11 @@ spec fn shows_what_was_given(shown: Breakdown, sheet: Sheet, exam: Exam) -> Bool
 spec fn is_accounted_for(given: Result, breakdowns: [Breakdown], exam: Exam) -> Bool {
   (exam.releases.get(given.release - 1)?.corrections.size == 0 and given.amendments.is_empty())
     or breakdowns.count(it => it.release == given.release) > 0
+}
+
+// Whether each release that corrected the key, after `since` and up to `until`, has a breakdown.
+spec fn shows_corrections(breakdowns: [Breakdown], exam: Exam, since: Int, until: Int) -> Bool {
+  every r in since..until {
+    exam.releases.get(r)?.corrections.size == 0 or breakdowns.count(it => it.release == r + 1) > 0
+  }
 }
