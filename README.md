@@ -77,6 +77,15 @@ All the proofs have these limits:
 
 The tests include screens that are out of date, two chiefs at once, lost replies, crashes, a plain model of rechecks, the keyboard and double clicks in Chromium, 3,000 candidates on 500 questions with every sheet amended, and 200 releases to 10,000 candidates.
 
+slow/stuck_exam.py opens a large exam that an earlier version saved and could no longer publish. Run it by hand.
+
+## How many releases an exam can have
+These were measured with 10,000 candidates on 100 questions.
+- **Releases with no correction** only save the sheets that they amend or mark for the first time, and no limit was found. Release 2,000 took a tenth of a second, as release 2 did.
+- **Releases that correct the key** add a result to every sheet, and have to hold them all in a request's 256 MB. With a correction in every release, 237 were published and release 238 was refused. Amendments could still be published. By then the server used 1.5 GB, and took 40 seconds to start.
+
+That limit is about 2.3 million saved results in one exam, so expect three times the candidates to get a third as many. Earlier versions saved a result on every sheet at every release, and those count toward it.
+
 ## Reading the code
 Start with share/grading.stet and share/answer_key.stet, which do the marking. src/records.stet and src/state.stet have the saved data and its rules, and src/access.stet says who may see what. src/regrade.stet works out a preview, src/publishing.stet releases it, and src/statement.stet is what a candidate is told. src/requests.stet is a candidate's side of a recheck, and src/rechecks.stet and src/amendments.stet are the examiners'. src/plain_marking.stet is the plain account of the marking that the claims judge those by. The screens are in site/src/.
 
@@ -89,5 +98,6 @@ For a hosting service, run `stet release --verify --target x86_64-linux-gnu` and
 - HOST=0.0.0.0 serves other machines, and PORT is 8080 by default. HOSTS lists the names that people call it by, separated by commas, such as notes.example.com or a router's nas.lan or nas.fritz.box. The server refuses any other, apart from an address or a local name such as localhost.
 - STET_BEHIND_PROXY=https says that a proxy in front of it handles TLS. With no proxy, as on a local network, set it to `none`. Passwords and cookies then travel unencrypted.
 - DATA is the folder that it saves in, which has to be on a disk that lasts. After the first start, set DATA_THERE=1, so that it won't start empty if that disk is missing. Back it up with `out/backup --from FOLDER --to NEW_FOLDER`, and never with cp.
+- Take a backup before you upgrade. A version that saved every result again at each release won't start once this one has published a release with no correction to an exam that already had results.
 - ADMIN_EMAIL and ADMIN_PASSWORD add a chief examiner. Use an address that's yours, since its mail can reset the password. If no chief can sign in, a new address adds another.
 - SMTP is the mail relay's HOST:PORT, and SMTP_LOGIN is user:password@HOST if it needs a login. MAIL_FROM is the sender's address, and SITE_URL is where a mail's links lead.
