@@ -9,7 +9,7 @@ import ../share/letters
 import ../share/paper { Answer }
 import ./access { Candidate, Desk }
 import ./notices
-import ./plain_marking { is_in_step }
+import ./plain_marking
 import ./rechecks
 import ./records { MoveDetails, MoveReason, PersonName, Sheet, SheetMove }
 import ./state { MoveKey, State }
@@ -91,7 +91,7 @@ export mutation update(
     sheet.original_answers = answers
   }
 
-  prove if is_in_step(earlier, desk.exam) { is_in_step(sheet, desk.exam) }
+  proof plain_marking.edit_stays_in_step(earlier, sheet, desk.exam)
   db.sheets.put((exam_id, id), Private(address, sheet))
   Entry(Candidate { id, email: address, sheet })
 }

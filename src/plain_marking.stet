@@ -147,6 +147,14 @@ pub spec fn is_in_step(sheet: Sheet, exam: Exam) -> Bool {
   }
 }
 
+// A sheet's name makes no difference, and nor do its answers until it has a result.
+pub proof fn edit_stays_in_step(before: Sheet, after: Sheet, exam: Exam) {
+  require identical(after.results, before.results)
+  require identical(after.original_answers, before.original_answers)
+    or (after.results.is_empty() and exam.paper.fits(after.original_answers))
+  claim if is_in_step(before, exam) { is_in_step(after, exam) }
+}
+
 // For as long as a result stands, it's what every release's key gives the sheet.
 pub proof fn standing_result_is_earned(sheet: Sheet, exam: Exam, i: Size, release: Int) {
   require is_in_step(sheet, exam) and i < sheet.results.size
