@@ -139,6 +139,7 @@ export mutation publish(
   planned = plan(db, desk, code => codes.has(code))
   proof plans_only_news(db, exam_id, codes, planned)
   fixed = unreleased(db, desk)
+  prove covers_unreleased(fixed, db, exam_id)
   fingerprint.check_unchanged(fingerprint_of(planned, fixed), message: out_of_date)
   if planned.obstacle() is some(obstacle) { fail calls.invalid(obstacle) }
 
