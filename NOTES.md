@@ -1,8 +1,5 @@
 # Notes
 
-## Open questions about the spec
-- Should an import check a heading that's the only one over the answers? The ticket on headings checks them only where there are two or more, but an answer must never go to another question than its heading numbers. So a lone heading is checked too, unless it's over the first answer column. There it's taken to be about all the answers, as "All 10 answers" is, even if it says "Q10".
-
 ## Rules that must always hold
 Who may see and do what:
 - A visitor sees only the forms for signing in. Anyone who joins is a candidate.
@@ -32,7 +29,7 @@ Marks and grades:
 - Every candidate has one answer or blank for each question, and is entered for an exam only once.
 - At least one question always counts.
 - Editing one question or grade under Setup changes no other.
-- An import never enters an answer for a different question from the one that its column's heading numbers.
+- An import never enters an answer for a different question from the one that its column's heading numbers. The exception is a lone heading over the first answer column, which is taken as a title for all the answers, even if it says "Q10".
 
 ## Other rules that a user would notice
 - Who sat an exam goes by address alone, and a grade goes with its sheet.
