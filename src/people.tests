@@ -1,7 +1,7 @@
 import test_tabs { open_tab }
 import server/scenarios { TestClient, anonymous, checkpoint }
 import ../share/roles { Role }
-import ./account { mailed_code, signed_in }
+import ./account { joined, mailed_code, signed_in }
 import ./main { play }
 import ./people
 import ./reset
@@ -37,6 +37,21 @@ test "a chief invites an examiner, demotes them, and disables them" with scenari
     office.click("Change ann@example.com")
     office.click("Disable")
     expect ann.send(Server.people.list()) fails e and e.kind is :signed_out
+  })
+}
+
+test "a withdrawn invitation ends its link, and frees its address" with scenarios, test_tabs {
+  play(() => {
+    (chief, since) = (signed_in("admin"), checkpoint())
+    chief.send(Server.people.invite("Di", "di@example.com", :examiner))
+    code = mailed_code("di", since)
+    office = chief.open_tab("/people")
+    office.click("Change di@example.com")
+    office.click("Withdraw invitation")
+    expect office.is_visible("admin@example.com") and not office.is_visible("di@example.com")
+
+    expect anonymous().send(Server.reset.set_password(code, "a-password")) fails _
+    expect joined("di").send(Server.account.me()).role is :candidate
   })
 }
 

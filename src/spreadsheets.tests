@@ -41,6 +41,18 @@ test "if any row is wrong, none is entered, and each problem has its row" with t
   })
 }
 
+test "only the first five problems are listed, and an import with no candidates is refused" {
+  play(() => {
+    seven = List.filled_by(7, i => "P{i},p{i}@example.com").join("\n")
+    five = List.filled_by(5, i => "Row {i + 1}: It needs a name, an email address and answers.")
+    (rows, expected) = each(
+      (seven, "Nothing was entered. {five.join(" ")} In all, 7 rows have problems."),
+      ("Name,Email,Answers", "There are no candidates in that."),
+    )
+    expect cys_marks(rows) == expected
+  })
+}
+
 test "a file is opened and imported, and the next import starts empty" with test_tabs {
   play(() => {
     Quiz { id, chief } = empty_quiz()
@@ -147,6 +159,19 @@ test "one heading over all the answers isn't checked" {
   play(() => {
     answers = each("ABCDABCDAB,,", "A,B,C,D,A,B,C,D,A,B")
     expect cys_marks("Name,Email,All 10 answers,,\nCy,cy@example.com,{answers}") == "10 of 10"
+  })
+}
+
+test "a lone heading is checked, unless it's over the first answer column" {
+  play(() => {
+    (heading, expected) = each(
+      (
+        "Name,Email,,Q1",
+        "Nothing was entered. The column for question 2 is headed “Q1”. Put the columns in order, or remove the heading row.",
+      ),
+      ("Name,Email,Q10", "10 of 10"),
+    )
+    expect cys_marks("{heading}\nCy,cy@example.com,A,B,C,D,A,B,C,D,A,B") == expected
   })
 }
 
