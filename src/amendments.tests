@@ -127,8 +127,8 @@ test "an amendment is previewed and published with corrections, and marked by th
     eve.send(Server.drafts.add(exam.id, 9, :accept(:b), "B is right too."))
     eve.send(Server.drafts.add(exam.id, 10, :drop, "It was misprinted."))
     for code in [eve.send(Server.amendments.list(exam.id))[0].draft.change.code(), "9b"] {
-      moves = eve.send(Server.publishing.preview(exam.id, [code])).regrade.moves
-      expect standing(moves[0].after) == "7 of 9 77.8% B"
+      comparisons = eve.send(Server.publishing.preview(exam.id, [code])).regrade.comparisons
+      expect standing(comparisons[0].after) == "7 of 9 77.8% B"
     }
 
     exam.publish()

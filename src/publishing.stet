@@ -22,7 +22,7 @@ import ./state { Amendments, Requests, Sheets, State, sheet_in }
 // The page sends `fingerprint` back to publish, which shows what the chief was looking at.
 pub data Preview { regrade: Regrade, obstacle: Text?, fingerprint: Text }
 
-// What the next release would fix for good, whether or not it moves a figure in the preview.
+// What the next release would fix for good, whether or not it changes a figure in the preview.
 // `exam` is none after the first release, and `sheets` are those that have no result.
 data Unreleased { exam: UnreleasedExam?, sheets: List<UnreleasedSheet> }
 data UnreleasedExam { details: Details, paper: Paper, scale: Scale }
@@ -153,15 +153,15 @@ export mutation publish(
   spec published = exam
   tell_candidates(db, edit tx, desk, planned)
   give_results(edit db.sheets, desk, planned)
-  prove every move in planned.moves {
-    sheet_in(db.sheets.row((exam_id, move.id)))?.results.last()?.outcome == move.after
+  prove every comparison in planned.comparisons {
+    sheet_in(db.sheets.row((exam_id, comparison.id)))?.results.last()?.outcome == comparison.after
   } by {
     gives_what_was_shown(
-      (old db).sheets.row((exam_id, move.id)),
-      db.sheets.row((exam_id, move.id)),
+      (old db).sheets.row((exam_id, comparison.id)),
+      db.sheets.row((exam_id, comparison.id)),
       desk.exam,
       planned,
-      move,
+      comparison,
     )
   }
 
@@ -187,14 +187,14 @@ fn plan(db: State, desk: Desk, is_chosen: fn(Str) -> Bool) -> Regrade {
     }
   }
 
-  claim every move in result.moves {
-    sheet_in(db.sheets.row((desk.exam_id, move.id))) is some(sheet)
+  claim every comparison in result.comparisons {
+    sheet_in(db.sheets.row((desk.exam_id, comparison.id))) is some(sheet)
       and plain_marking.is_next_outcome(
-        move.after,
+        comparison.after,
         sheet,
         result.new_key,
         desk.exam.scale,
-        amendments_to(result.amendments, move.id),
+        amendments_to(result.amendments, comparison.id),
       )
   }
 
@@ -295,9 +295,9 @@ fn remove_settled_amendments(edit drafts: Amendments, exam_id: Str, planned: Reg
 fn close_settled_requests(edit requests: Requests, desk: Desk, planned: Regrade) {
   claim state.only_closes(old requests, requests, desk.exam_id)
 
-  for move in planned.moves {
-    amendments = amendments_to(planned.amendments, move.id)
-    rechecks.close_open(edit requests, desk, move.id, question => {
+  for comparison in planned.comparisons {
+    amendments = amendments_to(planned.amendments, comparison.id)
+    rechecks.close_open(edit requests, desk, comparison.id, question => {
       if planned.new_key[question - 1].is_dropped { return :question_dropped }
       if amendments.any(it => it.question == question) { :amended } else { :open }
     })
@@ -310,15 +310,16 @@ spec fn is_carried_out(shown: Regrade, db: State, exam_id: Text) -> Bool {
   exam = db.exams.row(exam_id) else return false
   exam.releases.size == shown.release
     and exam.releases.last()?.corrections == shown.corrections
-    and every move in shown.moves {
-      amendments = amendments_to(shown.amendments, move.id)
-      sheet_in(db.sheets.row((exam_id, move.id)))?.results.last() is some(given)
-        and given.outcome == move.after
+    and every comparison in shown.comparisons {
+      amendments = amendments_to(shown.amendments, comparison.id)
+      sheet_in(db.sheets.row((exam_id, comparison.id)))?.results.last() is some(given)
+        and given.outcome == comparison.after
         and ((given.release == shown.release and given.amendments == amendments)
           or (shown.corrections.is_empty() and amendments.is_empty()))
     }
     and every id: Text {
-      db.sheets.row((exam_id, id)) is none or any move in shown.moves { move.id == id }
+      db.sheets.row((exam_id, id)) is none
+        or any comparison in shown.comparisons { comparison.id == id }
     }
 }
 

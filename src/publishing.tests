@@ -73,11 +73,12 @@ test "each candidate is given the outcome that the preview showed" {
       chief.send(call)
     }
 
-    moves = chief.send(Server.publishing.preview(id, ["5b"])).regrade.moves
-    expect moves.map(move => move.after.score.marks) == [7, 7, 4, 1, 4]
+    comparisons = chief.send(Server.publishing.preview(id, ["5b"])).regrade.comparisons
+    expect comparisons.map(it => it.after.score.marks) == [7, 7, 4, 1, 4]
     chief.send(exam.publishing(left_out: ["5b"]))
-    for move in moves {
-      expect joined(move.name.lower_ascii()).send(Server.results.mine())[0].outcome == move.after
+    for comparison in comparisons {
+      expect joined(comparison.name.lower_ascii()).send(Server.results.mine())[0].outcome
+        == comparison.after
     }
   })
 }

@@ -6,7 +6,7 @@ import ../share/answer_key { Change, Correction, KeyLine }
 import ../share/grading { Percent }
 import ../share/paper { Answer, Choice, first_choices }
 import ./access
-import ./regrade { Move, Regrade }
+import ./regrade { Comparison, Regrade }
 import ./state { State }
 
 pub data Share { choice: Choice, percent: Percent }
@@ -53,11 +53,11 @@ export query try_change(
   exam_id: Text,
   question: Int,
   change: Change,
-) -> List<Move> {
+) -> List<Comparison> {
   desk = access.desk(db, staff, exam_id)
   if desk.exam.objection_to(question, change) is some(objection) { fail calls.invalid(objection) }
   trial = Correction { question, change, reason: "This is only a trial." }
-  Regrade(desk.exam, desk.candidates(db), [trial]).moves.filter(move => move.effect is not :same)
+  Regrade(desk.exam, desk.candidates(db), [trial]).comparisons.filter(it => it.effect is not :same)
 }
 
 fn share_giving(answer: Answer, given: [Answer]) -> Percent {

@@ -112,7 +112,7 @@ test "a request is answered by an amendment, which is news to nobody else" {
     eve.send(amending(exam, "Ann", 8, :d))
     expect all_sent_to(ann, exam) == anns_before and mail_counts(since) == [0, 0]
     expect eve.send(Server.questions.list(exam.id))[7].right == 50.0
-    expect eve.send(Server.publishing.preview(exam.id, [])).regrade.moves.map(it => it.effect)
+    expect eve.send(Server.publishing.preview(exam.id, [])).regrade.comparisons.map(it => it.effect)
       == [:up, :same]
 
     exam.publish()

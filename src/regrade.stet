@@ -17,7 +17,8 @@ pub fn effect(before: Outcome, after: Outcome) -> Effect {
   if after.is_held and not before.is_held { :held } else { :same }
 }
 
-pub data Move {
+// One candidate's standing, before the release and after it.
+pub data Comparison {
   key id: Text,
   name: Text,
   email: Text,
@@ -26,7 +27,7 @@ pub data Move {
   effect: Effect,
 }
 
-pub Move is fields.Fields
+pub Comparison is fields.Fields
 
 // How many candidates have a grade.
 pub data GradeCount { grade: Grade, before: Int, after: Int }
@@ -36,14 +37,15 @@ pub data Regrade {
   corrections: List<Correction>,
   amendments: List<SheetAmendment>,
   new_key: Key,
-  moves: List<Move>,
+  comparisons: List<Comparison>,
   grades: List<GradeCount>,
   mean_before: Percent,
   mean_after: Percent,
   first_result_count: Int,
 }
 
-pub Regrade is Json
+// The old name is kept in replies, so that a page that's already open can still read them.
+pub Regrade is Json { comparisons as "moves" }
 
 pub fn Regrade.new(
   exam: Exam,
@@ -62,40 +64,41 @@ pub fn Regrade.new(
   }
 
   // Each candidate is shown with what that key would give their amended answers.
-  claim result.moves.size == candidates.size
-  claim every i, move in result.moves {
-    move.id == candidates[i].id
-      and move.after == candidates[i].sheet.outcome_under(
+  claim result.comparisons.size == candidates.size
+  claim every i, comparison in result.comparisons {
+    comparison.id == candidates[i].id
+      and comparison.after == candidates[i].sheet.outcome_under(
         result.new_key,
         exam.scale,
-        amendments_to(amendments, move.id),
+        amendments_to(amendments, comparison.id),
       )
   }
 
-  claim every i, move in result.moves {
+  claim every i, comparison in result.comparisons {
     plain_marking.is_next_outcome(
-      move.after,
+      comparison.after,
       candidates[i].sheet,
       result.new_key,
       exam.scale,
-      amendments_to(result.amendments, move.id),
+      amendments_to(result.amendments, comparison.id),
     )
   }
 
   // They're shown as going up or down just when that differs from what the present key gives them.
-  claim every i, move in result.moves {
-    move.before == candidates[i].sheet.outcome_under(exam.key(), exam.scale)
-      and (move.effect is :up) == (move.after.grade.from > move.before.grade.from)
-      and (move.effect is :down) == (move.after.grade.from < move.before.grade.from)
+  claim every i, comparison in result.comparisons {
+    comparison.before == candidates[i].sheet.outcome_under(exam.key(), exam.scale)
+      and (comparison.effect is :up) == (comparison.after.grade.from > comparison.before.grade.from)
+      and (comparison.effect is :down)
+        == (comparison.after.grade.from < comparison.before.grade.from)
   }
 
   old_key = exam.key()
   new_key = answer_key.corrected(old_key, corrections)
-  moves = candidates.map(candidate => {
+  comparisons = candidates.map(candidate => {
     Candidate { id, email, sheet } = candidate
     before = sheet.outcome_under(old_key, exam.scale)
     after = sheet.outcome_under(new_key, exam.scale, amendments_to(amendments, id))
-    Move { id, name: sheet.name, email, before, after, effect: effect(before, after) }
+    Comparison { id, name: sheet.name, email, before, after, effect: effect(before, after) }
   })
 
   Regrade {
@@ -103,19 +106,19 @@ pub fn Regrade.new(
     corrections,
     amendments,
     new_key,
-    grades: exam.scale.map(grade => count_with(grade, moves)),
-    mean_before: mean(moves.map(move => move.before.score)),
-    mean_after: mean(moves.map(move => move.after.score)),
+    grades: exam.scale.map(grade => count_with(grade, comparisons)),
+    mean_before: mean(comparisons.map(it => it.before.score)),
+    mean_after: mean(comparisons.map(it => it.after.score)),
     first_result_count: candidates.count(candidate => not candidate.sheet.is_released()),
-    moves,
+    comparisons,
   }
 }
 
-fn count_with(grade: Grade, moves: [Move]) -> GradeCount {
+fn count_with(grade: Grade, comparisons: [Comparison]) -> GradeCount {
   GradeCount {
     grade,
-    before: moves.count(move => move.before.grade == grade),
-    after: moves.count(move => move.after.grade == grade),
+    before: comparisons.count(it => it.before.grade == grade),
+    after: comparisons.count(it => it.after.grade == grade),
   }
 }
 
@@ -133,7 +136,7 @@ pub fn Regrade.obstacle(self) -> Text? {
     any line in @new_key { not line.is_dropped }
   }
 
-  if @moves.is_empty() { return "Enter the candidates' answers first." }
+  if @comparisons.is_empty() { return "Enter the candidates' answers first." }
   if @corrections.is_empty() and @amendments.is_empty() and @first_result_count == 0 {
     return "There's nothing new to publish."
   }

@@ -4,7 +4,7 @@ import widgets/toasts
 import ../../share/answer_key { Change, Reason }
 import ../../src/drafts
 import ../../src/questions { QuestionReport }
-import ../../src/regrade { Move }
+import ../../src/regrade { Comparison }
 
 pub view CorrectionDialog(exam_id: Text, report: QuestionReport, on.close) {
   live others = report.shares.filter(share => not report.line.accepted.has(share.choice))
@@ -63,26 +63,29 @@ pub view CorrectionDialog(exam_id: Text, report: QuestionReport, on.close) {
 view Trial(exam_id: Text, question: Int, change: Change) {
   live found = Server.questions.try_change(exam_id, question, change)
 
-  moves = @found else return
+  comparisons = @found else return
 
-  if moves.is_empty() { <p>"Nobody would cross a boundary."</p> }
+  if comparisons.is_empty() { <p>"Nobody would cross a boundary."</p> }
   <ul>
-    <Movers fate="go up" moves={moves.filter(it => it.effect is :up)}/>
-    <Movers fate="be held at their released grade" moves={moves.filter(it => it.effect is :held)}/>
-    <Movers fate="go down" moves={moves.filter(it => it.effect is :down)}/>
+    <WhoWould fate="go up" comparisons={comparisons.filter(it => it.effect is :up)}/>
+    <WhoWould
+      fate="be held at their released grade"
+      comparisons={comparisons.filter(it => it.effect is :held)}
+    />
+    <WhoWould fate="go down" comparisons={comparisons.filter(it => it.effect is :down)}/>
   </ul>
 }
 
 const most_names_shown = 4
 
-view Movers(fate: Str, moves: List<Move>) {
-  if moves.is_empty() { return }
+view WhoWould(fate: Str, comparisons: List<Comparison>) {
+  if comparisons.is_empty() { return }
 
-  named = moves[..min(moves.size, most_names_shown)]
+  named = comparisons[..min(comparisons.size, most_names_shown)]
 
   <li>
-    <strong>"{moves.size} would {fate}: "</strong>
-    {named.map(move => move.name).join(", ")}
-    if moves.size > named.size { " and {moves.size - named.size} more" }
+    <strong>"{comparisons.size} would {fate}: "</strong>
+    {named.map(it => it.name).join(", ")}
+    if comparisons.size > named.size { " and {comparisons.size - named.size} more" }
   </li>
 }

@@ -3,16 +3,18 @@ import icons { Icon }
 import extra/data_table
 import extra/text_order
 import ../../share/grading { Outcome }
-import ../../src/regrade { Effect, GradeCount, Move, Regrade }
+import ../../src/regrade { Comparison, Effect, GradeCount, Regrade }
 import ./marks { GradeBadge, marks_text }
 
 pub view Figures(planned: Regrade) {
-  down = planned.moves.count(move => move.effect is :down)
+  down = planned.comparisons.count(it => it.effect is :down)
 
   <dl class="stats">
-    <div><dt>"Go up"</dt><dd>"{planned.moves.count(move => move.effect is :up)}"</dd></div>
+    <div><dt>"Go up"</dt><dd>"{planned.comparisons.count(it => it.effect is :up)}"</dd></div>
     if planned.release > 1 {
-      <div><dt>"Newly held"</dt><dd>"{planned.moves.count(move => move.effect is :held)}"</dd></div>
+      <div>
+        <dt>"Newly held"</dt><dd>"{planned.comparisons.count(it => it.effect is :held)}"</dd>
+      </div>
     }
 
     // Only a grade that has yet to be released can go down.
@@ -49,7 +51,7 @@ pub view GradeChart(counts: List<GradeCount>) {
   </section>
 }
 
-pub view MoveTable(moves: List<Move>) {
+pub view ComparisonTable(comparisons: List<Comparison>) {
   var shows_everyone = false
   live columns = [
     data_table.column("name", "Candidate", also_shows: ["email"]),
@@ -57,8 +59,8 @@ pub view MoveTable(moves: List<Move>) {
     data_table.column("after.score.marks", "After"),
     data_table.column("effect", "Grade"),
   ]
-  live shown = by_name(moves.filter(move => @shows_everyone or move.effect is not :same))
-  live table = data_table.table(@shown, move => move.id, @columns, default_sort: "effect")
+  live shown = by_name(comparisons.filter(it => @shows_everyone or it.effect is not :same))
+  live table = data_table.table(@shown, it => it.id, @columns, default_sort: "effect")
 
   <section class="stack">
     <div class="row">
@@ -78,17 +80,17 @@ pub view MoveTable(moves: List<Move>) {
       label="Grades before and after"
       empty="Nobody would cross a boundary."
     >
-      view cell(move, field) {
+      view cell(row, field) {
         match field {
-          "name" => <div class="person">{move.name}<small class="muted">{move.email}</small></div>
-          "before.score.marks" => <Standing outcome={move.before}/>
-          "after.score.marks" => <Standing outcome={move.after}/>
-          else => <EffectBadge effect={move.effect}/>
+          "name" => <div class="person">{row.name}<small class="muted">{row.email}</small></div>
+          "before.score.marks" => <Standing outcome={row.before}/>
+          "after.score.marks" => <Standing outcome={row.after}/>
+          else => <EffectBadge effect={row.effect}/>
         }
       }
     </data_table.Table>
     if not @shown.is_empty() { <data_table.Footer table={@table}/> }
-    if @shown.any(move => move.after.is_held) {
+    if @shown.any(it => it.after.is_held) {
       <small class="muted">
         "A grade is held when the score falls below it after it's been released."
       </small>
@@ -97,9 +99,9 @@ pub view MoveTable(moves: List<Move>) {
 }
 
 // A table that sorted by a second column itself would number their headings.
-fn by_name(take moves: List<Move>) -> List<Move> {
-  text_order.sort_by(edit moves, move => move.name)
-  moves
+fn by_name(take comparisons: List<Comparison>) -> List<Comparison> {
+  text_order.sort_by(edit comparisons, it => it.name)
+  comparisons
 }
 
 view Standing(outcome: Outcome) {

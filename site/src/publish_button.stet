@@ -29,7 +29,7 @@ view LastLook(exam_id: Text, preview: Preview, on.close) {
   live audience = if @planned.corrections.is_empty() {
     @planned.first_result_count + Set.of(@planned.amendments.map(it => it.sheet_id)).size
   } else {
-    @planned.moves.size
+    @planned.comparisons.size
   }
 
   fn publish() {

@@ -7,7 +7,7 @@ import ../../src/publishing
 import ./draft_card { AmendmentCard, CorrectionCard }
 import ./exam_frame { ExamFrame }
 import ./layout { Empty }
-import ./preview { Figures, GradeChart, MoveTable }
+import ./preview { ComparisonTable, Figures, GradeChart }
 import ./publish_button { PublishButton }
 
 // The codes of the unticked drafts are in the address. So examiners don't disturb each other's
@@ -70,7 +70,7 @@ view RegradeScreen(
     <div class="stack roomy">
       <Figures planned={@preview.regrade}/>
       <GradeChart counts={@preview.regrade.grades}/>
-      <MoveTable moves={@preview.regrade.moves}/>
+      <ComparisonTable comparisons={@preview.regrade.comparisons}/>
     </div>
   </div>
 }

@@ -35,18 +35,18 @@ proof fn gives_what_was_shown(
   after: Private<Sheet>?,
   exam: Exam,
   planned: Regrade,
-  move: regrade.Move,
+  comparison: regrade.Comparison,
 ) {
-  require is_marked(before, after, exam, planned, move.id)
+  require is_marked(before, after, exam, planned, comparison.id)
   require sheet_in(before) is some(sheet)
     and plain_marking.is_next_outcome(
-      move.after,
+      comparison.after,
       sheet,
       planned.new_key,
       exam.scale,
-      amendments_to(planned.amendments, move.id),
+      amendments_to(planned.amendments, comparison.id),
     )
-  claim sheet_in(after)?.results.last()?.outcome == move.after
+  claim sheet_in(after)?.results.last()?.outcome == comparison.after
 }
 
 spec fn are_marked(
