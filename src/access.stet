@@ -298,20 +298,26 @@ pub fn Desk.rechecks(self, db: State, sheet_id: Str) -> List<Recheck> {
   })
 }
 
-pub data Drafted { correction: Correction, author_id: Text }
+pub data DraftedCorrection { correction: Correction, author_id: Text }
 
 // They're in the order of their questions.
-pub fn Desk.drafts(self, db: State) -> List<Drafted> {
-  claim every it in result { state.is_drafted(db.drafts, @exam_id, it.correction) }
+pub fn Desk.draft_corrections(self, db: State) -> List<DraftedCorrection> {
+  claim every it in result {
+    state.has_draft_correction(db.drafts, @exam_id, it.correction)
+  }
+
   claim every correction: Correction {
-    if state.is_drafted(db.drafts, @exam_id, correction) {
+    if state.has_draft_correction(db.drafts, @exam_id, correction) {
       any it in result { it.correction == correction }
     }
   }
 
   rows = db.drafts.all().under(@exam_id).to_list()
-  drafts =
-    rows.map(((key, stored)) => Drafted { correction: @open(key, stored), author_id: stored.owner })
+  drafts = rows.map(((key, stored)) => DraftedCorrection {
+    correction: @open(key, stored),
+    author_id: stored.owner,
+  })
+
   prove every i, it in drafts {
     db.drafts.row((@exam_id, rows[i].0.1)) is some(draft)
       and @open(rows[i].0, draft) == it.correction
@@ -323,14 +329,14 @@ pub fn Desk.drafts(self, db: State) -> List<Drafted> {
 pub data DraftedAmendment { change: SheetAmendment, author_id: Text }
 
 // They're in the order that their sheets were entered, and then of their questions.
-pub fn Desk.amendments(self, db: State) -> List<DraftedAmendment> {
+pub fn Desk.draft_amendments(self, db: State) -> List<DraftedAmendment> {
   claim every it in result {
-    state.has_draft(db.amendments, @exam_id, it.change.sheet_id, it.change.amendment)
+    state.has_draft_amendment(db.amendments, @exam_id, it.change.sheet_id, it.change.amendment)
   }
 
   claim every id: Text {
     every made: Amendment {
-      if state.has_draft(db.amendments, @exam_id, id, made) {
+      if state.has_draft_amendment(db.amendments, @exam_id, id, made) {
         any it in result { it.change.sheet_id == id and it.change.amendment == made }
       }
     }
@@ -364,9 +370,9 @@ pub fn may_change_draft(user_id: Str, rank: Int, author_id: Str) -> Bool {
   user_id == author_id or rank >= Role.chief.rank
 }
 
-pub fn Desk.draft_to_change(self, db: State, tx: Tx, code: Str) -> Drafted {
+pub fn Desk.correction_to_change(self, db: State, tx: Tx, code: Str) -> DraftedCorrection {
   stored = changeable(tx, db.drafts.get((@exam_id, code)))
-  Drafted { correction: @open((@exam_id, code), stored), author_id: stored.owner }
+  DraftedCorrection { correction: @open((@exam_id, code), stored), author_id: stored.owner }
 }
 
 pub fn Desk.amendment_to_change(

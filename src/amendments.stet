@@ -13,7 +13,7 @@ import ./state { AnswerId, State }
 pub data ListedAmendment { draft: DraftedAmendment, author: Text, may_change: Bool }
 
 export query list(staff: Staff, db: State, exam_id: Text) -> List<ListedAmendment> {
-  access.desk(db, staff, exam_id).amendments(db).map(draft => ListedAmendment {
+  access.desk(db, staff, exam_id).draft_amendments(db).map(draft => ListedAmendment {
     draft,
     author: account.name_of(db, draft.author_id),
     may_change: access.may_change_draft(staff.id, staff.role, draft.author_id),

@@ -3,14 +3,14 @@ import calls { Edit, Seen }
 import server/backend { Staff, Tx }
 import server/private_rows { Private }
 import ../share/answer_key { Change, Correction, Reason }
-import ./access { Drafted }
+import ./access { DraftedCorrection }
 import ./account
 import ./state { State }
 
-pub data ListedDraft { draft: Drafted, author: Text, may_change: Bool }
+pub data ListedCorrection { draft: DraftedCorrection, author: Text, may_change: Bool }
 
-export query list(staff: Staff, db: State, exam_id: Text) -> List<ListedDraft> {
-  access.desk(db, staff, exam_id).drafts(db).map(draft => ListedDraft {
+export query list(staff: Staff, db: State, exam_id: Text) -> List<ListedCorrection> {
+  access.desk(db, staff, exam_id).draft_corrections(db).map(draft => ListedCorrection {
     draft,
     author: account.name_of(db, draft.author_id),
     may_change: access.may_change_draft(staff.id, staff.role, draft.author_id),
@@ -46,7 +46,7 @@ export mutation reword(
   code: Text,
   change: Edit<Reason>,
 ) -> Reason {
-  saved = access.desk_to_edit(db, staff, tx, exam_id).draft_to_change(db, tx, code)
+  saved = access.desk_to_edit(db, staff, tx, exam_id).correction_to_change(db, tx, code)
   reason = change.over(saved.correction.reason)
   db.drafts.put((exam_id, code), Private(saved.author_id, Correction {
     ..saved.correction,
@@ -62,9 +62,11 @@ export mutation withdraw(
   edit db: State,
   edit tx: Tx,
   exam_id: Text,
-  seen: Seen<Drafted>,
+  seen: Seen<DraftedCorrection>,
 ) {
   code = seen.value.correction.code()
-  seen.check_unchanged(access.desk_to_edit(db, staff, tx, exam_id).draft_to_change(db, tx, code))
+  seen.check_unchanged(
+    access.desk_to_edit(db, staff, tx, exam_id).correction_to_change(db, tx, code)
+  )
   db.drafts.remove((exam_id, code))
 }

@@ -144,7 +144,7 @@ fn check_still_fits(db: State, desk: Desk, exam: Exam) {
     )
   }
 
-  for draft in desk.drafts(db) {
+  for draft in desk.draft_corrections(db) {
     if exam.objection_to(draft.correction.question, draft.correction.change) is not none {
       fail calls.invalid("Withdraw the draft “{draft.correction.title()}” first.")
     }
@@ -179,7 +179,7 @@ export mutation delete(staff: Staff, edit db: State, edit tx: Tx, seen: Seen<Ove
   }
 
   for key in db.drafts.all().under(desk.exam_id).keys() {
-    invariant state.edits_only_drafts_of(old db.drafts, db.drafts, desk.exam_id)
+    invariant state.edits_only_corrections_of(old db.drafts, db.drafts, desk.exam_id)
 
     db.drafts.remove(key)
   }

@@ -44,7 +44,7 @@ export query preview(staff: Staff, db: State, exam_id: Text, left_out: List<Text
   claim if succeeds {
     every it: Correction {
       result.regrade.corrections.has(it)
-        == (state.is_drafted(db.drafts, exam_id, it) and not left_out.has(it.code()))
+        == (state.has_draft_correction(db.drafts, exam_id, it) and not left_out.has(it.code()))
     }
   }
 
@@ -52,7 +52,7 @@ export query preview(staff: Staff, db: State, exam_id: Text, left_out: List<Text
     every id: Text {
       every made: Amendment {
         amendments_to(result.regrade.amendments, id).has(made)
-          == (state.has_draft(db.amendments, exam_id, id, made)
+          == (state.has_draft_amendment(db.amendments, exam_id, id, made)
             and not left_out.has(code_for(id, made.question)))
       }
     }
@@ -92,7 +92,7 @@ export mutation publish(
   claim if succeeds {
     db.exams.row(exam_id)?.releases.last() is some(release) and every it: Correction {
       release.corrections.has(it)
-        == (state.is_drafted(old db.drafts, exam_id, it) and codes.has(it.code()))
+        == (state.has_draft_correction(old db.drafts, exam_id, it) and codes.has(it.code()))
     }
   }
 
@@ -101,7 +101,7 @@ export mutation publish(
       if db.sheets.row((exam_id, id)) is not none {
         every made: Amendment {
           has_gained((old db).sheets.row((exam_id, id)), db.sheets.row((exam_id, id)), made)
-            == (state.has_draft(old db.amendments, exam_id, id, made)
+            == (state.has_draft_amendment(old db.amendments, exam_id, id, made)
               and codes.has(code_for(id, made.question)))
         }
       }
@@ -118,7 +118,7 @@ export mutation publish(
   }
 
   // These are for the proofs of the store's rules.
-  claim state.edits_only_drafts_of(old db.drafts, db.drafts, exam_id)
+  claim state.edits_only_corrections_of(old db.drafts, db.drafts, exam_id)
   claim only_removes(old db.amendments, db.amendments, exam_id)
   claim state.only_closes(old db.requests, db.requests, exam_id)
   claim every key: (Text, Text) {
@@ -165,7 +165,7 @@ export mutation publish(
     )
   }
 
-  remove_settled_drafts(edit db, desk, exam)
+  remove_settled_corrections(edit db, desk, exam)
   remove_settled_amendments(edit db.amendments, exam_id, planned)
   close_settled_requests(edit db.requests, desk, planned)
   db.exams.put(exam_id, exam)
@@ -176,13 +176,13 @@ export mutation publish(
 fn plan(db: State, desk: Desk, is_chosen: fn(Str) -> Bool) -> Regrade {
   claim every it: Correction {
     result.corrections.has(it)
-      == (state.is_drafted(db.drafts, desk.exam_id, it) and is_chosen(it.code()))
+      == (state.has_draft_correction(db.drafts, desk.exam_id, it) and is_chosen(it.code()))
   }
 
   claim every id: Text {
     every made: Amendment {
       amendments_to(result.amendments, id).has(made)
-        == (state.has_draft(db.amendments, desk.exam_id, id, made)
+        == (state.has_draft_amendment(db.amendments, desk.exam_id, id, made)
           and is_chosen(code_for(id, made.question)))
     }
   }
@@ -198,8 +198,9 @@ fn plan(db: State, desk: Desk, is_chosen: fn(Str) -> Bool) -> Regrade {
       )
   }
 
-  drafted = desk.drafts(db).map(draft => draft.correction)
-  amendments = desk.amendments(db).map(draft => draft.change).filter(it => is_chosen(it.code()))
+  drafted = desk.draft_corrections(db).map(draft => draft.correction)
+  amendments =
+    desk.draft_amendments(db).map(draft => draft.change).filter(it => is_chosen(it.code()))
   Regrade(desk.exam, desk.candidates(db), drafted.filter(it => is_chosen(it.code())), amendments)
 }
 
@@ -242,13 +243,13 @@ fn tell_candidates(db: State, edit tx: Tx, desk: Desk, planned: Regrade) {
 
 // This marks by the very key that the preview did.
 fn give_results(edit sheets: Sheets, desk: Desk, planned: Regrade) {
-  claim are_marked(old sheets, sheets, desk.exam_id, desk.exam, planned)
+  claim have_planned_results(old sheets, sheets, desk.exam_id, desk.exam, planned)
 
   keys = sheets.all().under(desk.exam_id).keys()
   for done, key in keys {
     invariant every other: (Text, Text) {
       if keys[..done].has(other) {
-        is_marked((old sheets).row(other), sheets.row(other), desk.exam, planned, other.1)
+        has_planned_result((old sheets).row(other), sheets.row(other), desk.exam, planned, other.1)
       } else {
         identical(sheets.row(other), (old sheets).row(other))
       }
@@ -268,15 +269,15 @@ fn give_results(edit sheets: Sheets, desk: Desk, planned: Regrade) {
       sheets.put(key, Private(stored.owner, sheet))
     }
 
-    prove is_marked((old sheets).row(key), sheets.row(key), desk.exam, planned, key.1)
+    prove has_planned_result((old sheets).row(key), sheets.row(key), desk.exam, planned, key.1)
   }
 }
 
 // Those are the ones that were published, and any others about a question that was dropped.
-fn remove_settled_drafts(edit db: State, desk: Desk, exam: Exam) {
-  claim state.edits_only_drafts_of(old db.drafts, db.drafts, desk.exam_id)
+fn remove_settled_corrections(edit db: State, desk: Desk, exam: Exam) {
+  claim state.edits_only_corrections_of(old db.drafts, db.drafts, desk.exam_id)
 
-  for draft in desk.drafts(db) {
+  for draft in desk.draft_corrections(db) {
     if exam.objection_to(draft.correction.question, draft.correction.change) is not none {
       db.drafts.remove((desk.exam_id, draft.correction.code()))
     }
@@ -327,10 +328,11 @@ spec fn is_carried_out(shown: Regrade, db: State, exam_id: Text) -> Bool {
 spec fn has_news_for(id: Text, db: State, exam_id: Text, codes: [Text]) -> Bool {
   sheet_in(db.sheets.row((exam_id, id)))?.results.size == 0
     or any it: Correction {
-      state.is_drafted(db.drafts, exam_id, it) and codes.has(it.code())
+      state.has_draft_correction(db.drafts, exam_id, it) and codes.has(it.code())
     }
     or any made: Amendment {
-      state.has_draft(db.amendments, exam_id, id, made) and codes.has(code_for(id, made.question))
+      state.has_draft_amendment(db.amendments, exam_id, id, made)
+        and codes.has(code_for(id, made.question))
     }
 }
 

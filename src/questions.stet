@@ -27,7 +27,7 @@ pub QuestionReport is fields.Fields
 export query list(staff: Staff, db: State, exam_id: Text) -> List<QuestionReport> {
   desk = access.desk(db, staff, exam_id)
   (key, choices) = (desk.exam.key(), first_choices(desk.exam.paper.choice_count))
-  drafts = desk.drafts(db).map(draft => draft.correction)
+  drafts = desk.draft_corrections(db).map(draft => draft.correction)
   everyone = desk.candidates(db).map(candidate => candidate.sheet.answers())
   stronger = stronger_half(key, everyone)
 

@@ -101,12 +101,12 @@ fn Model.cancel(edit self, exam: Quiz, asker: Person, client: TestClient, questi
   if is_allowed { @asked[seen[place]].state = :cancelled }
 }
 
-fn Model.has_draft(self, sheet: Int, question: Question) -> Bool {
+fn Model.has_draft_amendment(self, sheet: Int, question: Question) -> Bool {
   @drafted.any(it => it.sheet == sheet and it.question == question)
 }
 
 fn Model.draft(edit self, sheet: Int, question: Question, pick: Pick) -> Bool {
-  if @has_draft(sheet, question) or not @is_change(sheet, question, pick) { return false }
+  if @has_draft_amendment(sheet, question) or not @is_change(sheet, question, pick) { return false }
   @drafted.push(PlainDraft { sheet, question, pick })
   true
 }
@@ -153,7 +153,7 @@ fn Model.decide(edit self, exam: Quiz, decision: Decision) {
     }
     :decline => {
       i = @asked.find_where(it => it.state is :open) else return
-      is_allowed = not @has_draft(@asked[i].sheet, @asked[i].question)
+      is_allowed = not @has_draft_amendment(@asked[i].sheet, @asked[i].question)
       expect chief.post_call(declining(exam)).status() == if is_allowed { 200 } else { 400 }
       if is_allowed { @asked[i].state = :declined("The sheet clearly shows C.") }
     }
@@ -201,8 +201,8 @@ test "each address has the requests, the answers and the grades that it should" 
 
       (sheet, question, pick) = round.drafted
       drafting = amending(exam, model.sheets[sheet].name, question.number, pick.answer)
-      is_drafted = model.draft(sheet, question, pick)
-      expect eve.post_call(drafting).status() == if is_drafted { 200 } else { 400 }
+      is_accepted = model.draft(sheet, question, pick)
+      expect eve.post_call(drafting).status() == if is_accepted { 200 } else { 400 }
 
       if round.regrets { model.cancel(exam, asker, clients[Int(asker)], asked) }
       model.decide(exam, round.decision)

@@ -1,6 +1,7 @@
 // What examiners do with requests for a recheck.
 import calls
 import fields
+import json { Json }
 import server/backend { Staff, Tx }
 import server/private_rows { Private }
 import ../share/answer_key { Reason }
@@ -10,8 +11,10 @@ import ./notices { Notice }
 import ./records { Request, RequestState }
 import ./state { Requests, State }
 
-pub data ListedRecheck { recheck: Recheck, name: Text, present: Answer, has_draft: Bool }
+pub data ListedRecheck { recheck: Recheck, name: Text, present: Answer, has_draft_amendment: Bool }
 
+// The old name is kept in replies, so that a page that's already open can still read them.
+pub ListedRecheck is Json { has_draft_amendment as "has_draft" }
 pub ListedRecheck is fields.Fields
 
 // The open ones come first and then the rest, each with the oldest first.
@@ -23,7 +26,7 @@ export query list(staff: Staff, db: State, exam_id: Text) -> List<ListedRecheck>
       recheck,
       name: desk.name_at(db, candidate, recheck.address),
       present: answers[recheck.request.question - 1],
-      has_draft: db.amendments.has((exam_id, candidate.id, recheck.request.question)),
+      has_draft_amendment: db.amendments.has((exam_id, candidate.id, recheck.request.question)),
     })
   })
 

@@ -45,7 +45,7 @@ pub fn fits_paper(sheet: Sheet, set_paper: Paper) -> Bool {
 
 // Whether a sheet now has the result that `key`, the exam's latest, gives it, and has gained no
 // other.
-pub fn is_marked(before: Sheet?, after: Sheet?, exam: Exam, key: [KeyLine]) -> Bool {
+pub fn has_latest_result(before: Sheet?, after: Sheet?, exam: Exam, key: [KeyLine]) -> Bool {
   (some(earlier), some(later)) = (before, after) else return false
   latest = later.results.last() else return false
   if not fits_paper(later, exam.paper) { return false }

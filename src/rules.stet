@@ -208,7 +208,7 @@ fn gives_each_release_its_results(before: State, after: State) -> Bool {
     lines = exam.key()
     after.sheets.all().under(id).keys().all(key => {
       (was, now) = (look_inside(before.sheets.get(key)), look_inside(after.sheets.get(key)))
-      release_rules.is_marked(was, now, exam, lines)
+      release_rules.has_latest_result(was, now, exam, lines)
     })
   })
 }
@@ -275,22 +275,35 @@ fn look_inside<T: Copy + Owned>(stored: Private<T>?) -> T? {
 
 // ## For the proofs
 
-pub type Drafts = store.Table<(Text, Text), Private<Correction>>
+pub type Corrections = store.Table<(Text, Text), Private<Correction>>
 
-pub spec fn edits_only_drafts_of(before: Drafts, after: Drafts, exam_id: Text) -> Bool {
+pub spec fn edits_only_corrections_of(
+  before: Corrections,
+  after: Corrections,
+  exam_id: Text,
+) -> Bool {
   every key: (Text, Text) {
     key.0 == exam_id or identical(after.row(key), before.row(key))
   }
 }
 
-pub spec fn is_drafted(drafts: Drafts, exam_id: Text, correction: Correction) -> Bool {
+pub spec fn has_draft_correction(
+  drafts: Corrections,
+  exam_id: Text,
+  correction: Correction,
+) -> Bool {
   any code: Text {
     drafts.row((exam_id, code)) is some(draft)
       and draft.read(private_rows.read_as(draft.owner)) == correction
   }
 }
 
-pub spec fn has_draft(drafts: Amendments, exam_id: Text, sheet_id: Text, made: Amendment) -> Bool {
+pub spec fn has_draft_amendment(
+  drafts: Amendments,
+  exam_id: Text,
+  sheet_id: Text,
+  made: Amendment,
+) -> Bool {
   any question: Int {
     look_inside(drafts.row((exam_id, sheet_id, question))) == made
   }
@@ -387,7 +400,7 @@ pub spec fn gains_only_drafted(before: State, after: State) -> Bool {
     if look_inside(after.sheets.row(key)) is some(sheet) {
       every i in result_count(look_inside(before.sheets.row(key)))..sheet.results.size {
         every made in sheet.results[i].amendments {
-          has_draft(before.amendments, key.0, key.1, made)
+          has_draft_amendment(before.amendments, key.0, key.1, made)
         }
       }
     }

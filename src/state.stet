@@ -63,10 +63,10 @@ pub type State {
   // By exam and id. A sheet's owner is an email address, since its candidate may not have joined.
   pub sheets: Sheets = store.Table(),
 
-  // By exam and code. A draft's owner is the examiner who wrote it.
+  // The draft corrections, by exam and code. A draft's owner is the examiner who wrote it.
   pub drafts: store.Table<(Text, Text), Private<Correction>> = store.Table(),
 
-  // These are drafts too, with the same owners. Once it's published, an amendment is on its sheet.
+  // The draft amendments, with the same owners. Once it's published, an amendment is on its sheet.
   pub amendments: Amendments = store.Table(),
 
   // A row has each time that its sheet left its address, with the oldest first.

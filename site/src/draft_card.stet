@@ -6,9 +6,9 @@ import widgets/dialog
 import ../../share/amendment { SheetAmendment }
 import ../../share/answer_key { Correction, Reason }
 import ../../src/amendments { ListedAmendment }
-import ../../src/drafts { ListedDraft }
+import ../../src/drafts { ListedCorrection }
 
-pub view CorrectionCard(exam_id: Text, listed: ListedDraft, is_ticked: Bool, on.tick: Bool) {
+pub view CorrectionCard(exam_id: Text, listed: ListedCorrection, is_ticked: Bool, on.tick: Bool) {
   live decision = calls.deciding_on(listed.draft)
 
   <DraftCard

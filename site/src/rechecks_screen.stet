@@ -69,11 +69,11 @@ view RecheckTable(listed: List<ListedRecheck>, is_chief: Bool, on.open: OpenDial
         "claimed" => <strong>{answer_text(request.claimed)}</strong>
         "state" => <span>
           <RequestStatus state={request.state}/>
-          if request.state is :open and row.has_draft {
+          if request.state is :open and row.has_draft_amendment {
             <small class="muted">" Amendment drafted"</small>
           }
         </span>
-        else => if request.state is :open and not row.has_draft {
+        else => if request.state is :open and not row.has_draft_amendment {
           <div class="row-buttons">
             <button class="small" aria-label="Amend {subject}" on.click={on.open(:amending(row))}>
               "Amend"

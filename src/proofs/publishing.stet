@@ -3,7 +3,7 @@ part of publishing
 
 // Whether this row has gained just the result that the planned key and amendments give it, or is
 // unchanged if that would say nothing new.
-spec fn is_marked(
+spec fn has_planned_result(
   before: Private<Sheet>?,
   after: Private<Sheet>?,
   exam: Exam,
@@ -37,7 +37,7 @@ proof fn gives_what_was_shown(
   planned: Regrade,
   comparison: regrade.Comparison,
 ) {
-  require is_marked(before, after, exam, planned, comparison.id)
+  require has_planned_result(before, after, exam, planned, comparison.id)
   require sheet_in(before) is some(sheet)
     and plain_marking.is_next_outcome(
       comparison.after,
@@ -49,7 +49,7 @@ proof fn gives_what_was_shown(
   claim sheet_in(after)?.results.last()?.outcome == comparison.after
 }
 
-spec fn are_marked(
+spec fn have_planned_results(
   before: Sheets,
   after: Sheets,
   exam_id: Text,
@@ -58,7 +58,7 @@ spec fn are_marked(
 ) -> Bool {
   every key: (Text, Text) {
     if key.0 == exam_id {
-      is_marked(before.row(key), after.row(key), exam, planned, key.1)
+      has_planned_result(before.row(key), after.row(key), exam, planned, key.1)
     } else {
       identical(after.row(key), before.row(key))
     }
@@ -93,12 +93,12 @@ proof fn release_keeps_rules(
   require identical(before.exams.row(exam_id), some(exam))
   require identical(after.exams.row(exam_id), some(next)) and is_next(next, exam, planned)
   require after.exams.differs_only_at(before.exams, exam_id)
-  require are_marked(before.sheets, after.sheets, exam_id, exam, planned)
+  require have_planned_results(before.sheets, after.sheets, exam_id, exam, planned)
   require any line in planned.new_key { not line.is_dropped }
   require only_removes(before.amendments, after.amendments, exam_id)
   require every id: Text {
     every made in amendments_to(planned.amendments, id) {
-      state.has_draft(before.amendments, exam_id, id, made)
+      state.has_draft_amendment(before.amendments, exam_id, id, made)
     }
   }
 
@@ -155,12 +155,13 @@ spec fn is_uneventful(row: Private<Sheet>?, planned: Regrade, sheet_id: Text) ->
 
 proof fn plans_only_news(db: State, exam_id: Text, codes: [Text], planned: Regrade) {
   require every it in planned.corrections {
-    state.is_drafted(db.drafts, exam_id, it) and codes.has(it.code())
+    state.has_draft_correction(db.drafts, exam_id, it) and codes.has(it.code())
   }
 
   require every id: Text {
     every made in amendments_to(planned.amendments, id) {
-      state.has_draft(db.amendments, exam_id, id, made) and codes.has(code_for(id, made.question))
+      state.has_draft_amendment(db.amendments, exam_id, id, made)
+        and codes.has(code_for(id, made.question))
     }
   }
 
@@ -170,12 +171,13 @@ proof fn plans_only_news(db: State, exam_id: Text, codes: [Text], planned: Regra
 
   prove if planned.corrections.size > 0 {
     it = planned.corrections[0]
-    state.is_drafted(db.drafts, exam_id, it) and codes.has(it.code())
+    state.has_draft_correction(db.drafts, exam_id, it) and codes.has(it.code())
   }
 
   prove every id: Text {
     if amendments_to(planned.amendments, id).first() is some(made) {
-      state.has_draft(db.amendments, exam_id, id, made) and codes.has(code_for(id, made.question))
+      state.has_draft_amendment(db.amendments, exam_id, id, made)
+        and codes.has(code_for(id, made.question))
     }
   }
 }
@@ -190,7 +192,8 @@ proof fn stays_as_it_was(
   sheet_id: Text,
 ) {
   require is_row_in_step(before, exam) and is_uneventful(before, planned, sheet_id)
-  require is_marked(before, after, exam, planned, sheet_id) and is_next(next, exam, planned)
+  require has_planned_result(before, after, exam, planned, sheet_id)
+    and is_next(next, exam, planned)
   claim identical(after, before)
 
   if sheet_in(before) is some(sheet) and sheet_in(after)?.results.last() is some(given) {
@@ -215,7 +218,8 @@ proof fn stays_in_step(
   sheet_id: Text,
 ) {
   require is_row_in_step(before, exam)
-  require is_marked(before, after, exam, planned, sheet_id) and is_next(next, exam, planned)
+  require has_planned_result(before, after, exam, planned, sheet_id)
+    and is_next(next, exam, planned)
   require every it in amendments_to(planned.amendments, sheet_id) {
     exam.paper.allows(it.question, it.answer)
   }
