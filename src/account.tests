@@ -27,7 +27,7 @@ pub fn mailed_code(name: Str, since: Checkpoint) -> Text {
   Text(line.cut('#').1 else line)
 }
 
-// A notice of a result or a withdrawal may be on its way to them too.
+// Mail about a result or a withdrawal may be on its way to them too.
 fn account_mail_to(name: Str, since: Checkpoint) -> List<scenarios.OutgoingCall> {
   sent = since.outgoing_calls("MAIL {name.lower_ascii()}@example.com")
   sent.filter(

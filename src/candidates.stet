@@ -8,7 +8,7 @@ import ../share/grading { Outcome, Percent }
 import ../share/letters
 import ../share/paper { Answer }
 import ./access { Candidate, Desk }
-import ./notices
+import ./candidate_mail
 import ./plain_marking
 import ./rechecks
 import ./records { MoveDetails, MoveReason, PersonName, Sheet, SheetMove }
@@ -85,7 +85,12 @@ export mutation update(
     if address != saved.email {
       record_move(edit db, edit tx, desk, saved, entry.name, address, read_reason(reason))
       rechecks.close_open(edit db.requests, desk, id, _ => :lapsed)
-      notices.tell_of_move(edit tx, (saved.email, exam_id, id), address, desk.exam.details.title)
+      candidate_mail.tell_of_move(
+        edit tx,
+        (saved.email, exam_id, id),
+        address,
+        desk.exam.details.title,
+      )
     }
   } else {
     sheet.original_answers = answers

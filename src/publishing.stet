@@ -12,7 +12,7 @@ import ../share/answer_key { Correction }
 import ../share/grading { Scale }
 import ../share/paper { Answer, Paper }
 import ./access { Desk }
-import ./notices { Notice }
+import ./candidate_mail { ResultMail }
 import ./plain_marking { is_in_step, is_key }
 import ./rechecks
 import ./records { Details, Exam, Release, Result, Sheet }
@@ -231,7 +231,7 @@ fn tell_candidates(db: State, edit tx: Tx, desk: Desk, planned: Regrade) {
     is_amended = planned.amendments.any(it => it.sheet_id == candidate.id)
     if not is_first and not is_amended and planned.corrections.is_empty() { continue }
     title = desk.exam.details.title
-    notices.send_later(edit tx, Notice {
+    candidate_mail.send_later(edit tx, ResultMail {
       to: candidate.email,
       exam_id: desk.exam_id,
       title,

@@ -7,7 +7,7 @@ import server/private_rows { Private }
 import ../share/answer_key { Reason }
 import ../share/paper { Answer }
 import ./access { Desk, Recheck }
-import ./notices { Notice }
+import ./candidate_mail { ResultMail }
 import ./records { Request, RequestState }
 import ./state { Requests, State }
 
@@ -57,7 +57,7 @@ export mutation decline(
   }))
 
   title = desk.exam.details.title
-  notices.send_later(edit tx, Notice {
+  candidate_mail.send_later(edit tx, ResultMail {
     to: address,
     exam_id,
     title,

@@ -4,11 +4,11 @@ import server/http
 import ./account
 import ./account_mail
 import ./amendments
+import ./candidate_mail
 import ./candidates
 import ./drafts
 import ./exams
 import ./history
-import ./notices
 import ./people
 import ./publishing
 import ./questions
@@ -45,8 +45,8 @@ pub fn add(edit router: backend.Router) {
   backend.add_sign_out(edit router, database)
   router.background(() => account_mail.send_codes(database))
   router.background(() => account_mail.send_links(database))
-  router.background(() => notices.send_queued())
-  router.background(() => notices.send_queued_withdrawals())
+  router.background(() => candidate_mail.send_queued())
+  router.background(() => candidate_mail.send_queued_withdrawals())
 }
 
 // Says who sent each request.

@@ -17,7 +17,7 @@ pub table Update | news: Str {
   declined       | "A recheck that you requested has been declined"
 }
 
-pub data Notice {
+pub data ResultMail {
   to: Text,
   exam_id: Text,
   title: Text,
@@ -25,18 +25,18 @@ pub data Notice {
   update: Update = :corrected,
 }
 
-pub Notice is Json { is_saved = true }
+pub ResultMail is Json { is_saved = true }
 
-data Notices {}
+data ResultMails {}
 
-Notices is jobs.Queue {
-  name = "notices"
-  Value = Notice
+ResultMails is jobs.Queue {
+  name = "notices"  // Waiting mail is saved under this, so it can't change.
+  Value = ResultMail
 }
 
 // This is saved with the release, so nothing is sent about one that fails.
-pub fn send_later(edit tx: Tx, notice: Notice) {
-  Notices {}.add(edit tx, queue_owner(notice.exam_id, notice.to), notice)
+pub fn send_later(edit tx: Tx, notice: ResultMail) {
+  ResultMails {}.add(edit tx, queue_owner(notice.exam_id, notice.to), notice)
 }
 
 // Waiting mail is found by its address, and the id of the exam or the sheet that it's about.
@@ -45,11 +45,11 @@ fn queue_owner(id: Str, address: Str) -> Text { "{id} {address}" }
 // Runs until the server stops. `account_mail.send_links` logs what's wrong with the settings.
 pub fn send_queued() {
   (mailer, site_url) = account_mail.read_settings() catch _ { return }
-  Notices {}.run_calls(database, :one_peer, job => send_notice(mailer, site_url, job))
+  ResultMails {}.run_calls(database, :one_peer, job => send_result(mailer, site_url, job))
 }
 
-fn send_notice(mailer: Mailer, site_url: Href, job: jobs.Job<Notice>) {
-  Notice { to, exam_id, title, is_first, update } = job.value
+fn send_result(mailer: Mailer, site_url: Href, job: jobs.Job<ResultMail>) {
+  ResultMail { to, exam_id, title, is_first, update } = job.value
   news = if is_first { "Your result is out" } else { update.news }
   link: Href = "{site_url}/results/{exam_id}"
   text = "{news} for {title}.\n\n{link}\n\nSign in there, or create an account with this address.\n"
@@ -74,9 +74,9 @@ data WithdrawalMail { to: Text, title: Text }
 
 WithdrawalMail is Json { is_saved = true }
 
-data Withdrawals {}
+data WithdrawalMails {}
 
-Withdrawals is jobs.Queue {
+WithdrawalMails is jobs.Queue {
   name = "withdrawals"
   Value = WithdrawalMail
 }
@@ -84,20 +84,20 @@ Withdrawals is jobs.Queue {
 // Tells both addresses that a result has moved, and drops any waiting mail that's no longer true.
 pub fn tell_of_move(edit tx: Tx, moved: MoveKey, new_address: Str, title: Str) {
   (old_address, exam_id, sheet_id) = moved
-  Notices {}.remove_for(edit tx, queue_owner(exam_id, old_address))
-  send_later(edit tx, Notice { to: new_address, exam_id, title, is_first: true })
+  ResultMails {}.remove_for(edit tx, queue_owner(exam_id, old_address))
+  send_later(edit tx, ResultMail { to: new_address, exam_id, title, is_first: true })
 
-  Withdrawals {}.remove_for(edit tx, queue_owner(sheet_id, new_address))
+  WithdrawalMails {}.remove_for(edit tx, queue_owner(sheet_id, new_address))
   if tx.members.by_name(old_address) is not none {
     withdrawal = WithdrawalMail { to: old_address, title }
-    Withdrawals {}.add(edit tx, queue_owner(sheet_id, old_address), withdrawal)
+    WithdrawalMails {}.add(edit tx, queue_owner(sheet_id, old_address), withdrawal)
   }
 }
 
 // Runs until the server stops, as `send_queued` does.
 pub fn send_queued_withdrawals() {
   (mailer, site_url) = account_mail.read_settings() catch _ { return }
-  Withdrawals {}.run_calls(database, :one_peer, job => send_withdrawal(mailer, site_url, job))
+  WithdrawalMails {}.run_calls(database, :one_peer, job => send_withdrawal(mailer, site_url, job))
 }
 
 fn send_withdrawal(mailer: Mailer, site_url: Href, job: jobs.Job<WithdrawalMail>) {
