@@ -120,3 +120,18 @@ test "mail reaches everyone who has news of their result, and nobody else" (
     }
   })
 }
+
+// The earliest versions saved no `update`.
+test "mail that an earlier version queued keeps its news" {
+  (rest, expected) = each(
+    (`"is_first":true,"update":"corrected"`, News.first_result),
+    (`"is_first":true`, News.first_result),
+    (`"is_first":false`, News.corrected),
+    (`"is_first":false,"update":"corrected"`, News.corrected),
+    (`"is_first":false,"update":"amended"`, News.amended),
+    (`"is_first":false,"update":"declined"`, News.declined),
+  )
+  saved = `{"to":"ann@example.com","exam_id":"1","title":"Quiz",` + rest + `}`
+  expect json.decode_saved<ResultMail>(saved)
+    == ResultMail { to: "ann@example.com", exam_id: "1", title: "Quiz", news: expected }
+}

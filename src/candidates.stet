@@ -85,12 +85,7 @@ export mutation update(
     if address != saved.email {
       record_move(edit db, edit tx, desk, saved, entry.name, address, read_reason(reason))
       rechecks.close_open(edit db.requests, desk, id, _ => :lapsed)
-      candidate_mail.tell_of_move(
-        edit tx,
-        (saved.email, exam_id, id),
-        address,
-        desk.exam.details.title,
-      )
+      candidate_mail.tell_of_move(edit tx, desk, id, saved.email, address)
     }
   } else {
     sheet.original_answers = answers

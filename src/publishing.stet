@@ -10,9 +10,10 @@ import server/private_rows { Private }
 import ../share/amendment { Amendment, amendments_to, code_for }
 import ../share/answer_key { Correction }
 import ../share/grading { Scale }
+import ../share/news { News }
 import ../share/paper { Answer, Paper }
 import ./access { Desk }
-import ./candidate_mail { ResultMail }
+import ./candidate_mail
 import ./plain_marking { is_in_step, is_key }
 import ./rechecks
 import ./records { Details, Exam, Release, Result, Sheet }
@@ -230,14 +231,8 @@ fn tell_candidates(db: State, edit tx: Tx, desk: Desk, planned: Regrade) {
     is_first = not candidate.sheet.is_released()
     is_amended = planned.amendments.any(it => it.sheet_id == candidate.id)
     if not is_first and not is_amended and planned.corrections.is_empty() { continue }
-    title = desk.exam.details.title
-    candidate_mail.send_later(edit tx, ResultMail {
-      to: candidate.email,
-      exam_id: desk.exam_id,
-      title,
-      is_first,
-      update: if is_amended { :amended } else { :corrected },
-    })
+    news: News = if is_first { :first_result } else if is_amended { :amended } else { :corrected }
+    candidate_mail.tell(edit tx, desk, candidate.email, news)
   }
 }
 

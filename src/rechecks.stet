@@ -7,7 +7,7 @@ import server/private_rows { Private }
 import ../share/answer_key { Reason }
 import ../share/paper { Answer }
 import ./access { Desk, Recheck }
-import ./candidate_mail { ResultMail }
+import ./candidate_mail
 import ./records { Request, RequestState }
 import ./state { Requests, State }
 
@@ -56,14 +56,7 @@ export mutation decline(
     state: :declined(reason),
   }))
 
-  title = desk.exam.details.title
-  candidate_mail.send_later(edit tx, ResultMail {
-    to: address,
-    exam_id,
-    title,
-    is_first: false,
-    update: :declined,
-  })
+  candidate_mail.tell(edit tx, desk, address, :declined)
 }
 
 type NotCancelled = RequestState where it is not :cancelled

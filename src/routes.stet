@@ -45,8 +45,7 @@ pub fn add(edit router: backend.Router) {
   backend.add_sign_out(edit router, database)
   router.background(() => account_mail.send_codes(database))
   router.background(() => account_mail.send_links(database))
-  router.background(() => candidate_mail.send_queued())
-  router.background(() => candidate_mail.send_queued_withdrawals())
+  candidate_mail.add_senders(edit router)
 }
 
 // Says who sent each request.
