@@ -3,25 +3,13 @@
 version opens that data, which has to read the same, and publishes the amendment and a drop.
 
 It takes a few minutes, and builds both versions: PORT=8090 slow/stuck_exam.py"""
-import os
-import pathlib
-import subprocess
-import sys
-import tempfile
-
-PROJECT = pathlib.Path(__file__).resolve().parent.parent
-sys.path.append(str(PROJECT / "test"))
+from versions import scratch_folder, use_old_version, use_this_version
 
 from client import EMAIL, call, publish, server_for
 from many_releases import CANDIDATES, accounts, download, draft_amendment, draft_correction
 from many_releases import release_first
 
 OLD_VERSION, AMENDED = "4232c9e", 62
-
-
-def use_build_of(project):
-    subprocess.run(["stet", "build"], cwd=project, check=True)
-    os.environ["PROGRAM"] = os.path.abspath(f"{project}/tmp/main")
 
 
 def everything(exam_id, sheets):
@@ -31,9 +19,7 @@ def everything(exam_id, sheets):
 
 
 def main():
-    subprocess.run(["git", "clone", "-q", PROJECT, "old"], check=True)
-    subprocess.run(["git", "checkout", "-q", OLD_VERSION], cwd="old", check=True)
-    use_build_of("old")
+    use_old_version(OLD_VERSION)
     with server_for(EMAIL):
         exam_id, sheets = release_first()
         for sheet_id in sheets[:AMENDED]:
@@ -42,7 +28,7 @@ def main():
         publish(exam_id, [waiting], status=413)
         before = everything(exam_id, sheets[:200])
 
-    use_build_of(PROJECT)
+    use_this_version()
     with server_for(EMAIL):
         assert everything(exam_id, sheets[:200]) == before
         publish(exam_id, [waiting])
@@ -54,7 +40,5 @@ def main():
         assert accounts(exam_id, sheets[-1]) == [(65, 99), (1, 99)]
 
 
-with tempfile.TemporaryDirectory() as folder:
-    os.chdir(folder)
-    os.environ["URL"] = f"http://127.0.0.1:{os.environ['PORT']}"
+with scratch_folder():
     main()
