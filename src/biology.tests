@@ -2,6 +2,7 @@
 import calls { ExportCall }
 import server/scenarios { Checkpoint, TestClient, wait }
 import ../share/answer_key { Reason }
+import ../share/breakdown { Breakdown }
 import ../share/grading { Outcome }
 import ../share/paper { Answer }
 import ./account { joined, signed_in }
@@ -14,7 +15,7 @@ import ./rechecks
 import ./records { Details, RequestState }
 import ./requests { OwnRequest }
 import ./results { OwnResult }
-import ./statement { Breakdown, Statement }
+import ./statement { Statement }
 
 pub data Biology { exam: Quiz, ann: TestClient, bo: TestClient, eve: TestClient }
 

@@ -10,7 +10,7 @@ import server/private_rows { Private }
 import ../share/amendment { Amendment, amendments_to, code_for }
 import ../share/answer_key { Correction }
 import ../share/grading { Scale }
-import ../share/news { News }
+import ../share/news { news_for }
 import ../share/paper { Answer, Paper }
 import ./access { Desk }
 import ./candidate_mail
@@ -152,8 +152,7 @@ export mutation publish(
   })
 
   spec published = exam
-  tell_candidates(db, edit tx, desk, planned)
-  give_results(edit db.sheets, desk, planned)
+  give_results(edit db.sheets, edit tx, desk, planned)
   prove every comparison in planned.comparisons {
     sheet_in(db.sheets.row((exam_id, comparison.id)))?.results.last()?.outcome == comparison.after
   } by {
@@ -226,20 +225,12 @@ fn fingerprint_of(planned: Regrade, fixed: Unreleased) -> Text {
 
 fn digest_of<T: Json>(value: T) -> Text { codec.hex(sha256.sha256(json.encode(value))) }
 
-fn tell_candidates(db: State, edit tx: Tx, desk: Desk, planned: Regrade) {
-  for candidate in desk.candidates(db) {
-    is_first = not candidate.sheet.is_released()
-    is_amended = planned.amendments.any(it => it.sheet_id == candidate.id)
-    if not is_first and not is_amended and planned.corrections.is_empty() { continue }
-    news: News = if is_first { :first_result } else if is_amended { :amended } else { :corrected }
-    candidate_mail.tell(edit tx, desk, candidate.email, news)
-  }
-}
-
-// This marks by the very key that the preview did.
-fn give_results(edit sheets: Sheets, desk: Desk, planned: Regrade) {
+// Saves a result on each sheet that the release has news for, and mails its candidate. This marks
+// by the very key that the preview did.
+fn give_results(edit sheets: Sheets, edit tx: Tx, desk: Desk, planned: Regrade) {
   claim have_planned_results(old sheets, sheets, desk.exam_id, desk.exam, planned)
 
+  corrects_key = not planned.corrections.is_empty()
   keys = sheets.all().under(desk.exam_id).keys()
   for done, key in keys {
     invariant every other: (Text, Text) {
@@ -255,10 +246,12 @@ fn give_results(edit sheets: Sheets, desk: Desk, planned: Regrade) {
     prove identical(sheet_in((old sheets).row(key)), some(sheet))
     amendments = amendments_to(planned.amendments, key.1)
     outcome = sheet.outcome_under(planned.new_key, desk.exam.scale, amendments)
+    news = news_for(not sheet.is_released(), not amendments.is_empty(), corrects_key)
+    if news is some(it) { candidate_mail.tell(edit tx, desk, stored.owner, it) }
 
-    // Saving the same result again would make every sheet grow with every release.
-    is_unchanged = sheet.results.last()?.outcome == outcome
-    if not (is_unchanged and amendments.is_empty() and planned.corrections.is_empty()) {
+    // With no news, a rightly marked sheet already has this outcome, and saving it again would make
+    // every sheet grow with every release. Comparing lets the claim hold for any sheet at all.
+    if news is not none or sheet.results.last()?.outcome != outcome {
       sheet.results.reserve_exact(1)  // Every sheet is held until the change is saved.
       sheet.results.push(Result { release: planned.release, outcome, amendments })
       sheets.put(key, Private(stored.owner, sheet))

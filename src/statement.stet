@@ -1,41 +1,14 @@
 // What a candidate is told about one exam. It's made only from what has been released.
-import fields
 import ../share/amendment { Amendment }
-import ../share/answer_key { Change, Correction, KeyLine, makes }
-import ../share/grading { Grade, Outcome, Scale, Score }
+import ../share/answer_key { Change, makes }
+import ../share/breakdown { Breakdown, Line }
+import ../share/grading { Scale }
 import ../share/paper { Answer }
 import ./plain_marking {
   answers_given, is_in_step, is_key, is_published, is_score, right_key_gives_right_score,
   with_amendments,
 }
 import ./records { Details, Exam, Result, Sheet, amended, corrections_in }
-
-// One question, with the answer and what the key said, before a release and after it.
-pub data Line {
-  key number: Int,
-  topic: Text,
-  answer_before: Answer,
-  answer: Answer,
-  before: KeyLine,
-  after: KeyLine,
-}
-
-pub Line is fields.Fields
-
-// How one release changed a candidate's score. Their first is compared with the paper's own key,
-// and has no grade before it.
-pub data Breakdown {
-  key release: Int,
-  published_at: Moment,
-  corrections: List<Correction>,
-  amendments: List<Amendment>,
-  score_before: Score,
-  grade_before: Grade?,
-  outcome: Outcome,
-  lines: List<Line>,
-}
-
-fn Breakdown.has_changes(self) -> Bool { not (@corrections.is_empty() and @amendments.is_empty()) }
 
 // The newest breakdown comes first.
 pub data Statement {

@@ -63,7 +63,7 @@ test "a candidate has the best grade that any release earned them" (
       expect shown.outcome.grade.name == ["Fail", "Pass", "Merit"][best]
       expect shown.outcome.is_held == (model.rank(picks) < best)
       expect shown.outcome.score
-        == Score { marks: model.marks(picks).sum(), out_of: model.worth.sum() }
+        == grading.Score { marks: model.marks(picks).sum(), out_of: model.worth.sum() }
       expect shown.score_before.marks == marks_before.sum()
       expect shown.lines.map(line => line.before.earned_by(line.answer)) == marks_before
       expect shown.lines.map(line => line.after.earned_by(line.answer)) == model.marks(picks)

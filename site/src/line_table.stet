@@ -1,8 +1,8 @@
 // A candidate's answers beside the key, with the marks for each and how they changed.
 import extra/data_table
 import ../../share/answer_key { KeyLine }
+import ../../share/breakdown { Line }
 import ../../share/paper { Answer }
-import ../../src/statement { Line }
 import ./marks { AnswerChange, KeyBubbles, QuestionName }
 
 pub view LineTable(label: Str, lines: List<Line>, choice_count: Int) {

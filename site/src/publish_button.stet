@@ -4,7 +4,9 @@ import icons { Icon }
 import widgets/dialog
 import widgets/toasts
 import ../../share/amendment { SheetAmendment, codes_of }
+import ../../share/news { news_for }
 import ../../src/publishing { Preview }
+import ../../src/regrade { Regrade }
 import ./marks { Errata }
 import ./preview { Figures }
 
@@ -26,11 +28,7 @@ pub view PublishButton(exam_id: Text, preview: Preview, is_ready: Bool) {
 
 view LastLook(exam_id: Text, preview: Preview, on.close) {
   live planned = preview.regrade
-  live audience = if @planned.corrections.is_empty() {
-    @planned.first_result_count + Set.of(@planned.amendments.map(it => it.sheet_id)).size
-  } else {
-    @planned.comparisons.size
-  }
+  live audience = count_with_news(@planned)
 
   fn publish() {
     codes = codes_of(@planned.corrections, @planned.amendments)
@@ -63,6 +61,26 @@ view LastLook(exam_id: Text, preview: Preview, on.close) {
       </footer>
     </form>
   </dialog.AlertDialog>
+}
+
+// A preview only counts the sheets that have no result, so this asks about each kind of sheet.
+// Those can't be amended, so none is counted twice.
+fn count_with_news(planned: Regrade) -> Int {
+  first = planned.first_result_count
+  amended = Set.of(planned.amendments.map(it => it.sheet_id)).size
+  others = planned.comparisons.size - first - amended
+  kinds: List<(Int, Bool, Bool)> = [
+    (first, true, false),
+    (amended, false, true),
+    (others, false, false),
+  ]
+  kinds.sum(((count, is_first, is_amended)) => {
+    if news_for(is_first, is_amended, not planned.corrections.is_empty()) is none {
+      0
+    } else {
+      count
+    }
+  })
 }
 
 view AmendmentList(changes: List<SheetAmendment>) {

@@ -2,11 +2,12 @@
 import icons { Icon }
 import locale
 import widgets/tabs
+import ../../share/breakdown { Breakdown }
 import ../../share/grading { Outcome, Scale }
 import ../../share/paper { answer_text }
 import ../../src/requests
 import ../../src/results
-import ../../src/statement { Breakdown, Statement }
+import ../../src/statement { Statement }
 import ./layout { Shell }
 import ./line_table { LineTable }
 import ./marks { Boundaries, Errata }
@@ -53,7 +54,7 @@ pub view StatementView(shown: Statement, children: view() = view() {}) {
       <p class="alert warning">"This result has been replaced by release {@latest.release}."</p>
     }
     <Verdict breakdown={@current} scale={shown.scale}/>
-    if has_news(@current) {
+    if @current.has_changes() {
       <section class="stack changed">
         <h2>"What changed"</h2>
         <Errata corrections={@current.corrections}/>
@@ -73,10 +74,6 @@ pub view StatementView(shown: Statement, children: view() = view() {}) {
       <LineTable label="Every question" lines={@current.lines} choice_count={shown.choice_count}/>
     </section>
   </tabs.Panel>
-}
-
-fn has_news(breakdown: Breakdown) -> Bool {
-  not (breakdown.corrections.is_empty() and breakdown.amendments.is_empty())
 }
 
 view OwnAmendments(breakdown: Breakdown) {
@@ -106,7 +103,7 @@ view Verdict(breakdown: Breakdown, scale: Scale) {
           "{@outcome.score.marks} of {@outcome.score.out_of.with_noun("mark", "marks")}"
         </small>
       </h2>
-      if has_news(breakdown) { <p class="story">{story(breakdown)}</p> }
+      if breakdown.has_changes() { <p class="story">{story(breakdown)}</p> }
       <small class="muted">"Published {locale.date_time(breakdown.published_at)}"</small>
     </div>
     <Boundaries scale={scale} reached={@outcome.grade}/>
