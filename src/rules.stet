@@ -326,6 +326,13 @@ pub spec fn only_closes(before: Requests, after: Requests, exam_id: Text) -> Boo
   }
 }
 
+// Whether each draft amendment that changed was this exam's, and has gone.
+pub spec fn only_removes(before: Amendments, after: Amendments, exam_id: Text) -> Bool {
+  every key: AnswerId {
+    identical(after.row(key), before.row(key)) or (key.0 == exam_id and after.row(key) is none)
+  }
+}
+
 // Whether each sheet that was added, edited or removed is this exam's, and has no result.
 pub spec fn edits_only_unreleased(before: Sheets, after: Sheets, exam_id: Text) -> Bool {
   every key: (Text, Text) {

@@ -1,33 +1,65 @@
-// Why a release keeps the store's rules.
+// What a preview and a release claim, and why a release keeps the store's rules.
 part of publishing
 
-// Whether this row has gained just the result that the planned key and amendments give it, or is
-// unchanged if that would say nothing new.
-spec fn has_planned_result(
-  before: Private<Sheet>?,
-  after: Private<Sheet>?,
-  exam: Exam,
-  planned: Regrade,
-  sheet_id: Text,
-) -> Bool {
-  amendments = amendments_to(planned.amendments, sheet_id)
-  earlier = sheet_in(before) else return after is none
-  later = sheet_in(after) else return false
-  given = later.results.last() else return false
-  is_repeat = planned.corrections.is_empty()
-    and amendments.is_empty()
-    and earlier.results.last()?.outcome == given.outcome
-  plain_marking.is_next_outcome(given.outcome, earlier, planned.new_key, exam.scale, amendments)
-    and if is_repeat {
-      identical(after, before)
-    } else {
-      after?.owner == before?.owner
-        and identical(later.original_answers, earlier.original_answers)
-        and identical(later.results[..later.results.size - 1], earlier.results[..])
-        and given.release == planned.release
-        and identical(given.amendments, amendments)
+// ## What they claim
+
+// Whether the exam's latest release has this preview's corrections, and left each of its
+// candidates, and nobody else, with the outcome and the amendments that it showed.
+spec fn is_carried_out(shown: Regrade, db: State, exam_id: Text) -> Bool {
+  exam = db.exams.row(exam_id) else return false
+  exam.releases.size == shown.release
+    and exam.releases.last()?.corrections == shown.corrections
+    and every comparison in shown.comparisons {
+      amendments = amendments_to(shown.amendments, comparison.id)
+      sheet_in(db.sheets.row((exam_id, comparison.id)))?.results.last() is some(given)
+        and given.outcome == comparison.after
+        and ((given.release == shown.release and given.amendments == amendments)
+          or (shown.corrections.is_empty() and amendments.is_empty()))
+    }
+    and every id: Text {
+      db.sheets.row((exam_id, id)) is none
+        or any comparison in shown.comparisons { comparison.id == id }
     }
 }
+
+// Whether this is the sheet's first release, or has a correction, or amends the sheet.
+spec fn has_news_for(id: Text, db: State, exam_id: Text, codes: [Text]) -> Bool {
+  sheet_in(db.sheets.row((exam_id, id)))?.results.size == 0
+    or any it: Correction {
+      state.has_draft_correction(db.drafts, exam_id, it) and codes.has(it.code())
+    }
+    or any made: Amendment {
+      state.has_draft_amendment(db.amendments, exam_id, id, made)
+        and codes.has(code_for(id, made.question))
+    }
+}
+
+spec fn has_gained(before: Private<Sheet>?, after: Private<Sheet>?, made: Amendment) -> Bool {
+  (some(earlier), some(later)) = (sheet_in(before), sheet_in(after)) else return false
+  any i in earlier.results.size..later.results.size { later.results[i].amendments.has(made) }
+}
+
+// Whether this has the exam, until its first release, and every sheet that has no result.
+spec fn covers_unreleased(fixed: Unreleased, db: State, exam_id: Text) -> Bool {
+  exam = db.exams.row(exam_id) else return false
+  (exam.releases.size > 0 or fixed.exam is not none) and every id: Text {
+    if sheet_in(db.sheets.row((exam_id, id)))?.results.size == 0 {
+      any it in fixed.sheets { it.id == id }
+    }
+  }
+}
+
+spec fn is_saved(fixed: Unreleased, db: State, exam_id: Text) -> Bool {
+  exam = db.exams.row(exam_id) else return false
+  (fixed.exam is none
+      or fixed.exam
+        == UnreleasedExam { details: exam.details, paper: exam.paper, scale: exam.scale })
+    and every it in fixed.sheets {
+      sheet_in(db.sheets.row((exam_id, it.id)))?.original_answers == it.answers
+    }
+}
+
+// ## Why
 
 // The preview and the release each mark the sheet, and they can't disagree.
 proof fn gives_what_was_shown(
@@ -49,22 +81,6 @@ proof fn gives_what_was_shown(
   claim sheet_in(after)?.results.last()?.outcome == comparison.after
 }
 
-spec fn have_planned_results(
-  before: Sheets,
-  after: Sheets,
-  exam_id: Text,
-  exam: Exam,
-  planned: Regrade,
-) -> Bool {
-  every key: (Text, Text) {
-    if key.0 == exam_id {
-      has_planned_result(before.row(key), after.row(key), exam, planned, key.1)
-    } else {
-      identical(after.row(key), before.row(key))
-    }
-  }
-}
-
 // Whether `next` is this exam with one more release, which has the planned key.
 spec fn is_next(next: Exam, exam: Exam, planned: Regrade) -> Bool {
   identical(next.paper, exam.paper)
@@ -74,12 +90,6 @@ spec fn is_next(next: Exam, exam: Exam, planned: Regrade) -> Bool {
     and planned.release == next.releases.size
     and next.releases[exam.releases.size].corrections == planned.corrections
     and is_key(planned.new_key, next.paper, next.releases)
-}
-
-spec fn only_removes(before: Amendments, after: Amendments, exam_id: Text) -> Bool {
-  every key: state.AnswerId {
-    identical(after.row(key), before.row(key)) or (key.0 == exam_id and after.row(key) is none)
-  }
 }
 
 proof fn release_keeps_rules(
@@ -95,7 +105,7 @@ proof fn release_keeps_rules(
   require after.exams.differs_only_at(before.exams, exam_id)
   require have_planned_results(before.sheets, after.sheets, exam_id, exam, planned)
   require any line in planned.new_key { not line.is_dropped }
-  require only_removes(before.amendments, after.amendments, exam_id)
+  require state.only_removes(before.amendments, after.amendments, exam_id)
   require every id: Text {
     every made in amendments_to(planned.amendments, id) {
       state.has_draft_amendment(before.amendments, exam_id, id, made)
