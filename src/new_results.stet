@@ -34,6 +34,7 @@ pub fn give_results(edit sheets: Sheets, edit tx: Tx, desk: Desk, planned: Regra
     amendments = amendments_to(planned.amendments, key.1)
     outcome = sheet.outcome_under(planned.new_key, desk.exam.scale, amendments)
     news = news_for(not sheet.is_released(), not amendments.is_empty(), corrects_key)
+    prove (news is none) == (sheet.results.size > 0 and amendments.is_empty() and not corrects_key)
     if news is some(it) { candidate_mail.tell(edit tx, desk, stored.owner, it) }
 
     // With no news, a rightly marked sheet already has this outcome, and saving it again would make

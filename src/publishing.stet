@@ -13,37 +13,15 @@ import ./plain_marking { is_in_step, is_key }
 import ./records { Exam, Release, Sheet }
 import ./regrade { Regrade }
 import ./settling
-import ./state { State, sheet_in }
+import ./state { Sheets, State, sheet_in }
 
 // The page sends `fingerprint` back to publish, which shows what the chief was looking at.
 pub data Preview { regrade: Regrade, obstacle: Text?, fingerprint: Text }
 
 // Tries every draft together, apart from those whose codes are in `left_out`.
 export query preview(staff: Staff, db: State, exam_id: Text, left_out: List<Text>) -> Preview {
-  claim if succeeds {
-    any fixed: Unreleased {
-      result.fingerprint == fingerprint_of(result.regrade, fixed)
-        and covers_unreleased(fixed, db, exam_id)
-        and is_saved(fixed, db, exam_id)
-    }
-  }
-
-  claim if succeeds {
-    every it: Correction {
-      result.regrade.corrections.has(it)
-        == (state.has_draft_correction(db.drafts, exam_id, it) and not left_out.has(it.code()))
-    }
-  }
-
-  claim if succeeds {
-    every id: Text {
-      every made: Amendment {
-        amendments_to(result.regrade.amendments, id).has(made)
-          == (state.has_draft_amendment(db.amendments, exam_id, id, made)
-            and not left_out.has(code_for(id, made.question)))
-      }
-    }
-  }
+  claim if succeeds { has_true_fingerprint(result, db, exam_id) }
+  claim if succeeds { tries_all_but(left_out, result.regrade, db, exam_id) }
 
   desk = access.desk(db, staff, exam_id)
   planned = plan(db, desk, code => not left_out.has(code))
@@ -62,40 +40,10 @@ export mutation publish(
   codes: List<Text>,
   fingerprint: Seen<Text>,
 ) {
-  // What's released is a preview with the fingerprint that the chief sent, and so is all that the
-  // release fixes.
-  claim if succeeds {
-    any shown: Regrade {
-      any fixed: Unreleased {
-        fingerprint_of(shown, fixed) == fingerprint.value
-          and covers_unreleased(fixed, old db, exam_id)
-          and is_saved(fixed, db, exam_id)
-          and is_carried_out(shown, db, exam_id)
-      }
-    }
-  }
+  claim if succeeds { releases_the_preview(fingerprint.value, old db, db, exam_id) }
+  claim if succeeds { releases_just_the_ticked(codes, old db, db, exam_id) }
 
-  // It has every draft of this exam that the chief ticked, and nothing else.
-  claim if succeeds {
-    db.exams.row(exam_id)?.releases.last() is some(release) and every it: Correction {
-      release.corrections.has(it)
-        == (state.has_draft_correction(old db.drafts, exam_id, it) and codes.has(it.code()))
-    }
-  }
-
-  claim if succeeds {
-    every id: Text {
-      if db.sheets.row((exam_id, id)) is not none {
-        every made: Amendment {
-          has_gained((old db).sheets.row((exam_id, id)), db.sheets.row((exam_id, id)), made)
-            == (state.has_draft_amendment(old db.amendments, exam_id, id, made)
-              and codes.has(code_for(id, made.question)))
-        }
-      }
-    }
-  }
-
-  // It saves nothing on a sheet that it has no news for, so no sheet grows with others' releases.
+  // No sheet grows with releases that are only for others.
   claim if succeeds and (old db).is_rightly_marked() {
     every id: Text {
       if not has_news_for(id, old db, exam_id, codes) {
@@ -105,21 +53,8 @@ export mutation publish(
   }
 
   // These are for the proofs of the store's rules.
-  claim state.edits_only_corrections_of(old db.drafts, db.drafts, exam_id)
-  claim state.only_removes(old db.amendments, db.amendments, exam_id)
-  claim state.only_closes(old db.requests, db.requests, exam_id)
-  claim every key: (Text, Text) {
-    key.0 == exam_id or identical(db.sheets.row(key), (old db).sheets.row(key))
-  }
-
-  claim if succeeds { state.leaves_nobody_out(old db, db) }
-  claim if succeeds { state.gains_only_drafted(old db, db) }
-  claim if succeeds and (old db).has_fitting_amendments() { db.has_fitting_amendments() }
-  claim if succeeds and (old db).is_rightly_marked() and (old db).has_fitting_amendments() {
-    db.is_rightly_marked()
-  }
-
-  claim if succeeds and (old db).has_questions_left() { db.has_questions_left() }
+  claim keeps_to_its_exam(old db, db, exam_id)
+  claim if succeeds { keeps_release_rules(old db, db) }
 
   access.check_is_chief(tx, "publish")
   desk = access.desk_to_edit(db, staff, tx, exam_id)
@@ -139,24 +74,15 @@ export mutation publish(
 
   spec published = exam
   give_results(edit db.sheets, edit tx, desk, planned)
-  prove every comparison in planned.comparisons {
-    sheet_in(db.sheets.row((exam_id, comparison.id)))?.results.last()?.outcome == comparison.after
-  } by {
-    gives_what_was_shown(
-      (old db).sheets.row((exam_id, comparison.id)),
-      db.sheets.row((exam_id, comparison.id)),
-      desk.exam,
-      planned,
-      comparison,
-    )
-  }
-
+  proof gives_all_that_was_shown((old db).sheets, db.sheets, exam_id, desk.exam, planned)
   settling.clear_up(edit db, desk, exam, planned)
   db.exams.put(exam_id, exam)
   prove is_carried_out(planned, db, exam_id) and is_saved(fixed, db, exam_id)
+  proof release_saves_only_news(old db, db, exam_id, desk.exam, published, planned)
   proof release_keeps_rules(old db, db, exam_id, desk.exam, published, planned)
 }
 
+// What the next release would do, if it had the drafts whose codes are chosen.
 fn plan(db: State, desk: Desk, is_chosen: fn(Str) -> Bool) -> Regrade {
   claim every it: Correction {
     result.corrections.has(it)
@@ -171,16 +97,7 @@ fn plan(db: State, desk: Desk, is_chosen: fn(Str) -> Bool) -> Regrade {
     }
   }
 
-  claim every comparison in result.comparisons {
-    sheet_in(db.sheets.row((desk.exam_id, comparison.id))) is some(sheet)
-      and plain_marking.is_next_outcome(
-        comparison.after,
-        sheet,
-        result.new_key,
-        desk.exam.scale,
-        amendments_to(result.amendments, comparison.id),
-      )
-  }
+  claim marks_saved_sheets(result, db.sheets, desk.exam_id, desk.exam)
 
   drafted = desk.draft_corrections(db).map(draft => draft.correction)
   amendments =

@@ -8,6 +8,10 @@ import ./state { Amendments, Requests, State }
 
 // `exam` has the new release.
 pub fn clear_up(edit db: State, desk: Desk, exam: Exam, planned: Regrade) {
+  claim state.edits_only_corrections_of(old db.drafts, db.drafts, desk.exam_id)
+  claim state.only_removes(old db.amendments, db.amendments, desk.exam_id)
+  claim state.only_closes(old db.requests, db.requests, desk.exam_id)
+
   remove_settled_corrections(edit db, desk, exam)
   remove_settled_amendments(edit db.amendments, desk.exam_id, planned)
   close_settled_requests(edit db.requests, desk, planned)

@@ -1,42 +1,15 @@
 // What a preview and a release claim, and why a release keeps the store's rules.
 part of publishing
 
-// ## What they claim
+// ## What a preview claims
 
-// Whether the exam's latest release has this preview's corrections, and left each of its
-// candidates, and nobody else, with the outcome and the amendments that it showed.
-spec fn is_carried_out(shown: Regrade, db: State, exam_id: Text) -> Bool {
-  exam = db.exams.row(exam_id) else return false
-  exam.releases.size == shown.release
-    and exam.releases.last()?.corrections == shown.corrections
-    and every comparison in shown.comparisons {
-      amendments = amendments_to(shown.amendments, comparison.id)
-      sheet_in(db.sheets.row((exam_id, comparison.id)))?.results.last() is some(given)
-        and given.outcome == comparison.after
-        and ((given.release == shown.release and given.amendments == amendments)
-          or (shown.corrections.is_empty() and amendments.is_empty()))
-    }
-    and every id: Text {
-      db.sheets.row((exam_id, id)) is none
-        or any comparison in shown.comparisons { comparison.id == id }
-    }
-}
-
-// Whether this is the sheet's first release, or has a correction, or amends the sheet.
-spec fn has_news_for(id: Text, db: State, exam_id: Text, codes: [Text]) -> Bool {
-  sheet_in(db.sheets.row((exam_id, id)))?.results.size == 0
-    or any it: Correction {
-      state.has_draft_correction(db.drafts, exam_id, it) and codes.has(it.code())
-    }
-    or any made: Amendment {
-      state.has_draft_amendment(db.amendments, exam_id, id, made)
-        and codes.has(code_for(id, made.question))
-    }
-}
-
-spec fn has_gained(before: Private<Sheet>?, after: Private<Sheet>?, made: Amendment) -> Bool {
-  (some(earlier), some(later)) = (sheet_in(before), sheet_in(after)) else return false
-  any i in earlier.results.size..later.results.size { later.results[i].amendments.has(made) }
+// Whether the fingerprint is of this preview, and of all that the next release would fix.
+spec fn has_true_fingerprint(shown: Preview, db: State, exam_id: Text) -> Bool {
+  any fixed: Unreleased {
+    shown.fingerprint == fingerprint_of(shown.regrade, fixed)
+      and covers_unreleased(fixed, db, exam_id)
+      and is_saved(fixed, db, exam_id)
+  }
 }
 
 // Whether this has the exam, until its first release, and every sheet that has no result.
@@ -59,9 +32,164 @@ spec fn is_saved(fixed: Unreleased, db: State, exam_id: Text) -> Bool {
     }
 }
 
-// ## Why
+// Whether a preview has every draft of this exam that wasn't left out, and nothing else.
+spec fn tries_all_but(left_out: [Text], shown: Regrade, db: State, exam_id: Text) -> Bool {
+  has_corrections = every it: Correction {
+    shown.corrections.has(it)
+      == (state.has_draft_correction(db.drafts, exam_id, it) and not left_out.has(it.code()))
+  }
 
-// The preview and the release each mark the sheet, and they can't disagree.
+  has_corrections and every id: Text {
+    every made: Amendment {
+      amendments_to(shown.amendments, id).has(made)
+        == (state.has_draft_amendment(db.amendments, exam_id, id, made)
+          and not left_out.has(code_for(id, made.question)))
+    }
+  }
+}
+
+// Whether each candidate is shown with what the planned key and amendments give their saved sheet.
+spec fn marks_saved_sheets(planned: Regrade, sheets: Sheets, exam_id: Text, exam: Exam) -> Bool {
+  every it in planned.comparisons {
+    sheet_in(sheets.row((exam_id, it.id))) is some(sheet)
+      and plain_marking.is_next_outcome(
+        it.after,
+        sheet,
+        planned.new_key,
+        exam.scale,
+        amendments_to(planned.amendments, it.id),
+      )
+  }
+}
+
+// ## What a release claims
+
+// Whether what's released is a preview with the fingerprint that the chief sent, and so is all that
+// the release fixes.
+spec fn releases_the_preview(
+  fingerprint: Text,
+  before: State,
+  after: State,
+  exam_id: Text,
+) -> Bool {
+  any shown: Regrade {
+    any fixed: Unreleased {
+      fingerprint_of(shown, fixed) == fingerprint
+        and covers_unreleased(fixed, before, exam_id)
+        and is_saved(fixed, after, exam_id)
+        and is_carried_out(shown, after, exam_id)
+    }
+  }
+}
+
+// Whether the exam's latest release has this preview's corrections, and left each of its
+// candidates, and nobody else, with the outcome and the amendments that it showed.
+spec fn is_carried_out(shown: Regrade, db: State, exam_id: Text) -> Bool {
+  exam = db.exams.row(exam_id) else return false
+  exam.releases.size == shown.release
+    and exam.releases.last()?.corrections == shown.corrections
+    and every comparison in shown.comparisons {
+      amendments = amendments_to(shown.amendments, comparison.id)
+      sheet_in(db.sheets.row((exam_id, comparison.id)))?.results.last() is some(given)
+        and given.outcome == comparison.after
+        and ((given.release == shown.release and given.amendments == amendments)
+          or (shown.corrections.is_empty() and amendments.is_empty()))
+    }
+    and every id: Text {
+      db.sheets.row((exam_id, id)) is none
+        or any comparison in shown.comparisons { comparison.id == id }
+    }
+}
+
+// Whether the release has every draft of this exam that the chief ticked, and nothing else.
+spec fn releases_just_the_ticked(
+  codes: [Text],
+  before: State,
+  after: State,
+  exam_id: Text,
+) -> Bool {
+  release = after.exams.row(exam_id)?.releases.last() else return false
+  has_corrections = every it: Correction {
+    release.corrections.has(it)
+      == (state.has_draft_correction(before.drafts, exam_id, it) and codes.has(it.code()))
+  }
+
+  has_corrections and every id: Text {
+    if after.sheets.row((exam_id, id)) is not none {
+      every made: Amendment {
+        has_gained(before.sheets.row((exam_id, id)), after.sheets.row((exam_id, id)), made)
+          == (state.has_draft_amendment(before.amendments, exam_id, id, made)
+            and codes.has(code_for(id, made.question)))
+      }
+    }
+  }
+}
+
+spec fn has_gained(before: Private<Sheet>?, after: Private<Sheet>?, made: Amendment) -> Bool {
+  (some(earlier), some(later)) = (sheet_in(before), sheet_in(after)) else return false
+  any i in earlier.results.size..later.results.size { later.results[i].amendments.has(made) }
+}
+
+// Whether this is the sheet's first release, or has a correction, or amends the sheet. It
+// judges `news_for`, so it mustn't call that.
+spec fn has_news_for(id: Text, db: State, exam_id: Text, codes: [Text]) -> Bool {
+  opaque
+
+  sheet_in(db.sheets.row((exam_id, id)))?.results.size == 0
+    or any it: Correction {
+      state.has_draft_correction(db.drafts, exam_id, it) and codes.has(it.code())
+    }
+    or any made: Amendment {
+      state.has_draft_amendment(db.amendments, exam_id, id, made)
+        and codes.has(code_for(id, made.question))
+    }
+}
+
+// Whether only this exam's sheets and drafts changed, and only its open requests were closed.
+spec fn keeps_to_its_exam(before: State, after: State, exam_id: Text) -> Bool {
+  state.edits_only_corrections_of(before.drafts, after.drafts, exam_id)
+    and state.only_removes(before.amendments, after.amendments, exam_id)
+    and state.only_closes(before.requests, after.requests, exam_id)
+    and every key: (Text, Text) {
+      key.0 == exam_id or identical(after.sheets.row(key), before.sheets.row(key))
+    }
+}
+
+spec fn keeps_release_rules(before: State, after: State) -> Bool {
+  state.leaves_nobody_out(before, after)
+    and state.gains_only_drafted(before, after)
+    and (if before.has_fitting_amendments() { after.has_fitting_amendments() })
+    and (if before.has_questions_left() { after.has_questions_left() })
+    and (if before.is_rightly_marked() and before.has_fitting_amendments() {
+      after.is_rightly_marked()
+    })
+}
+
+// ## Why a release does all that
+
+// The preview and the release each mark the sheets, and they can't disagree.
+proof fn gives_all_that_was_shown(
+  before: Sheets,
+  after: Sheets,
+  exam_id: Text,
+  exam: Exam,
+  planned: Regrade,
+) {
+  require marks_saved_sheets(planned, before, exam_id, exam)
+  require have_planned_results(before, after, exam_id, exam, planned)
+  claim every it in planned.comparisons {
+    sheet_in(after.row((exam_id, it.id)))?.results.last()?.outcome == it.after
+  } by {
+    gives_what_was_shown(
+      before.row((exam_id, it.id)),
+      after.row((exam_id, it.id)),
+      exam,
+      planned,
+      it,
+    )
+  }
+}
+
 proof fn gives_what_was_shown(
   before: Private<Sheet>?,
   after: Private<Sheet>?,
@@ -112,14 +240,41 @@ proof fn release_keeps_rules(
     }
   }
 
-  claim state.leaves_nobody_out(before, after)
-  claim state.gains_only_drafted(before, after)
-  claim if before.has_fitting_amendments() { after.has_fitting_amendments() }
-  claim if before.has_questions_left() { after.has_questions_left() }
-  claim if before.is_rightly_marked() and before.has_fitting_amendments() {
-    after.is_rightly_marked()
-  }
+  claim keeps_release_rules(before, after)
 
+  prove every key: (Text, Text) {
+    if key.0 == exam_id
+        and before.has_fitting_amendments()
+        and is_row_in_step(before.sheets.row(key), exam) {
+      is_row_in_step(after.sheets.row(key), next)
+    }
+  } by {
+    stays_in_step(before.sheets.row(key), after.sheets.row(key), exam, next, planned, key.1)
+  }
+}
+
+spec fn is_row_in_step(row: Private<Sheet>?, exam: Exam) -> Bool {
+  if sheet_in(row) is some(sheet) { is_in_step(sheet, exam) }
+}
+
+spec fn is_uneventful(row: Private<Sheet>?, planned: Regrade, sheet_id: Text) -> Bool {
+  opaque
+
+  sheet_in(row)?.results.size != 0
+    and planned.corrections.is_empty()
+    and amendments_to(planned.amendments, sheet_id).is_empty()
+}
+
+proof fn release_saves_only_news(
+  before: State,
+  after: State,
+  exam_id: Text,
+  exam: Exam,
+  next: Exam,
+  planned: Regrade,
+) {
+  require identical(before.exams.row(exam_id), some(exam)) and is_next(next, exam, planned)
+  require have_planned_results(before.sheets, after.sheets, exam_id, exam, planned)
   claim every id: Text {
     if before.is_rightly_marked() and is_uneventful(before.sheets.row((exam_id, id)), planned, id) {
       identical(after.sheets.row((exam_id, id)), before.sheets.row((exam_id, id)))
@@ -141,26 +296,6 @@ proof fn release_keeps_rules(
       id,
     )
   }
-
-  prove every key: (Text, Text) {
-    if key.0 == exam_id
-        and before.has_fitting_amendments()
-        and is_row_in_step(before.sheets.row(key), exam) {
-      is_row_in_step(after.sheets.row(key), next)
-    }
-  } by {
-    stays_in_step(before.sheets.row(key), after.sheets.row(key), exam, next, planned, key.1)
-  }
-}
-
-spec fn is_row_in_step(row: Private<Sheet>?, exam: Exam) -> Bool {
-  if sheet_in(row) is some(sheet) { is_in_step(sheet, exam) }
-}
-
-spec fn is_uneventful(row: Private<Sheet>?, planned: Regrade, sheet_id: Text) -> Bool {
-  sheet_in(row)?.results.size != 0
-    and planned.corrections.is_empty()
-    and amendments_to(planned.amendments, sheet_id).is_empty()
 }
 
 proof fn plans_only_news(db: State, exam_id: Text, codes: [Text], planned: Regrade) {
