@@ -1,5 +1,5 @@
 // What the server saves, and the rules that every change has to follow.
-part rules
+part rules, proofs/state
 
 import server/members
 import server/private_rows { Private }
@@ -38,6 +38,8 @@ pub MoveIndexes is store.Indexes<MoveKey, List<SheetMove>> {
   fn add_keys(edit self, key: MoveKey, _: List<SheetMove>) { @exam.add(key.1) }
 }
 
+pub type Corrections = store.Table<(Text, Text), Private<Correction>>
+
 // An exam, a sheet's id and a question's number.
 pub type AnswerId = (Text, Text, Int)
 
@@ -64,7 +66,7 @@ pub type State {
   pub sheets: Sheets = store.Table(),
 
   // The draft corrections, by exam and code. A draft's owner is the examiner who wrote it.
-  pub drafts: store.Table<(Text, Text), Private<Correction>> = store.Table(),
+  pub drafts: Corrections = store.Table(),
 
   // The draft amendments, with the same owners. Once it's published, an amendment is on its sheet.
   pub amendments: Amendments = store.Table(),
