@@ -1,5 +1,5 @@
 // What the server saves, and the rules that every change has to follow.
-part rules, proofs/state
+part rules/people, rules/moves, rules/requests, rules/releases, rules/saved_rows, proofs/state
 
 import server/members
 import server/private_rows { Private }
@@ -110,111 +110,22 @@ pub State is saved_state.Stored {
   keeps_jobs = true
   staff_role = Role.examiner.rank  // The lowest rank for an export that takes `Staff`.
 
-  // This runs after every change. If a rule is broken, nothing is saved. Those that are
-  // followed by `proved require` are also proved for every mutation.
+  // This runs after every change, and compares the State before it with the one after. If a rule is
+  // broken, nothing is saved. Each rule is stated in one of two ways:
+  // - `guard_rule` checks it then.
+  // - `keeps_rule` does too, and the `proved require` below it proves that no mutation breaks it.
   fn rules(before: State, after: State, edit tx: saved_state.Tx) {
-    is_examiner = tx.role >= Role.examiner.rank
-    is_chief = tx.role >= Role.chief.rank
+    check_people(before, after, edit tx)
+    check_moves(before, after, edit tx)
+    check_requests(before, after, edit tx)
+    check_releases(before, after, edit tx)
 
-    tx.guard_rule(
-      "only an examiner sets up someone else's account",
-      is_examiner or sets_only_own_profile(before, after, tx.user_id),
-    )
-    tx.guard_rule("an account keeps its address", keeps_addresses(before, after))
-
-    by_examiner = tx.keeps_rule(
-      "only an examiner works on an exam",
-      is_examiner or leaves_exams_alone(before, after),
-    )
-    proved require by_examiner
-
-    by_outsider = tx.keeps_rule(
-      "nobody examines an exam that they sat",
-      leaves_own_exams_alone(before, after, tx.user_id),
-    )
-    proved require by_outsider
-
-    by_author = tx.keeps_rule(
-      "only its author or a chief changes a draft",
-      is_chief or changes_only_own_drafts(before, after, tx.user_id),
-    )
-    proved require by_author
-
-    by_chief = tx.keeps_rule("only a chief publishes", is_chief or publishes_nothing(before, after))
-    proved require by_chief
-
-    left_to_chief = tx.keeps_rule(
-      "only a chief changes what candidates can read",
-      is_chief or leaves_released_rows_alone(before, after),
-    )
-    proved require left_to_chief
-
-    recorded = tx.keeps_rule("every move of a result is recorded", records_each_move(before, after))
-    proved require recorded
-
-    kept_moves = tx.keeps_rule(
-      "the record of moves only gains the ones that are made",
-      adds_only_true_moves(before, after, tx.user_id, tx.now),
-    )
-    proved require kept_moves
-
-    by_candidate = tx.keeps_rule(
-      "only the address that has a result requests a recheck of it",
-      adds_only_own_requests(before, after, tx.user_id, tx.now),
-    )
-    proved require by_candidate
-
-    kept_requests = tx.keeps_rule(
-      "a request only changes when a chief closes it or it's cancelled",
-      only_closes_requests(before, after, is_chief),
-    )
-    proved require kept_requests
-
-    by_asker = tx.keeps_rule(
-      "only the address that made a request, and has its sheet, cancels it",
-      cancels_only_own_requests(before, after, tx.user_id),
-    )
-    proved require by_asker
-
-    kept_exams = tx.keeps_rule(
-      "cancelling changes no answer, result or draft",
-      cancels_nothing(before, after) or leaves_exams_alone(before, after),
-    )
-    proved require kept_exams
-
-    tx.guard_rule(
-      "a request's state says what became of it",
-      closes_settled_requests(before, after) and closes_no_other_request(before, after),
-    )
-
-    kept_grades = tx.keeps_rule("a released grade is never lowered", lowers_no_grade(before, after))
-    proved require kept_grades
-
-    kept_past = tx.keeps_rule("what's released is never rewritten", keeps_the_past(before, after))
-    proved require kept_past
-
-    tx.guard_rule(
-      "an answer is only amended by publishing its draft",
-      amends_only_as_drafted(before, after),
-    )
+    // These restate some of `check_releases` in words that suit the prover. The `if` lets off the
+    // tests that break a rule on purpose, as `keeps_rule` does. It lets off no mutation, since
+    // package.stet forbids them to skip their proofs.
     if not tx.skips_proof {
       proved require gains_only_drafted(before, after)
-    }
-
-    tx.guard_rule(
-      "the key and the results are released together",
-      gives_each_release_its_results(before, after)
-        and gives_results_only_by_release(before, after),
-    )
-
-    // That every sheet then has the right result, new or not, is proved in `invariants`.
-    if not tx.skips_proof {
       proved require leaves_nobody_out(before, after)
-    }
-
-    tx.guard_rule("every sheet fits its paper", sheets_fit_papers(before, after))
-    tx.guard_rule("at least one question counts", leaves_a_question(before, after))
-    if not tx.skips_proof {
       proved require if before.has_questions_left() { after.has_questions_left() }
     }
   }
@@ -250,4 +161,10 @@ pub State is saved_state.Stored {
       after.is_rightly_marked() and after.has_fitting_amendments()
     }
   }
+}
+
+// Only the rules may call this, as the claim in main.stet ensures.
+fn look_inside<T: Copy + Owned>(stored: Private<T>?) -> T? {
+  row = try stored
+  row.read(private_rows.read_as(row.owner))
 }
