@@ -10,7 +10,7 @@ import ../share/answer_key { Correction }
 import ../share/paper { Answer }
 import ../share/roles { Role }
 import ./records { Exam, MoveDetails, Request, Sheet }
-import ./state { MoveKey, RequestKey, State, sheet_in }
+import ./state { MoveKey, RequestKey, SheetKey, State, sheet_in }
 
 pub fn check_is_chief(tx: Tx, deed: Str) {
   if tx.role < Role.chief.rank { fail calls.forbidden("Only a chief examiner can {deed}.") }
@@ -39,7 +39,7 @@ pub spec fn may_see(db: State, user: User, sitting: Sitting) -> Bool {
     }
 }
 
-spec fn owns(db: State, user: User, key: (Text, Text)) -> Bool {
+spec fn owns(db: State, user: User, key: SheetKey) -> Bool {
   db.sheets.row(key) is some(stored) and db.profiles.row(user.id)?.email == stored.owner
 }
 
@@ -57,20 +57,25 @@ pub fn own_sittings(db: State, user: User) -> List<Sitting> {
 }
 
 fn exams_sat(db: State, user: User) -> List<Text> {
-  claim every key: (Text, Text) {
-    if owns(db, user, key) { result.has(key.0) }
+  claim every key: SheetKey {
+    if owns(db, user, key) { result.has(exam_of(key)) }
   }
 
   claim result.strictly_sorted((a, b) => a < b)
 
-  var ids = own_keys(db, user).map(key => key.0)
+  var ids = own_keys(db, user).map(exam_of)
   ids.dedup()  // The index is unique, but a proof doesn't know that.
   ids
 }
 
-fn own_keys(db: State, user: User) -> List<(Text, Text)> {
-  claim every key: (Text, Text) { result.has(key) == owns(db, user, key) }
-  claim every i in 1..result.size { result[i - 1].0 <= result[i].0 }
+fn exam_of(key: SheetKey) -> Text {
+  (exam_id, _) = key
+  exam_id
+}
+
+fn own_keys(db: State, user: User) -> List<SheetKey> {
+  claim every key: SheetKey { result.has(key) == owns(db, user, key) }
+  claim every i in 1..result.size { exam_of(result[i - 1]) <= exam_of(result[i]) }
 
   db.sheets.all_by(it => it.email_and_exam).under(email_of(db, user.id)).keys()
 }
@@ -95,29 +100,43 @@ pub fn open_own<T: Copy + Owned>(db: State, user: User, stored: Private<T>) -> T
   stored.read(private_rows.read_as(email_of(db, user.id)))
 }
 
+// A request with its key, which a candidate is never sent.
+pub data FiledRequest { key: RequestKey, request: Request }
+
+pub spec fn FiledRequest.is_about(self, exam_id: Text) -> Bool {
+  (filed_under, _, _) = @key
+  filed_under == exam_id
+}
+
 // Whether the user's address made this request, and has its sheet now.
-pub spec fn may_follow(db: State, user: User, key: RequestKey, request: Request) -> Bool {
-  owns(db, user, (key.0, key.1))
-    and db.requests.row(key)?.owner == db.profiles.row(user.id)?.email
-    and state.request_in(db.requests.row(key)) == request
+pub spec fn may_follow(db: State, user: User, filed: FiledRequest) -> Bool {
+  (exam_id, sheet_id, _) = filed.key
+  owns(db, user, (exam_id, sheet_id))
+    and db.requests.row(filed.key)?.owner == db.profiles.row(user.id)?.email
+    and state.request_in(db.requests.row(filed.key)) == filed.request
 }
 
 // The oldest comes first.
-pub fn own_requests(db: State, user: User, exam_id: Str) -> List<(RequestKey, Request)> {
-  claim every it: (RequestKey, Request) {
-    result.has(it) == (it.0.0 == exam_id and may_follow(db, user, it.0, it.1))
+pub fn own_requests(db: State, user: User, exam_id: Str) -> List<FiledRequest> {
+  claim every it: FiledRequest {
+    result.has(it) == (it.is_about(exam_id) and may_follow(db, user, it))
   }
 
-  claim result.strictly_sorted((a, b) => a.0 < b.0)
+  claim result.strictly_sorted((a, b) => a.key < b.key)
 
-  about_own_sheet(db, user, exam_id)
-    .filter_map(key => (key, try open_own(db, user, try db.requests.get(key))))
+  about_own_sheet(db, user, exam_id).filter_map(key => FiledRequest {
+    key,
+    request: try open_own(db, user, try db.requests.get(key)),
+  })
 }
 
 fn about_own_sheet(db: State, user: User, exam_id: Str) -> List<RequestKey> {
   claim every key: RequestKey {
+    (filed_under, sheet_id, _) = key
     result.has(key)
-      == (key.0 == exam_id and owns(db, user, (key.0, key.1)) and db.requests.row(key) is not none)
+      == (filed_under == exam_id
+        and owns(db, user, (filed_under, sheet_id))
+        and db.requests.row(key) is not none)
   }
 
   claim result.strictly_sorted((a, b) => a < b)
@@ -127,15 +146,17 @@ fn about_own_sheet(db: State, user: User, exam_id: Str) -> List<RequestKey> {
   db.requests.all().under((exam_id, sheet_id)).keys()
 }
 
-// The id and the address of the caller's sheet, for a caller who is known to have one.
-pub fn sheet_to_ask_about(db: State, user: User, tx: Tx, exam_id: Str) -> (Text, Text) {
-  require user.id == tx.user_id  // The store's rules know who is calling from `tx`.
-  claim db.profiles.row(tx.user_id)?.email == result.1
-  claim every id: Text { owns(db, user, (exam_id, id)) == (id == result.0) }
+pub data OwnSheet { id: Text, address: Text }
 
-  (key, stored) = db.sheets.find(it => it.email_and_exam, (email_of(db, user.id), exam_id))
+// This is for a caller who is known to have a sheet.
+pub fn sheet_to_ask_about(db: State, user: User, tx: Tx, exam_id: Str) -> OwnSheet {
+  require user.id == tx.user_id  // The store's rules know who is calling from `tx`.
+  claim db.profiles.row(tx.user_id)?.email == result.address
+  claim every id: Text { owns(db, user, (exam_id, id)) == (id == result.id) }
+
+  ((_, id), stored) = db.sheets.find(it => it.email_and_exam, (email_of(db, user.id), exam_id))
     else panic("they have a sheet")
-  (key.1, stored.owner)
+  OwnSheet { id, address: stored.owner }
 }
 
 // All that someone is told of a result that was moved from their address. It may not be theirs.
@@ -152,16 +173,21 @@ pub spec fn may_know(db: State, user: User, key: MoveKey, notice: Withdrawal) ->
     and notice.withdrawn_on == time.date(latest.moved_at)
 }
 
-pub fn own_withdrawals(db: State, user: User) -> List<(MoveKey, Withdrawal)> {
-  claim every it: (MoveKey, Withdrawal) { result.has(it) == may_know(db, user, it.0, it.1) }
-  claim result.strictly_sorted((a, b) => a.0 < b.0)
+// The key tells apart two sheets whose notices read the same. A candidate is never sent it.
+pub data FiledWithdrawal { key: MoveKey, notice: Withdrawal }
 
-  moved_from(db, email_of(db, user.id)).filter_map(key => (key, try withdrawal(db, key)))
+pub fn own_withdrawals(db: State, user: User) -> List<FiledWithdrawal> {
+  claim every it: FiledWithdrawal { result.has(it) == may_know(db, user, it.key, it.notice) }
+  claim result.strictly_sorted((a, b) => a.key < b.key)
+
+  moved_from(db, email_of(db, user.id))
+    .filter_map(key => FiledWithdrawal { key, notice: try withdrawal(db, key) })
 }
 
 fn moved_from(db: State, address: Str) -> List<MoveKey> {
   claim every key: MoveKey {
-    result.has(key) == (key.0 == address and db.moves.row(key) is not none)
+    (old_address, _, _) = key
+    result.has(key) == (old_address == address and db.moves.row(key) is not none)
   }
 
   claim result.strictly_sorted((a, b) => a < b)
@@ -220,8 +246,8 @@ fn desk_for(db: State, user_id: Str, exam_id: Str) -> Desk {
 }
 
 // A desk opens only the rows that are filed under its own exam.
-pub fn Desk.open<T: Copy + Owned>(self, key: (Text, Text), stored: Private<T>) -> T {
-  require key.0 == @exam_id
+pub fn Desk.open<T: Copy + Owned>(self, filed_under: Str, stored: Private<T>) -> T {
+  require filed_under == @exam_id
 
   stored.read(private_rows.read_as(stored.owner)) else panic("that's its owner")
 }
@@ -231,7 +257,7 @@ pub data Candidate { id: Text, email: Text, sheet: Sheet }
 pub fn Desk.candidate(self, db: State, id: Str) -> Candidate {
   stored =
     db.sheets.get((@exam_id, id)) else fail calls.not_found("That candidate has been removed.")
-  Candidate { id, email: stored.owner, sheet: @open((@exam_id, id), stored) }
+  Candidate { id, email: stored.owner, sheet: @open(@exam_id, stored) }
 }
 
 // `answers` are those that the amendment is made to.
@@ -249,8 +275,9 @@ pub fn Desk.candidates(self, db: State) -> List<Candidate> {
 
   // Going by their keys, only one copy of the sheets is ever held.
   db.sheets.all().under(@exam_id).keys().map(key => {
+    (exam_id, id) = key
     stored = db.sheets.get(key) else panic("its key has just been listed")
-    Candidate { id: key.1, email: stored.owner, sheet: @open(key, stored) }
+    Candidate { id, email: stored.owner, sheet: @open(exam_id, stored) }
   })
 }
 
@@ -262,9 +289,9 @@ pub PastMove is fields.Fields
 pub fn Desk.moves(self, db: State) -> List<PastMove> {
   var past = List<PastMove>()
   for row in db.moves.all_with_key(it => it.exam, @exam_id) {
-    (old_address, exam_id, sheet_id) = row.key()
+    (old_address, exam_id, _) = row.key()
     for move in row.value() {
-      details = @open((exam_id, sheet_id), move.details)
+      details = @open(exam_id, move.details)
       past.push(PastMove { id: move.id, moved_at: move.moved_at, old_address, details })
     }
   }
@@ -276,7 +303,7 @@ pub fn Desk.moves(self, db: State) -> List<PastMove> {
 pub fn Desk.name_at(self, db: State, candidate: Candidate, address: Str) -> Text {
   if address == candidate.email { return candidate.sheet.name }
   moves = db.moves.get((address, @exam_id, candidate.id)) else panic("every move is recorded")
-  @open((@exam_id, candidate.id), moves[moves.size - 1].details).old_name
+  @open(@exam_id, moves[moves.size - 1].details).old_name
 }
 
 pub data Recheck { id: Text, sheet_id: Text, address: Text, request: Request }
@@ -284,17 +311,17 @@ pub data Recheck { id: Text, sheet_id: Text, address: Text, request: Request }
 pub fn Desk.recheck(self, db: State, sheet_id: Str, id: Str) -> Recheck {
   stored =
     db.requests.get((@exam_id, sheet_id, id)) else fail calls.not_found("There's no such request.")
-  Recheck { id, sheet_id, address: stored.owner, request: @open((@exam_id, sheet_id), stored) }
+  Recheck { id, sheet_id, address: stored.owner, request: @open(@exam_id, stored) }
 }
 
 // Every request about one sheet, from any address that it has had.
 pub fn Desk.rechecks(self, db: State, sheet_id: Str) -> List<Recheck> {
   rows = db.requests.all().under((@exam_id, sheet_id)).to_list()
-  rows.map(((key, stored)) => Recheck {
-    id: key.2,
+  rows.map((((exam_id, _, id), stored)) => Recheck {
+    id,
     sheet_id,
     address: stored.owner,
-    request: @open((key.0, key.1), stored),
+    request: @open(exam_id, stored),
   })
 }
 
@@ -313,14 +340,14 @@ pub fn Desk.draft_corrections(self, db: State) -> List<DraftedCorrection> {
   }
 
   rows = db.drafts.all().under(@exam_id).to_list()
-  drafts = rows.map(((key, stored)) => DraftedCorrection {
-    correction: @open(key, stored),
+  drafts = rows.map((((exam_id, _), stored)) => DraftedCorrection {
+    correction: @open(exam_id, stored),
     author_id: stored.owner,
   })
 
   prove every i, it in drafts {
-    db.drafts.row((@exam_id, rows[i].0.1)) is some(draft)
-      and @open(rows[i].0, draft) == it.correction
+    ((_, code), _) = rows[i]
+    db.drafts.row((@exam_id, code)) is some(draft) and @open(@exam_id, draft) == it.correction
   }
 
   drafts.sorted_by(draft => draft.correction.question)
@@ -343,10 +370,11 @@ pub fn Desk.draft_amendments(self, db: State) -> List<DraftedAmendment> {
   }
 
   rows = db.amendments.all().under(@exam_id).to_list()
-  drafts = rows.map(((key, stored)) => @open_amendment(db, key.1, stored))
+  drafts = rows.map((((_, sheet_id, _), stored)) => @open_amendment(db, sheet_id, stored))
   prove every i, it in drafts {
-    db.amendments.row((@exam_id, it.change.sheet_id, rows[i].0.2)) is some(draft)
-      and @open((@exam_id, it.change.sheet_id), draft) == it.change.amendment
+    ((_, _, question), _) = rows[i]
+    db.amendments.row((@exam_id, it.change.sheet_id, question)) is some(draft)
+      and @open(@exam_id, draft) == it.change.amendment
   }
 
   drafts
@@ -359,10 +387,10 @@ fn Desk.open_amendment(
   stored: Private<Amendment>,
 ) -> DraftedAmendment {
   claim result.change.sheet_id == sheet_id
-  claim result.change.amendment == @open((@exam_id, sheet_id), stored)
+  claim result.change.amendment == @open(@exam_id, stored)
 
   candidate = @candidate(db, sheet_id) catch _ { panic("a released sheet is never removed") }
-  change = candidate.describe(candidate.sheet.answers(), @open((@exam_id, sheet_id), stored))
+  change = candidate.describe(candidate.sheet.answers(), @open(@exam_id, stored))
   DraftedAmendment { change, author_id: stored.owner }
 }
 
@@ -372,7 +400,7 @@ pub fn may_change_draft(user_id: Str, rank: Int, author_id: Str) -> Bool {
 
 pub fn Desk.correction_to_change(self, db: State, tx: Tx, code: Str) -> DraftedCorrection {
   stored = changeable(tx, db.drafts.get((@exam_id, code)))
-  DraftedCorrection { correction: @open((@exam_id, code), stored), author_id: stored.owner }
+  DraftedCorrection { correction: @open(@exam_id, stored), author_id: stored.owner }
 }
 
 pub fn Desk.amendment_to_change(

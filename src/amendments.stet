@@ -8,7 +8,7 @@ import ../share/answer_key { Reason }
 import ../share/paper { Answer }
 import ./access { DraftedAmendment }
 import ./account
-import ./state { AnswerId, State }
+import ./state { AmendmentKey, State }
 
 pub data ListedAmendment { draft: DraftedAmendment, author: Text, may_change: Bool }
 
@@ -40,7 +40,7 @@ export mutation add(
     fail calls.invalid(objection)
   }
 
-  key: AnswerId = (exam_id, sheet_id, question)
+  key: AmendmentKey = (exam_id, sheet_id, question)
   if db.amendments.has(key) {
     fail calls.invalid("That answer already has a draft amendment.")
   }

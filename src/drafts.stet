@@ -5,7 +5,7 @@ import server/private_rows { Private }
 import ../share/answer_key { Change, Correction, Reason }
 import ./access { DraftedCorrection }
 import ./account
-import ./state { State }
+import ./state { CorrectionKey, State }
 
 pub data ListedCorrection { draft: DraftedCorrection, author: Text, may_change: Bool }
 
@@ -30,7 +30,7 @@ export mutation add(
   if desk.exam.objection_to(question, change) is some(objection) { fail calls.invalid(objection) }
 
   correction = Correction { question, change, reason }
-  key: (Text, Text) = (exam_id, correction.code())
+  key: CorrectionKey = (exam_id, correction.code())
   if db.drafts.has(key) {
     fail calls.invalid("Someone has already drafted that correction.")
   }

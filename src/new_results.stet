@@ -10,7 +10,7 @@ import ./candidate_mail
 import ./plain_marking
 import ./records { Exam, Result, Sheet }
 import ./regrade { Regrade }
-import ./state { Sheets, sheet_in }
+import ./state { SheetKey, Sheets, sheet_in }
 
 // Saves a result on each sheet that the release has news for, and mails its candidate. This marks
 // by the very key that the preview did.
@@ -20,18 +20,20 @@ pub fn give_results(edit sheets: Sheets, edit tx: Tx, desk: Desk, planned: Regra
   corrects_key = not planned.corrections.is_empty()
   keys = sheets.all().under(desk.exam_id).keys()
   for done, key in keys {
-    invariant every other: (Text, Text) {
+    invariant every other: SheetKey {
+      (_, other_id) = other
       if keys[..done].has(other) {
-        has_planned_result((old sheets).row(other), sheets.row(other), desk.exam, planned, other.1)
+        has_planned_result((old sheets).row(other), sheets.row(other), desk.exam, planned, other_id)
       } else {
         identical(sheets.row(other), (old sheets).row(other))
       }
     }
 
+    (exam_id, sheet_id) = key
     stored = sheets.get(key) else panic("its key has just been listed")
-    var sheet = desk.open(key, stored)
+    var sheet = desk.open(exam_id, stored)
     prove identical(sheet_in((old sheets).row(key)), some(sheet))
-    amendments = amendments_to(planned.amendments, key.1)
+    amendments = amendments_to(planned.amendments, sheet_id)
     outcome = sheet.outcome_under(planned.new_key, desk.exam.scale, amendments)
     news = news_for(not sheet.is_released(), not amendments.is_empty(), corrects_key)
     prove (news is none) == (sheet.results.size > 0 and amendments.is_empty() and not corrects_key)
@@ -45,6 +47,6 @@ pub fn give_results(edit sheets: Sheets, edit tx: Tx, desk: Desk, planned: Regra
       sheets.put(key, Private(stored.owner, sheet))
     }
 
-    prove has_planned_result((old sheets).row(key), sheets.row(key), desk.exam, planned, key.1)
+    prove has_planned_result((old sheets).row(key), sheets.row(key), desk.exam, planned, sheet_id)
   }
 }

@@ -13,7 +13,7 @@ import ./plain_marking { is_in_step, is_key }
 import ./records { Exam, Release, Sheet }
 import ./regrade { Regrade }
 import ./settling
-import ./state { Sheets, State, sheet_in }
+import ./state { SheetKey, Sheets, State, sheet_in }
 
 // The page sends `fingerprint` back to publish, which shows what the chief was looking at.
 pub data Preview { regrade: Regrade, obstacle: Text?, fingerprint: Text }

@@ -71,8 +71,9 @@ pub fn close_open(
   claim state.only_closes(old requests, requests, desk.exam_id)
 
   for key in requests.all().under((desk.exam_id, sheet_id)).keys() {
+    (exam_id, _, _) = key
     stored = requests.get(key) else panic("its key has just been listed")
-    request = desk.open((key.0, key.1), stored)
+    request = desk.open(exam_id, stored)
     closed = Request { ..request, state: state_for(request.question) }
     if request.state is :open and closed.state is not :open {
       requests.put(key, Private(stored.owner, closed))

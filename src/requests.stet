@@ -4,10 +4,10 @@ import fields
 import server/backend { Tx, User }
 import server/private_rows { Private }
 import ../share/paper { Answer }
-import ./access { may_follow }
+import ./access { FiledRequest, may_follow }
 import ./records { Request }
 import ./results { no_result }
-import ./state { RequestKey, State }
+import ./state { State }
 
 pub data OwnRequest { request: Request, may_cancel: Bool }
 
@@ -16,12 +16,13 @@ pub OwnRequest is fields.Fields
 // The oldest comes first.
 export query mine(user: User, db: State, exam_id: Text) -> List<OwnRequest> {
   claim succeeds and every it: Request {
-    result.any(listed => listed.request == it)
-      == any key: RequestKey { key.0 == exam_id and may_follow(db, user, key, it) }
+    result.any(listed => listed.request == it) == any filed: FiledRequest {
+      filed.request == it and filed.is_about(exam_id) and may_follow(db, user, filed)
+    }
   }
 
   own = access.own_requests(db, user, exam_id)
-  own.map(((_, request)) => OwnRequest { request, may_cancel: may_cancel(own, request) })
+  own.map(it => OwnRequest { request: it.request, may_cancel: may_cancel(own, it.request) })
 }
 
 export mutation add(
@@ -37,9 +38,9 @@ export mutation add(
   claim after check_may_ask(_, _, _, _, _) returned _ { succeeds }
 
   check_may_ask(db, user, exam_id, question, claimed)
-  (sheet_id, address) = access.sheet_to_ask_about(db, user, tx, exam_id)
+  sheet = access.sheet_to_ask_about(db, user, tx, exam_id)
   request = Request { question, claimed, asked_at: tx.now, state: :open }
-  db.requests.insert((exam_id, sheet_id, tx.new_id()), Private(address, request))
+  db.requests.insert((exam_id, sheet.id, tx.new_id()), Private(sheet.address, request))
 }
 
 pub fn check_may_ask(db: State, user: User, exam_id: Str, question: Int, claimed: Answer) {
@@ -49,7 +50,9 @@ pub fn check_may_ask(db: State, user: User, exam_id: Str, question: Int, claimed
   }
 
   earlier = access.own_requests(db, user, exam_id)
-  if earlier.any(((_, it)) => it.question == question and it.state is not :lapsed | :cancelled) {
+  if earlier.any(
+    it => it.request.question == question and it.request.state is not :lapsed | :cancelled
+  ) {
     fail calls.invalid("You've already asked about question {question}.")
   }
 }
@@ -68,8 +71,8 @@ export mutation cancel(
   claim request_to_cancel.calls.size == 1
   claim after request_to_cancel(_, _, _, _, _) returned _ { succeeds }
 
-  (key, request) = request_to_cancel(db, user, exam_id, question, asked_at)
-  (_, address) = access.sheet_to_ask_about(db, user, tx, exam_id)
+  FiledRequest { key, request } = request_to_cancel(db, user, exam_id, question, asked_at)
+  address = access.sheet_to_ask_about(db, user, tx, exam_id).address
   db.requests.put(key, Private(address, Request { ..request, state: :cancelled }))
 }
 
@@ -79,38 +82,43 @@ pub fn request_to_cancel(
   exam_id: Str,
   question: Int,
   asked_at: Moment,
-) -> (RequestKey, Request) {
+) -> FiledRequest {
   claim if succeeds {
-    result.0.0 == exam_id
-      and is_cancellable(db, user, result.0, result.1)
-      and (result.1.question, result.1.asked_at) == (question, asked_at)
+    is_cancellable(db, user, exam_id, result)
+      and (result.request.question, result.request.asked_at) == (question, asked_at)
   }
 
-  claim every it: (RequestKey, Request) {
-    if it.0.0 == exam_id and is_cancellable(db, user, it.0, it.1) {
-      succeeds or (it.1.question, it.1.asked_at) != (question, asked_at)
+  claim every it: FiledRequest {
+    if is_cancellable(db, user, exam_id, it) {
+      succeeds or (it.request.question, it.request.asked_at) != (question, asked_at)
     }
   }
 
   own = access.own_requests(db, user, exam_id)
   own.first_where(
-    ((_, it)) => it.question == question and it.asked_at == asked_at and may_cancel(own, it)
+    it => it.request.question == question
+      and it.request.asked_at == asked_at
+      and may_cancel(own, it.request)
   ) else fail calls.invalid("That request can no longer be cancelled.")
 }
 
 // A draft amendment mustn't count here, or the candidate could tell that there is one.
-fn may_cancel(own: [(RequestKey, Request)], request: Request) -> Bool {
+fn may_cancel(own: [FiledRequest], request: Request) -> Bool {
   request.state is :open
-    and not own.any(((_, it)) => it.question == request.question and it.state is :cancelled)
+    and not own.any(
+      it => it.request.question == request.question and it.request.state is :cancelled
+    )
 }
 
-// Whether the user sees this request as open, and sees no cancelled one for its exam and question.
-spec fn is_cancellable(db: State, user: User, key: RequestKey, request: Request) -> Bool {
-  may_follow(db, user, key, request)
-    and request.state is :open
-    and every it: (RequestKey, Request) {
-      if it.0.0 == key.0 and may_follow(db, user, it.0, it.1) {
-        it.1.question != request.question or it.1.state is not :cancelled
+// Whether the user sees this as an open request about this exam, and sees no cancelled one for its
+// question.
+spec fn is_cancellable(db: State, user: User, exam_id: Text, filed: FiledRequest) -> Bool {
+  filed.is_about(exam_id)
+    and may_follow(db, user, filed)
+    and filed.request.state is :open
+    and every it: FiledRequest {
+      if it.is_about(exam_id) and may_follow(db, user, it) {
+        it.request.question != filed.request.question or it.request.state is not :cancelled
       }
     }
 }

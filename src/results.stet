@@ -75,7 +75,7 @@ export query withdrawn(user: User, db: State) -> List<Withdrawal> {
   // Two sheets have a notice each, even if they read the same.
   claim succeeds and result.size == access.own_withdrawals(db, user).size
 
-  notices = access.own_withdrawals(db, user).map(it => it.1)
+  notices = access.own_withdrawals(db, user).map(it => it.notice)
   prove every it in notices {
     any key: MoveKey { may_know(db, user, key, it) }
   }

@@ -2,12 +2,11 @@
 // of the exam and the date of any result that was withdrawn. Nothing calls them.
 import server/backend { User }
 import ../share/paper { Answer }
-import ./access { Sitting, Withdrawal, may_follow, may_know, may_see }
+import ./access { FiledRequest, FiledWithdrawal, Sitting, may_follow, may_know, may_see }
 import ./account
-import ./records { Request }
 import ./requests
 import ./results
-import ./state { MoveKey, RequestKey, State }
+import ./state { State }
 
 // Swapping the drafts for any others at all makes no difference to what a candidate is sent.
 pub fn hides_drafts(edit db: State, other: State, user: User, exam_id: Text) -> ProofOnly<Bool>
@@ -60,8 +59,8 @@ pub fn me_hides_the_rest(db: State, other: State, user: User) -> ProofOnly<Bool>
 // Whether the same sheets have been withdrawn from this user in two States, with the same titles
 // and dates. All else may differ: what's on those sheets, where they went, why and at what time.
 spec fn withdrew_alike(db: State, other: State, user: User) -> Bool {
-  every it: (MoveKey, Withdrawal) {
-    may_know(db, user, it.0, it.1) == may_know(other, user, it.0, it.1)
+  every it: FiledWithdrawal {
+    may_know(db, user, it.key, it.notice) == may_know(other, user, it.key, it.notice)
   }
 }
 
@@ -71,7 +70,7 @@ pub fn withdrawn_hides_the_rest(db: State, other: State, user: User) -> ProofOnl
 
   (these, those) = (access.own_withdrawals(db, user), access.own_withdrawals(other, user))
   prove if withdrew_alike(db, other, user) { identical(these, those) } by {
-    same_members_sorted(these, those, (a, b) => a.0 < b.0)
+    same_members_sorted(these, those, (a, b) => a.key < b.key)
   }
 
   here = reply(() => results.withdrawn(user, db))
@@ -82,9 +81,7 @@ pub fn withdrawn_hides_the_rest(db: State, other: State, user: User) -> ProofOnl
 // Whether this user's address has made the same requests in two States, about the sheets that it
 // has. All else may differ, including the drafts and what other addresses asked about those sheets.
 spec fn asked_alike(db: State, other: State, user: User) -> Bool {
-  every it: (RequestKey, Request) {
-    may_follow(db, user, it.0, it.1) == may_follow(other, user, it.0, it.1)
-  }
+  every it: FiledRequest { may_follow(db, user, it) == may_follow(other, user, it) }
 }
 
 pub fn requests_hide_the_rest(db: State, other: State, user: User, exam_id: Text) -> ProofOnly<Bool>
@@ -94,7 +91,7 @@ pub fn requests_hide_the_rest(db: State, other: State, user: User, exam_id: Text
   (these, those) =
     (access.own_requests(db, user, exam_id), access.own_requests(other, user, exam_id))
   prove if asked_alike(db, other, user) { identical(these, those) } by {
-    same_members_sorted(these, those, (a, b) => a.0 < b.0)
+    same_members_sorted(these, those, (a, b) => a.key < b.key)
   }
 
   here = reply(() => requests.mine(user, db, exam_id))
@@ -116,7 +113,7 @@ pub fn asking_hides_the_rest(
   (these, those) =
     (access.own_requests(db, user, exam_id), access.own_requests(other, user, exam_id))
   prove if asked_alike(db, other, user) { identical(these, those) } by {
-    same_members_sorted(these, those, (a, b) => a.0 < b.0)
+    same_members_sorted(these, those, (a, b) => a.key < b.key)
   }
 
   here = reply(() => requests.check_may_ask(db, user, exam_id, question, claimed))
@@ -140,7 +137,7 @@ pub fn cancelling_hides_the_rest(
   (these, those) =
     (access.own_requests(db, user, exam_id), access.own_requests(other, user, exam_id))
   prove if asked_alike(db, other, user) { identical(these, those) } by {
-    same_members_sorted(these, those, (a, b) => a.0 < b.0)
+    same_members_sorted(these, those, (a, b) => a.key < b.key)
   }
 
   here = reply(() => requests.request_to_cancel(db, user, exam_id, question, asked_at))

@@ -33,7 +33,8 @@ fn remove_settled_amendments(edit drafts: Amendments, exam_id: Str, planned: Reg
 
   for it in planned.amendments { drafts.remove((exam_id, it.sheet_id, it.amendment.question)) }
   for key in drafts.all().under(exam_id).keys() {
-    if planned.new_key[key.2 - 1].is_dropped { drafts.remove(key) }
+    (_, _, question) = key
+    if planned.new_key[question - 1].is_dropped { drafts.remove(key) }
   }
 }
 

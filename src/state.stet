@@ -19,15 +19,19 @@ pub fn Profile.new(name: PersonName, email: Str) -> Profile {
   Profile { name, email: email.lower_ascii() }
 }
 
+// An exam and a sheet's id.
+pub type SheetKey = (Text, Text)
+
 pub data SheetIndexes { email_and_exam: store.Index<(Text, Text)> }
 
-pub SheetIndexes is store.Indexes<(Text, Text), Private<Sheet>> {
-  fn add_keys(edit self, key: (Text, Text), sheet: Private<Sheet>) {
-    @email_and_exam.add_unique((sheet.owner, key.0))
+pub SheetIndexes is store.Indexes<SheetKey, Private<Sheet>> {
+  fn add_keys(edit self, key: SheetKey, sheet: Private<Sheet>) {
+    (exam_id, _) = key
+    @email_and_exam.add_unique((sheet.owner, exam_id))
   }
 }
 
-pub type Sheets = store.Table<(Text, Text), Private<Sheet>, store.InMemory, SheetIndexes>
+pub type Sheets = store.Table<SheetKey, Private<Sheet>, store.InMemory, SheetIndexes>
 
 // The address that a sheet left, its exam and its id.
 pub type MoveKey = (Text, Text, Text)
@@ -35,15 +39,21 @@ pub type MoveKey = (Text, Text, Text)
 pub data MoveIndexes { exam: store.Index<Text> }
 
 pub MoveIndexes is store.Indexes<MoveKey, List<SheetMove>> {
-  fn add_keys(edit self, key: MoveKey, _: List<SheetMove>) { @exam.add(key.1) }
+  fn add_keys(edit self, key: MoveKey, _: List<SheetMove>) {
+    (_, exam_id, _) = key
+    @exam.add(exam_id)
+  }
 }
 
-pub type Corrections = store.Table<(Text, Text), Private<Correction>>
+// An exam and a correction's code.
+pub type CorrectionKey = (Text, Text)
+
+pub type Corrections = store.Table<CorrectionKey, Private<Correction>>
 
 // An exam, a sheet's id and a question's number.
-pub type AnswerId = (Text, Text, Int)
+pub type AmendmentKey = (Text, Text, Int)
 
-pub type Amendments = store.Table<AnswerId, Private<Amendment>>
+pub type Amendments = store.Table<AmendmentKey, Private<Amendment>>
 
 // An exam, a sheet's id and the request's own, which sorts after those of earlier requests.
 pub type RequestKey = (Text, Text, Text)
@@ -52,7 +62,8 @@ pub data RequestIndexes { open_in_exam: store.Index<Text> }
 
 pub RequestIndexes is store.Indexes<RequestKey, Private<Request>> {
   fn add_keys(edit self, key: RequestKey, request: Private<Request>) {
-    if request.read_for_index(@open_in_exam).state is :open { @open_in_exam.add(key.0) }
+    (exam_id, _, _) = key
+    if request.read_for_index(@open_in_exam).state is :open { @open_in_exam.add(exam_id) }
   }
 }
 
@@ -62,10 +73,10 @@ pub type State {
   pub profiles: store.Table<Text, Profile> = store.Table(),  // by account id
   pub exams: store.Table<Text, Exam> = store.Table(),
 
-  // By exam and id. A sheet's owner is an email address, since its candidate may not have joined.
+  // A sheet's owner is an email address, since its candidate may not have joined.
   pub sheets: Sheets = store.Table(),
 
-  // The draft corrections, by exam and code. A draft's owner is the examiner who wrote it.
+  // The draft corrections. A draft's owner is the examiner who wrote it.
   pub drafts: Corrections = store.Table(),
 
   // The draft amendments, with the same owners. Once it's published, an amendment is on its sheet.
@@ -133,8 +144,14 @@ pub State is saved_state.Stored {
   // These are also tested on the rows that a new version of the server starts with.
   fn invariants(before: State, after: State, edit checks: saved_state.Checks) {
     State { exams, sheets, drafts, amendments, .. } = after
-    has_exam = sheets.all_changes(before.sheets, (key, _, row) => row is none or exams.has(key.0))
-      and drafts.all_changes(before.drafts, (key, _, row) => row is none or exams.has(key.0))
+    has_exam = sheets.all_changes(
+      before.sheets,
+      ((exam_id, _), _, row) => row is none or exams.has(exam_id),
+    )
+      and drafts.all_changes(
+        before.drafts,
+        ((exam_id, _), _, row) => row is none or exams.has(exam_id),
+      )
     none_left_behind = exams.all_changes(before.exams, (id, _, exam) => {
       exam is not none or (sheets.count_under(id) == 0 and drafts.count_under(id) == 0)
     })

@@ -41,7 +41,7 @@ test "only an examiner works on an exam" {
     == "only an examiner works on an exam"
 }
 
-const anns_key: (Text, Text) = ("quiz", "1")
+const anns_key: SheetKey = ("quiz", "1")
 
 fn anns_sheet() -> Sheet {
   Sheet { name: "Ann", original_answers: [some(:a), some(:c)] }
@@ -427,7 +427,7 @@ test "a start marks each result by the answers as they stood then" {
   expect not has_right_results(db)
 }
 
-const anns_second: AnswerId = ("quiz", "1", 2)
+const anns_second: AmendmentKey = ("quiz", "1", 2)
 
 fn with_draft(draft: Amendment, author: Str = "bo") -> State {
   var db = released()

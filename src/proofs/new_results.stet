@@ -36,7 +36,7 @@ pub spec fn have_planned_results(
   exam: Exam,
   planned: Regrade,
 ) -> Bool {
-  every key: (Text, Text) {
+  every key: SheetKey {
     if key.0 == exam_id {
       has_planned_result(before.row(key), after.row(key), exam, planned, key.1)
     } else {

@@ -150,7 +150,7 @@ spec fn keeps_to_its_exam(before: State, after: State, exam_id: Text) -> Bool {
   state.edits_only_corrections_of(before.drafts, after.drafts, exam_id)
     and state.only_removes(before.amendments, after.amendments, exam_id)
     and state.only_closes(before.requests, after.requests, exam_id)
-    and every key: (Text, Text) {
+    and every key: SheetKey {
       key.0 == exam_id or identical(after.sheets.row(key), before.sheets.row(key))
     }
 }
@@ -242,7 +242,7 @@ proof fn release_keeps_rules(
 
   claim keeps_release_rules(before, after)
 
-  prove every key: (Text, Text) {
+  prove every key: SheetKey {
     if key.0 == exam_id
         and before.has_fitting_amendments()
         and is_row_in_step(before.sheets.row(key), exam) {

@@ -1,5 +1,5 @@
 // The words in which the store's rules, and the mutations that keep them, are proved. None of this
-// runs.
+// runs. In each key here, `key.0` is the exam.
 part of state
 
 pub spec fn edits_only_corrections_of(
@@ -7,7 +7,7 @@ pub spec fn edits_only_corrections_of(
   after: Corrections,
   exam_id: Text,
 ) -> Bool {
-  every key: (Text, Text) {
+  every key: CorrectionKey {
     key.0 == exam_id or identical(after.row(key), before.row(key))
   }
 }
@@ -53,14 +53,14 @@ pub spec fn only_closes(before: Requests, after: Requests, exam_id: Text) -> Boo
 
 // Whether each draft amendment that changed was this exam's, and has gone.
 pub spec fn only_removes(before: Amendments, after: Amendments, exam_id: Text) -> Bool {
-  every key: AnswerId {
+  every key: AmendmentKey {
     identical(after.row(key), before.row(key)) or (key.0 == exam_id and after.row(key) is none)
   }
 }
 
 // Whether each sheet that was added, edited or removed is this exam's, and has no result.
 pub spec fn edits_only_unreleased(before: Sheets, after: Sheets, exam_id: Text) -> Bool {
-  every key: (Text, Text) {
+  every key: SheetKey {
     identical(after.row(key), before.row(key))
       or (key.0 == exam_id
         and result_count(look_inside(before.row(key))) == 0
@@ -72,7 +72,7 @@ pub spec fn edits_only_unreleased(before: Sheets, after: Sheets, exam_id: Text) 
 pub spec fn State.is_rightly_marked(self) -> Bool {
   opaque
 
-  every key: (Text, Text) {
+  every key: SheetKey {
     if look_inside(@sheets.row(key)) is some(sheet) {
       @exams.row(key.0) is some(exam) and is_in_step(sheet, exam)
     }
@@ -83,10 +83,10 @@ pub spec fn State.is_rightly_marked(self) -> Bool {
 pub spec fn State.has_fitting_amendments(self) -> Bool {
   opaque
 
-  every key: AnswerId { is_fitting(self, key) }
+  every key: AmendmentKey { is_fitting(self, key) }
 }
 
-spec fn is_fitting(db: State, key: AnswerId) -> Bool {
+spec fn is_fitting(db: State, key: AmendmentKey) -> Bool {
   draft = look_inside(db.amendments.row(key)) else return true
   exam = db.exams.row(key.0) else return false
   draft.question == key.2
@@ -113,7 +113,7 @@ pub proof fn new_state_is_valid() {
 pub spec fn leaves_nobody_out(before: State, after: State) -> Bool {
   opaque
 
-  every key: (Text, Text) {
+  every key: SheetKey {
     if look_inside(after.sheets.row(key)) is some(sheet) {
       (was, now) = (release_count(before.exams.row(key.0)), release_count(after.exams.row(key.0)))
       (now == was or sheet.results.size > 0)
@@ -128,7 +128,7 @@ pub spec fn leaves_nobody_out(before: State, after: State) -> Bool {
 pub spec fn gains_only_drafted(before: State, after: State) -> Bool {
   opaque
 
-  every key: (Text, Text) {
+  every key: SheetKey {
     if look_inside(after.sheets.row(key)) is some(sheet) {
       every i in result_count(look_inside(before.sheets.row(key)))..sheet.results.size {
         every made in sheet.results[i].amendments {

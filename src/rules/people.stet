@@ -60,6 +60,7 @@ fn leaves_exams_alone(before: State, after: State) -> Bool {
     and moves.all_changes(before.moves, (_, _, _) => false)
 }
 
+// Each `id` here is the exam's.
 fn leaves_own_exams_alone(before: State, after: State, user_id: Str) -> Bool {
   email = before.profiles.get(user_id)?.email else return true
   State { exams, sheets, drafts, amendments, moves, requests, profiles: _ } = after
@@ -67,12 +68,15 @@ fn leaves_own_exams_alone(before: State, after: State, user_id: Str) -> Bool {
     before.exams,
     (id, earlier, _) => earlier is none or not before.has_sat(email, id),
   )
-    and sheets.all_changes(before.sheets, (key, _, _) => not before.has_sat(email, key.0))
-    and drafts.all_changes(before.drafts, (key, _, _) => not before.has_sat(email, key.0))
-    and amendments.all_changes(before.amendments, (key, _, _) => not before.has_sat(email, key.0))
-    and moves.all_changes(before.moves, (key, _, _) => not before.has_sat(email, key.1))
-    and requests.all_changes(before.requests, (key, earlier, later) => {
-      earlier is none or is_cancelled(later) or not before.has_sat(email, key.0)
+    and sheets.all_changes(before.sheets, ((id, _), _, _) => not before.has_sat(email, id))
+    and drafts.all_changes(before.drafts, ((id, _), _, _) => not before.has_sat(email, id))
+    and amendments.all_changes(
+      before.amendments,
+      ((id, _, _), _, _) => not before.has_sat(email, id),
+    )
+    and moves.all_changes(before.moves, ((_, id, _), _, _) => not before.has_sat(email, id))
+    and requests.all_changes(before.requests, ((id, _, _), earlier, later) => {
+      earlier is none or is_cancelled(later) or not before.has_sat(email, id)
     })
 }
 

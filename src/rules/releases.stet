@@ -40,11 +40,11 @@ fn keeps_the_past(before: State, after: State) -> Bool {
 }
 
 fn amends_only_as_drafted(before: State, after: State) -> Bool {
-  after.sheets.all_changes(before.sheets, (key, earlier, later) => {
+  after.sheets.all_changes(before.sheets, ((exam_id, id), earlier, later) => {
     sheet = look_inside(later) else return true
     every i in result_count(look_inside(earlier))..sheet.results.size {
       sheet.results[i].amendments.all(
-        made => look_inside(before.amendments.get((key.0, key.1, made.question))) == made
+        made => look_inside(before.amendments.get((exam_id, id, made.question))) == made
       )
     }
   })
@@ -63,9 +63,9 @@ fn gives_each_release_its_results(before: State, after: State) -> Bool {
 }
 
 fn gives_results_only_by_release(before: State, after: State) -> Bool {
-  after.sheets.all_changes(before.sheets, (key, earlier, later) => {
+  after.sheets.all_changes(before.sheets, ((exam_id, _), earlier, later) => {
     result_count(look_inside(later)) == result_count(look_inside(earlier))
-      or release_count(after.exams.get(key.0)) > release_count(before.exams.get(key.0))
+      or release_count(after.exams.get(exam_id)) > release_count(before.exams.get(exam_id))
   })
 }
 
@@ -76,8 +76,10 @@ fn leaves_a_question(before: State, after: State) -> Bool {
 }
 
 fn sheets_fit_papers(before: State, after: State) -> Bool {
-  changed_sheets_fit =
-    after.sheets.all_changes(before.sheets, (key, _, later) => fits(after.exams.get(key.0), later))
+  changed_sheets_fit = after.sheets.all_changes(
+    before.sheets,
+    ((exam_id, _), _, later) => fits(after.exams.get(exam_id), later),
+  )
   changed_papers_fit = after.exams.all_changes(before.exams, (id, _, later) => {
     after.sheets.all().under(id).keys().all(key => fits(later, after.sheets.get(key)))
   })

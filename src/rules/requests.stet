@@ -78,7 +78,8 @@ fn closes_settled_requests(before: State, after: State) -> Bool {
     rows = before.requests.all().under(key).to_list()
     if rows.is_empty() { return true }
 
-    (some(exam), some(sheet)) = (after.exams.get(key.0), look_inside(later)) else return false
+    (exam_id, _) = key
+    (some(exam), some(sheet)) = (after.exams.get(exam_id), look_inside(later)) else return false
     (lines, given) = (exam.key(), result_count(look_inside(earlier)))
     rows.all(((request_key, stored)) => {
       asked = look_inside(some(stored)) else return false

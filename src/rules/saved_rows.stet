@@ -7,21 +7,23 @@ fn all_amendments_fit(db: State) -> Bool {
   db.amendments.all().keys().all(key => amendment_fits(db, key))
 }
 
-fn amendment_fits(db: State, key: AnswerId) -> Bool {
+fn amendment_fits(db: State, key: AmendmentKey) -> Bool {
+  (exam_id, sheet_id, question) = key
   draft = look_inside(db.amendments.get(key)) else return true
-  exam = db.exams.get(key.0) else return false
-  draft.question == key.2
+  exam = db.exams.get(exam_id) else return false
+  draft.question == question
     and exam.releases.size > 0
     and exam.paper.allows(draft.question, draft.answer)
-    and result_count(look_inside(db.sheets.get((key.0, key.1)))) > 0
+    and result_count(look_inside(db.sheets.get((exam_id, sheet_id)))) > 0
 }
 
 fn has_right_results(db: State) -> Bool {
   claim if result { db.is_rightly_marked() }
 
   db.sheets.all().keys().all(key => {
+    (exam_id, _) = key
     (some(exam), some(sheet)) =
-      (db.exams.get(key.0), look_inside(db.sheets.get(key))) else return false
+      (db.exams.get(exam_id), look_inside(db.sheets.get(key))) else return false
     release_rules.has_right_results(sheet, exam)
   })
 }
