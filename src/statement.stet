@@ -109,6 +109,15 @@ fn break_down(exam: Exam, earlier: [Answer], previous: Result?, current: Result)
     exam.releases[r].corrections.is_empty()
   }
 
+  // Straight after the previous release, it has exactly its own release's corrections, with their
+  // reasons.
+  claim if previous?.release == current.release - 1 {
+    result.corrections == exam.releases[current.release - 1].corrections
+  }
+
+  // After a gap, it has those of every release in between too.
+  claim result.corrections
+    == exam.releases[(previous?.release else 0)..current.release].flat_map(it => it.corrections)
   claim result.grade_before == previous?.outcome.grade
   claim is_score(
     result.score_before,
