@@ -1,24 +1,21 @@
 // Joining, signing in, and a user's own account.
 import calls { Edit }
 import server/backend { Password, Session, User }
-import ../share/joining { anyone_may_join }
 import ../share/roles { Role }
 import ./account_mail
-import ./records
+import ./records { PersonName }
 import ./state { database, Profile, State }
-
-pub type UserName = records.PersonName
 
 pub fn name_of(db: State, user_id: Str) -> Text { db.profiles.get(user_id)?.name else "" }
 
-pub data Me { name: UserName, email: Text, role: Role }
+pub data Me { name: PersonName, email: Text, role: Role }
 
 export query me(user: User, db: State) -> Me {
   Profile { name, email } = db.profiles.get(user.id) else fail calls.not_found()
   Me { name, email, role: roles.with_rank(user.role) }
 }
 
-export mutation rename(user: User, edit db: State, change: Edit<UserName>) -> UserName {
+export mutation rename(user: User, edit db: State, change: Edit<PersonName>) -> PersonName {
   profile = db.profiles.get(user.id) else fail calls.not_found()
   name = change.over(profile.name)
   db.profiles.put(user.id, Profile { ..profile, name })
@@ -31,14 +28,13 @@ export mutation rename(user: User, edit db: State, change: Edit<UserName>) -> Us
 // save rows.
 export mutation join(
   edit session: Session,
-  name: UserName,
+  name: PersonName,
   email: Text,
   password: Password,
   code: Text?,
 ) by anyone {
   safe to repeat
 
-  if not anyone_may_join { fail calls.forbidden("You need an invitation to join.") }
   account_mail.check_can_send()
   backend.sign_up_with_code(edit session, email, password, code, database, (draft, user) => {
     draft.state.profiles.insert(user.id, Profile(name, user.name))

@@ -8,18 +8,6 @@ import ./requests
 import ./results
 import ./state { State }
 
-// Swapping the drafts for any others at all makes no difference to what a candidate is sent.
-pub fn hides_drafts(edit db: State, other: State, user: User, exam_id: Text) -> ProofOnly<Bool>
-    fails nothing {
-  claim result
-
-  before = (reply(() => results.mine(user, db)), reply(() => results.one(user, db, exam_id)))
-  db.drafts = copy other.drafts
-  db.amendments = copy other.amendments
-  after = (reply(() => results.mine(user, db)), reply(() => results.one(user, db, exam_id)))
-  proof_only(identical(before, after))
-}
-
 // Whether two States have the same profile for this user, and the same released results with their
 // exams. All else may differ: other people's sheets, unreleased exams, a late sheet of the user's
 // own, the drafts, the requests and every sheet's id.

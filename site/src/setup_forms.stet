@@ -67,6 +67,8 @@ pub view PaperForm(exam_id: Text, saved: Paper) {
       >
         <Icon name={icons.plus}/>"Add a question"
       </button>
+      // At the foot of a long paper this stays under the pointer, so a double click would remove
+      // two questions. A new `key` would stop that too, but would take the focus from a keyboard.
       <button
         type="button"
         class="ghost"
