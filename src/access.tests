@@ -1,16 +1,15 @@
-import calls { Edit, Seen }
+import calls { Seen }
 import server/access_test { Customer }
 import server/scenarios { anonymous }
 import server/two_worlds
 import ./account { joined, signed_in }
-import ./biology { amending, cancelling }
 import ./candidates
 import ./exams
 import ./main { play }
-import ./moves as sheet_moves { moving }
 import ./people { invited }
-import ./quiz { accept_2c, drop_4, empty_quiz, entry_for, released_quiz, sat_quiz }
+import ./quiz { accept_2c, drop_4, empty_quiz, released_quiz, sat_quiz }
 import ./requests
+import ./scenes { amending, cancelling, drafted, entry_for, moving }
 
 // This fails if a user can see or change what's another's, or use what's only for staff. It finds
 // each export by itself.
@@ -128,12 +127,9 @@ test "a candidate can't tell where a withdrawn result went, or why" with scenari
   set_time_limit(5m)
   two_worlds.run(play, worlds => {
     (exam, (ann, _)) = (released_quiz(), invited("ann"))
-    sheet = exam.chief.send(Server.candidates.list(exam.id))[0]
-    moves = ["Amy", "Wu"].map(name => {
-      change = Edit.of(sheet.entry, entry_for(name, "ABCDA"))
-      Server.candidates.update(exam.id, sheet.id, change, reason: "This is {name}'s sheet.")
-    })
-
+    moves = ["Amy", "Wu"].map(
+      name => moving(exam, "ann", name, reason: "This is {name}'s sheet.", new_name: name)
+    )
     _ = worlds.secretly_either(
       owner: exam.chief,
       outsiders: [ann, anonymous()],
@@ -170,9 +166,8 @@ fn set_up_users(name: Str) -> Customer {
   mixed_up = empty_quiz()
   admin.send(Server.candidates.add(mixed_up.id, entry_for(name, "ABCDA")))
   mixed_up.publish()
-  sheet = admin.send(Server.candidates.list(mixed_up.id))[0]
-  change = Edit.of(sheet.entry, entry_for("other-{name}", "ABCDA"))
-  _ = admin.send(Server.candidates.update(mixed_up.id, sheet.id, change, reason: "Not {name}'s."))
+  other = "other-{name}"
+  _ = admin.send(moving(mixed_up, name, other, reason: "Not {name}'s.", new_name: other))
 
   Customer {
     people: [user],

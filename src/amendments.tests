@@ -1,17 +1,17 @@
 import tasks
 import test_tabs { css }
 import server/scenarios { checkpoint, last_as_reply, wait }
-import ./biology {
-  Biology, accounts, mail_counts, standing, amending, drafted, released_biology, sheet_of,
-}
+import ./biology { Biology, mail_counts, released_biology }
 import ./candidates
 import ./drafts
 import ./exams
 import ./main { play }
 import ./people { invited }
 import ./publishing
-import ./quiz { Quiz, entry_for, table_rows }
-import ./results { account_rows }
+import ./results
+import ./scenes {
+  TestExam, account_rows, accounts, amending, drafted, entry_for, sheet_of, standing, table_rows,
+}
 
 with scenarios
 
@@ -44,7 +44,7 @@ test "an amendment that makes no sense is refused with the reason" {
 test "a late sheet is edited and not amended, and a released one the other way round" {
   play(() => {
     Biology { exam, eve, .. } = released_biology()
-    Quiz { id, chief } = exam
+    TestExam { id, chief } = exam
     eve.send(Server.candidates.add(id, entry_for("Cy", "AAAAAAAAAA")))
     expect eve.send(amending(exam, "Cy", 2, :b)) fails e
       and e.message == "Cy has no result yet, so edit their answers instead."

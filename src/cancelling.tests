@@ -2,20 +2,19 @@
 import calls { ExportCall }
 import tasks
 import test_tabs { css }
-import server/scenarios { TestClient, checkpoint, kill, start, wait, wait }
+import server/scenarios { TestClient, checkpoint, kill, start, wait }
 import ./account { joined }
-import ./biology {
-  Biology, accounts, all_sent_to, amending, cancelling, declining, drafted, mail_counts,
-  released_biology, standing, states,
-}
+import ./biology { Biology, mail_counts, released_biology }
 import ./drafts
 import ./main { play }
-import ./moves { moving }
 import ./people { id_of }
-import ./quiz { Quiz, table_rows }
 import ./rechecks
 import ./records { RequestState }
 import ./requests
+import ./scenes {
+  TestExam, accounts, all_sent_to, amending, cancelling, declining, drafted, moving, standing,
+  states, table_rows,
+}
 
 with scenarios
 
@@ -28,7 +27,7 @@ fn is_refused(caller: TestClient, call: ExportCall<()>) -> Bool {
 }
 
 // Each request's address and state, as the examiners see them.
-fn listed(exam: Quiz) -> List<(Text, RequestState)> {
+fn listed(exam: TestExam) -> List<(Text, RequestState)> {
   exam.chief.send(Server.rechecks.list(exam.id))
     .map(it => (Text(it.recheck.address.cut('@').0), it.recheck.request.state))
 }

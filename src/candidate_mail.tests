@@ -1,10 +1,10 @@
-import calls { Edit }
 import server/scenarios { checkpoint, last_as_reply, set_peer, wait }
-import ./candidates { Entry, Listed }
+import ./candidates
 import ./drafts
 import ./exams
 import ./main { play }
-import ./quiz { Quiz, drop_4, entry_for, released_quiz, sat_quiz }
+import ./quiz { drop_4, released_quiz, sat_quiz }
+import ./scenes { TestExam, entry_for, moving }
 
 test "candidates are mailed about each release, and never about a draft" with scenarios {
   play(() => {
@@ -29,17 +29,12 @@ test "candidates are mailed about each release, and never about a draft" with sc
   })
 }
 
-fn readdress(exam: Quiz, listed: Listed, email: Text) {
-  change = Edit.of(listed.entry, Entry { ..listed.entry, email })
-  _ = exam.chief.send(Server.candidates.update(exam.id, listed.id, change, reason: "A slip."))
-}
-
 test "the mail about a result follows it to a mended address" with scenarios {
   play(() => {
     (since, exam) = (checkpoint(), sat_quiz())
     set_peer("smtp", :down)
     exam.publish()
-    readdress(exam, exam.chief.send(Server.candidates.list(exam.id))[0], "anne@example.com")
+    _ = exam.chief.send(moving(exam, "ann", "anne"))
     set_peer("smtp", :ok)
     wait(15m)
 
@@ -59,8 +54,8 @@ type Step = enter(Person) | move(from: Person, to: Person) | draft | publish
 
 // Returns who is owed news of this exam after the step, given who was before it. A step that's
 // refused changes nothing.
-fn owed_after(step: Step, exam: Quiz, owed: List<Text>) -> List<Text> {
-  Quiz { id, chief } = exam
+fn owed_after(step: Step, exam: TestExam, owed: List<Text>) -> List<Text> {
+  TestExam { id, chief } = exam
   listed = chief.send(Server.candidates.list(id))
   match step {
     :enter(person) =>
@@ -71,7 +66,7 @@ fn owed_after(step: Step, exam: Quiz, owed: List<Text>) -> List<Text> {
     }
     :move(from, to) => {
       moved = listed.first_where(it => it.entry.email == from.email()) else return owed
-      readdress(exam, moved, to.email()) catch _ { return owed }
+      _ = chief.send(moving(exam, from.name, to.name)) catch _ { return owed }
       if moved.is_released and from != to {
         return owed.filter(email => email != from.email()) + [to.email()]
       }
@@ -87,7 +82,7 @@ fn owed_after(step: Step, exam: Quiz, owed: List<Text>) -> List<Text> {
 }
 
 // The relay is down for the rest of the time, so that mail is waiting when the next step comes.
-fn expect_delivered(quizzes: [Quiz], owed: [List<Text>]) {
+fn expect_delivered(quizzes: [TestExam], owed: [List<Text>]) {
   since = checkpoint()
   set_peer("smtp", :ok)
   wait(15m)

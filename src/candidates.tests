@@ -8,14 +8,15 @@ import ./main { play }
 import ./people { invited }
 import ./publishing
 import ./questions
-import ./quiz { Quiz, accept_2c, drop_4, empty_quiz, entry_for, sat_quiz, table_rows }
+import ./quiz { accept_2c, drop_4, empty_quiz, sat_quiz }
 import ./results
+import ./scenes { TestExam, entry_for, table_rows }
 
 with scenarios
 
 test "a sheet that doesn't fit is refused with the reason" {
   play(() => {
-    Quiz { id, chief } = sat_quiz()
+    TestExam { id, chief } = sat_quiz()
     for (entry, reason) in [
       (entry_for("Ed", "ABCD"), "needs 5 answers, and this has 4"),
       (entry_for("Ed", "ABCDE"), "Question 5 has “E”"),
@@ -32,7 +33,7 @@ test "a sheet that doesn't fit is refused with the reason" {
 
 test "a paper can't change so that the sheets no longer fit it" {
   play(() => {
-    Quiz { id, chief } = sat_quiz()
+    TestExam { id, chief } = sat_quiz()
     saved = chief.send(Server.exams.setup(id)).paper
     var without_d = copy saved.questions
     without_d[3].answer = :a
@@ -47,7 +48,7 @@ test "a paper can't change so that the sheets no longer fit it" {
 
 test "a screen that's out of date can't overwrite or remove a sheet" {
   play(() => {
-    Quiz { id, chief } = sat_quiz()
+    TestExam { id, chief } = sat_quiz()
     ann = chief.send(Server.candidates.list(id))[0]
     _ = chief.send(
       Server.candidates.update(id, ann.id, Edit.of(ann.entry, entry_for("Ann", "AAAAA")))
@@ -62,7 +63,7 @@ test "a screen that's out of date can't overwrite or remove a sheet" {
 test "a candidate who becomes an examiner can't work on the exam that they sat" {
   play(() => {
     exam = sat_quiz()
-    Quiz { id, chief } = exam
+    TestExam { id, chief } = exam
     (ann, _) = invited("ann", each(:examiner, :chief))
     expect ann.send(Server.exams.list()).is_empty()
     expect ann.send(Server.candidates.list(id)) fails e
@@ -101,7 +102,7 @@ test "a candidate who becomes an examiner can't work on the exam that they sat" 
 
 test "an examiner adds, edits and removes candidates, and sees their grades" with test_tabs {
   play(() => {
-    Quiz { id, chief } = sat_quiz()
+    TestExam { id, chief } = sat_quiz()
     tab = chief.open_tab("/exams/{id}/key")
     tab.click("Candidates")
     tab.click("Add a candidate")

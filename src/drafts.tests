@@ -2,13 +2,14 @@ import server/scenarios
 import ./exams
 import ./main { play }
 import ./people { invited }
-import ./quiz { Quiz, accept_2c, sat_quiz }
+import ./quiz { accept_2c, sat_quiz }
+import ./scenes { TestExam, drafted }
 
 with scenarios
 
 test "a correction that makes no sense is refused with the reason" {
   play(() => {
-    Quiz { id, chief } = sat_quiz()
+    TestExam { id, chief } = sat_quiz()
     chief.send(accept_2c(id))
     cases: List<(Int, Change, Text)> = [
       (0, :drop, "There's no question 0."),
@@ -27,7 +28,7 @@ test "a correction that makes no sense is refused with the reason" {
 
 test "only its author or a chief can reword or withdraw a draft, and the list says so" {
   play(() => {
-    Quiz { id, chief } = sat_quiz()
+    TestExam { id, chief } = sat_quiz()
     ((eve, _), (fay, _)) = (invited("eve", :examiner), invited("fay", :examiner))
     eve.send(accept_2c(id))
     (caller, may) = match each(0..3) {
@@ -49,7 +50,7 @@ test "only its author or a chief can reword or withdraw a draft, and the list sa
 
 test "the key can't be edited from under a draft" {
   play(() => {
-    Quiz { id, chief } = sat_quiz()
+    TestExam { id, chief } = sat_quiz()
     chief.send(accept_2c(id))
     saved = chief.send(Server.exams.setup(id)).paper
     var changed = copy saved

@@ -1,11 +1,12 @@
 import test_tabs { css }
 import server/scenarios { anonymous }
 import ./account { joined, signed_in }
+import ./drafts
 import ./main { play }
 import ./people { invited }
-import ./quiz { Quiz, accept_2c, empty_quiz, quiz_details, released_quiz, sat_quiz, three_grades }
-import ./drafts
+import ./quiz { accept_2c, empty_quiz, quiz_details, released_quiz, sat_quiz, three_grades }
 import ./results
+import ./scenes { TestExam }
 
 with scenarios
 
@@ -31,7 +32,7 @@ test "a key that can't be read is refused with the reason" {
 
 test "a screen that's out of date can't overwrite the key or delete the exam" {
   play(() => {
-    Quiz { id, chief } = empty_quiz()
+    TestExam { id, chief } = empty_quiz()
     (seen, first) =
       (chief.send(Server.exams.overview(id)), chief.send(Server.exams.setup(id)).paper)
     longer = Paper { ..first, questions: first.questions + [Question { answer: :b }] }
@@ -46,7 +47,7 @@ test "a screen that's out of date can't overwrite the key or delete the exam" {
 
 test "only a chief can delete an exam, and its sheets and drafts go with it" with test_tabs {
   play(() => {
-    Quiz { id, chief } = sat_quiz()
+    TestExam { id, chief } = sat_quiz()
     (eve, _) = invited("eve", :examiner)
     eve.send(accept_2c(id))
     deleting = Server.exams.delete(Seen.of(eve.send(Server.exams.overview(id))))
@@ -111,7 +112,7 @@ test "an examiner adds an exam, edits its key and boundaries, and deletes it" wi
 
 test "boundaries that are out of order, tied, repeated or leave a gap are refused" with test_tabs {
   play(() => {
-    Quiz { id, chief } = empty_quiz()
+    TestExam { id, chief } = empty_quiz()
     tab = chief.open_tab("/exams/{id}/key")
     (field, typed) = each(
       ("Boundary of grade 2", "75"),

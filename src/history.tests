@@ -1,19 +1,17 @@
 import calls { Edit }
 import test_tabs { css }
 import server/scenarios
-import ./biology { amending }
 import ./candidates { Entry }
 import ./exams
 import ./main { play }
 import ./people { invited }
-import ./quiz {
-  Quiz, accept_2c, drop_4, empty_quiz, entry_for, released_quiz, sat_quiz, table_rows, three_grades,
-}
+import ./quiz { accept_2c, drop_4, empty_quiz, released_quiz, sat_quiz, three_grades }
+import ./scenes { TestExam, amending, entry_for, table_rows }
 
 with scenarios, test_tabs
 
 // Cy goes up in release 2 and is held in release 3. Ed is entered after that.
-fn corrected_quiz() -> Quiz {
+fn corrected_quiz() -> TestExam {
   exam = released_quiz()
   for call in [accept_2c(exam.id), drop_4(exam.id)] {
     exam.chief.send(call)
@@ -26,7 +24,7 @@ fn corrected_quiz() -> Quiz {
 
 test "each release is listed with its corrections and its figures" {
   play(() => {
-    Quiz { id, chief } = corrected_quiz()
+    TestExam { id, chief } = corrected_quiz()
     tab = chief.open_tab("/exams/{id}/releases")
     expect tab.texts(css("article h2, .errata strong, .stats dd")).join(", ")
       == "Release 3, Question 4 was dropped, 4, 67.9%, 0, 1, "
@@ -37,7 +35,7 @@ test "each release is listed with its corrections and its figures" {
 
 test "the spreadsheet has only what's been released" {
   play(() => {
-    Quiz { id, chief } = corrected_quiz()
+    TestExam { id, chief } = corrected_quiz()
     tab = chief.open_tab("/exams/{id}/releases")
     tab.click("Download the results")
     expect csv.rows(tab.downloads()[0].text(), ',')[1..].map(cells => cells.join(",")) == [
@@ -75,7 +73,7 @@ test "a release that's for one sheet counts everyone's results, and is theirs in
 test "the spreadsheet keeps Excel from changing a name or a grade" {
   play(() => {
     exam = empty_quiz()
-    Quiz { id, chief } = exam
+    TestExam { id, chief } = exam
     (grade, written) =
       each(("2:1", "'2:1"), ("5-4", "'5-4"), ("02", "'02"), ("9", "9"), ("A-", "A-"))
     var scale = copy three_grades

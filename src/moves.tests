@@ -1,5 +1,5 @@
 // Moving a released sheet to another address.
-import calls { Edit, ExportCall }
+import calls { Edit }
 import tasks
 import test_tabs { css }
 import server/scenarios {
@@ -13,13 +13,14 @@ import ./history
 import ./main { play }
 import ./people { id_of, invited }
 import ./publishing
-import ./quiz { Quiz, entry_for, quiz_details, table_rows }
+import ./quiz { quiz_details }
 import ./records { Details }
 import ./results
+import ./scenes { TestExam, entry_for, moving, table_rows }
 
 with scenarios, test_tabs
 
-data Biology { exam: Quiz, ann: TestClient, bo: TestClient, eve: TestClient }
+data Biology { exam: TestExam, ann: TestClient, bo: TestClient, eve: TestClient }
 
 // Ann has been given an A and Bo a C, and their mail has gone. Eve is an examiner.
 fn biology() -> Biology {
@@ -27,22 +28,13 @@ fn biology() -> Biology {
   id = chief.send(Server.exams.add(Details { ..quiz_details(), title: "Biology" }, 4, "ABCDA"))
   chief.send(Server.candidates.add(id, entry_for("Ann", "ABCDA")))
   chief.send(Server.candidates.add(id, entry_for("Bo", "ABCAB")))
-  exam = Quiz { id, chief }
+  exam = TestExam { id, chief }
   exam.publish()
   wait(1m)
   Biology { exam, ann: joined("ann"), bo: joined("bo"), eve: invited("eve", :examiner).0 }
 }
 
 const ann_wus = "This is Ann Wu's sheet."
-
-// The call that moves the sheet at one address to another. Both are at example.com.
-pub fn moving(exam: Quiz, from: Str, to: Str, reason: Str = ann_wus) -> ExportCall<Entry> {
-  everyone = exam.chief.send(Server.candidates.list(exam.id))
-  listed = everyone.first_where(it => it.entry.email == "{from}@example.com")
-    else panic("that address has no sheet")
-  change = Edit.of(listed.entry, Entry { ..listed.entry, email: "{to}@example.com" })
-  Server.candidates.update(exam.id, listed.id, change, reason: reason)
-}
 
 fn grades(candidate: TestClient) -> List<Text> {
   candidate.send(Server.results.mine()).map(it => Text(it.outcome.grade.name))
@@ -52,7 +44,7 @@ fn notices(candidate: TestClient) -> List<Text> {
   candidate.send(Server.results.withdrawn()).map(it => "{it.title} {it.withdrawn_on}")
 }
 
-fn listed_moves(exam: Quiz, examiner: TestClient) -> List<Text> {
+fn listed_moves(exam: TestExam, examiner: TestClient) -> List<Text> {
   examiner.send(Server.history.moves(exam.id)).map(move => {
     "{move.details.grade.name} from {move.old_address} to {move.details.new_address}".replace(
       "@example.com",
@@ -123,15 +115,13 @@ test "the chief is asked for a reason only when a released sheet's address chang
 test "examiners see an exam's moves under Releases, newest first and as they were made" {
   play(() => {
     Biology { exam, eve, .. } = biology()
-    Quiz { id, chief } = exam
+    TestExam { id, chief } = exam
     tab = eve.open_tab("/exams/{id}/releases")
     expect not tab.is_visible("Results moved to another address")
 
-    bo = chief.send(Server.candidates.list(id))[1]
-    _ = chief.send(moving(exam, "ann", "ann.wu"))
+    _ = chief.send(moving(exam, "ann", "ann.wu", reason: ann_wus))
     wait(2h)
-    to_bob = Edit.of(bo.entry, entry_for("Bob", "ABCAB"))
-    _ = chief.send(Server.candidates.update(id, bo.id, to_bob, reason: "It was mistyped."))
+    _ = chief.send(moving(exam, "bo", "bob", new_name: "Bob"))
 
     // None of this shows in the list, though it takes Bob's grade up to an A.
     _ = chief.send(moving(quiz.released_quiz(), "cy", "cyril"))
@@ -223,7 +213,7 @@ fn make_examiner(chief: TestClient, name: Str) {
 test "an examiner whose sheet is moved stays shut out of the desk, and can have it back" {
   play(() => {
     Biology { exam, bo, eve, .. } = biology()
-    Quiz { id, chief } = exam
+    TestExam { id, chief } = exam
     make_examiner(chief, "bo")
     _ = chief.send(moving(exam, "bo", "bo2"))
     expect bo.send(Server.exams.list()).is_empty()
@@ -286,7 +276,7 @@ test "whatever is moved where, each address has the desk, the result and the not
 }
 
 // Takes this step both on the server and in the plain model.
-fn follow(step: Step, exam: Quiz, edit sheets: List<PlainSheet>, edit examiners: List<Person>) {
+fn follow(step: Step, exam: TestExam, edit sheets: List<PlainSheet>, edit examiners: List<Person>) {
   match step {
     :move(from, to) => {
       i = sheets.find_where(it => it.at == from and from != to) else return
@@ -319,7 +309,7 @@ fn follow(step: Step, exam: Quiz, edit sheets: List<PlainSheet>, edit examiners:
 // ## Mail
 
 // How many mails have gone to them about a result, and how many about a withdrawal.
-fn mail_counts(since: Checkpoint, name: Str) -> (Int, Int) {
+fn results_and_withdrawals(since: Checkpoint, name: Str) -> (Int, Int) {
   sent = since.outgoing_calls("MAIL {name}@example.com")
   withdrawals = sent.count(call => last_as_reply([call]).contains("withdrawn"))
   (sent.size - withdrawals, withdrawals)
@@ -331,7 +321,8 @@ test "each address gets one mail, and the old one's has only the title and a lin
     since = checkpoint()
     _ = exam.chief.send(moving(exam, "ann", "ann.wu"))
     wait(1m)
-    expect mail_counts(since, "ann") == (0, 1) and mail_counts(since, "ann.wu") == (1, 0)
+    expect results_and_withdrawals(since, "ann") == (0, 1)
+      and results_and_withdrawals(since, "ann.wu") == (1, 0)
     expect last_as_reply(since.outgoing_calls("MAIL ann@example.com")).body.lines() == [
       "A result for Biology that was released to this address has been withdrawn.",
       "",
@@ -352,7 +343,8 @@ test "an address with no account isn't mailed about a withdrawal, but sees it af
       wait(1m)
     }
 
-    expect ["ann", "bo", "spare"].map(name => mail_counts(since, name)) == [(1, 1), (1, 1), (1, 0)]
+    expect ["ann", "bo", "spare"].map(name => results_and_withdrawals(since, name))
+      == [(1, 1), (1, 1), (1, 0)]
     expect notices(joined("spare")) == ["Biology 2027-03-01"]
   })
 }
@@ -368,14 +360,15 @@ test "waiting mail about a withdrawal is dropped only if that same sheet comes b
     since = checkpoint()
     set_peer("smtp", :ok)
     wait(15m)
-    expect ["ann", "bo", "spare"].map(name => mail_counts(since, name)) == [(0, 2), (1, 0), (1, 0)]
+    expect ["ann", "bo", "spare"].map(name => results_and_withdrawals(since, name))
+      == [(0, 2), (1, 0), (1, 0)]
   })
 }
 
 test "mending a name, an address's capitals or an unreleased sheet is no move" {
   play(() => {
     Biology { exam, ann, eve, .. } = biology()
-    (Quiz { id, chief }, cy) = (exam, joined("cy"))
+    (TestExam { id, chief }, cy) = (exam, joined("cy"))
     (listed, since) = (chief.send(Server.candidates.list(id))[0], checkpoint())
     mended = Entry { ..listed.entry, name: "Ann Lee", email: "ANN@example.com" }
     _ = chief.send(Server.candidates.update(id, listed.id, Edit.of(listed.entry, mended)))

@@ -2,15 +2,12 @@
 import test_tabs { css }
 import server/scenarios { Checkpoint, checkpoint, start, wait }
 import ./account { joined }
-import ./biology {
-  Biology, accounts, amending, declining, released_biology, sat_biology, standings,
-}
+import ./biology { Biology, released_biology, sat_biology }
 import ./candidates
 import ./drafts
 import ./main { play }
-import ./moves { moving }
-import ./quiz { Quiz, entry_for }
 import ./requests
+import ./scenes { TestExam, accounts, amending, declining, entry_for, moving, standings }
 
 with scenarios, test_tabs
 
@@ -24,7 +21,7 @@ fn subjects(since: Checkpoint, name: Str) -> List<Text> {
   since.outgoing_calls("MAIL {name}@example.com").map(it => it.header("subject")).sorted()
 }
 
-fn publish_to(exam: Quiz, release: Int, audience: Str) {
+fn publish_to(exam: TestExam, release: Int, audience: Str) {
   tab = exam.chief.open_tab("/exams/{exam.id}/regrade")
   tab.click("Publish release {release}")
   expect tab.has_text(css("dialog"), "go to {audience} together")

@@ -4,31 +4,31 @@ import test_tabs
 import time
 import server/scenarios { TestClient, checkpoint }
 import ../share/letters
+import ../share/paper
 import ./account { joined }
-import ./biology { Biology, cancelling, mail_counts, released_biology, sat_biology, standings }
+import ./biology { Biology, mail_counts, released_biology, sat_biology }
 import ./candidates { Entry }
 import ./exams { Setup }
 import ./main { play }
 import ./people { invited }
-import ./quiz { Quiz, entry_for }
 import ./records { Details }
 import ./requests
 import ./results
-import ../share/paper
+import ./scenes { TestExam, cancelling, entry_for, standings }
 
 with scenarios
 
 const out_of_date =
   "The exam has changed since you previewed it, so nothing was published. Check the preview again."
 
-fn edit_details(exam: Quiz, examiner: TestClient, make_edit: fn(edit Details)) {
+fn edit_details(exam: TestExam, examiner: TestClient, make_edit: fn(edit Details)) {
   saved = examiner.send(Server.exams.overview(exam.id)).details
   var edited = copy saved
   make_edit(edit edited)
   _ = examiner.send(Server.exams.set_details(exam.id, Edit.of(saved, edited)))
 }
 
-fn edit_paper(exam: Quiz, examiner: TestClient, make_edit: fn(edit paper.Paper)) {
+fn edit_paper(exam: TestExam, examiner: TestClient, make_edit: fn(edit paper.Paper)) {
   saved = examiner.send(Server.exams.setup(exam.id)).paper
   var edited = copy saved
   make_edit(edit edited)
@@ -36,7 +36,7 @@ fn edit_paper(exam: Quiz, examiner: TestClient, make_edit: fn(edit paper.Paper))
 }
 
 // `place` is the sheet's in the list of candidates.
-fn edit_sheet(exam: Quiz, examiner: TestClient, place: Int, make_edit: fn(edit Entry)) {
+fn edit_sheet(exam: TestExam, examiner: TestClient, place: Int, make_edit: fn(edit Entry)) {
   saved = examiner.send(Server.candidates.list(exam.id))[place]
   var edited = copy saved.entry
   make_edit(edit edited)
@@ -117,7 +117,7 @@ type Slip =
   | address
   | answer(Place)
 
-fn Slip.make(self, exam: Quiz) {
+fn Slip.make(self, exam: TestExam) {
   chief = exam.chief
   last = chief.send(Server.candidates.list(exam.id)).size - 1
   match self {
@@ -144,7 +144,7 @@ fn Slip.make(self, exam: Quiz) {
 }
 
 // All that examiners can read of an exam and its sheets, but for a released exam's title and date.
-fn on_the_desk(exam: Quiz) -> (Details?, Setup, List<Entry>) {
+fn on_the_desk(exam: TestExam) -> (Details?, Setup, List<Entry>) {
   overview = exam.chief.send(Server.exams.overview(exam.id))
   (
     if overview.release_count == 0 { some(overview.details) } else { none },

@@ -8,20 +8,21 @@ import ./drafts
 import ./exams
 import ./main { play }
 import ./people { invited }
-import ./quiz { Quiz, accept_2c, drop_4, empty_quiz, entry_for, released_quiz, sat_quiz }
+import ./quiz { accept_2c, drop_4, empty_quiz, released_quiz, sat_quiz }
 import ./results
+import ./scenes { TestExam, entry_for }
 
 with scenarios
 
-// Ann's, Bo's, Cy's and Di's.
-fn standings(exam: Quiz) -> List<Text> {
+// Ann's, Bo's, Cy's and Di's, as the examiners see them.
+fn listed_grades(exam: TestExam) -> List<Text> {
   exam.chief.send(Server.candidates.list(exam.id)).map(listed => {
     held = if listed.outcome.is_held { " held" } else { "" }
     "{listed.percent} {listed.outcome.grade.name}{held}"
   })
 }
 
-fn next_release(exam: Quiz) -> Int {
+fn next_release(exam: TestExam) -> Int {
   exam.chief.send(Server.publishing.preview(exam.id, [])).regrade.release
 }
 
@@ -30,17 +31,17 @@ test "a released grade is held through later releases and a restart, and can sti
     exam = released_quiz()
     exam.chief.send(drop_4(exam.id))
     exam.publish()
-    expect standings(exam) == ["100.0 Merit", "100.0 Merit", "42.9 Pass held", "0.0 Fail"]
+    expect listed_grades(exam) == ["100.0 Merit", "100.0 Merit", "42.9 Pass held", "0.0 Fail"]
 
     kill()
     start([])
     exam.chief.send(Server.drafts.add(exam.id, 1, :drop, "It was misprinted."))
     exam.publish()
-    expect standings(exam)[2] == "33.3 Pass held"
+    expect listed_grades(exam)[2] == "33.3 Pass held"
 
     exam.chief.send(Server.drafts.add(exam.id, 5, :accept(:b), "B is right too."))
     exam.publish()
-    expect standings(exam) == ["100.0 Merit", "100.0 Merit", "83.3 Merit", "50.0 Pass"]
+    expect listed_grades(exam) == ["100.0 Merit", "100.0 Merit", "83.3 Merit", "50.0 Pass"]
   })
 }
 
@@ -49,7 +50,7 @@ test "a grade that was never released isn't held" {
     exam = sat_quiz()
     exam.chief.send(drop_4(exam.id))
     exam.publish()
-    expect standings(exam)[2] == "42.9 Fail"
+    expect listed_grades(exam)[2] == "42.9 Fail"
   })
 }
 
@@ -65,7 +66,7 @@ test "only a chief can publish" {
 test "each candidate is given the outcome that the preview showed" {
   play(() => {
     exam = released_quiz()
-    Quiz { id, chief } = exam
+    TestExam { id, chief } = exam
     chief.send(accept_2c(id))
     exam.publish()
     chief.send(Server.candidates.add(id, entry_for("Ed", "ACC--")))
@@ -101,7 +102,7 @@ test "nothing is published if two candidates have swapped answers since the prev
 test "nothing is published if an answer, a boundary or a draft has changed since the preview" {
   play(() => {
     exam = sat_quiz()
-    Quiz { id, chief } = exam
+    TestExam { id, chief } = exam
     chief.send(accept_2c(id))
     as_previewed = exam.publishing()
     (scale, draft) =
@@ -125,7 +126,7 @@ test "nothing is published if an answer, a boundary or a draft has changed since
 test "a draft that's left out stays a draft, unless its question is dropped" {
   play(() => {
     exam = released_quiz()
-    Quiz { id, chief } = exam
+    TestExam { id, chief } = exam
     accept_4c = Server.drafts.add(id, 4, :accept(:c), "C is closest.")
     for call in [accept_2c(id), drop_4(id), copy accept_4c] { chief.send(call) }
     expect exam.publish() fails e and e.message.starts_with("Question 4 can't both be dropped")
@@ -142,7 +143,7 @@ test "every ticked draft is previewed and released, up to the longest paper's la
     (chief, cy) = (signed_in("admin"), joined("cy"))
     id = chief.send(Server.exams.add(quiz.quiz_details(), 4, "A".repeat(500)))
     chief.send(Server.candidates.add(id, entry_for("Cy", "A".repeat(397) + "B".repeat(103))))
-    Quiz { id, chief }.publish()
+    TestExam { id, chief }.publish()
     chief.send(Server.drafts.add(id, 100, :drop, "It was misprinted."))
     for question in 498..=500 {
       chief.send(Server.drafts.add(id, question, :accept(:b), "B is right too."))
@@ -183,7 +184,7 @@ test "a release needs candidates, something new, and a question that counts" {
 
 test "a release fixes the key, the boundaries and the answers" {
   play(() => {
-    Quiz { id, chief } = released_quiz()
+    TestExam { id, chief } = released_quiz()
     (setup, di) = (chief.send(Server.exams.setup(id)), chief.send(Server.candidates.list(id))[3])
     for reply in [
       chief.post_call(Server.exams.set_paper(id, Edit.of(setup.paper, setup.paper))),
@@ -219,6 +220,6 @@ test "a release is saved whole and once, even if the server crashes or its disk 
     _ = simulate(() => same_caller.post_call(call))
     same_caller.send(call)
     expect next_release(exam) == 3
-    expect standings(exam) == ["100.0 Merit", "100.0 Merit", "42.9 Pass held", "0.0 Fail"]
+    expect listed_grades(exam) == ["100.0 Merit", "100.0 Merit", "42.9 Pass held", "0.0 Fail"]
   })
 }

@@ -2,7 +2,8 @@ import test_tabs { css }
 import server/scenarios
 import ../share/letters { read_answers }
 import ./main { play }
-import ./quiz { Quiz, empty_quiz, released_quiz, table_rows }
+import ./quiz { empty_quiz, released_quiz }
+import ./scenes { TestExam, table_rows }
 import ./spreadsheets
 
 fn doubt(given: Str, by_stronger: Str) -> Text? {
@@ -23,7 +24,7 @@ test "a question is in doubt if another choice draws half as many strong candida
 
 test "a question is flagged if the stronger half prefers another choice" with scenarios, test_tabs {
   play(() => {
-    Quiz { id, chief } = empty_quiz()
+    TestExam { id, chief } = empty_quiz()
     rows = List.filled_by(10, i => "P{i},p{i}@example.com,{if i < 5 { "ACCDA" } else { "ABCAB" }}")
     _ = chief.send(Server.spreadsheets.enter(id, rows.join("\n")))
     tab = chief.open_tab("/exams/{id}/questions")
@@ -37,7 +38,7 @@ test "a question is flagged if the stronger half prefers another choice" with sc
 test "an examiner sees what was chosen, tries corrections and drafts one"
     with scenarios, test_tabs {
   play(() => {
-    Quiz { id, chief } = released_quiz()
+    TestExam { id, chief } = released_quiz()
     tab = chief.open_tab("/exams/{id}/questions")
     expect tab.texts(css(".share .number"))[..8]
       == ["75.0%", "0.0%", "0.0%", "0.0%", "0.0%", "50.0%", "50.0%", "0.0%"]

@@ -4,13 +4,12 @@ import server/scenarios { TestClient }
 import ../share/paper { Answer }
 import ./account { joined }
 import ./amendments
-import ./biology { Biology, accounts, amending, cancelling, declining, released_biology }
+import ./biology { Biology, released_biology }
 import ./drafts
 import ./main { play }
-import ./moves { moving }
-import ./quiz { Quiz }
 import ./records { RequestState }
 import ./requests
+import ./scenes { TestExam, accounts, amending, cancelling, declining, drafted, moving }
 
 type Person = ann | bo | wu
 type SheetNumber = Int where 0 <= it <= 1
@@ -92,7 +91,7 @@ fn Model.seen_by(self, person: Person) -> List<Int> {
 }
 
 // Tries this both on the server and in the model.
-fn Model.cancel(edit self, exam: Quiz, asker: Person, client: TestClient, question: Question) {
+fn Model.cancel(edit self, exam: TestExam, asker: Person, client: TestClient, question: Question) {
   seen = @seen_by(asker)
   place = seen.find_last_where(i => @asked[i].question == question) else return
   is_allowed = @may_cancel(@asked[seen[place]])
@@ -133,8 +132,8 @@ fn Model.release(edit self, corrects_key: Bool) {
 }
 
 // Takes this decision both on the server and in the model.
-fn Model.decide(edit self, exam: Quiz, decision: Decision) {
-  Quiz { id, chief } = exam
+fn Model.decide(edit self, exam: TestExam, decision: Decision) {
+  TestExam { id, chief } = exam
   match decision {
     :publish => {
       expect (chief.post_call(exam.publishing()).status() == 400) == @drafted.is_empty()
@@ -166,7 +165,7 @@ fn Model.decide(edit self, exam: Quiz, decision: Decision) {
   }
 }
 
-fn Model.expect_shown(self, exam: Quiz, person: Person, client: TestClient) {
+fn Model.expect_shown(self, exam: TestExam, person: Person, client: TestClient) {
   shown = client.send(Server.requests.mine(exam.id))
   expect shown.map(it => (it.request.question, it.request.state, it.may_cancel))
     == @seen_by(person)

@@ -4,21 +4,19 @@ import test_tabs { css }
 import server/scenarios { TestClient, checkpoint, kill, last_as_reply, set_peer, start, wait }
 import ./account { joined }
 import ./amendments
-import ./biology {
-  Biology, accounts, all_sent_to, amending, declining, drafted, mail_counts, released_biology,
-  standing, states,
-}
+import ./biology { Biology, mail_counts, released_biology }
 import ./candidates { Entry }
 import ./drafts
 import ./exams
 import ./main { play }
-import ./moves { moving }
 import ./people { id_of, invited }
 import ./publishing
 import ./questions
-import ./quiz { Quiz, table_rows }
 import ./requests
 import ./results
+import ./scenes {
+  accounts, all_sent_to, amending, declining, drafted, moving, standing, states, table_rows,
+}
 
 with scenarios
 
@@ -210,9 +208,7 @@ test "a request stays under the name of whoever made it" {
   play(() => {
     Biology { exam, ann, eve, .. } = released_biology()
     ann.send(Server.requests.add(exam.id, 9, :a))
-    listed = eve.send(Server.candidates.list(exam.id))[0]
-    to_wu = Edit.of(listed.entry, Entry { ..listed.entry, name: "Wu", email: "wu@example.com" })
-    _ = exam.chief.send(Server.candidates.update(exam.id, listed.id, to_wu, reason: "A slip."))
+    _ = exam.chief.send(moving(exam, "ann", "wu", new_name: "Wu"))
     joined("wu").send(Server.requests.add(exam.id, 9, :b))
     expect eve.send(Server.rechecks.list(exam.id)).map(it => "{it.name} {it.recheck.address}")
       == ["Wu wu@example.com", "Ann ann@example.com"]

@@ -4,13 +4,12 @@ import server/scenarios { wait }
 import ./candidates
 import ./main { play }
 import ./people { invited }
-import ./quiz {
-  Quiz, accept_2c, drop_4, empty_quiz, entry_for, released_quiz, sat_quiz, table_rows,
-}
+import ./quiz { accept_2c, drop_4, empty_quiz, released_quiz, sat_quiz }
+import ./scenes { TestExam, entry_for, table_rows }
 
 with scenarios, test_tabs
 
-fn open_with_drafts(exam: Quiz) -> BrowserTab {
+fn open_with_drafts(exam: TestExam) -> BrowserTab {
   for call in [drop_4(exam.id), accept_2c(exam.id)] { exam.chief.send(call) }
   exam.chief.open_tab("/exams/{exam.id}/regrade")
 }

@@ -2,12 +2,11 @@ import tasks
 import test_tabs { css }
 import server/scenarios { becomes_true }
 import ./account { joined }
-import ./biology { Biology, amending, declining, released_biology, states }
+import ./biology { Biology, released_biology }
 import ./candidates
 import ./drafts
 import ./main { play }
-import ./moves { moving }
-import ./quiz { entry_for, table_rows }
+import ./scenes { amending, declining, entry_for, moving, states, table_rows }
 
 with scenarios
 

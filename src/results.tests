@@ -1,12 +1,13 @@
 import calls { Edit }
-import test_tabs { BrowserTab, css }
+import test_tabs { css }
 import server/scenarios { anonymous, as_user, becomes_true, checkpoint }
 import ./account { joined, mailed_code, signed_in }
 import ./candidates
+import ./exams
 import ./main { play }
 import ./people { invited }
-import ./quiz { Quiz, accept_2c, drop_4, entry_for, released_quiz, sat_quiz }
-import ./exams
+import ./quiz { accept_2c, drop_4, released_quiz, sat_quiz }
+import ./scenes { TestExam, account_rows, entry_for, moving }
 
 with scenarios
 
@@ -26,12 +27,10 @@ test "a candidate gets only their own result, and only once it's released" {
 
 test "only a chief can mend a mistyped address after a release, and the result moves with it" {
   play(() => {
-    Quiz { id, chief } = released_quiz()
-    listed = chief.send(Server.candidates.list(id))[0]
-    change = Edit.of(listed.entry, entry_for("Anne", "ABCDA"))
-    mending = Server.candidates.update(id, listed.id, change, reason: "It was mistyped.")
+    exam = released_quiz()
+    mending = moving(exam, "ann", "anne", new_name: "Anne")
     expect invited("eve", :examiner).0.send(mending) fails e and e.kind is :forbidden
-    _ = chief.send(mending)
+    _ = exam.chief.send(mending)
     expect joined("ann").send(Server.results.mine()).is_empty()
     expect joined("anne").send(Server.results.mine())[0].outcome.score.marks == 10
   })
@@ -39,11 +38,10 @@ test "only a chief can mend a mistyped address after a release, and the result m
 
 test "a result can't be moved to an examiner's address, or to another candidate's" {
   play(() => {
-    Quiz { id, chief } = released_quiz()
-    ann = chief.send(Server.candidates.list(id))[0]
-    for (name, reason) in [("ADMIN", "is an examiner"), ("BO", "has already been entered")] {
-      moving = Server.candidates.update(id, ann.id, Edit.of(ann.entry, entry_for(name, "ABCDA")))
-      expect chief.send(moving) fails e and e.message.contains(reason)
+    exam = released_quiz()
+    for (name, refusal) in [("ADMIN", "is an examiner"), ("BO", "has already been entered")] {
+      expect exam.chief.send(moving(exam, "ann", name, reason: "", new_name: name)) fails e
+        and e.message.contains(refusal)
     }
   })
 }
@@ -95,10 +93,6 @@ test "a candidate's list has each of their released exams, with the last that wa
 }
 
 // ## Through the page
-
-pub fn account_rows(tab: BrowserTab) -> List<Text> {
-  tab.texts(css(".whole-key tbody tr > *")).chunks(5).map(cells => cells[2..].join(" | "))
-}
 
 test "a candidate sees the new key and an account of each change, as it's published"
     with test_tabs {
@@ -163,7 +157,7 @@ test "a long paper's account has every question" with test_tabs {
     chief = signed_in("admin")
     id = chief.send(Server.exams.add(quiz.quiz_details(), 4, "ABC".repeat(41)))
     chief.send(Server.candidates.add(id, entry_for("Ann", "A".repeat(123))))
-    Quiz { id, chief }.publish()
+    TestExam { id, chief }.publish()
     tab = joined("ann").open_tab("/results/{id}")
     expect account_rows(tab).size == 123 and tab.is_visible("33.3% 41 of 123 marks")
   })

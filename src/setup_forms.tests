@@ -2,21 +2,22 @@
 import test_tabs { BrowserTab, css, wait }
 import server/scenarios
 import ./account { joined, signed_in }
-import ./biology { sat_biology, standings }
+import ./biology { sat_biology }
 import ./exams
 import ./main { play }
-import ./quiz { Quiz, quiz_details }
+import ./quiz { quiz_details }
+import ./scenes { TestExam, standings }
 
 with scenarios, test_tabs
 
 // Asking about layout moves a test to Chromium. The simulated browser ignores the arrow keys.
-fn open_setup(exam: Quiz) -> BrowserTab {
+fn open_setup(exam: TestExam) -> BrowserTab {
   tab = exam.chief.open_tab("/exams/{exam.id}/key")
   _ = tab.bounding_box("Save key")
   tab
 }
 
-fn saved_key(exam: Quiz) -> Text {
+fn saved_key(exam: TestExam) -> Text {
   questions = exam.chief.send(Server.exams.setup(exam.id)).paper.questions
   questions.map(it => it.answer.letter()).join("")
 }
@@ -89,7 +90,7 @@ test "a double click removes one question, and so does each press of Enter" {
   play(() => {
     chief = signed_in("admin")
     id = chief.send(Server.exams.add(quiz_details(), 4, "A".repeat(30)))
-    tab = open_setup(Quiz { id, chief })
+    tab = open_setup(TestExam { id, chief })
     tab.scroll_by("Save key", 0.0, 9000.0)
     wait(1s)
     tab.double_click("Remove the last")
@@ -101,7 +102,7 @@ test "a double click removes one question, and so does each press of Enter" {
 
 // ## Grades
 
-fn saved_grades(exam: Quiz) -> List<Text> {
+fn saved_grades(exam: TestExam) -> List<Text> {
   exam.chief.send(Server.exams.setup(exam.id)).scale.map(it => "{it.name} {it.from}")
 }
 

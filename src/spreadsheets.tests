@@ -4,13 +4,14 @@ import ../share/letters
 import ./biology { sat_biology }
 import ./main { play }
 import ./people { invited }
-import ./quiz { Quiz, empty_quiz, table_rows }
+import ./quiz { empty_quiz }
+import ./scenes { TestExam, table_rows }
 
 with scenarios
 
 test "rows are read with or without a heading, and with answers in one cell or several" {
   play(() => {
-    Quiz { id, chief } = empty_quiz()
+    TestExam { id, chief } = empty_quiz()
     rows = each(
       "Name,E-mail,Answers\r\n\"Lee, Ann\",ann@example.com,AB-DA\r\n\r\n",
       "Lee, Ann\tann@example.com\tA\tb\t\tD\tA",
@@ -24,7 +25,7 @@ test "rows are read with or without a heading, and with answers in one cell or s
 
 test "if any row is wrong, none is entered, and each problem has its row" with test_tabs {
   play(() => {
-    Quiz { id, chief } = empty_quiz()
+    TestExam { id, chief } = empty_quiz()
     tab = chief.open_tab("/exams/{id}/candidates")
     tab.click("Import a spreadsheet")
     ann = "Ann,ann@example.com,ABCDA"
@@ -55,7 +56,7 @@ test "only the first five problems are listed, and an import with no candidates 
 
 test "a file is opened and imported, and the next import starts empty" with test_tabs {
   play(() => {
-    Quiz { id, chief } = empty_quiz()
+    TestExam { id, chief } = empty_quiz()
     tab = chief.open_tab("/exams/{id}/candidates")
     tab.click("Import a spreadsheet")
     tab.add_file("a.csv", "text/csv", "Ann,ann@example.com,ABCDA")
@@ -70,7 +71,7 @@ test "a file is opened and imported, and the next import starts empty" with test
 
 test "a cell that has only a comma is refused" {
   play(() => {
-    Quiz { id, chief } = empty_quiz()
+    TestExam { id, chief } = empty_quiz()
     row = "Ann\tann@example.com\tA\t,\tC\tD\tA\t"
     expect chief.send(Server.spreadsheets.enter(id, row)) fails e
       and e.message.ends_with("Row 1: Question 2 has “,”, which isn't one of the choices.")
@@ -89,7 +90,7 @@ test "whatever one cell has, the other answers keep their questions or the row i
 
 test "a pasted row is read when its answers have commas between them" {
   play(() => {
-    Quiz { id, chief } = empty_quiz()
+    TestExam { id, chief } = empty_quiz()
     expect chief.send(Server.spreadsheets.enter(id, "Ann\tann@example.com\tA,B,C,D,A")) == 1
   })
 }
@@ -184,7 +185,7 @@ test "a heading's number is read whole, however long it is and whatever its scri
 
 test "a refused heading is shown in the dialog, which keeps the rows" with test_tabs {
   play(() => {
-    Quiz { id, chief } = empty_quiz()
+    TestExam { id, chief } = empty_quiz()
     tab = chief.open_tab("/exams/{id}/candidates")
     tab.click("Import a spreadsheet")
     rows = "Name, Email, Q2, Q1, Q3, Q4, Q5\nAnn,ann@example.com,B,A,C,D,A"
@@ -228,7 +229,7 @@ test "an answer is only entered for the question that its heading numbers" (
   is_one_title = headings[1..].all(it => it is :blank)
 
   play(() => {
-    Quiz { id, chief } = empty_quiz()
+    TestExam { id, chief } = empty_quiz()
     entering = Server.spreadsheets.enter(id, rows)
     if misplaced.first() is some(question) and not is_one_title {
       expect chief.send(entering) fails e

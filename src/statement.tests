@@ -8,8 +8,9 @@ import ./account { joined }
 import ./candidates
 import ./drafts
 import ./main { play }
-import ./quiz { empty_quiz, entry_for }
+import ./quiz { empty_quiz }
 import ./results
+import ./scenes { entry_for }
 
 // 0 to 3 are A to D. 4 is a blank as an answer, and a drop as a correction.
 type Pick = Int where 0 <= it <= 4

@@ -4,18 +4,19 @@ import server/scenarios
 import ../share/answer_key { Correction }
 import ./account { sign_in_by_form }
 import ./amendments
-import ./biology { Biology, amending, released_biology }
+import ./biology { Biology, released_biology }
 import ./drafts
 import ./exams { Setup }
 import ./main { play }
-import ./quiz { Quiz, drop_4, empty_quiz, sat_quiz }
+import ./quiz { drop_4, empty_quiz, sat_quiz }
 import ./records { Details }
+import ./scenes { TestExam, amending }
 
 with scenarios, test_tabs
 
 test "an edit to the key is still there after a look at the candidates" {
   play(() => {
-    Quiz { id, chief } = sat_quiz()
+    TestExam { id, chief } = sat_quiz()
     tab = chief.open_tab("/exams/{id}/key")
     tab.click("2C")
     tab.click("Candidates")
@@ -56,7 +57,7 @@ type Detour = stay | other_tab | link | reload
 
 // Returns all that's saved about a new exam, if this comes between filling the form and saving it.
 fn saved_after(form: Form, detour: Detour) -> (Setup, Details, Correction) {
-  Quiz { id, chief } = empty_quiz()
+  TestExam { id, chief } = empty_quiz()
   chief.send(drop_4(id))
   tab = chief.open_tab("/exams/{id}/{form.section}")
   form.open(tab)
@@ -93,7 +94,7 @@ test "leaving a form and coming back makes no difference to what it saves" {
 
 test "an unsaved edit is erased by Cancel, and by signing out" {
   play(() => {
-    Quiz { id, chief } = empty_quiz()
+    TestExam { id, chief } = empty_quiz()
     chief.send(drop_4(id))
     tab = chief.open_tab("/exams/{id}/regrade")
     Form.reason.open(tab)
