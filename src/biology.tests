@@ -1,4 +1,4 @@
-// The exam that the scenes about its setup, amendments and rechecks start from.
+// The exam that the scenes about its setup, moves, amendments and rechecks start from.
 import server/scenarios { Checkpoint, TestClient, wait }
 import ./account { joined, signed_in }
 import ./candidates
@@ -10,7 +10,7 @@ import ./scenes { TestExam, entry_for }
 
 pub data Biology { exam: TestExam, ann: TestClient, bo: TestClient, eve: TestClient }
 
-// Ann has 7 of 10 and a B, and Bo has 8 and an A.
+// The key is ABCDABCDAB. Ann has 7 of 10 and a B, and Bo has 8 and an A.
 pub fn sat_biology() -> TestExam {
   chief = signed_in("admin")
   details = Details { ..quiz_details(), title: "Biology" }

@@ -5,7 +5,8 @@ import test_tabs { css }
 import server/scenarios {
   Checkpoint, TestClient, becomes_true, checkpoint, kill, last_as_reply, set_peer, start, wait,
 }
-import ./account { joined, signed_in }
+import ./account { joined }
+import ./biology { Biology, released_biology }
 import ./candidates { Entry }
 import ./drafts
 import ./exams
@@ -13,26 +14,11 @@ import ./history
 import ./main { play }
 import ./people { id_of, invited }
 import ./publishing
-import ./quiz { quiz_details }
-import ./records { Details }
+import ./quiz
 import ./results
 import ./scenes { TestExam, entry_for, moving, table_rows }
 
 with scenarios, test_tabs
-
-data Biology { exam: TestExam, ann: TestClient, bo: TestClient, eve: TestClient }
-
-// Ann has been given an A and Bo a C, and their mail has gone. Eve is an examiner.
-fn biology() -> Biology {
-  chief = signed_in("admin")
-  id = chief.send(Server.exams.add(Details { ..quiz_details(), title: "Biology" }, 4, "ABCDA"))
-  chief.send(Server.candidates.add(id, entry_for("Ann", "ABCDA")))
-  chief.send(Server.candidates.add(id, entry_for("Bo", "ABCAB")))
-  exam = TestExam { id, chief }
-  exam.publish()
-  wait(1m)
-  Biology { exam, ann: joined("ann"), bo: joined("bo"), eve: invited("eve", :examiner).0 }
-}
 
 const ann_wus = "This is Ann Wu's sheet."
 
@@ -55,13 +41,13 @@ fn listed_moves(exam: TestExam, examiner: TestClient) -> List<Text> {
 
 test "a result that's moved away and replaced leaves a trace" {
   play(() => {
-    Biology { exam, ann, eve, .. } = biology()
+    Biology { exam, ann, eve, .. } = released_biology()
     _ = exam.chief.send(moving(exam, "ann", "ann.wu"))
     expect grades(ann).is_empty() and notices(ann) == ["Biology 2027-03-01"]
-    expect listed_moves(exam, eve) == ["A from ann to ann.wu"]
+    expect listed_moves(exam, eve) == ["B from ann to ann.wu"]
     record = eve.send(Server.history.moves(exam.id))
 
-    exam.chief.send(Server.candidates.add(exam.id, entry_for("Ann", "DDDAD")))
+    exam.chief.send(Server.candidates.add(exam.id, entry_for("Ann", "DDDADDDADD")))
     exam.publish()
     outcome = ann.send(Server.results.mine())[0].outcome
     expect grades(ann) == ["F"] and outcome.score.percent() == 0.0 and not outcome.is_held
@@ -76,13 +62,13 @@ test "a result that's moved away and replaced leaves a trace" {
 
 test "a move needs a reason that isn't blank, of up to 500 characters" {
   play(() => {
-    Biology { exam, ann, .. } = biology()
+    Biology { exam, ann, .. } = released_biology()
     for reason in ["", "   ", "\u{a0}\n", "é".repeat(501)] {
       expect exam.chief.send(moving(exam, "ann", "ann.wu", reason: reason)) fails e
         and e.message == "Say why the result is moving, in up to 500 characters."
     }
 
-    expect grades(ann) == ["A"]
+    expect grades(ann) == ["B"]
     _ = exam.chief.send(moving(exam, "ann", "ann.wu", reason: "é".repeat(500)))
     expect grades(ann).is_empty()
   })
@@ -90,8 +76,8 @@ test "a move needs a reason that isn't blank, of up to 500 characters" {
 
 test "the chief is asked for a reason only when a released sheet's address changes" {
   play(() => {
-    Biology { exam, ann, .. } = biology()
-    exam.chief.send(Server.candidates.add(exam.id, entry_for("Cy", "ABCDA")))
+    Biology { exam, ann, .. } = released_biology()
+    exam.chief.send(Server.candidates.add(exam.id, entry_for("Cy", "ABCDABCDAB")))
     tab = exam.chief.open_tab("/exams/{exam.id}/candidates")
     for (name, address) in [("Cy", "cyril@example.com"), ("Ann", "ANN@example.com")] {
       tab.click("Edit {name}")
@@ -105,7 +91,7 @@ test "the chief is asked for a reason only when a released sheet's address chang
     tab.type("Email", "ann.wu@example.com")
     tab.type("Reason for the move", "   ")
     tab.click("Save")
-    expect tab.screen().contains("Say why the result is moving") and grades(ann) == ["A"]
+    expect tab.screen().contains("Say why the result is moving") and grades(ann) == ["B"]
     tab.type("Reason for the move", ann_wus)
     tab.click("Save")
     expect tab.is_visible("ann.wu@example.com") and grades(ann).is_empty()
@@ -114,7 +100,7 @@ test "the chief is asked for a reason only when a released sheet's address chang
 
 test "examiners see an exam's moves under Releases, newest first and as they were made" {
   play(() => {
-    Biology { exam, eve, .. } = biology()
+    Biology { exam, eve, .. } = released_biology()
     TestExam { id, chief } = exam
     tab = eve.open_tab("/exams/{id}/releases")
     expect not tab.is_visible("Results moved to another address")
@@ -123,35 +109,36 @@ test "examiners see an exam's moves under Releases, newest first and as they wer
     wait(2h)
     _ = chief.send(moving(exam, "bo", "bob", new_name: "Bob"))
 
-    // None of this shows in the list, though it takes Bob's grade up to an A.
+    // None of this shows in the list, though it takes Ann's grade up to an A.
     _ = chief.send(moving(quiz.released_quiz(), "cy", "cyril"))
     _ = chief.send(Server.account.rename(Edit.of("Chief Examiner", "Dr Okafor")))
-    chief.send(Server.drafts.add(id, 4, :accept(:a), "A is right too."))
+    chief.send(Server.drafts.add(id, 9, :accept(:c), "C is right too."))
     exam.publish()
+    expect grades(joined("ann.wu")) == ["A"]
 
     tab.reload()
     expect table_rows(tab) == [
-      "Mar 1, 2027, 11:01 AM by Chief Examiner | Bo bo@example.com | Bob bob@example.com | C | It was mistyped.",
-      "Mar 1, 2027, 9:01 AM by Chief Examiner | Ann ann@example.com | Ann ann.wu@example.com | A | {ann_wus}",
+      "Mar 1, 2027, 11:01 AM by Chief Examiner | Bo bo@example.com | Bob bob@example.com | A | It was mistyped.",
+      "Mar 1, 2027, 9:01 AM by Chief Examiner | Ann ann@example.com | Ann ann.wu@example.com | B | {ann_wus}",
     ]
   })
 }
 
 test "of two chiefs who move one sheet at once, one succeeds and is on record" {
   play(() => {
-    Biology { exam, eve, .. } = biology()
+    Biology { exam, eve, .. } = released_biology()
     (chiefs, targets) = ([copy exam.chief, invited("fay", :chief).0], ["ann.wu", "anne"])
     attempts = targets.map(to => moving(exam, "ann", to))
     replies = simulate(only: [], () => tasks.map_index(2, i => chiefs[i].post_call(attempts[i])))
     expect replies.count(reply => reply.status() == 200) == 1
     winner = replies.find_where(reply => reply.status() == 200) else panic("one succeeded")
-    expect listed_moves(exam, eve) == ["A from ann to {targets[winner]}"]
+    expect listed_moves(exam, eve) == ["B from ann to {targets[winner]}"]
   })
 }
 
 test "the old address sees a notice in place of the result" {
   play(() => {
-    Biology { exam, ann, bo, .. } = biology()
+    Biology { exam, ann, bo, .. } = released_biology()
     tab = ann.open_tab("/")
     _ = exam.chief.send(moving(exam, "ann", "ann.wu"))
     expect becomes_true(20s, () => tab.count(css(".result-card")) == 0)
@@ -165,7 +152,7 @@ test "the old address sees a notice in place of the result" {
 
 test "two sheets are swapped in three moves, which last through a restart" {
   play(() => {
-    Biology { exam, ann, bo, eve } = biology()
+    Biology { exam, ann, bo, eve } = released_biology()
     restart_after = each(0..4)
     for i, (from, to) in [("ann", "spare"), ("bo", "ann"), ("spare", "bo")] {
       _ = exam.chief.send(moving(exam, from, to))
@@ -175,16 +162,16 @@ test "two sheets are swapped in three moves, which last through a restart" {
       }
     }
 
-    expect grades(ann) == ["C"] and notices(ann) == ["Biology 2027-03-01"]
-    expect grades(bo) == ["A"] and notices(bo) == ["Biology 2027-03-01"]
+    expect grades(ann) == ["A"] and notices(ann) == ["Biology 2027-03-01"]
+    expect grades(bo) == ["B"] and notices(bo) == ["Biology 2027-03-01"]
     expect listed_moves(exam, eve)
-      == ["A from spare to bo", "C from bo to ann", "A from ann to spare"]
+      == ["B from spare to bo", "A from bo to ann", "B from ann to spare"]
   })
 }
 
 test "an address has a notice for each sheet that's away, dated when it last left" {
   play(() => {
-    Biology { exam, ann, .. } = biology()
+    Biology { exam, ann, .. } = released_biology()
 
     // There's a move each day from March 1. Beside it are the days on Ann's notices afterward.
     steps: List<(Text, Text, List<Int>)> = [
@@ -212,7 +199,7 @@ fn make_examiner(chief: TestClient, name: Str) {
 
 test "an examiner whose sheet is moved stays shut out of the desk, and can have it back" {
   play(() => {
-    Biology { exam, bo, eve, .. } = biology()
+    Biology { exam, bo, eve, .. } = released_biology()
     TestExam { id, chief } = exam
     make_examiner(chief, "bo")
     _ = chief.send(moving(exam, "bo", "bo2"))
@@ -231,16 +218,16 @@ test "an examiner whose sheet is moved stays shut out of the desk, and can have 
 
     expect chief.send(moving(exam, "ann", "bo")) fails e and e.message.contains("is an examiner")
     _ = chief.send(moving(exam, "bo2", "bo"))
-    expect grades(bo) == ["C"] and notices(bo).is_empty()
-    expect listed_moves(exam, eve) == ["C from bo2 to bo", "C from bo to bo2"]
+    expect grades(bo) == ["A"] and notices(bo).is_empty()
+    expect listed_moves(exam, eve) == ["A from bo2 to bo", "A from bo to bo2"]
   })
 }
 
 test "a sheet can't go back to an address that has another" {
   play(() => {
-    exam = biology().exam
+    exam = released_biology().exam
     _ = exam.chief.send(moving(exam, "bo", "bo2"))
-    exam.chief.send(Server.candidates.add(exam.id, entry_for("Bo", "AAAAA")))
+    exam.chief.send(Server.candidates.add(exam.id, entry_for("Bo", "AAAAAAAAAA")))
     if each(false, true) { make_examiner(exam.chief, "bo") }
     expect exam.chief.send(moving(exam, "bo2", "bo")) fails e
       and e.message == "bo@example.com has already been entered."
@@ -258,7 +245,7 @@ test "whatever is moved where, each address has the desk, the result and the not
 ) {
   set_time_limit(5m)
   play(() => {
-    Biology { exam, ann, bo, .. } = biology()
+    Biology { exam, ann, bo, .. } = released_biology()
     clients = [ann, bo, joined("cy"), joined("di")]
     var sheets = [Person.ann, Person.bo].map(at => PlainSheet { at, is_released: true })
     var examiners = List<Person>()
@@ -291,7 +278,7 @@ fn follow(step: Step, exam: TestExam, edit sheets: List<PlainSheet>, edit examin
     }
     :enter(at) => {
       is_allowed = sheets.all(it => it.at != at) and not examiners.has(at)
-      reply = exam.chief.post_call(Server.candidates.add(exam.id, entry_for(at.name, "AAAAA")))
+      reply = exam.chief.post_call(Server.candidates.add(exam.id, entry_for(at.name, "AAAAAAAAAA")))
       expect reply.status() == if is_allowed { 200 } else { 400 }
       if is_allowed { sheets.push(PlainSheet { at, is_released: false }) }
     }
@@ -317,7 +304,7 @@ fn results_and_withdrawals(since: Checkpoint, name: Str) -> (Int, Int) {
 
 test "each address gets one mail, and the old one's has only the title and a link to the notice" {
   play(() => {
-    Biology { exam, ann, .. } = biology()
+    Biology { exam, ann, .. } = released_biology()
     since = checkpoint()
     _ = exam.chief.send(moving(exam, "ann", "ann.wu"))
     wait(1m)
@@ -336,7 +323,7 @@ test "each address gets one mail, and the old one's has only the title and a lin
 
 test "an address with no account isn't mailed about a withdrawal, but sees it after joining" {
   play(() => {
-    exam = biology().exam
+    exam = released_biology().exam
     since = checkpoint()
     for (from, to) in [("ann", "spare"), ("bo", "ann"), ("spare", "bo")] {
       _ = exam.chief.send(moving(exam, from, to))
@@ -351,7 +338,7 @@ test "an address with no account isn't mailed about a withdrawal, but sees it af
 
 test "waiting mail about a withdrawal is dropped only if that same sheet comes back" {
   play(() => {
-    exam = biology().exam
+    exam = released_biology().exam
     set_peer("smtp", :down)
     for (from, to) in [("ann", "spare"), ("bo", "ann"), ("ann", "bo")] {
       _ = exam.chief.send(moving(exam, from, to))
@@ -367,12 +354,12 @@ test "waiting mail about a withdrawal is dropped only if that same sheet comes b
 
 test "mending a name, an address's capitals or an unreleased sheet is no move" {
   play(() => {
-    Biology { exam, ann, eve, .. } = biology()
+    Biology { exam, ann, eve, .. } = released_biology()
     (TestExam { id, chief }, cy) = (exam, joined("cy"))
     (listed, since) = (chief.send(Server.candidates.list(id))[0], checkpoint())
     mended = Entry { ..listed.entry, name: "Ann Lee", email: "ANN@example.com" }
     _ = chief.send(Server.candidates.update(id, listed.id, Edit.of(listed.entry, mended)))
-    eve.send(Server.candidates.add(id, entry_for("Cy", "ABCDA")))
+    eve.send(Server.candidates.add(id, entry_for("Cy", "ABCDABCDAB")))
     _ = eve.send(moving(exam, "cy", "cyril", reason: ""))
     wait(1m)
 
