@@ -165,24 +165,6 @@ test "an amendment that's left out stays a draft, unless its question is dropped
   })
 }
 
-test "nothing is published if a ticked amendment has been reworded, withdrawn or replaced" {
-  play(() => {
-    Biology { exam, ann, eve, .. } = released_biology()
-    eve.send(amending(exam, "Ann", 10, :a))
-    (as_previewed, draft) = (exam.publishing(), eve.send(Server.amendments.list(exam.id))[0].draft)
-    if each(true, false) {
-      change = Edit<Reason>.of("A faint mark.", "A smudge.")
-      _ = eve.send(Server.amendments.reword(exam.id, draft.change.sheet_id, 10, change))
-    } else {
-      eve.send(Server.amendments.withdraw(exam.id, Seen.of(draft)))
-      if each(true, false) { eve.send(amending(exam, "Ann", 10, :d)) }
-    }
-
-    expect exam.chief.send(as_previewed) fails e and e.message.contains("nothing was published")
-    expect accounts(exam, ann).size == 1
-  })
-}
-
 // ## Through the page
 
 test "a candidate sees each old and new answer, its marks and the reason" with test_tabs {

@@ -82,17 +82,11 @@ test "only its own address cancels a request, even if that's now an examiner's" 
   })
 }
 
-test "cancelling leaves a preview up to date, and a later drop leaves the request cancelled" {
+test "a later drop leaves a request cancelled" {
   play(() => {
-    Biology { exam, ann, bo, eve } = released_biology()
+    Biology { exam, ann, eve, .. } = released_biology()
     ann.send(Server.requests.add(exam.id, 10, :b))
-    eve.send(Server.drafts.add(exam.id, 9, :drop, "It was misprinted."))
-    previewed = exam.publishing()
     ann.send(cancelling(exam, ann, 0))
-    exam.chief.send(previewed)
-    expect standing(accounts(exam, ann)[0].outcome) == "7 of 9 77.8% B"
-    expect standing(accounts(exam, bo)[0].outcome) == "8 of 9 88.9% A"
-
     eve.send(Server.drafts.add(exam.id, 10, :drop, "It was misprinted."))
     exam.publish()
     expect states(exam, ann) == [:cancelled]

@@ -1,20 +1,27 @@
 // What puts a chief's preview out of date, and what doesn't.
-import calls { Edit }
+import calls { Edit, Seen }
 import test_tabs
 import time
-import server/scenarios { TestClient, checkpoint }
+import server/scenarios { TestClient, checkpoint, wait }
+import ../share/answer_key { Reason }
 import ../share/letters
 import ../share/paper
 import ./account { joined }
+import ./amendments
 import ./biology { Biology, mail_counts, released_biology, sat_biology }
 import ./candidates { Entry }
+import ./drafts
 import ./exams { Setup }
 import ./main { play }
-import ./people { invited }
+import ./people { id_of, invited }
+import ./publishing
+import ./quiz { accept_2c, drop_4, sat_quiz }
 import ./records { Details }
 import ./requests
 import ./results
-import ./scenes { TestExam, cancelling, entry_for, standings }
+import ./scenes {
+  TestExam, accounts, amending, cancelling, drafted, entry_for, standing, standings, states,
+}
 
 with scenarios
 
@@ -44,6 +51,24 @@ fn edit_sheet(exam: TestExam, examiner: TestClient, place: Int, make_edit: fn(ed
 }
 
 fn next_day(day: time.Date) -> time.Date { day.plus_days(1) else panic("that's a date") }
+
+test "the chief is stopped if the exam changes during their last look" with test_tabs {
+  play(() => {
+    exam = sat_quiz()
+    for call in [drop_4(exam.id), accept_2c(exam.id)] { exam.chief.send(call) }
+    tab = exam.chief.open_tab("/exams/{exam.id}/regrade")
+    tab.click("Publish release 1")
+    invited("eve", :examiner).0.send(Server.candidates.add(exam.id, entry_for("Ed", "AAAAA")))
+    wait(20s)
+    tab.click("Publish")
+    expect tab.screen().contains(out_of_date)
+
+    tab.click("Cancel")
+    tab.click("Publish release 1")
+    tab.click("Publish")
+    expect tab.is_visible("No drafts")
+  })
+}
 
 test "the first release is refused after an edit that changes no total" with test_tabs {
   play(() => {
@@ -100,6 +125,100 @@ test "a late sheet's answers put a preview out of date, but a request or a new t
     expect standings([joined("cy")]) == ["7 of 10 70.0% B"]
   })
 }
+
+// The mean and the count of each grade stay as they were.
+test "nothing is published if two candidates have swapped answers since the preview" {
+  play(() => {
+    exam = sat_quiz()
+    as_previewed = exam.publishing()
+    listed = exam.chief.send(Server.candidates.list(exam.id))
+    for (one, other) in [(listed[0], listed[3]), (listed[3], listed[0])] {
+      swapped = Edit.of(one.entry, entry_for(one.entry.name, other.entry.answers))
+      _ = exam.chief.send(Server.candidates.update(exam.id, one.id, swapped))
+    }
+
+    expect exam.chief.send(as_previewed) fails e and e.message == out_of_date
+  })
+}
+
+test "nothing is published if an answer, a boundary or a draft has changed since the preview" {
+  play(() => {
+    exam = sat_quiz()
+    TestExam { id, chief } = exam
+    chief.send(accept_2c(id))
+    as_previewed = exam.publishing()
+    (scale, draft) =
+      (chief.send(Server.exams.setup(id)).scale, chief.send(Server.drafts.list(id))[0].draft)
+    di = chief.send(Server.candidates.list(id))[3]
+    match each(0..6) {
+      0 => chief.send(Server.candidates.add(id, entry_for("Ed", "AAAAA")))
+      1 => _ = chief.send(Server.exams.set_scale(id, Edit.of(scale, scale[1..])))
+      2 => _ = chief.send(Server.drafts.reword(id, "2c", Edit.of(draft.correction.reason, "Oops.")))
+      3 => _ =
+        chief.send(Server.candidates.update(id, di.id, Edit.of(di.entry, entry_for("Di", "ACADB"))))
+      4 => chief.send(Server.candidates.remove(id, Seen.of([(di.id, di.entry)])))
+      else => chief.send(Server.drafts.withdraw(id, Seen.of(draft)))
+    }
+
+    expect chief.send(as_previewed) fails e and e.message == out_of_date
+    expect chief.send(Server.publishing.preview(id, [])).regrade.release == 1
+  })
+}
+
+test "nothing is published if a ticked amendment has been reworded, withdrawn or replaced" {
+  play(() => {
+    Biology { exam, ann, eve, .. } = released_biology()
+    eve.send(amending(exam, "Ann", 10, :a))
+    (as_previewed, draft) = (exam.publishing(), eve.send(Server.amendments.list(exam.id))[0].draft)
+    if each(true, false) {
+      change = Edit<Reason>.of("A faint mark.", "A smudge.")
+      _ = eve.send(Server.amendments.reword(exam.id, draft.change.sheet_id, 10, change))
+    } else {
+      eve.send(Server.amendments.withdraw(exam.id, Seen.of(draft)))
+      if each(true, false) { eve.send(amending(exam, "Ann", 10, :d)) }
+    }
+
+    expect exam.chief.send(as_previewed) fails e and e.message == out_of_date
+    expect accounts(exam, ann).size == 1
+  })
+}
+
+test "a replaced amendment puts a preview out of date, but a new examiner's request doesn't" {
+  play(() => {
+    Biology { exam, ann, bo, eve } = released_biology()
+    eve.send(amending(exam, "Ann", 10, :a))
+    first_preview = exam.publishing()
+    draft = eve.send(Server.amendments.list(exam.id))[0].draft
+    eve.send(Server.amendments.withdraw(exam.id, Seen.of(draft)))
+    eve.send(amending(exam, "Ann", 10, :d))
+    expect exam.chief.send(first_preview) fails e and e.message == out_of_date
+
+    second_preview = exam.publishing()
+    exam.chief.send(Server.people.set_role(id_of(exam.chief, "bo"), each(:examiner, :chief)))
+    bo.send(Server.requests.add(exam.id, 9, :a))
+    exam.chief.send(second_preview)
+    [latest, _] = accounts(exam, ann) else panic("Ann has two accounts")
+    expect latest.lines[9].answer_before == :c and latest.lines[9].answer == :d
+    expect standing(latest.outcome) == "7 of 10 70.0% B" and drafted(exam).is_empty()
+    expect states(exam, bo) == [:open]
+  })
+}
+
+test "cancelling a request leaves a preview up to date" {
+  play(() => {
+    Biology { exam, ann, bo, eve } = released_biology()
+    ann.send(Server.requests.add(exam.id, 10, :b))
+    eve.send(Server.drafts.add(exam.id, 9, :drop, "It was misprinted."))
+    previewed = exam.publishing()
+    ann.send(cancelling(exam, ann, 0))
+    exam.chief.send(previewed)
+    expect standing(accounts(exam, ann)[0].outcome) == "7 of 9 77.8% B"
+    expect standing(accounts(exam, bo)[0].outcome) == "8 of 9 88.9% A"
+    expect states(exam, ann) == [:cancelled]
+  })
+}
+
+// ## Any edit
 
 type Place = Int where 0 <= it <= 9
 

@@ -84,45 +84,6 @@ test "each candidate is given the outcome that the preview showed" {
   })
 }
 
-// The mean and the count of each grade stay as they were.
-test "nothing is published if two candidates have swapped answers since the preview" {
-  play(() => {
-    exam = sat_quiz()
-    as_previewed = exam.publishing()
-    listed = exam.chief.send(Server.candidates.list(exam.id))
-    for (one, other) in [(listed[0], listed[3]), (listed[3], listed[0])] {
-      swapped = Edit.of(one.entry, entry_for(one.entry.name, other.entry.answers))
-      _ = exam.chief.send(Server.candidates.update(exam.id, one.id, swapped))
-    }
-
-    expect exam.chief.send(as_previewed) fails e and e.message == out_of_date
-  })
-}
-
-test "nothing is published if an answer, a boundary or a draft has changed since the preview" {
-  play(() => {
-    exam = sat_quiz()
-    TestExam { id, chief } = exam
-    chief.send(accept_2c(id))
-    as_previewed = exam.publishing()
-    (scale, draft) =
-      (chief.send(Server.exams.setup(id)).scale, chief.send(Server.drafts.list(id))[0].draft)
-    di = chief.send(Server.candidates.list(id))[3]
-    match each(0..6) {
-      0 => chief.send(Server.candidates.add(id, entry_for("Ed", "AAAAA")))
-      1 => _ = chief.send(Server.exams.set_scale(id, Edit.of(scale, scale[1..])))
-      2 => _ = chief.send(Server.drafts.reword(id, "2c", Edit.of(draft.correction.reason, "Oops.")))
-      3 => _ =
-        chief.send(Server.candidates.update(id, di.id, Edit.of(di.entry, entry_for("Di", "ACADB"))))
-      4 => chief.send(Server.candidates.remove(id, Seen.of([(di.id, di.entry)])))
-      else => chief.send(Server.drafts.withdraw(id, Seen.of(draft)))
-    }
-
-    expect chief.send(as_previewed) fails e and e.message == out_of_date
-    expect next_release(exam) == 1
-  })
-}
-
 test "a draft that's left out stays a draft, unless its question is dropped" {
   play(() => {
     exam = released_quiz()

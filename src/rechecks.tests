@@ -66,17 +66,9 @@ test "of two chiefs who decline a request at once, one succeeds and sends one ma
   })
 }
 
-test "an examiner who sat the exam can only ask, and that leaves a preview up to date" {
+test "an examiner who sat the exam can only ask" {
   play(() => {
-    Biology { exam, ann, bo, eve } = released_biology()
-    eve.send(amending(exam, "Ann", 10, :a))
-    first_preview = exam.publishing()
-    draft = eve.send(Server.amendments.list(exam.id))[0].draft
-    eve.send(Server.amendments.withdraw(exam.id, Seen.of(draft)))
-    eve.send(amending(exam, "Ann", 10, :d))
-    expect exam.chief.send(first_preview) fails e and e.message.contains("nothing was published")
-
-    second_preview = exam.publishing()
+    Biology { exam, bo, .. } = released_biology()
     exam.chief.send(Server.people.set_role(id_of(exam.chief, "bo"), each(:examiner, :chief)))
     bo.send(Server.requests.add(exam.id, 9, :a))
     for reply in [
@@ -89,10 +81,6 @@ test "an examiner who sat the exam can only ask, and that leaves a preview up to
     }
 
     expect bo.send(declining(exam)) fails e and e.kind is :forbidden
-    exam.chief.send(second_preview)
-    [latest, _] = accounts(exam, ann) else panic("Ann has two accounts")
-    expect latest.lines[9].answer_before == :c and latest.lines[9].answer == :d
-    expect standing(latest.outcome) == "7 of 10 70.0% B" and drafted(exam).is_empty()
     expect states(exam, bo) == [:open]
   })
 }

@@ -59,23 +59,6 @@ test "before the first release, the preview shows who would go down" {
   })
 }
 
-test "the chief is stopped if the exam changes during their last look" {
-  play(() => {
-    exam = sat_quiz()
-    tab = open_with_drafts(exam)
-    tab.click("Publish release 1")
-    invited("eve", :examiner).0.send(Server.candidates.add(exam.id, entry_for("Ed", "AAAAA")))
-    wait(20s)
-    tab.click("Publish")
-    expect tab.screen().contains("nothing was published")
-
-    tab.click("Cancel")
-    tab.click("Publish release 1")
-    tab.click("Publish")
-    expect tab.is_visible("No drafts")
-  })
-}
-
 test "an examiner rewords and withdraws their own draft, and can't publish" {
   play(() => {
     exam = sat_quiz()
