@@ -39,7 +39,8 @@ pub fn statement_for(exam: Exam, sheet: Sheet) -> Statement? {
     every it in shown.breakdowns { adds_up(it) and shows_what_was_given(it, sheet, exam) }
   }
 
-  // It compares that key with the one that they last had, and lists the corrections in between.
+  // It compares that key with the one that they last had, and lists the corrections in between,
+  // with their reasons.
   claim if result is some(shown) {
     every it in shown.breakdowns {
       any i, given in sheet.results {
@@ -115,9 +116,6 @@ fn break_down(exam: Exam, earlier: [Answer], previous: Result?, current: Result)
     result.corrections == exam.releases[current.release - 1].corrections
   }
 
-  // After a gap, it has those of every release in between too.
-  claim result.corrections
-    == exam.releases[(previous?.release else 0)..current.release].flat_map(it => it.corrections)
   claim result.grade_before == previous?.outcome.grade
   claim is_score(
     result.score_before,
@@ -177,6 +175,7 @@ spec fn shows_changes_since(shown: Breakdown, since: Int, exam: Exam) -> Bool {
 
   0 <= since <= shown.release <= exam.releases.size
     and is_key(shown.lines.map(line => line.before), exam.paper, exam.releases[..since])
+    and shown.corrections == exam.releases[since..shown.release].flat_map(it => it.corrections)
     and every i: Size {
       every change: Change {
         makes(shown.corrections, i + 1, change)
