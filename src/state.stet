@@ -143,26 +143,13 @@ pub State is saved_state.Stored {
 
   // These are also tested on the rows that a new version of the server starts with.
   fn invariants(before: State, after: State, edit checks: saved_state.Checks) {
-    State { exams, sheets, drafts, amendments, .. } = after
-    has_exam = sheets.all_changes(
-      before.sheets,
-      ((exam_id, _), _, row) => row is none or exams.has(exam_id),
-    )
-      and drafts.all_changes(
-        before.drafts,
-        ((exam_id, _), _, row) => row is none or exams.has(exam_id),
-      )
-    none_left_behind = exams.all_changes(before.exams, (id, _, exam) => {
-      exam is not none or (sheets.count_under(id) == 0 and drafts.count_under(id) == 0)
-    })
-
-    checks.guard_rule("sheets and drafts belong to an exam", has_exam and none_left_behind)
+    checks.guard_rule("sheets and drafts belong to an exam", belong_to_exams(before, after))
 
     // The proof of a start, when `before` is empty, needs a walk of the whole table.
     are_fitting = if before.exams.size() == 0 {
       all_amendments_fit(after)
     } else {
-      amendments.all_changes(before.amendments, (key, _, _) => amendment_fits(after, key))
+      after.amendments.all_changes(before.amendments, (key, _, _) => amendment_fits(after, key))
     }
 
     checks.guard_rule("a draft amendment fits a released sheet", are_fitting)

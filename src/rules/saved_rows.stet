@@ -1,6 +1,19 @@
 // What `State.invariants` tests of the saved rows, whichever version saved them.
 part of state
 
+fn belong_to_exams(before: State, after: State) -> Bool {
+  State { exams, sheets, drafts, .. } = after
+  sheets_belong =
+    sheets.all_changes(before.sheets, ((exam_id, _), _, row) => row is none or exams.has(exam_id))
+  drafts_belong =
+    drafts.all_changes(before.drafts, ((exam_id, _), _, row) => row is none or exams.has(exam_id))
+  none_left_behind = exams.all_changes(before.exams, (id, _, exam) => {
+    exam is not none or (sheets.count_under(id) == 0 and drafts.count_under(id) == 0)
+  })
+
+  sheets_belong and drafts_belong and none_left_behind
+}
+
 fn all_amendments_fit(db: State) -> Bool {
   claim if result { db.has_fitting_amendments() }
 
